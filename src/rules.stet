@@ -1,0 +1,75 @@
+// The rules that a tree has to meet before it's saved. They share no code with the repair.
+
+import ./tree { Caller, Language, Tree }
+
+pub fn is_sound(tree: Tree) -> Bool {
+  claim result == (keeps_limits(tree) and keeps_languages(tree) and has_no_loose_ends(tree))
+
+  is_within_limits(tree) and is_understood(tree) and has_no_loose_ends(tree)
+}
+
+// Nobody is given more calls than their limit.
+pub spec fn keeps_limits(tree: Tree) -> Bool {
+  calls_made(tree, :center) <= tree.center.call_limit and every id, contact in tree.contacts {
+    calls_made(tree, :contact(id)) <= contact.details.call_limit
+  }
+}
+
+spec fn calls_made(tree: Tree, caller: Caller) -> Int {
+  tree.contacts.values().count(contact => contact.caller == caller)
+}
+
+// Each caller exists, and shares a language with everyone whom they call.
+pub spec fn keeps_languages(tree: Tree) -> Bool {
+  every _, contact in tree.contacts {
+    match contact.caller {
+      :nobody => true
+      :center => any language in contact.details.languages { tree.center.languages.has(language) }
+      :contact(id) => tree.contacts.has(id) and any language in contact.details.languages {
+        tree.contacts[id].details.languages.has(language)
+      }
+    }
+  }
+}
+
+fn is_within_limits(tree: Tree) -> Bool {
+  claim result == keeps_limits(tree)
+
+  var calls = Map<Caller, Int>()
+  contacts = tree.contacts.values()
+  for at, contact in contacts {
+    invariant every caller: Caller {
+      (calls.get(caller) else 0) == contacts[..at].count(other => other.caller == caller)
+    }
+
+    calls.increment(contact.caller)
+  }
+
+  (calls.get(:center) else 0) <= tree.center.call_limit and tree.contacts.all((id, contact) => {
+    (calls.get(:contact(id)) else 0) <= contact.details.call_limit
+  })
+}
+
+fn is_understood(tree: Tree) -> Bool {
+  claim result == keeps_languages(tree)
+
+  tree.contacts.all((_, contact) => match contact.caller {
+    :nobody => true
+    :center => overlap(contact.details.languages, tree.center.languages)
+    :contact(id) => tree.contacts.get(id) is some(caller)
+      and overlap(contact.details.languages, caller.details.languages)
+  })
+}
+
+fn overlap(ours: [Language], theirs: [Language]) -> Bool {
+  ours.any(language => theirs.has(language))
+}
+
+// Everyone lives in a known village, and their chain of callers doesn't go round in a circle. It
+// begins either at the center, or at someone whom nobody calls.
+fn has_no_loose_ends(tree: Tree) -> Bool {
+  (reached, cut_off) = (tree.depths_below(:center), tree.depths_below(:nobody))
+  tree.contacts.all((id, contact) => {
+    tree.villages.has(contact.details.village_id) and (reached.has(id) or cut_off.has(id))
+  })
+}
