@@ -46,3 +46,12 @@ pub fn tree_of(languages: Str, call_limit: CallLimit, contacts: [Contact]) -> Tr
 
   tree
 }
+
+// Each contact's caller, in order of their ids.
+pub fn callers(tree: Tree) -> List<Int> {
+  tree.contacts.keys().sorted().map(id => match tree.contacts[id].caller {
+    :center => center
+    :contact(above) => Int(above)
+    :nobody => nobody
+  })
+}

@@ -137,3 +137,13 @@ pub fn Tree.callees(self) -> Map<Caller, List<ContactId>> {
 
   callees
 }
+
+pub spec fn Tree.differs_only_in_callers(self, other: Tree) -> Bool {
+  @center == other.center
+    and identical(@villages, other.villages)
+    and @contacts.size == other.contacts.size
+    and every at in 0..@contacts.size {
+      @contacts.key_at(at) == other.contacts.key_at(at)
+        and @contacts.value_at(at).details == other.contacts.value_at(at).details
+    }
+}

@@ -1,0 +1,107 @@
+// Finds new callers for those whom an edit has cut off. It only proposes a tree, and rules.stet
+// decides whether that may be saved.
+
+import ./draft { Draft, Node, Person }
+import ./tree { Tree }
+
+// A caller from another district, or the center, is chosen over a local one only if the warning
+// would arrive more than this many rounds sooner.
+const local_advantage = 2
+
+pub fn mend(before: Tree, take edited: Tree) -> Tree {
+  claim result.differs_only_in_callers(old edited)
+
+  var plan = Draft(before, edited)
+  drop_unfit_calls(edit plan)
+  reconnect(edit plan)
+  plan.write_callers(edit edited)
+  edited
+}
+
+// Drops each call that has no shared language, or is past its caller's limit. A caller keeps those
+// whom they called before the edit, and then those on whom the most people depend.
+fn drop_unfit_calls(edit plan: Draft) {
+  for node in 0..plan.people.size {
+    caller = plan.people[node].caller else continue
+    if not plan.people[caller].can_talk_to(plan.people[node]) { plan.set_caller(node, none) }
+  }
+
+  sizes = plan.branch_sizes()
+  for caller in 0..plan.people.size {
+    limit = plan.people[caller].call_limit
+    if plan.people[caller].callees.size <= limit { continue }
+    callees = plan.people[caller].callees.sorted_by(callee => {
+      (plan.people[callee].former_caller != caller, -sizes[callee])
+    })
+
+    for callee in callees[limit..] { plan.set_caller(callee, none) }
+  }
+}
+
+// Each pass reaches more people, or is the last. The head of a branch brings the whole branch with
+// one change, so a branch is only split once no head can be reached.
+fn reconnect(edit plan: Draft) {
+  loop {
+    waiting = cut_off_by_urgency(plan)
+    heads = waiting.filter(node => plan.people[node].caller is none)
+    followers = waiting.filter(node => plan.people[node].caller is not none)
+
+    var has_progress = false
+    for head in heads {
+      if give_free_call(edit plan, head) { has_progress = true }
+    }
+
+    if has_progress { continue }
+    if not followers.any(node => give_free_call(edit plan, node)) { return }
+  }
+}
+
+// The largest branches come first, and then those who can make the most calls.
+fn cut_off_by_urgency(plan: Draft) -> List<Node> {
+  sizes = plan.branch_sizes()
+  var waiting = List<Node>()
+  for node, person in plan.people {
+    if not person.is_reached() { waiting.push(node) }
+  }
+
+  waiting.sort_by(node => (-sizes[node], -plan.people[node].call_limit))
+  waiting
+}
+
+// Gives someone who is cut off the best caller who has a free call, if there is one.
+fn give_free_call(edit plan: Draft, node: Node) -> Bool {
+  caller = best_free_caller(plan, node) else return false
+  plan.set_caller(node, caller)
+  true
+}
+
+fn best_free_caller(plan: Draft, node: Node) -> Node? {
+  callee = plan.people[node]
+  if callee.languages.all(language => plan.speakers[language].free == 0) { return none }
+
+  var best: (Node, Rank)? = none
+  for candidate, caller in plan.people {
+    if not caller.has_free_call() { continue }
+    rank = rank_of(plan, candidate, callee) else continue
+    if best is some((_, best_rank)) and best_rank <= rank { continue }
+    if caller.can_talk_to(callee) { best = (candidate, rank) }
+  }
+
+  best.map(((candidate, _)) => candidate)
+}
+
+// How well a caller suits someone. The fields are compared in order, and lower is better.
+data Rank { is_new: Bool, distance: Int, is_outsider: Bool, calls: Int }
+Rank is Ordered
+
+// It's none for a caller who is cut off.
+fn rank_of(plan: Draft, candidate: Node, callee: Person) -> Rank? {
+  caller = plan.people[candidate]
+  is_outsider = caller.district_id != callee.district_id
+  Rank {
+    is_new: callee.former_caller != candidate,
+    distance: (try caller.round) + if is_outsider { local_advantage } else { 0 },
+    is_outsider,
+    calls: caller.callees.size,
+  }
+}
