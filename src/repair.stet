@@ -38,8 +38,9 @@ fn drop_unfit_calls(edit plan: Draft) {
   }
 }
 
-// Each pass reaches more people, or is the last. The head of a branch brings the whole branch with
-// one change, so a branch is only split once no head can be reached.
+// Tries the ways to reach someone, least disturbing first, and starts again whenever one works. The
+// head of a branch brings the whole branch along, so a branch is only split if no head can be
+// reached. Each pass reaches more people, or is the last.
 fn reconnect(edit plan: Draft) {
   loop {
     waiting = cut_off_by_urgency(plan)
@@ -52,7 +53,10 @@ fn reconnect(edit plan: Draft) {
     }
 
     if has_progress { continue }
-    if not followers.any(node => give_free_call(edit plan, node)) { return }
+    if heads.any(node => make_room(edit plan, node)) { continue }
+    if followers.any(node => give_free_call(edit plan, node)) { continue }
+    if followers.any(node => make_room(edit plan, node)) { continue }
+    if not waiting.any(node => make_room_by_dropping_a_call(edit plan, node)) { return }
   }
 }
 
@@ -73,6 +77,62 @@ fn give_free_call(edit plan: Draft, node: Node) -> Bool {
   caller = best_free_caller(plan, node) else return false
   plan.set_caller(node, caller)
   true
+}
+
+// Gives someone who is cut off the place of a reached contact. That contact moves to another free
+// call, which may be in the newcomer's own branch. Returns false, with nothing changed, if nobody
+// can be moved.
+fn make_room(edit plan: Draft, newcomer: Node) -> Bool {
+  last_caller = plan.people[newcomer].caller
+  for (mover, caller) in places_for(plan, newcomer) {
+    plan.set_caller(mover, none)
+    plan.set_caller(newcomer, caller)
+    if give_free_call(edit plan, mover) { return true }
+    plan.set_caller(newcomer, last_caller)
+    plan.set_caller(mover, caller)
+  }
+
+  false
+}
+
+// The contacts who might give up their place to a newcomer, each with their caller. Those come
+// first whose move would undo the fewest assignments, and then those who make the fewest calls.
+fn places_for(plan: Draft, node: Node) -> List<(Node, Node)> {
+  newcomer = plan.people[node]
+  if newcomer.languages.all(language => plan.speakers[language].reached == 0) { return [] }
+
+  var is_offered = plan.speakers.map(speakers => speakers.free > 0)
+  for member in plan.branch(node) {
+    if not plan.people[member].has_free_call() { continue }
+    for language in plan.people[member].languages { is_offered[language] = true }
+  }
+
+  if not is_offered.has(true) { return [] }
+
+  var places = List<((Int, Int, Rank), Node, Node)>()
+  for mover, person in plan.people {
+    caller = person.caller else continue
+    if not person.is_reached() { continue }
+    if not person.languages.any(language => is_offered[language]) { continue }
+    if not plan.people[caller].can_talk_to(newcomer) { continue }
+    rank = rank_of(plan, caller, newcomer) else panic("a reached contact's caller is reached")
+    changes = [rank.is_new, person.former_caller == caller].count(is_change => is_change)
+    places.push(((changes, person.callees.size, rank), mover, caller))
+  }
+
+  places.sorted().map(((_, mover, caller)) => (mover, caller))
+}
+
+// The last resort, for a newcomer who has no call to spare for the contact whose place they'd take.
+// They drop one of their own callees, who was cut off anyway.
+fn make_room_by_dropping_a_call(edit plan: Draft, newcomer: Node) -> Bool {
+  if plan.people[newcomer].has_free_call() { return false }
+  callees = copy plan.people[newcomer].callees
+  dropped = callees.min_by(callee => plan.people[callee].callees.size) else return false
+  plan.set_caller(dropped, none)
+  if make_room(edit plan, newcomer) { return true }
+  plan.set_caller(dropped, newcomer)
+  false
 }
 
 fn best_free_caller(plan: Draft, node: Node) -> Node? {

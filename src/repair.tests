@@ -1,6 +1,6 @@
 import ./rules
 import ./samples { callers, center, nobody, person, tree_of }
-import ./tree { ContactId }
+import ./tree { Caller, ContactId }
 
 fn mended(tree: Tree) -> List<Int> { callers(mend(tree, tree)) }
 
@@ -40,6 +40,40 @@ test "a caller past their limit keeps the largest branch" {
 test "a branch whose head can't be reached is entered lower down" {
   contacts = [person("mi", 2, nobody), person("en mi", 1, 1), person("mi", 0, 1)]
   expect mended(tree_of("en", 1, contacts)) == [2, center, 1]
+}
+
+test "the only caller who speaks a language hands a call over, to make room" {
+  reached = [person("en mi", 1, center), person("en", 1, center), person("en", 0, 1)]
+  expect mended(tree_of("en", 2, reached + [person("mi", 0, nobody)])) == [center, center, 2, 1]
+}
+
+test "a newcomer takes over the call whose place they take" {
+  expect mended(tree_of("en", 1, [person("en", 0, center), person("en", 1, nobody)])) == [2, center]
+}
+
+test "a newcomer with no call to spare drops one, so that more people are reached" {
+  contacts = [
+    person("en", 0, center),
+    person("en", 2, nobody),
+    person("en", 0, 2),
+    person("en", 0, 2),
+  ]
+  expect mended(tree_of("en", 1, contacts)) == [2, center, nobody, 2]
+}
+
+test "nobody gives up their place if they'd be cut off" {
+  contacts = [person("en", 0, center), person("mi", 5, nobody), person("mi", 0, 2)]
+  expect mended(tree_of("en mi", 1, contacts)) == [center, nobody, 2]
+}
+
+test "a caller past their limit drops the call that someone else can take" {
+  contacts = [
+    person("en mi", 1, center),
+    person("en", 1, center),
+    person("en", 0, 1),
+    person("mi", 0, 1),
+  ]
+  expect mended(tree_of("en", 2, contacts)) == [center, center, 2, 1]
 }
 
 // ## Generated trees
@@ -97,4 +131,34 @@ test "nobody whose chain still works is cut off" (world: World) {
   for id, _ in tree.contacts {
     if has_working_chain(tree, id) { expect rounds.has(id) }
   }
+}
+
+// Tries every new caller for each cut-off contact, together with every new caller for one other.
+test "nobody stays cut off whom two changes could reach" (world: World) {
+  tree = mend(world.tree(), world.tree())
+  reached = tree.rounds()
+  all_callers = [Caller.center] + tree.contacts.keys().map(id => Caller.contact(id))
+  for id, _ in tree.contacts {
+    if reached.has(id) { continue }
+    for other, _ in tree.contacts {
+      for caller in all_callers {
+        for others_caller in all_callers {
+          var tried = copy tree
+          tried.contacts[other].caller = others_caller
+          tried.contacts[id].caller = caller
+          rounds = tried.rounds()
+          is_better = rounds.has(id) and reached.all((kept, _) => rounds.has(kept))
+          expect not (is_better and rules.is_sound(tried))
+        }
+      }
+    }
+  }
+}
+
+test "with one language, as many are reached as there are calls" (world: World) {
+  contacts = world.contacts.map(drawn => Drawn { ..drawn, tongues: :en })
+  tree = World { ..world, tongues: :en, contacts }.tree()
+  calls = world.call_limit + contacts.sum(drawn => drawn.call_limit)
+  most = if world.call_limit == 0 { 0 } else { min(calls, contacts.size) }
+  expect mend(tree, tree).rounds().size == most
 }
