@@ -23,5 +23,40 @@ pub Migrations is db.Schema {
         insert into account (name, role) values ('admin', 'admin')
         """,
     ),
+
+    // Foreign keys are deferred, so that a change can write its rows in any order.
+    db.step(
+      "create_tree",
+      """
+        create table center (
+          id bigint primary key check (id = 1),
+          revision bigint not null,
+          languages text[] not null,
+          call_limit bigint not null);
+        insert into center values (1, 0, array[]::text[], 0);
+
+        create table district (id bigserial primary key, name text not null);
+
+        create table village (
+          id bigserial primary key,
+          name text not null,
+          district_id bigint not null references district deferrable initially deferred);
+        create index village_by_district on village (district_id);
+
+        create table contact (
+          id bigserial primary key,
+          name text not null,
+          phones text[] not null,
+          village_id bigint not null references village deferrable initially deferred,
+          languages text[] not null,
+          call_limit bigint not null,
+          center_id bigint references center,
+          caller_id bigint references contact deferrable initially deferred,
+          constraint one_caller check (center_id is null or caller_id is null));
+        create index contact_by_village on contact (village_id);
+        create index contact_by_center on contact (center_id);
+        create index contact_by_caller on contact (caller_id)
+        """,
+    ),
   ]
 }

@@ -2,8 +2,9 @@
 
 import json
 import keys { FakeKeys }
+import tasks
 import server/db { Schema }
-import server/scenarios { TestClient, anonymous, as_user }
+import server/scenarios { Reply, TestClient, anonymous, as_user, kill, start }
 import server/test_db
 
 with scenarios
@@ -51,5 +52,114 @@ test "a removed account can't sign in, and the first admin stays" {
     expect officer.get("/accounts").status() == 401
     expect admin().delete("/accounts/1").status() == 409
     expect admin().get("/accounts").int_at("items.size") == 1
+  })
+}
+
+// ## Building the tree
+
+fn set_center(languages: Str, call_limit: Int) -> Reply {
+  body = json.object().put("languages", words(languages)).put("call_limit", call_limit)
+  admin().put("/center", body.finish())
+}
+
+fn words(text: Str) -> List<Text> { text.words().map(word => copy word) }
+
+fn add_village(name: Str, district_id: Int) -> Reply {
+  admin()
+    .post("/villages", json.object().put("name", name).put("district_id", district_id).finish())
+}
+
+fn contact_json(name: Str, languages: Str, call_limit: Int, village_id: Int = 1) -> Text {
+  json.object()
+    .put("name", name)
+    .put("phones", words("+64555"))
+    .put("village_id", village_id)
+    .put("languages", words(languages))
+    .put("call_limit", call_limit)
+    .finish()
+}
+
+fn add_contact(name: Str, languages: Str, call_limit: Int, village_id: Int = 1) -> Reply {
+  admin().post("/contacts", contact_json(name, languages, call_limit, village_id))
+}
+
+// Villages 1 and 2 are in district 1, and 3 is in district 2. The center speaks English.
+fn with_coast(center_limit: Int, scene: fn()) {
+  with_server(() => {
+    expect set_center("en", center_limit).status() == 200
+    for name in ["North", "South"] {
+      expect admin().post("/districts", json.object().put("name", name).finish()).status() == 201
+    }
+
+    for (name, district_id) in [("Aro", 1), ("Bay", 1), ("Cove", 2)] {
+      expect add_village(name, district_id).status() == 201
+    }
+
+    scene()
+  })
+}
+
+// Each contact with their caller, as in "1<center 2<1 3<nobody".
+fn links() -> Text {
+  listed = json.parse(admin().get("/contacts").body)
+  listed.at("items")
+    .items()
+    .map(item => {
+      caller = item.at("caller")
+      "{item.at("id").int()}<{caller.as_text() else "{caller.at("contact").int()}"}"
+    })
+    .join(" ")
+}
+
+test "new contacts are given callers, and outlast a restart" {
+  with_coast(1, () => {
+    expect add_contact("Ana", "en mi", 1).body
+      == `{"id":1,"revision":7,"reassigned":[{"contact_id":1,"from":"nobody","to":"center"}],"cut_off":[]}`
+    expect add_contact("Ben", "mi", 0).json_at("reassigned.0.to") == `{"contact":1}`
+    expect add_contact("Cai", "sm", 0).json_at("cut_off") == "[3]"
+
+    kill()
+    start([])
+    expect links() == "1<center 2<1 3<nobody"
+    expect admin().get("/contacts/2").body
+      == `{"id":2,"name":"Ben","phones":["+64555"],"village_id":1,"languages":["mi"],"call_limit":0,"caller":{"contact":1},"round":2}`
+    expect admin().get("/districts").text_at("items.1.name") == "South"
+  })
+}
+
+test "a change to the center mends the tree" {
+  with_coast(2, () => {
+    _ = (add_contact("Ana", "en", 0), add_contact("Cai", "sm", 1))
+    expect set_center("en sm", 2).status() == 200 and links() == "1<center 2<center"
+    expect set_center("sm", 2).json_at("cut_off") == "[1]" and links() == "1<nobody 2<center"
+    expect admin().get("/center").body == `{"languages":["sm"],"call_limit":2}`
+  })
+}
+
+test "bad details and unknown places are refused" {
+  with_coast(1, () => {
+    expect add_contact(" ", "en", 1).status() == 400
+    expect add_contact("Ana", "", 1).status() == 400 and add_contact("Ana", "EN", 1).status() == 400
+    expect add_contact("Ana", "en", -1).status() == 400
+    expect add_contact("Ana", "en", 1, village_id: 9).text_at("code") == "unknown_village"
+    expect add_village("Dune", 9).text_at("code") == "unknown_district"
+    expect links() == "" and admin().get("/contacts/1").status() == 404
+  })
+}
+
+test "contacts who are added at once don't share the center's last call" {
+  with_coast(1, () => {
+    statuses = tasks.map_index(4, _ => add_contact("Ana", "en", 0).status())
+    expect statuses.all(status => status == 201)
+    expect links().count("center") == 1 and links().count("nobody") == 3
+  })
+}
+
+test "a retry doesn't add a contact twice, even if a reply is lost" {
+  with_coast(1, () => {
+    (client, body) = (admin().with_header("idempotency-key", "k"), contact_json("Ana", "en", 1))
+    _ = simulate(only: [:lost_reply], () => client.post("/contacts", body))
+    expect client.post("/contacts", body).status() == 201
+    expect admin().get("/contacts").int_at("items.size") == 1
   })
 }

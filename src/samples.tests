@@ -1,7 +1,7 @@
 // Short ways to write trees in tests.
 
 import ./tree { CallLimit, Caller, Center, Contact, ContactId, Details, DistrictId, Tree }
-import ./tree { Village, VillageId }
+import ./tree { District, Village, VillageId }
 
 // Languages are separated by spaces.
 pub fn details(languages: Str, call_limit: CallLimit, village: Int = 1) -> Details {
@@ -38,6 +38,7 @@ pub fn tree_of(languages: Str, call_limit: CallLimit, contacts: [Contact]) -> Tr
     center: Center { languages: languages.words().map(word => copy word), call_limit },
   }
 
+  for id in 1..=2 { tree.districts[DistrictId(id)] = District { name: "D{id}" } }
   for id in 1..=4 {
     tree.villages[VillageId(id)] = Village { name: "V{id}", district_id: DistrictId((id + 1) / 2) }
   }

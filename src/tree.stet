@@ -1,8 +1,14 @@
 // The telephone tree as a plain value: who the contacts are, and who calls each of them.
 
+import json { Json }
+import sql { Row }
+
 pub type DistrictId = distinct Int
+pub DistrictId is Json, Row
 pub type VillageId = distinct Int
+pub VillageId is Json, Row
 pub type ContactId = distinct Int
+pub ContactId is Json, Row
 
 pub type Name = Text where is_name(it), "must have 1 to 100 printable characters"
 pub type Phone = Text where is_phone(it), "must be 3 to 20 digits, which may follow a +"
@@ -32,12 +38,13 @@ fn is_language(text: Str) -> Bool {
 }
 
 // Until the center is set up, it has no languages and makes no calls.
-pub data Center { languages: List<Language> = [], call_limit: CallLimit = 0 }
+pub data Center is Json, Row { languages: List<Language>, call_limit: CallLimit }
 
-pub data Village { name: Name, district_id: DistrictId }
+pub data District is Json, Row { name: Name }
+pub data Village is Json, Row { name: Name, district_id: DistrictId }
 
 // All that a coordinator says about a contact.
-pub data Details {
+pub data Details is Json, Row {
   name: Name,
   phones: Phones,
   village_id: VillageId,
@@ -46,13 +53,15 @@ pub data Details {
 }
 
 pub type Caller = center | contact(ContactId) | nobody
+pub Caller is Json
 
 pub data Contact { details: Details, caller: Caller = :nobody }
 
 // A contact has one field for its caller, so it can't have two chains. While a tree is being
 // edited it may break the other rules, which are in rules.stet.
 pub data Tree {
-  center: Center = Center {},
+  center: Center,
+  districts: Map<DistrictId, District> = Map(),
   villages: Map<VillageId, Village> = Map(),
   contacts: Map<ContactId, Contact> = Map(),
 }
@@ -140,6 +149,7 @@ pub fn Tree.callees(self) -> Map<Caller, List<ContactId>> {
 
 pub spec fn Tree.differs_only_in_callers(self, other: Tree) -> Bool {
   @center == other.center
+    and identical(@districts, other.districts)
     and identical(@villages, other.villages)
     and @contacts.size == other.contacts.size
     and every at in 0..@contacts.size {

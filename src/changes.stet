@@ -1,0 +1,91 @@
+// The routes that change the tree. Each names an Edit, and `make` does the rest.
+
+import error
+import json { Json }
+import server/db { Tx }
+import server/http { Created, Staff }
+import server/verbs { Verbs }
+import ./edits { Edit }
+import ./repair
+import ./rules
+import ./store
+import ./tree { Caller, Center, ContactId, Details, District, Tree, Village }
+
+pub fn add_routes(edit router: http.Router<Text>) {
+  router.change("PUT /center", set_center)
+  router.change("POST /districts", add_district)
+  router.change("POST /villages", add_village)
+  router.change("POST /contacts", add_contact)
+}
+
+fn set_center(_: Staff<Text>, edit tx: Tx, center: Center) -> Outcome {
+  make(edit tx, :set_center(center))
+}
+
+fn add_district(_: Staff<Text>, edit tx: Tx, district: District) -> Created<Outcome> {
+  id = store.new_district_id(edit tx)
+  created(Int(id), make(edit tx, :add_district(id, district)))
+}
+
+fn add_village(_: Staff<Text>, edit tx: Tx, village: Village) -> Created<Outcome> {
+  id = store.new_village_id(edit tx)
+  created(Int(id), make(edit tx, :add_village(id, village)))
+}
+
+fn add_contact(_: Staff<Text>, edit tx: Tx, details: Details) -> Created<Outcome> {
+  id = store.new_contact_id(edit tx)
+  created(Int(id), make(edit tx, :add_contact(id, details)))
+}
+
+fn created(id: Int, take outcome: Outcome) -> Created<Outcome> {
+  Created(Outcome { ..outcome, id })
+}
+
+data Reassignment is Json { contact_id: ContactId, from: Caller, to: Caller }
+
+data Outcome is Json {
+  id: Int? = none,  // The record that was added, if any.
+  revision: Int,
+  reassigned: List<Reassignment>,
+  cut_off: List<ContactId>,  // Those whom this change put on the gap list.
+}
+
+// Edits the tree, mends it and saves it.
+fn make(edit tx: Tx, change: Edit) -> Outcome {
+  locked = store.lock(edit tx)
+  before = locked.saved.tree
+  var edited = copy before
+  edits.apply(edit edited, change) catch refusal {
+    fail error.new(refusal.status, "{refusal.message}", code: "{refusal}")
+  }
+
+  after = repair.mend(before, edited)
+  if not rules.is_sound(after) { panic("the repair broke a rule") }
+  Outcome {
+    revision: store.save(edit tx, locked, after),
+    reassigned: reassignments(before, after),
+    cut_off: newly_cut_off(before, after),
+  }
+}
+
+fn reassignments(before: Tree, after: Tree) -> List<Reassignment> {
+  after.contacts
+    .filter_map((contact_id, contact) => {
+      from = before.contacts.get(contact_id)?.caller else :nobody
+      if from == contact.caller {
+        none
+      } else {
+        Reassignment { contact_id, from, to: contact.caller }
+      }
+    })
+    .sorted_by(each => each.contact_id)
+}
+
+fn newly_cut_off(before: Tree, after: Tree) -> List<ContactId> {
+  (were_reached, are_reached) = (before.rounds(), after.rounds())
+  after.contacts.keys()
+    .filter(id => {
+      not are_reached.has(id) and (were_reached.has(id) or not before.contacts.has(id))
+    })
+    .sorted()
+}

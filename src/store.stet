@@ -1,0 +1,134 @@
+// Loads and saves the whole tree. No other module can reach its tables.
+
+import sql { Row }
+import server/db { Tx }
+import server/row
+import server/tables
+import ./rules
+import ./tree {
+  Center, Contact, ContactId, Details, District, DistrictId, Tree, Village, VillageId,
+}
+
+// The center's table has one row, which has this id.
+const center_id = 1
+
+data CenterRow is Row { id: Int, revision: Int, center: Center }
+CenterRow is tables.Shared { name = "center" }
+
+data DistrictRow is Row { id: DistrictId, district: District }
+DistrictRow is tables.Shared { name = "district" }
+
+data VillageRow is Row { id: VillageId, village: Village }
+VillageRow is tables.Shared { name = "village" }
+
+// A contact who is called by the center has its id in `center_id`.
+data ContactRow is Row { id: ContactId, details: Details, center_id: Int?, caller_id: ContactId? }
+ContactRow is tables.Shared { name = "contact" }
+
+fn ContactRow.new(id: ContactId, contact: Contact) -> ContactRow {
+  claim result.id == id and result.contact() == contact
+
+  ContactRow {
+    id,
+    details: contact.details,
+    center_id: if contact.caller is :center { center_id } else { none },
+    caller_id: if contact.caller is :contact(caller) { caller } else { none },
+  }
+}
+
+fn ContactRow.contact(self) -> Contact {
+  Contact {
+    details: @details,
+    caller: match (@caller_id, @center_id) {
+      (some(id), _) => :contact(id)
+      (none, some(_)) => :center
+      (none, none) => :nobody
+    },
+  }
+}
+
+// Each saved change adds one to the revision.
+pub data Saved { revision: Int, tree: Tree }
+
+// It takes several statements, so `tx` has to be a snapshot, or hold the lock.
+pub fn load(edit tx: Tx) -> Saved {
+  top = row.required(tx.find<CenterRow>(CenterRow.rows(), center_id))
+  districts = tx.all<DistrictRow>("select * from {DistrictRow.rows()} order by id")
+  villages = tx.all<VillageRow>("select * from {VillageRow.rows()} order by id")
+  contacts = tx.all<ContactRow>("select * from {ContactRow.rows()} order by id")
+  Saved {
+    revision: top.revision,
+    tree: Tree {
+      center: top.center,
+      districts: Map.of(districts, each => (each.id, copy each.district)),
+      villages: Map.of(villages, each => (each.id, copy each.village)),
+      contacts: Map.of(contacts, each => (each.id, each.contact())),
+    },
+  }
+}
+
+// The tree as it's stored, which nobody else can change until the transaction ends.
+pub check Locked { pub saved: Saved }
+
+pub fn lock(edit tx: Tx) -> Locked {
+  _ = row.required(tx.find_for_update<CenterRow>(CenterRow.rows(), center_id))
+  Locked { saved: load(edit tx) }
+}
+
+// Writes the rows that differ, and returns the new revision.
+pub fn save(edit tx: Tx, locked: Locked, after: Tree) -> Int {
+  proved require rules.is_sound(after)
+
+  before = locked.saved.tree
+  revision = locked.saved.revision + 1
+  tx.must_change("""
+    update {CenterRow.rows()} set revision = {revision},
+      languages = {after.center.languages}::text[], call_limit = {after.center.call_limit}
+    """)
+
+  _ = tx.insert_all(
+    DistrictRow.rows(),
+    written(before.districts, after.districts, (id, district) => DistrictRow { id, district }),
+    "(id) do update set name = excluded.name",
+  )
+  _ = tx.insert_all(
+    VillageRow.rows(),
+    written(before.villages, after.villages, (id, village) => VillageRow { id, village }),
+    "(id) do update set name = excluded.name, district_id = excluded.district_id",
+  )
+  _ = tx.insert_all(
+    ContactRow.rows(),
+    written(before.contacts, after.contacts, ContactRow.new),
+    """
+      (id) do update set name = excluded.name, phones = excluded.phones,
+        village_id = excluded.village_id, languages = excluded.languages,
+        call_limit = excluded.call_limit, center_id = excluded.center_id,
+        caller_id = excluded.caller_id
+      """,
+  )
+
+  revision
+}
+
+// A row for each entry that's new or has changed.
+fn written<K: Key, V: Equal, R>(
+  before: Map<K, V>,
+  after: Map<K, V>,
+  to_row: fn(K, V) -> R,
+) -> List<R> {
+  after.filter_map((id, value) => {
+    if before.get(id) is some(last) and last == value { none } else { some(to_row(id, value)) }
+  })
+}
+
+pub fn new_district_id(edit tx: Tx) -> DistrictId {
+  row.required(tx.execute_one<DistrictId>("select nextval('district_id_seq')"))
+}
+
+pub fn new_village_id(edit tx: Tx) -> VillageId {
+  row.required(tx.execute_one<VillageId>("select nextval('village_id_seq')"))
+}
+
+pub fn new_contact_id(edit tx: Tx) -> ContactId {
+  row.required(tx.execute_one<ContactId>("select nextval('contact_id_seq')"))
+}
