@@ -1,14 +1,19 @@
 // Who is calling, and which rows they may reach.
 
+import error
 import json { Json }
 import keys
 import sql { Row }
 import server/auth
+import server/db { Tx }
 import server/http { Staff }
 import server/tables
+import server/verbs
+import ./edits { Reach }
+import ./tree { DistrictId }
 
 // In order of rank, since the library knows a role by its number. An admin is its "staff".
-pub type Role = duty_officer | admin
+pub type Role = duty_officer | coordinator | admin
 pub Role is Json
 pub Role is Row
 
@@ -31,6 +36,25 @@ pub fn sign_in(request: http.SignInRequest, admin_token: keys.Key) -> auth.SignI
     owner = Accounts.whole().find_by_token<TokenOwner>("token_hash", hash) else return :unknown
     :found("{owner.id}", Int(owner.role))
   })
+}
+
+// A coordinator or an admin.
+pub type Editor = verbs.HasRole<Text, editor_rank>
+const editor_rank = 1
+expect editor_rank == Int(Role.coordinator)
+
+data Standing is Row { role: Role, district_id: DistrictId? }
+
+// Read this after taking the tree's lock, since a change can move a coordinator to another
+// district.
+pub fn reach_of(edit tx: Tx, editor: Editor) -> Reach {
+  own = Accounts.readable(editor.caller.owner())
+  standing = tx.one<Standing>("select * from {own}") else fail error.forbidden()
+  match standing.role {
+    :admin => :everywhere
+    :coordinator => :district(standing.district_id else panic("the table requires a district"))
+    :duty_officer => fail error.forbidden()
+  }
 }
 
 pub type Accounts {}

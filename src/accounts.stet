@@ -10,6 +10,8 @@ import server/owned
 import server/row
 import server/verbs { Verbs }
 import ./access { Role }
+import ./store
+import ./tree { DistrictId, Name }
 
 pub fn add_routes(edit router: http.Router<Text>) {
   router.read("GET /accounts", list_accounts)
@@ -20,21 +22,27 @@ pub fn add_routes(edit router: http.Router<Text>) {
   router.change("POST /accounts/:id/token", replace_token, key: :ignored)
 }
 
-type Name = Text where 1 <= it.char_count() <= 100
-
-data Account is Json, Row { id: Int, name: Text, role: Role }
+data Account is Json, Row { id: Int, name: Text, role: Role, district_id: DistrictId? }
 
 fn list_accounts(admin: Staff<Text>, paging: owned.Wanted<100>) -> Page<Account> {
   db.page<Account>(access.accounts_for_admin(admin), "id", paging.page())
 }
 
-data NewAccount is Json { name: Name, role: Role }
+data NewAccount is Json { name: Name, role: Role, district_id: DistrictId? }
 data Added is Json, Row { id: Int }
 
 fn add_account(admin: Staff<Text>, edit tx: Tx, new: NewAccount) -> Created<Added> {
+  error.check(
+    (new.role == :coordinator) == (new.district_id is not none),
+    "A coordinator needs a district_id, and other roles have none.",
+  )
+  if new.district_id is some(id) and not store.lock(edit tx).saved.tree.districts.has(id) {
+    fail error.new(404, "There's no such district.", code: "unknown_district")
+  }
+
   Created(row.required(tx.execute_one<Added>("""
-    insert into {access.accounts_for_admin(admin)} (name, role) values ({new.name}, {new.role})
-    returning *
+    insert into {access.accounts_for_admin(admin)} (name, role, district_id)
+    values ({new.name}, {new.role}, {new.district_id}) returning *
     """)))
 }
 

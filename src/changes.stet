@@ -3,8 +3,9 @@
 import error
 import json { Json }
 import server/db { Tx }
-import server/http { Created, Staff }
+import server/http { Created }
 import server/verbs { Verbs }
+import ./access { Editor }
 import ./edits { Edit }
 import ./repair
 import ./rules
@@ -18,23 +19,23 @@ pub fn add_routes(edit router: http.Router<Text>) {
   router.change("POST /contacts", add_contact)
 }
 
-fn set_center(_: Staff<Text>, edit tx: Tx, center: Center) -> Outcome {
-  make(edit tx, :set_center(center))
+fn set_center(editor: Editor, edit tx: Tx, center: Center) -> Outcome {
+  make(edit tx, editor, :set_center(center))
 }
 
-fn add_district(_: Staff<Text>, edit tx: Tx, district: District) -> Created<Outcome> {
+fn add_district(editor: Editor, edit tx: Tx, district: District) -> Created<Outcome> {
   id = store.new_district_id(edit tx)
-  created(Int(id), make(edit tx, :add_district(id, district)))
+  created(Int(id), make(edit tx, editor, :add_district(id, district)))
 }
 
-fn add_village(_: Staff<Text>, edit tx: Tx, village: Village) -> Created<Outcome> {
+fn add_village(editor: Editor, edit tx: Tx, village: Village) -> Created<Outcome> {
   id = store.new_village_id(edit tx)
-  created(Int(id), make(edit tx, :add_village(id, village)))
+  created(Int(id), make(edit tx, editor, :add_village(id, village)))
 }
 
-fn add_contact(_: Staff<Text>, edit tx: Tx, details: Details) -> Created<Outcome> {
+fn add_contact(editor: Editor, edit tx: Tx, details: Details) -> Created<Outcome> {
   id = store.new_contact_id(edit tx)
-  created(Int(id), make(edit tx, :add_contact(id, details)))
+  created(Int(id), make(edit tx, editor, :add_contact(id, details)))
 }
 
 fn created(id: Int, take outcome: Outcome) -> Created<Outcome> {
@@ -51,11 +52,12 @@ data Outcome is Json {
 }
 
 // Edits the tree, mends it and saves it.
-fn make(edit tx: Tx, change: Edit) -> Outcome {
+fn make(edit tx: Tx, editor: Editor, change: Edit) -> Outcome {
   locked = store.lock(edit tx)
+  reach = access.reach_of(edit tx, editor)
   before = locked.saved.tree
   var edited = copy before
-  edits.apply(edit edited, change) catch refusal {
+  edits.apply(edit edited, reach, change) catch refusal {
     fail error.new(refusal.status, "{refusal.message}", code: "{refusal}")
   }
 

@@ -58,5 +58,14 @@ pub Migrations is db.Schema {
         create index contact_by_caller on contact (caller_id)
         """,
     ),
+    db.step(
+      "add_coordinators",
+      """
+        alter table account
+          add district_id bigint references district deferrable initially deferred,
+          add constraint coordinator_has_district
+            check ((role = 'coordinator') = (district_id is not null))
+        """,
+    ),
   ]
 }

@@ -163,3 +163,41 @@ test "a retry doesn't add a contact twice, even if a reply is lost" {
     expect admin().get("/contacts").int_at("items.size") == 1
   })
 }
+
+// ## Coordinators
+
+fn coordinator_json(name: Str, district_id: Int) -> Text {
+  json.object()
+    .put("name", name)
+    .put("role", "coordinator")
+    .put("district_id", district_id)
+    .finish()
+}
+
+fn add_coordinator(name: Str, district_id: Int) -> TestClient {
+  add_account(name, coordinator_json(name, district_id))
+}
+
+test "a coordinator, and nobody else, has a district" {
+  with_coast(1, () => {
+    expect admin().post("/accounts", coordinator_json("nia", 9)).status() == 404
+    expect admin().post("/accounts", `{"name":"nia","role":"coordinator"}`).status() == 400
+    expect admin().post("/accounts", `{"name":"nia","role":"admin","district_id":1}`).status()
+      == 400
+  })
+}
+
+test "a coordinator adds only to their own district, and a duty officer only reads" {
+  with_coast(1, () => {
+    (north, officer) = (add_coordinator("nia", 1), add_duty_officer("olga"))
+    expect north.post("/contacts", contact_json("Ana", "en", 1)).status() == 201
+    expect north.post("/contacts", contact_json("Cai", "en", 1, village_id: 3)).status() == 403
+    expect north.post("/villages", `{"name":"Dune","district_id":1}`).status() == 201
+    expect north.post("/villages", `{"name":"Dune","district_id":2}`).status() == 403
+    expect north.post("/districts", `{"name":"West"}`).status() == 403
+    expect north.put("/center", `{"languages":[],"call_limit":0}`).status() == 403
+    expect officer.post("/contacts", contact_json("Ben", "en", 1)).status() == 403
+    expect officer.get("/contacts").int_at("items.size") == 1
+    expect anonymous().get("/contacts").status() == 401
+  })
+}

@@ -66,6 +66,11 @@ pub data Tree {
   contacts: Map<ContactId, Contact> = Map(),
 }
 
+// Whether this is a village of some other district.
+pub fn Tree.is_outside(self, village_id: VillageId, district_id: DistrictId) -> Bool {
+  @villages.get(village_id) is some(village) and village.district_id != district_id
+}
+
 // The round in which each contact is called. Those who are cut off from the center are left out.
 pub fn Tree.rounds(self) -> Map<ContactId, Int> {
   claim are_depths(self, :center, result)
