@@ -6,7 +6,7 @@ import server/db { Tx }
 import server/http { Created }
 import server/verbs { Verbs }
 import ./access { Editor }
-import ./edits { Edit }
+import ./edits { Corrections, Edit }
 import ./repair
 import ./rules
 import ./store
@@ -17,6 +17,9 @@ pub fn add_routes(edit router: http.Router<Text>) {
   router.change("POST /districts", add_district)
   router.change("POST /villages", add_village)
   router.change("POST /contacts", add_contact)
+  router.change("PATCH /contacts/:id", update_contact)
+  router.change("DELETE /contacts/:id", remove_contact)
+  router.change("POST /contacts/:id/replace", replace_contact)
 }
 
 fn set_center(editor: Editor, edit tx: Tx, center: Center) -> Outcome {
@@ -36,6 +39,24 @@ fn add_village(editor: Editor, edit tx: Tx, village: Village) -> Created<Outcome
 fn add_contact(editor: Editor, edit tx: Tx, details: Details) -> Created<Outcome> {
   id = store.new_contact_id(edit tx)
   created(Int(id), make(edit tx, editor, :add_contact(id, details)))
+}
+
+fn update_contact(editor: Editor, edit tx: Tx, id: ContactId, corrections: Corrections) -> Outcome {
+  make(edit tx, editor, :update_contact(id, corrections))
+}
+
+fn remove_contact(editor: Editor, edit tx: Tx, id: ContactId) -> Outcome {
+  make(edit tx, editor, :remove_contact(id))
+}
+
+fn replace_contact(
+  editor: Editor,
+  edit tx: Tx,
+  id: ContactId,
+  details: Details,
+) -> Created<Outcome> {
+  successor = store.new_contact_id(edit tx)
+  created(Int(successor), make(edit tx, editor, :replace_contact(id, successor, details)))
 }
 
 fn created(id: Int, take outcome: Outcome) -> Created<Outcome> {

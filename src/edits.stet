@@ -1,8 +1,11 @@
 // What people may do to the tree. An edit does just what was asked, and leaves the calls that it
 // breaks for the repair.
 
+import json { Json }
+import ./rules
 import ./tree {
-  Center, Contact, ContactId, Details, District, DistrictId, Tree, Village, VillageId,
+  CallLimit, Languages, Name, Phones, Center, Contact, ContactId, Details, District, DistrictId,
+  Tree, Village, VillageId,
 }
 
 // Every request reads the whole tree, so each kind of record has a quota.
@@ -13,6 +16,20 @@ pub type Edit =
   | add_district(DistrictId, District)
   | add_village(VillageId, Village)
   | add_contact(ContactId, Details)
+  | update_contact(ContactId, Corrections)
+  | remove_contact(ContactId)
+  | replace_contact(leaver: ContactId, successor: ContactId, details: Details)
+
+// The details to change. The others are kept.
+pub data Corrections {
+  name: Name? = none,
+  phones: Phones? = none,
+  village_id: VillageId? = none,
+  languages: Languages? = none,
+  call_limit: CallLimit? = none,
+}
+
+pub Corrections is Json { null_is_none = false }
 
 // What an editor may change.
 pub type Reach = everywhere | district(DistrictId)
@@ -20,6 +37,8 @@ pub type Reach = everywhere | district(DistrictId)
 pub table Refusal  | status: u16 | message: Literal {
   unknown_district | 404         | "There's no such district."
   unknown_village  | 404         | "There's no such village."
+  unknown_contact  | 404         | "There's no such contact."
+  last_contact     | 409         | "That's the village's last contact. Add another first, or replace them."
   out_of_reach     | 403         | "A coordinator may only change their own district's contacts and villages."
   over_quota       | 409         | "The tree can't hold any more of those."
 }
@@ -27,6 +46,12 @@ pub table Refusal  | status: u16 | message: Literal {
 // A tree whose edit is refused may be half changed, so it has to be dropped.
 pub fn apply(edit tree: Tree, reach: Reach, change: Edit) {
   claim if succeeds and reach is :district(own) { leaves_others_alone(old tree, tree, own) }
+  claim if succeeds { rules.keeps_villages(old tree, tree) }
+
+  // An admin can remove anyone whose village has another contact.
+  claim if reach is :everywhere and change is :remove_contact(id) and has_neighbor(old tree, id) {
+    succeeds and not tree.contacts.has(id)
+  }
 
   if reach is :district(own) and not is_local(tree, own, change) { fail Refusal.out_of_reach }
   match change {
@@ -36,10 +61,64 @@ pub fn apply(edit tree: Tree, reach: Reach, change: Edit) {
       if not tree.districts.has(village.district_id) { fail Refusal.unknown_district }
       add(edit tree.villages, id, village)
     }
-    :add_contact(id, details) => {
-      if not tree.villages.has(details.village_id) { fail Refusal.unknown_village }
-      add(edit tree.contacts, id, Contact { details })
+    :add_contact(id, details) => add_contact(edit tree, id, Contact { details })
+    :update_contact(id, corrections) => update_contact(edit tree, id, corrections)
+    :remove_contact(id) => {
+      leaver = tree.contacts.swap_remove(id) else fail Refusal.unknown_contact
+      check_has_contact(tree, leaver.details.village_id)
     }
+    :replace_contact(leaver, successor, details) =>
+      replace_contact(edit tree, leaver, successor, details)
+  }
+}
+
+spec fn has_neighbor(tree: Tree, id: ContactId) -> Bool {
+  tree.contacts.get(id) is some(contact) and any other_id, other in tree.contacts {
+    other_id != id and other.details.village_id == contact.details.village_id
+  }
+}
+
+fn add_contact(edit tree: Tree, id: ContactId, take contact: Contact) {
+  if not tree.villages.has(contact.details.village_id) { fail Refusal.unknown_village }
+  add(edit tree.contacts, id, contact)
+}
+
+fn update_contact(edit tree: Tree, id: ContactId, corrections: Corrections) {
+  last = copy (tree.contacts.get(id) else fail Refusal.unknown_contact).details
+  village_id = corrections.village_id else last.village_id
+  if not tree.villages.has(village_id) { fail Refusal.unknown_village }
+  tree.contacts[id].details = Details {
+    name: corrections.name else last.name,
+    phones: corrections.phones else last.phones,
+    village_id,
+    languages: corrections.languages else last.languages,
+    call_limit: corrections.call_limit else last.call_limit,
+  }
+
+  check_has_contact(tree, last.village_id)
+}
+
+// The successor takes the leaver's place and calls.
+fn replace_contact(edit tree: Tree, id: ContactId, successor: ContactId, details: Details) {
+  leaver = tree.contacts.swap_remove(id) else fail Refusal.unknown_contact
+  add_contact(edit tree, successor, Contact { details, caller: leaver.caller })
+  hand_over_calls(edit tree, id, successor)
+  check_has_contact(tree, leaver.details.village_id)
+}
+
+fn hand_over_calls(edit tree: Tree, from: ContactId, to: ContactId) {
+  claim tree.differs_only_in_callers(old tree)
+
+  for at in 0..tree.contacts.size {
+    edit contact = tree.contacts.value_at(at)
+    if contact.caller == :contact(from) { contact.caller = :contact(to) }
+  }
+}
+
+// Called once someone has left the village.
+fn check_has_contact(tree: Tree, village_id: VillageId) {
+  if not tree.contacts.any((_, contact) => contact.details.village_id == village_id) {
+    fail Refusal.last_contact
   }
 }
 
@@ -50,6 +129,11 @@ fn is_local(tree: Tree, own: DistrictId, change: Edit) -> Bool {
     :set_center(_) | :add_district(_, _) => false
     :add_village(_, village) => village.district_id == own
     :add_contact(_, details) => not tree.is_outside(details.village_id, own)
+    :update_contact(id, corrections) => not tree.lives_outside(id, own)
+      and not (corrections.village_id is some(village_id) and tree.is_outside(village_id, own))
+    :remove_contact(id) => not tree.lives_outside(id, own)
+    :replace_contact(leaver, _, details) =>
+      not tree.lives_outside(leaver, own) and not tree.is_outside(details.village_id, own)
   }
 }
 

@@ -201,3 +201,71 @@ test "a coordinator adds only to their own district, and a duty officer only rea
     expect anonymous().get("/contacts").status() == 401
   })
 }
+
+// ## People who leave
+
+// Ana calls Ben and Cai, and Ben calls Dee. Only Cai lives in village 2.
+fn with_four_contacts(scene: fn()) {
+  with_coast(1, () => {
+    _ = (add_contact("Ana", "en mi", 2), add_contact("Ben", "en sm", 2))
+    _ = (add_contact("Cai", "en", 1, village_id: 2), add_contact("Dee", "sm", 0))
+    expect links() == "1<center 2<1 3<1 4<2"
+    scene()
+  })
+}
+
+test "when someone leaves, only those whom they called get new callers" {
+  with_four_contacts(() => {
+    expect add_coordinator("sam", 2).delete("/contacts/1").status() == 403
+    reply = add_coordinator("nia", 1).delete("/contacts/1")
+    expect reply.int_at("reassigned.size") == 2 and reply.json_at("cut_off") == "[]"
+    expect links() == "2<center 3<2 4<2"
+    expect admin().delete("/contacts/1").status() == 404
+  })
+}
+
+test "the last caller with a language leaves a gap, until another comes" {
+  with_four_contacts(() => {
+    expect admin().delete("/contacts/2").json_at("cut_off") == "[4]"
+    expect links() == "1<center 3<1 4<nobody"
+    expect admin().patch("/contacts/3", `{"languages":["en","sm"]}`).status() == 200
+    expect links() == "1<center 3<1 4<3"
+  })
+}
+
+test "a lower limit takes calls away, and leaves the other details" {
+  with_four_contacts(() => {
+    expect admin().patch("/contacts/1", `{"call_limit":1}`).int_at("reassigned.size") == 1
+    expect links() == "1<center 2<1 3<2 4<2"
+    expect admin().get("/contacts/1").json_at("languages") == `["en","mi"]`
+    expect admin().patch("/contacts/1", `{"call_limit":null}`).status() == 400
+  })
+}
+
+test "a village's last contact can only be replaced, by someone in that village" {
+  with_four_contacts(() => {
+    expect admin().delete("/contacts/3").text_at("code") == "last_contact"
+    expect admin().patch("/contacts/3", `{"village_id":1}`).text_at("code") == "last_contact"
+    expect admin().post("/contacts/3/replace", contact_json("Eru", "en", 0)).status() == 409
+    expect links() == "1<center 2<1 3<1 4<2"
+
+    reply = admin().post("/contacts/3/replace", contact_json("Eru", "mi", 0, village_id: 2))
+    expect reply.status() == 201 and links() == "1<center 2<1 4<2 {reply.int_at("id")}<1"
+  })
+}
+
+test "a successor takes over only the calls that they can make" {
+  with_four_contacts(() => {
+    expect admin().post("/contacts/1/replace", contact_json("Eru", "en", 1)).status() == 201
+    expect links() == "2<5 3<2 4<2 5<center"
+  })
+}
+
+test "when a village's last two contacts are removed at once, one stays" {
+  with_coast(2, () => {
+    _ = (add_contact("Ana", "en", 1), add_contact("Ben", "en", 1))
+    statuses = tasks.map_index(2, i => admin().delete("/contacts/{i + 1}").status())
+    expect statuses.sorted() == [200, 409]
+    expect links() == if statuses[0] == 200 { "2<center" } else { "1<center" }
+  })
+}

@@ -32,6 +32,13 @@ pub spec fn keeps_languages(tree: Tree) -> Bool {
   }
 }
 
+// Each village that had a contact still has one.
+pub spec fn keeps_villages(before: Tree, after: Tree) -> Bool {
+  every _, was in before.contacts {
+    any _, contact in after.contacts { contact.details.village_id == was.details.village_id }
+  }
+}
+
 fn is_within_limits(tree: Tree) -> Bool {
   claim result == keeps_limits(tree)
 

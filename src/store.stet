@@ -78,6 +78,7 @@ pub fn lock(edit tx: Tx) -> Locked {
 // Writes the rows that differ, and returns the new revision.
 pub fn save(edit tx: Tx, locked: Locked, after: Tree) -> Int {
   proved require rules.is_sound(after)
+  proved require rules.keeps_villages(locked.saved.tree, after)
 
   before = locked.saved.tree
   revision = locked.saved.revision + 1
@@ -107,7 +108,13 @@ pub fn save(edit tx: Tx, locked: Locked, after: Tree) -> Int {
       """,
   )
 
+  gone_contacts = gone(before.contacts, after.contacts)
+  tx.execute("delete from {ContactRow.rows()} where id = any({gone_contacts})")
   revision
+}
+
+fn gone<K: Key + Copy, V>(before: Map<K, V>, after: Map<K, V>) -> List<K> {
+  before.keys().filter(id => not after.has(id))
 }
 
 // A row for each entry that's new or has changed.

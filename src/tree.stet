@@ -71,6 +71,10 @@ pub fn Tree.is_outside(self, village_id: VillageId, district_id: DistrictId) -> 
   @villages.get(village_id) is some(village) and village.district_id != district_id
 }
 
+pub fn Tree.lives_outside(self, id: ContactId, district_id: DistrictId) -> Bool {
+  @contacts.get(id) is some(contact) and @is_outside(contact.details.village_id, district_id)
+}
+
 // The round in which each contact is called. Those who are cut off from the center are left out.
 pub fn Tree.rounds(self) -> Map<ContactId, Int> {
   claim are_depths(self, :center, result)
