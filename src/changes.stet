@@ -20,6 +20,7 @@ pub fn add_routes(edit router: http.Router<Text>) {
   router.change("PATCH /contacts/:id", update_contact)
   router.change("DELETE /contacts/:id", remove_contact)
   router.change("POST /contacts/:id/replace", replace_contact)
+  router.change("POST /contacts/:id/merge", merge_contact)
 }
 
 fn set_center(editor: Editor, edit tx: Tx, center: Center) -> Outcome {
@@ -57,6 +58,12 @@ fn replace_contact(
 ) -> Created<Outcome> {
   successor = store.new_contact_id(edit tx)
   created(Int(successor), make(edit tx, editor, :replace_contact(id, successor, details)))
+}
+
+data ContactMerge is Json { into: ContactId }
+
+fn merge_contact(editor: Editor, edit tx: Tx, id: ContactId, merge: ContactMerge) -> Outcome {
+  make(edit tx, editor, :merge_contacts(id, merge.into))
 }
 
 fn created(id: Int, take outcome: Outcome) -> Created<Outcome> {

@@ -24,6 +24,10 @@ pub fn Person.can_talk_to(self, other: Person) -> Bool {
   @languages.any(language => other.languages.has(language))
 }
 
+pub fn Person.is_outsider_to(self, callee: Person) -> Bool {
+  @district_id is not none and @district_id != callee.district_id
+}
+
 // How many of a language's speakers are reached, and how many of those have a free call. Most gaps
 // last through many repairs, and these let each repair pass over them without a search.
 pub data Speakers { reached: Int = 0, free: Int = 0 }

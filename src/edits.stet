@@ -19,6 +19,7 @@ pub type Edit =
   | update_contact(ContactId, Corrections)
   | remove_contact(ContactId)
   | replace_contact(leaver: ContactId, successor: ContactId, details: Details)
+  | merge_contacts(duplicate: ContactId, survivor: ContactId)
 
 // The details to change. The others are kept.
 pub data Corrections {
@@ -34,13 +35,15 @@ pub Corrections is Json { null_is_none = false }
 // What an editor may change.
 pub type Reach = everywhere | district(DistrictId)
 
-pub table Refusal  | status: u16 | message: Literal {
-  unknown_district | 404         | "There's no such district."
-  unknown_village  | 404         | "There's no such village."
-  unknown_contact  | 404         | "There's no such contact."
-  last_contact     | 409         | "That's the village's last contact. Add another first, or replace them."
-  out_of_reach     | 403         | "A coordinator may only change their own district's contacts and villages."
-  over_quota       | 409         | "The tree can't hold any more of those."
+pub table Refusal   | status: u16 | message: Literal {
+  unknown_district  | 404         | "There's no such district."
+  unknown_village   | 404         | "There's no such village."
+  unknown_contact   | 404         | "There's no such contact."
+  last_contact      | 409         | "That's the village's last contact. Add another first, or replace them."
+  merge_with_itself | 400         | "A record can't be merged into itself."
+  too_much_to_merge | 409         | "Together they have more phones or languages than a contact can."
+  out_of_reach      | 403         | "A coordinator may only change their own district's contacts and villages."
+  over_quota        | 409         | "The tree can't hold any more of those."
 }
 
 // A tree whose edit is refused may be half changed, so it has to be dropped.
@@ -69,6 +72,7 @@ pub fn apply(edit tree: Tree, reach: Reach, change: Edit) {
     }
     :replace_contact(leaver, successor, details) =>
       replace_contact(edit tree, leaver, successor, details)
+    :merge_contacts(duplicate, survivor) => merge_contacts(edit tree, duplicate, survivor)
   }
 }
 
@@ -106,6 +110,39 @@ fn replace_contact(edit tree: Tree, id: ContactId, successor: ContactId, details
   check_has_contact(tree, leaver.details.village_id)
 }
 
+// The two records are one person, who has the phones and languages of both, and the earlier place.
+// Their limits aren't added up, so the survivor's stands.
+fn merge_contacts(edit tree: Tree, duplicate_id: ContactId, survivor_id: ContactId) {
+  if duplicate_id == survivor_id { fail Refusal.merge_with_itself }
+  if not tree.contacts.has(survivor_id) { fail Refusal.unknown_contact }
+  takes_place = comes_before(tree, duplicate_id, survivor_id)
+  duplicate = tree.contacts.swap_remove(duplicate_id) else fail Refusal.unknown_contact
+
+  edit survivor = tree.contacts[survivor_id]
+  survivor.details.phones = Phones.of(union(survivor.details.phones, duplicate.details.phones))
+    else fail Refusal.too_much_to_merge
+  survivor.details.languages = Languages.of(
+    union(survivor.details.languages, duplicate.details.languages)
+  ) else fail Refusal.too_much_to_merge
+  if takes_place { survivor.caller = duplicate.caller }
+
+  hand_over_calls(edit tree, duplicate_id, survivor_id)
+  check_has_contact(tree, duplicate.details.village_id)
+}
+
+fn union<T: Equal + Copy>(first: [T], second: [T]) -> List<T> {
+  first + second.filter(item => not first.has(item))
+}
+
+// Whether the center reaches `first` sooner than `second`, or both are cut off and `first` is
+// nearer the head of a branch. Everyone comes before those below them, so a merge can't make a
+// circle.
+fn comes_before(tree: Tree, first: ContactId, second: ContactId) -> Bool {
+  rounds = tree.rounds()
+  depths = if rounds.has(first) or rounds.has(second) { rounds } else { tree.depths_below(:nobody) }
+  depths.get(first) is some(ours) and not (depths.get(second) is some(theirs) and theirs <= ours)
+}
+
 fn hand_over_calls(edit tree: Tree, from: ContactId, to: ContactId) {
   claim tree.differs_only_in_callers(old tree)
 
@@ -131,6 +168,8 @@ fn is_local(tree: Tree, own: DistrictId, change: Edit) -> Bool {
     :add_contact(_, details) => not tree.is_outside(details.village_id, own)
     :update_contact(id, corrections) => not tree.lives_outside(id, own)
       and not (corrections.village_id is some(village_id) and tree.is_outside(village_id, own))
+    :merge_contacts(duplicate, survivor) =>
+      not tree.lives_outside(duplicate, own) and not tree.lives_outside(survivor, own)
     :remove_contact(id) => not tree.lives_outside(id, own)
     :replace_contact(leaver, _, details) =>
       not tree.lives_outside(leaver, own) and not tree.is_outside(details.village_id, own)

@@ -269,3 +269,29 @@ test "when a village's last two contacts are removed at once, one stays" {
     expect links() == if statuses[0] == 200 { "2<center" } else { "1<center" }
   })
 }
+
+// ## Duplicates
+
+test "a merged contact has both records' phones, languages and calls, within one limit" {
+  with_four_contacts(() => {
+    expect admin().patch("/contacts/1", `{"phones":["111","+64555"]}`).status() == 200
+    expect add_coordinator("nia", 1).post("/contacts/1/merge", `{"into":2}`).status() == 200
+    expect links() == "2<center 3<2 4<2"
+    expect admin().get("/contacts/2").body
+      == `{"id":2,"name":"Ben","phones":["+64555","111"],"village_id":1,"languages":["en","sm","mi"],"call_limit":2,"caller":"center","round":1}`
+  })
+}
+
+test "a merge that's refused changes nothing" {
+  with_four_contacts(() => {
+    _ = (add_contact("Eru", "en", 0, village_id: 3), add_contact("Fai", "en", 0, village_id: 3))
+    (north, before) = (add_coordinator("nia", 1), admin().get("/contacts").body)
+    expect north.post("/contacts/1/merge", `{"into":1}`).status() == 400
+    expect north.post("/contacts/1/merge", `{"into":9}`).status() == 404
+    expect north.post("/contacts/9/merge", `{"into":1}`).status() == 404
+    expect north.post("/contacts/3/merge", `{"into":1}`).text_at("code") == "last_contact"
+    expect north.post("/contacts/1/merge", `{"into":5}`).status() == 403
+    expect north.post("/contacts/5/merge", `{"into":1}`).status() == 403
+    expect admin().get("/contacts").body == before
+  })
+}

@@ -4,8 +4,8 @@
 import ./draft { Draft, Node, Person }
 import ./tree { Tree }
 
-// A caller from another district, or the center, is chosen over a local one only if the warning
-// would arrive more than this many rounds sooner.
+// A caller from another district is chosen over a local one only if the warning would arrive more
+// than this many rounds sooner. The center is local to everyone.
 const local_advantage = 2
 
 pub fn mend(before: Tree, take edited: Tree) -> Tree {
@@ -157,7 +157,7 @@ Rank is Ordered
 // It's none for a caller who is cut off.
 fn rank_of(plan: Draft, candidate: Node, callee: Person) -> Rank? {
   caller = plan.people[candidate]
-  is_outsider = caller.district_id != callee.district_id
+  is_outsider = caller.is_outsider_to(callee)
   Rank {
     is_new: callee.former_caller != candidate,
     distance: (try caller.round) + if is_outsider { local_advantage } else { 0 },
