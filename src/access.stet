@@ -6,7 +6,7 @@ import keys
 import sql { Row }
 import server/auth
 import server/db { Tx }
-import server/http { Staff }
+import server/http { SignedIn, Staff }
 import server/tables
 import server/verbs
 import ./edits { Reach }
@@ -47,14 +47,19 @@ data Standing is Row { role: Role, district_id: DistrictId? }
 
 // Read this after taking the tree's lock, since a change can move a coordinator to another
 // district.
-pub fn reach_of(edit tx: Tx, editor: Editor) -> Reach {
-  own = Accounts.readable(editor.caller.owner())
+pub fn reach_of(edit tx: Tx, editor: SignedIn<Text>) -> Reach {
+  own = Accounts.readable(editor.owner())
   standing = tx.one<Standing>("select * from {own}") else fail error.forbidden()
   match standing.role {
     :admin => :everywhere
     :coordinator => :district(standing.district_id else panic("the table requires a district"))
     :duty_officer => fail error.forbidden()
   }
+}
+
+// When two districts combine, so do their coordinators.
+pub fn move_coordinators(edit tx: Tx, admin: Staff<Text>, from: DistrictId, to: DistrictId) {
+  tx.execute("update {accounts_for_admin(admin)} set district_id = {to} where district_id = {from}")
 }
 
 pub type Accounts {}

@@ -3,19 +3,21 @@
 import error
 import json { Json }
 import server/db { Tx }
-import server/http { Created }
+import server/http { Created, SignedIn, Staff }
 import server/verbs { Verbs }
 import ./access { Editor }
 import ./edits { Corrections, Edit }
 import ./repair
 import ./rules
 import ./store
-import ./tree { Caller, Center, ContactId, Details, District, Tree, Village }
+import ./tree { Caller, Center, ContactId, Details, District, DistrictId, Tree, Village, VillageId }
 
 pub fn add_routes(edit router: http.Router<Text>) {
   router.change("PUT /center", set_center)
   router.change("POST /districts", add_district)
+  router.change("POST /districts/:id/merge", merge_district)
   router.change("POST /villages", add_village)
+  router.change("POST /villages/:id/transfer", transfer_village)
   router.change("POST /contacts", add_contact)
   router.change("PATCH /contacts/:id", update_contact)
   router.change("DELETE /contacts/:id", remove_contact)
@@ -24,30 +26,49 @@ pub fn add_routes(edit router: http.Router<Text>) {
 }
 
 fn set_center(editor: Editor, edit tx: Tx, center: Center) -> Outcome {
-  make(edit tx, editor, :set_center(center))
+  make(edit tx, editor.caller, :set_center(center))
 }
 
 fn add_district(editor: Editor, edit tx: Tx, district: District) -> Created<Outcome> {
   id = store.new_district_id(edit tx)
-  created(Int(id), make(edit tx, editor, :add_district(id, district)))
+  created(Int(id), make(edit tx, editor.caller, :add_district(id, district)))
+}
+
+data DistrictMerge is Json { into: DistrictId }
+
+fn merge_district(
+  admin: Staff<Text>,
+  edit tx: Tx,
+  id: DistrictId,
+  merge: DistrictMerge,
+) -> Outcome {
+  outcome = make(edit tx, http.caller_of_staff(admin), :merge_districts(id, merge.into))
+  access.move_coordinators(edit tx, admin, id, merge.into)
+  outcome
 }
 
 fn add_village(editor: Editor, edit tx: Tx, village: Village) -> Created<Outcome> {
   id = store.new_village_id(edit tx)
-  created(Int(id), make(edit tx, editor, :add_village(id, village)))
+  created(Int(id), make(edit tx, editor.caller, :add_village(id, village)))
+}
+
+data Transfer is Json { district_id: DistrictId }
+
+fn transfer_village(editor: Editor, edit tx: Tx, id: VillageId, transfer: Transfer) -> Outcome {
+  make(edit tx, editor.caller, :transfer_village(id, transfer.district_id))
 }
 
 fn add_contact(editor: Editor, edit tx: Tx, details: Details) -> Created<Outcome> {
   id = store.new_contact_id(edit tx)
-  created(Int(id), make(edit tx, editor, :add_contact(id, details)))
+  created(Int(id), make(edit tx, editor.caller, :add_contact(id, details)))
 }
 
 fn update_contact(editor: Editor, edit tx: Tx, id: ContactId, corrections: Corrections) -> Outcome {
-  make(edit tx, editor, :update_contact(id, corrections))
+  make(edit tx, editor.caller, :update_contact(id, corrections))
 }
 
 fn remove_contact(editor: Editor, edit tx: Tx, id: ContactId) -> Outcome {
-  make(edit tx, editor, :remove_contact(id))
+  make(edit tx, editor.caller, :remove_contact(id))
 }
 
 fn replace_contact(
@@ -57,13 +78,13 @@ fn replace_contact(
   details: Details,
 ) -> Created<Outcome> {
   successor = store.new_contact_id(edit tx)
-  created(Int(successor), make(edit tx, editor, :replace_contact(id, successor, details)))
+  created(Int(successor), make(edit tx, editor.caller, :replace_contact(id, successor, details)))
 }
 
 data ContactMerge is Json { into: ContactId }
 
 fn merge_contact(editor: Editor, edit tx: Tx, id: ContactId, merge: ContactMerge) -> Outcome {
-  make(edit tx, editor, :merge_contacts(id, merge.into))
+  make(edit tx, editor.caller, :merge_contacts(id, merge.into))
 }
 
 fn created(id: Int, take outcome: Outcome) -> Created<Outcome> {
@@ -80,7 +101,7 @@ data Outcome is Json {
 }
 
 // Edits the tree, mends it and saves it.
-fn make(edit tx: Tx, editor: Editor, change: Edit) -> Outcome {
+fn make(edit tx: Tx, editor: SignedIn<Text>, change: Edit) -> Outcome {
   locked = store.lock(edit tx)
   reach = access.reach_of(edit tx, editor)
   before = locked.saved.tree

@@ -1,7 +1,7 @@
 // A working copy of a tree for the repair, in which it's quick to move a branch and to see who has
 // a free call. People and languages go by their positions.
 
-import ./tree { Caller, Language, Tree }
+import ./tree { Caller, ContactId, DistrictId, Language, Tree }
 
 // The center comes first, and then the tree's contacts in order.
 pub type Node = Size
@@ -10,8 +10,9 @@ pub const center: Node = 0
 pub type Person {
   pub readonly languages: List<Size>,
   pub readonly call_limit: Int,
-  pub readonly district_id: tree.DistrictId? = none,  // The center is in no district.
+  pub readonly district_id: DistrictId? = none,  // The center is in no district.
   pub readonly former_caller: Node? = none,  // Who called them before the edit, and is still here.
+  pub readonly had_local_caller: Bool = false,  // That was a contact in their district at the time.
   pub readonly caller: Node? = none,
   pub readonly callees: List<Node> = [],
   pub readonly round: Int? = none,  // It's none while they're cut off.
@@ -47,8 +48,9 @@ pub fn Draft.new(before: Tree, edited: Tree) -> Draft {
     people.push(Person {
       languages: contact.details.languages.map(language => known.position_or_insert(language, ())),
       call_limit: contact.details.call_limit,
-      district_id: edited.villages[contact.details.village_id].district_id,
+      district_id: edited.district_of(contact),
       former_caller: node_of(edited, before.contacts.get(id)?.caller else :nobody),
+      had_local_caller: has_local_caller(before, id),
       caller: node_of(edited, contact.caller),
     })
   }
@@ -60,6 +62,13 @@ pub fn Draft.new(before: Tree, edited: Tree) -> Draft {
   var draft = Draft { people, speakers: List.filled(known.size, Speakers {}) }
   draft.set_rounds(center)
   draft
+}
+
+fn has_local_caller(tree: Tree, id: ContactId) -> Bool {
+  tree.contacts.get(id) is some(contact)
+    and contact.caller is :contact(above)
+    and tree.contacts.get(above) is some(caller)
+    and tree.district_of(caller) == tree.district_of(contact)
 }
 
 fn node_of(tree: Tree, caller: Caller) -> Node? {

@@ -14,7 +14,9 @@ pub const quota = 5000
 pub type Edit =
   | set_center(Center)
   | add_district(DistrictId, District)
+  | merge_districts(closed: DistrictId, survivor: DistrictId)
   | add_village(VillageId, Village)
+  | transfer_village(VillageId, DistrictId)
   | add_contact(ContactId, Details)
   | update_contact(ContactId, Corrections)
   | remove_contact(ContactId)
@@ -60,9 +62,15 @@ pub fn apply(edit tree: Tree, reach: Reach, change: Edit) {
   match change {
     :set_center(center) => tree.center = center
     :add_district(id, district) => add(edit tree.districts, id, district)
+    :merge_districts(closed, survivor) => merge_districts(edit tree, closed, survivor)
     :add_village(id, village) => {
       if not tree.districts.has(village.district_id) { fail Refusal.unknown_district }
       add(edit tree.villages, id, village)
+    }
+    :transfer_village(id, district_id) => {
+      if not tree.districts.has(district_id) { fail Refusal.unknown_district }
+      edit village = tree.villages.get(id) else fail Refusal.unknown_village
+      village.district_id = district_id
     }
     :add_contact(id, details) => add_contact(edit tree, id, Contact { details })
     :update_contact(id, corrections) => update_contact(edit tree, id, corrections)
@@ -79,6 +87,18 @@ pub fn apply(edit tree: Tree, reach: Reach, change: Edit) {
 spec fn has_neighbor(tree: Tree, id: ContactId) -> Bool {
   tree.contacts.get(id) is some(contact) and any other_id, other in tree.contacts {
     other_id != id and other.details.village_id == contact.details.village_id
+  }
+}
+
+fn merge_districts(edit tree: Tree, closed: DistrictId, survivor: DistrictId) {
+  if closed == survivor { fail Refusal.merge_with_itself }
+  if not tree.districts.has(closed) or not tree.districts.has(survivor) {
+    fail Refusal.unknown_district
+  }
+
+  tree.districts.swap_remove(closed)
+  for _, edit village in tree.villages {
+    if village.district_id == closed { village.district_id = survivor }
   }
 }
 
@@ -163,8 +183,9 @@ fn check_has_contact(tree: Tree, village_id: VillageId) {
 // it's refused as unknown.
 fn is_local(tree: Tree, own: DistrictId, change: Edit) -> Bool {
   match change {
-    :set_center(_) | :add_district(_, _) => false
+    :set_center(_) | :add_district(_, _) | :merge_districts(_, _) => false
     :add_village(_, village) => village.district_id == own
+    :transfer_village(id, _) => not tree.is_outside(id, own)
     :add_contact(_, details) => not tree.is_outside(details.village_id, own)
     :update_contact(id, corrections) => not tree.lives_outside(id, own)
       and not (corrections.village_id is some(village_id) and tree.is_outside(village_id, own))

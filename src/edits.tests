@@ -31,6 +31,39 @@ test "a merge that would lose a phone number is refused" {
   expect merged(tree, 1, 2) fails Refusal.too_much_to_merge
 }
 
+// Village 2 goes from district 1 to district 2, which has village 3.
+fn transferred(contacts: [Contact]) -> List<Int> {
+  tree = tree_of("en", contacts.count(contact => contact.caller is :center), contacts)
+  var edited = copy tree
+  apply(edit edited, :everywhere, :transfer_village(VillageId(2), DistrictId(2)))
+  callers(repair.mend(tree, edited))
+}
+
+test "a transfer moves the calls that it splits, in both directions" {
+  heads = [person("en", 1, center), person("en", 1, center, village: 3)]
+  expect transferred(heads + [person("en", 1, 1, village: 2), person("en", 0, 3)])
+    == [center, center, 2, 1]
+}
+
+test "a split call stays if no local caller is free, understood and soon enough" {
+  start = [person("en", 1, center), person("en", 5, 1, village: 2), person("en", 5, 2, village: 2)]
+  expect transferred(start + [person("en", 0, center, village: 3)]) == [center, 1, 2, center]
+
+  south = [center, 4, 5].map(by => person("en mi", 1, by, village: 3))
+  expect transferred(start + south)[1] == 6
+  expect transferred(start + south + [person("en", 1, 6, village: 3)])[1] == 1
+  expect transferred(start + [south[0], person("mi", 1, 4, village: 3)])[1] == 1
+}
+
+test "a transfer leaves alone a call that already crossed a border" {
+  contacts = [
+    person("en", 1, center),
+    person("en", 1, center, village: 3),
+    person("en", 0, 1, village: 3),
+  ]
+  expect transferred(contacts) == [center, center, 1]
+}
+
 test "a full tree takes a replacement, but no more contacts" {
   var tree = tree_of("en", 0, List.filled(quota, person("en", 0, nobody)))
   apply(edit tree, :everywhere, :replace_contact(ContactId(1), ContactId(-1), details("en", 0)))
@@ -54,6 +87,7 @@ type Step =
   | remove(u8)
   | replace(u8, Drawn)
   | merge(u8, u8)
+  | transfer(Few, Bool)
 
 fn Drawn.details(self) -> Details {
   details(["en", "en mi", "mi sm", "sm"][@languages], @call_limit, @village + 1)
@@ -75,6 +109,8 @@ fn Step.as_edit(self, tree: Tree, new_id: ContactId) -> Edit {
     :remove(who) => :remove_contact(pick(tree, who))
     :replace(who, drawn) => :replace_contact(pick(tree, who), new_id, drawn.details())
     :merge(who, into) => :merge_contacts(pick(tree, who), pick(tree, into))
+    :transfer(village, is_south) =>
+      :transfer_village(VillageId(village + 1), DistrictId(if is_south { 2 } else { 1 }))
   }
 }
 
@@ -86,8 +122,8 @@ test "every edit that's accepted can be mended" (first: [Drawn; 8], steps: List<
     mended = repair.mend(tree, edited)
     expect rules.is_sound(mended)
 
-    // A newcomer can't cost anyone their warning.
-    if step is :add(_) {
+    // Neither a newcomer nor a transfer can cost anyone their warning.
+    if step is :add(_) | :transfer(_, _) {
       rounds = mended.rounds()
       expect tree.rounds().all((id, _) => rounds.has(id))
     }

@@ -295,3 +295,44 @@ test "a merge that's refused changes nothing" {
     expect admin().get("/contacts").body == before
   })
 }
+
+// ## Districts
+
+test "a coordinator hands a village over, and its calls and their rights go with it" {
+  with_coast(2, () => {
+    _ = (add_contact("Ana", "en", 1), add_contact("Eru", "en", 1, village_id: 3))
+    _ = add_contact("Cai", "en", 0, village_id: 2)
+    expect links() == "1<center 2<center 3<1"
+
+    (north, south) = (add_coordinator("nia", 1), add_coordinator("sam", 2))
+    expect south.post("/villages/2/transfer", `{"district_id":2}`).status() == 403
+    expect north.post("/villages/2/transfer", `{"district_id":9}`).status() == 404
+    expect north.post("/villages/2/transfer", `{"district_id":2}`).status() == 200
+    expect links() == "1<center 2<center 3<2"
+    expect north.patch("/contacts/3", `{"name":"Kai"}`).status() == 403
+    expect south.patch("/contacts/3", `{"name":"Kai"}`).status() == 200
+  })
+}
+
+test "combined districts share their villages and coordinators, and keep their calls" {
+  with_four_contacts(() => {
+    north = add_coordinator("nia", 1)
+    expect north.post("/districts/2/merge", `{"into":1}`).status() == 403
+    expect admin().post("/districts/1/merge", `{"into":1}`).status() == 400
+    expect admin().post("/districts/1/merge", `{"into":2}`).json_at("reassigned") == "[]"
+    expect admin().get("/districts").json_at("items") == `[{"id":2,"name":"South"}]`
+    for village_id in [1, 3] {
+      expect north.post("/contacts", contact_json("Eru", "en", 0, village_id)).status() == 201
+    }
+  })
+}
+
+test "when two districts are merged into each other at once, one is left" {
+  with_coast(1, () => {
+    statuses = tasks.map_index(
+      2,
+      i => admin().post("/districts/{i + 1}/merge", "\{\"into\":{2 - i}}").status(),
+    )
+    expect statuses.sorted() == [200, 404] and admin().get("/districts").int_at("items.size") == 1
+  })
+}

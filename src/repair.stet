@@ -14,6 +14,7 @@ pub fn mend(before: Tree, take edited: Tree) -> Tree {
   var plan = Draft(before, edited)
   drop_unfit_calls(edit plan)
   reconnect(edit plan)
+  while bring_calls_home(edit plan) { reconnect(edit plan) }
   plan.write_callers(edit edited)
   edited
 }
@@ -36,6 +37,31 @@ fn drop_unfit_calls(edit plan: Draft) {
 
     for callee in callees[limit..] { plan.set_caller(callee, none) }
   }
+}
+
+// A move can put a district's border between a caller and a callee. Each such callee gets a local
+// caller if a good one is free, and otherwise stays where they are. Returns whether any moved, as
+// that frees calls for others.
+fn bring_calls_home(edit plan: Draft) -> Bool {
+  var has_moved = false
+  for node in 0..plan.people.size {
+    callee = plan.people[node]
+    caller = callee.caller else continue
+    if not callee.had_local_caller or callee.former_caller != caller { continue }
+    rank = rank_of(plan, caller, callee) else continue
+    if not rank.is_outsider { continue }
+
+    plan.set_caller(node, none)  // This rules out the callers in their own branch.
+    local = best_free_caller(
+      plan,
+      node,
+      other => not other.is_outsider and other.distance <= rank.distance,
+    )
+    plan.set_caller(node, local else caller)
+    if local is not none { has_moved = true }
+  }
+
+  has_moved
 }
 
 // Tries the ways to reach someone, least disturbing first, and starts again whenever one works. The
@@ -74,7 +100,7 @@ fn cut_off_by_urgency(plan: Draft) -> List<Node> {
 
 // Gives someone who is cut off the best caller who has a free call, if there is one.
 fn give_free_call(edit plan: Draft, node: Node) -> Bool {
-  caller = best_free_caller(plan, node) else return false
+  caller = best_free_caller(plan, node, _ => true) else return false
   plan.set_caller(node, caller)
   true
 }
@@ -135,7 +161,7 @@ fn make_room_by_dropping_a_call(edit plan: Draft, newcomer: Node) -> Bool {
   false
 }
 
-fn best_free_caller(plan: Draft, node: Node) -> Node? {
+fn best_free_caller(plan: Draft, node: Node, is_acceptable: fn(Rank) -> Bool) -> Node? {
   callee = plan.people[node]
   if callee.languages.all(language => plan.speakers[language].free == 0) { return none }
 
@@ -144,7 +170,7 @@ fn best_free_caller(plan: Draft, node: Node) -> Node? {
     if not caller.has_free_call() { continue }
     rank = rank_of(plan, candidate, callee) else continue
     if best is some((_, best_rank)) and best_rank <= rank { continue }
-    if caller.can_talk_to(callee) { best = (candidate, rank) }
+    if is_acceptable(rank) and caller.can_talk_to(callee) { best = (candidate, rank) }
   }
 
   best.map(((candidate, _)) => candidate)

@@ -66,6 +66,10 @@ pub data Tree {
   contacts: Map<ContactId, Contact> = Map(),
 }
 
+pub fn Tree.district_of(self, contact: Contact) -> DistrictId {
+  @villages[contact.details.village_id].district_id
+}
+
 // Whether this is a village of some other district.
 pub fn Tree.is_outside(self, village_id: VillageId, district_id: DistrictId) -> Bool {
   @villages.get(village_id) is some(village) and village.district_id != district_id
