@@ -336,3 +336,34 @@ test "when two districts are merged into each other at once, one is left" {
     expect statuses.sorted() == [200, 404] and admin().get("/districts").int_at("items.size") == 1
   })
 }
+
+// ## Rounds and gaps
+
+// One field of each item in a reply's list, as JSON.
+fn column(reply: Reply, list: Str, field: Str) -> Text {
+  size = reply.int_at("{list}.size")
+  List.filled_by(size, at => reply.json_at("{list}.{at}.{field}")).join(" ")
+}
+
+test "a village's rounds are those of its earliest contact" {
+  with_four_contacts(() => {
+    officer = add_duty_officer("olga")
+    expect column(officer.get("/villages"), "items", "rounds") == "1 2 null"
+    _ = add_contact("Eru", "sm", 0, village_id: 3)
+    expect column(officer.get("/villages"), "items", "rounds") == "1 2 3"
+    expect officer.get("/gaps").body == `{"revision":11,"villages":[],"contacts":[]}`
+  })
+}
+
+test "the gap list has everyone who is cut off, and says why" {
+  with_four_contacts(() => {
+    _ = admin().patch("/contacts/1", `{"languages":["en"],"call_limit":0}`)
+    _ = admin().patch("/contacts/2", `{"languages":["sm"]}`)
+    _ = admin().patch("/contacts/3", `{"call_limit":0}`)
+    gaps = add_duty_officer("olga").get("/gaps")
+    expect column(gaps, "contacts", "id") == "1 2 4"
+    expect column(gaps, "contacts", "reason")
+      == `"no_free_call" "no_shared_language" "caller_cut_off"`
+    expect column(gaps, "villages", "name") == `"Aro" "Cove"`
+  })
+}

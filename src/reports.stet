@@ -6,14 +6,17 @@ import json { Json }
 import server/db { Tx }
 import server/http { SignedIn }
 import server/verbs { Verbs }
+import ./coverage { Gap }
 import ./store
-import ./tree { Caller, Center, Contact, ContactId, Details, DistrictId }
+import ./tree { Caller, Center, Contact, ContactId, Details, DistrictId, Tree, VillageId }
 
 pub fn add_routes(edit router: http.Router<Text>) {
   router.query("GET /center", show_center)
   router.query("GET /districts", list_districts)
+  router.query("GET /villages", list_villages)
   router.query("GET /contacts", list_contacts)
   router.query("GET /contacts/:id", show_contact)
+  router.query("GET /gaps", list_gaps)
 }
 
 // Each list is the whole of one revision, since pages of different revisions wouldn't fit together.
@@ -29,6 +32,21 @@ fn list_districts(_: SignedIn<Text>, edit tx: Tx) -> Listing<DistrictView> {
   store.Saved { revision, tree } = store.load(edit tx)
   items = tree.districts.map((id, district) => DistrictView { id, name: district.name })
   Listing { revision, items }
+}
+
+data VillageView { id: VillageId, name: Text, district_id: DistrictId, rounds: Int? }
+VillageView is Json { writes_null = true }
+
+fn village_views(tree: Tree) -> List<VillageView> {
+  rounds = coverage.village_rounds(tree)
+  tree.villages.map((id, village) => {
+    VillageView { id, name: village.name, district_id: village.district_id, rounds: rounds.get(id) }
+  })
+}
+
+fn list_villages(_: SignedIn<Text>, edit tx: Tx) -> Listing<VillageView> {
+  store.Saved { revision, tree } = store.load(edit tx)
+  Listing { revision, items: village_views(tree) }
 }
 
 data ContactView { id: ContactId, details: Flat<Details>, caller: Caller, round: Int? }
@@ -47,4 +65,13 @@ fn list_contacts(_: SignedIn<Text>, edit tx: Tx) -> Listing<ContactView> {
 fn show_contact(_: SignedIn<Text>, edit tx: Tx, id: ContactId) -> ContactView {
   tree = store.load(edit tx).tree
   ContactView(id, error.found(tree.contacts.get(id)), tree.rounds())
+}
+
+data GapList is Json { revision: Int, villages: List<VillageView>, contacts: List<Gap> }
+
+// The villages include any that has never had a contact.
+fn list_gaps(_: SignedIn<Text>, edit tx: Tx) -> GapList {
+  store.Saved { revision, tree } = store.load(edit tx)
+  villages = village_views(tree).filter(village => village.rounds is none)
+  GapList { revision, villages, contacts: coverage.gaps(tree) }
 }

@@ -1,0 +1,68 @@
+// How soon a warning reaches each village, and whom it doesn't reach.
+
+import format { Flat }
+import json { Json }
+import ./tree { Caller, ContactId, Details, DistrictId, Language, Name, Tree, VillageId }
+
+// Each village's round is that of its earliest contact. A village that isn't reached is left out.
+pub fn village_rounds(tree: Tree) -> Map<VillageId, Int> {
+  claim every id, round in tree.rounds() {
+    result.get(tree.contacts[id].details.village_id) is some(first) and first <= round
+  }
+
+  claim every village_id, first in result {
+    any id, round in tree.rounds() {
+      round == first and tree.contacts[id].details.village_id == village_id
+    }
+  }
+
+  var firsts = Map<VillageId, Int>()
+  for id, round in tree.rounds() {
+    village_id = tree.contacts[id].details.village_id
+    firsts[village_id] = min(round, firsts.get(village_id) else round)
+  }
+
+  firsts
+}
+
+pub type GapReason =
+  | no_shared_language  // Nobody who is reached speaks any of their languages.
+  | no_free_call        // Some do, but all of those are at their limit.
+  | caller_cut_off      // They have a caller, who is on the list too.
+
+pub data Gap { id: ContactId, details: Flat<Details>, caller: Caller, reason: GapReason }
+pub Gap is Json
+
+// The urgent gap list.
+pub fn gaps(tree: Tree) -> List<Gap> {
+  claim every id, _ in tree.contacts {
+    tree.rounds().has(id) or any gap in result { gap.id == id }
+  }
+
+  claim every gap in result { tree.contacts.has(gap.id) and not tree.rounds().has(gap.id) }
+
+  rounds = tree.rounds()
+  spoken = languages_of_reached(tree, rounds)
+  var list = List<Gap>()
+  for id, contact in tree.contacts {
+    if rounds.has(id) { continue }
+    reason: GapReason = if contact.caller is not :nobody {
+      :caller_cut_off
+    } else if contact.details.languages.any(language => spoken.has(language)) {
+      :no_free_call
+    } else {
+      :no_shared_language
+    }
+
+    list.push(Gap { id, details: Flat(contact.details), caller: contact.caller, reason })
+  }
+
+  list
+}
+
+fn languages_of_reached(tree: Tree, rounds: Map<ContactId, Int>) -> Set<Language> {
+  var spoken = Set.of(tree.center.languages)
+  for id, _ in rounds { spoken.extend(tree.contacts[id].details.languages) }
+
+  spoken
+}
