@@ -9,6 +9,7 @@ import ./access { Editor }
 import ./edits { Corrections, Edit }
 import ./repair
 import ./rules
+import ./sheets
 import ./store
 import ./tree { Caller, Center, ContactId, Details, District, DistrictId, Tree, Village, VillageId }
 
@@ -98,6 +99,7 @@ data Outcome is Json {
   revision: Int,
   reassigned: List<Reassignment>,
   cut_off: List<ContactId>,  // Those whom this change put on the gap list.
+  revised_sheets: List<Caller>,
 }
 
 // Edits the tree, mends it and saves it.
@@ -112,10 +114,14 @@ fn make(edit tx: Tx, editor: SignedIn<Text>, change: Edit) -> Outcome {
 
   after = repair.mend(before, edited)
   if not rules.is_sound(after) { panic("the repair broke a rule") }
+  revision = store.save(edit tx, locked, after)
+  revised_sheets = sheets.revised(sheets.sheets_of(before), sheets.sheets_of(after))
+  store.mark_sheets_revised(edit tx, revised_sheets, revision)
   Outcome {
-    revision: store.save(edit tx, locked, after),
+    revision,
     reassigned: reassignments(before, after),
     cut_off: newly_cut_off(before, after),
+    revised_sheets,
   }
 }
 

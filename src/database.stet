@@ -67,5 +67,12 @@ pub Migrations is db.Schema {
             check ((role = 'coordinator') = (district_id is not null))
         """,
     ),
+
+    // When each caller's sheet last changed. A row outlives its contact, so that the sheet can be
+    // withdrawn.
+    db.step(
+      "create_sheet",
+      "create table sheet (holder bigint primary key, revision bigint not null)",
+    ),
   ]
 }

@@ -114,7 +114,7 @@ fn links() -> Text {
 test "new contacts are given callers, and outlast a restart" {
   with_coast(1, () => {
     expect add_contact("Ana", "en mi", 1).body
-      == `{"id":1,"revision":7,"reassigned":[{"contact_id":1,"from":"nobody","to":"center"}],"cut_off":[]}`
+      == `{"id":1,"revision":7,"reassigned":[{"contact_id":1,"from":"nobody","to":"center"}],"cut_off":[],"revised_sheets":["center"]}`
     expect add_contact("Ben", "mi", 0).json_at("reassigned.0.to") == `{"contact":1}`
     expect add_contact("Cai", "sm", 0).json_at("cut_off") == "[3]"
 
@@ -365,5 +365,32 @@ test "the gap list has everyone who is cut off, and says why" {
     expect column(gaps, "contacts", "reason")
       == `"no_free_call" "no_shared_language" "caller_cut_off"`
     expect column(gaps, "villages", "name") == `"Aro" "Cove"`
+  })
+}
+
+// ## Call sheets
+
+test "a sheet lists each call, with the languages to use" {
+  with_four_contacts(() => {
+    reply = add_duty_officer("olga").get("/call-sheets")
+    expect column(reply, "sheets", "caller") == `"center" {"contact":1} {"contact":2}`
+    expect reply.json_at("sheets.2")
+      == `{"caller":{"contact":2},"name":"Ben","calls":[{"id":4,"name":"Dee","phones":["+64555"],"village":"Aro","languages":["sm"]}]}`
+  })
+}
+
+test "a duty officer gets just the sheets that have changed since their last look" {
+  with_four_contacts(() => {
+    officer = add_duty_officer("olga")
+    expect officer.get("/call-sheets?since=10").body == `{"revision":10,"sheets":[],"withdrawn":[]}`
+    expect admin().patch("/contacts/4", `{"phones":["111"]}`).json_at("revised_sheets")
+      == `[{"contact":2}]`
+    expect column(officer.get("/call-sheets?since=10"), "sheets", "name") == `"Ben"`
+
+    _ = admin().delete("/contacts/2")
+    reply = officer.get("/call-sheets?since=11")
+    expect column(reply, "sheets", "name") == `"Ana"`
+      and reply.json_at("withdrawn") == `[{"contact":2}]`
+    expect officer.get("/call-sheets?since=13").status() == 400
   })
 }

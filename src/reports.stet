@@ -7,6 +7,7 @@ import server/db { Tx }
 import server/http { SignedIn }
 import server/verbs { Verbs }
 import ./coverage { Gap }
+import ./sheets { Sheet }
 import ./store
 import ./tree { Caller, Center, Contact, ContactId, Details, DistrictId, Tree, VillageId }
 
@@ -17,6 +18,7 @@ pub fn add_routes(edit router: http.Router<Text>) {
   router.query("GET /contacts", list_contacts)
   router.query("GET /contacts/:id", show_contact)
   router.query("GET /gaps", list_gaps)
+  router.query("GET /call-sheets", list_sheets)
 }
 
 // Each list is the whole of one revision, since pages of different revisions wouldn't fit together.
@@ -74,4 +76,22 @@ fn list_gaps(_: SignedIn<Text>, edit tx: Tx) -> GapList {
   store.Saved { revision, tree } = store.load(edit tx)
   villages = village_views(tree).filter(village => village.rounds is none)
   GapList { revision, villages, contacts: coverage.gaps(tree) }
+}
+
+data Since is http.Query { since: Int? = none }
+data SheetList is Json { revision: Int, sheets: List<Sheet>, withdrawn: List<Caller> }
+
+// Every sheet, or with `since`, what brings that revision's sheets up to date.
+fn list_sheets(_: SignedIn<Text>, edit tx: Tx, query: Since) -> SheetList {
+  store.Saved { revision, tree } = store.load(edit tx)
+  current = sheets.sheets_of(tree)
+  since = query.since else return SheetList { revision, sheets: current.values(), withdrawn: [] }
+  error.check(0 <= since <= revision, "There's no such revision.", code: "unknown_revision")
+
+  callers = store.sheets_revised_since(edit tx, since)
+  SheetList {
+    revision,
+    sheets: callers.filter_map(caller => copy current.get(caller)),
+    withdrawn: callers.filter(caller => not current.has(caller)),
+  }
 }

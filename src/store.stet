@@ -6,7 +6,7 @@ import server/row
 import server/tables
 import ./rules
 import ./tree {
-  Center, Contact, ContactId, Details, District, DistrictId, Tree, Village, VillageId,
+  Caller, Center, Contact, ContactId, Details, District, DistrictId, Tree, Village, VillageId,
 }
 
 // The center's table has one row, which has this id.
@@ -46,6 +46,12 @@ fn ContactRow.contact(self) -> Contact {
     },
   }
 }
+
+// A sheet's holder is a contact's id, or this for the center.
+const center_holder = 0
+
+data SheetRow is Row { holder: Int, revision: Int }
+SheetRow is tables.Shared { name = "sheet" }
 
 // Each saved change adds one to the revision.
 pub data Saved { revision: Int, tree: Tree }
@@ -128,6 +134,25 @@ fn written<K: Key, V: Equal, R>(
   after.filter_map((id, value) => {
     if before.get(id) is some(last) and last == value { none } else { some(to_row(id, value)) }
   })
+}
+
+pub fn mark_sheets_revised(edit tx: Tx, callers: [Caller], revision: Int) {
+  rows = callers.map(caller => SheetRow {
+    holder: match caller {
+      :center => center_holder
+      :contact(id) => Int(id)
+      :nobody => panic("only a caller has a sheet")
+    },
+    revision,
+  })
+
+  _ = tx.insert_all(SheetRow.rows(), rows, "(holder) do update set revision = excluded.revision")
+}
+
+// The callers whose sheets have changed since a revision, with the center first.
+pub fn sheets_revised_since(edit tx: Tx, revision: Int) -> List<Caller> {
+  tx.all<Int>("select holder from {SheetRow.rows()} where revision > {revision} order by holder")
+    .map(holder => if holder == center_holder { :center } else { :contact(ContactId(holder)) })
 }
 
 pub fn new_district_id(edit tx: Tx) -> DistrictId {
