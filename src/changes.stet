@@ -24,6 +24,7 @@ pub fn add_routes(edit router: http.Router<Text>) {
   router.change("DELETE /contacts/:id", remove_contact)
   router.change("POST /contacts/:id/replace", replace_contact)
   router.change("POST /contacts/:id/merge", merge_contact)
+  router.change("PUT /contacts/:id/caller", assign_caller)
 }
 
 fn set_center(editor: Editor, edit tx: Tx, center: Center) -> Outcome {
@@ -86,6 +87,12 @@ data ContactMerge is Json { into: ContactId }
 
 fn merge_contact(editor: Editor, edit tx: Tx, id: ContactId, merge: ContactMerge) -> Outcome {
   make(edit tx, editor.caller, :merge_contacts(id, merge.into))
+}
+
+data Assignment is Json { caller: Caller }
+
+fn assign_caller(editor: Editor, edit tx: Tx, id: ContactId, assignment: Assignment) -> Outcome {
+  make(edit tx, editor.caller, :assign_caller(id, assignment.caller))
 }
 
 fn created(id: Int, take outcome: Outcome) -> Created<Outcome> {

@@ -4,8 +4,8 @@
 import json { Json }
 import ./rules
 import ./tree {
-  CallLimit, Languages, Name, Phones, Center, Contact, ContactId, Details, District, DistrictId,
-  Tree, Village, VillageId,
+  Language, Caller, CallLimit, Languages, Name, Phones, Center, Contact, ContactId, Details,
+  District, DistrictId, Tree, Village, VillageId,
 }
 
 // Every request reads the whole tree, so each kind of record has a quota.
@@ -22,6 +22,7 @@ pub type Edit =
   | remove_contact(ContactId)
   | replace_contact(leaver: ContactId, successor: ContactId, details: Details)
   | merge_contacts(duplicate: ContactId, survivor: ContactId)
+  | assign_caller(ContactId, Caller)
 
 // The details to change. The others are kept.
 pub data Corrections {
@@ -37,15 +38,18 @@ pub Corrections is Json { null_is_none = false }
 // What an editor may change.
 pub type Reach = everywhere | district(DistrictId)
 
-pub table Refusal   | status: u16 | message: Literal {
-  unknown_district  | 404         | "There's no such district."
-  unknown_village   | 404         | "There's no such village."
-  unknown_contact   | 404         | "There's no such contact."
-  last_contact      | 409         | "That's the village's last contact. Add another first, or replace them."
-  merge_with_itself | 400         | "A record can't be merged into itself."
-  too_much_to_merge | 409         | "Together they have more phones or languages than a contact can."
-  out_of_reach      | 403         | "A coordinator may only change their own district's contacts and villages."
-  over_quota        | 409         | "The tree can't hold any more of those."
+pub table Refusal    | status: u16 | message: Literal {
+  unknown_district   | 404         | "There's no such district."
+  unknown_village    | 404         | "There's no such village."
+  unknown_contact    | 404         | "There's no such contact."
+  last_contact       | 409         | "That's the village's last contact. Add another first, or replace them."
+  merge_with_itself  | 400         | "A record can't be merged into itself."
+  too_much_to_merge  | 409         | "Together they have more phones or languages than a contact can."
+  no_shared_language | 409         | "The two share no language."
+  no_free_call       | 409         | "That caller is at their limit."
+  no_chain           | 409         | "That would leave the contact with no chain from the center."
+  out_of_reach       | 403         | "A coordinator may only change their own district's contacts and villages."
+  over_quota         | 409         | "The tree can't hold any more of those."
 }
 
 // A tree whose edit is refused may be half changed, so it has to be dropped.
@@ -81,6 +85,7 @@ pub fn apply(edit tree: Tree, reach: Reach, change: Edit) {
     :replace_contact(leaver, successor, details) =>
       replace_contact(edit tree, leaver, successor, details)
     :merge_contacts(duplicate, survivor) => merge_contacts(edit tree, duplicate, survivor)
+    :assign_caller(id, caller) => assign_caller(edit tree, id, caller)
   }
 }
 
@@ -163,6 +168,29 @@ fn comes_before(tree: Tree, first: ContactId, second: ContactId) -> Bool {
   depths.get(first) is some(ours) and not (depths.get(second) is some(theirs) and theirs <= ours)
 }
 
+// A caller who is chosen by hand is refused if they don't fit, since the repair would undo that.
+fn assign_caller(edit tree: Tree, id: ContactId, caller: Caller) {
+  contact = tree.contacts.get(id) else fail Refusal.unknown_contact
+  (languages, call_limit): ([Language], Int) = match caller {
+    :nobody => fail Refusal.no_chain
+    :center => (tree.center.languages, tree.center.call_limit)
+    :contact(above) => {
+      details = (tree.contacts.get(above) else fail Refusal.unknown_contact).details
+      (details.languages, details.call_limit)
+    }
+  }
+
+  if not contact.details.languages.any(language => languages.has(language)) {
+    fail Refusal.no_shared_language
+  }
+
+  other_calls = tree.contacts.count((other_id, other) => other_id != id and other.caller == caller)
+  if other_calls >= call_limit { fail Refusal.no_free_call }
+
+  tree.contacts[id].caller = caller
+  if not tree.rounds().has(id) { fail Refusal.no_chain }
+}
+
 fn hand_over_calls(edit tree: Tree, from: ContactId, to: ContactId) {
   claim tree.differs_only_in_callers(old tree)
 
@@ -191,6 +219,8 @@ fn is_local(tree: Tree, own: DistrictId, change: Edit) -> Bool {
       and not (corrections.village_id is some(village_id) and tree.is_outside(village_id, own))
     :merge_contacts(duplicate, survivor) =>
       not tree.lives_outside(duplicate, own) and not tree.lives_outside(survivor, own)
+    :assign_caller(id, caller) => not tree.lives_outside(id, own)
+      and not (caller is :contact(above) and tree.lives_outside(above, own))
     :remove_contact(id) => not tree.lives_outside(id, own)
     :replace_contact(leaver, _, details) =>
       not tree.lives_outside(leaver, own) and not tree.is_outside(details.village_id, own)

@@ -87,6 +87,7 @@ type Step =
   | remove(u8)
   | replace(u8, Drawn)
   | merge(u8, u8)
+  | assign(u8, u8)
   | transfer(Few, Bool)
 
 fn Drawn.details(self) -> Details {
@@ -109,6 +110,7 @@ fn Step.as_edit(self, tree: Tree, new_id: ContactId) -> Edit {
     :remove(who) => :remove_contact(pick(tree, who))
     :replace(who, drawn) => :replace_contact(pick(tree, who), new_id, drawn.details())
     :merge(who, into) => :merge_contacts(pick(tree, who), pick(tree, into))
+    :assign(who, caller) => :assign_caller(pick(tree, who), :contact(pick(tree, caller)))
     :transfer(village, is_south) =>
       :transfer_village(VillageId(village + 1), DistrictId(if is_south { 2 } else { 1 }))
   }
@@ -122,8 +124,8 @@ test "every edit that's accepted can be mended" (first: [Drawn; 8], steps: List<
     mended = repair.mend(tree, edited)
     expect rules.is_sound(mended)
 
-    // Neither a newcomer nor a transfer can cost anyone their warning.
-    if step is :add(_) | :transfer(_, _) {
+    // These take no caller or call away, so they can't cost anyone their warning.
+    if step is :add(_) | :transfer(_, _) | :assign(_, _) {
       rounds = mended.rounds()
       expect tree.rounds().all((id, _) => rounds.has(id))
     }

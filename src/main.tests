@@ -394,3 +394,27 @@ test "a duty officer gets just the sheets that have changed since their last loo
     expect officer.get("/call-sheets?since=13").status() == 400
   })
 }
+
+// ## Callers chosen by hand
+
+fn assign(client: TestClient, id: Int, caller: Int) -> Reply {
+  body = json.object().object("caller", json.object().put("contact", caller)).finish()
+  client.put("/contacts/{id}/caller", body)
+}
+
+test "a caller can be chosen by hand, but only one who fits" {
+  with_four_contacts(() => {
+    north = add_coordinator("nia", 1)
+    expect assign(north, 3, 2).status() == 200 and links() == "1<center 2<1 3<2 4<2"
+    expect assign(north, 3, 2).json_at("reassigned") == "[]"
+    expect assign(north, 4, 1).text_at("code") == "no_shared_language"
+    expect north.put("/contacts/3/caller", `{"caller":"center"}`).text_at("code") == "no_free_call"
+    expect assign(north, 1, 3).text_at("code") == "no_chain"
+    expect assign(north, 3, 3).text_at("code") == "no_chain"
+    expect assign(north, 3, 9).status() == 404
+
+    _ = add_contact("Eru", "en", 1, village_id: 3)
+    expect assign(north, 3, 5).status() == 403 and assign(north, 5, 3).status() == 403
+    expect links() == "1<center 2<1 3<2 4<2 5<1"
+  })
+}
