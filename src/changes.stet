@@ -11,13 +11,17 @@ import ./repair
 import ./rules
 import ./sheets
 import ./store
-import ./tree { Caller, Center, ContactId, Details, District, DistrictId, Tree, Village, VillageId }
+import ./tree {
+  Name, Caller, Center, ContactId, Details, District, DistrictId, Tree, Village, VillageId,
+}
 
 pub fn add_routes(edit router: http.Router<Text>) {
   router.change("PUT /center", set_center)
   router.change("POST /districts", add_district)
   router.change("POST /districts/:id/merge", merge_district)
   router.change("POST /villages", add_village)
+  router.change("PATCH /villages/:id", rename_village)
+  router.change("DELETE /villages/:id", remove_village)
   router.change("POST /villages/:id/transfer", transfer_village)
   router.change("POST /contacts", add_contact)
   router.change("PATCH /contacts/:id", update_contact)
@@ -52,6 +56,16 @@ fn merge_district(
 fn add_village(editor: Editor, edit tx: Tx, village: Village) -> Created<Outcome> {
   id = store.new_village_id(edit tx)
   created(Int(id), make(edit tx, editor.caller, :add_village(id, village)))
+}
+
+data Renaming is Json { name: Name }
+
+fn rename_village(editor: Editor, edit tx: Tx, id: VillageId, renaming: Renaming) -> Outcome {
+  make(edit tx, editor.caller, :rename_village(id, renaming.name))
+}
+
+fn remove_village(editor: Editor, edit tx: Tx, id: VillageId) -> Outcome {
+  make(edit tx, editor.caller, :remove_village(id))
 }
 
 data Transfer is Json { district_id: DistrictId }

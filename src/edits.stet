@@ -16,7 +16,9 @@ pub type Edit =
   | add_district(DistrictId, District)
   | merge_districts(closed: DistrictId, survivor: DistrictId)
   | add_village(VillageId, Village)
+  | rename_village(VillageId, Name)
   | transfer_village(VillageId, DistrictId)
+  | remove_village(VillageId)
   | add_contact(ContactId, Details)
   | update_contact(ContactId, Corrections)
   | remove_contact(ContactId)
@@ -38,18 +40,19 @@ pub Corrections is Json { null_is_none = false }
 // What an editor may change.
 pub type Reach = everywhere | district(DistrictId)
 
-pub table Refusal    | status: u16 | message: Literal {
-  unknown_district   | 404         | "There's no such district."
-  unknown_village    | 404         | "There's no such village."
-  unknown_contact    | 404         | "There's no such contact."
-  last_contact       | 409         | "That's the village's last contact. Add another first, or replace them."
-  merge_with_itself  | 400         | "A record can't be merged into itself."
-  too_much_to_merge  | 409         | "Together they have more phones or languages than a contact can."
-  no_shared_language | 409         | "The two share no language."
-  no_free_call       | 409         | "That caller is at their limit."
-  no_chain           | 409         | "That would leave the contact with no chain from the center."
-  out_of_reach       | 403         | "A coordinator may only change their own district's contacts and villages."
-  over_quota         | 409         | "The tree can't hold any more of those."
+pub table Refusal      | status: u16 | message: Literal {
+  unknown_district     | 404         | "There's no such district."
+  unknown_village      | 404         | "There's no such village."
+  unknown_contact      | 404         | "There's no such contact."
+  last_contact         | 409         | "That's the village's last contact. Add another first, or replace them."
+  village_has_contacts | 409         | "Only a village with no contacts can be removed."
+  merge_with_itself    | 400         | "A record can't be merged into itself."
+  too_much_to_merge    | 409         | "Together they have more phones or languages than a contact can."
+  no_shared_language   | 409         | "The two share no language."
+  no_free_call         | 409         | "That caller is at their limit."
+  no_chain             | 409         | "That would leave the contact with no chain from the center."
+  out_of_reach         | 403         | "A coordinator may only change their own district's contacts and villages."
+  over_quota           | 409         | "The tree can't hold any more of those."
 }
 
 // A tree whose edit is refused may be half changed, so it has to be dropped.
@@ -71,10 +74,18 @@ pub fn apply(edit tree: Tree, reach: Reach, change: Edit) {
       if not tree.districts.has(village.district_id) { fail Refusal.unknown_district }
       add(edit tree.villages, id, village)
     }
+    :rename_village(id, name) => {
+      edit village = tree.villages.get(id) else fail Refusal.unknown_village
+      village.name = name
+    }
     :transfer_village(id, district_id) => {
       if not tree.districts.has(district_id) { fail Refusal.unknown_district }
       edit village = tree.villages.get(id) else fail Refusal.unknown_village
       village.district_id = district_id
+    }
+    :remove_village(id) => {
+      if tree.has_contact_in(id) { fail Refusal.village_has_contacts }
+      if tree.villages.swap_remove(id) is none { fail Refusal.unknown_village }
     }
     :add_contact(id, details) => add_contact(edit tree, id, Contact { details })
     :update_contact(id, corrections) => update_contact(edit tree, id, corrections)
@@ -202,9 +213,7 @@ fn hand_over_calls(edit tree: Tree, from: ContactId, to: ContactId) {
 
 // Called once someone has left the village.
 fn check_has_contact(tree: Tree, village_id: VillageId) {
-  if not tree.contacts.any((_, contact) => contact.details.village_id == village_id) {
-    fail Refusal.last_contact
-  }
+  if not tree.has_contact_in(village_id) { fail Refusal.last_contact }
 }
 
 // Whether the coordinator of `own` may ask for this. An id that names nothing passes here, so that
@@ -213,7 +222,8 @@ fn is_local(tree: Tree, own: DistrictId, change: Edit) -> Bool {
   match change {
     :set_center(_) | :add_district(_, _) | :merge_districts(_, _) => false
     :add_village(_, village) => village.district_id == own
-    :transfer_village(id, _) => not tree.is_outside(id, own)
+    :rename_village(id, _) | :transfer_village(id, _) | :remove_village(id) =>
+      not tree.is_outside(id, own)
     :add_contact(_, details) => not tree.is_outside(details.village_id, own)
     :update_contact(id, corrections) => not tree.lives_outside(id, own)
       and not (corrections.village_id is some(village_id) and tree.is_outside(village_id, own))

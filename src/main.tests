@@ -418,3 +418,18 @@ test "a caller can be chosen by hand, but only one who fits" {
     expect links() == "1<center 2<1 3<2 4<2 5<1"
   })
 }
+
+// ## Mistaken villages
+
+test "a village can be renamed, and removed only if it has no contacts" {
+  with_four_contacts(() => {
+    north = add_coordinator("nia", 1)
+    expect north.patch("/villages/2", `{"name":"Bight"}`).json_at("revised_sheets")
+      == `[{"contact":1}]`
+    expect north.patch("/villages/3", `{"name":"Bight"}`).status() == 403
+    expect north.delete("/villages/2").text_at("code") == "village_has_contacts"
+    expect north.delete("/villages/3").status() == 403
+    expect admin().delete("/villages/3").status() == 200
+    expect column(north.get("/villages"), "items", "name") == `"Aro" "Bight"`
+  })
+}

@@ -116,6 +116,8 @@ pub fn save(edit tx: Tx, locked: Locked, after: Tree) -> Int {
 
   gone_contacts = gone(before.contacts, after.contacts)
   tx.execute("delete from {ContactRow.rows()} where id = any({gone_contacts})")
+  gone_villages = gone(before.villages, after.villages)
+  tx.execute("delete from {VillageRow.rows()} where id = any({gone_villages})")
   gone_districts = gone(before.districts, after.districts)
   tx.execute("delete from {DistrictRow.rows()} where id = any({gone_districts})")
   revision

@@ -70,6 +70,10 @@ pub fn Tree.district_of(self, contact: Contact) -> DistrictId {
   @villages[contact.details.village_id].district_id
 }
 
+pub fn Tree.has_contact_in(self, village_id: VillageId) -> Bool {
+  @contacts.any((_, contact) => contact.details.village_id == village_id)
+}
+
 // Whether this is a village of some other district.
 pub fn Tree.is_outside(self, village_id: VillageId, district_id: DistrictId) -> Bool {
   @villages.get(village_id) is some(village) and village.district_id != district_id
