@@ -1,6 +1,7 @@
 // The tables.
 
 import server/db
+import server/db_rules
 import server/idempotency_sql
 
 pub type Migrations {}
@@ -73,6 +74,45 @@ pub Migrations is db.Schema {
     db.step(
       "create_sheet",
       "create table sheet (holder bigint primary key, revision bigint not null)",
+    ),
+
+    // The server checks these on the tree that it means to save. The database checks them again on
+    // the rows, whichever program wrote them.
+    db_rules.always(
+      "center_keeps_limit",
+      "center",
+      "call_limit >= (select count(*) from contact where contact.center_id = center.id)",
+    ),
+    db_rules.always(
+      "contact_keeps_limit",
+      "contact",
+      "call_limit >= (select count(*) from contact callee where callee.caller_id = contact.id)",
+    ),
+    db_rules.always(
+      "center_is_understood",
+      "contact",
+      """
+        not exists (select 1 from center
+          where center.id = contact.center_id and not center.languages && contact.languages)
+        """,
+    ),
+    db_rules.always(
+      "caller_is_understood",
+      "contact",
+      """
+        not exists (select 1 from contact caller
+          where caller.id = contact.caller_id and not caller.languages && contact.languages)
+        """,
+    ),
+    db_rules.on_delete(
+      "last_contact_is_not_deleted",
+      "contact",
+      "exists (select 1 from contact where contact.village_id = old.village_id)",
+    ),
+    db_rules.on_update(
+      "last_contact_is_not_moved",
+      "contact",
+      "exists (select 1 from contact where contact.village_id = old.village_id)",
     ),
   ]
 }

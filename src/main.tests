@@ -2,6 +2,7 @@
 
 import json
 import keys { FakeKeys }
+import sql
 import tasks
 import server/db { Schema }
 import server/scenarios { Reply, TestClient, anonymous, as_user, kill, start }
@@ -432,4 +433,28 @@ test "a village can be renamed, and removed only if it has no contacts" {
     expect admin().delete("/villages/3").status() == 200
     expect column(north.get("/villages"), "items", "name") == `"Aro" "Bight"`
   })
+}
+
+// ## The database's own rules
+
+test "the database refuses rows that break a rule" {
+  with_four_contacts(() => {
+    with db.Pool = db.new_pool(), db.Db = test_db.of_scene() {
+      bad_writes: List<(Sql, Str)> = [
+        ("update center set call_limit = 0", "center_keeps_limit"),
+        ("update contact set call_limit = 1 where id = 1", "contact_keeps_limit"),
+        ("update center set languages = array['sm']", "center_is_understood"),
+        ("update contact set languages = array['en'] where id = 2", "caller_is_understood"),
+        ("delete from contact where id = 3", "last_contact_is_not_deleted"),
+        ("update contact set village_id = 1 where id = 3", "last_contact_is_not_moved"),
+        ("update contact set center_id = 1 where id = 2", "one_caller"),
+      ]
+      for (statement, rule) in bad_writes { expect refusal_of(statement).contains(rule) }
+    }
+  })
+}
+
+fn refusal_of(statement: Sql) -> Text {
+  _ = db.execute(db.unchecked(statement)) catch e { return e.operator_message() }
+  "it was saved"
 }
