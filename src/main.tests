@@ -4,8 +4,9 @@ import json
 import keys { FakeKeys }
 import sql
 import tasks
+import server/access_test { Customer }
 import server/db { Schema }
-import server/scenarios { Reply, TestClient, anonymous, as_user, kill, start }
+import server/scenarios { Reply, TestClient, anonymous, as_user, becomes_true, kill, start }
 import server/test_db
 
 with scenarios
@@ -457,4 +458,56 @@ test "the database refuses rows that break a rule" {
 fn refusal_of(statement: Sql) -> Text {
   _ = db.execute(db.unchecked(statement)) catch e { return e.operator_message() }
   "it was saved"
+}
+
+// ## Failures and roles
+
+test "a removal and its repair are saved together or not at all, whatever fails" {
+  set_time_limit(5m)
+  with_four_contacts(() => {
+    client = admin().with_header("idempotency-key", "k")
+    first = simulate(() => client.delete("/contacts/1"))
+    expect becomes_true(5m, () => admin().get("/center").end is :status(200))
+
+    (saved, sheets) = (links(), admin().get("/call-sheets?since=10"))
+    is_removed = saved == "2<center 3<2 4<2"
+    expect is_removed or (saved == "1<center 2<1 3<1 4<2" and first.end is not :status(200))
+    expect sheets.int_at("sheets.size") == if is_removed { 2 } else { 0 }
+    expect client.delete("/contacts/1").int_at("revision") == 11
+  })
+}
+
+// Each customer is a district, whose people all work for the one center.
+fn set_up_district(name: Str) -> Customer {
+  _ = set_center("en", 9)
+  named = json.object().put("name", name).finish()
+  (district_id, spare_id) =
+    (admin().post("/districts", named).int_at("id"), admin().post("/districts", named).int_at("id"))
+  _ = admin().post("/districts/{spare_id}/merge", json.object().put("into", district_id).finish())
+  (coordinator, officer) = (add_coordinator(name, district_id), add_duty_officer("{name} on duty"))
+
+  (village_id, empty_id) =
+    (add_village(name, district_id).int_at("id"), add_village(name, district_id).int_at("id"))
+  ids = List.filled_by(5, _ => add_contact(name, "en", 2, village_id).int_at("id"))
+  _ = assign(coordinator, ids[1], ids[0])
+  _ = coordinator.post("/contacts/{ids[4]}/merge", json.object().put("into", ids[3]).finish())
+  _ = coordinator.delete("/villages/{empty_id}")
+  _ = add_village(name, district_id)
+  Customer {
+    people: [coordinator, officer],
+    staff: [admin()],
+    staff_only: ["/accounts/*", "PUT /center", "POST /districts/*"],
+    refused: [(officer, "POST PUT PATCH DELETE /*")],
+    never_changes: [
+      ([coordinator], "select id, role, district_id, token_hash::text from account"),
+      ([coordinator], "select * from district"),
+      ([coordinator], "select languages, call_limit from center"),
+    ],
+  }
+}
+
+// This finds each route by itself, including any that's added later.
+test "each route keeps to the caller's role" {
+  set_time_limit(5m)
+  access_test.run(with_server, set_up_district, [:shared("/*")], read_rows: test_db.rows)
 }
