@@ -154,3 +154,54 @@ pub fn Draft.branch_sizes(self) -> List<Int> {
 
   sizes
 }
+
+// Whether anyone who is reached shares a language with this person.
+pub fn Draft.is_understood(self, node: Node) -> Bool {
+  @people[node].languages.any(language => @speakers[language].reached > 0)
+}
+
+// The languages of those in a branch who have a free call.
+pub fn Draft.free_languages_in_branch(self, top: Node) -> Set<Size> {
+  var languages = Set<Size>()
+  for node in @branch(top) {
+    if @people[node].has_free_call() { languages.extend(@people[node].languages) }
+  }
+
+  languages
+}
+
+// For each person, whether they're reached and could move to a free call outside their own branch.
+pub fn Draft.who_can_move(self) -> List<Bool> {
+  (sizes, reached) = (@branch_sizes(), @branch(center))
+
+  // Seat everyone in a row, so that each branch is a run of seats that begins with its top.
+  var seats = List.filled(@people.size, 0)
+  for node in reached {
+    var next = seats[node] + 1
+    for callee in @people[node].callees {
+      seats[callee] = next
+      next += sizes[callee]
+    }
+  }
+
+  // For each language, the first and last seats of its speakers who have a free call.
+  var spans = List<(Int, Int)?>.filled(@speakers.size, none)
+  for node in reached {
+    if not @people[node].has_free_call() { continue }
+    seat = seats[node]
+    for language in @people[node].languages {
+      (first, last) = spans[language] else (seat, seat)
+      spans[language] = (min(first, seat), max(last, seat))
+    }
+  }
+
+  var can_move = List.filled(@people.size, false)
+  for node in reached {
+    can_move[node] = @people[node].languages.any(language => {
+      spans[language] is some((first, last))
+        and (first < seats[node] or last >= seats[node] + sizes[node])
+    })
+  }
+
+  can_move
+}

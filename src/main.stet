@@ -14,10 +14,16 @@ import ./changes
 import ./database
 import ./reports
 
+// Rebuilding a whole tree of the largest size takes seconds, during which its transaction is idle.
+const longest_repair = 20s
+
 fn add_routes(edit router: http.Router<Text>) {
   accounts.add_routes(edit router)
-  changes.add_routes(edit router)
-  reports.add_routes(edit router)
+  router.with(http.Options { cpu: longest_repair }, group => {
+    changes.add_routes(edit group)
+    reports.add_routes(edit group)
+  })
+
   router.health("/healthz", () => true)
 }
 
@@ -38,6 +44,7 @@ fn main() {
 
   // Any change may touch any part of the tree, so changes take turns by one lock, in store.stet.
   var opened = db.open_from_settings(db.all_read_committed())
+  opened.idle_transaction_timeout = longest_repair
   opened.migrate<database.Migrations>()
 
   // Up to four cores serve requests. They share what's created above, and the database's

@@ -79,10 +79,14 @@ fn reconnect(edit plan: Draft) {
     }
 
     if has_progress { continue }
-    if heads.any(node => make_room(edit plan, node)) { continue }
+
+    var survey = Survey { can_move: plan.who_can_move() }
+    if heads.any(node => make_room(edit plan, edit survey, node)) { continue }
     if followers.any(node => give_free_call(edit plan, node)) { continue }
-    if followers.any(node => make_room(edit plan, node)) { continue }
-    if not waiting.any(node => make_room_by_dropping_a_call(edit plan, node)) { return }
+    if followers.any(node => make_room(edit plan, edit survey, node)) { continue }
+    if not waiting.any(node => make_room_by_dropping_a_call(edit plan, edit survey, node)) {
+      return
+    }
   }
 }
 
@@ -105,58 +109,61 @@ fn give_free_call(edit plan: Draft, node: Node) -> Bool {
   true
 }
 
-// Gives someone who is cut off the place of a reached contact. That contact moves to another free
-// call, which may be in the newcomer's own branch. Returns false, with nothing changed, if nobody
-// can be moved.
-fn make_room(edit plan: Draft, newcomer: Node) -> Bool {
-  last_caller = plan.people[newcomer].caller
-  for (mover, caller) in places_for(plan, newcomer) {
-    plan.set_caller(mover, none)
-    plan.set_caller(newcomer, caller)
-    if give_free_call(edit plan, mover) { return true }
-    plan.set_caller(newcomer, last_caller)
-    plan.set_caller(mover, caller)
-  }
+// What the searches for room have learned. It holds until a reached contact's calls change.
+type Survey {
+  can_move: List<Bool>,
 
-  false
+  // The searches that failed, by the newcomer's languages and those on offer in their branch. Most
+  // people who stay cut off are alike in these.
+  dead_ends: Set<(List<Size>, List<Size>)> = Set(),
 }
 
-// The contacts who might give up their place to a newcomer, each with their caller. Those come
-// first whose move would undo the fewest assignments, and then those who make the fewest calls.
-fn places_for(plan: Draft, node: Node) -> List<(Node, Node)> {
+// Gives someone who is cut off the place of a reached contact. That contact moves to another free
+// call, which may be in the newcomer's own branch. Returns false if nobody can be moved.
+fn make_room(edit plan: Draft, edit survey: Survey, newcomer: Node) -> Bool {
+  if not plan.is_understood(newcomer) { return false }
+  offered = plan.free_languages_in_branch(newcomer)
+  search = (plan.people[newcomer].languages.sorted(), offered.keys().sorted())
+  if not survey.dead_ends.add(search) { return false }
+
+  mover = best_mover(plan, newcomer, candidate => {
+    survey.can_move[candidate]
+      or plan.people[candidate].languages.any(language => offered.has(language))
+  }) else return false
+
+  caller = plan.people[mover].caller
+  plan.set_caller(mover, none)
+  plan.set_caller(newcomer, caller)
+  if not give_free_call(edit plan, mover) { panic("the mover was chosen for having a free caller") }
+  true
+}
+
+// The reached contact who should give up their place to a newcomer. It's one whose move undoes the
+// fewest assignments, and then one who makes the fewest calls.
+fn best_mover(plan: Draft, node: Node, can_move: fn(Node) -> Bool) -> Node? {
   newcomer = plan.people[node]
-  if newcomer.languages.all(language => plan.speakers[language].reached == 0) { return [] }
-
-  var is_offered = plan.speakers.map(speakers => speakers.free > 0)
-  for member in plan.branch(node) {
-    if not plan.people[member].has_free_call() { continue }
-    for language in plan.people[member].languages { is_offered[language] = true }
-  }
-
-  if not is_offered.has(true) { return [] }
-
-  var places = List<((Int, Int, Rank), Node, Node)>()
+  var best: (Node, (Int, Int, Rank))? = none
   for mover, person in plan.people {
     caller = person.caller else continue
-    if not person.is_reached() { continue }
-    if not person.languages.any(language => is_offered[language]) { continue }
-    if not plan.people[caller].can_talk_to(newcomer) { continue }
-    rank = rank_of(plan, caller, newcomer) else panic("a reached contact's caller is reached")
+    rank = rank_of(plan, caller, newcomer) else continue
     changes = [rank.is_new, person.former_caller == caller].count(is_change => is_change)
-    places.push(((changes, person.callees.size, rank), mover, caller))
+    cost = (changes, person.callees.size, rank)
+    if best is some((_, best_cost)) and best_cost <= cost { continue }
+    if can_move(mover) and plan.people[caller].can_talk_to(newcomer) { best = (mover, cost) }
   }
 
-  places.sorted().map(((_, mover, caller)) => (mover, caller))
+  best.map(((mover, _)) => mover)
 }
 
 // The last resort, for a newcomer who has no call to spare for the contact whose place they'd take.
 // They drop one of their own callees, who was cut off anyway.
-fn make_room_by_dropping_a_call(edit plan: Draft, newcomer: Node) -> Bool {
+fn make_room_by_dropping_a_call(edit plan: Draft, edit survey: Survey, newcomer: Node) -> Bool {
   if plan.people[newcomer].has_free_call() { return false }
+  if not plan.is_understood(newcomer) { return false }
   callees = copy plan.people[newcomer].callees
   dropped = callees.min_by(callee => plan.people[callee].callees.size) else return false
   plan.set_caller(dropped, none)
-  if make_room(edit plan, newcomer) { return true }
+  if make_room(edit plan, edit survey, newcomer) { return true }
   plan.set_caller(dropped, newcomer)
   false
 }

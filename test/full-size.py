@@ -1,0 +1,150 @@
+#!/usr/bin/env python3
+"""Runs the built server on trees of the largest size, and checks its answers against the spec."""
+
+import collections, concurrent.futures, json, os, subprocess, time, urllib.request
+
+SIZE = 5000
+HALF = SIZE // 2
+TOKEN = "the-admin-token-for-this-script"
+
+
+def call(method, path, body=None):
+    request = urllib.request.Request(
+        os.environ["URL"] + path,
+        data=None if body is None else json.dumps(body).encode(),
+        method=method,
+        headers={"authorization": "Bearer " + TOKEN, "content-type": "application/json"},
+    )
+    began = time.monotonic()
+    with urllib.request.urlopen(request, timeout=120) as reply:
+        text = reply.read()
+    print(f"  {method} {path}: {time.monotonic() - began:.2f} s, {len(text)} bytes", flush=True)
+    return json.loads(text)
+
+
+def wait_until_up():
+    for _ in range(600):
+        try:
+            return urllib.request.urlopen(os.environ["URL"] + "/healthz").close()
+        except OSError:
+            time.sleep(0.1)
+    raise SystemExit("the server didn't start")
+
+
+def seed(title, contact, name=lambda id: f"Name {id}", phones="{555}"):
+    """Stores SIZE contacts whom the center doesn't call yet. Adding them one by one takes minutes.
+
+    `contact` gives each id's languages, call limit and caller. They live in villages 1 and 2."""
+    print(title)
+    ids = range(1, SIZE + 1)
+    sql = ["begin;", "delete from contact;", "delete from village;", "delete from district;"]
+    sql += ["update center set call_limit = 0;", "copy district from stdin;"]
+    sql += [f"{id}\t{name(id)}" for id in ids] + ["\\.", "copy village from stdin;"]
+    sql += [f"{id}\t{name(id)}\t1" for id in ids] + ["\\.", "copy contact from stdin;"]
+    for id in ids:
+        languages, limit, caller = contact(id)
+        row = [id, name(id), phones, 1 + id % 2, "{" + ",".join(languages) + "}", limit, "", caller or ""]
+        sql.append("\t".join(str(cell) or "\\N" for cell in row))
+    sql += ["\\.", "analyze contact;", "commit;"]
+    command = ["psql", "-q", "-v", "ON_ERROR_STOP=1", os.environ["DATABASE_URL"]]
+    subprocess.run(command, input="\n".join(sql).encode(), check=True, stdout=subprocess.DEVNULL)
+
+
+def set_center(languages, call_limit):
+    return call("PUT", "/center", {"languages": languages, "call_limit": call_limit})
+
+
+def check(gap_count):
+    """Runs the tree from its call sheets, as the callers would, and compares the reports."""
+    contacts = {each["id"]: each for each in call("GET", "/contacts")["items"]}
+    center = call("GET", "/center")
+    sheets = collections.defaultdict(list)
+    for sheet in call("GET", "/call-sheets")["sheets"]:
+        holder = 0 if sheet["caller"] == "center" else sheet["caller"]["contact"]
+        sheets[holder] = [each["id"] for each in sheet["calls"]]
+
+    rounds, order, villages = {0: 0}, [0], {}
+    for holder in order:
+        caller = contacts.get(holder, center)
+        assert len(sheets[holder]) <= caller["call_limit"]
+        for id in sheets[holder]:
+            assert id not in rounds and set(caller["languages"]) & set(contacts[id]["languages"])
+            rounds[id] = rounds[holder] + 1
+            villages.setdefault(contacts[id]["village_id"], rounds[id])
+            order.append(id)
+
+    gaps = [each["id"] for each in call("GET", "/gaps")["contacts"]]
+    assert gaps == [id for id in contacts if id not in rounds] and len(gaps) == gap_count, len(gaps)
+    assert all(each["round"] == rounds.get(id) for id, each in contacts.items())
+    assert all(each["rounds"] == villages.get(each["id"]) for each in call("GET", "/villages")["items"])
+
+
+def longest_records():
+    def languages(id):  # Only the last is common to all.
+        return [f"{id % 97}-{n}".rjust(35, "x") for n in range(29)] + ["en"]
+
+    phones = "{" + ",".join(f"+{n:020}" for n in range(10)) + "}"
+    seed("The longest records", lambda id: (languages(id), 3, None), lambda id: "🌊" * 100, phones)
+    assert len(set_center(["en"], 5)["reassigned"]) == SIZE
+    assert len(call("DELETE", "/contacts/1")["reassigned"]) == 3
+    call("POST", "/contacts/3/merge", {"into": 100})
+    call("POST", "/districts/1/merge", {"into": 2})
+    with concurrent.futures.ThreadPoolExecutor(8) as pool:
+        outcomes = list(pool.map(lambda id: call("DELETE", f"/contacts/{id}"), range(10, 18)))
+    assert len({outcome["revision"] for outcome in outcomes}) == 8
+    call("GET", "/call-sheets?since=0")
+    check(gap_count=0)
+
+
+def one_long_chain():
+    seed("One long chain, split by a transfer", lambda id: (["en"], 1, None))
+    set_center(["en"], 1)
+    call("PATCH", "/contacts/1", {"call_limit": 2})
+    call("POST", "/villages/2/transfer", {"district_id": 2})
+    check(gap_count=0)
+
+
+def room_for_many():
+    def contact(id):  # Those who speak both languages have no call free for the Māori speakers.
+        if id <= 1500:
+            return ["en", "mi"], 2, id - 1
+        if id <= 3000:
+            return ["en"], 0, id - 1500
+        return (["mi"], 0, None) if id <= 4500 else (["en"], 4, None)
+
+    seed("Room has to be made 1,500 times", contact)
+    set_center(["en"], 5)
+    check(gap_count=0)
+
+
+def stuck_behind_a_chain():
+    def contact(id):  # The only free call is at the chain's end, in the wrong language.
+        if id <= HALF:
+            return ["en", "mi"] if id < HALF else ["en"], 1, id - 1
+        return ["mi"], 0, None
+
+    seed("Half can't be reached", contact)
+    set_center(["en"], 1)
+    check(gap_count=HALF)
+
+
+def entered_from_below():
+    def contact(id):  # Each odd contact heads a pair, and only the other speaks English.
+        return ([f"l{id}"], 1, None) if id % 2 else (["en", f"l{id - 1}"], 3, id - 1)
+
+    seed("Every branch has to be split", contact)
+    set_center(["en"], 5)
+    check(gap_count=0)
+
+
+server = subprocess.Popen([os.environ["PROGRAM"]], env={**os.environ, "ADMIN_TOKEN": TOKEN})
+try:
+    wait_until_up()
+    longest_records()
+    one_long_chain()
+    room_for_many()
+    stuck_behind_a_chain()
+    entered_from_below()
+finally:
+    server.terminate()
+    server.wait()
