@@ -245,6 +245,9 @@ pub spec fn leaves_others_alone(before: Tree, after: Tree, own: DistrictId) -> B
     and (every id, village in before.villages {
       village.district_id == own or after.villages.get(id) == village
     })
+    and (every id, village in after.villages {
+      before.villages.has(id) or village.district_id == own
+    })
     and has_outsiders_of(before, after, before, own)
     and has_outsiders_of(after, before, before, own)
 }

@@ -1,6 +1,6 @@
 import ./rules
 import ./samples { callers, center, nobody, person, tree_of }
-import ./tree { Caller, ContactId }
+import ./tree { Caller, Center, ContactId }
 
 fn mended(tree: Tree) -> List<Int> { callers(mend(tree, tree)) }
 
@@ -130,6 +130,31 @@ test "nobody whose chain still works is cut off" (world: World) {
   rounds = mend(tree, tree).rounds()
   for id, _ in tree.contacts {
     if has_working_chain(tree, id) { expect rounds.has(id) }
+  }
+}
+
+test "at most one working assignment is changed for each person who is reconnected" (world: World) {
+  tree = world.tree()
+  after = mend(tree, tree)
+  moved = tree.contacts.count((id, contact) => {
+    has_working_chain(tree, id) and after.contacts[id].caller != contact.caller
+  })
+
+  expect moved <= after.rounds().count((id, _) => not has_working_chain(tree, id))
+}
+
+test "with calls to spare, only those who lost their caller get a new one" (world: World) {
+  var tree = world.tree()
+  tree.center = Center { languages: ["en"], call_limit: 20 }
+  for _, edit contact in tree.contacts {
+    contact.details.languages.push("en")
+    contact.details.call_limit = 20
+  }
+
+  for id, contact in mend(tree, tree).contacts {
+    last = tree.contacts[id].caller
+    is_still_there = last is :center or (last is :contact(above) and tree.contacts.has(above))
+    expect if is_still_there { contact.caller == last } else { contact.caller is not :nobody }
   }
 }
 
