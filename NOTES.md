@@ -5,6 +5,7 @@
 - **What is a calling round?** Here it's one step down the tree: the center's calls are round 1, the calls of those it reached are round 2, and so on. A person's few calls all count as one round. A village is reached when its first contact is.
 - **May a call cross a district's border?** Yes. The spec's rules name only language and call limits, so the district is a preference, and nobody is left unwarned for its sake.
 - **Do few changes matter more than few rounds?** Yes, since the spec asks only for the first. A working assignment is never changed just to save a round, so a tree can grow deeper as people leave.
+- **May one person be the contact for two villages?** Not as one record. So a duplicate who is another village's last contact can't be merged until that village has someone else.
 - **Which offices combine?** Districts' offices, so one district can be merged into another. Two contacts that are offices are merged as duplicates are.
 
 ## Rules that must always hold
@@ -15,3 +16,21 @@
 4. A village never loses its last contact without a replacement, whether by a removal, a merge or a move.
 5. A repair changes only who calls whom, and never cuts off someone whose chain still works.
 6. Duty officers change nothing, and a coordinator edits only the contacts and villages of their own district.
+
+## Other rules
+
+- The center counts as a caller in every district. Until it's set up it makes no calls, so everyone is on the gap list.
+- Languages match only if their tags are the same, so `pt` and `pt-br` don't.
+- When calls are scarce, the largest cut-off branch is served first. Nobody who is reached is cut off to make room, even for a larger branch.
+- A branch that can't be reached keeps its own calls and sheets, so calling its head by other means warns all of it.
+- A caller whose limit is exceeded keeps those whom they already called before those handed over to them, and then the largest branches.
+- When a transfer or a move puts a border between a caller and a callee, the callee gets a local caller if one is free and at most two rounds later. Otherwise the call stays.
+- A merged contact keeps the survivor's name, village and call limit. They get both records' phones, languages and callees, and the earlier of the two places in the tree.
+- A successor takes the leaver's caller and callees, as far as language and limit allow.
+- A caller chosen by hand must already be reached, and a coordinator may choose only the center or someone in their district. A later repair may still change it.
+- A coordinator's edit may lead the repair to change callers in other districts.
+- A village is transferred by the district that gives it up, or by an admin. Only an admin can move or merge a contact across districts.
+- When districts combine, the closed one's coordinators become the survivor's.
+- A new village has no contacts, and is on the gap list until it has one who is reached.
+- Names and phone numbers needn't be unique. Finding duplicates is left to people.
+- The first admin's account can't be removed.
