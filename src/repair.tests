@@ -1,6 +1,8 @@
+import random
+import ./edits { Corrections, Edit }
 import ./rules
-import ./samples { callers, center, nobody, person, tree_of }
-import ./tree { Caller, Center, ContactId }
+import ./samples { callers, center, details, nobody, person, tree_of }
+import ./tree { Caller, Center, ContactId, DistrictId }
 
 fn mended(tree: Tree) -> List<Int> { callers(mend(tree, tree)) }
 
@@ -186,4 +188,166 @@ test "with one language, as many are reached as there are calls" (world: World) 
   calls = world.call_limit + contacts.sum(drawn => drawn.call_limit)
   most = if world.call_limit == 0 { 0 } else { min(calls, contacts.size) }
   expect mend(tree, tree).rounds().size == most
+}
+
+// ## Real edits
+// What an edit leaves working is judged from the calls before it and the records after it, so these
+// don't trust the calls that the edit itself hands over.
+
+// Every removal, merge, transfer and choice of caller, and a spread of the other edits.
+fn edits_of(tree: Tree, new_id: ContactId) -> List<Edit> {
+  var all = List<Edit>()
+  for tongues in Tongues.all {
+    for call_limit in 0..3 {
+      new = details(tongues.words, call_limit)
+      all.push(:set_center(Center { languages: new.languages, call_limit }))
+      all.push(:add_contact(new_id, new))
+      for id, contact in tree.contacts {
+        village = Int(contact.details.village_id)
+        all.push(:replace_contact(id, new_id, details(tongues.words, call_limit, village)))
+      }
+    }
+  }
+
+  for id, _ in tree.contacts {
+    all.extend([Edit.remove_contact(id), :assign_caller(id, :center)])
+    for other, _ in tree.contacts {
+      all.extend([Edit.merge_contacts(id, other), :assign_caller(id, :contact(other))])
+    }
+
+    for call_limit in 0..4 { all.push(:update_contact(id, Corrections { call_limit })) }
+    for village_id, _ in tree.villages { all.push(:update_contact(id, Corrections { village_id })) }
+    for tongues in Tongues.all {
+      all.push(:update_contact(id, Corrections { languages: details(tongues.words, 0).languages }))
+    }
+  }
+
+  for district_id, _ in tree.districts {
+    for id, _ in tree.villages { all.push(:transfer_village(id, district_id)) }
+  }
+
+  all + [Edit.merge_districts(DistrictId(1), DistrictId(2))]
+}
+
+data Change { before: Tree, asked: Edit, after: Tree }
+
+// It's none if the edit is refused.
+fn change_of(before: Tree, asked: Edit) -> Change? {
+  var edited = copy before
+  edits.apply(edit edited, :everywhere, asked) catch _ { return none }
+  Change { before, asked, after: mend(before, edited) }
+}
+
+// Whether both ends of the call that this contact had are still here, and share a language.
+fn Change.is_call_possible(self, id: ContactId) -> Bool {
+  (was, now) =
+    (@before.contacts.get(id) else return false, @after.contacts.get(id) else return false)
+  languages = match was.caller {
+    :nobody => return false
+    :center => @after.center.languages
+    :contact(above) => (@after.contacts.get(above) else return false).details.languages
+  }
+
+  languages.any(language => now.details.languages.has(language))
+}
+
+// How many of a caller's possible calls are past their new limit.
+fn Change.excess(self, caller: Caller) -> Int {
+  calls = @before.contacts.count((id, was) => was.caller == caller and @is_call_possible(id))
+  call_limit = if caller is :contact(id) {
+    @after.contacts[id].details.call_limit
+  } else {
+    @after.center.call_limit
+  }
+
+  max(calls - call_limit, 0)
+}
+
+fn Change.chain_still_works(self, id: ContactId) -> Bool {
+  if not @is_call_possible(id) { return false }
+  caller = @before.contacts[id].caller
+  @excess(caller) == 0 and not (caller is :contact(above) and not @chain_still_works(above))
+}
+
+// Whether the edit itself may give this contact another caller.
+fn Change.may_place(self, id: ContactId) -> Bool {
+  @asked is :assign_caller(placed, _) | :merge_contacts(_, placed) and placed == id
+}
+
+fn is_local(tree: Tree, id: ContactId, caller: Caller) -> Bool {
+  caller is :center
+    or (caller is :contact(above)
+      and tree.contacts.get(above) is some(other)
+      and tree.district_of(other) == tree.district_of(tree.contacts[id]))
+}
+
+// Whether the edit put a border between this contact and their caller, and they now have a local
+// one.
+fn Change.was_brought_home(self, id: ContactId) -> Bool {
+  last = @before.contacts[id].caller
+  is_local(@before, id, last)
+    and not is_local(@after, id, last)
+    and is_local(@after, id, @after.contacts[id].caller)
+}
+
+// Those whose chain still worked, and who have a new caller that the edit doesn't explain.
+fn Change.disturbed(self) -> List<ContactId> {
+  @after.contacts.keys().filter(id => {
+    @chain_still_works(id)
+      and @after.contacts[id].caller != @before.contacts[id].caller
+      and not @may_place(id)
+      and not @was_brought_home(id)
+  })
+}
+
+fn Change.expect_a_fair_repair(self) {
+  expect rules.is_sound(@after)
+  rounds = @after.rounds()
+  expect @before.contacts.keys().filter(id => @chain_still_works(id) and not rounds.has(id)) == []
+  expect @disturbed().size <= rounds.count((id, _) => not @chain_still_works(id))
+}
+
+test "no edit cuts off a working chain, or disturbs more than it reconnects" (world: World) {
+  before = mend(world.tree(), world.tree())
+  for asked in edits_of(before, ContactId(100)) {
+    if change_of(before, asked) is some(change) { change.expect_a_fair_repair() }
+  }
+}
+
+// The center can take over any call here, so nobody has to make room.
+test "with calls to spare, an edit changes only as many calls as it breaks" (world: World) {
+  var before = mend(world.tree(), world.tree())
+  before.center = Center { languages: ["en", "mi", "sm"], call_limit: 20 }
+  before = mend(before, before)
+  for asked in edits_of(before, ContactId(100)) {
+    if asked is :set_center(_) { continue }
+    change = change_of(before, asked) else continue
+    kept = before.contacts.keys().filter(id => change.after.contacts.has(id))
+    moved = kept.filter(id => {
+      change.is_call_possible(id)
+        and change.after.contacts[id].caller != before.contacts[id].caller
+        and not change.may_place(id)
+        and not change.was_brought_home(id)
+    })
+
+    expect change.after.rounds().size == change.after.contacts.size
+    expect moved.size == kept.sum(id => change.excess(:contact(id)))
+  }
+}
+
+// Drawn worlds are small and shallow. These trees grow to dozens of contacts, and deepen with age.
+test "the same holds through a long history of edits" (seed: u8) {
+  var rng = random.new(u64(seed)), tree = tree_of("en mi", 2, [])
+  for at in 1..=80 {
+    new = details(Tongues.all[rng.below(6)].words, rng.below(4), rng.between(1, 4))
+    asked = if rng.chance(0.5) {
+      Edit.add_contact(ContactId(at), new)
+    } else {
+      rng.choice(edits_of(tree, ContactId(at))) else panic("the center can always be set")
+    }
+
+    change = change_of(tree, asked) else continue
+    change.expect_a_fair_repair()
+    tree = change.after
+  }
 }
