@@ -40,11 +40,15 @@ pub fn gaps(tree: Tree) -> List<Gap> {
   }
 
   claim every gap in result { tree.contacts.has(gap.id) and not tree.rounds().has(gap.id) }
+  claim result.all_distinct(gap => gap.id)
+  claim every gap in result { is_accurate(tree, tree.rounds(), gap) }
 
   rounds = tree.rounds()
   spoken = languages_of_reached(tree, rounds)
   var list = List<Gap>()
   for id, contact in tree.contacts {
+    invariant list.all_distinct(gap => gap.id) and every gap in list { not _rest.has(gap.id) }
+
     if rounds.has(id) { continue }
     reason: GapReason = if contact.caller is not :nobody {
       :caller_cut_off
@@ -60,7 +64,28 @@ pub fn gaps(tree: Tree) -> List<Gap> {
   list
 }
 
+// The entry has that contact's own details and caller, and the reason that fits them.
+spec fn is_accurate(tree: Tree, rounds: Map<ContactId, Int>, gap: Gap) -> Bool {
+  tree.contacts.get(gap.id) is some(contact)
+    and gap.details.value == contact.details
+    and gap.caller == contact.caller
+    and (gap.reason is :caller_cut_off) == (contact.caller is not :nobody)
+    and if contact.caller is :nobody {
+      (gap.reason is :no_shared_language)
+        == every language in contact.details.languages { not is_spoken(tree, rounds, language) }
+    }
+}
+
+// The center, or someone who is reached, speaks it.
+spec fn is_spoken(tree: Tree, rounds: Map<ContactId, Int>, language: Language) -> Bool {
+  tree.center.languages.has(language) or any id, _ in rounds {
+    tree.contacts.get(id) is some(contact) and contact.details.languages.has(language)
+  }
+}
+
 fn languages_of_reached(tree: Tree, rounds: Map<ContactId, Int>) -> Set<Language> {
+  claim every language: Language { result.has(language) == is_spoken(tree, rounds, language) }
+
   var spoken = Set.of(tree.center.languages)
   for id, _ in rounds { spoken.extend(tree.contacts[id].details.languages) }
 

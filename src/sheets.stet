@@ -28,6 +28,8 @@ pub fn sheets_of(tree: Tree) -> Map<Caller, Sheet> {
     }
   }
 
+  claim every _, sheet in result { is_filled_in(tree, sheet) }
+
   var sheets = Map<Caller, Sheet>()
   callees = tree.callees()
   for caller, ids in callees {
@@ -51,17 +53,49 @@ pub fn sheets_of(tree: Tree) -> Map<Caller, Sheet> {
   sheets
 }
 
+// The sheet has its holder's name, and at least one call. Nobody is on it twice.
+spec fn is_filled_in(tree: Tree, sheet: Sheet) -> Bool {
+  sheet.calls.size > 0 and sheet.calls.all_distinct(call => call.id) and match sheet.caller {
+    :nobody => false
+    :center => sheet.name is none
+      and every call in sheet.calls { is_accurate(tree, call, tree.center.languages) }
+    :contact(id) => tree.contacts.get(id) is some(holder)
+      and sheet.name == holder.details.name
+      and every call in sheet.calls { is_accurate(tree, call, holder.details.languages) }
+  }
+}
+
+// The call has that contact's own name, phones and village, and just the languages that the two
+// share.
+spec fn is_accurate(tree: Tree, call: Call, callers_languages: [Language]) -> Bool {
+  tree.contacts.get(call.id) is some(contact)
+    and call.name == contact.details.name
+    and call.phones == contact.details.phones
+    and tree.villages.get(contact.details.village_id) is some(village)
+    and call.village == village.name
+    and every language: Language {
+      call.languages.has(language)
+        == (contact.details.languages.has(language) and callers_languages.has(language))
+    }
+}
+
 fn calls_to(tree: Tree, ids: [ContactId], callers_languages: [Language]) -> List<Call> {
   claim every id in ids {
     any call in result { call.id == id }
   }
 
-  claim every call in result { ids.has(call.id) }
+  claim every call in result {
+    ids.has(call.id) and is_accurate(tree, call, callers_languages)
+  }
+
+  claim if ids.all_distinct(id => id) { result.all_distinct(call => call.id) }
 
   ids.sorted().map(id => call_to(tree, id, callers_languages))
 }
 
 fn call_to(tree: Tree, id: ContactId, callers_languages: [Language]) -> Call {
+  claim result.id == id and is_accurate(tree, result, callers_languages)
+
   details = tree.contacts[id].details
   Call {
     id,
@@ -77,6 +111,8 @@ pub fn revised(before: Map<Caller, Sheet>, after: Map<Caller, Sheet>) -> List<Ca
   claim every caller: Caller {
     result.has(caller) == (before.get(caller) != after.get(caller))
   }
+
+  claim result.all_distinct(caller => caller)
 
   after.keys().filter(caller => before.get(caller) != after.get(caller))
     + before.keys().filter(caller => not after.has(caller))

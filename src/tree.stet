@@ -158,8 +158,16 @@ pub fn Tree.callees(self) -> Map<Caller, List<ContactId>> {
     }
   }
 
+  claim every _, ids in result { ids.size > 0 and ids.all_distinct(id => id) }
+
   var callees = Map<Caller, List<ContactId>>()
-  for id, contact in @contacts { callees.get_or_insert(contact.caller, []).push(id) }
+  for id, contact in @contacts {
+    invariant every _, ids in callees {
+      ids.all_distinct(done => done) and every done in ids { not _rest.has(done) }
+    }
+
+    callees.get_or_insert(contact.caller, []).push(id)
+  }
 
   callees
 }
