@@ -2,6 +2,7 @@
 // breaks for the repair.
 
 import json { Json }
+import ./edit_rules
 import ./rules
 import ./tree {
   Language, Caller, CallLimit, Languages, Name, Phones, Center, Contact, ContactId, Details,
@@ -59,6 +60,11 @@ pub table Refusal      | status: u16 | message: Literal {
 pub fn apply(edit tree: Tree, reach: Reach, change: Edit) {
   claim if succeeds and reach is :district(own) { leaves_others_alone(old tree, tree, own) }
   claim if succeeds { rules.keeps_villages(old tree, tree) }
+  claim if succeeds {
+    edit_rules.changes_only_what_it_names(old tree, tree, change)
+  }
+
+  claim if succeeds { edit_rules.is_carried_out(old tree, tree, change) }
 
   // An admin can remove anyone whose village has another contact.
   claim if reach is :everywhere and change is :remove_contact(id) and has_neighbor(old tree, id) {
@@ -204,6 +210,10 @@ fn assign_caller(edit tree: Tree, id: ContactId, caller: Caller) {
 
 fn hand_over_calls(edit tree: Tree, from: ContactId, to: ContactId) {
   claim tree.differs_only_in_callers(old tree)
+  claim every at in 0..tree.contacts.size {
+    spec was = (old tree).contacts.value_at(at).caller
+    tree.contacts.value_at(at).caller == if was == :contact(from) { :contact(to) } else { was }
+  }
 
   for at in 0..tree.contacts.size {
     edit contact = tree.contacts.value_at(at)
