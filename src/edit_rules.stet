@@ -1,8 +1,114 @@
-// What each edit has to do, and what it has to leave alone. edits.stet is proved against these, so
-// they share no code with it.
+// When an edit has to be accepted, what it has to do, and what it has to leave alone. edits.stet is
+// proved against these, so they share no code with it.
 
-import ./edits { Corrections, Edit }
+import ./edits { Corrections, Edit, Reach }
 import ./tree { Caller, Contact, ContactId, Details, DistrictId, Tree, Village, VillageId }
+
+// ## Who may ask for an edit
+
+pub spec fn may_ask(tree: Tree, reach: Reach, change: Edit) -> Bool {
+  :district(own) = reach else return true
+  match change {
+    :set_center(_) | :add_district(_, _) | :merge_districts(_, _) => false
+    :add_village(_, village) => village.district_id == own
+    :rename_village(id, _) | :transfer_village(id, _) | :remove_village(id) =>
+      is_own_village(tree, own, id)
+    :add_contact(_, details) => is_own_village(tree, own, details.village_id)
+    :update_contact(id, corrections) => is_own_contact(tree, own, id)
+      and if corrections.village_id is some(village_id) { is_own_village(tree, own, village_id) }
+    :remove_contact(id) => is_own_contact(tree, own, id)
+    :replace_contact(leaver, _, details) =>
+      is_own_contact(tree, own, leaver) and is_own_village(tree, own, details.village_id)
+    :merge_contacts(duplicate, survivor) =>
+      is_own_contact(tree, own, duplicate) and is_own_contact(tree, own, survivor)
+    :assign_caller(id, caller) => is_own_contact(tree, own, id)
+      and if caller is :contact(above) { is_own_contact(tree, own, above) }
+  }
+}
+
+spec fn is_own_village(tree: Tree, own: DistrictId, id: VillageId) -> Bool {
+  tree.villages.get(id) is some(village) and village.district_id == own
+}
+
+spec fn is_own_contact(tree: Tree, own: DistrictId, id: ContactId) -> Bool {
+  tree.contacts.get(id) is some(contact) and is_own_village(tree, own, contact.details.village_id)
+}
+
+// ## Which edits are valid
+// The limits are README.md's, written out so that a slip in the code's constants is caught.
+
+pub spec fn is_valid(tree: Tree, change: Edit) -> Bool {
+  match change {
+    :set_center(_) => true
+    :add_district(_, _) => tree.districts.size < 5000
+    :merge_districts(closed, survivor) =>
+      closed != survivor and tree.districts.has(closed) and tree.districts.has(survivor)
+    :add_village(_, village) =>
+      tree.districts.has(village.district_id) and tree.villages.size < 5000
+    :rename_village(id, _) => tree.villages.has(id)
+    :transfer_village(id, district_id) => tree.villages.has(id) and tree.districts.has(district_id)
+    :remove_village(id) => tree.villages.has(id)
+      and every _, contact in tree.contacts { contact.details.village_id != id }
+    :add_contact(_, details) => tree.villages.has(details.village_id) and tree.contacts.size < 5000
+    :update_contact(id, corrections) => tree.contacts.get(id) is some(contact)
+      and may_hand_over(tree, id, corrections.village_id else contact.details.village_id)
+    :remove_contact(id) => has_neighbor(tree, id)
+    :replace_contact(leaver, _, details) =>
+      may_hand_over(tree, leaver, details.village_id) and tree.contacts.size <= 5000
+    :merge_contacts(duplicate_id, survivor_id) => duplicate_id != survivor_id
+      and has_neighbor(tree, duplicate_id)
+      and tree.contacts.get(duplicate_id) is some(duplicate)
+      and tree.contacts.get(survivor_id) is some(survivor)
+      and joint_size(survivor.details.phones, duplicate.details.phones) <= 10
+      and joint_size(survivor.details.languages, duplicate.details.languages) <= 30
+    :assign_caller(id, caller) => can_take_call(tree, caller, id)
+      and any chain: List<ContactId> { leads_to(tree, chain, caller) and not chain.has(id) }
+  }
+}
+
+// Their village has another contact.
+spec fn has_neighbor(tree: Tree, id: ContactId) -> Bool {
+  tree.contacts.get(id) is some(contact) and any other_id, other in tree.contacts {
+    other_id != id and other.details.village_id == contact.details.village_id
+  }
+}
+
+// Their village still has a contact if they give way to a record in this one.
+spec fn may_hand_over(tree: Tree, id: ContactId, village_id: VillageId) -> Bool {
+  tree.villages.has(village_id)
+    and tree.contacts.get(id) is some(contact)
+    and (village_id == contact.details.village_id or has_neighbor(tree, id))
+}
+
+pub spec fn joint_size<T: Exact + Equal>(kept: [T], added: [T]) -> Int {
+  kept.size + added.count(item => not kept.has(item))
+}
+
+// The two share a language, and the caller's other calls leave room for this one.
+spec fn can_take_call(tree: Tree, caller: Caller, id: ContactId) -> Bool {
+  contact = tree.contacts.get(id) else return false
+  other_calls =
+    tree.contacts.entry_list().count(other => other.key != id and other.value.caller == caller)
+  match caller {
+    :nobody => false
+    :center => other_calls < tree.center.call_limit
+      and any language in contact.details.languages { tree.center.languages.has(language) }
+    :contact(above) => tree.contacts.get(above) is some(chosen)
+      and other_calls < chosen.details.call_limit
+      and any language in contact.details.languages { chosen.details.languages.has(language) }
+  }
+}
+
+// The center calls the first of these, each calls the next, and the last is `caller`.
+pub spec fn leads_to(tree: Tree, chain: [ContactId], caller: Caller) -> Bool {
+  caller == caller_after(chain, chain.size) and every at in 0..chain.size {
+    tree.contacts.get(chain[at]) is some(contact) and contact.caller == caller_after(chain, at)
+  }
+}
+
+spec fn caller_after(chain: [ContactId], steps: Int) -> Caller {
+  if chain.get(steps - 1) is some(id) { :contact(id) } else { :center }
+}
 
 // ## What an edit leaves alone
 
@@ -126,7 +232,7 @@ spec fn is_merged(duplicate: Details, was: Details, now: Details) -> Bool {
     and has_just_both(now.languages, was.languages, duplicate.languages)
 }
 
-spec fn has_just_both<T: Exact + Equal>(merged: [T], first: [T], second: [T]) -> Bool {
+pub spec fn has_just_both<T: Exact + Equal>(merged: [T], first: [T], second: [T]) -> Bool {
   (every item in first { merged.has(item) })
     and (every item in second { merged.has(item) })
     and every item in merged { first.has(item) or second.has(item) }

@@ -66,10 +66,10 @@ pub fn apply(edit tree: Tree, reach: Reach, change: Edit) {
 
   claim if succeeds { edit_rules.is_carried_out(old tree, tree, change) }
 
-  // An admin can remove anyone whose village has another contact.
-  claim if reach is :everywhere and change is :remove_contact(id) and has_neighbor(old tree, id) {
-    succeeds and not tree.contacts.has(id)
-  }
+  // A valid edit is accepted from anyone who may ask for it, and from nobody else.
+  spec may_ask = edit_rules.may_ask(old tree, reach, change)
+  claim if may_ask and edit_rules.is_valid(old tree, change) { succeeds }
+  claim if succeeds and rules.knows_villages(old tree) { may_ask }
 
   if reach is :district(own) and not is_local(tree, own, change) { fail Refusal.out_of_reach }
   match change {
@@ -103,12 +103,6 @@ pub fn apply(edit tree: Tree, reach: Reach, change: Edit) {
       replace_contact(edit tree, leaver, successor, details)
     :merge_contacts(duplicate, survivor) => merge_contacts(edit tree, duplicate, survivor)
     :assign_caller(id, caller) => assign_caller(edit tree, id, caller)
-  }
-}
-
-spec fn has_neighbor(tree: Tree, id: ContactId) -> Bool {
-  tree.contacts.get(id) is some(contact) and any other_id, other in tree.contacts {
-    other_id != id and other.details.village_id == contact.details.village_id
   }
 }
 
@@ -155,6 +149,15 @@ fn replace_contact(edit tree: Tree, id: ContactId, successor: ContactId, details
 // The two records are one person, who has the phones and languages of both, and the earlier place.
 // Their limits aren't added up, so the survivor's stands.
 fn merge_contacts(edit tree: Tree, duplicate_id: ContactId, survivor_id: ContactId) {
+  spec change = Edit.merge_contacts(duplicate_id, survivor_id)
+  claim if edit_rules.is_valid(old tree, change) { succeeds }
+  claim if succeeds { edit_rules.is_carried_out(old tree, tree, change) }
+  claim if succeeds {
+    edit_rules.changes_only_what_it_names(old tree, tree, change)
+  }
+
+  claim if succeeds { rules.keeps_villages(old tree, tree) }
+
   if duplicate_id == survivor_id { fail Refusal.merge_with_itself }
   if not tree.contacts.has(survivor_id) { fail Refusal.unknown_contact }
   takes_place = comes_before(tree, duplicate_id, survivor_id)
@@ -173,6 +176,9 @@ fn merge_contacts(edit tree: Tree, duplicate_id: ContactId, survivor_id: Contact
 }
 
 fn union<T: Equal + Copy>(first: [T], second: [T]) -> List<T> {
+  claim edit_rules.has_just_both(result, first, second)
+  claim result.size == edit_rules.joint_size(first, second) and result.size >= first.size
+
   first + second.filter(item => not first.has(item))
 }
 
@@ -187,6 +193,8 @@ fn comes_before(tree: Tree, first: ContactId, second: ContactId) -> Bool {
 
 // A caller who is chosen by hand is refused if they don't fit, since the repair would undo that.
 fn assign_caller(edit tree: Tree, id: ContactId, caller: Caller) {
+  claim if edit_rules.is_valid(old tree, :assign_caller(id, caller)) { succeeds }
+
   contact = tree.contacts.get(id) else fail Refusal.unknown_contact
   (languages, call_limit): ([Language], Int) = match caller {
     :nobody => fail Refusal.no_chain
@@ -205,7 +213,16 @@ fn assign_caller(edit tree: Tree, id: ContactId, caller: Caller) {
   if other_calls >= call_limit { fail Refusal.no_free_call }
 
   tree.contacts[id].caller = caller
-  if not tree.rounds().has(id) { fail Refusal.no_chain }
+  rounds = tree.rounds()
+
+  // A chain that doesn't pass through this contact is as it was, so it still reaches the caller.
+  prove every chain: List<ContactId> {
+    if edit_rules.leads_to(old tree, chain, caller) and not chain.has(id) { rounds.has(id) }
+  } by {
+    prove every at in 0..chain.size { rounds.has(chain[at]) }
+  }
+
+  if not rounds.has(id) { fail Refusal.no_chain }
 }
 
 fn hand_over_calls(edit tree: Tree, from: ContactId, to: ContactId) {

@@ -32,6 +32,10 @@ pub spec fn keeps_languages(tree: Tree) -> Bool {
   }
 }
 
+pub spec fn knows_villages(tree: Tree) -> Bool {
+  every _, contact in tree.contacts { tree.villages.has(contact.details.village_id) }
+}
+
 // Each village that had a contact still has one.
 pub spec fn keeps_villages(before: Tree, after: Tree) -> Bool {
   every _, was in before.contacts {
