@@ -1,7 +1,10 @@
 // A working copy of a tree for the repair, in which it's quick to move a branch and to see who has
 // a free call. People and languages go by their positions.
 
-import ./tree { Caller, ContactId, DistrictId, Language, Tree }
+part proofs/draft
+
+import ./rules
+import ./tree { Caller, Contact, ContactId, DistrictId, Language, Tree }
 
 // The center comes first, and then the tree's contacts in order.
 pub type Node = Size
@@ -15,13 +18,15 @@ pub type Person {
   pub readonly had_local_caller: Bool = false,  // That was a contact in their district at the time.
   pub readonly caller: Node? = none,
   pub readonly callees: List<Node> = [],
-  pub readonly round: Int? = none,  // It's none while they're cut off.
+  pub readonly round: Size? = none,  // It's none while they're cut off.
 }
 
 pub fn Person.is_reached(self) -> Bool { @round is not none }
 pub fn Person.has_free_call(self) -> Bool { @callees.size < @call_limit }
 
 pub fn Person.can_talk_to(self, other: Person) -> Bool {
+  claim result == overlap(@languages, other.languages)
+
   @languages.any(language => other.languages.has(language))
 }
 
@@ -35,18 +40,146 @@ pub data Speakers { reached: Int = 0, free: Int = 0 }
 
 pub type Draft { pub readonly people: List<Person>, pub readonly speakers: List<Speakers> }
 
+// Each caller lists just those whom they call, and each round follows from the caller's.
+pub spec fn Draft.is_consistent(self) -> Bool {
+  are_linked(@people) and every node in 0..@people.size { has_right_round(@people, node) }
+}
+
+spec fn are_linked(people: [Person]) -> Bool {
+  people.size > 0
+    and people[center].caller is none
+    and (every node, person in people {
+      if person.caller is some(caller) { caller < people.size and people[caller].callees.has(node) }
+    })
+    and every node, person in people {
+      person.callees.all_distinct(callee => callee) and every callee in person.callees {
+        callee < people.size and people[callee].caller == node
+      }
+    }
+}
+
+spec fn has_right_round(people: [Person], node: Int) -> Bool {
+  person = people.get(node) else return false
+  caller = person.caller
+    else return if node == center { person.round == 0 } else { person.round is none }
+  above = people.get(caller) else return false
+  if above.round is some(last) {
+    person.round is some(round) and round == last + 1
+  } else {
+    person.round is none
+  }
+}
+
+// Each person has their record's limit, and two can talk just if their records share a language.
+pub spec fn Draft.has_people_of(self, tree: Tree) -> Bool {
+  @people.size == tree.contacts.size + 1 and every node, person in @people {
+    person.call_limit == limit_at(tree, node) and every other in 0..@people.size {
+      overlap(person.languages, @people[other].languages)
+        == overlap(languages_at(tree, node), languages_at(tree, other))
+    }
+  }
+}
+
+// A caller who has gone counts as nobody.
+pub spec fn Draft.has_calls_of(self, tree: Tree) -> Bool {
+  @people.size == tree.contacts.size + 1
+    and every node, person in @people { person.caller == node_of(tree, caller_at(tree, node)) }
+}
+
+spec fn contact_at(tree: Tree, node: Int) -> Contact? {
+  if 0 < node <= tree.contacts.size { tree.contacts.value_at(node - 1) } else { none }
+}
+
+spec fn limit_at(tree: Tree, node: Int) -> Int {
+  if contact_at(tree, node) is some(contact) {
+    contact.details.call_limit
+  } else {
+    tree.center.call_limit
+  }
+}
+
+spec fn languages_at(tree: Tree, node: Int) -> [Language] {
+  if contact_at(tree, node) is some(contact) {
+    contact.details.languages
+  } else {
+    tree.center.languages
+  }
+}
+
+spec fn caller_at(tree: Tree, node: Int) -> Caller {
+  if contact_at(tree, node) is some(contact) { contact.caller } else { :nobody }
+}
+
+pub spec fn overlap<T: Exact + Equal>(ours: [T], theirs: [T]) -> Bool {
+  any item in ours { theirs.has(item) }
+}
+
+spec fn is_numbered(known: Map<Language, ()>, numbers: [Size], languages: [Language]) -> Bool {
+  numbers.size == languages.size and every at, position in numbers {
+    position < known.size and known.key_at(position) == languages[at]
+  }
+}
+
+pub spec fn Draft.keeps_limits(self) -> Bool {
+  every person in @people { person.callees.size <= person.call_limit }
+}
+
+pub spec fn Draft.keeps_languages(self) -> Bool {
+  every node in 0..@people.size { @is_call_understood(node) }
+}
+
+pub spec fn Draft.is_call_understood(self, node: Int) -> Bool {
+  if @people.get(node) is some(person) and person.caller is some(caller) {
+    caller < @people.size and overlap(@people[caller].languages, person.languages)
+  } else {
+    true
+  }
+}
+
+// This person has a caller who understands them, and who is within their limit.
+pub spec fn Draft.has_fit_call(self, node: Int) -> Bool {
+  @is_call_understood(node)
+    and @people.get(node) is some(person)
+    and person.caller is some(caller)
+    and @people[caller].callees.size <= @people[caller].call_limit
+}
+
+pub spec fn Draft.has_same_people(self, other: Draft) -> Bool {
+  @people.size == other.people.size and every node, person in @people {
+    person.languages == other.people[node].languages
+      and person.call_limit == other.people[node].call_limit
+  }
+}
+
+spec fn Draft.has_same_calls(self, other: Draft) -> Bool {
+  @has_same_people(other) and every node, person in @people {
+    person.caller == other.people[node].caller and person.callees == other.people[node].callees
+  }
+}
+
 // The edited tree may name a caller who has gone, but it mustn't have a circle of callers.
 pub fn Draft.new(before: Tree, edited: Tree) -> Draft {
+  claim result.is_consistent() and result.has_people_of(edited) and result.has_calls_of(edited)
+
   var known = Map<Language, ()>()
   var people: List<Person> = [
     Person {
-      languages: edited.center.languages.map(language => known.position_or_insert(language, ())),
+      languages: number(edit known, edited.center.languages),
       call_limit: edited.center.call_limit,
     },
   ]
   for id, contact in edited.contacts {
+    invariant people.size == 1 + edited.contacts.size - _rest.size()
+    invariant every node, person in people {
+      is_numbered(known, person.languages, languages_at(edited, node))
+        and person.call_limit == limit_at(edited, node)
+        and person.caller == node_of(edited, caller_at(edited, node))
+        and person.callees.is_empty()
+        and person.round is none
+    }
+
     people.push(Person {
-      languages: contact.details.languages.map(language => known.position_or_insert(language, ())),
+      languages: number(edit known, contact.details.languages),
       call_limit: contact.details.call_limit,
       district_id: edited.district_of(contact),
       former_caller: node_of(edited, before.contacts.get(id)?.caller else :nobody),
@@ -55,13 +188,70 @@ pub fn Draft.new(before: Tree, edited: Tree) -> Draft {
     })
   }
 
-  for node in 0..people.size {
-    if people[node].caller is some(caller) { people[caller].callees.push(node) }
+  prove every first in 0..people.size {
+    every second in 0..people.size {
+      overlap(people[first].languages, people[second].languages)
+        == overlap(languages_at(edited, first), languages_at(edited, second))
+    }
+  } by {
+    numbers_overlap(
+      known,
+      people[first].languages,
+      languages_at(edited, first),
+      people[second].languages,
+      languages_at(edited, second),
+    )
   }
 
+  list_callees(edit people)
   var draft = Draft { people, speakers: List.filled(known.size, Speakers {}) }
   draft.set_rounds(center)
   draft
+}
+
+// The position of each language among those that are known, which gain any that's new.
+fn number(edit known: Map<Language, ()>, languages: [Language]) -> List<Size> {
+  claim is_numbered(known, result, languages)
+  claim known.size >= old known.size
+    and every at in 0..old known.size { known.key_at(at) == (old known).key_at(at) }
+
+  var numbers = List<Size>()
+  for at, language in languages {
+    invariant is_numbered(known, numbers, languages[..at])
+
+    numbers.push(known.position_or_insert(language, ()))
+  }
+
+  numbers
+}
+
+fn list_callees(edit people: List<Person>) {
+  proved require people.size > 0 and people[center].caller is none
+  proved require every person in people { person.callees.is_empty() }
+  claim are_linked(people) and people.size == old people.size
+  claim every node, person in people {
+    person == Person { ..(old people)[node], callees: person.callees }
+  }
+
+  for node in 0..people.size {
+    invariant people.size == old people.size
+    invariant every other, person in people {
+      person == Person { ..(old people)[other], callees: person.callees }
+    }
+
+    invariant every done in 0..node {
+      if people[done].caller is some(caller) {
+        caller < people.size and people[caller].callees.has(done)
+      }
+    }
+
+    invariant every other, person in people {
+      person.callees.all_distinct(callee => callee)
+        and every callee in person.callees { callee < node and people[callee].caller == other }
+    }
+
+    if people[node].caller is some(caller) { people[caller].callees.push(node) }
+  }
 }
 
 fn has_local_caller(tree: Tree, id: ContactId) -> Bool {
@@ -81,9 +271,18 @@ fn node_of(tree: Tree, caller: Caller) -> Node? {
 
 // Gives the tree that this draft was made from the draft's callers.
 pub fn Draft.write_callers(self, edit tree: Tree) {
+  proved require @is_consistent() and @has_people_of(tree)
   claim tree.differs_only_in_callers(old tree)
+  claim @has_people_of(tree) and @has_calls_of(tree) and rules.knows_callers(tree)
 
   for at in 0..tree.contacts.size {
+    invariant tree.differs_only_in_callers(old tree)
+    invariant every done in 0..at {
+      spec caller = tree.contacts.value_at(done).caller
+      @people[done + 1].caller == node_of(tree, caller)
+        and if caller is :contact(id) { tree.contacts.has(id) }
+    }
+
     tree.contacts.value_at(at).caller = match @people[at + 1].caller {
       none => :nobody
       some(0) => :center
@@ -94,6 +293,22 @@ pub fn Draft.write_callers(self, edit tree: Tree) {
 
 // Moves someone, with their whole branch. The new caller mustn't be in that branch.
 pub fn Draft.set_caller(edit self, node: Node, caller: Node?) {
+  proved require @is_consistent() and center < node < @people.size
+  claim @is_consistent() and @has_same_people(old self)
+  spec was = (old self).people
+  claim every other, person in @people {
+    person.caller == (if other == node { caller } else { was[other].caller })
+      and person.callees.size
+        == was[other].callees.size - Int(was[node].caller == other) + Int(caller == other)
+  }
+
+  // Nobody loses their round unless the one who moves was reached, and no later than they were.
+  claim every other, person in was {
+    if person.round is some(round) and not (was[node].round is some(moved) and moved <= round) {
+      @people[other].is_reached()
+    }
+  }
+
   if @people[node].caller is some(last) {
     @update(last, person => person.callees.retain(callee => callee != node))
   }
@@ -101,10 +316,21 @@ pub fn Draft.set_caller(edit self, node: Node, caller: Node?) {
   @people[node].caller = caller
   if caller is some(next) { @update(next, person => person.callees.push(node)) }
   @set_rounds(node)
+  proof reached_early(old self, self, node)
 }
 
 fn Draft.set_rounds(edit self, top: Node) {
-  for node in @branch(top) {
+  proved require are_linked(@people) and top < @people.size
+  proved require every node in 0..@people.size { node == top or has_right_round(@people, node) }
+  claim @is_consistent() and @has_same_calls(old self)
+
+  branch = @branch(top)
+  for at, node in branch {
+    invariant @has_same_calls(old self)
+    invariant every other in 0..@people.size {
+      has_right_round(@people, other) or branch[at..].has(other)
+    }
+
     round = match @people[node].caller {
       some(caller) => @people[caller].round.map(above => above + 1)
       none => if node == center { some(0) } else { none }
@@ -122,6 +348,8 @@ fn Draft.update(edit self, node: Node, change: fn(edit Person)) {
 }
 
 fn Draft.count_speaker(edit self, node: Node, amount: Int) {
+  claim identical(@people, old @people)
+
   person = @people[node]
   if not person.is_reached() { return }
   for language in person.languages {
@@ -132,8 +360,19 @@ fn Draft.count_speaker(edit self, node: Node, amount: Int) {
 
 // `top` and everyone whose chain passes through them, each after their caller.
 pub fn Draft.branch(self, top: Node) -> List<Node> {
+  claim result.first() == top
+  claim every done, node in result {
+    node < @people.size and every callee in @people[node].callees { result[done + 1..].has(callee) }
+  }
+
   var branch: List<Node> = [top], at = 0
   while at < branch.size {
+    invariant 0 <= at <= branch.size and branch.first() == top
+    invariant every done in 0..at {
+      branch[done] < @people.size
+        and every callee in @people[branch[done]].callees { branch[done + 1..].has(callee) }
+    }
+
     next = branch[at]
     branch.extend(@people[next].callees)
     at += 1

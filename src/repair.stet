@@ -2,6 +2,7 @@
 // decides whether that may be saved.
 
 import ./draft { Draft, Node, Person }
+import ./rules
 import ./tree { Tree }
 
 // A caller from another district is chosen over a local one only if the warning would arrive more
@@ -10,32 +11,91 @@ const local_advantage = 2
 
 pub fn mend(before: Tree, take edited: Tree) -> Tree {
   claim result.differs_only_in_callers(old edited)
+  claim rules.keeps_limits(result) and rules.keeps_languages(result)
 
   var plan = Draft(before, edited)
   drop_unfit_calls(edit plan)
+  spec start = plan
   reconnect(edit plan)
-  while bring_calls_home(edit plan) { reconnect(edit plan) }
+  while bring_calls_home(edit plan) {
+    invariant improves_on(plan, start)
+
+    reconnect(edit plan)
+  }
+
   plan.write_callers(edit edited)
+  proof draft.tree_keeps_limits(plan, edited)
+  proof draft.tree_keeps_languages(plan, edited)
   edited
+}
+
+spec fn is_fit(plan: Draft) -> Bool {
+  plan.is_consistent() and plan.keeps_limits() and plan.keeps_languages()
+}
+
+// What each step of the repair keeps true, once the unfit calls are dropped.
+spec fn improves_on(plan: Draft, last: Draft) -> Bool {
+  is_fit(plan) and plan.has_same_people(last) and every node, was in last.people {
+    spec now = plan.people[node]
+    now.is_reached() or (not was.is_reached() and (now.caller is none or now.caller == was.caller))
+  }
+}
+
+// A step that gives up leaves each call and round as it found them.
+spec fn is_unchanged(plan: Draft, last: Draft) -> Bool {
+  is_fit(plan) and plan.has_same_people(last) and every node, was in last.people {
+    plan.people[node].caller == was.caller and plan.people[node].is_reached() == was.is_reached()
+  }
+}
+
+spec fn is_waiting(plan: Draft, node: Node) -> Bool {
+  node < plan.people.size and not plan.people[node].is_reached()
 }
 
 // Drops each call that has no shared language, or is past its caller's limit. A caller keeps those
 // whom they called before the edit, and then those on whom the most people depend.
 fn drop_unfit_calls(edit plan: Draft) {
+  proved require plan.is_consistent()
+  claim is_fit(plan) and drops_only_unfit_calls(plan, old plan)
+
   for node in 0..plan.people.size {
+    invariant drops_only_unfit_calls(plan, old plan)
+    invariant every done in 0..node { plan.is_call_understood(done) }
+
     caller = plan.people[node].caller else continue
     if not plan.people[caller].can_talk_to(plan.people[node]) { plan.set_caller(node, none) }
   }
 
   sizes = plan.branch_sizes()
   for caller in 0..plan.people.size {
+    invariant drops_only_unfit_calls(plan, old plan) and plan.keeps_languages()
+    invariant every done in plan.people[..caller] { done.callees.size <= done.call_limit }
+
     limit = plan.people[caller].call_limit
     if plan.people[caller].callees.size <= limit { continue }
     callees = plan.people[caller].callees.sorted_by(callee => {
       (plan.people[callee].former_caller != caller, -sizes[callee])
     })
 
-    for callee in callees[limit..] { plan.set_caller(callee, none) }
+    prove callees.all_distinct(callee => callee)
+    for at, callee in callees[limit..] {
+      invariant drops_only_unfit_calls(plan, old plan) and plan.keeps_languages()
+      invariant every done in plan.people[..caller] { done.callees.size <= done.call_limit }
+      invariant plan.people[caller].callees.size == callees.size - at
+      invariant every next in limit + at..callees.size {
+        callees[next] < plan.people.size and plan.people[callees[next]].caller == caller
+      }
+
+      plan.set_caller(callee, none)
+    }
+  }
+}
+
+spec fn drops_only_unfit_calls(plan: Draft, last: Draft) -> Bool {
+  plan.is_consistent() and plan.has_same_people(last) and every node, was in last.people {
+    plan.people[node].callees.size <= was.callees.size
+      and (plan.people[node].caller == was.caller
+        or (plan.people[node].caller is none and not last.has_fit_call(node)))
   }
 }
 
@@ -43,14 +103,20 @@ fn drop_unfit_calls(edit plan: Draft) {
 // caller if a good one is free, and otherwise stays where they are. Returns whether any moved, as
 // that frees calls for others.
 fn bring_calls_home(edit plan: Draft) -> Bool {
+  proved require is_fit(plan)
+  claim improves_on(plan, old plan)
+
   var has_moved = false
   for node in 0..plan.people.size {
+    invariant improves_on(plan, old plan)
+
     callee = plan.people[node]
     caller = callee.caller else continue
     if not callee.had_local_caller or callee.former_caller != caller { continue }
     rank = rank_of(plan, caller, callee) else continue
     if not rank.is_outsider { continue }
 
+    spec last = plan
     plan.set_caller(node, none)  // This rules out the callers in their own branch.
     local = best_free_caller(
       plan,
@@ -58,6 +124,7 @@ fn bring_calls_home(edit plan: Draft) -> Bool {
       other => not other.is_outsider and other.distance <= rank.distance,
     )
     plan.set_caller(node, local else caller)
+    proof draft.all_stay_reached(last, plan)
     if local is not none { has_moved = true }
   }
 
@@ -68,33 +135,69 @@ fn bring_calls_home(edit plan: Draft) -> Bool {
 // head of a branch brings the whole branch along, so a branch is only split if no head can be
 // reached. Each pass reaches more people, or is the last.
 fn reconnect(edit plan: Draft) {
+  proved require is_fit(plan)
+  claim improves_on(plan, old plan)
+
   loop {
+    invariant improves_on(plan, old plan)
+
     waiting = cut_off_by_urgency(plan)
     heads = waiting.filter(node => plan.people[node].caller is none)
     followers = waiting.filter(node => plan.people[node].caller is not none)
 
     var has_progress = false
-    for head in heads {
+    spec last = plan
+    for at, head in heads {
+      invariant improves_on(plan, old plan) and (has_progress or is_unchanged(plan, last))
+      invariant every next in at..heads.size {
+        draft.center < heads[next] < plan.people.size and plan.people[heads[next]].caller is none
+      }
+
       if give_free_call(edit plan, head) { has_progress = true }
     }
 
     if has_progress { continue }
 
     var survey = Survey { can_move: plan.who_can_move() }
-    if heads.any(node => make_room(edit plan, edit survey, node)) { continue }
-    if followers.any(node => give_free_call(edit plan, node)) { continue }
-    if followers.any(node => make_room(edit plan, edit survey, node)) { continue }
-    if not waiting.any(node => make_room_by_dropping_a_call(edit plan, edit survey, node)) {
-      return
-    }
+    if try_each(edit plan, edit survey, heads, :make_room) { continue }
+    if try_each(edit plan, edit survey, followers, :free_call) { continue }
+    if try_each(edit plan, edit survey, followers, :make_room) { continue }
+    if not try_each(edit plan, edit survey, waiting, :drop_a_call) { return }
   }
+}
+
+type Way = free_call | make_room | drop_a_call
+
+// Tries one way of reaching each of these people, and stops at the first for whom it works.
+fn try_each(edit plan: Draft, edit survey: Survey, nodes: [Node], way: Way) -> Bool {
+  proved require is_fit(plan) and every node in nodes { is_waiting(plan, node) }
+  claim if result { improves_on(plan, old plan) } else { is_unchanged(plan, old plan) }
+
+  for node in nodes {
+    invariant is_unchanged(plan, old plan)
+
+    is_reached = match way {
+      :free_call => give_free_call(edit plan, node)
+      :make_room => make_room(edit plan, edit survey, node)
+      :drop_a_call => make_room_by_dropping_a_call(edit plan, edit survey, node)
+    }
+
+    if is_reached { return true }
+  }
+
+  false
 }
 
 // The largest branches come first, and then those who can make the most calls.
 fn cut_off_by_urgency(plan: Draft) -> List<Node> {
+  claim result.all_distinct(node => node) and every node in result { is_waiting(plan, node) }
+
   sizes = plan.branch_sizes()
   var waiting = List<Node>()
   for node, person in plan.people {
+    invariant waiting.all_distinct(done => done)
+      and every done in waiting { done < node and is_waiting(plan, done) }
+
     if not person.is_reached() { waiting.push(node) }
   }
 
@@ -104,6 +207,17 @@ fn cut_off_by_urgency(plan: Draft) -> List<Node> {
 
 // Gives someone who is cut off the best caller who has a free call, if there is one.
 fn give_free_call(edit plan: Draft, node: Node) -> Bool {
+  proved require is_fit(plan) and is_waiting(plan, node)
+  claim if result {
+    improves_on(plan, old plan) and plan.people[node].is_reached()
+  } else {
+    identical(plan, old plan)
+  }
+
+  claim every other, was in (old plan).people {
+    other == node or plan.people[other].caller == was.caller
+  }
+
   caller = best_free_caller(plan, node, _ => true) else return false
   plan.set_caller(node, caller)
   true
@@ -121,6 +235,9 @@ type Survey {
 // Gives someone who is cut off the place of a reached contact. That contact moves to another free
 // call, which may be in the newcomer's own branch. Returns false if nobody can be moved.
 fn make_room(edit plan: Draft, edit survey: Survey, newcomer: Node) -> Bool {
+  proved require is_fit(plan) and is_waiting(plan, newcomer)
+  claim if result { improves_on(plan, old plan) } else { identical(plan, old plan) }
+
   if not plan.is_understood(newcomer) { return false }
   offered = plan.free_languages_in_branch(newcomer)
   search = (plan.people[newcomer].languages.sorted(), offered.keys().sorted())
@@ -135,15 +252,20 @@ fn make_room(edit plan: Draft, edit survey: Survey, newcomer: Node) -> Bool {
   plan.set_caller(mover, none)
   plan.set_caller(newcomer, caller)
   if not give_free_call(edit plan, mover) { panic("the mover was chosen for having a free caller") }
+  proof draft.all_stay_reached(old plan, plan)
   true
 }
 
 // The reached contact who should give up their place to a newcomer. It's one whose move undoes the
 // fewest assignments, and then one who makes the fewest calls.
 fn best_mover(plan: Draft, node: Node, can_move: fn(Node) -> Bool) -> Node? {
+  claim if result is some(mover) { has_place_for(plan, mover, node) }
+
   newcomer = plan.people[node]
   var best: (Node, (Int, Int, Rank))? = none
   for mover, person in plan.people {
+    invariant if best is some((chosen, _)) { has_place_for(plan, chosen, node) }
+
     caller = person.caller else continue
     rank = rank_of(plan, caller, newcomer) else continue
     changes = [rank.is_new, person.former_caller == caller].count(is_change => is_change)
@@ -155,25 +277,52 @@ fn best_mover(plan: Draft, node: Node, can_move: fn(Node) -> Bool) -> Node? {
   best.map(((mover, _)) => mover)
 }
 
+spec fn has_place_for(plan: Draft, mover: Node, newcomer: Node) -> Bool {
+  plan.people.get(mover) is some(person)
+    and person.caller is some(caller)
+    and can_reach(plan, caller, newcomer)
+}
+
+// The caller is reached, and shares a language with this person.
+spec fn can_reach(plan: Draft, caller: Int, node: Int) -> Bool {
+  plan.people.get(caller) is some(person)
+    and plan.people.get(node) is some(callee)
+    and person.is_reached()
+    and draft.overlap(person.languages, callee.languages)
+}
+
 // The last resort, for a newcomer who has no call to spare for the contact whose place they'd take.
 // They drop one of their own callees, who was cut off anyway.
 fn make_room_by_dropping_a_call(edit plan: Draft, edit survey: Survey, newcomer: Node) -> Bool {
+  proved require is_fit(plan) and is_waiting(plan, newcomer)
+  claim if result { improves_on(plan, old plan) } else { is_unchanged(plan, old plan) }
+
   if plan.people[newcomer].has_free_call() { return false }
   if not plan.is_understood(newcomer) { return false }
   callees = copy plan.people[newcomer].callees
   dropped = callees.min_by(callee => plan.people[callee].callees.size) else return false
   plan.set_caller(dropped, none)
+  proof draft.all_stay_reached(plan, old plan)
   if make_room(edit plan, edit survey, newcomer) { return true }
   plan.set_caller(dropped, newcomer)
+  proof draft.all_stay_reached(plan, old plan)
   false
 }
 
 fn best_free_caller(plan: Draft, node: Node, is_acceptable: fn(Rank) -> Bool) -> Node? {
+  claim if result is some(caller) {
+    can_reach(plan, caller, node) and plan.people[caller].has_free_call()
+  }
+
   callee = plan.people[node]
   if callee.languages.all(language => plan.speakers[language].free == 0) { return none }
 
   var best: (Node, Rank)? = none
   for candidate, caller in plan.people {
+    invariant if best is some((chosen, _)) {
+      can_reach(plan, chosen, node) and plan.people[chosen].has_free_call()
+    }
+
     if not caller.has_free_call() { continue }
     rank = rank_of(plan, candidate, callee) else continue
     if best is some((_, best_rank)) and best_rank <= rank { continue }

@@ -15,7 +15,7 @@ pub spec fn keeps_limits(tree: Tree) -> Bool {
   }
 }
 
-spec fn calls_made(tree: Tree, caller: Caller) -> Int {
+pub spec fn calls_made(tree: Tree, caller: Caller) -> Int {
   tree.contacts.values().count(contact => contact.caller == caller)
 }
 
@@ -34,6 +34,12 @@ pub spec fn keeps_languages(tree: Tree) -> Bool {
 
 pub spec fn knows_villages(tree: Tree) -> Bool {
   every _, contact in tree.contacts { tree.villages.has(contact.details.village_id) }
+}
+
+pub spec fn knows_callers(tree: Tree) -> Bool {
+  every _, contact in tree.contacts {
+    if contact.caller is :contact(id) { tree.contacts.has(id) }
+  }
 }
 
 // Each village that had a contact still has one.

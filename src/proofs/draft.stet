@@ -1,0 +1,132 @@
+// Lemmas about a draft. Each induction goes up a chain of callers, by its rounds.
+
+part of draft
+
+proof fn reached_early(before: Draft, after: Draft, moved: Node) {
+  require before.is_consistent(),
+    after.is_consistent(),
+    after.people.size == before.people.size,
+    moved < before.people.size
+  require every node, person in after.people {
+    node == moved or person.caller == before.people[node].caller
+  }
+
+  claim every node, person in before.people {
+    if person.round is some(round)
+        and not (before.people[moved].round is some(first) and first <= round) {
+      after.people[node].is_reached()
+    }
+  }
+
+  prove every node, person in before.people {
+    if person.round is some(round)
+        and not (before.people[moved].round is some(first) and first <= round) {
+      after.people[node].is_reached()
+    }
+  } by {
+    stays_reached(before, after, node)
+  }
+}
+
+pub proof fn all_stay_reached(before: Draft, after: Draft) {
+  require before.is_consistent(), after.is_consistent(), after.people.size == before.people.size
+  require every node, person in before.people {
+    if person.is_reached() {
+      after.people[node].caller == person.caller or after.people[node].is_reached()
+    }
+  }
+
+  claim every node, person in before.people {
+    if person.is_reached() { after.people[node].is_reached() }
+  }
+
+  prove every node, person in before.people {
+    if person.is_reached() { after.people[node].is_reached() }
+  } by {
+    stays_reached(before, after, node)
+  }
+}
+
+// Someone stays reached if all those up to their round keep their callers, or are reached anew.
+proof fn stays_reached(before: Draft, after: Draft, node: Int) {
+  require before.is_consistent(), after.is_consistent(), after.people.size == before.people.size
+  require 0 <= node < before.people.size
+  require before.people[node].round is some(last) and every other, person in before.people {
+    if person.round is some(round) and round <= last {
+      after.people[other].caller == person.caller or after.people[other].is_reached()
+    }
+  }
+
+  claim after.people[node].is_reached()
+  decreases before.people[node].round else 0
+
+  if before.people[node].caller is some(caller) { stays_reached(before, after, caller) }
+}
+
+proof fn numbers_overlap(
+  known: Map<Language, ()>,
+  our_numbers: [Size],
+  ours: [Language],
+  their_numbers: [Size],
+  theirs: [Language],
+) {
+  require is_numbered(known, our_numbers, ours), is_numbered(known, their_numbers, theirs)
+  claim overlap(our_numbers, their_numbers) == overlap(ours, theirs)
+
+  prove every at in 0..ours.size { their_numbers.has(our_numbers[at]) == theirs.has(ours[at]) }
+}
+
+// ## From a draft to its tree
+
+proof fn callees_are_counted(people: [Person], caller: Node) {
+  require are_linked(people), caller < people.size
+  claim people[caller].callees.size
+    == range_list(0, people.size).count(node => people[node].caller == caller)
+
+  spec called = range_list(0, people.size).filter(node => people[node].caller == caller)
+  spec listed = people[caller].callees.map(callee => Int(callee))
+  pigeonhole(called, node => node, listed)
+  prove listed.all_distinct(node => node)
+  prove every node in listed { called.has(node) } by {
+    prove range_list(0, people.size)[node] == node
+  }
+
+  pigeonhole(listed, node => node, called)
+}
+
+pub proof fn counts_calls(plan: Draft, tree: Tree, caller: Caller, node: Node) {
+  require plan.is_consistent(), plan.has_calls_of(tree), node_of(tree, caller) == node
+  claim node < plan.people.size and plan.people[node].callees.size == rules.calls_made(tree, caller)
+
+  callees_are_counted(plan.people, node)
+  prove every done in 0..=tree.contacts.size {
+    range_list(0, done + 1).count(other => plan.people[other].caller == node)
+      == tree.contacts.values()[..done].count(contact => contact.caller == caller)
+  }
+}
+
+pub proof fn tree_keeps_limits(plan: Draft, tree: Tree) {
+  require plan.is_consistent(),
+    plan.has_people_of(tree),
+    plan.has_calls_of(tree),
+    plan.keeps_limits()
+  claim rules.keeps_limits(tree)
+
+  counts_calls(plan, tree, :center, center)
+  prove every at in 0..tree.contacts.size {
+    rules.calls_made(tree, :contact(tree.contacts.key_at(at)))
+      <= tree.contacts.value_at(at).details.call_limit
+  } by {
+    counts_calls(plan, tree, :contact(tree.contacts.key_at(at)), at + 1)
+  }
+}
+
+pub proof fn tree_keeps_languages(plan: Draft, tree: Tree) {
+  require plan.has_people_of(tree),
+    plan.has_calls_of(tree),
+    plan.keeps_languages(),
+    rules.knows_callers(tree)
+  claim rules.keeps_languages(tree)
+
+  prove every at in 0..tree.contacts.size { plan.is_call_understood(at + 1) }
+}
