@@ -6,7 +6,8 @@ import server/db { Tx }
 import server/http { Created, SignedIn, Staff }
 import server/verbs { Verbs }
 import ./access { Editor }
-import ./edits { Corrections, Edit }
+import ./edit_rules
+import ./edits { Corrections, Edit, Reach }
 import ./repair
 import ./rules
 import ./sheets
@@ -128,13 +129,12 @@ fn make(edit tx: Tx, editor: SignedIn<Text>, change: Edit) -> Outcome {
   locked = store.lock(edit tx)
   reach = access.reach_of(edit tx, editor)
   before = locked.saved.tree
-  var edited = copy before
-  edits.apply(edit edited, reach, change) catch refusal {
+  after = edit_and_mend(before, reach, change) catch refusal {
     fail error.new(refusal.status, "{refusal.message}", code: "{refusal}")
   }
 
-  after = repair.mend(before, edited)
-  if not rules.is_sound(after) { panic("the repair broke a rule") }
+  // The proof starts from a sound tree, and another program may have written the rows.
+  if not rules.is_sound(after) { panic("the stored tree broke a rule") }
   revision = store.save(edit tx, locked, after)
   revised_sheets = sheets.revised(sheets.sheets_of(before), sheets.sheets_of(after))
   store.mark_sheets_revised(edit tx, revised_sheets, revision)
@@ -144,6 +144,19 @@ fn make(edit tx: Tx, editor: SignedIn<Text>, change: Edit) -> Outcome {
     cut_off: newly_cut_off(before, after),
     revised_sheets,
   }
+}
+
+fn edit_and_mend(before: Tree, reach: Reach, change: Edit) -> Tree {
+  claim if edit_rules.may_ask(before, reach, change) and edit_rules.is_valid(before, change) {
+    succeeds
+  }
+
+  claim if succeeds and rules.keeps_rules(before) { rules.keeps_rules(result) }
+  claim if succeeds { rules.keeps_villages(before, result) }
+
+  var edited = copy before
+  edits.apply(edit edited, reach, change)
+  repair.mend(before, edited)
 }
 
 fn reassignments(before: Tree, after: Tree) -> List<Reassignment> {

@@ -66,6 +66,12 @@ pub fn apply(edit tree: Tree, reach: Reach, change: Edit) {
 
   claim if succeeds { edit_rules.is_carried_out(old tree, tree, change) }
 
+  // The repair relies on these.
+  claim if succeeds and rules.knows_villages(old tree) { rules.knows_villages(tree) }
+  claim if succeeds and rules.knows_callers(old tree) and rules.has_no_circle(old tree) {
+    rules.has_no_circle(tree)
+  }
+
   // A valid edit is accepted from anyone who may ask for it, and from nobody else.
   spec may_ask = edit_rules.may_ask(old tree, reach, change)
   claim if may_ask and edit_rules.is_valid(old tree, change) { succeeds }
@@ -140,10 +146,25 @@ fn update_contact(edit tree: Tree, id: ContactId, corrections: Corrections) {
 
 // The successor takes the leaver's place and calls.
 fn replace_contact(edit tree: Tree, id: ContactId, successor: ContactId, details: Details) {
+  spec change = Edit.replace_contact(id, successor, details)
+  claim if edit_rules.is_valid(old tree, change) { succeeds }
+  claim if succeeds { edit_rules.is_carried_out(old tree, tree, change) }
+  claim if succeeds {
+    edit_rules.changes_only_what_it_names(old tree, tree, change)
+  }
+
+  claim if succeeds { rules.keeps_villages(old tree, tree) }
+  claim if succeeds and rules.knows_callers(old tree) and rules.has_no_circle(old tree) {
+    rules.has_no_circle(tree)
+  }
+
   leaver = tree.contacts.swap_remove(id) else fail Refusal.unknown_contact
   add_contact(edit tree, successor, Contact { details, caller: leaver.caller })
   hand_over_calls(edit tree, id, successor)
   check_has_contact(tree, leaver.details.village_id)
+  proof if rules.knows_callers(old tree) {
+    rules.renaming_makes_no_circle(old tree, tree, id, successor)
+  }
 }
 
 // The two records are one person, who has the phones and languages of both, and the earlier place.
@@ -157,10 +178,15 @@ fn merge_contacts(edit tree: Tree, duplicate_id: ContactId, survivor_id: Contact
   }
 
   claim if succeeds { rules.keeps_villages(old tree, tree) }
+  claim if succeeds and rules.knows_callers(old tree) and rules.has_no_circle(old tree) {
+    rules.has_no_circle(tree)
+  }
 
   if duplicate_id == survivor_id { fail Refusal.merge_with_itself }
   if not tree.contacts.has(survivor_id) { fail Refusal.unknown_contact }
-  takes_place = comes_before(tree, duplicate_id, survivor_id)
+  (rounds, cut_off) = (tree.rounds(), tree.depths_below(:nobody))
+  proof rules.chains_end(tree, rounds, cut_off)
+  takes_place = comes_before(rounds, cut_off, duplicate_id, survivor_id)
   duplicate = tree.contacts.swap_remove(duplicate_id) else fail Refusal.unknown_contact
 
   edit survivor = tree.contacts[survivor_id]
@@ -173,6 +199,27 @@ fn merge_contacts(edit tree: Tree, duplicate_id: ContactId, survivor_id: Contact
 
   hand_over_calls(edit tree, duplicate_id, survivor_id)
   check_has_contact(tree, duplicate.details.village_id)
+  proof if takes_place {
+    rules.merging_makes_no_circle(
+      old tree,
+      tree,
+      rounds,
+      cut_off,
+      duplicate_id,
+      survivor_id,
+      duplicate_id,
+    )
+  } else {
+    rules.merging_makes_no_circle(
+      old tree,
+      tree,
+      rounds,
+      cut_off,
+      duplicate_id,
+      survivor_id,
+      survivor_id,
+    )
+  }
 }
 
 fn union<T: Equal + Copy>(first: [T], second: [T]) -> List<T> {
@@ -185,15 +232,20 @@ fn union<T: Equal + Copy>(first: [T], second: [T]) -> List<T> {
 // Whether the center reaches `first` sooner than `second`, or both are cut off and `first` is
 // nearer the head of a branch. Everyone comes before those below them, so a merge can't make a
 // circle.
-fn comes_before(tree: Tree, first: ContactId, second: ContactId) -> Bool {
-  rounds = tree.rounds()
-  depths = if rounds.has(first) or rounds.has(second) { rounds } else { tree.depths_below(:nobody) }
+fn comes_before(
+  rounds: Map<ContactId, Int>,
+  cut_off: Map<ContactId, Int>,
+  first: ContactId,
+  second: ContactId,
+) -> Bool {
+  depths = if rounds.has(first) or rounds.has(second) { rounds } else { cut_off }
   depths.get(first) is some(ours) and not (depths.get(second) is some(theirs) and theirs <= ours)
 }
 
 // A caller who is chosen by hand is refused if they don't fit, since the repair would undo that.
 fn assign_caller(edit tree: Tree, id: ContactId, caller: Caller) {
   claim if edit_rules.is_valid(old tree, :assign_caller(id, caller)) { succeeds }
+  claim if succeeds and rules.has_no_circle(old tree) { rules.has_no_circle(tree) }
 
   contact = tree.contacts.get(id) else fail Refusal.unknown_contact
   (languages, call_limit): ([Language], Int) = match caller {
@@ -223,6 +275,7 @@ fn assign_caller(edit tree: Tree, id: ContactId, caller: Caller) {
   }
 
   if not rounds.has(id) { fail Refusal.no_chain }
+  proof rules.reaching_makes_no_circle(old tree, tree, rounds)
 }
 
 fn hand_over_calls(edit tree: Tree, from: ContactId, to: ContactId) {

@@ -1,5 +1,4 @@
-// Finds new callers for those whom an edit has cut off. It only proposes a tree, and rules.stet
-// decides whether that may be saved.
+// Finds new callers for those whom an edit has cut off. It's proved against rules.stet.
 
 import ./draft { Draft, Node, Person }
 import ./rules
@@ -12,6 +11,7 @@ const local_advantage = 2
 pub fn mend(before: Tree, take edited: Tree) -> Tree {
   claim result.differs_only_in_callers(old edited)
   claim rules.keeps_limits(result) and rules.keeps_languages(result)
+  claim if rules.has_no_circle(old edited) { rules.has_no_circle(result) }
 
   var plan = Draft(before, edited)
   drop_unfit_calls(edit plan)
@@ -26,6 +26,7 @@ pub fn mend(before: Tree, take edited: Tree) -> Tree {
   plan.write_callers(edit edited)
   proof draft.tree_keeps_limits(plan, edited)
   proof draft.tree_keeps_languages(plan, edited)
+  proof draft.tree_gains_no_circle(plan, old edited, edited)
   edited
 }
 

@@ -1,11 +1,17 @@
 // The rules that a tree has to meet before it's saved. They share no code with the repair.
 
-import ./tree { Caller, Language, Tree }
+part proofs/rules
+
+import ./tree { Caller, ContactId, Language, Tree, are_depths }
 
 pub fn is_sound(tree: Tree) -> Bool {
-  claim result == (keeps_limits(tree) and keeps_languages(tree) and has_no_loose_ends(tree))
+  claim result == keeps_rules(tree)
 
   is_within_limits(tree) and is_understood(tree) and has_no_loose_ends(tree)
+}
+
+pub spec fn keeps_rules(tree: Tree) -> Bool {
+  keeps_limits(tree) and keeps_languages(tree) and knows_villages(tree) and has_no_circle(tree)
 }
 
 // Nobody is given more calls than their limit.
@@ -29,6 +35,21 @@ pub spec fn keeps_languages(tree: Tree) -> Bool {
         tree.contacts[id].details.languages.has(language)
       }
     }
+  }
+}
+
+// No chain of callers goes round in a circle.
+pub spec fn has_no_circle(tree: Tree) -> Bool {
+  every group: List<ContactId> {
+    if call_each_other(tree, group) { group.size == 0 }
+  }
+}
+
+pub spec fn call_each_other(tree: Tree, group: [ContactId]) -> Bool {
+  every id in group {
+    tree.contacts.get(id) is some(contact)
+      and contact.caller is :contact(above)
+      and group.has(above)
   }
 }
 
@@ -85,7 +106,10 @@ fn overlap(ours: [Language], theirs: [Language]) -> Bool {
 // Everyone lives in a known village, and their chain of callers doesn't go round in a circle. It
 // begins either at the center, or at someone whom nobody calls.
 fn has_no_loose_ends(tree: Tree) -> Bool {
+  claim result == (knows_villages(tree) and knows_callers(tree) and has_no_circle(tree))
+
   (reached, cut_off) = (tree.depths_below(:center), tree.depths_below(:nobody))
+  proof chains_end(tree, reached, cut_off)
   tree.contacts.all((id, contact) => {
     tree.villages.has(contact.details.village_id) and (reached.has(id) or cut_off.has(id))
   })

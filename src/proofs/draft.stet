@@ -130,3 +130,40 @@ pub proof fn tree_keeps_languages(plan: Draft, tree: Tree) {
 
   prove every at in 0..tree.contacts.size { plan.is_call_understood(at + 1) }
 }
+
+// Someone who is reached isn't in a circle.
+proof fn is_in_no_circle(plan: Draft, tree: Tree, group: [ContactId], node: Node) {
+  require plan.is_consistent(), plan.has_calls_of(tree), rules.call_each_other(tree, group)
+  require center < node < plan.people.size and plan.people[node].is_reached()
+  claim not group.has(tree.contacts.key_at(node - 1))
+  decreases plan.people[node].round else 0
+
+  if plan.people[node].caller is some(caller) and caller != center {
+    is_in_no_circle(plan, tree, group, caller)
+  }
+}
+
+// Any circle is among those who are cut off, and they were given no new callers.
+pub proof fn tree_gains_no_circle(plan: Draft, before: Tree, after: Tree) {
+  require plan.is_consistent(), plan.has_calls_of(after), after.differs_only_in_callers(before)
+  require every node, person in plan.people {
+    person.is_reached()
+      or person.caller is none
+      or person.caller == node_of(before, caller_at(before, node))
+  }
+
+  claim if rules.has_no_circle(before) { rules.has_no_circle(after) }
+
+  prove every group: List<ContactId> {
+    if rules.call_each_other(after, group) { rules.call_each_other(before, group) }
+  } by {
+    prove every id in group {
+      before.contacts.get(id) is some(was) and was.caller == after.contacts[id].caller
+    } by {
+      if after.contacts.position(id) is some(at) {
+        if plan.people[at + 1].is_reached() { is_in_no_circle(plan, after, group, at + 1) }
+        prove plan.people[at + 1].caller == node_of(before, caller_at(before, at + 1))
+      }
+    }
+  }
+}
