@@ -4,7 +4,7 @@
 part proofs/draft
 
 import ./rules
-import ./tree { Caller, Contact, ContactId, DistrictId, Language, Tree }
+import ./tree { Caller, Contact, ContactId, DistrictId, Language, Tree, are_depths }
 
 // The center comes first, and then the tree's contacts in order.
 pub type Node = Size
@@ -84,6 +84,12 @@ pub spec fn Draft.has_people_of(self, tree: Tree) -> Bool {
 pub spec fn Draft.has_calls_of(self, tree: Tree) -> Bool {
   @people.size == tree.contacts.size + 1
     and every node, person in @people { person.caller == node_of(tree, caller_at(tree, node)) }
+}
+
+pub spec fn Draft.reaches(self, tree: Tree, id: ContactId) -> Bool {
+  tree.contacts.position(id) is some(at)
+    and @people.get(at + 1) is some(person)
+    and person.is_reached()
 }
 
 spec fn contact_at(tree: Tree, node: Int) -> Contact? {

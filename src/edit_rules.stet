@@ -2,6 +2,7 @@
 // proved against these, so they share no code with it.
 
 import ./edits { Corrections, Edit, Reach }
+import ./rules
 import ./tree { Caller, Contact, ContactId, Details, DistrictId, Tree, Village, VillageId }
 
 // ## Who may ask for an edit
@@ -62,7 +63,7 @@ pub spec fn is_valid(tree: Tree, change: Edit) -> Bool {
       and joint_size(survivor.details.phones, duplicate.details.phones) <= 10
       and joint_size(survivor.details.languages, duplicate.details.languages) <= 30
     :assign_caller(id, caller) => can_take_call(tree, caller, id)
-      and any chain: List<ContactId> { leads_to(tree, chain, caller) and not chain.has(id) }
+      and any chain: List<ContactId> { rules.leads_to(tree, chain, caller) and not chain.has(id) }
   }
 }
 
@@ -97,17 +98,6 @@ spec fn can_take_call(tree: Tree, caller: Caller, id: ContactId) -> Bool {
       and other_calls < chosen.details.call_limit
       and any language in contact.details.languages { chosen.details.languages.has(language) }
   }
-}
-
-// The center calls the first of these, each calls the next, and the last is `caller`.
-pub spec fn leads_to(tree: Tree, chain: [ContactId], caller: Caller) -> Bool {
-  caller == caller_after(chain, chain.size) and every at in 0..chain.size {
-    tree.contacts.get(chain[at]) is some(contact) and contact.caller == caller_after(chain, at)
-  }
-}
-
-spec fn caller_after(chain: [ContactId], steps: Int) -> Caller {
-  if chain.get(steps - 1) is some(id) { :contact(id) } else { :center }
 }
 
 // ## What an edit leaves alone

@@ -269,7 +269,7 @@ fn assign_caller(edit tree: Tree, id: ContactId, caller: Caller) {
 
   // A chain that doesn't pass through this contact is as it was, so it still reaches the caller.
   prove every chain: List<ContactId> {
-    if edit_rules.leads_to(old tree, chain, caller) and not chain.has(id) { rounds.has(id) }
+    if rules.leads_to(old tree, chain, caller) and not chain.has(id) { rounds.has(id) }
   } by {
     prove every at in 0..chain.size { rounds.has(chain[at]) }
   }

@@ -2,7 +2,7 @@
 
 import ./draft { Draft, Node, Person }
 import ./rules
-import ./tree { Tree }
+import ./tree { ContactId, Tree }
 
 // A caller from another district is chosen over a local one only if the warning would arrive more
 // than this many rounds sooner. The center is local to everyone.
@@ -13,8 +13,19 @@ pub fn mend(before: Tree, take edited: Tree) -> Tree {
   claim rules.keeps_limits(result) and rules.keeps_languages(result)
   claim if rules.has_no_circle(old edited) { rules.has_no_circle(result) }
 
+  // Nobody whose chain still works is cut off.
+  claim if result.rounds() returns rounds {
+    every chain: List<ContactId> {
+      if rules.chain_works(old edited, chain) {
+        every id in chain { rounds.has(id) }
+      }
+    }
+  }
+
   var plan = Draft(before, edited)
+  spec unmended = plan
   drop_unfit_calls(edit plan)
+  proof draft.working_chains_are_reached(unmended, plan, edited)
   spec start = plan
   reconnect(edit plan)
   while bring_calls_home(edit plan) {
@@ -27,6 +38,16 @@ pub fn mend(before: Tree, take edited: Tree) -> Tree {
   proof draft.tree_keeps_limits(plan, edited)
   proof draft.tree_keeps_languages(plan, edited)
   proof draft.tree_gains_no_circle(plan, old edited, edited)
+  proof if edited.rounds() returns rounds { draft.tree_has_rounds(plan, edited, rounds) }
+  prove every id: ContactId {
+    if start.reaches(old edited, id) { plan.reaches(edited, id) }
+  } by {
+    if (old edited).contacts.position(id) is some(at) {
+      prove edited.contacts.key_at(at) == id
+      prove edited.contacts.position(id) == at
+    }
+  }
+
   edited
 }
 

@@ -2,7 +2,7 @@
 
 part proofs/rules
 
-import ./tree { Caller, ContactId, Language, Tree, are_depths }
+import ./tree { Caller, Contact, ContactId, Language, Tree, are_depths }
 
 pub fn is_sound(tree: Tree) -> Bool {
   claim result == keeps_rules(tree)
@@ -27,13 +27,15 @@ pub spec fn calls_made(tree: Tree, caller: Caller) -> Int {
 
 // Each caller exists, and shares a language with everyone whom they call.
 pub spec fn keeps_languages(tree: Tree) -> Bool {
-  every _, contact in tree.contacts {
-    match contact.caller {
-      :nobody => true
-      :center => any language in contact.details.languages { tree.center.languages.has(language) }
-      :contact(id) => tree.contacts.has(id) and any language in contact.details.languages {
-        tree.contacts[id].details.languages.has(language)
-      }
+  every _, contact in tree.contacts { understands_caller(tree, contact) }
+}
+
+spec fn understands_caller(tree: Tree, contact: Contact) -> Bool {
+  match contact.caller {
+    :nobody => true
+    :center => any language in contact.details.languages { tree.center.languages.has(language) }
+    :contact(id) => tree.contacts.has(id) and any language in contact.details.languages {
+      tree.contacts[id].details.languages.has(language)
     }
   }
 }
@@ -67,6 +69,32 @@ pub spec fn knows_callers(tree: Tree) -> Bool {
 pub spec fn keeps_villages(before: Tree, after: Tree) -> Bool {
   every _, was in before.contacts {
     any _, contact in after.contacts { contact.details.village_id == was.details.village_id }
+  }
+}
+
+// The center calls the first of these, each calls the next, and the last is `caller`.
+pub spec fn leads_to(tree: Tree, chain: [ContactId], caller: Caller) -> Bool {
+  caller == caller_after(chain, chain.size) and every at in 0..chain.size {
+    tree.contacts.get(chain[at]) is some(contact) and contact.caller == caller_after(chain, at)
+  }
+}
+
+spec fn caller_after(chain: [ContactId], steps: Int) -> Caller {
+  if chain.get(steps - 1) is some(id) { :contact(id) } else { :center }
+}
+
+// Each call of this chain from the center has a shared language, and a caller within their limit.
+pub spec fn chain_works(tree: Tree, chain: [ContactId]) -> Bool {
+  leads_to(tree, chain, caller_after(chain, chain.size))
+    and every id in chain { has_working_call(tree, id) }
+}
+
+pub spec fn has_working_call(tree: Tree, id: ContactId) -> Bool {
+  contact = tree.contacts.get(id) else return false
+  understands_caller(tree, contact) and match contact.caller {
+    :nobody => false
+    :center => calls_made(tree, :center) <= tree.center.call_limit
+    :contact(above) => calls_made(tree, contact.caller) <= tree.contacts[above].details.call_limit
   }
 }
 

@@ -167,3 +167,64 @@ pub proof fn tree_gains_no_circle(plan: Draft, before: Tree, after: Tree) {
     }
   }
 }
+
+proof fn working_call_is_fit(plan: Draft, tree: Tree, id: ContactId) {
+  require plan.is_consistent(),
+    plan.has_people_of(tree),
+    plan.has_calls_of(tree),
+    rules.has_working_call(tree, id)
+  claim tree.contacts.position(id) is some(at) and plan.has_fit_call(at + 1)
+
+  if tree.contacts.position(id) is some(at) and plan.people[at + 1].caller is some(caller) {
+    counts_calls(plan, tree, tree.contacts[id].caller, caller)
+    prove overlap(languages_at(tree, caller), languages_at(tree, at + 1))
+  }
+}
+
+pub proof fn working_chains_are_reached(before: Draft, after: Draft, tree: Tree) {
+  require before.is_consistent(), before.has_people_of(tree), before.has_calls_of(tree)
+  require after.is_consistent(), after.people.size == before.people.size
+  require every node, was in before.people {
+    if before.has_fit_call(node) { after.people[node].caller == was.caller }
+  }
+
+  claim every chain: List<ContactId> {
+    if rules.chain_works(tree, chain) {
+      every id in chain { after.reaches(tree, id) }
+    }
+  }
+
+  prove every chain: List<ContactId> {
+    if rules.chain_works(tree, chain) {
+      every at in 0..chain.size { after.reaches(tree, chain[at]) }
+    }
+  } by {
+    prove every at in 0..chain.size { after.reaches(tree, chain[at]) } by {
+      working_call_is_fit(before, tree, chain[at])
+    }
+  }
+}
+
+pub proof fn tree_has_rounds(plan: Draft, tree: Tree, rounds: Map<ContactId, Int>) {
+  require plan.is_consistent(), plan.has_calls_of(tree), are_depths(tree, :center, rounds)
+  claim every id, _ in tree.contacts {
+    if plan.reaches(tree, id) { rounds.has(id) }
+  }
+
+  prove every at in 0..tree.contacts.size {
+    if plan.people[at + 1].is_reached() { rounds.has(tree.contacts.key_at(at)) }
+  } by {
+    has_round(plan, tree, rounds, at + 1)
+  }
+}
+
+proof fn has_round(plan: Draft, tree: Tree, rounds: Map<ContactId, Int>, node: Node) {
+  require plan.is_consistent(), plan.has_calls_of(tree), are_depths(tree, :center, rounds)
+  require center < node < plan.people.size and plan.people[node].is_reached()
+  claim rounds.has(tree.contacts.key_at(node - 1))
+  decreases plan.people[node].round else 0
+
+  if plan.people[node].caller is some(caller) and caller != center {
+    has_round(plan, tree, rounds, caller)
+  }
+}
