@@ -10,7 +10,6 @@ import ./edit_rules
 import ./edits { Corrections, Edit, Reach }
 import ./repair
 import ./rules
-import ./sheets
 import ./store
 import ./tree {
   Name, Caller, Center, ContactId, Details, District, DistrictId, Tree, Village, VillageId,
@@ -135,9 +134,7 @@ fn make(edit tx: Tx, editor: SignedIn<Text>, change: Edit) -> Outcome {
 
   // The proof starts from a sound tree, and another program may have written the rows.
   if not rules.is_sound(after) { panic("the stored tree broke a rule") }
-  revision = store.save(edit tx, locked, after)
-  revised_sheets = sheets.revised(sheets.sheets_of(before), sheets.sheets_of(after))
-  store.mark_sheets_revised(edit tx, revised_sheets, revision)
+  store.Receipt { revision, revised_sheets } = store.save(edit tx, locked, after)
   Outcome {
     revision,
     reassigned: reassignments(before, after),

@@ -88,10 +88,6 @@ fn list_sheets(_: SignedIn<Text>, edit tx: Tx, query: Since) -> SheetList {
   since = query.since else return SheetList { revision, sheets: current.values(), withdrawn: [] }
   error.check(0 <= since <= revision, "There's no such revision.", code: "unknown_revision")
 
-  callers = store.sheets_revised_since(edit tx, since)
-  SheetList {
-    revision,
-    sheets: callers.filter_map(caller => copy current.get(caller)),
-    withdrawn: callers.filter(caller => not current.has(caller)),
-  }
+  update = sheets.update_for(store.sheets_revised_since(edit tx, since), current)
+  SheetList { revision, sheets: update.sheets, withdrawn: update.withdrawn }
 }

@@ -117,3 +117,52 @@ pub fn revised(before: Map<Caller, Sheet>, after: Map<Caller, Sheet>) -> List<Ca
   after.keys().filter(caller => before.get(caller) != after.get(caller))
     + before.keys().filter(caller => not after.has(caller))
 }
+
+// What an officer needs in order to bring their sheets up to date.
+pub data Update { sheets: List<Sheet>, withdrawn: List<Caller> }
+
+pub fn update_for(callers: [Caller], current: Map<Caller, Sheet>) -> Update {
+  claim every caller in callers {
+    if current.get(caller) is some(sheet) {
+      result.sheets.has(sheet)
+    } else {
+      result.withdrawn.has(caller)
+    }
+  }
+
+  claim every sheet in result.sheets {
+    any caller in callers { current.get(caller) == sheet }
+  }
+
+  claim every caller in result.withdrawn { callers.has(caller) and not current.has(caller) }
+
+  Update {
+    sheets: callers.filter_map(caller => copy current.get(caller)),
+    withdrawn: callers.filter(caller => not current.has(caller)),
+  }
+}
+
+// The sheet that an officer holds for a caller once they've applied an update.
+spec fn held_after(held: Map<Caller, Sheet>, update: Update, caller: Caller) -> Sheet? {
+  if update.withdrawn.has(caller) { return none }
+  update.sheets.first_where(sheet => sheet.caller == caller) else held.get(caller)
+}
+
+// `history` has the sheets of each revision, from the officer's to today's. If a caller is marked
+// whenever `revised` lists them, the officer ends with today's sheet for them.
+pub proof fn officer_catches_up(history: [Map<Caller, Sheet>], marked: [Caller], caller: Caller) {
+  require history.size > 0
+
+  spec today = history[history.size - 1]
+
+  require every holder, sheet in today { sheet.caller == holder }
+  require every at in 1..history.size {
+    history[at].get(caller) == history[at - 1].get(caller) or marked.has(caller)
+  }
+
+  claim held_after(history[0], update_for(marked, today), caller) == today.get(caller)
+
+  if not marked.has(caller) {
+    prove every at in 0..history.size { history[at].get(caller) == history[0].get(caller) }
+  }
+}

@@ -5,6 +5,7 @@ import server/db { Tx }
 import server/row
 import server/tables
 import ./rules
+import ./sheets
 import ./tree {
   Caller, Center, Contact, ContactId, Details, District, DistrictId, Tree, Village, VillageId,
 }
@@ -81,8 +82,11 @@ pub fn lock(edit tx: Tx) -> Locked {
   Locked { saved: load(edit tx) }
 }
 
-// Writes the rows that differ, and returns the new revision.
-pub fn save(edit tx: Tx, locked: Locked, after: Tree) -> Int {
+pub data Receipt { revision: Int, revised_sheets: List<Caller> }
+
+// Writes the rows that differ, and marks the sheets that do. `since` relies on every save doing
+// both.
+pub fn save(edit tx: Tx, locked: Locked, after: Tree) -> Receipt {
   proved require rules.is_sound(after)
   proved require rules.keeps_villages(locked.saved.tree, after)
 
@@ -120,7 +124,10 @@ pub fn save(edit tx: Tx, locked: Locked, after: Tree) -> Int {
   tx.execute("delete from {VillageRow.rows()} where id = any({gone_villages})")
   gone_districts = gone(before.districts, after.districts)
   tx.execute("delete from {DistrictRow.rows()} where id = any({gone_districts})")
-  revision
+
+  revised_sheets = sheets.revised(sheets.sheets_of(before), sheets.sheets_of(after))
+  mark_sheets_revised(edit tx, revised_sheets, revision)
+  Receipt { revision, revised_sheets }
 }
 
 fn gone<K: Key + Copy, V>(before: Map<K, V>, after: Map<K, V>) -> List<K> {
@@ -138,7 +145,7 @@ fn written<K: Key, V: Equal, R>(
   })
 }
 
-pub fn mark_sheets_revised(edit tx: Tx, callers: [Caller], revision: Int) {
+fn mark_sheets_revised(edit tx: Tx, callers: [Caller], revision: Int) {
   rows = callers.map(caller => SheetRow {
     holder: match caller {
       :center => center_holder
