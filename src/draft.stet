@@ -40,9 +40,28 @@ pub data Speakers { reached: Int = 0, free: Int = 0 }
 
 pub type Draft { pub readonly people: List<Person>, pub readonly speakers: List<Speakers> }
 
-// Each caller lists just those whom they call, and each round follows from the caller's.
+// Each caller lists just those whom they call, each round follows from the caller's, and the counts
+// of speakers who have a free call are right.
 pub spec fn Draft.is_consistent(self) -> Bool {
-  are_linked(@people) and every node in 0..@people.size { has_right_round(@people, node) }
+  are_linked(@people)
+    and @counts_free_speakers()
+    and every node in 0..@people.size { has_right_round(@people, node) }
+}
+
+spec fn Draft.counts_free_speakers(self) -> Bool {
+  opaque
+  every language, counts in @speakers {
+    counts.free == @people.sum(person => person.offers(language))
+  }
+}
+
+// What this person adds to a language's count of free speakers.
+spec fn Person.offers(self, language: Int) -> Int {
+  if @round is not none and @callees.size < @call_limit {
+    @languages.count(each => each == language)
+  } else {
+    0
+  }
 }
 
 spec fn are_linked(people: [Person]) -> Bool {
@@ -148,6 +167,22 @@ pub spec fn Draft.has_fit_call(self, node: Int) -> Bool {
     and @people.get(node) is some(person)
     and person.caller is some(caller)
     and @people[caller].callees.size <= @people[caller].call_limit
+}
+
+// The caller is reached, and shares a language with this person.
+pub spec fn Draft.can_reach(self, caller: Int, node: Int) -> Bool {
+  @people.get(caller) is some(person)
+    and @people.get(node) is some(callee)
+    and person.is_reached()
+    and overlap(person.languages, callee.languages)
+}
+
+pub spec fn Draft.has_no_free_caller(self, node: Int) -> Bool {
+  every caller, person in @people { not (@can_reach(caller, node) and person.has_free_call()) }
+}
+
+pub spec fn Draft.uses_free_calls(self) -> Bool {
+  every node, person in @people { person.is_reached() or @has_no_free_caller(node) }
 }
 
 pub spec fn Draft.has_same_people(self, other: Draft) -> Bool {
@@ -326,13 +361,13 @@ pub fn Draft.set_caller(edit self, node: Node, caller: Node?) {
 }
 
 fn Draft.set_rounds(edit self, top: Node) {
-  proved require are_linked(@people) and top < @people.size
+  proved require are_linked(@people) and @counts_free_speakers() and top < @people.size
   proved require every node in 0..@people.size { node == top or has_right_round(@people, node) }
   claim @is_consistent() and @has_same_calls(old self)
 
   branch = @branch(top)
   for at, node in branch {
-    invariant @has_same_calls(old self)
+    invariant @has_same_calls(old self) and @counts_free_speakers()
     invariant every other in 0..@people.size {
       has_right_round(@people, other) or branch[at..].has(other)
     }
@@ -348,6 +383,8 @@ fn Draft.set_rounds(edit self, top: Node) {
 
 // Changes a person's round or callees, and keeps the counts of speakers right.
 fn Draft.update(edit self, node: Node, change: fn(edit Person)) {
+  claim if (old self).counts_free_speakers() { @counts_free_speakers() }
+
   @count_speaker(node, -1)
   change(edit @people[node])
   @count_speaker(node, 1)
@@ -355,10 +392,25 @@ fn Draft.update(edit self, node: Node, change: fn(edit Person)) {
 
 fn Draft.count_speaker(edit self, node: Node, amount: Int) {
   claim identical(@people, old @people)
+    and @speakers.size == old @speakers.size
+    and node < @people.size
+  claim every language, counts in @speakers {
+    counts.free == (old @speakers)[language].free + amount * @people[node].offers(language)
+  }
 
   person = @people[node]
   if not person.is_reached() { return }
-  for language in person.languages {
+  for at, language in person.languages {
+    invariant every other, counts in @speakers {
+      spec times = if person.has_free_call() {
+        person.languages[..at].count(each => each == other)
+      } else {
+        0
+      }
+
+      counts.free == (old @speakers)[other].free + amount * times
+    }
+
     @speakers[language].reached += amount
     if person.has_free_call() { @speakers[language].free += amount }
   }
@@ -403,6 +455,19 @@ pub fn Draft.branch_sizes(self) -> List<Int> {
 // Whether anyone who is reached shares a language with this person.
 pub fn Draft.is_understood(self, node: Node) -> Bool {
   @people[node].languages.any(language => @speakers[language].reached > 0)
+}
+
+// Whether anyone who is reached and has a free call does.
+pub fn Draft.has_free_speaker(self, node: Node) -> Bool {
+  proved require @is_consistent() and node < @people.size
+  claim result or every person in @people {
+    not (person.is_reached()
+      and person.has_free_call()
+      and overlap(person.languages, @people[node].languages))
+  }
+
+  proof free_speakers_are_counted(self)
+  @people[node].languages.any(language => @speakers[language].free != 0)
 }
 
 // The languages of those in a branch who have a free call.

@@ -22,6 +22,8 @@ pub fn mend(before: Tree, take edited: Tree) -> Tree {
     }
   }
 
+  claim if result.rounds() returns rounds { rules.wastes_no_call(result, rounds) }
+
   var plan = Draft(before, edited)
   spec unmended = plan
   drop_unfit_calls(edit plan)
@@ -29,7 +31,7 @@ pub fn mend(before: Tree, take edited: Tree) -> Tree {
   spec start = plan
   reconnect(edit plan)
   while bring_calls_home(edit plan) {
-    invariant improves_on(plan, start)
+    invariant improves_on(plan, start) and plan.uses_free_calls()
 
     reconnect(edit plan)
   }
@@ -38,7 +40,11 @@ pub fn mend(before: Tree, take edited: Tree) -> Tree {
   proof draft.tree_keeps_limits(plan, edited)
   proof draft.tree_keeps_languages(plan, edited)
   proof draft.tree_gains_no_circle(plan, old edited, edited)
-  proof if edited.rounds() returns rounds { draft.tree_has_rounds(plan, edited, rounds) }
+  proof if edited.rounds() returns rounds {
+    draft.tree_has_rounds(plan, edited, rounds)
+    draft.tree_wastes_no_call(plan, edited, rounds)
+  }
+
   prove every id: ContactId {
     if start.reaches(old edited, id) { plan.reaches(edited, id) }
   } by {
@@ -66,7 +72,9 @@ spec fn improves_on(plan: Draft, last: Draft) -> Bool {
 // A step that gives up leaves each call and round as it found them.
 spec fn is_unchanged(plan: Draft, last: Draft) -> Bool {
   is_fit(plan) and plan.has_same_people(last) and every node, was in last.people {
-    plan.people[node].caller == was.caller and plan.people[node].is_reached() == was.is_reached()
+    plan.people[node].caller == was.caller
+      and plan.people[node].is_reached() == was.is_reached()
+      and plan.people[node].callees.size == was.callees.size
   }
 }
 
@@ -126,11 +134,11 @@ spec fn drops_only_unfit_calls(plan: Draft, last: Draft) -> Bool {
 // that frees calls for others.
 fn bring_calls_home(edit plan: Draft) -> Bool {
   proved require is_fit(plan)
-  claim improves_on(plan, old plan)
+  claim improves_on(plan, old plan) and (result or is_unchanged(plan, old plan))
 
   var has_moved = false
   for node in 0..plan.people.size {
-    invariant improves_on(plan, old plan)
+    invariant improves_on(plan, old plan) and (has_moved or is_unchanged(plan, old plan))
 
     callee = plan.people[node]
     caller = callee.caller else continue
@@ -147,6 +155,7 @@ fn bring_calls_home(edit plan: Draft) -> Bool {
     )
     plan.set_caller(node, local else caller)
     proof draft.all_stay_reached(last, plan)
+    proof if local is none { draft.all_stay_reached(plan, last) }
     if local is not none { has_moved = true }
   }
 
@@ -158,7 +167,7 @@ fn bring_calls_home(edit plan: Draft) -> Bool {
 // reached. Each pass reaches more people, or is the last.
 fn reconnect(edit plan: Draft) {
   proved require is_fit(plan)
-  claim improves_on(plan, old plan)
+  claim improves_on(plan, old plan) and plan.uses_free_calls()
 
   loop {
     invariant improves_on(plan, old plan)
@@ -170,7 +179,9 @@ fn reconnect(edit plan: Draft) {
     var has_progress = false
     spec last = plan
     for at, head in heads {
-      invariant improves_on(plan, old plan) and (has_progress or is_unchanged(plan, last))
+      invariant improves_on(plan, old plan)
+      invariant has_progress
+        or (identical(plan, last) and every done in heads[..at] { plan.has_no_free_caller(done) })
       invariant every next in at..heads.size {
         draft.center < heads[next] < plan.people.size and plan.people[heads[next]].caller is none
       }
@@ -194,9 +205,15 @@ type Way = free_call | make_room | drop_a_call
 fn try_each(edit plan: Draft, edit survey: Survey, nodes: [Node], way: Way) -> Bool {
   proved require is_fit(plan) and every node in nodes { is_waiting(plan, node) }
   claim if result { improves_on(plan, old plan) } else { is_unchanged(plan, old plan) }
+  claim if way is :free_call and not result {
+    every node in nodes { (old plan).has_no_free_caller(node) }
+  }
 
-  for node in nodes {
+  for at, node in nodes {
     invariant is_unchanged(plan, old plan)
+    invariant if way is :free_call {
+      identical(plan, old plan) and every done in nodes[..at] { plan.has_no_free_caller(done) }
+    }
 
     is_reached = match way {
       :free_call => give_free_call(edit plan, node)
@@ -212,6 +229,7 @@ fn try_each(edit plan: Draft, edit survey: Survey, nodes: [Node], way: Way) -> B
 
 // The largest branches come first, and then those who can make the most calls.
 fn cut_off_by_urgency(plan: Draft) -> List<Node> {
+  claim every node, person in plan.people { person.is_reached() or result.has(node) }
   claim result.all_distinct(node => node) and every node in result { is_waiting(plan, node) }
 
   sizes = plan.branch_sizes()
@@ -219,6 +237,8 @@ fn cut_off_by_urgency(plan: Draft) -> List<Node> {
   for node, person in plan.people {
     invariant waiting.all_distinct(done => done)
       and every done in waiting { done < node and is_waiting(plan, done) }
+
+    invariant every done in 0..node { plan.people[done].is_reached() or waiting.has(done) }
 
     if not person.is_reached() { waiting.push(node) }
   }
@@ -239,6 +259,8 @@ fn give_free_call(edit plan: Draft, node: Node) -> Bool {
   claim every other, was in (old plan).people {
     other == node or plan.people[other].caller == was.caller
   }
+
+  claim result or plan.has_no_free_caller(node)
 
   caller = best_free_caller(plan, node, _ => true) else return false
   plan.set_caller(node, caller)
@@ -302,15 +324,7 @@ fn best_mover(plan: Draft, node: Node, can_move: fn(Node) -> Bool) -> Node? {
 spec fn has_place_for(plan: Draft, mover: Node, newcomer: Node) -> Bool {
   plan.people.get(mover) is some(person)
     and person.caller is some(caller)
-    and can_reach(plan, caller, newcomer)
-}
-
-// The caller is reached, and shares a language with this person.
-spec fn can_reach(plan: Draft, caller: Int, node: Int) -> Bool {
-  plan.people.get(caller) is some(person)
-    and plan.people.get(node) is some(callee)
-    and person.is_reached()
-    and draft.overlap(person.languages, callee.languages)
+    and plan.can_reach(caller, newcomer)
 }
 
 // The last resort, for a newcomer who has no call to spare for the contact whose place they'd take.
@@ -332,17 +346,28 @@ fn make_room_by_dropping_a_call(edit plan: Draft, edit survey: Survey, newcomer:
 }
 
 fn best_free_caller(plan: Draft, node: Node, is_acceptable: fn(Rank) -> Bool) -> Node? {
+  proved require plan.is_consistent() and node < plan.people.size
+  claim if result is none and every rank: Rank { is_acceptable(rank) } {
+    plan.has_no_free_caller(node)
+  }
+
   claim if result is some(caller) {
-    can_reach(plan, caller, node) and plan.people[caller].has_free_call()
+    plan.can_reach(caller, node) and plan.people[caller].has_free_call()
   }
 
   callee = plan.people[node]
-  if callee.languages.all(language => plan.speakers[language].free == 0) { return none }
+  if not plan.has_free_speaker(node) { return none }
 
   var best: (Node, Rank)? = none
   for candidate, caller in plan.people {
     invariant if best is some((chosen, _)) {
-      can_reach(plan, chosen, node) and plan.people[chosen].has_free_call()
+      plan.can_reach(chosen, node) and plan.people[chosen].has_free_call()
+    }
+
+    invariant if best is none and every rank: Rank { is_acceptable(rank) } {
+      every done in 0..candidate {
+        not (plan.can_reach(done, node) and plan.people[done].has_free_call())
+      }
     }
 
     if not caller.has_free_call() { continue }

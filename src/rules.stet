@@ -98,6 +98,27 @@ pub spec fn has_working_call(tree: Tree, id: ContactId) -> Bool {
   }
 }
 
+// Nobody is cut off while someone who is reached, and shares a language, has a call to spare.
+pub spec fn wastes_no_call(tree: Tree, rounds: Map<ContactId, Int>) -> Bool {
+  every id, contact in tree.contacts {
+    rounds.has(id) or every caller: Caller { not could_call(tree, rounds, caller, contact) }
+  }
+}
+
+pub spec fn could_call(
+  tree: Tree,
+  rounds: Map<ContactId, Int>,
+  caller: Caller,
+  contact: Contact,
+) -> Bool {
+  understands_caller(tree, Contact { ..contact, caller }) and match caller {
+    :nobody => false
+    :center => calls_made(tree, :center) < tree.center.call_limit
+    :contact(above) =>
+      rounds.has(above) and calls_made(tree, caller) < tree.contacts[above].details.call_limit
+  }
+}
+
 fn is_within_limits(tree: Tree) -> Bool {
   claim result == keeps_limits(tree)
 

@@ -228,3 +228,46 @@ proof fn has_round(plan: Draft, tree: Tree, rounds: Map<ContactId, Int>, node: N
     has_round(plan, tree, rounds, caller)
   }
 }
+
+proof fn free_speakers_are_counted(plan: Draft) {
+  require plan.counts_free_speakers()
+  claim every language, counts in plan.speakers {
+    every person in plan.people { person.offers(language) <= counts.free }
+  }
+}
+
+proof fn is_reached(plan: Draft, tree: Tree, rounds: Map<ContactId, Int>, id: ContactId) {
+  require plan.is_consistent(),
+    plan.has_calls_of(tree),
+    are_depths(tree, :center, rounds),
+    rounds.has(id)
+  claim plan.reaches(tree, id)
+  decreases rounds[id]
+
+  if tree.contacts[id].caller is :contact(above) { is_reached(plan, tree, rounds, above) }
+}
+
+pub proof fn tree_wastes_no_call(plan: Draft, tree: Tree, rounds: Map<ContactId, Int>) {
+  require plan.is_consistent(),
+    plan.has_people_of(tree),
+    plan.has_calls_of(tree),
+    plan.uses_free_calls()
+  require are_depths(tree, :center, rounds)
+  claim rules.wastes_no_call(tree, rounds)
+
+  tree_has_rounds(plan, tree, rounds)
+  prove every at in 0..tree.contacts.size {
+    every caller: Caller {
+      if rules.could_call(tree, rounds, caller, tree.contacts.value_at(at)) {
+        plan.people[at + 1].is_reached()
+      }
+    }
+  } by {
+    if caller is :contact(above) { is_reached(plan, tree, rounds, above) }
+    if node_of(tree, caller) is some(node) {
+      counts_calls(plan, tree, caller, node)
+      prove overlap(languages_at(tree, node), languages_at(tree, at + 1))
+      prove plan.can_reach(node, at + 1)
+    }
+  }
+}
