@@ -125,6 +125,10 @@ data Outcome is Json {
 
 // Edits the tree, mends it and saves it.
 fn make(edit tx: Tx, editor: SignedIn<Text>, change: Edit) -> Outcome {
+  // The editor's reach is read under the lock, and it's the one that the edit is held to.
+  claim before access.reach_of(_, _) { store.lock returned _ }
+  claim before edit_and_mend(_, held_to, _) { last access.reach_of returned held_to }
+
   locked = store.lock(edit tx)
   reach = access.reach_of(edit tx, editor)
   before = locked.saved.tree

@@ -13,9 +13,13 @@ import ./accounts
 import ./changes
 import ./database
 import ./reports
+import ./store
 
 // Rebuilding a whole tree of the largest size takes seconds, during which its transaction is idle.
 const longest_repair = 20s
+
+// A route that saved the tree in another way would escape all that's proved about an edit.
+claim never uses store.save except [changes.make]
 
 fn add_routes(edit router: http.Router<Text>) {
   accounts.add_routes(edit router)
