@@ -40,164 +40,6 @@ pub data Speakers { reached: Int = 0, free: Int = 0 }
 
 pub type Draft { pub readonly people: List<Person>, pub readonly speakers: List<Speakers> }
 
-// Each caller lists just those whom they call, each round follows from the caller's, and the counts
-// of speakers who have a free call are right.
-pub spec fn Draft.is_consistent(self) -> Bool {
-  are_linked(@people)
-    and @counts_free_speakers()
-    and every node in 0..@people.size { has_right_round(@people, node) }
-}
-
-spec fn Draft.counts_free_speakers(self) -> Bool {
-  opaque
-  every language, counts in @speakers {
-    counts.free == @people.sum(person => person.offers(language))
-  }
-}
-
-// What this person adds to a language's count of free speakers.
-spec fn Person.offers(self, language: Int) -> Int {
-  if @round is not none and @callees.size < @call_limit {
-    @languages.count(each => each == language)
-  } else {
-    0
-  }
-}
-
-spec fn are_linked(people: [Person]) -> Bool {
-  people.size > 0
-    and people[center].caller is none
-    and (every node, person in people {
-      if person.caller is some(caller) { caller < people.size and people[caller].callees.has(node) }
-    })
-    and every node, person in people {
-      person.callees.all_distinct(callee => callee) and every callee in person.callees {
-        callee < people.size and people[callee].caller == node
-      }
-    }
-}
-
-spec fn has_right_round(people: [Person], node: Int) -> Bool {
-  person = people.get(node) else return false
-  caller = person.caller
-    else return if node == center { person.round == 0 } else { person.round is none }
-  above = people.get(caller) else return false
-  if above.round is some(last) {
-    person.round is some(round) and round == last + 1
-  } else {
-    person.round is none
-  }
-}
-
-// Each person has their record's limit, and two can talk just if their records share a language.
-pub spec fn Draft.has_people_of(self, tree: Tree) -> Bool {
-  @people.size == tree.contacts.size + 1 and every node, person in @people {
-    person.call_limit == limit_at(tree, node) and every other in 0..@people.size {
-      overlap(person.languages, @people[other].languages)
-        == overlap(languages_at(tree, node), languages_at(tree, other))
-    }
-  }
-}
-
-// A caller who has gone counts as nobody.
-pub spec fn Draft.has_calls_of(self, tree: Tree) -> Bool {
-  @people.size == tree.contacts.size + 1
-    and every node, person in @people { person.caller == node_of(tree, caller_at(tree, node)) }
-}
-
-pub spec fn Draft.reaches(self, tree: Tree, id: ContactId) -> Bool {
-  tree.contacts.position(id) is some(at)
-    and @people.get(at + 1) is some(person)
-    and person.is_reached()
-}
-
-spec fn contact_at(tree: Tree, node: Int) -> Contact? {
-  if 0 < node <= tree.contacts.size { tree.contacts.value_at(node - 1) } else { none }
-}
-
-spec fn limit_at(tree: Tree, node: Int) -> Int {
-  if contact_at(tree, node) is some(contact) {
-    contact.details.call_limit
-  } else {
-    tree.center.call_limit
-  }
-}
-
-spec fn languages_at(tree: Tree, node: Int) -> [Language] {
-  if contact_at(tree, node) is some(contact) {
-    contact.details.languages
-  } else {
-    tree.center.languages
-  }
-}
-
-spec fn caller_at(tree: Tree, node: Int) -> Caller {
-  if contact_at(tree, node) is some(contact) { contact.caller } else { :nobody }
-}
-
-pub spec fn overlap<T: Exact + Equal>(ours: [T], theirs: [T]) -> Bool {
-  any item in ours { theirs.has(item) }
-}
-
-spec fn is_numbered(known: Map<Language, ()>, numbers: [Size], languages: [Language]) -> Bool {
-  numbers.size == languages.size and every at, position in numbers {
-    position < known.size and known.key_at(position) == languages[at]
-  }
-}
-
-pub spec fn Draft.keeps_limits(self) -> Bool {
-  every person in @people { person.callees.size <= person.call_limit }
-}
-
-pub spec fn Draft.keeps_languages(self) -> Bool {
-  every node in 0..@people.size { @is_call_understood(node) }
-}
-
-pub spec fn Draft.is_call_understood(self, node: Int) -> Bool {
-  if @people.get(node) is some(person) and person.caller is some(caller) {
-    caller < @people.size and overlap(@people[caller].languages, person.languages)
-  } else {
-    true
-  }
-}
-
-// This person has a caller who understands them, and who is within their limit.
-pub spec fn Draft.has_fit_call(self, node: Int) -> Bool {
-  @is_call_understood(node)
-    and @people.get(node) is some(person)
-    and person.caller is some(caller)
-    and @people[caller].callees.size <= @people[caller].call_limit
-}
-
-// The caller is reached, and shares a language with this person.
-pub spec fn Draft.can_reach(self, caller: Int, node: Int) -> Bool {
-  @people.get(caller) is some(person)
-    and @people.get(node) is some(callee)
-    and person.is_reached()
-    and overlap(person.languages, callee.languages)
-}
-
-pub spec fn Draft.has_no_free_caller(self, node: Int) -> Bool {
-  every caller, person in @people { not (@can_reach(caller, node) and person.has_free_call()) }
-}
-
-pub spec fn Draft.uses_free_calls(self) -> Bool {
-  every node, person in @people { person.is_reached() or @has_no_free_caller(node) }
-}
-
-pub spec fn Draft.has_same_people(self, other: Draft) -> Bool {
-  @people.size == other.people.size and every node, person in @people {
-    person.languages == other.people[node].languages
-      and person.call_limit == other.people[node].call_limit
-  }
-}
-
-spec fn Draft.has_same_calls(self, other: Draft) -> Bool {
-  @has_same_people(other) and every node, person in @people {
-    person.caller == other.people[node].caller and person.callees == other.people[node].callees
-  }
-}
-
 // The edited tree may name a caller who has gone, but it mustn't have a circle of callers.
 pub fn Draft.new(before: Tree, edited: Tree) -> Draft {
   claim result.is_consistent() and result.has_people_of(edited) and result.has_calls_of(edited)
@@ -457,7 +299,7 @@ pub fn Draft.is_understood(self, node: Node) -> Bool {
   @people[node].languages.any(language => @speakers[language].reached > 0)
 }
 
-// Whether anyone who is reached and has a free call does.
+// Whether anyone who is reached, and has a free call, shares a language with this person.
 pub fn Draft.has_free_speaker(self, node: Node) -> Bool {
   proved require @is_consistent() and node < @people.size
   claim result or every person in @people {
@@ -514,4 +356,164 @@ pub fn Draft.who_can_move(self) -> List<Bool> {
   }
 
   can_move
+}
+
+// ## Terms for the claims
+
+// Each caller lists just those whom they call, each round follows from the caller's, and the counts
+// of speakers who have a free call are right.
+pub spec fn Draft.is_consistent(self) -> Bool {
+  are_linked(@people)
+    and @counts_free_speakers()
+    and every node in 0..@people.size { has_right_round(@people, node) }
+}
+
+spec fn Draft.counts_free_speakers(self) -> Bool {
+  opaque
+  every language, counts in @speakers {
+    counts.free == @people.sum(person => person.offers(language))
+  }
+}
+
+// What this person adds to a language's count of free speakers.
+spec fn Person.offers(self, language: Int) -> Int {
+  if @round is not none and @callees.size < @call_limit {
+    @languages.count(each => each == language)
+  } else {
+    0
+  }
+}
+
+spec fn are_linked(people: [Person]) -> Bool {
+  people.size > 0
+    and people[center].caller is none
+    and (every node, person in people {
+      if person.caller is some(caller) { caller < people.size and people[caller].callees.has(node) }
+    })
+    and every node, person in people {
+      person.callees.all_distinct(callee => callee) and every callee in person.callees {
+        callee < people.size and people[callee].caller == node
+      }
+    }
+}
+
+spec fn has_right_round(people: [Person], node: Int) -> Bool {
+  person = people.get(node) else return false
+  caller = person.caller
+    else return if node == center { person.round == 0 } else { person.round is none }
+  above = people.get(caller) else return false
+  if above.round is some(last) {
+    person.round is some(round) and round == last + 1
+  } else {
+    person.round is none
+  }
+}
+
+// Each person has their record's limit, and two can talk just if their records share a language.
+pub spec fn Draft.has_people_of(self, tree: Tree) -> Bool {
+  @people.size == tree.contacts.size + 1 and every node, person in @people {
+    person.call_limit == limit_at(tree, node) and every other in 0..@people.size {
+      overlap(person.languages, @people[other].languages)
+        == overlap(languages_at(tree, node), languages_at(tree, other))
+    }
+  }
+}
+
+// A caller who has gone counts as nobody.
+pub spec fn Draft.has_calls_of(self, tree: Tree) -> Bool {
+  @people.size == tree.contacts.size + 1
+    and every node, person in @people { person.caller == node_of(tree, caller_at(tree, node)) }
+}
+
+pub spec fn Draft.reaches(self, tree: Tree, id: ContactId) -> Bool {
+  tree.contacts.position(id) is some(at)
+    and @people.get(at + 1) is some(person)
+    and person.is_reached()
+}
+
+spec fn contact_at(tree: Tree, node: Int) -> Contact? {
+  if 0 < node <= tree.contacts.size { tree.contacts.value_at(node - 1) } else { none }
+}
+
+spec fn limit_at(tree: Tree, node: Int) -> Int {
+  if contact_at(tree, node) is some(contact) {
+    contact.details.call_limit
+  } else {
+    tree.center.call_limit
+  }
+}
+
+spec fn languages_at(tree: Tree, node: Int) -> [Language] {
+  if contact_at(tree, node) is some(contact) {
+    contact.details.languages
+  } else {
+    tree.center.languages
+  }
+}
+
+spec fn caller_at(tree: Tree, node: Int) -> Caller {
+  if contact_at(tree, node) is some(contact) { contact.caller } else { :nobody }
+}
+
+pub spec fn overlap<T: Exact + Equal>(ours: [T], theirs: [T]) -> Bool {
+  any item in ours { theirs.has(item) }
+}
+
+spec fn is_numbered(known: Map<Language, ()>, numbers: [Size], languages: [Language]) -> Bool {
+  numbers.size == languages.size and every at, position in numbers {
+    position < known.size and known.key_at(position) == languages[at]
+  }
+}
+
+pub spec fn Draft.keeps_limits(self) -> Bool {
+  every person in @people { person.callees.size <= person.call_limit }
+}
+
+pub spec fn Draft.keeps_languages(self) -> Bool {
+  every node in 0..@people.size { @is_call_understood(node) }
+}
+
+pub spec fn Draft.is_call_understood(self, node: Int) -> Bool {
+  if @people.get(node) is some(person) and person.caller is some(caller) {
+    caller < @people.size and overlap(@people[caller].languages, person.languages)
+  } else {
+    true
+  }
+}
+
+// This person has a caller who understands them, and who is within their limit.
+pub spec fn Draft.has_fit_call(self, node: Int) -> Bool {
+  @is_call_understood(node)
+    and @people.get(node) is some(person)
+    and person.caller is some(caller)
+    and @people[caller].callees.size <= @people[caller].call_limit
+}
+
+// The caller is reached, and shares a language with this person.
+pub spec fn Draft.can_reach(self, caller: Int, node: Int) -> Bool {
+  @people.get(caller) is some(person)
+    and @people.get(node) is some(callee)
+    and person.is_reached()
+    and overlap(person.languages, callee.languages)
+}
+
+pub spec fn Draft.has_no_free_caller(self, node: Int) -> Bool {
+  every caller, person in @people { not (@can_reach(caller, node) and person.has_free_call()) }
+}
+
+pub spec fn Draft.uses_free_calls(self) -> Bool {
+  every node, person in @people { person.is_reached() or @has_no_free_caller(node) }
+}
+
+pub spec fn Draft.has_same_people(self, other: Draft) -> Bool {
+  @people.size == other.people.size and every node, person in @people {
+    person.languages == other.people[node].languages
+      and person.call_limit == other.people[node].call_limit
+  }
+}
+
+spec fn Draft.has_same_calls(self, other: Draft) -> Bool {
+  @has_same_people(other) and every node, person in @people {
+    person.caller == other.people[node].caller and person.callees == other.people[node].callees
+  }
 }

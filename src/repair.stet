@@ -57,31 +57,6 @@ pub fn mend(before: Tree, take edited: Tree) -> Tree {
   edited
 }
 
-spec fn is_fit(plan: Draft) -> Bool {
-  plan.is_consistent() and plan.keeps_limits() and plan.keeps_languages()
-}
-
-// What each step of the repair keeps true, once the unfit calls are dropped.
-spec fn improves_on(plan: Draft, last: Draft) -> Bool {
-  is_fit(plan) and plan.has_same_people(last) and every node, was in last.people {
-    spec now = plan.people[node]
-    now.is_reached() or (not was.is_reached() and (now.caller is none or now.caller == was.caller))
-  }
-}
-
-// A step that gives up leaves each call and round as it found them.
-spec fn is_unchanged(plan: Draft, last: Draft) -> Bool {
-  is_fit(plan) and plan.has_same_people(last) and every node, was in last.people {
-    plan.people[node].caller == was.caller
-      and plan.people[node].is_reached() == was.is_reached()
-      and plan.people[node].callees.size == was.callees.size
-  }
-}
-
-spec fn is_waiting(plan: Draft, node: Node) -> Bool {
-  node < plan.people.size and not plan.people[node].is_reached()
-}
-
 // Drops each call that has no shared language, or is past its caller's limit. A caller keeps those
 // whom they called before the edit, and then those on whom the most people depend.
 fn drop_unfit_calls(edit plan: Draft) {
@@ -118,14 +93,6 @@ fn drop_unfit_calls(edit plan: Draft) {
 
       plan.set_caller(callee, none)
     }
-  }
-}
-
-spec fn drops_only_unfit_calls(plan: Draft, last: Draft) -> Bool {
-  plan.is_consistent() and plan.has_same_people(last) and every node, was in last.people {
-    plan.people[node].callees.size <= was.callees.size
-      and (plan.people[node].caller == was.caller
-        or (plan.people[node].caller is none and not last.has_fit_call(node)))
   }
 }
 
@@ -321,12 +288,6 @@ fn best_mover(plan: Draft, node: Node, can_move: fn(Node) -> Bool) -> Node? {
   best.map(((mover, _)) => mover)
 }
 
-spec fn has_place_for(plan: Draft, mover: Node, newcomer: Node) -> Bool {
-  plan.people.get(mover) is some(person)
-    and person.caller is some(caller)
-    and plan.can_reach(caller, newcomer)
-}
-
 // The last resort, for a newcomer who has no call to spare for the contact whose place they'd take.
 // They drop one of their own callees, who was cut off anyway.
 fn make_room_by_dropping_a_call(edit plan: Draft, edit survey: Survey, newcomer: Node) -> Bool {
@@ -393,4 +354,46 @@ fn rank_of(plan: Draft, candidate: Node, callee: Person) -> Rank? {
     is_outsider,
     calls: caller.callees.size,
   }
+}
+
+// ## Terms for the claims
+
+spec fn is_fit(plan: Draft) -> Bool {
+  plan.is_consistent() and plan.keeps_limits() and plan.keeps_languages()
+}
+
+// What each step of the repair keeps true, once the unfit calls are dropped. Whoever was reached
+// stays so, and nobody gets a new caller without being reached by it.
+spec fn improves_on(plan: Draft, last: Draft) -> Bool {
+  is_fit(plan) and plan.has_same_people(last) and every node, was in last.people {
+    spec now = plan.people[node]
+    now.is_reached() or (not was.is_reached() and (now.caller is none or now.caller == was.caller))
+  }
+}
+
+// A step that gives up leaves each call, and who is reached, as it found them.
+spec fn is_unchanged(plan: Draft, last: Draft) -> Bool {
+  is_fit(plan) and plan.has_same_people(last) and every node, was in last.people {
+    plan.people[node].caller == was.caller
+      and plan.people[node].is_reached() == was.is_reached()
+      and plan.people[node].callees.size == was.callees.size
+  }
+}
+
+spec fn is_waiting(plan: Draft, node: Node) -> Bool {
+  node < plan.people.size and not plan.people[node].is_reached()
+}
+
+spec fn drops_only_unfit_calls(plan: Draft, last: Draft) -> Bool {
+  plan.is_consistent() and plan.has_same_people(last) and every node, was in last.people {
+    plan.people[node].callees.size <= was.callees.size
+      and (plan.people[node].caller == was.caller
+        or (plan.people[node].caller is none and not last.has_fit_call(node)))
+  }
+}
+
+spec fn has_place_for(plan: Draft, mover: Node, newcomer: Node) -> Bool {
+  plan.people.get(mover) is some(person)
+    and person.caller is some(caller)
+    and plan.can_reach(caller, newcomer)
 }

@@ -1,4 +1,5 @@
-// The rules that a tree has to meet before it's saved. They share no code with the repair.
+// The rules that a tree has to meet before it's saved, and those that a repair has to keep. They
+// share no code with the repair.
 
 part proofs/rules
 

@@ -1,4 +1,5 @@
-// Lemmas about a draft. Each induction goes up a chain of callers, by its rounds.
+// Lemmas about a draft, and about the tree that it stands for. Each induction goes up a chain of
+// callers, by its rounds.
 
 part of draft
 
