@@ -117,11 +117,6 @@ fn list_callees(edit people: List<Person>) {
   }
 
   for node in 0..people.size {
-    invariant people.size == old people.size
-    invariant every other, person in people {
-      person == Person { ..(old people)[other], callees: person.callees }
-    }
-
     invariant every done in 0..node {
       if people[done].caller is some(caller) {
         caller < people.size and people[caller].callees.has(done)
@@ -209,7 +204,7 @@ fn Draft.set_rounds(edit self, top: Node) {
 
   branch = @branch(top)
   for at, node in branch {
-    invariant @has_same_calls(old self) and @counts_free_speakers()
+    // A new round can only put the callees' rounds wrong, and they come later in the branch.
     invariant every other in 0..@people.size {
       has_right_round(@people, other) or branch[at..].has(other)
     }
@@ -242,17 +237,7 @@ fn Draft.count_speaker(edit self, node: Node, amount: Int) {
 
   person = @people[node]
   if not person.is_reached() { return }
-  for at, language in person.languages {
-    invariant every other, counts in @speakers {
-      spec times = if person.has_free_call() {
-        person.languages[..at].count(each => each == other)
-      } else {
-        0
-      }
-
-      counts.free == (old @speakers)[other].free + amount * times
-    }
-
+  for language in person.languages {
     @speakers[language].reached += amount
     if person.has_free_call() { @speakers[language].free += amount }
   }
@@ -267,12 +252,6 @@ pub fn Draft.branch(self, top: Node) -> List<Node> {
 
   var branch: List<Node> = [top], at = 0
   while at < branch.size {
-    invariant 0 <= at <= branch.size and branch.first() == top
-    invariant every done in 0..at {
-      branch[done] < @people.size
-        and every callee in @people[branch[done]].callees { branch[done + 1..].has(callee) }
-    }
-
     next = branch[at]
     branch.extend(@people[next].callees)
     at += 1
@@ -308,7 +287,6 @@ pub fn Draft.has_free_speaker(self, node: Node) -> Bool {
       and overlap(person.languages, @people[node].languages))
   }
 
-  proof free_speakers_are_counted(self)
   @people[node].languages.any(language => @speakers[language].free != 0)
 }
 

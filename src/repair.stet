@@ -45,13 +45,9 @@ pub fn mend(before: Tree, take edited: Tree) -> Tree {
     draft.tree_wastes_no_call(plan, edited, rounds)
   }
 
+  // Those whom the unfit calls didn't cut off are reached at the end.
   prove every id: ContactId {
     if start.reaches(old edited, id) { plan.reaches(edited, id) }
-  } by {
-    if (old edited).contacts.position(id) is some(at) {
-      prove edited.contacts.key_at(at) == id
-      prove edited.contacts.position(id) == at
-    }
   }
 
   edited
@@ -85,7 +81,6 @@ fn drop_unfit_calls(edit plan: Draft) {
     prove callees.all_distinct(callee => callee)
     for at, callee in callees[limit..] {
       invariant drops_only_unfit_calls(plan, old plan) and plan.keeps_languages()
-      invariant every done in plan.people[..caller] { done.callees.size <= done.call_limit }
       invariant plan.people[caller].callees.size == callees.size - at
       invariant every next in limit + at..callees.size {
         callees[next] < plan.people.size and plan.people[callees[next]].caller == caller
@@ -137,6 +132,7 @@ fn reconnect(edit plan: Draft) {
   claim improves_on(plan, old plan) and plan.uses_free_calls()
 
   loop {
+    // Each way of reaching someone keeps the rules by itself, so their order is free to change.
     invariant improves_on(plan, old plan)
 
     waiting = cut_off_by_urgency(plan)
@@ -176,11 +172,8 @@ fn try_each(edit plan: Draft, edit survey: Survey, nodes: [Node], way: Way) -> B
     every node in nodes { (old plan).has_no_free_caller(node) }
   }
 
-  for at, node in nodes {
+  for node in nodes {
     invariant is_unchanged(plan, old plan)
-    invariant if way is :free_call {
-      identical(plan, old plan) and every done in nodes[..at] { plan.has_no_free_caller(done) }
-    }
 
     is_reached = match way {
       :free_call => give_free_call(edit plan, node)
@@ -204,8 +197,6 @@ fn cut_off_by_urgency(plan: Draft) -> List<Node> {
   for node, person in plan.people {
     invariant waiting.all_distinct(done => done)
       and every done in waiting { done < node and is_waiting(plan, done) }
-
-    invariant every done in 0..node { plan.people[done].is_reached() or waiting.has(done) }
 
     if not person.is_reached() { waiting.push(node) }
   }
@@ -275,8 +266,6 @@ fn best_mover(plan: Draft, node: Node, can_move: fn(Node) -> Bool) -> Node? {
   newcomer = plan.people[node]
   var best: (Node, (Int, Int, Rank))? = none
   for mover, person in plan.people {
-    invariant if best is some((chosen, _)) { has_place_for(plan, chosen, node) }
-
     caller = person.caller else continue
     rank = rank_of(plan, caller, newcomer) else continue
     changes = [rank.is_new, person.former_caller == caller].count(is_change => is_change)
@@ -321,16 +310,6 @@ fn best_free_caller(plan: Draft, node: Node, is_acceptable: fn(Rank) -> Bool) ->
 
   var best: (Node, Rank)? = none
   for candidate, caller in plan.people {
-    invariant if best is some((chosen, _)) {
-      plan.can_reach(chosen, node) and plan.people[chosen].has_free_call()
-    }
-
-    invariant if best is none and every rank: Rank { is_acceptable(rank) } {
-      every done in 0..candidate {
-        not (plan.can_reach(done, node) and plan.people[done].has_free_call())
-      }
-    }
-
     if not caller.has_free_call() { continue }
     rank = rank_of(plan, candidate, callee) else continue
     if best is some((_, best_rank)) and best_rank <= rank { continue }

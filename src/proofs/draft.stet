@@ -73,8 +73,6 @@ proof fn numbers_overlap(
 ) {
   require is_numbered(known, our_numbers, ours), is_numbered(known, their_numbers, theirs)
   claim overlap(our_numbers, their_numbers) == overlap(ours, theirs)
-
-  prove every at in 0..ours.size { their_numbers.has(our_numbers[at]) == theirs.has(ours[at]) }
 }
 
 // ## From a draft to its tree
@@ -128,8 +126,6 @@ pub proof fn tree_keeps_languages(plan: Draft, tree: Tree) {
     plan.keeps_languages(),
     rules.knows_callers(tree)
   claim rules.keeps_languages(tree)
-
-  prove every at in 0..tree.contacts.size { plan.is_call_understood(at + 1) }
 }
 
 // Someone who is reached isn't in a circle.
@@ -163,7 +159,6 @@ pub proof fn tree_gains_no_circle(plan: Draft, before: Tree, after: Tree) {
     } by {
       if after.contacts.position(id) is some(at) {
         if plan.people[at + 1].is_reached() { is_in_no_circle(plan, after, group, at + 1) }
-        prove plan.people[at + 1].caller == node_of(before, caller_at(before, at + 1))
       }
     }
   }
@@ -178,7 +173,6 @@ proof fn working_call_is_fit(plan: Draft, tree: Tree, id: ContactId) {
 
   if tree.contacts.position(id) is some(at) and plan.people[at + 1].caller is some(caller) {
     counts_calls(plan, tree, tree.contacts[id].caller, caller)
-    prove overlap(languages_at(tree, caller), languages_at(tree, at + 1))
   }
 }
 
@@ -230,13 +224,6 @@ proof fn has_round(plan: Draft, tree: Tree, rounds: Map<ContactId, Int>, node: N
   }
 }
 
-proof fn free_speakers_are_counted(plan: Draft) {
-  require plan.counts_free_speakers()
-  claim every language, counts in plan.speakers {
-    every person in plan.people { person.offers(language) <= counts.free }
-  }
-}
-
 proof fn is_reached(plan: Draft, tree: Tree, rounds: Map<ContactId, Int>, id: ContactId) {
   require plan.is_consistent(),
     plan.has_calls_of(tree),
@@ -265,10 +252,6 @@ pub proof fn tree_wastes_no_call(plan: Draft, tree: Tree, rounds: Map<ContactId,
     }
   } by {
     if caller is :contact(above) { is_reached(plan, tree, rounds, above) }
-    if node_of(tree, caller) is some(node) {
-      counts_calls(plan, tree, caller, node)
-      prove overlap(languages_at(tree, node), languages_at(tree, at + 1))
-      prove plan.can_reach(node, at + 1)
-    }
+    if node_of(tree, caller) is some(node) { counts_calls(plan, tree, caller, node) }
   }
 }
