@@ -129,6 +129,14 @@ fn make(edit tx: Tx, editor: SignedIn<Text>, change: Edit) -> Outcome {
   claim before access.reach_of(_, _) { store.lock returned _ }
   claim before edit_and_mend(_, held_to, _) { last access.reach_of returned held_to }
 
+  // What's saved is this edit of the locked tree, mended.
+  claim before store.save(_, held, saved) {
+    last edit_and_mend(from, _, asked) returned mended
+      and identical(from, held.saved.tree)
+      and asked == change
+      and identical(mended, saved)
+  }
+
   locked = store.lock(edit tx)
   reach = access.reach_of(edit tx, editor)
   before = locked.saved.tree
@@ -154,6 +162,13 @@ fn edit_and_mend(before: Tree, reach: Reach, change: Edit) -> Tree {
 
   claim if succeeds and rules.keeps_rules(before) { rules.keeps_rules(result) }
   claim if succeeds { rules.keeps_villages(before, result) }
+  claim if succeeds {
+    any asked: Tree {
+      edit_rules.is_carried_out(before, asked, change)
+        and edit_rules.changes_only_what_it_names(before, asked, change)
+        and result.differs_only_in_callers(asked)
+    }
+  }
 
   var edited = copy before
   edits.apply(edit edited, reach, change)
