@@ -6,6 +6,7 @@
 - **May a call cross a district's border?** Yes. The spec's rules name only language and call limits, so the district is a preference, and nobody is left unwarned for its sake.
 - **Do few changes matter more than few rounds?** Yes, since the spec asks only for the first. A working assignment is never changed just to save a round, so a tree can grow deeper as people leave.
 - **May one person be the contact for two villages?** Not as one record. So a duplicate who is another village's last contact can't be merged until that village has someone else.
+- **May a merge cost someone their warning?** Yes, if the survivor's limit is too low for both records' calls. They keep their own callees first, even ones who were cut off, so one of the duplicate's can go on the gap list. Rule 5 doesn't protect that person, since their chain ran through the record that's gone.
 - **Which offices combine?** Districts' offices, so one district can be merged into another. Two contacts that are offices are merged as duplicates are.
 
 ## Rules that must always hold
@@ -16,6 +17,9 @@
 4. A village never loses its last contact without a replacement, whether by a removal, a merge or a move.
 5. A repair changes only who calls whom, and never cuts off someone whose chain still works.
 6. Duty officers change nothing, and a coordinator edits only the contacts and villages of their own district.
+7. A valid edit is accepted from anyone who may ask for it, and leaves alone the records that it doesn't name, apart from who calls whom.
+8. A sheet or the gap list names a person once, with their own details.
+9. A saved tree loads as it was saved, and `since` brings any earlier revision's sheets up to today's.
 
 ## Other rules
 

@@ -25,6 +25,12 @@ test "a survivor keeps their own callees before the duplicate's" {
   expect merged(tree, 1, 2) == [center, center, 2]
 }
 
+test "that holds even if their own were cut off, and the duplicate's were reached" {
+  reached = [person("en", 1, center), person("en", 0, 1)]
+  tree = tree_of("en", 1, reached + [person("mi", 1, nobody), person("mi", 0, 3)])
+  expect merged(tree, 1, 3) == [nobody, center, 3]
+}
+
 test "a merge that would lose a phone number is refused" {
   var tree = tree_of("en", 2, [person("en", 1, center), person("en", 1, center)])
   tree.contacts[ContactId(1)].details.phones = List.filled_by(10, at => "10{at}")
