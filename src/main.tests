@@ -43,6 +43,10 @@ fn add_duty_officer(name: Str) -> TestClient {
   add_account(name, json.object().put("name", name).put("role", "duty_officer").finish())
 }
 
+fn add_admin(name: Str) -> TestClient {
+  add_account(name, json.object().put("name", name).put("role", "admin").finish())
+}
+
 // ## Accounts
 
 test "only an admin hands out tokens, and a new token ends the last one" {
@@ -63,6 +67,13 @@ test "a removed account can't sign in, and the first admin stays" {
     expect officer.get("/accounts").status() == 401
     expect admin().delete("/accounts/1").status() == 409
     expect admin().get("/accounts").int_at("items.size") == 1
+  })
+}
+
+test "an admin can't make a token for the first admin, which would outlast their own account" {
+  with_server(() => {
+    reply = add_admin("eve").post("/accounts/1/token", "")
+    expect reply.status() == 409 and reply.text_at("code") == "first_admin"
   })
 }
 
