@@ -43,9 +43,11 @@ fn add_duty_officer(name: Str) -> TestClient {
   add_account(name, json.object().put("name", name).put("role", "duty_officer").finish())
 }
 
-fn add_admin(name: Str) -> TestClient {
-  add_account(name, json.object().put("name", name).put("role", "admin").finish())
+fn admin_json(name: Str) -> Text {
+  json.object().put("name", name).put("role", "admin").finish()
 }
+
+fn add_admin(name: Str) -> TestClient { add_account(name, admin_json(name)) }
 
 // ## Accounts
 
@@ -74,6 +76,32 @@ test "an admin can't make a token for the first admin, which would outlast their
   with_server(() => {
     reply = add_admin("eve").post("/accounts/1/token", "")
     expect reply.status() == 409 and reply.text_at("code") == "first_admin"
+  })
+}
+
+// Every token that was ever given out is tried after each step. Account 1 begins with ADMIN_TOKEN.
+test "only the latest token of an account that's still there signs in" (seed: Seed) {
+  with_server(() => {
+    var rng = random.new(u64(seed)), issued: List<Text> = [admin_token]
+    var latest = Map<Int, Text>.of_pairs([(1, admin_token)])
+    for name in ["eve", "ivy", "una"] { _ = admin().post("/accounts", admin_json(name)) }
+    for _ in 0..10 {
+      (client, id) = (with_token("someone", one_of(edit rng, latest.values())), rng.between(1, 4))
+      if rng.chance(0.2) {
+        if client.delete("/accounts/{id}").status() == 204 { latest.swap_remove(id) }
+      } else {
+        reply = client.post("/accounts/{id}/token", "")
+        if reply.status() == 201 {
+          latest[id] = reply.text_at("token")
+          issued.push(reply.text_at("token"))
+        }
+      }
+
+      for token in issued {
+        expect with_token("someone", token).get("/accounts").status()
+          == if latest.values().has(token) { 200 } else { 401 }
+      }
+    }
   })
 }
 
