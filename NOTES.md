@@ -37,4 +37,4 @@
 - When districts combine, the closed one's coordinators become the survivor's.
 - A new village has no contacts, and is on the gap list until it has one who is reached.
 - Names and phone numbers needn't be unique. Finding duplicates is left to people.
-- The first admin's account can't be removed.
+- The first admin's account can't be removed, and its only token is `ADMIN_TOKEN`. To end that one, change the setting.

@@ -56,6 +56,10 @@ fn remove_account(admin: Staff<Text>, edit tx: Tx, id: Int) {
 
 // The account's last token stops working.
 fn replace_token(admin: Staff<Text>, edit tx: Tx, id: Int) -> http.Response {
+  if id == access.first_admin_id {
+    fail error.conflict("The first admin's token is the ADMIN_TOKEN setting.", code: "first_admin")
+  }
+
   token = auth.new_token()
   tx.must_change(
     "update {access.accounts_for_admin(admin)} set token_hash = {token.hash} where id = {id}"

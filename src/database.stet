@@ -114,5 +114,15 @@ pub Migrations is db.Schema {
       "contact",
       "exists (select 1 from contact where contact.village_id = old.village_id)",
     ),
+
+    // That account can't be removed, so changing ADMIN_TOKEN has to end all access to it.
+    db.step(
+      "first_admin_has_no_token",
+      """
+        update account set token_hash = null where id = 1;
+        alter table account
+          add constraint first_admin_has_no_token check (id <> 1 or token_hash is null)
+        """,
+    ),
   ]
 }

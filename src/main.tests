@@ -497,6 +497,7 @@ test "the database refuses rows that break a rule" {
         ("delete from contact where id = 3", "last_contact_is_not_deleted"),
         ("update contact set village_id = 1 where id = 3", "last_contact_is_not_moved"),
         ("update contact set center_id = 1 where id = 2", "one_caller"),
+        ("update account set token_hash = 'x' where id = 1", "first_admin_has_no_token"),
       ]
       for (statement, rule) in bad_writes { expect refusal_of(statement).contains(rule) }
     }
