@@ -7,7 +7,7 @@ import sql
 import tasks
 import server/access_test { Customer }
 import server/db { Schema }
-import server/scenarios { Reply, TestClient, anonymous, as_user, becomes_true, kill, start }
+import server/scenarios { Reply, TestClient, anonymous, as_user, becomes_true, kill, start, wait }
 import server/test_db
 import ./edits { Corrections, Edit, Reach }
 import ./repair
@@ -76,6 +76,29 @@ test "an admin can't make a token for the first admin, which would outlast their
   with_server(() => {
     reply = add_admin("eve").post("/accounts/1/token", "")
     expect reply.status() == 409 and reply.text_at("code") == "first_admin"
+  })
+}
+
+// The request signs in at once, but `meanwhile` runs before the end of its body has arrived.
+fn held_open(client: TestClient, method: Str, path: Str, body: Str, meanwhile: fn()) -> Reply {
+  (reply, _) = tasks.all(
+    () => client.with_slow_body(1s).call(method, path, body),
+    () => {
+      wait(200ms)
+      meanwhile()
+    },
+  )
+  reply
+}
+
+test "an admin who is removed during a request doesn't get another admin's token" {
+  with_server(() => {
+    (eve, ivy) = (add_admin("eve"), add_admin("ivy"))
+    reply = held_open(eve, "POST", "/accounts/3/token", "\{}", () => {
+      expect admin().delete("/accounts/2").status() == 204
+    })
+
+    expect reply.status() == 401 and ivy.get("/accounts").status() == 200
   })
 }
 
