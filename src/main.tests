@@ -549,6 +549,39 @@ test "a removal and its repair are saved together or not at all, whatever fails"
   })
 }
 
+// A body that each route takes. It needn't be one whose edit is accepted.
+fn body_for(method: Str, pattern: Str) -> Text {
+  match "{method} {pattern}" {
+    "POST /accounts" => admin_json("ivy")
+    "PUT /center" => `{"languages":["en"],"call_limit":9}`
+    "POST /districts" | "PATCH /villages/:id" => `{"name":"West"}`
+    "POST /districts/:id/merge" | "POST /contacts/:id/merge" => `{"into":1}`
+    "POST /villages" => `{"name":"Dune","district_id":1}`
+    "POST /villages/:id/transfer" => `{"district_id":2}`
+    "POST /contacts" | "POST /contacts/:id/replace" => contact_json("Eru", "en", 1)
+    "PUT /contacts/:id/caller" => `{"caller":"center"}`
+    else => "\{}"
+  }
+}
+
+// This finds each route by itself, including any that's added later.
+test "no route makes a change for a token that has ended since the request began" {
+  (ending, suffix) = each(("DELETE", ""), ("POST", "/token"))
+  with_four_contacts(() => {
+    _ = add_admin("ivy")
+    for (method, pattern) in scenarios.served_routes() {
+      if method == "GET" { continue }
+      id = admin().post("/accounts", admin_json("eve")).int_at("id")
+      eve = with_token("eve", admin().post("/accounts/{id}/token", "").text_at("token"))
+      reply = held_open(eve, method, pattern.replace(":id", "2"), body_for(method, pattern), () => {
+        expect admin().call(ending, "/accounts/{id}{suffix}", "").status() is 201 | 204
+      })
+
+      expect (method, pattern, reply.status()) == (method, pattern, 401)
+    }
+  })
+}
+
 // Each customer is a district, whose people all work for the one center.
 fn set_up_district(name: Str) -> Customer {
   _ = set_center("en", 9)
