@@ -20,6 +20,7 @@
 7. A valid edit is accepted from anyone who may ask for it, and leaves alone the records that it doesn't name, apart from who calls whom.
 8. A sheet or the gap list names a person once, with their own details.
 9. A saved tree loads as it was saved, and `since` brings any earlier revision's sheets up to today's.
+10. An account has one working token at most, and no change is saved for a token that has ended.
 
 ## Other rules
 

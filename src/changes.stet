@@ -5,7 +5,7 @@ import json { Json }
 import server/db { Tx }
 import server/http { Created, SignedIn, Staff }
 import server/verbs { Verbs }
-import ./access { Editor }
+import ./access { Editor, Login }
 import ./edit_rules
 import ./edits { Corrections, Edit, Reach }
 import ./repair
@@ -15,7 +15,7 @@ import ./tree {
   Name, Caller, Center, ContactId, Details, District, DistrictId, Tree, Village, VillageId,
 }
 
-pub fn add_routes(edit router: http.Router<Text>) {
+pub fn add_routes(edit router: http.Router<Login>) {
   router.change("PUT /center", set_center)
   router.change("POST /districts", add_district)
   router.change("POST /districts/:id/merge", merge_district)
@@ -43,7 +43,7 @@ fn add_district(editor: Editor, edit tx: Tx, district: District) -> Created<Outc
 data DistrictMerge is Json { into: DistrictId }
 
 fn merge_district(
-  admin: Staff<Text>,
+  admin: Staff<Login>,
   edit tx: Tx,
   id: DistrictId,
   merge: DistrictMerge,
@@ -124,7 +124,7 @@ data Outcome is Json {
 }
 
 // Edits the tree, mends it and saves it.
-fn make(edit tx: Tx, editor: SignedIn<Text>, change: Edit) -> Outcome {
+fn make(edit tx: Tx, editor: SignedIn<Login>, change: Edit) -> Outcome {
   // The editor's reach is read under the lock, and it's the one that the edit is held to.
   claim before access.reach_of(_, _) { store.lock returned _ }
   claim before edit_and_mend(_, held_to, _) { last access.reach_of returned held_to }

@@ -8,7 +8,7 @@ import system
 import server/config
 import server/db { Db, Tx }
 import server/http
-import ./access { Role }
+import ./access { Login, Role }
 import ./accounts
 import ./changes
 import ./database
@@ -21,7 +21,7 @@ const longest_repair = 20s
 // A route that saved the tree in another way would escape all that's proved about an edit.
 claim never uses store.save except [changes.make]
 
-fn add_routes(edit router: http.Router<Text>) {
+fn add_routes(edit router: http.Router<Login>) {
   accounts.add_routes(edit router)
   router.with(http.Options { cpu: longest_repair }, group => {
     changes.add_routes(edit group)

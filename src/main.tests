@@ -102,6 +102,17 @@ test "an admin who is removed during a request doesn't get another admin's token
   })
 }
 
+test "when two admins remove each other at once, one stays" {
+  with_server(() => {
+    admins = [add_admin("eve"), add_admin("ivy")]
+    statuses = simulate(only: [], () => {
+      tasks.map_index(2, at => admins[at].delete("/accounts/{3 - at}").status())
+    })
+
+    expect statuses.sorted() == [204, 401] and admin().get("/accounts").int_at("items.size") == 2
+  })
+}
+
 // Every token that was ever given out is tried after each step. Account 1 begins with ADMIN_TOKEN.
 test "only the latest token of an account that's still there signs in" (seed: Seed) {
   with_server(() => {

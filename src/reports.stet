@@ -6,12 +6,13 @@ import json { Json }
 import server/db { Tx }
 import server/http { SignedIn }
 import server/verbs { Verbs }
+import ./access { Login }
 import ./coverage { Gap }
 import ./sheets { Sheet }
 import ./store
 import ./tree { Caller, Center, Contact, ContactId, Details, DistrictId, Tree, VillageId }
 
-pub fn add_routes(edit router: http.Router<Text>) {
+pub fn add_routes(edit router: http.Router<Login>) {
   router.query("GET /center", show_center)
   router.query("GET /districts", list_districts)
   router.query("GET /villages", list_villages)
@@ -26,11 +27,11 @@ data Listing<T> { revision: Int, items: List<T> }
 
 Listing<T: Json> is Json
 
-fn show_center(_: SignedIn<Text>, edit tx: Tx) -> Center { store.load(edit tx).tree.center }
+fn show_center(_: SignedIn<Login>, edit tx: Tx) -> Center { store.load(edit tx).tree.center }
 
 data DistrictView is Json { id: DistrictId, name: Text }
 
-fn list_districts(_: SignedIn<Text>, edit tx: Tx) -> Listing<DistrictView> {
+fn list_districts(_: SignedIn<Login>, edit tx: Tx) -> Listing<DistrictView> {
   store.Saved { revision, tree } = store.load(edit tx)
   items = tree.districts.map((id, district) => DistrictView { id, name: district.name })
   Listing { revision, items }
@@ -46,7 +47,7 @@ fn village_views(tree: Tree) -> List<VillageView> {
   })
 }
 
-fn list_villages(_: SignedIn<Text>, edit tx: Tx) -> Listing<VillageView> {
+fn list_villages(_: SignedIn<Login>, edit tx: Tx) -> Listing<VillageView> {
   store.Saved { revision, tree } = store.load(edit tx)
   Listing { revision, items: village_views(tree) }
 }
@@ -58,13 +59,13 @@ fn ContactView.new(id: ContactId, contact: Contact, rounds: Map<ContactId, Int>)
   ContactView { id, details: Flat(contact.details), caller: contact.caller, round: rounds.get(id) }
 }
 
-fn list_contacts(_: SignedIn<Text>, edit tx: Tx) -> Listing<ContactView> {
+fn list_contacts(_: SignedIn<Login>, edit tx: Tx) -> Listing<ContactView> {
   store.Saved { revision, tree } = store.load(edit tx)
   rounds = tree.rounds()
   Listing { revision, items: tree.contacts.map((id, contact) => ContactView(id, contact, rounds)) }
 }
 
-fn show_contact(_: SignedIn<Text>, edit tx: Tx, id: ContactId) -> ContactView {
+fn show_contact(_: SignedIn<Login>, edit tx: Tx, id: ContactId) -> ContactView {
   tree = store.load(edit tx).tree
   ContactView(id, error.found(tree.contacts.get(id)), tree.rounds())
 }
@@ -72,7 +73,7 @@ fn show_contact(_: SignedIn<Text>, edit tx: Tx, id: ContactId) -> ContactView {
 data GapList is Json { revision: Int, villages: List<VillageView>, contacts: List<Gap> }
 
 // The villages include any that has never had a contact.
-fn list_gaps(_: SignedIn<Text>, edit tx: Tx) -> GapList {
+fn list_gaps(_: SignedIn<Login>, edit tx: Tx) -> GapList {
   store.Saved { revision, tree } = store.load(edit tx)
   villages = village_views(tree).filter(village => village.rounds is none)
   GapList { revision, villages, contacts: coverage.gaps(tree) }
@@ -82,7 +83,7 @@ data Since is http.Query { since: Int? = none }
 data SheetList is Json { revision: Int, sheets: List<Sheet>, withdrawn: List<Caller> }
 
 // Every sheet, or with `since`, what brings that revision's sheets up to date.
-fn list_sheets(_: SignedIn<Text>, edit tx: Tx, query: Since) -> SheetList {
+fn list_sheets(_: SignedIn<Login>, edit tx: Tx, query: Since) -> SheetList {
   store.Saved { revision, tree } = store.load(edit tx)
   current = sheets.sheets_of(tree)
   since = query.since else return SheetList { revision, sheets: current.values(), withdrawn: [] }

@@ -78,8 +78,13 @@ pub fn load(edit tx: Tx) -> Saved {
 pub check Locked { pub saved: Saved }
 
 pub fn lock(edit tx: Tx) -> Locked {
-  _ = row.required(tx.find_for_update<CenterRow>(CenterRow.rows(), center_id))
+  take_turn(edit tx)
   Locked { saved: load(edit tx) }
+}
+
+// Waits for any other change to end, and holds off the next until this transaction does.
+pub fn take_turn(edit tx: Tx) {
+  _ = row.required(tx.find_for_update<CenterRow>(CenterRow.rows(), center_id))
 }
 
 pub data Receipt { revision: Int, revised_sheets: List<Caller> }
