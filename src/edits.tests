@@ -25,10 +25,10 @@ test "a survivor keeps their own callees before the duplicate's" {
   expect merged(tree, 1, 2) == [center, center, 2]
 }
 
-test "that holds even if their own were cut off, and the duplicate's were reached" {
+test "but not if their own were cut off, and the duplicate's were reached" {
   reached = [person("en", 1, center), person("en", 0, 1)]
   tree = tree_of("en", 1, reached + [person("mi", 1, nobody), person("mi", 0, 3)])
-  expect merged(tree, 1, 3) == [nobody, center, 3]
+  expect merged(tree, 1, 3) == [3, center, nobody]
 }
 
 test "a merge that would lose a phone number is refused" {
