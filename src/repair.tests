@@ -351,3 +351,42 @@ test "the same holds through a long history of edits" (seed: u8) {
     tree = change.after
   }
 }
+
+// ## Scarce calls
+
+// A mended tree of a dozen contacts. Unlike a World's, it often has whole branches on the gap list.
+fn draw_strained_tree(edit rng: random.Rng) -> Tree {
+  var tree = tree_of(Tongues.all[rng.below(6)].words, rng.between(1, 2), [])
+  for at in 1..=12 {
+    id = ContactId(at)
+    tree.contacts[id] = person(Tongues.all[rng.below(6)].words, rng.below(3), nobody)
+    for _ in 0..4 {
+      tree.contacts[id].caller = samples.caller(rng.below(at))
+      if rules.is_sound(tree) { break }
+      tree.contacts[id].caller = :nobody
+    }
+  }
+
+  mend(tree, tree)
+}
+
+test "a merge cuts nobody off if the survivor can call those who were reached" (seed: u8) {
+  var rng = random.new(u64(seed))
+  for _ in 0..20 {
+    before = draw_strained_tree(edit rng)
+    reached = before.rounds()
+    for duplicate, _ in before.contacts {
+      for survivor, kept in before.contacts {
+        pair = [duplicate, survivor]
+        needed = reached.count((id, _) => {
+          not pair.has(id) and before.contacts[id].caller is :contact(above) and pair.has(above)
+        })
+
+        if needed > kept.details.call_limit { continue }
+        change = change_of(before, :merge_contacts(duplicate, survivor)) else continue
+        rounds = change.after.rounds()
+        expect reached.keys().filter(id => id != duplicate and not rounds.has(id)) == []
+      }
+    }
+  }
+}
