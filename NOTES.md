@@ -6,7 +6,7 @@
 - **May a call cross a district's border?** Yes. The spec's rules name only language and call limits, so the district is a preference, and nobody is left unwarned for its sake.
 - **Do few changes matter more than few rounds?** Yes, since the spec asks only for the first. A working assignment is never changed just to save a round, so a tree can grow deeper as people leave.
 - **May one person be the contact for two villages?** Not as one record. So a duplicate who is another village's last contact can't be merged until that village has someone else.
-- **May a merge cost someone their warning?** Yes, if the survivor's limit is too low for both records' calls. They keep their own callees first, even ones who were cut off, so one of the duplicate's can go on the gap list. Rule 5 doesn't protect that person, since their chain ran through the record that's gone.
+- **May a merge cost someone their warning?** Yes, if the survivor's limit is too low for those whom the two records were reaching. The survivor's own stay, even if the duplicate's branch is far larger, and the reply's `cut_off` says who lost out. The alternative is to refuse such a merge until the limit is raised.
 - **Which offices combine?** Districts' offices, so one district can be merged into another. Two contacts that are offices are merged as duplicates are.
 
 ## Rules that must always hold
@@ -28,7 +28,7 @@
 - Languages match only if their tags are the same, so `pt` and `pt-br` don't.
 - When calls are scarce, the largest cut-off branch is served first. Nobody who is reached is cut off to make room, even for a larger branch.
 - A branch that can't be reached keeps its own calls and sheets, so calling its head by other means warns all of it.
-- A caller whose limit is exceeded keeps those whom they already called before those handed over to them, and then the largest branches.
+- A caller whose limit is exceeded keeps those who were reached before those who were cut off, then their own callees before those handed over to them, and then the largest branches.
 - When a transfer or a move puts a border between a caller and a callee, the callee gets a local caller if one is free and at most two rounds later. Otherwise the call stays.
 - A merged contact keeps the survivor's name, village and call limit. They get both records' phones, languages and callees, and the earlier of the two places in the tree.
 - A successor takes the leaver's caller and callees, as far as language and limit allow.

@@ -16,6 +16,7 @@ pub type Person {
   pub readonly district_id: DistrictId? = none,  // The center is in no district.
   pub readonly former_caller: Node? = none,  // Who called them before the edit, and is still here.
   pub readonly had_local_caller: Bool = false,  // That was a contact in their district at the time.
+  pub readonly was_reached: Bool = false,  // They had a chain before the edit.
   pub readonly caller: Node? = none,
   pub readonly callees: List<Node> = [],
   pub readonly round: Size? = none,  // It's none while they're cut off.
@@ -44,6 +45,7 @@ pub type Draft { pub readonly people: List<Person>, pub readonly speakers: List<
 pub fn Draft.new(before: Tree, edited: Tree) -> Draft {
   claim result.is_consistent() and result.has_people_of(edited) and result.has_calls_of(edited)
 
+  former_rounds = before.rounds()
   var known = Map<Language, ()>()
   var people: List<Person> = [
     Person {
@@ -67,6 +69,7 @@ pub fn Draft.new(before: Tree, edited: Tree) -> Draft {
       district_id: edited.district_of(contact),
       former_caller: node_of(edited, before.contacts.get(id)?.caller else :nobody),
       had_local_caller: has_local_caller(before, id),
+      was_reached: former_rounds.has(id),
       caller: node_of(edited, contact.caller),
     })
   }

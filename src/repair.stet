@@ -54,7 +54,8 @@ pub fn mend(before: Tree, take edited: Tree) -> Tree {
 }
 
 // Drops each call that has no shared language, or is past its caller's limit. A caller keeps those
-// whom they called before the edit, and then those on whom the most people depend.
+// who were reached before the edit, then those whom they already called, and then those on whom the
+// most people depend.
 fn drop_unfit_calls(edit plan: Draft) {
   proved require plan.is_consistent()
   claim is_fit(plan) and drops_only_unfit_calls(plan, old plan)
@@ -75,7 +76,8 @@ fn drop_unfit_calls(edit plan: Draft) {
     limit = plan.people[caller].call_limit
     if plan.people[caller].callees.size <= limit { continue }
     callees = plan.people[caller].callees.sorted_by(callee => {
-      (plan.people[callee].former_caller != caller, -sizes[callee])
+      person = plan.people[callee]
+      (not person.was_reached, person.former_caller != caller, -sizes[callee])
     })
 
     prove callees.all_distinct(callee => callee)
