@@ -1,7 +1,7 @@
 #!/usr/bin/env python3
 """Runs the built server on trees of the largest size, and checks its answers against the spec."""
 
-import collections, concurrent.futures, json, os, subprocess, time, urllib.request
+import collections, concurrent.futures, json, os, random, subprocess, time, urllib.request
 
 SIZE = 5000
 HALF = SIZE // 2
@@ -54,7 +54,7 @@ def set_center(languages, call_limit):
     return call("PUT", "/center", {"languages": languages, "call_limit": call_limit})
 
 
-def check(gap_count):
+def check(gap_count=None):
     """Runs the tree from its call sheets, as the callers would, and compares the reports."""
     contacts = {each["id"]: each for each in call("GET", "/contacts")["items"]}
     center = call("GET", "/center")
@@ -74,7 +74,8 @@ def check(gap_count):
             order.append(id)
 
     gaps = [each["id"] for each in call("GET", "/gaps")["contacts"]]
-    assert gaps == [id for id in contacts if id not in rounds] and len(gaps) == gap_count, len(gaps)
+    assert gaps == [id for id in contacts if id not in rounds]
+    assert gap_count is None or len(gaps) == gap_count, len(gaps)
     assert all(each["round"] == rounds.get(id) for id, each in contacts.items())
     assert all(each["rounds"] == villages.get(each["id"]) for each in call("GET", "/villages")["items"])
 
@@ -137,6 +138,26 @@ def entered_from_below():
     check(gap_count=0)
 
 
+def short_of_calls(rng, language_count, most_spoken, limits):
+    """Stores contacts of whom a few share each rare language. The first can make 1,000 calls."""
+    tags = [f"l{n}" for n in range(language_count)]
+    weights = [1 / (n + 1) for n in range(language_count)]
+
+    def contact(id):
+        if id == 1:
+            return tags[:30], 1000, None
+        return sorted(set(rng.choices(tags, weights, k=rng.randint(1, most_spoken)))), rng.choice(limits), None
+
+    seed(f"Short of calls, with {language_count} languages and limits from {limits}", contact)
+
+
+def busiest_caller_leaves():
+    short_of_calls(random.Random(1), 200, 5, [0, 0, 0, 0, 1, 3])
+    set_center(["l0", "l1"], 5)
+    call("DELETE", "/contacts/1")
+    check()
+
+
 server = subprocess.Popen([os.environ["PROGRAM"]], env={**os.environ, "ADMIN_TOKEN": TOKEN})
 try:
     wait_until_up()
@@ -145,6 +166,7 @@ try:
     room_for_many()
     stuck_behind_a_chain()
     entered_from_below()
+    busiest_caller_leaves()
 finally:
     server.terminate()
     server.wait()
