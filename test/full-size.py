@@ -158,6 +158,18 @@ def busiest_caller_leaves():
     check()
 
 
+def drawn_shortages():
+    """Each edit cuts off hundreds of branches at once, and has to be mended within the time limit."""
+    rng = random.Random(2)
+    for language_count, most_spoken in [(2000, 30), (400, 6), (30, 3)]:
+        short_of_calls(rng, language_count, most_spoken, [0, 0, 0, 0, 0, rng.randint(1, 2), 3])
+        set_center(["l0", "l1"], 300)
+        set_center(["l0", "l1"], rng.randint(1, 10))
+        call("PATCH", "/contacts/1", {"languages": [f"l{rng.randint(0, 9)}"]})
+        call("POST", "/contacts/1/merge", {"into": rng.randint(2, SIZE)})
+        check()
+
+
 server = subprocess.Popen([os.environ["PROGRAM"]], env={**os.environ, "ADMIN_TOKEN": TOKEN})
 try:
     wait_until_up()
@@ -166,6 +178,7 @@ try:
     room_for_many()
     stuck_behind_a_chain()
     entered_from_below()
+    drawn_shortages()
     busiest_caller_leaves()
 finally:
     server.terminate()
