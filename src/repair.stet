@@ -156,7 +156,7 @@ fn reconnect(edit plan: Draft) {
 
     if has_progress { continue }
 
-    var survey = Survey { can_move: plan.who_can_move() }
+    var survey = Survey(plan)
     if try_each(edit plan, edit survey, heads, :make_room) { continue }
     if try_each(edit plan, edit survey, followers, :free_call) { continue }
     if try_each(edit plan, edit survey, followers, :make_room) { continue }
@@ -227,13 +227,46 @@ fn give_free_call(edit plan: Draft, node: Node) -> Bool {
   true
 }
 
-// What the searches for room have learned. It holds until a reached contact's calls change.
+// Where room could be made. It holds until a reached contact's calls change. Those who stay cut off
+// are tried again after each success, so this lets them fail without a search of the whole tree.
 type Survey {
   can_move: List<Bool>,
 
-  // The searches that failed, by the newcomer's languages and those on offer in their branch. Most
-  // people who stay cut off are alike in these.
-  dead_ends: Set<(List<Size>, List<Size>)> = Set(),
+  // For each language, the reached contacts whose caller speaks it, and whether any can move.
+  places: List<List<Node>>,
+  has_mover: List<Bool>,
+
+  // The languages that a language's `places` speak, for those that have been asked about.
+  spoken_in_places: Map<Size, Set<Size>> = Map(),
+}
+
+fn Survey.new(plan: Draft) -> Survey {
+  can_move = plan.who_can_move()
+  var places = List.filled(plan.speakers.size, List<Node>())
+  for node, person in plan.people {
+    caller = person.caller else continue
+    if not person.is_reached() { continue }
+    for language in plan.people[caller].languages { places[language].push(node) }
+  }
+
+  has_mover = places.map(nodes => nodes.any(node => can_move[node]))
+  Survey { can_move, places, has_mover }
+}
+
+// Whether a speaker of this language calls someone who could move, either to a free call elsewhere
+// or to one in an `offered` language.
+fn Survey.has_room(edit self, plan: Draft, language: Size, offered: Set<Size>) -> Bool {
+  if @has_mover[language] { return true }
+  if offered.is_empty() { return false }
+  places = @places[language]
+  spoken = @spoken_in_places.get_or_insert_by(language, () => {
+    var languages = Set<Size>()
+    for node in places { languages.extend(plan.people[node].languages) }
+
+    languages
+  })
+
+  spoken.has_any(offered)
 }
 
 // Gives someone who is cut off the place of a reached contact. That contact moves to another free
@@ -244,8 +277,9 @@ fn make_room(edit plan: Draft, edit survey: Survey, newcomer: Node) -> Bool {
 
   if not plan.is_understood(newcomer) { return false }
   offered = plan.free_languages_in_branch(newcomer)
-  search = (plan.people[newcomer].languages.sorted(), offered.keys().sorted())
-  if not survey.dead_ends.add(search) { return false }
+  if not plan.people[newcomer].languages.any(language => survey.has_room(plan, language, offered)) {
+    return false
+  }
 
   mover = best_mover(plan, newcomer, candidate => {
     survey.can_move[candidate]

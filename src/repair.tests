@@ -390,3 +390,25 @@ test "a merge cuts nobody off if the survivor can call those who were reached" (
     }
   }
 }
+
+// A wrong "no" would leave someone on the gap list, and no proof covers it.
+test "a survey finds room just where a plain search does" (seed: u8) {
+  var rng = random.new(u64(seed))
+  tree = draw_strained_tree(edit rng)
+  plan = Draft(tree, tree)
+  var survey = Survey(plan)
+  for _ in 0..20 {
+    language = rng.below(plan.speakers.size)
+    offered = Set.of(List.filled_by(rng.below(3), _ => Size(rng.below(plan.speakers.size))))
+    var has_room = false
+    for node, person in plan.people {
+      caller = person.caller else continue
+      if not person.is_reached() or not plan.people[caller].languages.has(language) { continue }
+      if plan.who_can_move()[node] or person.languages.any(spoken => offered.has(spoken)) {
+        has_room = true
+      }
+    }
+
+    expect survey.has_room(plan, language, offered) == has_room
+  }
+}
