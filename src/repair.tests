@@ -34,6 +34,18 @@ test "the last free call goes to the largest branch" {
   expect mended(tree) == [nobody, center, 2]
 }
 
+test "so does a call that only turns up once another branch is reached" {
+  small = [person("en mi", 1, nobody), person("en", 0, nobody)]
+  large = [person("mi", 2, nobody), person("mi", 0, 3), person("mi", 0, 3)]
+  expect mended(tree_of("en", 1, small[..] + large)) == [center, nobody, 1, 3, 3]
+}
+
+test "and it goes there even if the largest branch has to be entered lower down" {
+  large = [person("sm", 1, nobody), person("en sm", 2, 1), person("sm", 0, 2), person("sm", 0, 2)]
+  expect mended(tree_of("en mi", 1, large[..] + [person("mi", 0, nobody)]))
+    == [nobody, center, 2, 2, nobody]
+}
+
 test "a caller past their limit keeps the largest branch" {
   contacts = [person("en", 0, center), person("en", 1, center), person("en", 1, 2)]
   expect mended(tree_of("en", 1, contacts)) == [3, center, 2]
