@@ -403,6 +403,52 @@ test "a merge cuts nobody off if the survivor can call those who were reached" (
   }
 }
 
+// This contact, and everyone whose chain passes through them.
+fn branch_of(tree: Tree, top: ContactId) -> List<ContactId> {
+  [top] + tree.contacts.keys()
+    .filter(id => tree.contacts[id].caller == :contact(top))
+    .flat_map(id => branch_of(tree, id))
+}
+
+// No call that the repair gave would reach more people if it went to someone on the gap list. A
+// branch that holds a chain which still worked has to keep its call.
+fn Change.expect_no_better_use_of_a_call(self) {
+  rounds = @after.rounds()
+  for served, _ in rounds {
+    (caller, branch) = (@after.contacts[served].caller, branch_of(@after, served))
+    if caller == @before.contacts[served].caller { continue }
+    if branch.any(id => @chain_still_works(id)) { continue }
+    for waiting, _ in @after.contacts {
+      if rounds.has(waiting) { continue }
+      var tried = copy @after
+      tried.contacts[served].caller = :nobody
+      tried.contacts[waiting].caller = caller
+      expect not (rules.is_sound(tried) and tried.rounds().size > rounds.size)
+    }
+  }
+}
+
+test "after a removal, no new call goes to a smaller branch than it could have" (seed: u8) {
+  var rng = random.new(u64(seed))
+  for _ in 0..40 {
+    before = draw_strained_tree(edit rng)
+    for leaver, _ in before.contacts {
+      change = change_of(before, :remove_contact(leaver)) else continue
+      change.expect_a_fair_repair()
+      change.expect_no_better_use_of_a_call()
+
+      // A branch that stays cut off keeps its own calls.
+      rounds = change.after.rounds()
+      for id, contact in change.after.contacts {
+        last = before.contacts[id].caller
+        if rounds.has(id) or contact.caller == last { continue }
+        expect contact.caller is :nobody
+        expect not (last is :contact(above) and above != leaver and not rounds.has(above))
+      }
+    }
+  }
+}
+
 // A wrong "no" would leave someone on the gap list, and no proof covers it.
 test "a survey finds room just where a plain search does" (seed: u8) {
   var rng = random.new(u64(seed))
