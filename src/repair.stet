@@ -28,9 +28,9 @@ pub fn mend(before: Tree, take edited: Tree) -> Tree {
   spec unmended = plan
   drop_unfit_calls(edit plan)
   proof draft.working_chains_are_reached(unmended, plan, edited)
-  spec start = plan
+  start = copy plan
   reconnect(edit plan)
-  while bring_calls_home(edit plan) {
+  while favor_larger_branch(edit plan, start) or bring_calls_home(edit plan) {
     invariant improves_on(plan, start) and plan.uses_free_calls()
 
     reconnect(edit plan)
@@ -89,6 +89,113 @@ fn drop_unfit_calls(edit plan: Draft) {
       }
 
       plan.set_caller(callee, none)
+    }
+  }
+}
+
+// Calls are given out as they turn up, so a small branch can get one that a larger branch needs.
+// This hands one such call over, and returns whether it did. More people are then reached.
+fn favor_larger_branch(edit plan: Draft, start: Draft) -> Bool {
+  proved require is_fit(start) and improves_on(plan, start)
+  claim improves_on(plan, start) and (result or identical(plan, old plan))
+
+  (smaller, larger) = find_passed_over(plan, start) else return false
+  caller = plan.people[smaller].caller
+  plan.set_caller(smaller, none)
+  prove every branch: List<Node> {
+    if is_spare_branch(old plan, start, smaller, branch) { keeps_reached(plan, start) }
+  } by {
+    draft.others_stay_reached(old plan, plan, branch)
+  }
+
+  proof draft.all_stay_reached(plan, old plan)
+
+  plan.set_caller(larger, caller)
+  restore_cut_off_calls(edit plan, start)
+  true
+}
+
+// Someone whose call can be taken back, and someone cut off who could have it and has a larger
+// branch.
+fn find_passed_over(plan: Draft, start: Draft) -> (Node, Node)? {
+  proved require plan.is_consistent() and plan.has_same_people(start)
+  claim if result is some((smaller, larger)) {
+    has_place_for(plan, smaller, larger)
+      and is_waiting(plan, larger)
+      and is_spare(plan, start, smaller)
+  }
+
+  sizes = plan.branch_sizes()
+  waiting = cut_off_by_urgency(plan)
+  largest = sizes[try waiting.first()]
+  served = List
+    .filled_by(plan.people.size, node => Node(node))
+    .filter(node => sizes[node] < largest and can_take_back(plan, start, node))
+    .sorted_by(node => (sizes[node], plan.people[node].was_reached))
+
+  prove every node in served { is_spare(plan, start, node) }
+  firsts = firsts_by_callers_language(plan, served)
+  for larger in waiting {
+    at = plan.people[larger].languages.filter_map(language => firsts.get(language)).min()
+      else continue
+    if sizes[served[at]] < sizes[larger] { return (served[at], larger) }
+  }
+
+  none
+}
+
+// For each language, the position of the first of these people whose caller speaks it.
+fn firsts_by_callers_language(plan: Draft, nodes: [Node]) -> Map<Size, Size> {
+  claim every language, at in result {
+    nodes.get(at) is some(node)
+      and plan.people.get(node) is some(person)
+      and person.caller is some(caller)
+      and plan.people.get(caller) is some(above)
+      and above.languages.has(language)
+  }
+
+  var firsts = Map<Size, Size>()
+  for at, node in nodes {
+    caller = plan.people[node].caller else panic("a contact who is reached has a caller")
+    for language in plan.people[caller].languages { _ = firsts.get_or_insert(language, at) }
+  }
+
+  firsts
+}
+
+// This repair gave them their caller, and nobody depends on them who was reached at its start.
+fn can_take_back(plan: Draft, start: Draft, node: Node) -> Bool {
+  proved require plan.is_consistent() and plan.has_same_people(start)
+  claim if result { is_spare(plan, start, node) }
+
+  plan.people[node].is_reached()
+    and plan.people[node].caller != start.people[node].caller
+    and not plan.branch(node).any(member => start.people[member].is_reached())
+}
+
+// Those who are cut off again go back to the callers that they had, so that a branch which can't be
+// reached keeps its own calls. They all let go first, or two could call each other.
+fn restore_cut_off_calls(edit plan: Draft, start: Draft) {
+  proved require is_fit(start) and keeps_reached(plan, start)
+  claim improves_on(plan, start)
+
+  for node, was in start.people {
+    invariant keeps_reached(plan, start) and every done in 0..node {
+      plan.people[done].is_reached()
+        or plan.people[done].caller is none
+        or plan.people[done].caller == start.people[done].caller
+    }
+
+    person = plan.people[node]
+    if not person.is_reached() and person.caller != was.caller { plan.set_caller(node, none) }
+  }
+
+  for node, was in start.people {
+    invariant improves_on(plan, start)
+
+    caller = was.caller else continue
+    if plan.people[node].caller is none and plan.people[caller].has_free_call() {
+      plan.set_caller(node, caller)
     }
   }
 }
@@ -383,6 +490,27 @@ spec fn improves_on(plan: Draft, last: Draft) -> Bool {
   is_fit(plan) and plan.has_same_people(last) and every node, was in last.people {
     spec now = plan.people[node]
     now.is_reached() or (not was.is_reached() and (now.caller is none or now.caller == was.caller))
+  }
+}
+
+spec fn keeps_reached(plan: Draft, last: Draft) -> Bool {
+  is_fit(plan) and plan.has_same_people(last) and every node, was in last.people {
+    if was.is_reached() { plan.people[node].is_reached() }
+  }
+}
+
+// They're reached, and nobody in their branch was at the start.
+spec fn is_spare(plan: Draft, start: Draft, node: Node) -> Bool {
+  plan.people.get(node) is some(person)
+    and person.is_reached()
+    and any branch: List<Node> { is_spare_branch(plan, start, node, branch) }
+}
+
+spec fn is_spare_branch(plan: Draft, start: Draft, top: Node, branch: [Node]) -> Bool {
+  branch.has(top) and every member in branch {
+    is_waiting(start, member)
+      and member < plan.people.size
+      and every callee in plan.people[member].callees { branch.has(callee) }
   }
 }
 

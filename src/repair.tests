@@ -43,7 +43,14 @@ test "so does a call that only turns up once another branch is reached" {
 test "and it goes there even if the largest branch has to be entered lower down" {
   large = [person("sm", 1, nobody), person("en sm", 2, 1), person("sm", 0, 2), person("sm", 0, 2)]
   expect mended(tree_of("en mi", 1, large[..] + [person("mi", 0, nobody)]))
-    == [nobody, center, 2, 2, nobody]
+    == [2, center, 1, 2, nobody]
+}
+
+// Contact 1 gets the center's call and takes on 3, before the call goes to 5.
+test "someone who is cut off again returns to the branch that they were in" {
+  small = [person("en", 1, nobody), person("sm", 1, nobody), person("en sm", 0, 2)]
+  large = [person("to", 1, nobody), person("mi to", 2, 4), person("to", 0, 5), person("to", 0, 5)]
+  expect mended(tree_of("en mi", 1, small[..] + large)) == [nobody, nobody, 2, 5, center, 4, 5]
 }
 
 test "a caller past their limit keeps the largest branch" {

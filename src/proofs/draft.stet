@@ -64,6 +64,42 @@ proof fn stays_reached(before: Draft, after: Draft, node: Int) {
   if before.people[node].caller is some(caller) { stays_reached(before, after, caller) }
 }
 
+// Moving people within a branch cuts off nobody outside it.
+pub proof fn others_stay_reached(before: Draft, after: Draft, branch: [Node]) {
+  require leaves_alone_all_but(before, after, branch)
+  claim every node, person in before.people {
+    if person.is_reached() and not branch.has(node) { after.people[node].is_reached() }
+  }
+
+  prove every node, person in before.people {
+    if person.is_reached() and not branch.has(node) { after.people[node].is_reached() }
+  } by {
+    outsider_stays_reached(before, after, branch, node)
+  }
+}
+
+proof fn outsider_stays_reached(before: Draft, after: Draft, branch: [Node], node: Node) {
+  require leaves_alone_all_but(before, after, branch)
+  require node < before.people.size and before.people[node].is_reached() and not branch.has(node)
+  claim after.people[node].is_reached()
+  decreases before.people[node].round else 0
+
+  if before.people[node].caller is some(caller) {
+    outsider_stays_reached(before, after, branch, caller)
+  }
+}
+
+spec fn leaves_alone_all_but(before: Draft, after: Draft, branch: [Node]) -> Bool {
+  before.is_consistent()
+    and after.is_consistent()
+    and after.people.size == before.people.size
+    and every node, person in before.people {
+      branch.has(node)
+        or (after.people[node].caller == person.caller
+          and not (person.caller is some(caller) and branch.has(caller)))
+    }
+}
+
 proof fn numbers_overlap(
   known: Map<Language, ()>,
   our_numbers: [Size],
