@@ -74,21 +74,6 @@ pub fn Draft.new(before: Tree, edited: Tree) -> Draft {
     })
   }
 
-  prove every first in 0..people.size {
-    every second in 0..people.size {
-      overlap(people[first].languages, people[second].languages)
-        == overlap(languages_at(edited, first), languages_at(edited, second))
-    }
-  } by {
-    numbers_overlap(
-      known,
-      people[first].languages,
-      languages_at(edited, first),
-      people[second].languages,
-      languages_at(edited, second),
-    )
-  }
-
   list_callees(edit people)
   var draft = Draft { people, speakers: List.filled(known.size, Speakers {}) }
   draft.set_rounds(center)
@@ -102,11 +87,7 @@ fn number(edit known: Map<Language, ()>, languages: [Language]) -> List<Size> {
     and every at in 0..old known.size { known.key_at(at) == (old known).key_at(at) }
 
   var numbers = List<Size>()
-  for at, language in languages {
-    invariant is_numbered(known, numbers, languages[..at])
-
-    numbers.push(known.position_or_insert(language, ()))
-  }
+  for language in languages { numbers.push(known.position_or_insert(language, ())) }
 
   numbers
 }

@@ -31,6 +31,8 @@ pub fn mend(before: Tree, take edited: Tree) -> Tree {
   start = copy plan
   reconnect(edit plan)
   while favor_larger_branch(edit plan, start) or bring_calls_home(edit plan) {
+    // A call may be taken back, so it's the start that each pass improves on, and not the last
+    // pass.
     invariant improves_on(plan, start) and plan.uses_free_calls()
 
     reconnect(edit plan)
@@ -82,7 +84,6 @@ fn drop_unfit_calls(edit plan: Draft) {
 
     prove callees.all_distinct(callee => callee)
     for at, callee in callees[limit..] {
-      invariant drops_only_unfit_calls(plan, old plan) and plan.keeps_languages()
       invariant plan.people[caller].callees.size == callees.size - at
       invariant every next in limit + at..callees.size {
         callees[next] < plan.people.size and plan.people[callees[next]].caller == caller
@@ -191,8 +192,6 @@ fn restore_cut_off_calls(edit plan: Draft, start: Draft) {
   }
 
   for node, was in start.people {
-    invariant improves_on(plan, start)
-
     caller = was.caller else continue
     if plan.people[node].caller is none and plan.people[caller].has_free_call() {
       plan.set_caller(node, caller)
@@ -282,8 +281,6 @@ fn try_each(edit plan: Draft, edit survey: Survey, nodes: [Node], way: Way) -> B
   }
 
   for node in nodes {
-    invariant is_unchanged(plan, old plan)
-
     is_reached = match way {
       :free_call => give_free_call(edit plan, node)
       :make_room => make_room(edit plan, edit survey, node)

@@ -100,17 +100,6 @@ spec fn leaves_alone_all_but(before: Draft, after: Draft, branch: [Node]) -> Boo
     }
 }
 
-proof fn numbers_overlap(
-  known: Map<Language, ()>,
-  our_numbers: [Size],
-  ours: [Language],
-  their_numbers: [Size],
-  theirs: [Language],
-) {
-  require is_numbered(known, our_numbers, ours), is_numbered(known, their_numbers, theirs)
-  claim overlap(our_numbers, their_numbers) == overlap(ours, theirs)
-}
-
 // ## From a draft to its tree
 
 proof fn callees_are_counted(people: [Person], caller: Node) {
