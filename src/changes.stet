@@ -170,6 +170,19 @@ fn edit_and_mend(before: Tree, reach: Reach, change: Edit) -> Tree {
     }
   }
 
+  // The repair's answer is the one that's returned, with no call lost on the way.
+  claim if succeeds and result.rounds() returns rounds {
+    rules.wastes_no_call(result, rounds) and any asked: Tree {
+      edit_rules.is_carried_out(before, asked, change)
+        and edit_rules.changes_only_what_it_names(before, asked, change)
+        and every chain: List<ContactId> {
+          if rules.chain_works(asked, chain) {
+            every id in chain { rounds.has(id) }
+          }
+        }
+    }
+  }
+
   var edited = copy before
   edits.apply(edit edited, reach, change)
   repair.mend(before, edited)
