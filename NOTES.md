@@ -7,6 +7,8 @@
 - **Do few changes matter more than few rounds?** Yes, since the spec asks only for the first. A working assignment is never changed just to save a round, so a tree can grow deeper as people leave.
 - **May one person be the contact for two villages?** Not as one record. So a duplicate who is another village's last contact can't be merged until that village has someone else.
 - **May a merge cost someone their warning?** Yes, if the survivor's limit is too low for those whom the two records were reaching. The survivor's own stay, even if the duplicate's branch is far larger, and the reply's `cut_off` says who lost out. The alternative is to refuse such a merge until the limit is raised.
+- **How far should a repair reshuffle to close a gap?** It moves one other contact, or takes back one call that it has just given, but not both. So one person can still get the last free call, when moving somebody else to that call would have made room for a large branch. The reply's `cut_off` shows it. A deeper search would warn more people, change more sheets and take longer.
+- **Can a village that has had a contact ever be removed?** No, since its last contact can't be removed, moved or merged away. That holds even for a village that was entered twice. The alternative is a way to merge villages, or to close one with its contacts.
 - **Which offices combine?** Districts' offices, so one district can be merged into another. Two contacts that are offices are merged as duplicates are.
 
 ## Rules that must always hold
@@ -38,4 +40,5 @@
 - When districts combine, the closed one's coordinators become the survivor's.
 - A new village has no contacts, and is on the gap list until it has one who is reached.
 - Names and phone numbers needn't be unique. Finding duplicates is left to people.
+- A phone or a language that's listed twice for one contact is kept twice, and counts twice toward the limits, even in a merge.
 - The first admin's account can't be removed, and its only token is `ADMIN_TOKEN`. To end that one, change the setting.
