@@ -552,6 +552,8 @@ test "a removal and its repair are saved together or not at all, whatever fails"
     first = simulate(() => client.delete("/contacts/1"))
     expect becomes_true(5m, () => admin().get("/center").end is :status(200))
 
+    // A change outlives its caller's connection, and could otherwise end between these two reads.
+    wait(30s)
     (saved, sheets) = (links(), admin().get("/call-sheets?since=10"))
     is_removed = saved == "2<center 3<2 4<2"
     expect is_removed or (saved == "1<center 2<1 3<1 4<2" and first.end is not :status(200))
