@@ -2,14 +2,8 @@
 
 ## Open questions about the spec
 
-- **What is a calling round?** Here it's one step down the tree: the center's calls are round 1, the calls of those it reached are round 2, and so on. A person's few calls all count as one round. A village is reached when its first contact is.
-- **May a call cross a district's border?** Yes. The spec's rules name only language and call limits, so the district is a preference, and nobody is left unwarned for its sake.
-- **Do few changes matter more than few rounds?** Yes, since the spec asks only for the first. A working assignment is never changed just to save a round, so a tree can grow deeper as people leave.
-- **May one person be the contact for two villages?** Not as one record. So a duplicate who is another village's last contact can't be merged until that village has someone else.
 - **May a merge cost someone their warning?** Yes, if the survivor's limit is too low for those whom the two records were reaching. The survivor's own stay, even if the duplicate's branch is far larger, and the reply's `cut_off` says who lost out. The alternative is to refuse such a merge until the limit is raised.
-- **How far should a repair reshuffle to close a gap?** It moves one other contact, or takes back one call that it has just given, but not both. So one person can still get the last free call, when moving somebody else to that call would have made room for a large branch. The reply's `cut_off` shows it. A deeper search would warn more people, change more sheets and take longer.
 - **Can a village that has had a contact ever be removed?** No, since its last contact can't be removed, moved or merged away. That holds even for a village that was entered twice. The alternative is a way to merge villages, or to close one with its contacts.
-- **Which offices combine?** Districts' offices, so one district can be merged into another. Two contacts that are offices are merged as duplicates are.
 
 ## Rules that must always hold
 
@@ -26,6 +20,12 @@
 
 ## Other rules
 
+- A calling round is one step down the tree: the center's calls are round 1, the calls of those it reached are round 2, and so on. A person's few calls all count as one round. A village is reached when its first contact is.
+- A call may cross a district's border. The district is a preference, and nobody is left unwarned for its sake.
+- Few changes matter more than few rounds. A working assignment is never changed just to save a round, so a tree can grow deeper as people leave.
+- One record serves one village. So a duplicate who is another village's last contact can't be merged until that village has someone else.
+- The offices that combine are districts. Two contacts that are offices are merged as duplicates are.
+- To close a gap, a repair moves one other contact, or takes back one call that it has just given, and it need not do both. So one person can get the last free call, when moving somebody else to that call would have made room for a large branch.
 - The center counts as a caller in every district. Until it's set up it makes no calls, so everyone is on the gap list.
 - Languages match only if their tags are the same, so `pt` and `pt-br` don't.
 - When calls are scarce, a repair gives no caller a new branch while a larger one that they could call stays cut off. But nobody whose chain still works is cut off to make room, even for a larger branch.
@@ -41,4 +41,5 @@
 - A new village has no contacts, and is on the gap list until it has one who is reached.
 - Names and phone numbers needn't be unique. Finding duplicates is left to people.
 - A phone or a language that's listed twice for one contact is kept twice, and counts twice toward the limits, even in a merge.
+- A read that's already under way may finish after its token ends.
 - The first admin's account can't be removed, and its only token is `ADMIN_TOKEN`. To end that one, change the setting.
