@@ -380,6 +380,51 @@ test "a merge that's refused changes nothing" {
   })
 }
 
+// At revision 10, the center calls Ana and Ana T. Ana calls Sina, and Ana T calls Hemi, who calls
+// Rua and Tai. The first three live in Bay, and the others in Point. Both are in district 1.
+fn with_two_anas(scene: fn()) {
+  with_server(() => {
+    _ = (set_center("en", 2), admin().post("/districts", `{"name":"East"}`))
+    _ = (add_village("Bay", 1), add_village("Point", 1))
+    _ = (add_contact("Ana", "en sm", 1), add_contact("Ana T", "en mi", 1))
+    _ = (add_contact("Sina", "sm", 0), add_contact("Hemi", "mi", 3, village_id: 2))
+    _ = (add_contact("Rua", "mi", 0, village_id: 2), add_contact("Tai", "mi", 0, village_id: 2))
+    expect links() == "1<center 2<center 3<1 4<2 5<4 6<4"
+    scene()
+  })
+}
+
+test "a merge that would cost a village its warning is refused, until the limit is raised" {
+  with_two_anas(() => {
+    (client, before) = (admin().with_header("idempotency-key", "k"), admin().get("/contacts").body)
+    refused = client.post("/contacts/2/merge", `{"into":1}`)
+    expect refused.status() == 409 and refused.text_at("code") == "would_cut_off"
+    expect refused.contains("3 people") and refused.contains("raising the survivor's call limit")
+    expect admin().get("/contacts").body == before
+    expect admin().get("/gaps").body == `{"revision":10,"villages":[],"contacts":[]}`
+
+    expect admin().patch("/contacts/1", `{"call_limit":2}`).status() == 200
+    expect client.post("/contacts/2/merge", `{"into":1}`).json_at("cut_off") == "[]"
+    expect links() == "1<center 3<1 4<1 5<4 6<4"
+    expect column(admin().get("/villages"), "items", "rounds") == "1 2"
+  })
+}
+
+test "a merge is accepted if its repair finds callers for all who were reached" {
+  with_two_anas(() => {
+    expect admin().patch("/contacts/3", `{"languages":["sm","en"]}`).status() == 200
+    expect admin().post("/contacts/2/merge", `{"into":1}`).json_at("cut_off") == "[]"
+    expect links() == "1<center 3<center 4<1 5<4 6<4"
+  })
+}
+
+test "a lower limit is always recorded, and those whom it cuts off don't hold up a merge" {
+  with_two_anas(() => {
+    expect admin().patch("/contacts/2", `{"call_limit":0}`).json_at("cut_off") == "[4,5,6]"
+    expect admin().post("/contacts/2/merge", `{"into":1}`).json_at("cut_off") == "[]"
+  })
+}
+
 // ## Districts
 
 test "a coordinator hands a village over, and its calls and their rights go with it" {
