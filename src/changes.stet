@@ -137,6 +137,13 @@ fn make(edit tx: Tx, editor: SignedIn<Login>, change: Edit) -> Outcome {
       and identical(mended, saved)
   }
 
+  // Merging two contacts never cuts off anyone who was reached.
+  claim before store.save(_, held, saved) {
+    if change is :merge_contacts(duplicate, survivor) {
+      rules.keeps_warnings(held.saved.tree.rounds(), saved.rounds(), duplicate, survivor)
+    }
+  }
+
   locked = store.lock(edit tx)
   reach = access.reach_of(edit tx, editor)
   before = locked.saved.tree

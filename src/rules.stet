@@ -73,6 +73,16 @@ pub spec fn keeps_villages(before: Tree, after: Tree) -> Bool {
   }
 }
 
+// Everyone who had a round before a merge has one after it. The duplicate lives on as the survivor.
+pub spec fn keeps_warnings(
+  before: Map<ContactId, Int>,
+  after: Map<ContactId, Int>,
+  duplicate: ContactId,
+  survivor: ContactId,
+) -> Bool {
+  every id, _ in before { after.has(id) or (id == duplicate and after.has(survivor)) }
+}
+
 // The center calls the first of these, each calls the next, and the last is `caller`.
 pub spec fn leads_to(tree: Tree, chain: [ContactId], caller: Caller) -> Bool {
   caller == caller_after(chain, chain.size) and every at in 0..chain.size {
