@@ -2,7 +2,6 @@
 
 ## Open questions about the spec
 
-- **May a merge cost someone their warning?** Yes, if the survivor's limit is too low for those whom the two records were reaching. The survivor's own stay, even if the duplicate's branch is far larger, and the reply's `cut_off` says who lost out. The alternative is to refuse such a merge until the limit is raised.
 - **Can a village that has had a contact ever be removed?** No, since its last contact can't be removed, moved or merged away. That holds even for a village that was entered twice. The alternative is a way to merge villages, or to close one with its contacts.
 
 ## Rules that must always hold
@@ -13,10 +12,12 @@
 4. A village never loses its last contact without a replacement, whether by a removal, a merge or a move.
 5. A repair changes only who calls whom, and never cuts off someone whose chain still works.
 6. Duty officers change nothing, and a coordinator edits only the contacts and villages of their own district.
-7. A valid edit is accepted from anyone who may ask for it, and leaves alone the records that it doesn't name, apart from who calls whom.
+7. A valid edit is accepted from anyone who may ask for it, unless it would break rule 11, and leaves alone the records that it doesn't name, apart from who calls whom.
 8. A sheet or the gap list names a person once, with their own details.
 9. A saved tree loads as it was saved, and `since` brings any earlier revision's sheets up to today's.
 10. An account has one working token at most, and no change is saved for a token that has ended.
+11. Merging two contacts never cuts off anyone who was reached.
+12. A refused change leaves the tree and its revision as they were.
 
 ## Other rules
 
@@ -33,6 +34,7 @@
 - A caller whose limit is exceeded keeps those who were reached before those who were cut off, then their own callees before those handed over to them, and then the largest branches.
 - When a transfer or a move puts a border between a caller and a callee, the callee gets a local caller if one is free and at most two rounds later. Otherwise the call stays.
 - A merged contact keeps the survivor's name, village and call limit. They get both records' phones, languages and callees, and the earlier of the two places in the tree.
+- A merge of contacts is judged after its repair, and after its other refusals. Those who were already cut off don't hold it up. No other edit is refused for cutting someone off.
 - A successor takes the leaver's caller and callees, as far as language and limit allow.
 - A caller chosen by hand must already be reached, and a coordinator may choose only the center or someone in their district. A later repair may still change it.
 - A coordinator's edit may lead the repair to change callers in other districts.

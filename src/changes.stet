@@ -144,12 +144,17 @@ fn make(edit tx: Tx, editor: SignedIn<Login>, change: Edit) -> Outcome {
     }
   }
 
+  // A change that's refused writes nothing.
+  claim if fails { store.save never returned _ }
+
   locked = store.lock(edit tx)
   reach = access.reach_of(edit tx, editor)
   before = locked.saved.tree
   after = edit_and_mend(before, reach, change) catch refusal {
     fail error.new(refusal.status, "{refusal.message}", code: "{refusal}")
   }
+
+  check_costs_no_warning(before, after, change)
 
   // The proof starts from a sound tree, and another program may have written the rows.
   if not rules.is_sound(after) { panic("the stored tree broke a rule") }
@@ -193,6 +198,26 @@ fn edit_and_mend(before: Tree, reach: Reach, change: Edit) -> Tree {
   var edited = copy before
   edits.apply(edit edited, reach, change)
   repair.mend(before, edited)
+}
+
+// A merge of contacts only tidies the records, and can't be undone. Any other edit has to be
+// recorded, whoever it cuts off.
+fn check_costs_no_warning(before: Tree, after: Tree, change: Edit) {
+  claim fails
+    == (change is :merge_contacts(duplicate, survivor)
+      and not rules.keeps_warnings(before.rounds(), after.rounds(), duplicate, survivor))
+
+  :merge_contacts(duplicate, survivor) = change else return
+  rounds = after.rounds()
+  lost =
+    before.rounds().count((id, _) => not rounds.has(if id == duplicate { survivor } else { id }))
+  if lost == 0 { return }
+
+  people: Literal = if lost == 1 { "person" } else { "people" }
+  fail error.conflict(
+    "That merge would cut off {lost} {people}. Try raising the survivor's call limit first.",
+    code: "would_cut_off",
+  )
 }
 
 fn reassignments(before: Tree, after: Tree) -> List<Reassignment> {

@@ -410,6 +410,36 @@ test "a merge that would cost a village its warning is refused, until the limit 
   })
 }
 
+test "one person who would be cut off is enough, and the merge's other refusals come first" {
+  with_two_anas(() => {
+    expect admin().post("/contacts/1/merge", `{"into":2}`).contains("cut off 1 person.")
+
+    ten_phones = List.filled_by(10, at => "10{at}")
+    _ = admin().patch("/contacts/1", json.object().put("phones", ten_phones).finish())
+    expect admin().post("/contacts/1/merge", `{"into":2}`).text_at("code") == "too_much_to_merge"
+  })
+}
+
+test "a merge is judged by the tree that it's made to, even if that has only just changed" {
+  with_two_anas(() => {
+    _ = admin().patch("/contacts/1", `{"call_limit":2}`)
+    (merge, lowering) = simulate(
+      only: [],
+      () => tasks.all(
+        () => admin().post("/contacts/2/merge", `{"into":1}`),
+        () => admin().patch("/contacts/1", `{"call_limit":1}`),
+      ),
+    )
+
+    expect lowering.status() == 200
+    if lowering.int_at("revision") == 12 {
+      expect merge.text_at("code") == "would_cut_off"
+    } else {
+      expect merge.json_at("cut_off") == "[]"
+    }
+  })
+}
+
 test "a merge is accepted if its repair finds callers for all who were reached" {
   with_two_anas(() => {
     expect admin().patch("/contacts/3", `{"languages":["sm","en"]}`).status() == 200
@@ -783,8 +813,16 @@ fn make_in_both(client: TestClient, reach: Reach, before: Tree, change: Edit) ->
     return none
   }
 
-  expect reply.status() is 200 | 201
   var after = repair.mend(before, edited)
+  reached = after.rounds()
+  lost = before.rounds().count((id, _) => after.contacts.has(id) and not reached.has(id))
+  if change is :merge_contacts(_, _) and lost > 0 {
+    expect reply.status() == 409 and reply.text_at("code") == "would_cut_off"
+    expect reply.contains("cut off {lost.with_noun("person", "people")}.")
+    return none
+  }
+
+  expect reply.status() is 200 | 201
 
   // The repair breaks ties by this order, which is the one that the server loads.
   after.contacts = Map.of(after.contacts.keys().sorted(), id => (id, copy after.contacts[id]))

@@ -80,7 +80,9 @@ pub spec fn keeps_warnings(
   duplicate: ContactId,
   survivor: ContactId,
 ) -> Bool {
-  every id, _ in before { after.has(id) or (id == duplicate and after.has(survivor)) }
+  every id, _ in before {
+    after.has(if id == duplicate { survivor } else { id })
+  }
 }
 
 // The center calls the first of these, each calls the next, and the last is `caller`.

@@ -158,6 +158,19 @@ def busiest_caller_leaves():
     check()
 
 
+def merge_busy_caller(duplicate, survivor):
+    """The survivor can't make all the duplicate's calls, so the merge has to wait until they're given up."""
+    path, before = f"/contacts/{duplicate}/merge", call("GET", "/contacts")
+    try:
+        call("POST", path, {"into": survivor})
+        raise AssertionError("the merge was accepted")
+    except urllib.error.HTTPError as refusal:
+        assert refusal.code == 409 and json.load(refusal)["code"] == "would_cut_off"
+    assert call("GET", "/contacts") == before
+    call("PATCH", f"/contacts/{duplicate}", {"call_limit": 0})
+    assert call("POST", path, {"into": survivor})["cut_off"] == []
+
+
 def drawn_shortages():
     """Each edit cuts off hundreds of branches at once, and has to be mended within the time limit."""
     rng = random.Random(2)
@@ -166,7 +179,7 @@ def drawn_shortages():
         set_center(["l0", "l1"], 300)
         set_center(["l0", "l1"], rng.randint(1, 10))
         call("PATCH", "/contacts/1", {"languages": [f"l{rng.randint(0, 9)}"]})
-        call("POST", "/contacts/1/merge", {"into": rng.randint(2, SIZE)})
+        merge_busy_caller(1, rng.randint(2, SIZE))
         check()
 
 
