@@ -2,14 +2,14 @@
 
 ## Open questions about the spec
 
-- **Can a village that has had a contact ever be removed?** No, since its last contact can't be removed, moved or merged away. That holds even for a village that was entered twice. The alternative is a way to merge villages, or to close one with its contacts.
+None.
 
 ## Rules that must always hold
 
 1. Every contact has one chain of callers from the center, or is on the urgent gap list.
 2. Nobody, the center included, is given more calls than their limit.
 3. Nobody is paired with someone who shares no language with them.
-4. A village never loses its last contact without a replacement, whether by a removal, a merge or a move.
+4. A village never loses its last contact without a replacement, whether by a removal, a merge of contacts or a move. A village that has contacts goes only by being merged into another.
 5. A repair changes only who calls whom, and never cuts off someone whose chain still works.
 6. Duty officers change nothing, and a coordinator edits only the contacts and villages of their own district.
 7. A valid edit is accepted from anyone who may ask for it, unless it would break rule 11, and leaves alone the records that it doesn't name, apart from who calls whom.
@@ -17,14 +17,15 @@
 9. A saved tree loads as it was saved, and `since` brings any earlier revision's sheets up to today's.
 10. An account has one working token at most, and no change is saved for a token that has ended.
 11. Merging two contacts never cuts off anyone who was reached.
-12. A refused change leaves the tree and its revision as they were.
+12. Merging two villages loses no contact, and cuts off nobody who was reached.
+13. A refused change leaves the tree and its revision as they were.
 
 ## Other rules
 
 - A calling round is one step down the tree: the center's calls are round 1, the calls of those it reached are round 2, and so on. A person's few calls all count as one round. A village is reached when its first contact is.
 - A call may cross a district's border. The district is a preference, and nobody is left unwarned for its sake.
 - Few changes matter more than few rounds. A working assignment is never changed just to save a round, so a tree can grow deeper as people leave.
-- One record serves one village. So a duplicate who is another village's last contact can't be merged until that village has someone else.
+- One record serves one village. So a duplicate who is another village's last contact can't be merged until that village has someone else, or is itself merged.
 - The offices that combine are districts. Two contacts that are offices are merged as duplicates are.
 - To close a gap, a repair moves one other contact, or takes back one call that it has just given, and it need not do both. So one person can get the last free call, when moving somebody else to that call would have made room for a large branch.
 - The center counts as a caller in every district. Until it's set up it makes no calls, so everyone is on the gap list.
@@ -39,6 +40,7 @@
 - A caller chosen by hand must already be reached, and a coordinator may choose only the center or someone in their district. A later repair may still change it.
 - A coordinator's edit may lead the repair to change callers in other districts.
 - A village is transferred by the district that gives it up, or by an admin. Only an admin can move or merge a contact across districts.
+- When two villages are merged, the survivor keeps its name and district, and gets all the duplicate's contacts. Either may be empty. Within a district no working call changes, and across districts calls are mended as for a transfer. A coordinator may merge only two of their own villages.
 - When districts combine, the closed one's coordinators become the survivor's.
 - A new village has no contacts, and is on the gap list until it has one who is reached.
 - Names and phone numbers needn't be unique. Finding duplicates is left to people.
