@@ -23,6 +23,7 @@ pub fn add_routes(edit router: http.Router<Login>) {
   router.change("PATCH /villages/:id", rename_village)
   router.change("DELETE /villages/:id", remove_village)
   router.change("POST /villages/:id/transfer", transfer_village)
+  router.change("POST /villages/:id/merge", merge_village)
   router.change("POST /contacts", add_contact)
   router.change("PATCH /contacts/:id", update_contact)
   router.change("DELETE /contacts/:id", remove_contact)
@@ -72,6 +73,12 @@ data Transfer is Json { district_id: DistrictId }
 
 fn transfer_village(editor: Editor, edit tx: Tx, id: VillageId, transfer: Transfer) -> Outcome {
   make(edit tx, editor.caller, :transfer_village(id, transfer.district_id))
+}
+
+data VillageMerge is Json { into: VillageId }
+
+fn merge_village(editor: Editor, edit tx: Tx, id: VillageId, merge: VillageMerge) -> Outcome {
+  make(edit tx, editor.caller, :merge_villages(id, merge.into))
 }
 
 fn add_contact(editor: Editor, edit tx: Tx, details: Details) -> Created<Outcome> {
@@ -173,7 +180,8 @@ fn edit_and_mend(before: Tree, reach: Reach, change: Edit) -> Tree {
   }
 
   claim if succeeds and rules.keeps_rules(before) { rules.keeps_rules(result) }
-  claim if succeeds { rules.keeps_villages(before, result) }
+  claim if succeeds { rules.empties_no_village(before, result) }
+  claim if succeeds and change is not :merge_villages(_, _) { rules.keeps_villages(before, result) }
   claim if succeeds {
     any asked: Tree {
       edit_rules.is_carried_out(before, asked, change)

@@ -124,5 +124,16 @@ pub Migrations is db.Schema {
           add constraint first_admin_has_no_token check (id <> 1 or token_hash is null)
         """,
     ),
+
+    // A village's contacts may all move out if it's merged away in the same change.
+    db_rules.drop("last_contact_is_not_moved"),
+    db_rules.on_update(
+      "last_contact_is_not_moved_out",
+      "contact",
+      """
+        not exists (select 1 from village where village.id = old.village_id)
+          or exists (select 1 from contact where contact.village_id = old.village_id)
+        """,
+    ),
   ]
 }

@@ -14,6 +14,8 @@ pub spec fn may_ask(tree: Tree, reach: Reach, change: Edit) -> Bool {
     :add_village(_, village) => village.district_id == own
     :rename_village(id, _) | :transfer_village(id, _) | :remove_village(id) =>
       is_own_village(tree, own, id)
+    :merge_villages(duplicate, survivor) =>
+      is_own_village(tree, own, duplicate) and is_own_village(tree, own, survivor)
     :add_contact(_, details) => is_own_village(tree, own, details.village_id)
     :update_contact(id, corrections) => is_own_contact(tree, own, id)
       and if corrections.village_id is some(village_id) { is_own_village(tree, own, village_id) }
@@ -50,6 +52,8 @@ pub spec fn is_valid(tree: Tree, change: Edit) -> Bool {
     :transfer_village(id, district_id) => tree.villages.has(id) and tree.districts.has(district_id)
     :remove_village(id) => tree.villages.has(id)
       and every _, contact in tree.contacts { contact.details.village_id != id }
+    :merge_villages(duplicate, survivor) =>
+      duplicate != survivor and tree.villages.has(duplicate) and tree.villages.has(survivor)
     :add_contact(_, details) => tree.villages.has(details.village_id) and tree.contacts.size < 5000
     :update_contact(id, corrections) => tree.contacts.get(id) is some(contact)
       and may_hand_over(tree, id, corrections.village_id else contact.details.village_id)
@@ -113,7 +117,7 @@ pub spec fn changes_only_what_it_names(before: Tree, after: Tree, change: Edit) 
       names_village(before, change, id) or after.villages.get(id) == before.villages.get(id)
     })
     and every id: ContactId {
-      names_contact(change, id) or is_carried_over(before, after, change, id)
+      names_contact(before, change, id) or is_carried_over(before, after, change, id)
     }
 }
 
@@ -127,14 +131,16 @@ spec fn names_village(tree: Tree, change: Edit, id: VillageId) -> Bool {
     :add_village(named, _)
       | :rename_village(named, _)
       | :transfer_village(named, _)
-      | :remove_village(named) => named == id
+      | :remove_village(named)
+      | :merge_villages(named, _) => named == id
     :merge_districts(closed, _) =>
       tree.villages.get(id) is some(village) and village.district_id == closed
     else => false
   }
 }
 
-spec fn names_contact(change: Edit, id: ContactId) -> Bool {
+// Merging a village away names all of its contacts.
+spec fn names_contact(tree: Tree, change: Edit, id: ContactId) -> Bool {
   match change {
     :add_contact(named, _)
       | :update_contact(named, _)
@@ -142,6 +148,8 @@ spec fn names_contact(change: Edit, id: ContactId) -> Bool {
       | :assign_caller(named, _) => named == id
     :replace_contact(first, second, _) | :merge_contacts(first, second) =>
       first == id or second == id
+    :merge_villages(duplicate, _) =>
+      tree.contacts.get(id) is some(contact) and contact.details.village_id == duplicate
     else => false
   }
 }
@@ -182,6 +190,13 @@ pub spec fn is_carried_out(before: Tree, after: Tree, change: Edit) -> Bool {
     :transfer_village(id, district_id) => before.villages.get(id) is some(was)
       and after.villages.get(id) == Village { ..was, district_id }
     :remove_village(id) => not after.villages.has(id)
+    :merge_villages(duplicate, survivor) => not after.villages.has(duplicate)
+      and after.villages.has(survivor)
+      and every id, was in before.contacts {
+        was.details.village_id != duplicate
+          or after.contacts.get(id)
+            == Contact { ..was, details: Details { ..was.details, village_id: survivor } }
+      }
     :add_contact(id, details) => not before.contacts.has(id)
       and after.contacts.get(id) == Contact { details, caller: :nobody }
     :update_contact(id, corrections) => before.contacts.get(id) is some(was)

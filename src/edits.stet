@@ -20,6 +20,7 @@ pub type Edit =
   | rename_village(VillageId, Name)
   | transfer_village(VillageId, DistrictId)
   | remove_village(VillageId)
+  | merge_villages(duplicate: VillageId, survivor: VillageId)
   | add_contact(ContactId, Details)
   | update_contact(ContactId, Corrections)
   | remove_contact(ContactId)
@@ -59,7 +60,8 @@ pub table Refusal      | status: u16 | message: Literal {
 // A tree whose edit is refused may be half changed, so it has to be dropped.
 pub fn apply(edit tree: Tree, reach: Reach, change: Edit) {
   claim if succeeds and reach is :district(own) { leaves_others_alone(old tree, tree, own) }
-  claim if succeeds { rules.keeps_villages(old tree, tree) }
+  claim if succeeds { rules.empties_no_village(old tree, tree) }
+  claim if succeeds and change is not :merge_villages(_, _) { rules.keeps_villages(old tree, tree) }
   claim if succeeds {
     edit_rules.changes_only_what_it_names(old tree, tree, change)
   }
@@ -99,6 +101,7 @@ pub fn apply(edit tree: Tree, reach: Reach, change: Edit) {
       if tree.has_contact_in(id) { fail Refusal.village_has_contacts }
       if tree.villages.swap_remove(id) is none { fail Refusal.unknown_village }
     }
+    :merge_villages(duplicate, survivor) => merge_villages(edit tree, duplicate, survivor)
     :add_contact(id, details) => add_contact(edit tree, id, Contact { details })
     :update_contact(id, corrections) => update_contact(edit tree, id, corrections)
     :remove_contact(id) => {
@@ -121,6 +124,18 @@ fn merge_districts(edit tree: Tree, closed: DistrictId, survivor: DistrictId) {
   tree.districts.swap_remove(closed)
   for _, edit village in tree.villages {
     if village.district_id == closed { village.district_id = survivor }
+  }
+}
+
+fn merge_villages(edit tree: Tree, duplicate: VillageId, survivor: VillageId) {
+  if duplicate == survivor { fail Refusal.merge_with_itself }
+  if not tree.villages.has(duplicate) or not tree.villages.has(survivor) {
+    fail Refusal.unknown_village
+  }
+
+  tree.villages.swap_remove(duplicate)
+  for _, edit contact in tree.contacts {
+    if contact.details.village_id == duplicate { contact.details.village_id = survivor }
   }
 }
 
@@ -304,6 +319,8 @@ fn is_local(tree: Tree, own: DistrictId, change: Edit) -> Bool {
     :add_village(_, village) => village.district_id == own
     :rename_village(id, _) | :transfer_village(id, _) | :remove_village(id) =>
       not tree.is_outside(id, own)
+    :merge_villages(duplicate, survivor) =>
+      not tree.is_outside(duplicate, own) and not tree.is_outside(survivor, own)
     :add_contact(_, details) => not tree.is_outside(details.village_id, own)
     :update_contact(id, corrections) => not tree.lives_outside(id, own)
       and not (corrections.village_id is some(village_id) and tree.is_outside(village_id, own))

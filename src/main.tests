@@ -593,6 +593,62 @@ test "a village can be renamed, and removed only if it has no contacts" {
   })
 }
 
+test "a village that was entered twice is merged, and then its duplicate contact can be" {
+  with_two_anas(() => {
+    _ = (add_village("Pointe", 1), add_contact("Rua T", "mi", 0, village_id: 3))
+    east = add_coordinator("eva", 1)
+    expect east.post("/contacts/7/merge", `{"into":5}`).text_at("code") == "last_contact"
+    expect east.post("/villages/3/merge", `{"into":2}`).body
+      == `{"revision":13,"reassigned":[],"cut_off":[],"revised_sheets":[{"contact":4}]}`
+    expect column(east.get("/call-sheets?since=12"), "sheets.0.calls", "village")
+      == `"Point" "Point" "Point"`
+    expect column(east.get("/villages"), "items", "name") == `"Bay" "Point"`
+    expect column(east.get("/villages"), "items", "rounds") == "1 2"
+    expect east.post("/contacts/7/merge", `{"into":5}`).status() == 200
+  })
+}
+
+test "only an admin merges villages across districts, and either may be empty" {
+  with_two_anas(() => {
+    _ = (admin().post("/districts", `{"name":"West"}`), add_village("Cove", 2))
+    (east, before) = (add_coordinator("eva", 1), stored())
+    expect east.post("/villages/2/merge", `{"into":3}`).status() == 403
+    expect east.post("/villages/3/merge", `{"into":2}`).status() == 403
+    for (id, into, status, code) in [
+      (2, 2, 400, "merge_with_itself"),
+      (2, 99, 404, "unknown_village"),
+      (99, 2, 404, "unknown_village"),
+    ] {
+      refused = admin().post("/villages/{id}/merge", field("into", into))
+      expect refused.status() == status and refused.text_at("code") == code
+    }
+
+    expect stored() == before
+    expect admin().post("/villages/2/merge", `{"into":3}`).status() == 200
+    expect column(admin().get("/contacts"), "items", "village_id") == "1 1 1 3 3 3"
+    expect links() == "1<center 2<center 3<1 4<2 5<4 6<4"
+    expect admin().get("/gaps").body == `{"revision":13,"villages":[],"contacts":[]}`
+
+    _ = add_village("Kove", 1)
+    expect admin().post("/villages/4/merge", `{"into":3}`).json_at("revised_sheets") == "[]"
+    expect admin().get("/villages").json_at("items")
+      == `[{"id":1,"name":"Bay","district_id":1,"rounds":1},{"id":3,"name":"Cove","district_id":2,"rounds":2}]`
+  })
+}
+
+test "when two villages are merged into each other as a contact is added, nobody is lost" {
+  with_two_anas(() => {
+    statuses = simulate(only: [], () => tasks.map_index(3, at => match at {
+      2 => add_contact("Eru", "mi", 0).status()
+      else => admin().post("/villages/{at + 1}/merge", field("into", 2 - at)).status()
+    }))
+
+    expect statuses[..2].sorted() == [200, 404] and statuses[2] is 201 | 404
+    tree = stored().tree
+    expect tree.villages.size == 1 and tree.rounds().size == if statuses[2] == 201 { 7 } else { 6 }
+  })
+}
+
 // ## The database's own rules
 
 test "the database refuses rows that break a rule" {
@@ -604,7 +660,7 @@ test "the database refuses rows that break a rule" {
         ("update center set languages = array['sm']", "center_is_understood"),
         ("update contact set languages = array['en'] where id = 2", "caller_is_understood"),
         ("delete from contact where id = 3", "last_contact_is_not_deleted"),
-        ("update contact set village_id = 1 where id = 3", "last_contact_is_not_moved"),
+        ("update contact set village_id = 1 where id = 3", "last_contact_is_not_moved_out"),
         ("update contact set center_id = 1 where id = 2", "one_caller"),
         ("update account set token_hash = 'x' where id = 1", "first_admin_has_no_token"),
       ]
@@ -643,7 +699,8 @@ fn body_for(method: Str, pattern: Str) -> Text {
     "POST /accounts" => admin_json("ivy")
     "PUT /center" => `{"languages":["en"],"call_limit":9}`
     "POST /districts" | "PATCH /villages/:id" => `{"name":"West"}`
-    "POST /districts/:id/merge" | "POST /contacts/:id/merge" => `{"into":1}`
+    "POST /districts/:id/merge" | "POST /villages/:id/merge" | "POST /contacts/:id/merge" =>
+      `{"into":1}`
     "POST /villages" => `{"name":"Dune","district_id":1}`
     "POST /villages/:id/transfer" => `{"district_id":2}`
     "POST /contacts" | "POST /contacts/:id/replace" => contact_json("Eru", "en", 1)
@@ -685,6 +742,8 @@ fn set_up_district(name: Str) -> Customer {
   _ = assign(coordinator, ids[1], ids[0])
   _ = coordinator.post("/contacts/{ids[4]}/merge", json.object().put("into", ids[3]).finish())
   _ = coordinator.delete("/villages/{empty_id}")
+  twin_id = add_village(name, district_id).int_at("id")
+  _ = coordinator.post("/villages/{twin_id}/merge", field("into", village_id))
   _ = add_village(name, district_id)
   Customer {
     people: [coordinator, officer],
@@ -760,6 +819,7 @@ fn draw_edit(edit rng: Rng, tree: Tree, kind: Int) -> Edit {
       languages: maybe(edit rng, details.languages),
       call_limit: maybe(edit rng, details.call_limit),
     })
+    13 => :merge_villages(village_id, one_of(edit rng, tree.villages.keys()))
     else => :add_contact(ContactId(0), details)
   }
 }
@@ -776,6 +836,7 @@ fn send(client: TestClient, change: Edit) -> Reply {
     :transfer_village(id, to) =>
       client.post("/villages/{Int(id)}/transfer", field("district_id", to))
     :remove_village(id) => client.delete("/villages/{Int(id)}")
+    :merge_villages(id, into) => client.post("/villages/{Int(id)}/merge", field("into", into))
     :add_contact(_, details) => client.post("/contacts", json.encode(details))
     :update_contact(id, corrections) =>
       client.patch("/contacts/{Int(id)}", json.encode(corrections))
@@ -854,9 +915,9 @@ test "a history is stored as it was made, and any revision's sheets can catch up
     (coordinator, officer) = (add_coordinator("nia", 1), add_duty_officer("olga"))
     store.Saved { revision: first, tree: start } = stored()
     var rng = random.new(u64(seed)), history: List<Tree> = [start], own = DistrictId(1)
-    for step in 0..64 {
+    for step in 0..72 {
       before = copy history[history.size - 1]
-      change = draw_edit(edit rng, before, step % 16)
+      change = draw_edit(edit rng, before, step % 17)
       made = if rng.chance(0.3) {
         make_in_both(coordinator, :district(own), before, change)
       } else {

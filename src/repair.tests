@@ -245,6 +245,10 @@ fn edits_of(tree: Tree, new_id: ContactId) -> List<Edit> {
     for id, _ in tree.villages { all.push(:transfer_village(id, district_id)) }
   }
 
+  for id, _ in tree.villages {
+    for other, _ in tree.villages { all.push(:merge_villages(id, other)) }
+  }
+
   all + [Edit.merge_districts(DistrictId(1), DistrictId(2))]
 }
 
@@ -351,6 +355,25 @@ test "with calls to spare, an edit changes only as many calls as it breaks" (wor
 
     expect change.after.rounds().size == change.after.contacts.size
     expect moved.size == kept.sum(id => change.excess(:contact(id)))
+  }
+}
+
+test "merging villages cuts nobody off, and changes just the calls that a transfer would" (
+  world: World,
+) {
+  before = mend(world.tree(), world.tree())
+  for duplicate, left in before.villages {
+    for survivor, kept in before.villages {
+      if duplicate == survivor { continue }
+      merge = change_of(before, :merge_villages(duplicate, survivor)) else panic("it's valid")
+      transfer =
+        change_of(before, :transfer_village(duplicate, kept.district_id)) else panic("it's valid")
+      expect callers(merge.after) == callers(transfer.after)
+      if left.district_id == kept.district_id { expect callers(merge.after) == callers(before) }
+
+      rounds = merge.after.rounds()
+      expect before.rounds().all((id, _) => rounds.has(id))
+    }
   }
 }
 

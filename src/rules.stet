@@ -73,6 +73,14 @@ pub spec fn keeps_villages(before: Tree, after: Tree) -> Bool {
   }
 }
 
+// The same, except that a village may be gone if none of its contacts is.
+pub spec fn empties_no_village(before: Tree, after: Tree) -> Bool {
+  every id, was in before.contacts {
+    (not after.villages.has(was.details.village_id) and after.contacts.has(id))
+      or any _, contact in after.contacts { contact.details.village_id == was.details.village_id }
+  }
+}
+
 // Everyone who had a round before a merge has one after it. The duplicate lives on as the survivor.
 pub spec fn keeps_warnings(
   before: Map<ContactId, Int>,

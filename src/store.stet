@@ -93,7 +93,7 @@ pub data Receipt { revision: Int, revised_sheets: List<Caller> }
 // both.
 pub fn save(edit tx: Tx, locked: Locked, after: Tree) -> Receipt {
   proved require rules.is_sound(after)
-  proved require rules.keeps_villages(locked.saved.tree, after)
+  proved require rules.empties_no_village(locked.saved.tree, after)
 
   before = locked.saved.tree
   revision = locked.saved.revision + 1

@@ -94,6 +94,8 @@ def longest_records():
         outcomes = list(pool.map(lambda id: call("DELETE", f"/contacts/{id}"), range(10, 18)))
     assert len({outcome["revision"] for outcome in outcomes}) == 8
     call("GET", "/call-sheets?since=0")
+    assert call("POST", "/villages/1/merge", {"into": 2})["reassigned"] == []
+    assert call("POST", "/villages/2/merge", {"into": 3})["reassigned"] == []
     check(gap_count=0)
 
 
@@ -103,6 +105,14 @@ def one_long_chain():
     call("PATCH", "/contacts/1", {"call_limit": 2})
     call("POST", "/villages/2/transfer", {"district_id": 2})
     check(gap_count=0)
+
+    seed("One long chain, split by a merge of villages", lambda id: (["en"], 1, None))
+    set_center(["en"], 1)
+    call("PATCH", "/contacts/1", {"call_limit": 2})
+    call("POST", "/villages/3/transfer", {"district_id": 2})
+    assert call("POST", "/villages/2/merge", {"into": 3})["reassigned"] != []
+    check(gap_count=0)
+    call("POST", "/villages/3/merge", {"into": 1})
 
 
 def room_for_many():
@@ -186,13 +196,13 @@ def drawn_shortages():
 server = subprocess.Popen([os.environ["PROGRAM"]], env={**os.environ, "ADMIN_TOKEN": TOKEN})
 try:
     wait_until_up()
-    longest_records()
     one_long_chain()
     room_for_many()
     stuck_behind_a_chain()
     entered_from_below()
     drawn_shortages()
     busiest_caller_leaves()
+    longest_records()  # It leaves everyone in village 3, which `seed` can't empty.
 finally:
     server.terminate()
     server.wait()
