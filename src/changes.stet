@@ -203,9 +203,28 @@ fn edit_and_mend(before: Tree, reach: Reach, change: Edit) -> Tree {
     }
   }
 
+  // Merging two villages loses no contact, and cuts off nobody who was reached.
+  claim if succeeds and change is :merge_villages(_, _) {
+    every id, _ in before.contacts { result.contacts.has(id) }
+  }
+
+  claim if succeeds and change is :merge_villages(_, _) and rules.keeps_rules(before) {
+    if before.rounds() returns were_reached and result.rounds() returns are_reached {
+      every id, _ in were_reached { are_reached.has(id) }
+    }
+  }
+
   var edited = copy before
   edits.apply(edit edited, reach, change)
-  repair.mend(before, edited)
+  spec asked = edited
+  mended = repair.mend(before, edited)
+  proof if change is :merge_villages(_, _) and rules.keeps_rules(before) {
+    if before.rounds() returns were_reached and mended.rounds() returns are_reached {
+      rules.same_calls_reach_same_people(before, asked, were_reached, are_reached)
+    }
+  }
+
+  mended
 }
 
 // A merge of contacts only tidies the records, and can't be undone. Any other edit has to be

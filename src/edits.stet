@@ -74,6 +74,8 @@ pub fn apply(edit tree: Tree, reach: Reach, change: Edit) {
     rules.has_no_circle(tree)
   }
 
+  claim if succeeds and change is :merge_villages(_, _) { rules.has_same_calls(old tree, tree) }
+
   // A valid edit is accepted from anyone who may ask for it, and from nobody else.
   spec may_ask = edit_rules.may_ask(old tree, reach, change)
   claim if may_ask and edit_rules.is_valid(old tree, change) { succeeds }

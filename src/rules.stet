@@ -119,6 +119,20 @@ pub spec fn has_working_call(tree: Tree, id: ContactId) -> Bool {
   }
 }
 
+// The same contacts have the same callers, languages and limits.
+pub spec fn has_same_calls(before: Tree, after: Tree) -> Bool {
+  after.center == before.center
+    and after.contacts.size == before.contacts.size
+    and every at in 0..before.contacts.size {
+      spec was = before.contacts.value_at(at)
+      spec now = after.contacts.value_at(at)
+      after.contacts.key_at(at) == before.contacts.key_at(at)
+        and now.caller == was.caller
+        and now.details.languages == was.details.languages
+        and now.details.call_limit == was.details.call_limit
+    }
+}
+
 // Nobody is cut off while someone who is reached, and shares a language, has a call to spare.
 pub spec fn wastes_no_call(tree: Tree, rounds: Map<ContactId, Int>) -> Bool {
   every id, contact in tree.contacts {

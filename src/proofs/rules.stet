@@ -1,4 +1,4 @@
-// Lemmas about circles of callers.
+// Lemmas about circles and chains of callers.
 
 part of rules
 
@@ -166,4 +166,60 @@ spec fn position_of_least(numbers: [Int]) -> Int {
   if numbers.size <= 1 { return 0 }
   earlier = position_of_least(numbers[..numbers.size - 1])
   if numbers[earlier] <= numbers[numbers.size - 1] { earlier } else { numbers.size - 1 }
+}
+
+// If an edit changes no call, every chain still works, so a repair that keeps those loses nobody.
+pub proof fn same_calls_reach_same_people(
+  before: Tree,
+  edited: Tree,
+  were_reached: Map<ContactId, Int>,
+  are_reached: Map<ContactId, Int>,
+) {
+  require keeps_limits(before), keeps_languages(before), are_depths(before, :center, were_reached)
+  require has_same_calls(before, edited)
+  require every chain: List<ContactId> {
+    if chain_works(edited, chain) {
+      every id in chain { are_reached.has(id) }
+    }
+  }
+
+  claim every id, _ in were_reached { are_reached.has(id) }
+
+  prove every caller: Caller { calls_made(edited, caller) == calls_made(before, caller) }
+  prove keeps_limits(edited)
+    and keeps_languages(edited)
+    and are_depths(edited, :center, were_reached)
+  prove every id, round in were_reached { are_reached.has(id) } by {
+    has_working_chain(edited, were_reached, id)
+    spec chain = chain_to(edited, id, round)
+    pigeonhole(chain, each => each, were_reached.keys())
+    prove chain.size <= were_reached.size
+    prove chain.has(id)
+  }
+}
+
+// The contacts from the center down to this one.
+spec fn chain_to(tree: Tree, id: ContactId, round: Int) -> [ContactId] {
+  claim result.last() == id
+
+  if round > 1 and tree.contacts.get(id) is some(contact) and contact.caller is :contact(above) {
+    chain_to(tree, above, round - 1) + [id]
+  } else {
+    [id]
+  }
+}
+
+proof fn has_working_chain(tree: Tree, rounds: Map<ContactId, Int>, id: ContactId) {
+  require keeps_limits(tree),
+    keeps_languages(tree),
+    are_depths(tree, :center, rounds),
+    rounds.has(id)
+  claim chain_works(tree, chain_to(tree, id, rounds[id]))
+  claim every at, each in chain_to(tree, id, rounds[id]) { rounds.get(each) == at + 1 }
+  claim chain_to(tree, id, rounds[id]).size == rounds[id]
+  decreases rounds[id]
+
+  prove has_working_call(tree, id)
+
+  if tree.contacts[id].caller is :contact(above) { has_working_chain(tree, rounds, above) }
 }
