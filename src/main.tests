@@ -7,7 +7,9 @@ import sql
 import tasks
 import server/access_test { Customer }
 import server/db { Schema }
-import server/scenarios { Reply, TestClient, anonymous, as_user, becomes_true, kill, start, wait }
+import server/scenarios {
+  Reply, TestClient, anonymous, as_user, becomes_true, kill, set_peer, start, wait,
+}
 import server/test_db
 import ./edits { Corrections, Edit, Reach }
 import ./repair
@@ -672,6 +674,23 @@ test "the database refuses rows that break a rule" {
 fn refusal_of(statement: Sql) -> Text {
   _ = db.execute(db.unchecked(statement)) catch e { return e.operator_message() }
   "it was saved"
+}
+
+// ## The health check
+
+// A monitor that gets no answer within ten seconds fails the test.
+fn health() -> Int { anonymous().with_timeout(10s).get("/healthz").status() }
+
+test "the health check fails while the database is down, and passes once it's back" {
+  with_two_anas(() => {
+    sheets = admin().get("/call-sheets").body
+    set_peer("sql", :down)
+    expect health() == 503
+
+    set_peer("sql", :ok)
+    wait(1s)
+    expect health() == 200 and admin().get("/call-sheets").body == sheets
+  })
 }
 
 // ## Failures and roles
