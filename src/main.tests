@@ -8,7 +8,7 @@ import tasks
 import server/access_test { Customer }
 import server/db { Schema }
 import server/scenarios {
-  Reply, TestClient, anonymous, as_user, becomes_true, kill, set_peer, start, wait,
+  PeerResponse, Reply, TestClient, anonymous, as_user, becomes_true, kill, set_peer, start, wait,
 }
 import server/test_db
 import ./edits { Corrections, Edit, Reach }
@@ -690,6 +690,50 @@ test "the health check fails while the database is down, and passes once it's ba
     set_peer("sql", :ok)
     wait(1s)
     expect health() == 200 and admin().get("/call-sheets").body == sheets
+  })
+}
+
+test "however the database is lost, the health check says whether an officer can get sheets" {
+  (outage, length) = (each(PeerResponse.down, :stall, :drop), each(0s, 1m, 10m))
+  with_two_anas(() => {
+    expect health() == 200
+    set_peer("sql", outage)
+    wait(length + 1s)
+    expect tasks.map_index(3, _ => health()) == [503, 503, 503]
+    expect admin().get("/call-sheets").end is not :status(200)
+
+    set_peer("sql", :ok)
+    expect becomes_true(10s, () => health() == 200)
+    expect admin().get("/call-sheets").status() == 200
+  })
+}
+
+fn hold_the_lock(meanwhile: fn()) {
+  with db.Pool = db.new_pool(), db.Db = test_db.of_scene() {
+    db.transaction_no_retry(tx => {
+      store.take_turn(edit tx)
+      meanwhile()
+    })
+  }
+}
+
+// The changes that wait for their turn are more than the server has connections.
+test "the health check neither waits for a change nor fails because of one" {
+  with_two_anas(() => {
+    (_, statuses) = tasks.all(
+      () => hold_the_lock(() => {
+        for _ in 0..4 {
+          wait(500ms)
+          expect anonymous().with_timeout(100ms).get("/healthz").status() == 200
+        }
+      }),
+      () => {
+        wait(100ms)
+        tasks.map_index(20, _ => admin().patch("/contacts/1", `{"name":"Anna"}`).status())
+      },
+    )
+
+    expect statuses.all(status => status == 200)
   })
 }
 

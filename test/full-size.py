@@ -1,57 +1,10 @@
 #!/usr/bin/env python3
 """Runs the built server on trees of the largest size, and checks its answers against the spec."""
 
-import collections, concurrent.futures, json, os, random, subprocess, time, urllib.request
+import collections, concurrent.futures, json, random, urllib.error
+from support.server import SIZE, call, running, seed, set_center
 
-SIZE = 5000
 HALF = SIZE // 2
-TOKEN = "the-admin-token-for-this-script"
-
-
-def call(method, path, body=None):
-    request = urllib.request.Request(
-        os.environ["URL"] + path,
-        data=None if body is None else json.dumps(body).encode(),
-        method=method,
-        headers={"authorization": "Bearer " + TOKEN, "content-type": "application/json"},
-    )
-    began = time.monotonic()
-    with urllib.request.urlopen(request, timeout=120) as reply:
-        text = reply.read()
-    print(f"  {method} {path}: {time.monotonic() - began:.2f} s, {len(text)} bytes", flush=True)
-    return json.loads(text)
-
-
-def wait_until_up():
-    for _ in range(600):
-        try:
-            return urllib.request.urlopen(os.environ["URL"] + "/healthz").close()
-        except OSError:
-            time.sleep(0.1)
-    raise SystemExit("the server didn't start")
-
-
-def seed(title, contact, name=lambda id: f"Name {id}", phones="{555}"):
-    """Stores SIZE contacts whom the center doesn't call yet. Adding them one by one takes minutes.
-
-    `contact` gives each id's languages, call limit and caller. They live in villages 1 and 2."""
-    print(title)
-    ids = range(1, SIZE + 1)
-    sql = ["begin;", "delete from contact;", "delete from village;", "delete from district;"]
-    sql += ["update center set call_limit = 0;", "copy district from stdin;"]
-    sql += [f"{id}\t{name(id)}" for id in ids] + ["\\.", "copy village from stdin;"]
-    sql += [f"{id}\t{name(id)}\t1" for id in ids] + ["\\.", "copy contact from stdin;"]
-    for id in ids:
-        languages, limit, caller = contact(id)
-        row = [id, name(id), phones, 1 + id % 2, "{" + ",".join(languages) + "}", limit, "", caller or ""]
-        sql.append("\t".join(str(cell) or "\\N" for cell in row))
-    sql += ["\\.", "analyze contact;", "commit;"]
-    command = ["psql", "-q", "-v", "ON_ERROR_STOP=1", os.environ["DATABASE_URL"]]
-    subprocess.run(command, input="\n".join(sql).encode(), check=True, stdout=subprocess.DEVNULL)
-
-
-def set_center(languages, call_limit):
-    return call("PUT", "/center", {"languages": languages, "call_limit": call_limit})
 
 
 def check(gap_count=None):
@@ -193,9 +146,7 @@ def drawn_shortages():
         check()
 
 
-server = subprocess.Popen([os.environ["PROGRAM"]], env={**os.environ, "ADMIN_TOKEN": TOKEN})
-try:
-    wait_until_up()
+with running():
     one_long_chain()
     room_for_many()
     stuck_behind_a_chain()
@@ -203,6 +154,3 @@ try:
     drawn_shortages()
     busiest_caller_leaves()
     longest_records()  # It leaves everyone in village 3, which `seed` can't empty.
-finally:
-    server.terminate()
-    server.wait()
