@@ -5,6 +5,7 @@ import cores
 import keys
 import settings
 import system
+import tasks
 import server/config
 import server/db { Db, Tx }
 import server/http
@@ -28,7 +29,19 @@ fn add_routes(edit router: http.Router<Login>) {
     reports.add_routes(edit group)
   })
 
-  router.health("/healthz", () => true)
+  router.health("/healthz", is_healthy)
+}
+
+// A database that has gone silent counts as down after this long.
+const longest_health_check = 3s
+
+fn is_healthy() -> Bool {
+  tasks.limit_waits(longest_health_check, () => store.probe()) catch e {
+    Log.line("the health check couldn't read the database: {e}")
+    return false
+  }
+
+  true
 }
 
 // HOSTS lists the names that the server answers to, and DATABASE_URL names the database.

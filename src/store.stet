@@ -74,6 +74,12 @@ pub fn load(edit tx: Tx) -> Saved {
   }
 }
 
+// Fails unless the tree can be read. It takes no lock, and as it's no transaction, it can use the
+// connections that waiting changes can't.
+pub fn probe() {
+  _ = row.required(db.one<Int>("select revision from {CenterRow.rows()}"))
+}
+
 // The tree as it's stored, which nobody else can change until the transaction ends.
 pub check Locked { pub saved: Saved }
 
