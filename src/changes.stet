@@ -7,7 +7,8 @@ import server/http { Created, SignedIn, Staff }
 import server/verbs { Verbs }
 import ./access { Editor, Login }
 import ./edit_rules
-import ./edits { Corrections, Edit, Reach }
+import ./edits { Corrections, Edit, Reach, Refusal }
+import ./pace { Pace }
 import ./repair
 import ./rules
 import ./store
@@ -134,11 +135,11 @@ data Outcome is Json {
 fn make(edit tx: Tx, editor: SignedIn<Login>, change: Edit) -> Outcome {
   // The editor's reach is read under the lock, and it's the one that the edit is held to.
   claim before access.reach_of(_, _) { store.lock returned _ }
-  claim before edit_and_mend(_, held_to, _) { last access.reach_of returned held_to }
+  claim before edit_and_mend(_, held_to, _, _) { last access.reach_of returned held_to }
 
   // What's saved is this edit of the locked tree, mended.
   claim before store.save(_, held, saved) {
-    last edit_and_mend(from, _, asked) returned mended
+    last edit_and_mend(from, _, asked, _) returned mended
       and identical(from, held.saved.tree)
       and asked == change
       and identical(mended, saved)
@@ -157,7 +158,8 @@ fn make(edit tx: Tx, editor: SignedIn<Login>, change: Edit) -> Outcome {
   locked = store.lock(edit tx)
   reach = access.reach_of(edit tx, editor)
   before = locked.saved.tree
-  after = edit_and_mend(before, reach, change) catch refusal {
+  var pace = Pace()
+  after = edit_and_mend(before, reach, change, () => pace.pause(edit tx)) catch Refusal(refusal) {
     fail error.new(refusal.status, "{refusal.message}", code: "{refusal}")
   }
 
@@ -174,9 +176,9 @@ fn make(edit tx: Tx, editor: SignedIn<Login>, change: Edit) -> Outcome {
   }
 }
 
-fn edit_and_mend(before: Tree, reach: Reach, change: Edit) -> Tree {
+fn edit_and_mend<E>(before: Tree, reach: Reach, change: Edit, pause: fn() fails E) -> Tree {
   claim if edit_rules.may_ask(before, reach, change) and edit_rules.is_valid(before, change) {
-    succeeds
+    succeeds or repair.mend failed  // Only `pause` can make that fail.
   }
 
   claim if succeeds and rules.keeps_rules(before) { rules.keeps_rules(result) }
@@ -217,7 +219,7 @@ fn edit_and_mend(before: Tree, reach: Reach, change: Edit) -> Tree {
   var edited = copy before
   edits.apply(edit edited, reach, change)
   spec asked = edited
-  mended = repair.mend(before, edited)
+  mended = repair.mend(before, edited, pause)
   proof if change is :merge_villages(_, _) and rules.keeps_rules(before) {
     if before.rounds() returns were_reached and mended.rounds() returns are_reached {
       rules.same_calls_reach_same_people(before, asked, were_reached, are_reached)

@@ -13,11 +13,9 @@ import ./access { Login, Role }
 import ./accounts
 import ./changes
 import ./database
+import ./pace { longest_repair }
 import ./reports
 import ./store
-
-// Rebuilding a whole tree of the largest size takes seconds, during which its transaction is idle.
-const longest_repair = 20s
 
 // A route that saved the tree in another way would escape all that's proved about an edit.
 claim never uses store.save except [changes.make]

@@ -8,13 +8,14 @@ import ./tree { ContactId, Tree }
 // than this many rounds sooner. The center is local to everyone.
 const local_advantage = 2
 
-pub fn mend(before: Tree, take edited: Tree) -> Tree {
-  claim result.differs_only_in_callers(old edited)
-  claim rules.keeps_limits(result) and rules.keeps_languages(result)
-  claim if rules.has_no_circle(old edited) { rules.has_no_circle(result) }
+// It can take seconds, so it calls `pause` between its steps, and gives up if that fails.
+pub fn mend<E>(before: Tree, take edited: Tree, pause: fn() fails E = never_pause) -> Tree fails E {
+  claim if succeeds { result.differs_only_in_callers(old edited) }
+  claim if succeeds { rules.keeps_limits(result) and rules.keeps_languages(result) }
+  claim if succeeds and rules.has_no_circle(old edited) { rules.has_no_circle(result) }
 
   // Nobody whose chain still works is cut off.
-  claim if result.rounds() returns rounds {
+  claim if succeeds and result.rounds() returns rounds {
     every chain: List<ContactId> {
       if rules.chain_works(old edited, chain) {
         every id in chain { rounds.has(id) }
@@ -22,20 +23,20 @@ pub fn mend(before: Tree, take edited: Tree) -> Tree {
     }
   }
 
-  claim if result.rounds() returns rounds { rules.wastes_no_call(result, rounds) }
+  claim if succeeds and result.rounds() returns rounds { rules.wastes_no_call(result, rounds) }
 
   var plan = Draft(before, edited)
   spec unmended = plan
   drop_unfit_calls(edit plan)
   proof draft.working_chains_are_reached(unmended, plan, edited)
   start = copy plan
-  reconnect(edit plan)
-  while favor_larger_branch(edit plan, start) or bring_calls_home(edit plan) {
+  reconnect(edit plan, pause)
+  while favor_larger_branch(edit plan, start) or bring_calls_home(edit plan, pause) {
     // A call may be taken back, so it's the start that each pass improves on, and not the last
     // pass.
     invariant improves_on(plan, start) and plan.uses_free_calls()
 
-    reconnect(edit plan)
+    reconnect(edit plan, pause)
   }
 
   plan.write_callers(edit edited)
@@ -54,6 +55,8 @@ pub fn mend(before: Tree, take edited: Tree) -> Tree {
 
   edited
 }
+
+pub fn never_pause() {}
 
 // Drops each call that has no shared language, or is past its caller's limit. A caller keeps those
 // who were reached before the edit, then those whom they already called, and then those on whom the
@@ -202,9 +205,11 @@ fn restore_cut_off_calls(edit plan: Draft, start: Draft) {
 // A move can put a district's border between a caller and a callee. Each such callee gets a local
 // caller if a good one is free, and otherwise stays where they are. Returns whether any moved, as
 // that frees calls for others.
-fn bring_calls_home(edit plan: Draft) -> Bool {
+fn bring_calls_home<E>(edit plan: Draft, pause: fn() fails E) -> Bool {
   proved require is_fit(plan)
-  claim improves_on(plan, old plan) and (result or is_unchanged(plan, old plan))
+  claim if succeeds {
+    improves_on(plan, old plan) and (result or is_unchanged(plan, old plan))
+  }
 
   var has_moved = false
   for node in 0..plan.people.size {
@@ -216,6 +221,7 @@ fn bring_calls_home(edit plan: Draft) -> Bool {
     rank = rank_of(plan, caller, callee) else continue
     if not rank.is_outsider { continue }
 
+    pause()
     spec last = plan
     plan.set_caller(node, none)  // This rules out the callers in their own branch.
     local = best_free_caller(
@@ -235,9 +241,9 @@ fn bring_calls_home(edit plan: Draft) -> Bool {
 // Tries the ways to reach someone, least disturbing first, and starts again whenever one works. The
 // head of a branch brings the whole branch along, so a branch is only split if no head can be
 // reached. Each pass reaches more people, or is the last.
-fn reconnect(edit plan: Draft) {
+fn reconnect<E>(edit plan: Draft, pause: fn() fails E) {
   proved require is_fit(plan)
-  claim improves_on(plan, old plan) and plan.uses_free_calls()
+  claim if succeeds { improves_on(plan, old plan) and plan.uses_free_calls() }
 
   loop {
     // Each way of reaching someone keeps the rules by itself, so their order is free to change.
@@ -257,30 +263,41 @@ fn reconnect(edit plan: Draft) {
         draft.center < heads[next] < plan.people.size and plan.people[heads[next]].caller is none
       }
 
+      pause()
       if give_free_call(edit plan, head) { has_progress = true }
     }
 
     if has_progress { continue }
 
     var survey = Survey(plan)
-    if try_each(edit plan, edit survey, heads, :make_room) { continue }
-    if try_each(edit plan, edit survey, followers, :free_call) { continue }
-    if try_each(edit plan, edit survey, followers, :make_room) { continue }
-    if not try_each(edit plan, edit survey, waiting, :drop_a_call) { return }
+    if try_each(edit plan, edit survey, heads, :make_room, pause) { continue }
+    if try_each(edit plan, edit survey, followers, :free_call, pause) { continue }
+    if try_each(edit plan, edit survey, followers, :make_room, pause) { continue }
+    if not try_each(edit plan, edit survey, waiting, :drop_a_call, pause) { return }
   }
 }
 
 type Way = free_call | make_room | drop_a_call
 
 // Tries one way of reaching each of these people, and stops at the first for whom it works.
-fn try_each(edit plan: Draft, edit survey: Survey, nodes: [Node], way: Way) -> Bool {
+fn try_each<E>(
+  edit plan: Draft,
+  edit survey: Survey,
+  nodes: [Node],
+  way: Way,
+  pause: fn() fails E,
+) -> Bool {
   proved require is_fit(plan) and every node in nodes { is_waiting(plan, node) }
-  claim if result { improves_on(plan, old plan) } else { is_unchanged(plan, old plan) }
-  claim if way is :free_call and not result {
+  claim if succeeds {
+    if result { improves_on(plan, old plan) } else { is_unchanged(plan, old plan) }
+  }
+
+  claim if succeeds and way is :free_call and not result {
     every node in nodes { (old plan).has_no_free_caller(node) }
   }
 
   for node in nodes {
+    pause()
     is_reached = match way {
       :free_call => give_free_call(edit plan, node)
       :make_room => make_room(edit plan, edit survey, node)
