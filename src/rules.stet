@@ -175,9 +175,10 @@ fn is_within_limits(tree: Tree) -> Bool {
 fn is_understood(tree: Tree) -> Bool {
   claim result == keeps_languages(tree)
 
+  centers = Set.of(tree.center.languages)  // It may have thousands.
   tree.contacts.all((_, contact) => match contact.caller {
     :nobody => true
-    :center => overlap(contact.details.languages, tree.center.languages)
+    :center => contact.details.languages.any(language => centers.has(language))
     :contact(id) => tree.contacts.get(id) is some(caller)
       and overlap(contact.details.languages, caller.details.languages)
   })

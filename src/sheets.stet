@@ -90,11 +90,12 @@ fn calls_to(tree: Tree, ids: [ContactId], callers_languages: [Language]) -> List
 
   claim if ids.all_distinct(id => id) { result.all_distinct(call => call.id) }
 
-  ids.sorted().map(id => call_to(tree, id, callers_languages))
+  spoken = Set.of(callers_languages)  // The center may have thousands.
+  ids.sorted().map(id => call_to(tree, id, spoken))
 }
 
-fn call_to(tree: Tree, id: ContactId, callers_languages: [Language]) -> Call {
-  claim result.id == id and is_accurate(tree, result, callers_languages)
+fn call_to(tree: Tree, id: ContactId, callers_languages: Set<Language>) -> Call {
+  claim result.id == id and is_accurate(tree, result, callers_languages.keys())
 
   details = tree.contacts[id].details
   Call {

@@ -52,6 +52,16 @@ def longest_records():
     check(gap_count=0)
 
 
+def most_languages():
+    def contact(id):
+        return [f"{id}-{n}" for n in range(29)] + ["en"], 3, None
+
+    seed("The center has as many languages as a request can hold", contact)
+    set_center([f"{n:03x}" for n in range(4096)] + [f"{n:04x}" for n in range(4500)] + ["en"], 1000)
+    call("DELETE", "/contacts/1")
+    check(gap_count=0)
+
+
 def one_long_chain():
     seed("One long chain, split by a transfer", lambda id: (["en"], 1, None))
     set_center(["en"], 1)
@@ -153,4 +163,5 @@ with running():
     entered_from_below()
     drawn_shortages()
     busiest_caller_leaves()
+    most_languages()
     longest_records()  # It leaves everyone in village 3, which `seed` can't empty.

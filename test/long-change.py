@@ -23,7 +23,7 @@ def contact(id):
     return ["sm"] + [f"x{n}" for n in range(29)], 2, id - 1 if id > 2003 else None
 
 
-with running(STET_CORES="1"):
+with running(STET_CORES="1", SQL_POOL="2"):
     seed("500 branches are cut off, beside a long chain on the gap list", contact)
     set_center(["en"], 1000)
     before, began = call("GET", "/contacts"), time.monotonic()
