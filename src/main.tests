@@ -457,6 +457,54 @@ test "a lower limit is always recorded, and those whom it cuts off don't hold up
   })
 }
 
+// ## Repeats
+
+fn set_phones(id: Int, numbers: Str) -> Reply {
+  admin().patch("/contacts/{id}", field("phones", words(numbers)))
+}
+
+test "a phone or a language that's listed twice is kept once, at its first place" {
+  with_two_anas(() => {
+    body = `{"phones":["1002","1001","1002"],"languages":["mi","mi"]}`
+    expect admin().patch("/contacts/5", body).status() == 200
+    (record, sheets) = (admin().get("/contacts/5"), admin().get("/call-sheets?since=10"))
+    expect record.json_at("phones") == `["1002","1001"]` and record.json_at("languages") == `["mi"]`
+    expect sheets.json_at("sheets.0.calls.0")
+      == `{"id":5,"name":"Rua","phones":["1002","1001"],"village":"Point","languages":["mi"]}`
+
+    expect set_center("en en", 2).status() == 200
+    expect admin().get("/center").json_at("languages") == `["en"]`
+  })
+}
+
+test "repeats don't count toward a merge's limit, but they do toward a request's" {
+  with_two_anas(() => {
+    expect set_phones(5, "1001 ".repeat(10)).status() == 200
+      and set_phones(6, "1002").status() == 200
+    expect admin().post("/contacts/6/merge", `{"into":5}`).status() == 200
+    expect admin().get("/contacts/5").json_at("phones") == `["1001","1002"]`
+    expect set_phones(5, "1001 ".repeat(11)).status() == 400
+    expect add_contact("Eru", "mi ".repeat(31), 0).status() == 400
+  })
+}
+
+test "records that were saved with repeats still load, and a merge keeps each once" {
+  with_two_anas(() => {
+    with db.Pool = db.new_pool(), db.Db = test_db.of_scene() {
+      _ = db.execute(db.unchecked("update center set languages = array['en', 'en']"))
+      _ = db.execute(db.unchecked("""
+        update contact set phones = array_fill('100' || id, array[10]),
+          languages = array_fill('mi'::text, array[30]) where id >= 5
+        """))
+    }
+
+    expect admin().patch("/contacts/5", `{"name":"Ru"}`).status() == 200
+    expect admin().post("/contacts/6/merge", `{"into":5}`).status() == 200
+    record = admin().get("/contacts/5")
+    expect record.json_at("phones") == `["1005","1006"]` and record.json_at("languages") == `["mi"]`
+  })
+}
+
 // ## Districts
 
 test "a coordinator hands a village over, and its calls and their rights go with it" {
