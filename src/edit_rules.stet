@@ -64,8 +64,8 @@ pub spec fn is_valid(tree: Tree, change: Edit) -> Bool {
       and has_neighbor(tree, duplicate_id)
       and tree.contacts.get(duplicate_id) is some(duplicate)
       and tree.contacts.get(survivor_id) is some(survivor)
-      and joint_size(survivor.details.phones, duplicate.details.phones) <= 10
-      and joint_size(survivor.details.languages, duplicate.details.languages) <= 30
+      and fit_together(survivor.details.phones, duplicate.details.phones, 10)
+      and fit_together(survivor.details.languages, duplicate.details.languages, 30)
     :assign_caller(id, caller) => can_take_call(tree, caller, id)
       and any chain: List<ContactId> { rules.leads_to(tree, chain, caller) and not chain.has(id) }
   }
@@ -85,8 +85,11 @@ spec fn may_hand_over(tree: Tree, id: ContactId, village_id: VillageId) -> Bool 
     and (village_id == contact.details.village_id or has_neighbor(tree, id))
 }
 
-pub spec fn joint_size<T: Exact + Equal>(kept: [T], added: [T]) -> Int {
-  kept.size + added.count(item => not kept.has(item))
+// The two lists have no more than this many different items between them.
+pub spec fn fit_together<T: Owned + Equal + Copy>(first: [T], second: [T], most: Int) -> Bool {
+  any room: List<T> {
+    room.size <= most and every item in first + second { room.has(item) }
+  }
 }
 
 // The two share a language, and the caller's other calls leave room for this one.
@@ -175,7 +178,8 @@ spec fn heir_of(caller: Caller, change: Edit) -> Caller {
 
 pub spec fn is_carried_out(before: Tree, after: Tree, change: Edit) -> Bool {
   match change {
-    :set_center(center) => after.center == center
+    :set_center(center) => after.center.call_limit == center.call_limit
+      and has_each_once(after.center.languages, center.languages)
     :add_district(id, district) =>
       not before.districts.has(id) and after.districts.get(id) == district
     :merge_districts(closed, survivor) => not after.districts.has(closed)
@@ -198,7 +202,9 @@ pub spec fn is_carried_out(before: Tree, after: Tree, change: Edit) -> Bool {
             == Contact { ..was, details: Details { ..was.details, village_id: survivor } }
       }
     :add_contact(id, details) => not before.contacts.has(id)
-      and after.contacts.get(id) == Contact { details, caller: :nobody }
+      and after.contacts.get(id) is some(now)
+      and now.caller is :nobody
+      and is_entered(details, now.details)
     :update_contact(id, corrections) => before.contacts.get(id) is some(was)
       and after.contacts.get(id) is some(now)
       and now.caller == was.caller
@@ -207,7 +213,9 @@ pub spec fn is_carried_out(before: Tree, after: Tree, change: Edit) -> Bool {
     :replace_contact(leaver, successor, details) => before.contacts.get(leaver) is some(was)
       and (successor == leaver
         or not (before.contacts.has(successor) or after.contacts.has(leaver)))
-      and after.contacts.get(successor) == Contact { details, caller: heir_of(was.caller, change) }
+      and after.contacts.get(successor) is some(now)
+      and now.caller == heir_of(was.caller, change)
+      and is_entered(details, now.details)
     :merge_contacts(duplicate_id, survivor_id) => not after.contacts.has(duplicate_id)
       and before.contacts.get(duplicate_id) is some(duplicate)
       and before.contacts.get(survivor_id) is some(was)
@@ -220,11 +228,27 @@ pub spec fn is_carried_out(before: Tree, after: Tree, change: Edit) -> Bool {
   }
 }
 
+spec fn is_entered(given: Details, now: Details) -> Bool {
+  now.name == given.name
+    and has_each_once(now.phones, given.phones)
+    and now.village_id == given.village_id
+    and has_each_once(now.languages, given.languages)
+    and now.call_limit == given.call_limit
+}
+
 spec fn is_corrected(was: Details, now: Details, corrections: Corrections) -> Bool {
   now.name == (corrections.name else was.name)
-    and now.phones == (corrections.phones else was.phones)
+    and (if corrections.phones is some(given) {
+      has_each_once(now.phones, given)
+    } else {
+      now.phones == was.phones
+    })
     and now.village_id == (corrections.village_id else was.village_id)
-    and now.languages == (corrections.languages else was.languages)
+    and (if corrections.languages is some(given) {
+      has_each_once(now.languages, given)
+    } else {
+      now.languages == was.languages
+    })
     and now.call_limit == (corrections.call_limit else was.call_limit)
 }
 
@@ -233,12 +257,21 @@ spec fn is_merged(duplicate: Details, was: Details, now: Details) -> Bool {
   now.name == was.name
     and now.village_id == was.village_id
     and now.call_limit == was.call_limit
-    and has_just_both(now.phones, was.phones, duplicate.phones)
-    and has_just_both(now.languages, was.languages, duplicate.languages)
+    and has_each_once(now.phones, was.phones + duplicate.phones)
+    and has_each_once(now.languages, was.languages + duplicate.languages)
 }
 
-pub spec fn has_just_both<T: Exact + Equal>(merged: [T], first: [T], second: [T]) -> Bool {
-  (every item in first { merged.has(item) })
-    and (every item in second { merged.has(item) })
-    and every item in merged { first.has(item) or second.has(item) }
+// Just the items that were given, once each, in the order of their first places.
+pub spec fn has_each_once<T: Exact + Equal>(kept: [T], given: [T]) -> Bool {
+  (every item in given { kept.has(item) })
+    and (every item in kept { given.has(item) })
+    and every later in 0..kept.size {
+      every earlier in 0..later {
+        first_place(given, kept[earlier]) < first_place(given, kept[later])
+      }
+    }
+}
+
+spec fn first_place<T: Exact + Equal>(items: [T], item: T) -> Int {
+  items.find(item) else items.size
 }

@@ -239,9 +239,11 @@ fn merge_contacts(edit tree: Tree, duplicate_id: ContactId, survivor_id: Contact
   }
 }
 
-fn union<T: Equal + Copy>(first: [T], second: [T]) -> List<T> {
-  claim edit_rules.has_just_both(result, first, second)
-  claim result.size == edit_rules.joint_size(first, second) and result.size >= first.size
+fn union<T: Owned + Equal + Copy>(first: [T], second: [T]) -> List<T> {
+  claim edit_rules.has_each_once(result, first + second)
+  claim every most: Int {
+    if edit_rules.fit_together(first, second, most) { result.size <= most }
+  }
 
   first + second.filter(item => not first.has(item))
 }
