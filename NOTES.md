@@ -44,7 +44,7 @@ None.
 - When districts combine, the closed one's coordinators become the survivor's.
 - A new village has no contacts, and is on the gap list until it has one who is reached.
 - Names and phone numbers needn't be unique. Finding duplicates is left to people.
-- A phone or a language that's listed twice for one contact is kept twice, and counts twice toward the limits, even in a merge.
+- A phone or a language that's listed twice, even for the center, is kept once, at its first place. A merge keeps and counts each once, but a request whose list is over the limit is refused, repeats or not. A list that's already saved with repeats keeps them until it's next given or merged.
 - The health check gives the database 3 s to answer, and reuses an answer for a quarter of a second. It never waits for a change to end, or fails because of one.
 - A read that's already under way may finish after its token ends.
 - The first admin's account can't be removed, and its only token is `ADMIN_TOKEN`. To end that one, change the setting.

@@ -83,7 +83,10 @@ pub fn apply(edit tree: Tree, reach: Reach, change: Edit) {
 
   if reach is :district(own) and not is_local(tree, own, change) { fail Refusal.out_of_reach }
   match change {
-    :set_center(center) => tree.center = center
+    :set_center(center) => tree.center = Center {
+      ..center,
+      languages: without_repeats(center.languages),
+    }
     :add_district(id, district) => add(edit tree.districts, id, district)
     :merge_districts(closed, survivor) => merge_districts(edit tree, closed, survivor)
     :add_village(id, village) => {
@@ -143,6 +146,8 @@ fn merge_villages(edit tree: Tree, duplicate: VillageId, survivor: VillageId) {
 
 fn add_contact(edit tree: Tree, id: ContactId, take contact: Contact) {
   if not tree.villages.has(contact.details.village_id) { fail Refusal.unknown_village }
+  contact.details.phones = without_repeats(contact.details.phones)
+  contact.details.languages = without_repeats(contact.details.languages)
   add(edit tree.contacts, id, contact)
 }
 
@@ -152,9 +157,13 @@ fn update_contact(edit tree: Tree, id: ContactId, corrections: Corrections) {
   if not tree.villages.has(village_id) { fail Refusal.unknown_village }
   tree.contacts[id].details = Details {
     name: corrections.name else last.name,
-    phones: corrections.phones else last.phones,
+    phones: if corrections.phones is some(given) { without_repeats(given) } else { last.phones },
     village_id,
-    languages: corrections.languages else last.languages,
+    languages: if corrections.languages is some(given) {
+      without_repeats(given)
+    } else {
+      last.languages
+    },
     call_limit: corrections.call_limit else last.call_limit,
   }
 
@@ -239,13 +248,28 @@ fn merge_contacts(edit tree: Tree, duplicate_id: ContactId, survivor_id: Contact
   }
 }
 
-fn union<T: Owned + Equal + Copy>(first: [T], second: [T]) -> List<T> {
+fn union<T: Owned + Key + Copy>(first: [T], second: [T]) -> List<T> {
   claim edit_rules.has_each_once(result, first + second)
   claim every most: Int {
     if edit_rules.fit_together(first, second, most) { result.size <= most }
   }
 
-  first + second.filter(item => not first.has(item))
+  merged = without_repeats(first + second)
+  prove every room: List<T> {
+    if every item in first + second { room.has(item) } { merged.size <= room.size }
+  } by {
+    pigeonhole(merged, item => item, room)
+  }
+
+  merged
+}
+
+// Lists that were saved with repeats still have to load, so their types can't rule repeats out.
+fn without_repeats<T: Key + Copy>(items: [T]) -> List<T> {
+  claim edit_rules.has_each_once(result, items)
+  claim result.size <= items.size and (result.size > 0 or items.size == 0)
+
+  Set.of(items).keys()
 }
 
 // Whether the center reaches `first` sooner than `second`, or both are cut off and `first` is
