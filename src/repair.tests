@@ -381,7 +381,8 @@ test "merging villages cuts nobody off, and changes just the calls that a transf
 test "the same holds through a long history of edits" (seed: u8) {
   var rng = random.new(u64(seed)), tree = tree_of("en mi", 2, [])
   for at in 1..=80 {
-    new = details(Tongues.all[rng.below(6)].words, rng.below(4), rng.between(1, 4))
+    village_id = tree.villages.key_at(rng.below(tree.villages.size))
+    new = details(Tongues.all[rng.below(6)].words, rng.below(4), Int(village_id))
     asked = if rng.chance(0.5) {
       Edit.add_contact(ContactId(at), new)
     } else {
