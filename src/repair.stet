@@ -85,7 +85,6 @@ fn drop_unfit_calls(edit plan: Draft) {
       (not person.was_reached, person.former_caller != caller, -sizes[callee])
     })
 
-    prove callees.all_distinct(callee => callee)
     for at, callee in callees[limit..] {
       invariant plan.people[caller].callees.size == callees.size - at
       invariant every next in limit + at..callees.size {

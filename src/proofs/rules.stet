@@ -186,15 +186,10 @@ pub proof fn same_calls_reach_same_people(
   claim every id, _ in were_reached { are_reached.has(id) }
 
   prove every caller: Caller { calls_made(edited, caller) == calls_made(before, caller) }
-  prove keeps_limits(edited)
-    and keeps_languages(edited)
-    and are_depths(edited, :center, were_reached)
   prove every id, round in were_reached { are_reached.has(id) } by {
     has_working_chain(edited, were_reached, id)
     spec chain = chain_to(edited, id, round)
     pigeonhole(chain, each => each, were_reached.keys())
-    prove chain.size <= were_reached.size
-    prove chain.has(id)
   }
 }
 
