@@ -38,6 +38,7 @@ spec fn is_own_contact(tree: Tree, own: DistrictId, id: ContactId) -> Bool {
 }
 
 // ## Which edits are valid
+// A valid merge of contacts can still be refused after its repair, in changes.stet.
 // The limits are README.md's, written out so that a slip in the code's constants is caught.
 
 pub spec fn is_valid(tree: Tree, change: Edit) -> Bool {
