@@ -2,7 +2,7 @@
 
 ## Open questions about the spec
 
-None.
+- Should old call-outs ever be deleted? For now each is kept for good, with its copy of everyone's names and phones, even of those who have since been removed from the tree.
 
 ## Rules that must always hold
 
@@ -11,7 +11,7 @@ None.
 3. Nobody is paired with someone who shares no language with them.
 4. A village never loses its last contact without a replacement, whether by a removal, a merge of contacts or a move. A village that has contacts goes only by being merged into another.
 5. A repair changes only who calls whom, and never cuts off someone whose chain still works.
-6. Duty officers change nothing, and a coordinator edits only the contacts and villages of their own district.
+6. Duty officers change nothing but call-outs. A coordinator edits only the contacts and villages of their own district, and only reads call-outs.
 7. A valid edit is accepted from anyone who may ask for it, unless it would break rule 11, and leaves alone the records that it doesn't name, apart from who calls whom.
 8. A sheet or the gap list names a person once, with their own details.
 9. A saved tree loads as it was saved, and `since` brings any earlier revision's sheets up to today's.
@@ -19,6 +19,9 @@ None.
 11. Merging two contacts never cuts off anyone who was reached.
 12. Merging two villages loses no contact, and cuts off nobody who was reached.
 13. A refused change leaves the tree and its revision as they were.
+14. In a call-out, everyone has been reported warned or stopped, has one chain from the center or from someone warned, or is on its gap list.
+15. In a call-out, no call is left to someone who stopped or didn't answer, or to a pair who share no language. Nobody's spent and remaining calls together exceed their limit.
+16. A call-out never changes the standing tree, its sheets or its revision, and never waits for a change to them. Later edits don't reach it.
 
 ## Other rules
 
@@ -48,3 +51,10 @@ None.
 - The health check gives the database 3 s to answer, and reuses an answer for a quarter of a second. It never waits for a change to end, or fails because of one.
 - A read that's already under way may finish after its token ends.
 - The first admin's account can't be removed, and its only token is `ADMIN_TOKEN`. To end that one, change the setting.
+- A call-out copies the last revision that was saved, so it leaves out a change that's still under way.
+- A report's repair follows the rules above, with rounds counted from the center or from anyone who is warned. So a working call isn't changed just because someone warned could make it sooner, and only the center is local to every district.
+- A call is spent when its callee is reported `warned` or `stopped`, even if the caller is still waiting or cut off. It stays spent if that caller doesn't answer and is warned later.
+- Nobody goes back to `waiting`, so someone who didn't answer is given no new caller, and a mistaken `warned` or `stopped` can't be undone.
+- In a call-out, `call_limit` is always the limit that was copied, and the `caller` of anyone who isn't waiting is `"nobody"`.
+- A village is reached in a call-out once any of its contacts is warned or stopped.
+- A report with a bad body, such as the state `waiting`, gets 400 before its other refusals.
