@@ -1,23 +1,24 @@
-// How soon a warning reaches each village, and whom it doesn't reach.
+// How soon a warning reaches each village, and whom it doesn't reach. In a call-out, some are
+// `warned` already.
 
 import format { Flat }
 import json { Json }
 import ./tree { Caller, ContactId, Details, DistrictId, Language, Name, Tree, VillageId }
 
 // Each village's round is that of its earliest contact. A village that isn't reached is left out.
-pub fn village_rounds(tree: Tree) -> Map<VillageId, Int> {
-  claim every id, round in tree.rounds() {
+pub fn village_rounds(tree: Tree, warned: Set<ContactId> = Set()) -> Map<VillageId, Int> {
+  claim every id, round in tree.rounds(warned) {
     result.get(tree.contacts[id].details.village_id) is some(first) and first <= round
   }
 
   claim every village_id, first in result {
-    any id, round in tree.rounds() {
+    any id, round in tree.rounds(warned) {
       round == first and tree.contacts[id].details.village_id == village_id
     }
   }
 
   var firsts = Map<VillageId, Int>()
-  for id, round in tree.rounds() {
+  for id, round in tree.rounds(warned) {
     village_id = tree.contacts[id].details.village_id
     firsts[village_id] = min(round, firsts.get(village_id) else round)
   }
@@ -34,16 +35,19 @@ pub data Gap { id: ContactId, details: Flat<Details>, caller: Caller, reason: Ga
 pub Gap is Json
 
 // The urgent gap list.
-pub fn gaps(tree: Tree) -> List<Gap> {
+pub fn gaps(tree: Tree, warned: Set<ContactId> = Set()) -> List<Gap> {
   claim every id, _ in tree.contacts {
-    tree.rounds().has(id) or any gap in result { gap.id == id }
+    tree.rounds(warned).has(id) or any gap in result { gap.id == id }
   }
 
-  claim every gap in result { tree.contacts.has(gap.id) and not tree.rounds().has(gap.id) }
-  claim result.all_distinct(gap => gap.id)
-  claim every gap in result { is_accurate(tree, tree.rounds(), gap) }
+  claim every gap in result {
+    tree.contacts.has(gap.id) and not tree.rounds(warned).has(gap.id)
+  }
 
-  rounds = tree.rounds()
+  claim result.all_distinct(gap => gap.id)
+  claim every gap in result { is_accurate(tree, tree.rounds(warned), gap) }
+
+  rounds = tree.rounds(warned)
   spoken = languages_of_reached(tree, rounds)
   var list = List<Gap>()
   for id, contact in tree.contacts {

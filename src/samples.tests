@@ -48,6 +48,8 @@ pub fn tree_of(languages: Str, call_limit: CallLimit, contacts: [Contact]) -> Tr
   tree
 }
 
+pub fn ids(numbers: [Int]) -> Set<ContactId> { Set.of(numbers.map(number => ContactId(number))) }
+
 // Each contact's caller, in order of their ids.
 pub fn callers(tree: Tree) -> List<Int> {
   tree.contacts.keys().sorted().map(id => match tree.contacts[id].caller {

@@ -83,23 +83,36 @@ pub fn Tree.lives_outside(self, id: ContactId, district_id: DistrictId) -> Bool 
   @contacts.get(id) is some(contact) and @is_outside(contact.details.village_id, district_id)
 }
 
-// The round in which each contact is called. Those who are cut off from the center are left out.
-pub fn Tree.rounds(self) -> Map<ContactId, Int> {
-  claim are_depths(self, :center, result)
+// The round in which each contact is called. Those who are cut off are left out. In a call-out,
+// some are `warned` already. Their round is 0, and a chain can begin at them as at the center.
+pub fn Tree.rounds(self, warned: Set<ContactId> = Set()) -> Map<ContactId, Int> {
+  claim are_depths_from(self, :center, warned, result)
 
-  @depths_below(:center)
+  @depths_below(:center, warned)
 }
 
-// The contacts whose chain of callers begins at `top`, each with the length of that chain.
-pub fn Tree.depths_below(self, top: Caller) -> Map<ContactId, Int> {
+// The contacts whose chain of callers begins at `top` or at someone warned, each with the length of
+// that chain.
+pub fn Tree.depths_below(self, top: Caller, warned: Set<ContactId> = Set()) -> Map<ContactId, Int> {
   proved require top is not :contact(_)
-  claim are_depths(self, top, result)
+  claim are_depths_from(self, top, warned, result)
 
   callees = @callees()
   var depths = Map<ContactId, Int>()
   var pending: List<Caller> = [top]
+  for id in warned {
+    invariant every done in warned {
+      _rest.has(done) or depths.has(done) or not @contacts.has(done)
+    }
+
+    if not @contacts.has(id) { continue }
+    depths[id] = 0
+    pending.push(:contact(id))
+  }
+
   while pending.pop() is some(caller) {
-    invariant follow_callers(self, top, depths)
+    invariant follow_callers(self, top, warned, depths)
+    invariant every id in warned { depths.has(id) or not @contacts.has(id) }
     invariant every waiting in pending { depth_of(waiting, top, depths) is not none }
     invariant every id, contact in @contacts {
       depths.has(id) or depth_of(contact.caller, top, depths) is none or pending.has(contact.caller)
@@ -108,7 +121,8 @@ pub fn Tree.depths_below(self, top: Caller) -> Map<ContactId, Int> {
     ids = callees.get(caller) else continue
     depth = if caller is :contact(above) { depths[above] + 1 } else { 1 }
     for at, callee in ids {
-      invariant follow_callers(self, top, depths)
+      invariant follow_callers(self, top, warned, depths)
+      invariant every id in warned { depths.has(id) or not @contacts.has(id) }
       invariant depth_of(caller, top, depths) is some(last) and depth == last + 1
       invariant every waiting in pending { depth_of(waiting, top, depths) is not none }
       invariant every done in ids[..at] { depths.has(done) }
@@ -119,6 +133,7 @@ pub fn Tree.depths_below(self, top: Caller) -> Map<ContactId, Int> {
           or contact.caller == caller
       }
 
+      if warned.has(callee) { continue }
       depths[callee] = depth
       pending.push(:contact(callee))
     }
@@ -127,21 +142,38 @@ pub fn Tree.depths_below(self, top: Caller) -> Map<ContactId, Int> {
   depths
 }
 
-// Only one map fits this. Following the callers of a contact who has a depth must end at `top`, and
-// everyone who is called from there has one.
-pub spec fn are_depths(tree: Tree, top: Caller, depths: Map<ContactId, Int>) -> Bool {
-  follow_callers(tree, top, depths) and every id, contact in tree.contacts {
-    if depth_of(contact.caller, top, depths) is not none { depths.has(id) }
+// Only one map fits this. Following the callers of a contact who has a depth must end at `top` or
+// at someone warned, and everyone who is called from there has one.
+pub spec fn are_depths_from(
+  tree: Tree,
+  top: Caller,
+  warned: Set<ContactId>,
+  depths: Map<ContactId, Int>,
+) -> Bool {
+  follow_callers(tree, top, warned, depths) and every id, contact in tree.contacts {
+    if warned.has(id) or depth_of(contact.caller, top, depths) is not none { depths.has(id) }
   }
 }
 
-// Each depth is one more than the caller's.
-spec fn follow_callers(tree: Tree, top: Caller, depths: Map<ContactId, Int>) -> Bool {
+// The same, while nobody is warned.
+pub spec fn are_depths(tree: Tree, top: Caller, depths: Map<ContactId, Int>) -> Bool {
+  are_depths_from(tree, top, Set(), depths)
+}
+
+// The warned have a depth of 0, and each other depth is one more than the caller's.
+spec fn follow_callers(
+  tree: Tree,
+  top: Caller,
+  warned: Set<ContactId>,
+  depths: Map<ContactId, Int>,
+) -> Bool {
   every id, depth in depths {
-    depth >= 1
-      and tree.contacts.get(id) is some(contact)
-      and depth_of(contact.caller, top, depths) is some(above)
-      and depth == above + 1
+    tree.contacts.get(id) is some(contact)
+      and if warned.has(id) {
+        depth == 0
+      } else {
+        depth >= 1 and depth_of(contact.caller, top, depths) is some(above) and depth == above + 1
+      }
   }
 }
 
