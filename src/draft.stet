@@ -4,7 +4,7 @@
 part proofs/draft
 
 import ./rules
-import ./tree { Caller, Contact, ContactId, DistrictId, Language, Tree, are_depths }
+import ./tree { Caller, Contact, ContactId, DistrictId, Language, Tree, are_depths_from }
 
 // The center comes first, and then the tree's contacts in order.
 pub type Node = Size
@@ -17,6 +17,7 @@ pub type Person {
   pub readonly former_caller: Node? = none,  // Who called them before the edit, and is still here.
   pub readonly had_local_caller: Bool = false,  // That was a contact in their district at the time.
   pub readonly was_reached: Bool = false,  // They had a chain before the edit.
+  pub readonly is_warned: Bool = false,  // Chains begin at them, and they need no caller.
   pub readonly caller: Node? = none,
   pub readonly callees: List<Node> = [],
   pub readonly round: Size? = none,  // It's none while they're cut off.
@@ -41,16 +42,25 @@ pub data Speakers { reached: Int = 0, free: Int = 0 }
 
 pub type Draft { pub readonly people: List<Person>, pub readonly speakers: List<Speakers> }
 
-// The edited tree may name a caller who has gone, but it mustn't have a circle of callers.
-pub fn Draft.new(before: Tree, edited: Tree) -> Draft {
+// The edited tree may name a caller who has gone, but it mustn't have a circle of callers. The
+// center is always warned, and in a call-out so are some contacts.
+pub fn Draft.new(
+  before: Tree,
+  edited: Tree,
+  were_warned: Set<ContactId> = Set(),
+  warned: Set<ContactId> = Set(),
+) -> Draft {
+  proved require rules.calls_none_of(edited, warned)
   claim result.is_consistent() and result.has_people_of(edited) and result.has_calls_of(edited)
+  claim result.has_warned(edited, warned)
 
-  former_rounds = before.rounds()
+  former_rounds = before.rounds(were_warned)
   var known = Map<Language, ()>()
   var people: List<Person> = [
     Person {
       languages: number(edit known, edited.center.languages),
       call_limit: edited.center.call_limit,
+      is_warned: true,
     },
   ]
   for id, contact in edited.contacts {
@@ -61,6 +71,7 @@ pub fn Draft.new(before: Tree, edited: Tree) -> Draft {
         and person.caller == node_of(edited, caller_at(edited, node))
         and person.callees.is_empty()
         and person.round is none
+        and person.is_warned == (node == center)
     }
 
     people.push(Person {
@@ -77,7 +88,31 @@ pub fn Draft.new(before: Tree, edited: Tree) -> Draft {
   list_callees(edit people)
   var draft = Draft { people, speakers: List.filled(known.size, Speakers {}) }
   draft.set_rounds(center)
+  for at in 0..edited.contacts.size {
+    invariant draft.is_consistent() and draft.has_people_of(edited) and draft.has_calls_of(edited)
+    invariant every next in 0..edited.contacts.size {
+      draft.people[next + 1].is_warned == (next < at and warned.has(edited.contacts.key_at(next)))
+    }
+
+    if warned.has(edited.contacts.key_at(at)) { draft.warn(at + 1) }
+  }
+
   draft
+}
+
+fn Draft.warn(edit self, node: Node) {
+  proved require @is_consistent() and node < @people.size and @people[node].caller is none
+  claim @is_consistent() and @people.size == old @people.size
+  claim every other, person in @people {
+    spec was = (old @people)[other]
+    person.is_warned == (was.is_warned or other == node)
+      and person.caller == was.caller
+      and person.languages == was.languages
+      and person.call_limit == was.call_limit
+  }
+
+  @update(node, person => person.is_warned = true)
+  @set_rounds(node)
 }
 
 // The position of each language among those that are known, which gain any that's new.
@@ -93,8 +128,11 @@ fn number(edit known: Map<Language, ()>, languages: [Language]) -> List<Size> {
 }
 
 fn list_callees(edit people: List<Person>) {
-  proved require people.size > 0 and people[center].caller is none
-  proved require every person in people { person.callees.is_empty() }
+  proved require people.size > 0 and people[center].is_warned
+  proved require every person in people {
+    person.callees.is_empty() and (person.caller is none or not person.is_warned)
+  }
+
   claim are_linked(people) and people.size == old people.size
   claim every node, person in people {
     person == Person { ..(old people)[node], callees: person.callees }
@@ -155,7 +193,7 @@ pub fn Draft.write_callers(self, edit tree: Tree) {
 
 // Moves someone, with their whole branch. The new caller mustn't be in that branch.
 pub fn Draft.set_caller(edit self, node: Node, caller: Node?) {
-  proved require @is_consistent() and center < node < @people.size
+  proved require @is_consistent() and node < @people.size and not @people[node].is_warned
   claim @is_consistent() and @has_same_people(old self)
   spec was = (old self).people
   claim every other, person in @people {
@@ -195,7 +233,7 @@ fn Draft.set_rounds(edit self, top: Node) {
 
     round = match @people[node].caller {
       some(caller) => @people[caller].round.map(above => above + 1)
-      none => if node == center { some(0) } else { none }
+      none => if @people[node].is_warned { some(0) } else { none }
     }
 
     @update(node, person => person.round = round)
@@ -286,10 +324,16 @@ pub fn Draft.free_languages_in_branch(self, top: Node) -> Set<Size> {
 
 // For each person, whether they're reached and could move to a free call outside their own branch.
 pub fn Draft.who_can_move(self) -> List<Bool> {
-  (sizes, reached) = (@branch_sizes(), @branch(center))
+  sizes = @branch_sizes()
 
   // Seat everyone in a row, so that each branch is a run of seats that begins with its top.
-  var seats = List.filled(@people.size, 0)
+  var seats = List.filled(@people.size, 0), reached = List<Node>()
+  for top, person in @people {
+    if not person.is_warned { continue }
+    seats[top] = reached.size
+    reached.extend(@branch(top))
+  }
+
   for node in reached {
     var next = seats[node] + 1
     for callee in @people[node].callees {
@@ -348,7 +392,8 @@ spec fn Person.offers(self, language: Int) -> Int {
 
 spec fn are_linked(people: [Person]) -> Bool {
   people.size > 0
-    and people[center].caller is none
+    and people[center].is_warned
+    and (every person in people { person.caller is none or not person.is_warned })
     and (every node, person in people {
       if person.caller is some(caller) { caller < people.size and people[caller].callees.has(node) }
     })
@@ -362,7 +407,7 @@ spec fn are_linked(people: [Person]) -> Bool {
 spec fn has_right_round(people: [Person], node: Int) -> Bool {
   person = people.get(node) else return false
   caller = person.caller
-    else return if node == center { person.round == 0 } else { person.round is none }
+    else return if person.is_warned { person.round == 0 } else { person.round is none }
   above = people.get(caller) else return false
   if above.round is some(last) {
     person.round is some(round) and round == last + 1
@@ -385,6 +430,12 @@ pub spec fn Draft.has_people_of(self, tree: Tree) -> Bool {
 pub spec fn Draft.has_calls_of(self, tree: Tree) -> Bool {
   @people.size == tree.contacts.size + 1
     and every node, person in @people { person.caller == node_of(tree, caller_at(tree, node)) }
+}
+
+pub spec fn Draft.has_warned(self, tree: Tree, warned: Set<ContactId>) -> Bool {
+  @people.size == tree.contacts.size + 1 and every at in 0..tree.contacts.size {
+    @people[at + 1].is_warned == warned.has(tree.contacts.key_at(at))
+  }
 }
 
 pub spec fn Draft.reaches(self, tree: Tree, id: ContactId) -> Bool {
@@ -471,6 +522,7 @@ pub spec fn Draft.has_same_people(self, other: Draft) -> Bool {
   @people.size == other.people.size and every node, person in @people {
     person.languages == other.people[node].languages
       and person.call_limit == other.people[node].call_limit
+      and person.is_warned == other.people[node].is_warned
   }
 }
 

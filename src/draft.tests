@@ -3,7 +3,7 @@
 // searches after each of many moves.
 
 import random
-import ./samples { nobody, person, tree_of }
+import ./samples { ids, nobody, person, tree_of }
 
 fn Draft.is_in_branch(self, node: Node, top: Node) -> Bool {
   node == top or (@people[node].caller is some(caller) and @is_in_branch(caller, top))
@@ -39,10 +39,14 @@ test "a draft's shortcuts agree with plain searches, whoever has moved" (seed: u
   tongues = ["en", "mi", "sm", "en mi", "mi sm mi"]
   contacts = List.filled_by(12, _ => person(tongues[rng.below(tongues.size)], rng.below(3), nobody))
   tree = tree_of("en", 2, contacts)
-  var plan = Draft(tree, tree)
+  warned = ids(List.filled_by(rng.below(4), _ => rng.between(1, contacts.size)))
+  var plan = Draft(tree, tree, were_warned: warned, warned: warned)
   for _ in 0..30 {
     (node, caller) = (rng.between(1, contacts.size), rng.between(0, contacts.size))
-    plan.set_caller(node, if plan.is_in_branch(caller, node) { none } else { caller })
+    if not plan.people[node].is_warned {
+      plan.set_caller(node, if plan.is_in_branch(caller, node) { none } else { caller })
+    }
+
     for other in plan.everyone() { plan.expect_plain_answers(other) }
   }
 }

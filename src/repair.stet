@@ -8,27 +8,38 @@ import ./tree { ContactId, Tree }
 // than this many rounds sooner. The center is local to everyone.
 const local_advantage = 2
 
-// It can take seconds, so it calls `pause` between its steps, and gives up if that fails.
-pub fn mend<E>(before: Tree, take edited: Tree, pause: fn() fails E = never_pause) -> Tree fails E {
+// It can take seconds, so it calls `pause` between its steps, and gives up if that fails. In a
+// call-out, some contacts `were_warned` before the edit, and some are `warned` after it.
+pub fn mend<E>(
+  before: Tree,
+  take edited: Tree,
+  pause: fn() fails E = never_pause,
+  were_warned: Set<ContactId> = Set(),
+  warned: Set<ContactId> = Set(),
+) -> Tree fails E {
+  proved require rules.calls_none_of(edited, warned)
+  claim if succeeds { rules.calls_none_of(result, warned) }
   claim if succeeds { result.differs_only_in_callers(old edited) }
   claim if succeeds { rules.keeps_limits(result) and rules.keeps_languages(result) }
   claim if succeeds and rules.has_no_circle(old edited) { rules.has_no_circle(result) }
 
   // Nobody whose chain still works is cut off.
-  claim if succeeds and result.rounds() returns rounds {
+  claim if succeeds and result.rounds(warned) returns rounds {
     every chain: List<ContactId> {
-      if rules.chain_works(old edited, chain) {
+      if rules.chain_works(old edited, chain) or rules.chain_works_from(old edited, warned, chain) {
         every id in chain { rounds.has(id) }
       }
     }
   }
 
-  claim if succeeds and result.rounds() returns rounds { rules.wastes_no_call(result, rounds) }
+  claim if succeeds and result.rounds(warned) returns rounds {
+    rules.wastes_no_call(result, rounds)
+  }
 
-  var plan = Draft(before, edited)
+  var plan = Draft(before, edited, were_warned, warned)
   spec unmended = plan
   drop_unfit_calls(edit plan)
-  proof draft.working_chains_are_reached(unmended, plan, edited)
+  proof draft.working_chains_are_reached(unmended, plan, edited, warned)
   start = copy plan
   reconnect(edit plan, pause)
   while favor_larger_branch(edit plan, start) or bring_calls_home(edit plan, pause) {
@@ -43,9 +54,9 @@ pub fn mend<E>(before: Tree, take edited: Tree, pause: fn() fails E = never_paus
   proof draft.tree_keeps_limits(plan, edited)
   proof draft.tree_keeps_languages(plan, edited)
   proof draft.tree_gains_no_circle(plan, old edited, edited)
-  proof if edited.rounds() returns rounds {
-    draft.tree_has_rounds(plan, edited, rounds)
-    draft.tree_wastes_no_call(plan, edited, rounds)
+  proof if edited.rounds(warned) returns rounds {
+    draft.tree_has_rounds(plan, edited, warned, rounds)
+    draft.tree_wastes_no_call(plan, edited, warned, rounds)
   }
 
   // Those whom the unfit calls didn't cut off are reached at the end.
@@ -159,7 +170,7 @@ fn firsts_by_callers_language(plan: Draft, nodes: [Node]) -> Map<Size, Size> {
 
   var firsts = Map<Size, Size>()
   for at, node in nodes {
-    caller = plan.people[node].caller else panic("a contact who is reached has a caller")
+    caller = plan.people[node].caller else panic("this repair gave them a caller")
     for language in plan.people[caller].languages { _ = firsts.get_or_insert(language, at) }
   }
 
@@ -259,7 +270,9 @@ fn reconnect<E>(edit plan: Draft, pause: fn() fails E) {
       invariant has_progress
         or (identical(plan, last) and every done in heads[..at] { plan.has_no_free_caller(done) })
       invariant every next in at..heads.size {
-        draft.center < heads[next] < plan.people.size and plan.people[heads[next]].caller is none
+        heads[next] < plan.people.size
+          and plan.people[heads[next]].caller is none
+          and not plan.people[heads[next]].is_warned
       }
 
       pause()

@@ -1,7 +1,7 @@
 import random
 import ./edits { Corrections, Edit }
 import ./rules
-import ./samples { callers, center, details, nobody, person, tree_of }
+import ./samples { callers, center, details, ids, nobody, person, tree_of }
 import ./tree { Caller, Center, ContactId, DistrictId }
 
 fn mended(tree: Tree) -> List<Int> { callers(mend(tree, tree)) }
@@ -95,6 +95,30 @@ test "a caller past their limit drops the call that someone else can take" {
     person("mi", 0, 1),
   ]
   expect mended(tree_of("en", 2, contacts)) == [center, center, 2, 1]
+}
+
+// ## Those who are warned already
+
+fn mended_with(tree: Tree, warned: [Int]) -> List<Int> {
+  callers(mend(tree, tree, were_warned: ids(warned), warned: ids(warned)))
+}
+
+test "someone warned gets no caller, and calls ahead of those who are still waiting" {
+  contacts = [person("en mi", 1, center), person("en mi", 1, nobody), person("mi", 0, nobody)]
+  expect mended_with(tree_of("en", 2, contacts), [2]) == [center, nobody, 2]
+}
+
+test "a warned outsider is chosen only if they're more than two rounds sooner" {
+  (outsider, newcomer) = (person("mi", 1, nobody, village: 3), person("mi", 0, nobody))
+  line = [outsider, person("en", 1, center), person("en mi", 1, 2)]
+  expect mended_with(tree_of("en", 1, line + [newcomer]), [1])[3] == 3
+  expect mended_with(tree_of("en", 1, line + [person("en mi", 1, 3), newcomer]), [1])[4] == 1
+}
+
+test "room is made by moving a call from one warned caller to another" {
+  warned = [person("mi sm", 1, nobody), person("mi", 1, nobody)]
+  tree = tree_of("en", 0, warned + [person("mi", 0, 1), person("sm", 0, nobody)])
+  expect mended_with(tree, [1, 2]) == [nobody, nobody, 2, 1]
 }
 
 // ## Generated trees

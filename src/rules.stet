@@ -66,6 +66,11 @@ pub spec fn knows_callers(tree: Tree) -> Bool {
   }
 }
 
+// None of these contacts has a caller.
+pub spec fn calls_none_of(tree: Tree, ids: Set<ContactId>) -> Bool {
+  every id, contact in tree.contacts { contact.caller is :nobody or not ids.has(id) }
+}
+
 // Each village that had a contact still has one.
 pub spec fn keeps_villages(before: Tree, after: Tree) -> Bool {
   every _, was in before.contacts {
@@ -108,6 +113,18 @@ spec fn caller_after(chain: [ContactId], steps: Int) -> Caller {
 pub spec fn chain_works(tree: Tree, chain: [ContactId]) -> Bool {
   leads_to(tree, chain, caller_after(chain, chain.size))
     and every id in chain { has_working_call(tree, id) }
+}
+
+// The same, for a chain that begins at someone who is warned.
+pub spec fn chain_works_from(tree: Tree, warned: Set<ContactId>, chain: [ContactId]) -> Bool {
+  chain.first() is some(first)
+    and warned.has(first)
+    and tree.contacts.has(first)
+    and every at in 1..chain.size {
+      tree.contacts.get(chain[at]) is some(contact)
+        and contact.caller == :contact(chain[at - 1])
+        and has_working_call(tree, chain[at])
+    }
 }
 
 pub spec fn has_working_call(tree: Tree, id: ContactId) -> Bool {

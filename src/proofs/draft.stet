@@ -6,7 +6,7 @@ part of draft
 proof fn reached_early(before: Draft, after: Draft, moved: Node) {
   require before.is_consistent(),
     after.is_consistent(),
-    after.people.size == before.people.size,
+    after.has_same_people(before),
     moved < before.people.size
   require every node, person in after.people {
     node == moved or person.caller == before.people[node].caller
@@ -30,7 +30,7 @@ proof fn reached_early(before: Draft, after: Draft, moved: Node) {
 }
 
 pub proof fn all_stay_reached(before: Draft, after: Draft) {
-  require before.is_consistent(), after.is_consistent(), after.people.size == before.people.size
+  require before.is_consistent(), after.is_consistent(), after.has_same_people(before)
   require every node, person in before.people {
     if person.is_reached() {
       after.people[node].caller == person.caller or after.people[node].is_reached()
@@ -50,7 +50,7 @@ pub proof fn all_stay_reached(before: Draft, after: Draft) {
 
 // Someone stays reached if all those up to their round keep their callers, or are reached anew.
 proof fn stays_reached(before: Draft, after: Draft, node: Int) {
-  require before.is_consistent(), after.is_consistent(), after.people.size == before.people.size
+  require before.is_consistent(), after.is_consistent(), after.has_same_people(before)
   require 0 <= node < before.people.size
   require before.people[node].round is some(last) and every other, person in before.people {
     if person.round is some(round) and round <= last {
@@ -92,7 +92,7 @@ proof fn outsider_stays_reached(before: Draft, after: Draft, branch: [Node], nod
 spec fn leaves_alone_all_but(before: Draft, after: Draft, branch: [Node]) -> Bool {
   before.is_consistent()
     and after.is_consistent()
-    and after.people.size == before.people.size
+    and after.has_same_people(before)
     and every node, person in before.people {
       branch.has(node)
         or (after.people[node].caller == person.caller
@@ -201,15 +201,20 @@ proof fn working_call_is_fit(plan: Draft, tree: Tree, id: ContactId) {
   }
 }
 
-pub proof fn working_chains_are_reached(before: Draft, after: Draft, tree: Tree) {
+pub proof fn working_chains_are_reached(
+  before: Draft,
+  after: Draft,
+  tree: Tree,
+  warned: Set<ContactId>,
+) {
   require before.is_consistent(), before.has_people_of(tree), before.has_calls_of(tree)
-  require after.is_consistent(), after.people.size == before.people.size
+  require after.is_consistent(), after.has_warned(tree, warned)
   require every node, was in before.people {
     if before.has_fit_call(node) { after.people[node].caller == was.caller }
   }
 
   claim every chain: List<ContactId> {
-    if rules.chain_works(tree, chain) {
+    if rules.chain_works(tree, chain) or rules.chain_works_from(tree, warned, chain) {
       every id in chain { after.reaches(tree, id) }
     }
   }
@@ -223,10 +228,28 @@ pub proof fn working_chains_are_reached(before: Draft, after: Draft, tree: Tree)
       working_call_is_fit(before, tree, chain[at])
     }
   }
+
+  prove every chain: List<ContactId> {
+    if rules.chain_works_from(tree, warned, chain) {
+      every at in 0..chain.size { after.reaches(tree, chain[at]) }
+    }
+  } by {
+    prove every at in 0..chain.size { after.reaches(tree, chain[at]) } by {
+      if at > 0 { working_call_is_fit(before, tree, chain[at]) }
+    }
+  }
 }
 
-pub proof fn tree_has_rounds(plan: Draft, tree: Tree, rounds: Map<ContactId, Int>) {
-  require plan.is_consistent(), plan.has_calls_of(tree), are_depths(tree, :center, rounds)
+pub proof fn tree_has_rounds(
+  plan: Draft,
+  tree: Tree,
+  warned: Set<ContactId>,
+  rounds: Map<ContactId, Int>,
+) {
+  require plan.is_consistent(),
+    plan.has_calls_of(tree),
+    plan.has_warned(tree, warned),
+    are_depths_from(tree, :center, warned, rounds)
   claim every id, _ in tree.contacts {
     if plan.reaches(tree, id) { rounds.has(id) }
   }
@@ -234,41 +257,64 @@ pub proof fn tree_has_rounds(plan: Draft, tree: Tree, rounds: Map<ContactId, Int
   prove every at in 0..tree.contacts.size {
     if plan.people[at + 1].is_reached() { rounds.has(tree.contacts.key_at(at)) }
   } by {
-    has_round(plan, tree, rounds, at + 1)
+    has_round(plan, tree, warned, rounds, at + 1)
   }
 }
 
-proof fn has_round(plan: Draft, tree: Tree, rounds: Map<ContactId, Int>, node: Node) {
-  require plan.is_consistent(), plan.has_calls_of(tree), are_depths(tree, :center, rounds)
+proof fn has_round(
+  plan: Draft,
+  tree: Tree,
+  warned: Set<ContactId>,
+  rounds: Map<ContactId, Int>,
+  node: Node,
+) {
+  require plan.is_consistent(),
+    plan.has_calls_of(tree),
+    plan.has_warned(tree, warned),
+    are_depths_from(tree, :center, warned, rounds)
   require center < node < plan.people.size and plan.people[node].is_reached()
   claim rounds.has(tree.contacts.key_at(node - 1))
   decreases plan.people[node].round else 0
 
   if plan.people[node].caller is some(caller) and caller != center {
-    has_round(plan, tree, rounds, caller)
+    has_round(plan, tree, warned, rounds, caller)
   }
 }
 
-proof fn is_reached(plan: Draft, tree: Tree, rounds: Map<ContactId, Int>, id: ContactId) {
+proof fn is_reached(
+  plan: Draft,
+  tree: Tree,
+  warned: Set<ContactId>,
+  rounds: Map<ContactId, Int>,
+  id: ContactId,
+) {
   require plan.is_consistent(),
     plan.has_calls_of(tree),
-    are_depths(tree, :center, rounds),
+    plan.has_warned(tree, warned),
+    are_depths_from(tree, :center, warned, rounds),
     rounds.has(id)
   claim plan.reaches(tree, id)
   decreases rounds[id]
 
-  if tree.contacts[id].caller is :contact(above) { is_reached(plan, tree, rounds, above) }
+  if not warned.has(id) and tree.contacts[id].caller is :contact(above) {
+    is_reached(plan, tree, warned, rounds, above)
+  }
 }
 
-pub proof fn tree_wastes_no_call(plan: Draft, tree: Tree, rounds: Map<ContactId, Int>) {
+pub proof fn tree_wastes_no_call(
+  plan: Draft,
+  tree: Tree,
+  warned: Set<ContactId>,
+  rounds: Map<ContactId, Int>,
+) {
   require plan.is_consistent(),
     plan.has_people_of(tree),
     plan.has_calls_of(tree),
     plan.uses_free_calls()
-  require are_depths(tree, :center, rounds)
+  require plan.has_warned(tree, warned), are_depths_from(tree, :center, warned, rounds)
   claim rules.wastes_no_call(tree, rounds)
 
-  tree_has_rounds(plan, tree, rounds)
+  tree_has_rounds(plan, tree, warned, rounds)
   prove every at in 0..tree.contacts.size {
     every caller: Caller {
       if rules.could_call(tree, rounds, caller, tree.contacts.value_at(at)) {
@@ -276,7 +322,7 @@ pub proof fn tree_wastes_no_call(plan: Draft, tree: Tree, rounds: Map<ContactId,
       }
     }
   } by {
-    if caller is :contact(above) { is_reached(plan, tree, rounds, above) }
+    if caller is :contact(above) { is_reached(plan, tree, warned, rounds, above) }
     if node_of(tree, caller) is some(node) { counts_calls(plan, tree, caller, node) }
   }
 }
