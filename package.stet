@@ -6,5 +6,5 @@ limits src/main.stet
   may connect to $DATABASE_URL
 
   // A statement can reach a table only through these modules.
-  only src/access, src/store may use server/tables
+  only src/access, src/callout_store, src/store may use server/tables
   nobody may use db.unchecked

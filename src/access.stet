@@ -61,7 +61,35 @@ fn standing_of(edit tx: Tx, caller: SignedIn<Login>) -> Standing {
   own = Accounts.readable(caller.owner())
   tx.one<Standing>(
     "select * from {own} where token_hash is not distinct from {caller.id.token_hash}"
-  ) else fail error.new(401, "That token has ended.", code: "token_ended")
+  ) else fail token_ended()
+}
+
+fn token_ended() -> error.Error { error.new(401, "That token has ended.", code: "token_ended") }
+
+// A duty officer or an admin, who may run call-outs. A coordinator ranks between them, and may not.
+pub check Officer { caller: SignedIn<Login> }
+
+data NoInputs {}
+
+pub Officer is verbs.Caller<Login> {
+  checks = ["not a coordinator"]
+
+  fn admit(take by: SignedIn<Login>, _: NoInputs, edit tx: Tx) -> Officer {
+    match standing_of(edit tx, by).role {
+      :duty_officer | :admin => Officer { caller: by }
+      :coordinator => fail error.forbidden()
+    }
+  }
+}
+
+// A call-out can't take turns with the changes that end tokens, since those wait for the tree's. So
+// this locks the officer's own account, which keeps their token from ending before `tx` does. Call
+// it last, so that a long report holds up neither their other call-outs nor their removal.
+pub fn Officer.hold_token(self, edit tx: Tx) {
+  own = Accounts.writable(@caller.owner())
+  _ = tx.execute_one<Int>(
+    "select id from {own} where token_hash is not distinct from {@caller.id.token_hash} for update"
+  ) else fail token_ended()
 }
 
 // Read this after taking the tree's lock.

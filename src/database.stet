@@ -135,5 +135,46 @@ pub Migrations is db.Schema {
           or exists (select 1 from contact where contact.village_id = old.village_id)
         """,
     ),
+
+    // Nothing here refers to the standing tree's tables, whose locks a call-out mustn't wait for.
+    db.step(
+      "create_callout",
+      """
+        create table callout (
+          id bigserial primary key,
+          name text not null,
+          is_open boolean not null,
+          revision bigint not null,
+          languages text[] not null,
+          call_limit bigint not null,
+          spent bigint not null,
+          constraint center_spends_within_limit check (spent between 0 and call_limit));
+
+        create table callout_village (
+          callout_id bigint not null references callout,
+          id bigint not null,
+          name text not null,
+          district_id bigint not null,
+          primary key (callout_id, id));
+
+        create table callout_contact (
+          callout_id bigint not null references callout,
+          id bigint not null,
+          name text not null,
+          phones text[] not null,
+          village_id bigint not null,
+          languages text[] not null,
+          call_limit bigint not null,
+          center_id bigint,
+          caller_id bigint,
+          state text not null,
+          spent bigint not null,
+          primary key (callout_id, id),
+          constraint copy_has_one_caller check (center_id is null or caller_id is null),
+          constraint only_waiting_are_called
+            check (state = 'waiting' or (center_id is null and caller_id is null)),
+          constraint contact_spends_within_limit check (spent between 0 and call_limit))
+        """,
+    ),
   ]
 }

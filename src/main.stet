@@ -11,6 +11,7 @@ import server/db { Db, Tx }
 import server/http
 import ./access { Login, Role }
 import ./accounts
+import ./callout_routes
 import ./changes
 import ./database
 import ./pace { longest_repair }
@@ -25,6 +26,7 @@ fn add_routes(edit router: http.Router<Login>) {
   router.with(http.Options { cpu: longest_repair }, group => {
     changes.add_routes(edit group)
     reports.add_routes(edit group)
+    callout_routes.add_routes(edit group)
   })
 
   router.health("/healthz", is_healthy)

@@ -11,6 +11,8 @@ import server/scenarios {
   PeerResponse, Reply, TestClient, anonymous, as_user, becomes_true, kill, set_peer, start, wait,
 }
 import server/test_db
+import ./callout { CallOut, CallOutId }
+import ./callout_store
 import ./edits { Corrections, Edit, Reach }
 import ./repair
 import ./sheets { Sheet }
@@ -809,7 +811,7 @@ fn body_for(method: Str, pattern: Str) -> Text {
   match "{method} {pattern}" {
     "POST /accounts" => admin_json("ivy")
     "PUT /center" => `{"languages":["en"],"call_limit":9}`
-    "POST /districts" | "PATCH /villages/:id" => `{"name":"West"}`
+    "POST /districts" | "PATCH /villages/:id" | "POST /callouts" => `{"name":"West"}`
     "POST /districts/:id/merge" | "POST /villages/:id/merge" | "POST /contacts/:id/merge" =>
       `{"into":1}`
     "POST /villages" => `{"name":"Dune","district_id":1}`
@@ -856,15 +858,23 @@ fn set_up_district(name: Str) -> Customer {
   twin_id = add_village(name, district_id).int_at("id")
   _ = coordinator.post("/villages/{twin_id}/merge", field("into", village_id))
   _ = add_village(name, district_id)
+  _ = officer.post("/callouts", named)
   Customer {
     people: [coordinator, officer],
     staff: [admin()],
     staff_only: ["/accounts/*", "PUT /center", "POST /districts/*"],
-    refused: [(officer, "POST PUT PATCH DELETE /*")],
+    refused: [
+      (officer, "POST PUT PATCH DELETE /* except /callouts/*"),
+      (coordinator, "POST PUT PATCH DELETE /callouts/*"),
+    ],
     never_changes: [
       ([coordinator], "select id, role, district_id, token_hash::text from account"),
       ([coordinator], "select * from district"),
       ([coordinator], "select languages, call_limit from center"),
+      ([coordinator], "select * from callout"),
+      ([officer], "select * from center"),
+      ([officer], "select * from contact"),
+      ([officer], "select * from sheet"),
     ],
   }
 }
@@ -1068,5 +1078,103 @@ test "an officer who looks while changes are being saved misses none of them" {
     expect replies.all(reply => reply.status() == 200)
     path = "/call-sheets?since={replies[0].int_at("revision")}"
     expect updated(updated(held, replies[0]), officer.get(path)) == sheets.sheets_of(stored().tree)
+  })
+}
+
+// ## Call-outs
+
+const ana = 1
+const ben = 2
+const hemi = 3
+const rua = 4
+const sina = 5
+const tai = 6
+
+// A duty officer has started call-out 1, at revision 13. Ana and Ben live in Bay, Hemi and Rua in
+// Point, and Sina and Tai in Cove.
+fn with_callout(scene: fn(TestClient)) {
+  with_server(() => {
+    _ = (set_center("en", 2), admin().post("/districts", `{"name":"East"}`))
+    for name in ["Bay", "Point", "Cove"] { _ = add_village(name, 1) }
+
+    _ = (add_contact("Ana", "en mi", 2), add_contact("Ben", "en mi", 1))
+    _ = (add_contact("Hemi", "mi sm", 2, village_id: 2), add_contact("Rua", "mi", 0, village_id: 2))
+    _ = (add_contact("Sina", "sm", 1, village_id: 3), add_contact("Tai", "sm", 0, village_id: 3))
+    _ = (assign(admin(), rua, ana), assign(admin(), tai, sina))
+    expect links() == "1<center 2<center 3<1 4<1 5<3 6<5"
+
+    officer = add_duty_officer("olga")
+    started = officer.post("/callouts", `{"name":"Drill"}`)
+    expect started.status() == 201 and started.int_at("id") == 1
+    scene(officer)
+  })
+}
+
+fn stored_callout(id: Int) -> callout_store.Saved {
+  with db.Pool = db.new_pool(), db.Db = test_db.of_scene() {
+    db.snapshot(tx => callout_store.load(edit tx, CallOutId(id))) else panic("it was started")
+  }
+}
+
+test "call-outs are listed newest first, and closing one twice leaves the others open" {
+  with_callout(officer => {
+    expect admin().post("/callouts", `{"name":"Warning"}`).status() == 201
+    expect officer.post("/callouts", `{"name":" "}`).status() == 400
+    for _ in 0..2 { expect officer.post("/callouts/1/close", "").status() == 200 }
+
+    missing = officer.post("/callouts/99/close", "")
+    expect missing.status() == 404 and missing.text_at("code") == "unknown_callout"
+    expect add_coordinator("eva", 1).get("/callouts").json_at("items")
+      == `[{"id":2,"name":"Warning","open":true},{"id":1,"name":"Drill","open":false}]`
+  })
+}
+
+test "a call-out that starts during a change copies the whole of one revision" {
+  with_callout(officer => {
+    before = stored()
+    (started, _) = simulate(
+      only: [],
+      () => tasks.all(
+        () => officer.post("/callouts", `{"name":"Warning"}`),
+        () => admin().post("/villages/3/merge", `{"into":2}`),
+      ),
+    )
+
+    copied = stored_callout(started.int_at("id"))
+    original = if copied.heading.revision == before.revision { before } else { stored() }
+    expect copied.heading.revision == original.revision
+    expect copied.callout == CallOut { tree: Tree { ..original.tree, districts: Map() } }
+  })
+}
+
+test "a retry doesn't start a call-out twice, whatever fails" {
+  set_time_limit(5m)
+  with_callout(officer => {
+    (client, body) = (officer.with_header("idempotency-key", "k"), `{"name":"Warning"}`)
+    _ = simulate(() => client.post("/callouts", body))
+    expect becomes_true(5m, () => officer.get("/callouts").end is :status(200))
+
+    retry = client.post("/callouts", body)
+    expect retry.status() == 201 and client.post("/callouts", body).body == retry.body
+    expect column(officer.get("/callouts"), "items", "name") == `"Warning" "Drill"`
+    expect stored_callout(retry.int_at("id")).callout == stored_callout(1).callout
+  })
+}
+
+test "no call-out is started after its officer's removal has been answered" {
+  with_callout(officer => {
+    (started, listed) = simulate(
+      only: [],
+      () => tasks.all(
+        () => officer.post("/callouts", `{"name":"Warning"}`).status(),
+        () => {
+          expect admin().delete("/accounts/2").status() == 204
+          admin().get("/callouts").int_at("items.size")
+        },
+      ),
+    )
+
+    expect (started, listed) is (201, 2) | (401, 1)
+    expect admin().get("/callouts").int_at("items.size") == listed
   })
 }

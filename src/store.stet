@@ -23,10 +23,11 @@ data VillageRow is Row { id: VillageId, village: Village }
 VillageRow is tables.Shared { name = "village" }
 
 // A contact who is called by the center has its id in `center_id`.
-data ContactRow is Row { id: ContactId, details: Details, center_id: Int?, caller_id: ContactId? }
+pub data ContactRow { id: ContactId, details: Details, center_id: Int?, caller_id: ContactId? }
+pub ContactRow is Row
 ContactRow is tables.Shared { name = "contact" }
 
-fn ContactRow.new(id: ContactId, contact: Contact) -> ContactRow {
+pub fn ContactRow.new(id: ContactId, contact: Contact) -> ContactRow {
   claim result.id == id and result.contact() == contact
 
   ContactRow {
@@ -37,7 +38,7 @@ fn ContactRow.new(id: ContactId, contact: Contact) -> ContactRow {
   }
 }
 
-fn ContactRow.contact(self) -> Contact {
+pub fn ContactRow.contact(self) -> Contact {
   Contact {
     details: @details,
     caller: match (@caller_id, @center_id) {

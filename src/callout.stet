@@ -1,0 +1,21 @@
+// A call-out as a plain value: its own copy of the tree, and how far a warning has got through it.
+
+import json { Json }
+import sql { Row }
+import ./tree { Caller, ContactId, Tree }
+
+pub type CallOutId = distinct Int
+pub CallOutId is Json, Row
+
+pub type State = waiting | warned | stopped | no_answer
+pub State is Json, Row
+
+// The tree's callers are just the calls still to be made. Its details never change.
+pub data CallOut {
+  tree: Tree,
+  states: Map<ContactId, State> = Map(),  // Those who are waiting are left out,
+  spent: Map<Caller, Int> = Map(),        // and so are those who have spent no call.
+}
+
+pub fn CallOut.state_of(self, id: ContactId) -> State { @states.get(id) else :waiting }
+pub fn CallOut.spent_by(self, caller: Caller) -> Int { @spent.get(caller) else 0 }

@@ -1,0 +1,59 @@
+// The routes that run call-outs and read them.
+
+import error
+import json { Json }
+import server/db { Tx }
+import server/http { Created, SignedIn }
+import server/row_ids
+import server/verbs { Verbs }
+import ./access { Login, Officer }
+import ./callout { CallOut, CallOutId }
+import ./callout_store { Heading }
+import ./store
+import ./tree { Name }
+
+pub fn add_routes(edit router: http.Router<Login>) {
+  router.change_after("POST /callouts", copy_tree, start)
+  router.change("POST /callouts/:id/close", close)
+  router.read("GET /callouts", list)
+}
+
+data Summary is Json { id: CallOutId, name: Name, open: Bool }
+
+// A call-out is never deleted, so a repeated request may be shown its text again.
+Summary is row_ids.Searchable { skip name }
+
+fn Summary.new(heading: Heading) -> Summary {
+  Summary { id: heading.id, name: heading.name, open: heading.is_open }
+}
+
+data NewCallOut is Json { name: Name }
+data Opening { name: Name, revision: Int, callout: CallOut }
+
+// A snapshot has the whole of one revision, without waiting for the tree's lock.
+fn copy_tree(_: Officer, take _key: http.CallKey, new: NewCallOut) -> Opening {
+  store.Saved { revision, tree } = db.snapshot(tx => store.load(edit tx))
+  Opening { name: new.name, revision, callout: CallOut { tree } }
+}
+
+fn start(officer: Officer, edit tx: Tx, opening: Opening) -> Created<Summary> {
+  heading = callout_store.add(edit tx, opening.name, opening.revision, opening.callout)
+  officer.hold_token(edit tx)
+  Created(Summary(heading))
+}
+
+fn close(officer: Officer, edit tx: Tx, id: CallOutId) -> Summary {
+  heading = callout_store.close(edit tx, id) else fail unknown_callout()
+  officer.hold_token(edit tx)
+  Summary(heading)
+}
+
+fn unknown_callout() -> error.Error {
+  error.new(404, "There's no such call-out.", code: "unknown_callout")
+}
+
+data Listing is Json { items: List<Summary> }
+
+fn list(_: SignedIn<Login>) -> Listing {
+  Listing { items: callout_store.newest_first().map(Summary.new) }
+}

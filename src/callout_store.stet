@@ -1,0 +1,88 @@
+// Loads and saves call-outs. No other module can reach their tables.
+
+import sql { Row }
+import server/db { Tx }
+import server/row
+import server/tables
+import ./callout { CallOut, CallOutId, State }
+import ./store { ContactRow }
+import ./tree { Center, ContactId, Name, Tree, Village, VillageId }
+
+// `revision` is that of the standing tree when it was copied.
+pub data Heading is Row { id: CallOutId, name: Name, is_open: Bool, revision: Int }
+
+// `spent` counts the center's calls.
+data CallOutRow is Row { heading: Heading, center: Center, spent: Int }
+CallOutRow is tables.Shared { name = "callout" }
+
+data VillageCopy is Row { callout_id: CallOutId, id: VillageId, village: Village }
+VillageCopy is tables.Shared { name = "callout_village" }
+
+data ContactCopy is Row { callout_id: CallOutId, record: ContactRow, state: State, spent: Int }
+ContactCopy is tables.Shared { name = "callout_contact" }
+
+fn ContactCopy.new(callout_id: CallOutId, callout: CallOut, id: ContactId) -> ContactCopy {
+  ContactCopy {
+    callout_id,
+    record: ContactRow(id, callout.tree.contacts[id]),
+    state: callout.state_of(id),
+    spent: callout.spent_by(:contact(id)),
+  }
+}
+
+pub fn add(edit tx: Tx, name: Name, revision: Int, callout: CallOut) -> Heading {
+  tree = callout.tree
+  heading = row.required(tx.execute_one<Heading>("""
+    insert into {CallOutRow.rows()} (name, is_open, revision, languages, call_limit, spent)
+    values ({name}, true, {revision}, {tree.center.languages}::text[], {tree.center.call_limit},
+      {callout.spent_by(:center)})
+    returning id, name, is_open, revision
+    """))
+
+  villages = tree.villages.map((id, village) => VillageCopy { callout_id: heading.id, id, village })
+  _ = tx.insert_all(VillageCopy.rows(), villages)
+  _ = tx.insert_all(
+    ContactCopy.rows(),
+    tree.contacts.map((id, _) => ContactCopy(heading.id, callout, id)),
+  )
+  heading
+}
+
+pub fn newest_first() -> List<Heading> {
+  db.all<Heading>("select id, name, is_open, revision from {CallOutRow.rows()} order by id desc")
+}
+
+// It waits for any report that's under way.
+pub fn close(edit tx: Tx, id: CallOutId) -> Heading? {
+  tx.execute_one<Heading>("""
+    update {CallOutRow.rows()} set is_open = false where id = {id}
+    returning id, name, is_open, revision
+    """)
+}
+
+pub data Saved { heading: Heading, callout: CallOut }
+
+// It takes several statements, so `tx` has to be a snapshot, or hold the call-out's lock. The tree
+// has no districts, since a repair needs only their ids.
+pub fn load(edit tx: Tx, id: CallOutId) -> Saved? {
+  top = try tx.find<CallOutRow>(CallOutRow.rows(), id)
+  villages =
+    tx.all<VillageCopy>("select * from {VillageCopy.rows()} where callout_id = {id} order by id")
+  contacts =
+    tx.all<ContactCopy>("select * from {ContactCopy.rows()} where callout_id = {id} order by id")
+  var callout = CallOut {
+    tree: Tree {
+      center: top.center,
+      villages: Map.of(villages, each => (each.id, copy each.village)),
+      contacts: Map.of(contacts, each => (each.record.id, each.record.contact())),
+    },
+  }
+
+  if top.spent != 0 { callout.spent[:center] = top.spent }
+  for each in contacts {
+    if each.state != :waiting { callout.states[each.record.id] = each.state }
+    if each.spent != 0 { callout.spent[:contact(each.record.id)] = each.spent }
+  }
+
+  Saved { heading: top.heading, callout }
+}
