@@ -19,3 +19,10 @@ pub data CallOut {
 
 pub fn CallOut.state_of(self, id: ContactId) -> State { @states.get(id) else :waiting }
 pub fn CallOut.spent_by(self, caller: Caller) -> Int { @spent.get(caller) else 0 }
+
+// Those who have the warning, whether or not they've stopped.
+pub fn CallOut.warned(self) -> Set<ContactId> {
+  claim every id: ContactId { result.has(id) == (@state_of(id) is :warned | :stopped) }
+
+  Set.of(@states.keys().filter(id => @states[id] is :warned | :stopped))
+}

@@ -1,6 +1,7 @@
 // The routes that run call-outs and read them.
 
 import error
+import format { Flat }
 import json { Json }
 import server/db { Tx }
 import server/http { Created, SignedIn }
@@ -9,6 +10,8 @@ import server/verbs { Verbs }
 import ./access { Login, Officer }
 import ./callout { CallOut, CallOutId }
 import ./callout_store { Heading }
+import ./callout_views { ContactView, SheetView, VillageView }
+import ./coverage { Gap }
 import ./store
 import ./tree { Name }
 
@@ -16,6 +19,7 @@ pub fn add_routes(edit router: http.Router<Login>) {
   router.change_after("POST /callouts", copy_tree, start)
   router.change("POST /callouts/:id/close", close)
   router.read("GET /callouts", list)
+  router.query("GET /callouts/:id", show)
 }
 
 data Summary is Json { id: CallOutId, name: Name, open: Bool }
@@ -56,4 +60,32 @@ data Listing is Json { items: List<Summary> }
 
 fn list(_: SignedIn<Login>) -> Listing {
   Listing { items: callout_store.newest_first().map(Summary.new) }
+}
+
+data GapList is Json { villages: List<VillageView>, contacts: List<Gap> }
+
+data CallOutView is Json {
+  summary: Flat<Summary>,
+  revision: Int,
+  contacts: List<ContactView>,
+  villages: List<VillageView>,
+  sheets: List<SheetView>,
+  gaps: GapList,
+}
+
+fn show(_: SignedIn<Login>, edit tx: Tx, id: CallOutId) -> CallOutView {
+  callout_store.Saved { heading, callout } =
+    callout_store.load(edit tx, id) else fail unknown_callout()
+  villages = callout_views.villages(callout)
+  CallOutView {
+    summary: Flat(Summary(heading)),
+    revision: heading.revision,
+    contacts: callout_views.contacts(callout),
+    villages,
+    sheets: callout_views.call_sheets(callout),
+    gaps: GapList {
+      villages: villages.filter(village => village.rounds_left is none),
+      contacts: callout_views.gaps(callout),
+    },
+  }
 }

@@ -30,6 +30,7 @@ pub type GapReason =
   | no_shared_language  // Nobody who is reached speaks any of their languages.
   | no_free_call        // Some do, but all of those are at their limit.
   | caller_cut_off      // They have a caller, who is on the list too.
+  | no_answer           // Only in a call-out.
 
 pub data Gap { id: ContactId, details: Flat<Details>, caller: Caller, reason: GapReason }
 pub Gap is Json
@@ -73,6 +74,7 @@ spec fn is_accurate(tree: Tree, rounds: Map<ContactId, Int>, gap: Gap) -> Bool {
   tree.contacts.get(gap.id) is some(contact)
     and gap.details.value == contact.details
     and gap.caller == contact.caller
+    and gap.reason is not :no_answer
     and (gap.reason is :caller_cut_off) == (contact.caller is not :nobody)
     and if contact.caller is :nobody {
       (gap.reason is :no_shared_language)

@@ -1116,6 +1116,52 @@ fn stored_callout(id: Int) -> callout_store.Saved {
   }
 }
 
+test "a call-out begins with everyone waiting, and a coordinator can only read it" {
+  with_callout(_ => {
+    coordinator = add_coordinator("eva", 1)
+    view = coordinator.get("/callouts/1")
+    expect view.body.starts_with(`{"id":1,"name":"Drill","open":true,"revision":13,`)
+    expect view.json_at("contacts.2")
+      == `{"id":3,"name":"Hemi","phones":["+64555"],"village_id":2,"languages":["mi","sm"],"call_limit":2,"state":"waiting","caller":{"contact":1},"rounds_left":2}`
+    expect column(view, "contacts", "state").count("waiting") == 6
+    expect column(view, "contacts", "caller") == column(admin().get("/contacts"), "items", "caller")
+    expect column(view, "villages", "rounds_left") == "1 2 3"
+    expect view.json_at("gaps") == `{"villages":[],"contacts":[]}`
+    expect column(view, "sheets", "caller") == `"center" {"contact":1} {"contact":3} {"contact":5}`
+    expect view.json_at("sheets.0") == admin().get("/call-sheets").json_at("sheets.0")
+    expect view.json_at("sheets.1.phones") == `["+64555"]`
+
+    expect coordinator.get("/callouts").int_at("items.size") == 1
+    expect coordinator.get("/callouts/99").text_at("code") == "unknown_callout"
+    expect coordinator.post("/callouts", `{"name":"Drill"}`).status() == 403
+    expect coordinator.post("/callouts/1/close", "").status() == 403
+  })
+}
+
+test "a call-out keeps the phones, villages and gaps that it copied, whatever is edited later" {
+  with_callout(officer => {
+    _ = (set_phones(ana, "111 222"), add_village("Dune", 1), add_contact("Kiri", "to", 0))
+    _ = officer.post("/callouts", `{"name":"Warning"}`)
+    view = officer.get("/callouts/2")
+    expect view.json_at("sheets.1.phones") == `["111","222"]`
+    expect view.json_at("gaps.villages")
+      == `[{"id":4,"name":"Dune","district_id":1,"rounds_left":null}]`
+    expect view.json_at("gaps.contacts") == admin().get("/gaps").json_at("contacts")
+
+    _ = (set_phones(ana, "333"), admin().post("/villages/3/merge", `{"into":4}`))
+    _ = (set_center("to", 1), admin().delete("/contacts/{ben}"))
+    expect officer.get("/callouts/2").body == view.body
+  })
+}
+
+test "a call-out can be started before the tree has anything in it" {
+  with_server(() => {
+    expect admin().post("/callouts", `{"name":"Drill"}`).status() == 201
+    expect admin().get("/callouts/1").body
+      == `{"id":1,"name":"Drill","open":true,"revision":0,"contacts":[],"villages":[],"sheets":[],"gaps":{"villages":[],"contacts":[]}}`
+  })
+}
+
 test "call-outs are listed newest first, and closing one twice leaves the others open" {
   with_callout(officer => {
     expect admin().post("/callouts", `{"name":"Warning"}`).status() == 201

@@ -1,0 +1,60 @@
+// What an officer reads of a call-out.
+
+import format { Flat }
+import json { Json }
+import ./callout { CallOut, State }
+import ./coverage { Gap }
+import ./sheets { Sheet }
+import ./tree { Caller, ContactId, Details, DistrictId, Name, Phones, VillageId }
+
+pub data ContactView {
+  id: ContactId,
+  details: Flat<Details>,
+  state: State,
+  caller: Caller,
+  rounds_left: Int?,
+}
+
+pub ContactView is Json { writes_null = true }
+
+pub fn contacts(callout: CallOut) -> List<ContactView> {
+  rounds = callout.tree.rounds(callout.warned())
+  callout.tree.contacts.map((id, contact) => ContactView {
+    id,
+    details: Flat(contact.details),
+    state: callout.state_of(id),
+    caller: contact.caller,
+    rounds_left: rounds.get(id),
+  })
+}
+
+pub data VillageView { id: VillageId, name: Name, district_id: DistrictId, rounds_left: Int? }
+pub VillageView is Json { writes_null = true }
+
+pub fn villages(callout: CallOut) -> List<VillageView> {
+  rounds = coverage.village_rounds(callout.tree, callout.warned())
+  callout.tree.villages.map((id, village) => VillageView {
+    id,
+    name: village.name,
+    district_id: village.district_id,
+    rounds_left: rounds.get(id),
+  })
+}
+
+// The officer has to ring a sheet's holder, so it has their phones, unless it's the center's.
+pub data SheetView is Json { sheet: Flat<Sheet>, phones: Phones? }
+
+// The calls still to be made.
+pub fn call_sheets(callout: CallOut) -> List<SheetView> {
+  sheets.sheets_of(callout.tree).map((caller, sheet) => SheetView {
+    sheet: Flat(sheet),
+    phones: if caller is :contact(id) { callout.tree.contacts[id].details.phones } else { none },
+  })
+}
+
+// Those who didn't answer have no caller, so they're on the tree's gap list, for another reason.
+pub fn gaps(callout: CallOut) -> List<Gap> {
+  coverage.gaps(callout.tree, callout.warned()).map(gap => {
+    if callout.state_of(gap.id) is :no_answer { Gap { ..gap, reason: :no_answer } } else { gap }
+  })
+}
