@@ -10,15 +10,17 @@ pub CallOutId is Json, Row
 pub type State = waiting | warned | stopped | no_answer
 pub State is Json, Row
 
+pub type Report = State where it is not :waiting, "must be warned, stopped or no_answer"
+
 // The tree's callers are just the calls still to be made. Its details never change.
 pub data CallOut {
   tree: Tree,
   states: Map<ContactId, State> = Map(),  // Those who are waiting are left out,
-  spent: Map<Caller, Int> = Map(),        // and so are those who have spent no call.
+  spent: Map<Caller, Size> = Map(),       // and so are those who have spent no call.
 }
 
 pub fn CallOut.state_of(self, id: ContactId) -> State { @states.get(id) else :waiting }
-pub fn CallOut.spent_by(self, caller: Caller) -> Int { @spent.get(caller) else 0 }
+pub fn CallOut.spent_by(self, caller: Caller) -> Size { @spent.get(caller) else 0 }
 
 // Those who have the warning, whether or not they've stopped.
 pub fn CallOut.warned(self) -> Set<ContactId> {

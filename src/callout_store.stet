@@ -12,13 +12,13 @@ import ./tree { Center, ContactId, Name, Tree, Village, VillageId }
 pub data Heading is Row { id: CallOutId, name: Name, is_open: Bool, revision: Int }
 
 // `spent` counts the center's calls.
-data CallOutRow is Row { heading: Heading, center: Center, spent: Int }
+data CallOutRow is Row { heading: Heading, center: Center, spent: Size }
 CallOutRow is tables.Shared { name = "callout" }
 
 data VillageCopy is Row { callout_id: CallOutId, id: VillageId, village: Village }
 VillageCopy is tables.Shared { name = "callout_village" }
 
-data ContactCopy is Row { callout_id: CallOutId, record: ContactRow, state: State, spent: Int }
+data ContactCopy is Row { callout_id: CallOutId, record: ContactRow, state: State, spent: Size }
 ContactCopy is tables.Shared { name = "callout_contact" }
 
 fn ContactCopy.new(callout_id: CallOutId, callout: CallOut, id: ContactId) -> ContactCopy {

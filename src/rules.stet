@@ -174,6 +174,15 @@ pub spec fn could_call(
 fn is_within_limits(tree: Tree) -> Bool {
   claim result == keeps_limits(tree)
 
+  calls = count_calls(tree)
+  (calls.get(:center) else 0) <= tree.center.call_limit and tree.contacts.all((id, contact) => {
+    (calls.get(:contact(id)) else 0) <= contact.details.call_limit
+  })
+}
+
+pub fn count_calls(tree: Tree) -> Map<Caller, Int> {
+  claim every caller: Caller { (result.get(caller) else 0) == calls_made(tree, caller) }
+
   var calls = Map<Caller, Int>()
   contacts = tree.contacts.values()
   for at, contact in contacts {
@@ -184,9 +193,7 @@ fn is_within_limits(tree: Tree) -> Bool {
     calls.increment(contact.caller)
   }
 
-  (calls.get(:center) else 0) <= tree.center.call_limit and tree.contacts.all((id, contact) => {
-    (calls.get(:contact(id)) else 0) <= contact.details.call_limit
-  })
+  calls
 }
 
 fn is_understood(tree: Tree) -> Bool {

@@ -1,0 +1,67 @@
+// Records a report in a call-out, and has the repair mend the calls that are still to be made.
+
+import ./callout { CallOut, Report }
+import ./callout_rules
+import ./repair
+import ./tree { ContactId, Tree }
+
+// In the order that they're checked.
+pub table Refusal | status: u16 | message: Literal {
+  unknown_callout | 404         | "There's no such call-out."
+  callout_closed  | 409         | "That call-out has been closed."
+  unknown_contact | 404         | "There's no such contact in that call-out."
+  already_warned  | 409         | "They've already been reported to have the warning."
+}
+
+pub fn after_report<E>(
+  before: CallOut,
+  id: ContactId,
+  state: Report,
+  pause: fn() fails E = repair.never_pause,
+) -> CallOut {
+  proved require callout_rules.keeps_rules(before)
+
+  if not before.tree.contacts.has(id) { fail Refusal.unknown_contact }
+  was = before.state_of(id)
+  if state is :no_answer and was is :warned | :stopped { fail Refusal.already_warned }
+  if was == state or was is :stopped { return before }
+
+  var after = copy before
+  record(edit after, id, state)
+  mended = repair.mend(before.tree, remaining(after), pause, before.warned(), after.warned())
+  take_callers(edit after.tree, mended)
+  after
+}
+
+// It leaves the calls that they can no longer make for the repair.
+fn record(edit callout: CallOut, id: ContactId, state: Report) {
+  caller = replace(edit callout.tree.contacts[id].caller, :nobody)
+  if state is not :no_answer and caller is not :nobody {
+    callout.spent[caller] = callout.spent_by(caller) + 1
+  }
+
+  callout.states[id] = state
+}
+
+// The tree that's left to mend. Those who didn't answer are gone from it, and each limit is the
+// number of calls that its owner may still make.
+fn remaining(callout: CallOut) -> Tree {
+  var tree = copy callout.tree
+  tree.center.call_limit -= callout.spent_by(:center)
+  tree.contacts.retain((id, _) => callout.state_of(id) is not :no_answer)
+  for id, edit contact in tree.contacts {
+    contact.details.call_limit = if callout.state_of(id) is :stopped {
+      0
+    } else {
+      contact.details.call_limit - callout.spent_by(:contact(id))
+    }
+  }
+
+  tree
+}
+
+fn take_callers(edit tree: Tree, mended: Tree) {
+  for id, edit contact in tree.contacts {
+    contact.caller = mended.contacts.get(id)?.caller else :nobody
+  }
+}

@@ -1,0 +1,213 @@
+import random { Rng }
+import ./callout { State }
+import ./callout_views
+import ./rules
+import ./samples { callers, center, nobody, person, tree_of }
+import ./tree { Caller, Language }
+
+fn after_reports(tree: Tree, reports: [(Int, Report)]) -> CallOut {
+  var callout = CallOut { tree }
+  for (id, state) in reports { callout = after_report(callout, ContactId(id), state) }
+
+  callout
+}
+
+test "a call that reached someone is spent, and one that wasn't answered isn't" {
+  tree = tree_of("en", 1, [person("en", 0, center), person("en", 0, nobody)])
+  expect callers(after_reports(tree, [(1, each(State.warned, :stopped))]).tree) == [nobody, nobody]
+  expect callers(after_reports(tree, [(1, :no_answer)]).tree) == [nobody, center]
+}
+
+test "a call stays spent though its caller doesn't answer, and is warned later" {
+  tree = tree_of("en", 1, [
+    person("en mi", 2, center),
+    person("mi", 0, 1),
+    person("mi", 0, 1),
+    person("mi", 0, nobody),
+  ])
+  callout = after_reports(tree, [(2, :warned), (1, :no_answer), (1, :warned)])
+  expect callers(callout.tree) == [nobody, nobody, 1, nobody]
+}
+
+test "someone warned can call the one who was to call them" {
+  tree = tree_of("en", 1, [person("en mi", 1, center), person("mi", 1, 1), person("mi", 1, 2)])
+  expect callers(after_reports(tree, [(3, :warned), (1, :no_answer)]).tree) == [nobody, 3, nobody]
+}
+
+test "a call-out that breaks a rule is noticed" {
+  tree = tree_of("en", 1, [person("en", 1, center), person("en", 0, 1)])
+  expect callout_rules.is_sound(CallOut { tree })
+  spender = each(Caller.center, :contact(ContactId(1)))
+  expect not callout_rules.is_sound(CallOut { tree, spent: Map.of_pairs([(spender, 1)]) })
+
+  var callout = CallOut { tree, states: Map.of_pairs([(ContactId(1), State.warned)]) }
+  expect not callout_rules.is_sound(callout)
+  callout.tree.contacts[ContactId(1)].caller = :nobody
+  expect callout_rules.is_sound(callout)
+  callout.states[ContactId(1)] = each(State.stopped, :no_answer)
+  expect not callout_rules.is_sound(callout)
+}
+
+// ## Generated call-outs
+
+// A mended tree in two districts, with few calls to spare, and often some gaps.
+fn draw_tree(edit rng: Rng) -> Tree {
+  tongues = ["en", "mi", "sm", "en mi", "mi sm", "en sm"]
+  contacts = List.filled_by(rng.between(1, 10), at => {
+    person(tongues[rng.below(6)], rng.below(4), rng.below(at + 1), village: rng.between(1, 4))
+  })
+
+  tree = tree_of(tongues[rng.below(6)], rng.below(4), contacts)
+  repair.mend(tree, tree)
+}
+
+test "a first report of no answer is mended just as a removal is" (seed: u8) {
+  var rng = random.new(u64(seed))
+  tree = draw_tree(edit rng)
+  for silent, _ in tree.contacts {
+    var without = copy tree
+    without.contacts.retain((id, _) => id != silent)
+    after = after_report(CallOut { tree }, silent, :no_answer)
+    for id, contact in repair.mend(tree, without).contacts {
+      expect after.tree.contacts[id] == contact
+    }
+  }
+}
+
+// The ticket's rules, in their plainest form. It's told who calls whom, and works out the rest.
+data Model { tree: Tree, states: Map<ContactId, State>, spenders: List<Caller> = [] }
+
+fn Model.record(edit self, id: ContactId, state: State) {
+  if @states[id] is :stopped { return }
+  if @states[id] is :waiting and state is not :no_answer {
+    @spenders.push(@tree.contacts[id].caller)
+  }
+
+  @states[id] = state
+}
+
+fn Model.rounds_left(self, caller: Caller) -> Int? {
+  :contact(id) = caller else return if caller is :center { 0 } else { none }
+  match @states[id] {
+    :warned | :stopped => 0
+    :no_answer => none
+    :waiting => if @can_call(@tree.contacts[id].caller) {
+      @rounds_left(@tree.contacts[id].caller).map(above => above + 1)
+    } else {
+      none
+    }
+  }
+}
+
+fn Model.is_reached(self, id: ContactId) -> Bool { @rounds_left(:contact(id)) is not none }
+fn Model.reached(self) -> List<ContactId> { @states.keys().filter(id => @is_reached(id)) }
+
+fn Model.can_call(self, caller: Caller) -> Bool {
+  caller is :center or (caller is :contact(id) and @states[id] is :waiting | :warned)
+}
+
+fn Model.callers(self) -> List<Caller> {
+  [Caller.center] + @states.keys().map(id => Caller.contact(id))
+}
+
+fn Model.understands(self, caller: Caller, id: ContactId) -> Bool {
+  languages: [Language] = if caller is :contact(above) {
+    @tree.contacts[above].details.languages
+  } else {
+    @tree.center.languages
+  }
+
+  languages.any(language => @tree.contacts[id].details.languages.has(language))
+}
+
+fn Model.is_allowed(self) -> Bool {
+  rules.is_sound(@tree)
+    and @tree.contacts.all((id, contact) => {
+      contact.caller is :nobody or (@states[id] is :waiting and @can_call(contact.caller))
+    })
+    and @callers().all(caller => {
+      limit = if caller is :contact(id) {
+        @tree.contacts[id].details.call_limit
+      } else {
+        @tree.center.call_limit
+      }
+
+      @spenders.count(other => other == caller)
+          + @tree.contacts.count((_, other) => other.caller == caller)
+        <= limit
+    })
+}
+
+fn Model.reason(self, id: ContactId) -> Text {
+  if @states[id] is :no_answer { return "no_answer" }
+  if @tree.contacts[id].caller is not :nobody { return "caller_cut_off" }
+  is_understood =
+    @callers().any(caller => @rounds_left(caller) is not none and @understands(caller, id))
+  if is_understood { "no_free_call" } else { "no_shared_language" }
+}
+
+fn Model.expect_views(self, callout: CallOut) {
+  contacts = callout_views.contacts(callout)
+  expect contacts.map(view => (view.id, view.state, view.rounds_left))
+    == @states.map((id, state) => (id, state, @rounds_left(:contact(id))))
+  for village in callout_views.villages(callout) {
+    locals = contacts.filter(view => view.details.value.village_id == village.id)
+    expect village.rounds_left == locals.filter_map(view => view.rounds_left).min()
+  }
+
+  expect callout_views.gaps(callout).map(gap => (gap.id, "{gap.reason}"))
+    == @states.keys().filter(id => not @is_reached(id)).map(id => (id, @reason(id)))
+}
+
+// Tries every new caller for each who is cut off, together with every new caller for one other.
+fn Model.expect_no_gap_that_two_changes_close(self) {
+  (reached, waiting) = (@reached(), @states.keys().filter(id => @states[id] is :waiting))
+  for id in waiting.filter(id => not reached.has(id)) {
+    for caller in @callers().filter(caller => @understands(caller, id)) {
+      for other in waiting {
+        for others_caller in @callers().filter(next => @understands(next, other)) {
+          var tried = copy self
+          tried.tree.contacts[other].caller = others_caller
+          tried.tree.contacts[id].caller = caller
+          expect not (tried.is_allowed()
+            and tried.is_reached(id)
+            and reached.all(kept => tried.is_reached(kept)))
+        }
+      }
+    }
+  }
+}
+
+test "reports in any order keep the ticket's rules, and disturb few people" (seed: u8) {
+  var rng = random.new(u64(seed))
+  tree = draw_tree(edit rng)
+  var callout = CallOut { tree }
+  var model = Model { tree, states: Map.of(tree.contacts.keys(), id => (id, State.waiting)) }
+  for _ in 0..2 * tree.contacts.size {
+    id = tree.contacts.key_at(rng.below(tree.contacts.size))
+    state: Report = State.all[rng.between(1, 3)]
+    if state is :no_answer and model.states[id] is :warned | :stopped {
+      expect after_report(callout, id, state) fails Refusal.already_warned
+      continue
+    }
+
+    model.record(id, state)
+    unmended = copy model
+    callout = after_report(callout, id, state)
+    for other, contact in callout.tree.contacts {
+      model.tree.contacts[other].caller = contact.caller
+    }
+
+    expect model.tree == callout.tree and model.is_allowed() and callout_rules.is_sound(callout)
+    model.expect_views(callout)
+    model.expect_no_gap_that_two_changes_close()
+
+    kept = unmended.reached()
+    moved = kept.count(other => {
+      model.states[other] is :waiting
+        and model.tree.contacts[other].caller != unmended.tree.contacts[other].caller
+    })
+
+    expect kept.all(other => model.is_reached(other)) and moved <= model.reached().size - kept.size
+  }
+}
