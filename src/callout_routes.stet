@@ -8,15 +8,19 @@ import server/http { Created, SignedIn }
 import server/row_ids
 import server/verbs { Verbs }
 import ./access { Login, Officer }
-import ./callout { CallOut, CallOutId }
+import ./callout { CallOut, CallOutId, Report }
+import ./callout_rules
 import ./callout_store { Heading }
-import ./callout_views { ContactView, SheetView, VillageView }
+import ./callout_views { ContactView, Outcome, SheetView, VillageView }
 import ./coverage { Gap }
+import ./pace { Pace }
+import ./rerouting { Refusal }
 import ./store
-import ./tree { Name }
+import ./tree { ContactId, Name }
 
 pub fn add_routes(edit router: http.Router<Login>) {
   router.change_after("POST /callouts", copy_tree, start)
+  router.change("POST /callouts/:id/reports", report)
   router.change("POST /callouts/:id/close", close)
   router.read("GET /callouts", list)
   router.query("GET /callouts/:id", show)
@@ -47,13 +51,40 @@ fn start(officer: Officer, edit tx: Tx, opening: Opening) -> Created<Summary> {
 }
 
 fn close(officer: Officer, edit tx: Tx, id: CallOutId) -> Summary {
-  heading = callout_store.close(edit tx, id) else fail unknown_callout()
+  heading = callout_store.close(edit tx, id) else fail refuse(:unknown_callout)
   officer.hold_token(edit tx)
   Summary(heading)
 }
 
-fn unknown_callout() -> error.Error {
-  error.new(404, "There's no such call-out.", code: "unknown_callout")
+data NewReport is Json { contact_id: ContactId, state: Report }
+
+// Records a report, mends the call-out and saves it.
+fn report(officer: Officer, edit tx: Tx, id: CallOutId, new: NewReport) -> Outcome {
+  locked = callout_store.lock(edit tx, id) else fail refuse(:unknown_callout)
+  if not locked.saved.heading.is_open { fail refuse(:callout_closed) }
+
+  // The proof starts from a sound call-out, and another program may have written the rows.
+  before = locked.saved.callout
+  if not callout_rules.is_sound(before) { panic("the stored call-out broke a rule") }
+
+  var pace = Pace()
+  after = rerouting.after_report(
+    before,
+    new.contact_id,
+    new.state,
+    () => pace.pause(edit tx),
+  ) catch Refusal(refusal) {
+    fail refuse(refusal)
+  }
+
+  callout_store.save(edit tx, locked, after)
+  outcome = Outcome(before, after)
+  officer.hold_token(edit tx)
+  outcome
+}
+
+fn refuse(refusal: Refusal) -> error.Error {
+  error.new(refusal.status, "{refusal.message}", code: "{refusal}")
 }
 
 data Listing is Json { items: List<Summary> }
@@ -75,7 +106,7 @@ data CallOutView is Json {
 
 fn show(_: SignedIn<Login>, edit tx: Tx, id: CallOutId) -> CallOutView {
   callout_store.Saved { heading, callout } =
-    callout_store.load(edit tx, id) else fail unknown_callout()
+    callout_store.load(edit tx, id) else fail refuse(:unknown_callout)
   villages = callout_views.villages(callout)
   CallOutView {
     summary: Flat(Summary(heading)),

@@ -5,8 +5,9 @@ import server/db { Tx }
 import server/row
 import server/tables
 import ./callout { CallOut, CallOutId, State }
+import ./callout_rules
 import ./store { ContactRow }
-import ./tree { Center, ContactId, Name, Tree, Village, VillageId }
+import ./tree { Caller, Center, ContactId, Name, Tree, Village, VillageId }
 
 // `revision` is that of the standing tree when it was copied.
 pub data Heading is Row { id: CallOutId, name: Name, is_open: Bool, revision: Int }
@@ -85,4 +86,33 @@ pub fn load(edit tx: Tx, id: CallOutId) -> Saved? {
   }
 
   Saved { heading: top.heading, callout }
+}
+
+// A call-out as it's stored, which nobody else can change until the transaction ends.
+pub check Locked { pub saved: Saved }
+
+// Waits for any other report to this call-out, and for nothing else.
+pub fn lock(edit tx: Tx, id: CallOutId) -> Locked? {
+  _ = try tx.find_for_update<CallOutRow>(CallOutRow.rows(), id)
+  Locked { saved: try load(edit tx, id) }
+}
+
+// Writes the callers, states and spent calls that differ.
+pub fn save(edit tx: Tx, locked: Locked, after: CallOut) {
+  proved require callout_rules.keeps_rules(after)
+
+  (callout_id, before) = (locked.saved.heading.id, locked.saved.callout)
+  tx.must_change(
+    "update {CallOutRow.rows()} set spent = {after.spent_by(:center)} where id = {callout_id}"
+  )
+
+  changed = after.tree.contacts.keys().filter(id => progress(before, id) != progress(after, id))
+  _ = tx.insert_all(ContactCopy.rows(), changed.map(id => ContactCopy(callout_id, after, id)), """
+    (callout_id, id) do update set center_id = excluded.center_id, caller_id = excluded.caller_id,
+      state = excluded.state, spent = excluded.spent
+    """)
+}
+
+fn progress(callout: CallOut, id: ContactId) -> (Caller, State, Size) {
+  (callout.tree.contacts[id].caller, callout.state_of(id), callout.spent_by(:contact(id)))
 }

@@ -2,7 +2,9 @@
 
 import format { Flat }
 import json { Json }
+import server/row_ids
 import ./callout { CallOut, State }
+import ./changes { Reassignment }
 import ./coverage { Gap }
 import ./sheets { Sheet }
 import ./tree { Caller, ContactId, Details, DistrictId, Name, Phones, VillageId }
@@ -57,4 +59,27 @@ pub fn gaps(callout: CallOut) -> List<Gap> {
   coverage.gaps(callout.tree, callout.warned()).map(gap => {
     if callout.state_of(gap.id) is :no_answer { Gap { ..gap, reason: :no_answer } } else { gap }
   })
+}
+
+// What a report did to those who are still waiting.
+pub data Outcome is Json {
+  reassigned: List<Reassignment>,
+  cut_off: List<ContactId>,
+  sheets: List<SheetView>,  // Those of the callers who gained a call.
+}
+
+// A call-out is never deleted, so a repeated request may be shown its text again.
+pub Outcome is row_ids.Searchable { skip sheets }
+
+pub fn Outcome.new(before: CallOut, after: CallOut) -> Outcome {
+  reassigned = changes.reassignments(before.tree, after.tree)
+    .filter(each => after.state_of(each.contact_id) is :waiting)
+  cut_off = changes.newly_cut_off(before.tree, after.tree, before.warned(), after.warned())
+    .filter(id => after.state_of(id) is :waiting)
+  gainers = Set.of(reassigned.map(each => each.to))
+  Outcome {
+    reassigned,
+    cut_off,
+    sheets: call_sheets(after).filter(view => gainers.has(view.sheet.value.caller)),
+  }
 }

@@ -121,7 +121,7 @@ fn created(id: Int, take outcome: Outcome) -> Created<Outcome> {
   Created(Outcome { ..outcome, id })
 }
 
-data Reassignment is Json { contact_id: ContactId, from: Caller, to: Caller }
+pub data Reassignment is Json { contact_id: ContactId, from: Caller, to: Caller }
 
 data Outcome is Json {
   id: Int? = none,  // The record that was added, if any.
@@ -249,7 +249,7 @@ fn check_costs_no_warning(before: Tree, after: Tree, change: Edit) {
   )
 }
 
-fn reassignments(before: Tree, after: Tree) -> List<Reassignment> {
+pub fn reassignments(before: Tree, after: Tree) -> List<Reassignment> {
   claim every id, contact in after.contacts {
     contact.caller == caller_in(before, id) or any each in result { each.contact_id == id }
   }
@@ -277,13 +277,19 @@ spec fn caller_in(tree: Tree, id: ContactId) -> Caller {
   if tree.contacts.get(id) is some(contact) { contact.caller } else { :nobody }
 }
 
-fn newly_cut_off(before: Tree, after: Tree) -> List<ContactId> {
+pub fn newly_cut_off(
+  before: Tree,
+  after: Tree,
+  were_warned: Set<ContactId> = Set(),
+  warned: Set<ContactId> = Set(),
+) -> List<ContactId> {
   claim every id: ContactId {
     result.has(id)
-      == (is_cut_off(after, after.rounds(), id) and not is_cut_off(before, before.rounds(), id))
+      == (is_cut_off(after, after.rounds(warned), id)
+        and not is_cut_off(before, before.rounds(were_warned), id))
   }
 
-  (were_reached, are_reached) = (before.rounds(), after.rounds())
+  (were_reached, are_reached) = (before.rounds(were_warned), after.rounds(warned))
   after.contacts.keys()
     .filter(id => {
       not are_reached.has(id) and (were_reached.has(id) or not before.contacts.has(id))

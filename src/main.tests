@@ -818,6 +818,7 @@ fn body_for(method: Str, pattern: Str) -> Text {
     "POST /villages/:id/transfer" => `{"district_id":2}`
     "POST /contacts" | "POST /contacts/:id/replace" => contact_json("Eru", "en", 1)
     "PUT /contacts/:id/caller" => `{"caller":"center"}`
+    "POST /callouts/:id/reports" => `{"contact_id":1,"state":"warned"}`
     else => "\{}"
   }
 }
@@ -858,7 +859,8 @@ fn set_up_district(name: Str) -> Customer {
   twin_id = add_village(name, district_id).int_at("id")
   _ = coordinator.post("/villages/{twin_id}/merge", field("into", village_id))
   _ = add_village(name, district_id)
-  _ = officer.post("/callouts", named)
+  callout_id = officer.post("/callouts", named).int_at("id")
+  _ = report(officer, ids[0], "no_answer", callout_id)
   Customer {
     people: [coordinator, officer],
     staff: [admin()],
@@ -872,6 +874,7 @@ fn set_up_district(name: Str) -> Customer {
       ([coordinator], "select * from district"),
       ([coordinator], "select languages, call_limit from center"),
       ([coordinator], "select * from callout"),
+      ([coordinator], "select * from callout_contact"),
       ([officer], "select * from center"),
       ([officer], "select * from contact"),
       ([officer], "select * from sheet"),
@@ -1110,6 +1113,11 @@ fn with_callout(scene: fn(TestClient)) {
   })
 }
 
+fn report(client: TestClient, contact_id: Int, state: Str, callout_id: Int = 1) -> Reply {
+  body = json.object().put("contact_id", contact_id).put("state", state).finish()
+  client.post("/callouts/{callout_id}/reports", body)
+}
+
 fn stored_callout(id: Int) -> callout_store.Saved {
   with db.Pool = db.new_pool(), db.Db = test_db.of_scene() {
     db.snapshot(tx => callout_store.load(edit tx, CallOutId(id))) else panic("it was started")
@@ -1134,6 +1142,7 @@ test "a call-out begins with everyone waiting, and a coordinator can only read i
     expect coordinator.get("/callouts").int_at("items.size") == 1
     expect coordinator.get("/callouts/99").text_at("code") == "unknown_callout"
     expect coordinator.post("/callouts", `{"name":"Drill"}`).status() == 403
+    expect report(coordinator, ana, "warned").status() == 403
     expect coordinator.post("/callouts/1/close", "").status() == 403
   })
 }
@@ -1222,5 +1231,156 @@ test "no call-out is started after its officer's removal has been answered" {
 
     expect (started, listed) is (201, 2) | (401, 1)
     expect admin().get("/callouts").int_at("items.size") == listed
+  })
+}
+
+// ## Reports
+
+// Each sheet's holder and calls, as in "center:Ana,Ben Ana:Rua".
+fn calls(reply: Reply) -> Text {
+  json.parse(reply.body)
+    .at("sheets")
+    .items()
+    .map(sheet => {
+      callees = sheet.at("calls").items().map(call => copy call.at("name").text())
+      "{sheet.at("name").opt_text() else "center"}:{callees.join(",")}"
+    })
+    .join(" ")
+}
+
+// Each contact on the gap list with their reason, as in "3:no_answer", and then each village.
+fn gaps(reply: Reply) -> Text {
+  view = json.parse(reply.body)
+  contacts = view
+    .at("gaps")
+    .at("contacts")
+    .items()
+    .map(gap => "{gap.at("id").int()}:{gap.at("reason").text()}")
+  (contacts + view.at("gaps").at("villages").items().map(gap => copy gap.at("name").text())).join(
+    " "
+  )
+}
+
+const no_changes: Str = `{"reassigned":[],"cut_off":[],"sheets":[]}`
+
+test "a silent phone's calls go to others, and the standing tree stays as it was" {
+  with_callout(officer => {
+    standing = officer.get("/call-sheets").body
+    reply = report(officer, ana, "no_answer")
+    expect reply.json_at("reassigned")
+      == `[{"contact_id":3,"from":{"contact":1},"to":{"contact":2}},{"contact_id":4,"from":{"contact":1},"to":{"contact":3}}]`
+    expect reply.json_at("cut_off") == "[]" and calls(reply) == "Ben:Hemi Hemi:Rua,Sina"
+    expect reply.json_at("sheets.0")
+      == `{"caller":{"contact":2},"name":"Ben","calls":[{"id":3,"name":"Hemi","phones":["+64555"],"village":"Point","languages":["mi"]}],"phones":["+64555"]}`
+    expect gaps(officer.get("/callouts/1")) == "1:no_answer"
+    expect officer.get("/call-sheets").body == standing
+
+    expect report(officer, ana, "warned").body == no_changes
+    view = officer.get("/callouts/1")
+    expect gaps(view) == "" and view.int_at("villages.0.rounds_left") == 0
+    expect officer.get("/call-sheets").body == standing
+  })
+}
+
+test "someone warned needs no caller, and can ring at once" {
+  with_callout(officer => {
+    expect report(officer, hemi, "warned").body == no_changes
+    view = officer.get("/callouts/1")
+    expect view.text_at("contacts.0.state") == "waiting"
+    expect calls(view) == "center:Ana,Ben Ana:Rua Hemi:Sina Sina:Tai"
+    expect column(view, "villages", "rounds_left") == "1 0 1"
+
+    expect report(officer, ana, "no_answer").json_at("reassigned")
+      == `[{"contact_id":4,"from":{"contact":1},"to":{"contact":3}}]`
+    later = officer.get("/callouts/1")
+    expect later.text_at("contacts.2.state") == "warned"
+      and later.text_at("contacts.2.caller") == "nobody"
+    expect column(later, "contacts", "rounds_left") == "null 1 0 1 1 2"
+  })
+}
+
+test "a branch that's cut off keeps its sheets, and is reached once its head hears the warning" {
+  with_callout(officer => {
+    expect report(officer, hemi, "no_answer").json_at("cut_off") == "[5,6]"
+    view = officer.get("/callouts/1")
+    expect gaps(view) == "3:no_answer 5:no_shared_language 6:caller_cut_off Cove"
+    expect column(view, "villages", "rounds_left") == "1 2 null"
+    expect calls(view) == "center:Ana,Ben Ana:Rua Sina:Tai"
+
+    expect report(officer, sina, "warned").body == no_changes
+    later = officer.get("/callouts/1")
+    expect gaps(later) == "3:no_answer" and later.int_at("villages.2.rounds_left") == 0
+    expect later.int_at("contacts.5.rounds_left") == 1
+  })
+}
+
+test "someone who stops makes no more calls, and room is made for their callee when it can be" {
+  with_callout(officer => {
+    _ = report(officer, ana, "no_answer")
+    expect report(officer, sina, "stopped").json_at("cut_off") == "[6]"
+    view = officer.get("/callouts/1")
+    expect gaps(view) == "1:no_answer 6:no_free_call" and view.int_at("villages.2.rounds_left") == 0
+    expect calls(view) == "center:Ben Ben:Hemi Hemi:Rua"
+
+    expect report(officer, sina, "warned").body == no_changes
+    expect view.text_at("contacts.4.state") == "stopped"
+      and officer.get("/callouts/1").body == view.body
+
+    reply = report(officer, ana, "warned")
+    expect reply.json_at("reassigned")
+      == `[{"contact_id":4,"from":{"contact":3},"to":{"contact":1}},{"contact_id":6,"from":"nobody","to":{"contact":3}}]`
+    expect calls(reply) == "Ana:Rua Hemi:Tai" and gaps(officer.get("/callouts/1")) == ""
+  })
+}
+
+test "a caller who has spent all their calls is given no more" {
+  with_callout(officer => {
+    for (id, state) in [(ana, "no_answer"), (sina, "stopped"), (rua, "warned"), (ana, "warned")] {
+      expect report(officer, id, state).status() == 200
+    }
+
+    view = officer.get("/callouts/1")
+    expect calls(view) == "center:Ben Ben:Hemi" and gaps(view) == "6:no_free_call"
+    expect view.int_at("contacts.2.call_limit") == 2
+  })
+}
+
+test "call-outs are apart from each other and from later edits, and outlast a restart" {
+  with_callout(officer => {
+    _ = officer.post("/callouts", `{"name":"Warning"}`)
+    expect admin().delete("/contacts/{ben}").status() == 200
+    refused = report(officer, add_contact("Kiri", "en", 1).int_at("id"), "warned")
+    expect refused.status() == 404 and refused.text_at("code") == "unknown_contact"
+    expect report(officer, ben, "warned").status() == 200
+
+    (first, second) = (officer.get("/callouts/1"), officer.get("/callouts/2"))
+    expect first.text_at("contacts.1.state") == "warned"
+      and second.text_at("contacts.1.state") == "waiting"
+    kill()
+    start([])
+    expect officer.get("/callouts/1").body == first.body
+      and officer.get("/callouts/2").body == second.body
+    expect column(officer.get("/callouts"), "items", "id") == "2 1"
+  })
+}
+
+fn refusal(reply: Reply) -> Text { "{reply.status()} {reply.text_at("code")}" }
+
+test "a repeated report changes nothing, and nor does one that's refused" {
+  with_callout(officer => {
+    expect report(officer, ben, "warned").status() == 200
+    (view, saved) = (officer.get("/callouts/1").body, stored_callout(1))
+    expect report(officer, ben, "warned").body == no_changes and stored_callout(1) == saved
+    expect refusal(report(officer, ben, "no_answer")) == "409 already_warned"
+    expect report(officer, ana, "asleep").status() == 400
+      and report(officer, ana, "waiting").status() == 400
+    expect refusal(report(officer, 99, "warned", callout_id: 99)) == "404 unknown_callout"
+
+    for _ in 0..2 { expect officer.post("/callouts/1/close", "").status() == 200 }
+    for id in [ana, ben, 99] {
+      expect refusal(report(officer, id, "no_answer")) == "409 callout_closed"
+    }
+
+    expect officer.get("/callouts/1").body == view.replace(`"open":true`, `"open":false`)
   })
 }
