@@ -11,10 +11,11 @@ import server/scenarios {
   PeerResponse, Reply, TestClient, anonymous, as_user, becomes_true, kill, set_peer, start, wait,
 }
 import server/test_db
-import ./callout { CallOut, CallOutId }
+import ./callout { CallOut, CallOutId, Report, State }
 import ./callout_store
 import ./edits { Corrections, Edit, Reach }
 import ./repair
+import ./rerouting
 import ./sheets { Sheet }
 import ./store
 import ./tree {
@@ -1382,5 +1383,112 @@ test "a repeated report changes nothing, and nor does one that's refused" {
     }
 
     expect officer.get("/callouts/1").body == view.replace(`"open":true`, `"open":false`)
+  })
+}
+
+test "reports that are sent at once all count, as if they came in some order" {
+  with_callout(officer => {
+    reports: List<(Int, Report)> = [(ana, :no_answer), (ben, :warned), (sina, :stopped)]
+    fresh = stored_callout(1).callout
+    statuses = simulate(only: [], () => tasks.map_index(3, at => {
+      report(if at == 0 { admin() } else { officer }, reports[at].0, reports[at].1.name).status()
+    }))
+
+    outcomes = [[0, 1, 2], [0, 2, 1], [1, 0, 2], [1, 2, 0], [2, 0, 1], [2, 1, 0]].map(order => {
+      var callout = copy fresh
+      for at in order {
+        callout = rerouting.after_report(callout, ContactId(reports[at].0), reports[at].1)
+      }
+
+      callout
+    })
+
+    expect statuses == [200, 200, 200] and outcomes.has(stored_callout(1).callout)
+  })
+}
+
+test "a report that races a close is either refused, or saved before it" {
+  with_callout(officer => {
+    (reply, closed) = simulate(
+      only: [],
+      () => tasks.all(
+        () => report(officer, ana, "warned"),
+        () => {
+          expect admin().post("/callouts/1/close", "").status() == 200
+          admin().get("/callouts/1")
+        },
+      ),
+    )
+
+    expect (reply.status(), closed.text_at("contacts.0.state") == "warned") is (200, true)
+      | (409, false)
+    expect officer.get("/callouts/1").body == closed.body
+  })
+}
+
+test "no report is saved after its officer's token has been replaced" {
+  with_callout(officer => {
+    (reply, view) = simulate(
+      only: [],
+      () => tasks.all(
+        () => report(officer, ana, "warned"),
+        () => {
+          expect admin().post("/accounts/2/token", "").status() == 201
+          admin().get("/callouts/1")
+        },
+      ),
+    )
+
+    expect (reply.status(), view.text_at("contacts.0.state") == "warned") is (200, true)
+      | (401, false)
+    expect admin().get("/callouts/1").body == view.body
+  })
+}
+
+test "a report and its repair are saved together or not at all, and a retry gets its sheets" {
+  set_time_limit(5m)
+  with_callout(officer => {
+    client = officer.with_header("idempotency-key", "k")
+    first = simulate(() => report(client, ana, "no_answer"))
+    expect becomes_true(5m, () => officer.get("/callouts/1").end is :status(200))
+
+    view = officer.get("/callouts/1")
+    if view.text_at("contacts.0.state") == "waiting" {
+      expect first.end is not :status(200)
+      expect calls(view) == "center:Ana,Ben Ana:Hemi,Rua Hemi:Sina Sina:Tai"
+    } else {
+      expect calls(view) == "center:Ben Ben:Hemi Hemi:Rua,Sina Sina:Tai"
+    }
+
+    retry = report(client, ana, "no_answer")
+    expect calls(retry) == "Ben:Hemi Hemi:Rua,Sina"
+
+    // Without its key, this would now be refused.
+    expect report(officer, ana, "warned").status() == 200
+    expect report(client, ana, "no_answer").body == retry.body
+  })
+}
+
+test "a call-out is stored as its reports left it, and nothing else is touched" (seed: Seed) {
+  set_time_limit(5m)
+  with_callout(officer => {
+    _ = officer.post("/callouts", `{"name":"Warning"}`)
+    (standing, sheets, other) =
+      (stored(), officer.get("/call-sheets?since=0").body, stored_callout(2))
+    var rng = random.new(u64(seed)), expected = copy other.callout
+    for _ in 0..10 {
+      id = rng.between(ana, tai)
+      state: Report = State.all[rng.between(1, 3)]
+      reply = report(officer, id, state.name)
+      expected = rerouting.after_report(expected, ContactId(id), state) catch refused {
+        expect refusal(reply) == "{refused.status} {refused}"
+        copy expected
+      }
+
+      expect stored_callout(1).callout == expected
+    }
+
+    expect stored() == standing and stored_callout(2) == other
+    expect officer.get("/call-sheets?since=0").body == sheets
   })
 }
