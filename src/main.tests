@@ -1492,3 +1492,71 @@ test "a call-out is stored as its reports left it, and nothing else is touched" 
     expect officer.get("/call-sheets?since=0").body == sheets
   })
 }
+
+// The changes that wait for their turn are more than the server has connections.
+test "a call-out waits neither for a long change, nor for those that queue behind it" {
+  with_callout(officer => {
+    (_, statuses) = tasks.all(
+      () => hold_the_lock(() => {
+        wait(1s)
+        for client in [officer.with_timeout(1s), admin().with_timeout(1s)] {
+          started =
+            client.with_header("idempotency-key", "k").post("/callouts", `{"name":"Warning"}`)
+          id = started.int_at("id")
+          expect report(client, ana, "no_answer", id).status() == 200
+          expect client.get("/callouts/{id}").int_at("revision") == 13
+          expect client.get("/callouts").int_at("items.0.id") == id
+          expect client.post("/callouts/{id}/close", "").status() == 200
+        }
+      }),
+      () => {
+        wait(100ms)
+        tasks.map_index(20, at => match at {
+          0 => admin().post("/accounts/2/token", "").status()
+          else => admin().patch("/contacts/1", `{"name":"Anna"}`).status()
+        })
+      },
+    )
+
+    expect statuses.all(status => status is 200 | 201)
+  })
+}
+
+fn hold_the_lock_of(callout_id: Int, meanwhile: fn()) {
+  with db.Pool = db.new_pool(), db.Db = test_db.of_scene() {
+    db.transaction_no_retry(tx => {
+      expect callout_store.lock(edit tx, CallOutId(callout_id)) is not none
+      meanwhile()
+    })
+  }
+}
+
+test "reports that queue in one call-out hold up no other call-out, read or change" {
+  with_callout(officer => {
+    _ = officer.post("/callouts", `{"name":"Warning"}`)
+    (_, statuses) = tasks.all(
+      () => hold_the_lock_of(1, () => {
+        wait(1s)
+        expect report(officer.with_timeout(1s), ana, "warned", callout_id: 2).status() == 200
+        expect officer.with_timeout(1s).get("/callouts/1").status() == 200
+        expect admin().with_timeout(1s).delete("/contacts/{ben}").status() == 200
+      }),
+      () => {
+        wait(100ms)
+        tasks.map_index(20, at => report(officer, 1 + at % 6, "warned").status())
+      },
+    )
+
+    expect statuses.all(status => status == 200)
+    expect column(officer.get("/callouts/1"), "contacts", "state").count("warned") == 6
+  })
+}
+
+test "a body that's too large is refused after the caller's checks, as it would be with no queue" {
+  with_callout(officer => {
+    body = field("name", "x".repeat(70_000))
+    statuses =
+      [anonymous(), officer, admin()].map(client => client.post("/districts", body).status())
+    expect statuses == [401, 403, 413]
+  })
+}
