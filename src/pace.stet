@@ -6,8 +6,9 @@ import server/db { Tx }
 // Rebuilding a whole tree of the largest size takes seconds, and a contrived one can take longer.
 pub const longest_repair = 20s
 
-// The health check fails if a core is held for a second.
-const longest_stretch = 50ms
+// The health check fails if a core is held for a second. A call-out's request on the same core can
+// be held up this long at each of its few dozen statements.
+const longest_stretch = 10ms
 
 pub type Pace { resumed: MonotonicTime, worked: Duration = 0s }
 
