@@ -1,0 +1,124 @@
+#!/usr/bin/env python3
+"""Runs call-outs on trees of the largest size, and checks what the built server shows against the rules."""
+
+import collections, concurrent.futures, random, statistics, time
+from support.server import SIZE, call, running, seed, set_center
+
+
+def holder_of(caller):
+    return 0 if caller == "center" else caller["contact"]
+
+
+class CallOut:
+    """Follows a call-out from the standing sheets and the replies to its reports, as an officer would."""
+
+    def __init__(self):
+        self.standing = call("GET", "/call-sheets")
+        self.callers = {
+            each["id"]: holder_of(sheet["caller"]) for sheet in self.standing["sheets"] for each in sheet["calls"]
+        }
+        self.states, self.spent = {}, collections.Counter()
+        self.path = f"/callouts/{call('POST', '/callouts', {'name': 'Warning'})['id']}"
+
+    def report(self, id, state):
+        reply = call("POST", self.path + "/reports", {"contact_id": id, "state": state})
+        self.states[id] = state
+        caller = self.callers.pop(id, None)
+        if caller is not None and state != "no_answer":
+            self.spent[caller] += 1
+        for change in reply["reassigned"]:
+            self.callers.pop(change["contact_id"], None)
+            if change["to"] != "nobody":
+                self.callers[change["contact_id"]] = holder_of(change["to"])
+        return reply
+
+    def check(self):
+        view = call("GET", self.path)
+        people = {0: call("GET", "/center"), **{each["id"]: each for each in view["contacts"]}}
+        sheets = {holder_of(sheet["caller"]): [each["id"] for each in sheet["calls"]] for sheet in view["sheets"]}
+        assert {id: holder for holder, ids in sheets.items() for id in ids} == self.callers
+        for holder, ids in sheets.items():
+            caller = people[holder]
+            assert self.states.get(holder) in (None, "warned") and not any(id in self.states for id in ids)
+            assert self.spent[holder] + len(ids) <= caller["call_limit"]
+            assert all(set(caller["languages"]) & set(people[id]["languages"]) for id in ids)
+
+        order = [0] + [id for id, state in self.states.items() if state != "no_answer"]
+        rounds = dict.fromkeys(order, 0)
+        for holder in order:
+            for id in sheets.get(holder, []):
+                rounds[id] = rounds[holder] + 1
+                order.append(id)
+
+        for each in view["contacts"]:
+            assert each["state"] == self.states.get(each["id"], "waiting")
+            assert each["rounds_left"] == rounds.get(each["id"])
+        assert [each["id"] for each in view["gaps"]["contacts"]] == [id for id in people if id not in rounds]
+        assert call("GET", "/call-sheets") == self.standing
+
+
+def seconds(action):
+    began = time.monotonic()
+    action()
+    return time.monotonic() - began
+
+
+def longest_records():
+    def contact(id):  # Only the last language is common to all. Contact 1 makes 1,000 calls.
+        languages = [f"{id % 97}-{n}".rjust(35, "x") for n in range(29)] + ["en"]
+        return languages, 1000 if id == 1 else 3, 1 if 1 < id <= 1001 else None
+
+    phones = "{" + ",".join(f"+{n:020}" for n in range(10)) + "}"
+    seed("The longest records", contact, lambda id: "🌊" * 100, phones)
+    CallOut().check()  # Everyone is on the gap list.
+    set_center(["en"], 5)
+    changes = [seconds(lambda: call("PATCH", f"/contacts/{id}", {"call_limit": 0})) for id in range(10, 17)]
+
+    callout = CallOut()
+    reports = [seconds(lambda: callout.report(id, "no_answer")) for id in range(20, 27)]
+    assert statistics.median(reports) < 3 * statistics.median(changes), (reports, changes)
+    assert len(callout.report(1, "stopped")["reassigned"]) > 900
+    callout.check()
+
+
+def short_of_calls():
+    rng = random.Random(1)
+    tags = [f"l{n}" for n in range(200)]
+    weights = [1 / (n + 1) for n in range(200)]
+
+    def contact(id):
+        if id == 1:
+            return tags[:30], 1000, None
+        return sorted(set(rng.choices(tags, weights, k=rng.randint(1, 5)))), rng.choice([0, 0, 0, 0, 1, 3]), None
+
+    seed("Short of calls, with 200 languages", contact)
+    set_center(["l0", "l1"], 5)
+    callout = CallOut()
+    callout.report(1, "no_answer")
+    for id in rng.sample(range(2, SIZE), 60):
+        callout.report(id, rng.choice(["warned", "stopped", "no_answer"]))
+    callout.check()
+    callout.report(1, "warned")
+    callout.check()
+
+
+def one_long_chain():
+    seed("One long chain", lambda id: (["en"], 1, id - 1))
+    set_center(["en"], 1)
+    callout = CallOut()
+    assert callout.report(1, "no_answer")["cut_off"] == []
+    assert len(callout.report(2, "stopped")["cut_off"]) == SIZE - 2
+    callout.check()
+    assert callout.report(1, "warned")["reassigned"] == [{"contact_id": 3, "from": "nobody", "to": {"contact": 1}}]
+    callout.check()
+
+    path, ids = callout.path, range(100, 140)
+    with concurrent.futures.ThreadPoolExecutor(len(ids)) as pool:
+        list(pool.map(lambda id: call("POST", path + "/reports", {"contact_id": id, "state": "warned"}), ids))
+    assert [each["id"] for each in call("GET", path)["contacts"] if each["state"] == "warned"] == [1, *ids]
+
+
+with running():
+    one_long_chain()
+    short_of_calls()
+    longest_records()
