@@ -1,7 +1,8 @@
 // The rules that a call-out has to keep. They share no code with the rerouting.
 
-import ./callout { CallOut }
+import ./callout { CallOut, State }
 import ./rules
+import ./tree { Caller, ContactId }
 
 pub fn is_sound(callout: CallOut) -> Bool {
   claim result == keeps_rules(callout)
@@ -39,4 +40,28 @@ pub spec fn respects_states(callout: CallOut) -> Bool {
     (contact.caller is :nobody or callout.state_of(id) is :waiting)
       and if contact.caller is :contact(above) { callout.state_of(above) is :waiting | :warned }
   }
+}
+
+// The report names a contact, and isn't `no_answer` for one who has the warning.
+pub spec fn is_valid(callout: CallOut, id: ContactId, state: State) -> Bool {
+  callout.tree.contacts.has(id)
+    and not (state is :no_answer and callout.state_of(id) is :warned | :stopped)
+}
+
+pub spec fn is_old_news(callout: CallOut, id: ContactId, state: State) -> Bool {
+  callout.state_of(id) == state or (state is :warned and callout.state_of(id) is :stopped)
+}
+
+// Only that contact's state changes. If they now have the warning, their call is spent.
+pub spec fn is_recorded(before: CallOut, after: CallOut, id: ContactId, state: State) -> Bool {
+  after.tree.differs_only_in_callers(before.tree)
+    and (every other: ContactId {
+      after.state_of(other) == if other == id { state } else { before.state_of(other) }
+    })
+    and before.tree.contacts.get(id) is some(contact)
+    and every caller: Caller {
+      spec is_spent =
+        state is :warned | :stopped and caller == contact.caller and caller is not :nobody
+      after.spent_by(caller) == before.spent_by(caller) + Int(is_spent)
+    }
 }

@@ -1,9 +1,12 @@
 // Records a report in a call-out, and has the repair mend the calls that are still to be made.
 
+part proofs/rerouting
+
 import ./callout { CallOut, Report }
 import ./callout_rules
 import ./repair
-import ./tree { ContactId, Tree }
+import ./rules
+import ./tree { Caller, ContactId, Tree }
 
 // In the order that they're checked.
 pub table Refusal | status: u16 | message: Literal {
@@ -20,6 +23,21 @@ pub fn after_report<E>(
   pause: fn() fails E = repair.never_pause,
 ) -> CallOut {
   proved require callout_rules.keeps_rules(before)
+  claim if succeeds { callout_rules.keeps_rules(result) }
+  claim if succeeds {
+    if callout_rules.is_old_news(before, id, state) {
+      identical(result, before)
+    } else {
+      callout_rules.is_recorded(before, result, id, state)
+    }
+  }
+
+  // Only `pause` can make the repair fail.
+  claim if callout_rules.is_valid(before, id, state) {
+    succeeds or repair.mend failed
+  } else {
+    fails
+  }
 
   if not before.tree.contacts.has(id) { fail Refusal.unknown_contact }
   was = before.state_of(id)
@@ -28,13 +46,23 @@ pub fn after_report<E>(
 
   var after = copy before
   record(edit after, id, state)
-  mended = repair.mend(before.tree, remaining(after), pause, before.warned(), after.warned())
+  left = remaining(after)
+  proof fewer_calls_make_no_circle(before.tree, left)
+  mended = repair.mend(before.tree, left, pause, before.warned(), after.warned())
   take_callers(edit after.tree, mended)
+  prove is_left_of(after, mended)
+  proof keeps_rules_of_what_is_left(after, mended)
   after
 }
 
 // It leaves the calls that they can no longer make for the repair.
 fn record(edit callout: CallOut, id: ContactId, state: Report) {
+  claim callout_rules.is_recorded(old callout, callout, id, state)
+  claim every other, contact in callout.tree.contacts {
+    (old callout).tree.contacts.get(other) is some(was)
+      and contact.caller == if other == id { :nobody } else { was.caller }
+  }
+
   caller = replace(edit callout.tree.contacts[id].caller, :nobody)
   if state is not :no_answer and caller is not :nobody {
     callout.spent[caller] = callout.spent_by(caller) + 1
@@ -46,6 +74,8 @@ fn record(edit callout: CallOut, id: ContactId, state: Report) {
 // The tree that's left to mend. Those who didn't answer are gone from it, and each limit is the
 // number of calls that its owner may still make.
 fn remaining(callout: CallOut) -> Tree {
+  claim is_left_of(callout, result)
+
   var tree = copy callout.tree
   tree.center.call_limit -= callout.spent_by(:center)
   tree.contacts.retain((id, _) => callout.state_of(id) is not :no_answer)
@@ -61,6 +91,11 @@ fn remaining(callout: CallOut) -> Tree {
 }
 
 fn take_callers(edit tree: Tree, mended: Tree) {
+  claim tree.differs_only_in_callers(old tree)
+  claim every id, contact in tree.contacts {
+    contact.caller == if mended.contacts.get(id) is some(kept) { kept.caller } else { :nobody }
+  }
+
   for id, edit contact in tree.contacts {
     contact.caller = mended.contacts.get(id)?.caller else :nobody
   }
