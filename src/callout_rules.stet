@@ -65,3 +65,54 @@ pub spec fn is_recorded(before: CallOut, after: CallOut, id: ContactId, state: S
       after.spent_by(caller) == before.spent_by(caller) + Int(is_spent)
     }
 }
+
+// Each of these is to call the next. The first has the warning, or the center is to call them.
+pub spec fn is_chain(callout: CallOut, chain: [ContactId]) -> Bool {
+  every at, id in chain {
+    callout.tree.contacts.get(id) is some(contact)
+      and if at == 0 {
+        contact.caller is :center or callout.state_of(id) is :warned | :stopped
+      } else {
+        contact.caller == :contact(chain[at - 1])
+      }
+  }
+}
+
+// Nobody who is waiting is cut off while someone who is reached, and shares a language, could make
+// one more call.
+pub spec fn wastes_no_call(callout: CallOut, rounds: Map<ContactId, Int>) -> Bool {
+  every id, contact in callout.tree.contacts {
+    if callout.state_of(id) is :waiting and not rounds.has(id) {
+      every caller: Caller {
+        not (rules.could_call(callout.tree, rounds, caller, contact)
+          and has_call_to_spare(callout, caller))
+      }
+    }
+  }
+}
+
+pub spec fn has_call_to_spare(callout: CallOut, caller: Caller) -> Bool {
+  spec calls = callout.spent_by(caller) + rules.calls_made(callout.tree, caller)
+  match caller {
+    :nobody => false
+    :center => calls < callout.tree.center.call_limit
+    :contact(id) => callout.state_of(id) is :waiting | :warned
+      and callout.tree.contacts.get(id) is some(contact)
+      and calls < contact.details.call_limit
+  }
+}
+
+// A report costs nobody their warning, unless their chain ran through someone who has now stopped,
+// or didn't answer.
+pub spec fn keeps_other_chains(
+  before: CallOut,
+  id: ContactId,
+  state: State,
+  rounds: Map<ContactId, Int>,
+) -> Bool {
+  every chain: List<ContactId> {
+    if is_chain(before, chain) and (state is :warned or not chain.has(id)) {
+      every member in chain { rounds.has(member) }
+    }
+  }
+}

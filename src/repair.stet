@@ -2,7 +2,7 @@
 
 import ./draft { Draft, Node, Person }
 import ./rules
-import ./tree { ContactId, Tree }
+import ./tree { ContactId, Tree, are_depths_from }
 
 // A caller from another district is chosen over a local one only if the warning would arrive more
 // than this many rounds sooner. The center is local to everyone.
@@ -23,17 +23,14 @@ pub fn mend<E>(
   claim if succeeds { rules.keeps_limits(result) and rules.keeps_languages(result) }
   claim if succeeds and rules.has_no_circle(old edited) { rules.has_no_circle(result) }
 
-  // Nobody whose chain still works is cut off.
-  claim if succeeds and result.rounds(warned) returns rounds {
-    every chain: List<ContactId> {
-      if rules.chain_works(old edited, chain) or rules.chain_works_from(old edited, warned, chain) {
-        every id in chain { rounds.has(id) }
+  // Nobody whose chain still works is cut off, and no call that could reach someone is left free.
+  claim if succeeds {
+    every rounds: Map<ContactId, Int> {
+      if are_depths_from(result, :center, warned, rounds) {
+        rules.reaches_working_chains(old edited, warned, rounds)
+          and rules.wastes_no_call(result, rounds)
       }
     }
-  }
-
-  claim if succeeds and result.rounds(warned) returns rounds {
-    rules.wastes_no_call(result, rounds)
   }
 
   var plan = Draft(before, edited, were_warned, warned)
@@ -54,14 +51,20 @@ pub fn mend<E>(
   proof draft.tree_keeps_limits(plan, edited)
   proof draft.tree_keeps_languages(plan, edited)
   proof draft.tree_gains_no_circle(plan, old edited, edited)
-  proof if edited.rounds(warned) returns rounds {
-    draft.tree_has_rounds(plan, edited, warned, rounds)
-    draft.tree_wastes_no_call(plan, edited, warned, rounds)
-  }
 
   // Those whom the unfit calls didn't cut off are reached at the end.
   prove every id: ContactId {
     if start.reaches(old edited, id) { plan.reaches(edited, id) }
+  }
+
+  prove every rounds: Map<ContactId, Int> {
+    if are_depths_from(edited, :center, warned, rounds) {
+      rules.reaches_working_chains(old edited, warned, rounds)
+        and rules.wastes_no_call(edited, rounds)
+    }
+  } by {
+    draft.tree_has_rounds(plan, edited, warned, rounds)
+    draft.tree_wastes_no_call(plan, edited, warned, rounds)
   }
 
   edited

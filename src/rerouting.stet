@@ -6,7 +6,7 @@ import ./callout { CallOut, Report }
 import ./callout_rules
 import ./repair
 import ./rules
-import ./tree { Caller, ContactId, Tree }
+import ./tree { Caller, ContactId, Tree, are_depths_from }
 
 // In the order that they're checked.
 pub table Refusal | status: u16 | message: Literal {
@@ -32,6 +32,12 @@ pub fn after_report<E>(
     }
   }
 
+  claim if succeeds and result.tree.rounds(result.warned()) returns rounds {
+    callout_rules.is_old_news(before, id, state)
+      or (callout_rules.keeps_other_chains(before, id, state, rounds)
+        and callout_rules.wastes_no_call(result, rounds))
+  }
+
   // Only `pause` can make the repair fail.
   claim if callout_rules.is_valid(before, id, state) {
     succeeds or repair.mend failed
@@ -46,18 +52,28 @@ pub fn after_report<E>(
 
   var after = copy before
   record(edit after, id, state)
-  left = remaining(after)
+  spec recorded = after
+  (left, warned) = (remaining(after), after.warned())
+  spec unmended = left
   proof fewer_calls_make_no_circle(before.tree, left)
-  mended = repair.mend(before.tree, left, pause, before.warned(), after.warned())
+  mended = repair.mend(before.tree, left, pause, before.warned(), warned)
   take_callers(edit after.tree, mended)
   prove is_left_of(after, mended)
   proof keeps_rules_of_what_is_left(after, mended)
+  proof if after.tree.rounds(after.warned()) returns rounds {
+    prove are_depths_from(mended, :center, warned, rounds)
+    calls_still_work(before, recorded, unmended, id, state)
+    other_chains_are_kept(before, unmended, id, state, warned, rounds)
+    wastes_no_call_of_what_is_left(after, mended, rounds)
+  }
+
   after
 }
 
 // It leaves the calls that they can no longer make for the repair.
 fn record(edit callout: CallOut, id: ContactId, state: Report) {
   claim callout_rules.is_recorded(old callout, callout, id, state)
+  claim if callout_rules.keeps_limits(old callout) { callout_rules.keeps_limits(callout) }
   claim every other, contact in callout.tree.contacts {
     (old callout).tree.contacts.get(other) is some(was)
       and contact.caller == if other == id { :nobody } else { was.caller }

@@ -127,6 +127,18 @@ pub spec fn chain_works_from(tree: Tree, warned: Set<ContactId>, chain: [Contact
     }
 }
 
+pub spec fn reaches_working_chains(
+  tree: Tree,
+  warned: Set<ContactId>,
+  rounds: Map<ContactId, Int>,
+) -> Bool {
+  every chain: List<ContactId> {
+    if chain_works(tree, chain) or chain_works_from(tree, warned, chain) {
+      every id in chain { rounds.has(id) }
+    }
+  }
+}
+
 pub spec fn has_working_call(tree: Tree, id: ContactId) -> Bool {
   contact = tree.contacts.get(id) else return false
   understands_caller(tree, contact) and match contact.caller {

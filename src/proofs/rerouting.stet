@@ -77,3 +77,115 @@ proof fn keeps_rules_of_what_is_left(callout: CallOut, left: Tree) {
   prove callout_rules.respects_states(callout)
   prove callout_rules.keeps_limits(callout)
 }
+
+proof fn wastes_no_call_of_what_is_left(callout: CallOut, left: Tree, rounds: Map<ContactId, Int>) {
+  require is_left_of(callout, left), rules.wastes_no_call(left, rounds)
+  claim callout_rules.wastes_no_call(callout, rounds)
+
+  prove every id, contact in callout.tree.contacts {
+    if callout.state_of(id) is :waiting and not rounds.has(id) {
+      every caller: Caller {
+        not (rules.could_call(callout.tree, rounds, caller, contact)
+          and callout_rules.has_call_to_spare(callout, caller))
+      }
+    }
+  } by {
+    prove every caller: Caller {
+      if rules.could_call(callout.tree, rounds, caller, contact)
+          and callout_rules.has_call_to_spare(callout, caller) {
+        left.contacts.get(id) is some(kept) and rules.could_call(left, rounds, caller, kept)
+      }
+    } by {
+      counts_no_more_calls(callout.tree, left, caller)
+    }
+  }
+}
+
+// Every call works as it did, but the one to this contact, and any that they can no longer make.
+spec fn keeps_other_calls(before: CallOut, left: Tree, id: ContactId, state: Report) -> Bool {
+  every other, was in before.tree.contacts {
+    if other != id
+        and was.caller is not :nobody
+        and (state is :warned or was.caller != :contact(id)) {
+      left.contacts.get(other) is some(kept)
+        and kept.caller == was.caller
+        and rules.has_working_call(left, other)
+    }
+  }
+}
+
+proof fn calls_still_work(
+  before: CallOut,
+  recorded: CallOut,
+  left: Tree,
+  id: ContactId,
+  state: Report,
+) {
+  require callout_rules.keeps_rules(before), callout_rules.is_recorded(before, recorded, id, state)
+  require callout_rules.keeps_limits(recorded), is_left_of(recorded, left)
+  require every other, contact in recorded.tree.contacts {
+    before.tree.contacts.get(other) is some(was) and (other == id or contact.caller == was.caller)
+  }
+
+  claim keeps_other_calls(before, left, id, state)
+
+  prove every caller: Caller {
+    caller is :nobody or rules.calls_made(left, caller) <= rules.calls_made(recorded.tree, caller)
+  } by {
+    if caller is not :nobody { counts_no_more_calls(recorded.tree, left, caller) }
+  }
+}
+
+proof fn other_chains_are_kept(
+  before: CallOut,
+  left: Tree,
+  id: ContactId,
+  state: Report,
+  warned: Set<ContactId>,
+  rounds: Map<ContactId, Int>,
+) {
+  require keeps_other_calls(before, left, id, state),
+    rules.reaches_working_chains(left, warned, rounds)
+  require every other, _ in before.tree.contacts {
+    if (if other == id { state } else { before.state_of(other) }) is :warned | :stopped {
+      warned.has(other) and left.contacts.has(other)
+    }
+  }
+
+  claim callout_rules.keeps_other_chains(before, id, state, rounds)
+
+  prove every chain: List<ContactId> {
+    if callout_rules.is_chain(before, chain) and (state is :warned or not chain.has(id)) {
+      every at in 0..chain.size { rounds.has(chain[at]) }
+    }
+  } by {
+    prove every at in 0..chain.size { rounds.has(chain[at]) } by {
+      end_is_reached(left, warned, rounds, chain[..at + 1])
+    }
+  }
+}
+
+// The part of a chain that matters begins at its last member who is warned, or else at the center.
+proof fn end_is_reached(
+  left: Tree,
+  warned: Set<ContactId>,
+  rounds: Map<ContactId, Int>,
+  chain: [ContactId],
+) {
+  require rules.reaches_working_chains(left, warned, rounds), chain.size > 0
+  require every at, id in chain {
+    left.contacts.get(id) is some(contact)
+      and (warned.has(id)
+        or (rules.has_working_call(left, id)
+          and contact.caller == if at == 0 { :center } else { :contact(chain[at - 1]) }))
+  }
+
+  claim rounds.has(chain[chain.size - 1])
+
+  if chain.find_last_where(id => warned.has(id)) is some(start) {
+    prove rules.chain_works_from(left, warned, chain[start..])
+    prove chain[start..][chain.size - 1 - start] == chain[chain.size - 1]
+  } else {
+    prove rules.chain_works(left, chain)
+  }
+}
