@@ -19,6 +19,10 @@ import ./store
 import ./tree { ContactId, Name }
 
 pub fn add_routes(edit router: http.Router<Login>) {
+  // A call-out neither changes the standing tree, nor takes its lock.
+  claim never uses store.save
+  claim never uses store.take_turn
+
   router.change_after("POST /callouts", copy_tree, start)
   router.change("POST /callouts/:id/reports", report)
   router.change("POST /callouts/:id/close", close)
@@ -45,12 +49,16 @@ fn copy_tree(_: Officer, take _key: http.CallKey, new: NewCallOut) -> Opening {
 }
 
 fn start(officer: Officer, edit tx: Tx, opening: Opening) -> Created<Summary> {
+  claim if succeeds { Officer.hold_token returned _ }
+
   heading = callout_store.add(edit tx, opening.name, opening.revision, opening.callout)
   officer.hold_token(edit tx)
   Created(Summary(heading))
 }
 
 fn close(officer: Officer, edit tx: Tx, id: CallOutId) -> Summary {
+  claim if succeeds { Officer.hold_token returned _ }
+
   heading = callout_store.close(edit tx, id) else fail refuse(:unknown_callout)
   officer.hold_token(edit tx)
   Summary(heading)
@@ -60,6 +68,20 @@ data NewReport is Json { contact_id: ContactId, state: Report }
 
 // Records a report, mends the call-out and saves it.
 fn report(officer: Officer, edit tx: Tx, id: CallOutId, new: NewReport) -> Outcome {
+  claim if succeeds {
+    Officer.hold_token returned _ and callout_store.save returned _
+  }
+
+  // What's saved is this report of the locked call-out, mended, and only while it's open.
+  claim before callout_store.save(_, held, saved) {
+    held.saved.heading.is_open
+      and last rerouting.after_report(from, contact_id, state, _) returned mended
+      and identical(from, held.saved.callout)
+      and contact_id == new.contact_id
+      and state == new.state
+      and identical(mended, saved)
+  }
+
   locked = callout_store.lock(edit tx, id) else fail refuse(:unknown_callout)
   if not locked.saved.heading.is_open { fail refuse(:callout_closed) }
 

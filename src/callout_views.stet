@@ -4,6 +4,7 @@ import format { Flat }
 import json { Json }
 import server/row_ids
 import ./callout { CallOut, State }
+import ./callout_rules
 import ./changes { Reassignment }
 import ./coverage { Gap }
 import ./sheets { Sheet }
@@ -20,6 +21,14 @@ pub data ContactView {
 pub ContactView is Json { writes_null = true }
 
 pub fn contacts(callout: CallOut) -> List<ContactView> {
+  claim result.size == callout.tree.contacts.size and every at, view in result {
+    view.id == callout.tree.contacts.key_at(at)
+      and view.details.value == callout.tree.contacts.value_at(at).details
+      and view.caller == callout.tree.contacts.value_at(at).caller
+      and view.state == callout.state_of(view.id)
+      and view.rounds_left == callout.tree.rounds(callout.warned()).get(view.id)
+  }
+
   rounds = callout.tree.rounds(callout.warned())
   callout.tree.contacts.map((id, contact) => ContactView {
     id,
@@ -46,8 +55,23 @@ pub fn villages(callout: CallOut) -> List<VillageView> {
 // The officer has to ring a sheet's holder, so it has their phones, unless it's the center's.
 pub data SheetView is Json { sheet: Flat<Sheet>, phones: Phones? }
 
+spec fn SheetView.has_call(self, caller: Caller, id: ContactId) -> Bool {
+  @sheet.value.caller == caller and any call in @sheet.value.calls { call.id == id }
+}
+
 // The calls still to be made.
 pub fn call_sheets(callout: CallOut) -> List<SheetView> {
+  claim result.map(view => view.sheet.value) == sheets.sheets_of(callout.tree).values()
+  claim every id, contact in callout.tree.contacts {
+    contact.caller is :nobody or any view in result { view.has_call(contact.caller, id) }
+  }
+
+  claim every view in result {
+    if view.sheet.value.caller is :contact(id) {
+      callout.tree.contacts.get(id) is some(holder) and view.phones == holder.details.phones
+    }
+  }
+
   sheets.sheets_of(callout.tree).map((caller, sheet) => SheetView {
     sheet: Flat(sheet),
     phones: if caller is :contact(id) { callout.tree.contacts[id].details.phones } else { none },
@@ -56,6 +80,27 @@ pub fn call_sheets(callout: CallOut) -> List<SheetView> {
 
 // Those who didn't answer have no caller, so they're on the tree's gap list, for another reason.
 pub fn gaps(callout: CallOut) -> List<Gap> {
+  // Everyone has the warning, has a chain from the center or from someone who has it, or is listed.
+  claim every id, _ in callout.tree.contacts {
+    callout.tree.rounds(callout.warned()).has(id) != any gap in result { gap.id == id }
+  }
+
+  claim result.all_distinct(gap => gap.id) and every gap in result {
+    callout.tree.contacts.get(gap.id) is some(contact)
+      and gap.details.value == contact.details
+      and gap.caller == contact.caller
+      and (gap.reason is :no_answer) == (callout.state_of(gap.id) is :no_answer)
+  }
+
+  // A silent phone is never taken for one that will be reached.
+  claim if callout_rules.keeps_rules(callout) {
+    every id, _ in callout.tree.contacts {
+      if callout.state_of(id) is :no_answer {
+        any gap in result { gap.id == id }
+      }
+    }
+  }
+
   coverage.gaps(callout.tree, callout.warned()).map(gap => {
     if callout.state_of(gap.id) is :no_answer { Gap { ..gap, reason: :no_answer } } else { gap }
   })
@@ -72,6 +117,16 @@ pub data Outcome is Json {
 pub Outcome is row_ids.Searchable { skip sheets }
 
 pub fn Outcome.new(before: CallOut, after: CallOut) -> Outcome {
+  // Nobody who is still waiting gets a new caller without the officer getting that caller's sheet.
+  claim every id, contact in after.tree.contacts {
+    if after.state_of(id) is :waiting
+        and contact.caller is not :nobody
+        and before.tree.contacts.get(id) is some(was)
+        and was.caller != contact.caller {
+      any view in result.sheets { view.has_call(contact.caller, id) }
+    }
+  }
+
   reassigned = changes.reassignments(before.tree, after.tree)
     .filter(each => after.state_of(each.contact_id) is :waiting)
   cut_off = changes.newly_cut_off(before.tree, after.tree, before.warned(), after.warned())
