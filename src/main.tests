@@ -1560,3 +1560,35 @@ test "a body that's too large is refused after the caller's checks, as it would 
     expect statuses == [401, 403, 413]
   })
 }
+
+test "a report that's waiting for its turn is refused if its token ends meanwhile" {
+  with_callout(officer => {
+    before = stored_callout(1)
+    (_, reply) = tasks.all(
+      () => hold_the_lock_of(1, () => {
+        wait(1s)
+        expect admin().delete("/accounts/2").status() == 204
+      }),
+      () => {
+        wait(100ms)
+        report(officer, ana, "warned")
+      },
+    )
+
+    expect refusal(reply) == "401 token_ended" and stored_callout(1) == before
+  })
+}
+
+test "the database refuses a call-out's rows that break a rule" {
+  with_callout(_ => {
+    with db.Pool = db.new_pool(), db.Db = test_db.of_scene() {
+      bad_writes: List<(Sql, Str)> = [
+        ("update callout set spent = 3", "center_spends_within_limit"),
+        ("update callout_contact set spent = 1 where id = 4", "contact_spends_within_limit"),
+        ("update callout_contact set state = 'warned'", "only_waiting_are_called"),
+        ("update callout_contact set center_id = 1", "copy_has_one_caller"),
+      ]
+      for (statement, rule) in bad_writes { expect refusal_of(statement).contains(rule) }
+    }
+  })
+}
