@@ -110,7 +110,6 @@ proof fn callees_are_counted(people: [Person], caller: Node) {
   spec called = range_list(0, people.size).filter(node => people[node].caller == caller)
   spec listed = people[caller].callees.map(callee => Int(callee))
   pigeonhole(called, node => node, listed)
-  prove listed.all_distinct(node => node)
   prove every node in listed { called.has(node) } by {
     prove range_list(0, people.size)[node] == node
   }

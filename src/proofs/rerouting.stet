@@ -31,10 +31,6 @@ spec fn has_calls_of(tree: Tree, other: Tree) -> Bool {
 proof fn fewer_calls_make_no_circle(tree: Tree, fewer: Tree) {
   require has_calls_of(tree, fewer), rules.has_no_circle(tree)
   claim rules.has_no_circle(fewer)
-
-  prove every group: List<ContactId> {
-    if rules.call_each_other(fewer, group) { rules.call_each_other(tree, group) }
-  }
 }
 
 proof fn counts_no_more_calls(tree: Tree, fewer: Tree, caller: Caller) {
@@ -184,8 +180,7 @@ proof fn end_is_reached(
 
   if chain.find_last_where(id => warned.has(id)) is some(start) {
     prove rules.chain_works_from(left, warned, chain[start..])
-    prove chain[start..][chain.size - 1 - start] == chain[chain.size - 1]
   } else {
-    prove rules.chain_works(left, chain)
+    prove rules.chain_works(left, chain)  // The prover doesn't need this, but it's the other case.
   }
 }
