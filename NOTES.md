@@ -58,3 +58,4 @@
 - In a call-out, `call_limit` is always the limit that was copied, and the `caller` of anyone who isn't waiting is `"nobody"`.
 - A village is reached in a call-out once any of its contacts is warned or stopped.
 - A report with a bad body, such as the state `waiting`, gets 400 before its other refusals.
+- A change that hasn't had its turn within 30 s gets 503, and isn't made.
