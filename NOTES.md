@@ -2,7 +2,7 @@
 
 ## Open questions about the spec
 
-- Should old call-outs ever be deleted? For now each is kept for good, with its copy of everyone's names and phones, even of those who have since been removed from the tree.
+- May an undo's repair move a rerouted call back, if that closes a gap? Say the center's only call went to Ana's callee when Ana didn't answer, and nobody else can ring Ana. For now the repair makes room as it always does, so the center rings Ana and she rings her callee again. Otherwise she would stay on the gap list.
 
 ## Rules that must always hold
 
@@ -22,6 +22,9 @@
 14. In a call-out, everyone has been reported warned or stopped, has one chain from the center or from someone warned, or is on its gap list.
 15. In a call-out, no call is left to someone who stopped or didn't answer, or to a pair who share no language. Nobody's spent and remaining calls together exceed their limit.
 16. A call-out never changes the standing tree, its sheets or its revision, and never waits for a change to them. Later edits don't reach it.
+17. A call-out is the record of a warning, so it's kept for good, with its names and phones.
+18. Taking back one person's reports changes nobody else's state.
+19. An undo gives back no spent call except the one that was spent on that person, and gives that back only once.
 
 ## Other rules
 
@@ -52,10 +55,15 @@
 - A read that's already under way may finish after its token ends.
 - The first admin's account can't be removed, and its only token is `ADMIN_TOKEN`. To end that one, change the setting.
 - A call-out copies the last revision that was saved, so it leaves out a change that's still under way.
-- A report's repair follows the rules above, with rounds counted from the center or from anyone who is warned. So a working call isn't changed just because someone warned could make it sooner, and only the center is local to every district.
-- A call is spent when its callee is reported `warned` or `stopped`, even if the caller is still waiting or cut off. It stays spent if that caller doesn't answer and is warned later.
-- Nobody goes back to `waiting`, so someone who didn't answer is given no new caller, and a mistaken `warned` or `stopped` can't be undone.
+- The repair after a report or an undo follows the rules above, with rounds counted from the center or from anyone who is warned. So a working call isn't changed just because someone warned could make it sooner, and only the center is local to every district.
+- A call is spent when its callee is reported `warned` or `stopped`, even if the caller is still waiting or cut off. It stays spent if that caller doesn't answer and is warned later, or if that caller's own reports are taken back.
+- Only an undo makes someone `waiting` again. Until then, someone who didn't answer is given no new caller.
+- An undo returns someone to their last caller, unless that would break rule 14 or 15: the caller has since stopped, didn't answer, has no call to spare, or is now in that person's own branch. Then the repair looks for a caller as it does for anyone, and a spent call is still given back.
+- After an undo, the repair may move anyone to close a gap, including the person whose reports were taken back. So one whose last caller is cut off gets another if they can.
+- Someone who didn't answer and was warned later goes back to the caller whom they didn't answer. No call was spent on them, so none is given back.
+- A report that was saved before undo existed has no record of its caller. So taking it back gives back no call.
+- An undo's `cut_off` has only those who are newly on the gap list. So it leaves out someone who didn't answer, and still can't be reached.
 - In a call-out, `call_limit` is always the limit that was copied, and the `caller` of anyone who isn't waiting is `"nobody"`.
 - A village is reached in a call-out once any of its contacts is warned or stopped.
-- A report with a bad body, such as the state `waiting`, gets 400 before its other refusals.
+- A report or an undo with a bad body, such as a report of `waiting`, gets 400 before its other refusals.
 - A change that hasn't had its turn within 30 s gets 503, and isn't made.
