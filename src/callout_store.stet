@@ -14,13 +14,25 @@ pub data Heading is Row { id: CallOutId, name: Name, is_open: Bool, revision: In
 
 // `spent` counts the center's calls.
 data CallOutRow is Row { heading: Heading, center: Center, spent: Size }
-CallOutRow is tables.Shared { name = "callout" }
+
+CallOutRow is tables.Shared {
+  name = "callout"
+  fixed = ["name"]
+}
 
 data VillageCopy is Row { callout_id: CallOutId, id: VillageId, village: Village }
-VillageCopy is tables.Shared { name = "callout_village" }
+
+VillageCopy is tables.Shared {
+  name = "callout_village"
+  fixed = ["name"]
+}
 
 data ContactCopy is Row { callout_id: CallOutId, record: ContactRow, state: State, spent: Size }
-ContactCopy is tables.Shared { name = "callout_contact" }
+
+ContactCopy is tables.Shared {
+  name = "callout_contact"
+  fixed = ["name", "phones"]
+}
 
 fn ContactCopy.new(callout_id: CallOutId, callout: CallOut, id: ContactId) -> ContactCopy {
   ContactCopy {

@@ -176,5 +176,10 @@ pub Migrations is db.Schema {
           constraint contact_spends_within_limit check (spent between 0 and call_limit))
         """,
     ),
+
+    // A call-out is the record of a warning, so it's kept for good.
+    db_rules.on_delete("callout_is_kept", "callout", "false"),
+    db_rules.on_delete("callout_village_is_kept", "callout_village", "false"),
+    db_rules.on_delete("callout_contact_is_kept", "callout_contact", "false"),
   ]
 }

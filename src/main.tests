@@ -8,7 +8,8 @@ import tasks
 import server/access_test { Customer }
 import server/db { Schema }
 import server/scenarios {
-  PeerResponse, Reply, TestClient, anonymous, as_user, becomes_true, kill, set_peer, start, wait,
+  PeerResponse, Reply, TestClient, anonymous, as_user, becomes_true, kill, move_clock, set_peer,
+  start, wait,
 }
 import server/test_db
 import ./callout { CallOut, CallOutId, Report, State }
@@ -1164,6 +1165,22 @@ test "a call-out keeps the phones, villages and gaps that it copied, whatever is
   })
 }
 
+test "a closed call-out is kept for years, with the names and phones of those who have left" {
+  with_callout(officer => {
+    _ = (report(officer, ana, "warned"), officer.post("/callouts/1/close", ""))
+    record = officer.get("/callouts/1").body
+    expect admin().delete("/contacts/{ana}").status() == 200
+    expect admin().delete("/accounts/2").status() == 204
+    expect admin().delete("/callouts/1").status() == 405
+
+    kill()
+    move_clock(24h * 365 * 10)
+    start([])
+    wait(1m)
+    expect admin().get("/callouts/1").body == record
+  })
+}
+
 test "a call-out can be started before the tree has anything in it" {
   with_server(() => {
     expect admin().post("/callouts", `{"name":"Drill"}`).status() == 201
@@ -1587,8 +1604,19 @@ test "the database refuses a call-out's rows that break a rule" {
         ("update callout_contact set spent = 1 where id = 4", "contact_spends_within_limit"),
         ("update callout_contact set state = 'warned'", "only_waiting_are_called"),
         ("update callout_contact set center_id = 1", "copy_has_one_caller"),
+        ("delete from callout_village", "callout_village_is_kept"),
+        ("delete from callout_contact", "callout_contact_is_kept"),
       ]
       for (statement, rule) in bad_writes { expect refusal_of(statement).contains(rule) }
+    }
+  })
+}
+
+test "the database refuses to delete even an empty call-out" {
+  with_server(() => {
+    _ = admin().post("/callouts", `{"name":"Drill"}`)
+    with db.Pool = db.new_pool(), db.Db = test_db.of_scene() {
+      expect refusal_of("delete from callout").contains("callout_is_kept")
     }
   })
 }
