@@ -12,15 +12,24 @@ pub State is Json, Row
 
 pub type Report = State where it is not :waiting, "must be warned, stopped or no_answer"
 
+// The call that was to reach someone when they were last waiting. Their state doesn't say whether
+// it was spent, since they may have missed it and been warned later.
+pub data LastCall { caller: Caller = :nobody, is_spent: Bool = false }
+
 // The tree's callers are just the calls still to be made. Its details never change.
 pub data CallOut {
   tree: Tree,
-  states: Map<ContactId, State> = Map(),  // Those who are waiting are left out,
-  spent: Map<Caller, Size> = Map(),       // and so are those who have spent no call.
+  states: Map<ContactId, State> = Map(),         // Those who are waiting are left out,
+  spent: Map<Caller, Size> = Map(),              // and so are those who have spent no call.
+  last_calls: Map<ContactId, LastCall> = Map(),  // For those who were reported while they had one.
 }
 
 pub fn CallOut.state_of(self, id: ContactId) -> State { @states.get(id) else :waiting }
 pub fn CallOut.spent_by(self, caller: Caller) -> Size { @spent.get(caller) else 0 }
+
+pub fn CallOut.last_call_to(self, id: ContactId) -> LastCall {
+  @last_calls.get(id) else LastCall {}
+}
 
 // Those who have the warning, whether or not they've stopped.
 pub fn CallOut.warned(self) -> Set<ContactId> {

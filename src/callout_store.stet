@@ -4,7 +4,7 @@ import sql { Row }
 import server/db { Tx }
 import server/row
 import server/tables
-import ./callout { CallOut, CallOutId, State }
+import ./callout { CallOut, CallOutId, LastCall, State }
 import ./callout_rules
 import ./store { ContactRow }
 import ./tree { Caller, Center, ContactId, Name, Tree, Village, VillageId }
@@ -27,7 +27,39 @@ VillageCopy is tables.Shared {
   fixed = ["name"]
 }
 
-data ContactCopy is Row { callout_id: CallOutId, record: ContactRow, state: State, spent: Size }
+data LastCallRow is Row {
+  last_caller_is_center: Bool,
+  last_caller_id: ContactId?,
+  last_call_is_spent: Bool,
+}
+
+fn LastCallRow.new(call: LastCall) -> LastCallRow {
+  claim result.call() == call
+
+  LastCallRow {
+    last_caller_is_center: call.caller is :center,
+    last_caller_id: if call.caller is :contact(id) { id } else { none },
+    last_call_is_spent: call.is_spent,
+  }
+}
+
+fn LastCallRow.call(self) -> LastCall {
+  LastCall {
+    caller: match @last_caller_id {
+      some(id) => :contact(id)
+      none => if @last_caller_is_center { :center } else { :nobody }
+    },
+    is_spent: @last_call_is_spent,
+  }
+}
+
+data ContactCopy is Row {
+  callout_id: CallOutId,
+  record: ContactRow,
+  state: State,
+  spent: Size,
+  last: LastCallRow,
+}
 
 ContactCopy is tables.Shared {
   name = "callout_contact"
@@ -40,6 +72,7 @@ fn ContactCopy.new(callout_id: CallOutId, callout: CallOut, id: ContactId) -> Co
     record: ContactRow(id, callout.tree.contacts[id]),
     state: callout.state_of(id),
     spent: callout.spent_by(:contact(id)),
+    last: LastCallRow(callout.last_call_to(id)),
   }
 }
 
@@ -95,6 +128,8 @@ pub fn load(edit tx: Tx, id: CallOutId) -> Saved? {
   for each in contacts {
     if each.state != :waiting { callout.states[each.record.id] = each.state }
     if each.spent != 0 { callout.spent[:contact(each.record.id)] = each.spent }
+    last_call = each.last.call()
+    if last_call.caller is not :nobody { callout.last_calls[each.record.id] = last_call }
   }
 
   Saved { heading: top.heading, callout }
@@ -109,7 +144,7 @@ pub fn lock(edit tx: Tx, id: CallOutId) -> Locked? {
   Locked { saved: try load(edit tx, id) }
 }
 
-// Writes the callers, states and spent calls that differ.
+// Writes the callers, states, spent calls and last calls that differ.
 pub fn save(edit tx: Tx, locked: Locked, after: CallOut) {
   proved require callout_rules.keeps_rules(after)
 
@@ -121,10 +156,17 @@ pub fn save(edit tx: Tx, locked: Locked, after: CallOut) {
   changed = after.tree.contacts.keys().filter(id => progress(before, id) != progress(after, id))
   _ = tx.insert_all(ContactCopy.rows(), changed.map(id => ContactCopy(callout_id, after, id)), """
     (callout_id, id) do update set center_id = excluded.center_id, caller_id = excluded.caller_id,
-      state = excluded.state, spent = excluded.spent
+      state = excluded.state, spent = excluded.spent,
+      last_caller_is_center = excluded.last_caller_is_center,
+      last_caller_id = excluded.last_caller_id, last_call_is_spent = excluded.last_call_is_spent
     """)
 }
 
-fn progress(callout: CallOut, id: ContactId) -> (Caller, State, Size) {
-  (callout.tree.contacts[id].caller, callout.state_of(id), callout.spent_by(:contact(id)))
+fn progress(callout: CallOut, id: ContactId) -> (Caller, State, Size, LastCall) {
+  (
+    callout.tree.contacts[id].caller,
+    callout.state_of(id),
+    callout.spent_by(:contact(id)),
+    callout.last_call_to(id),
+  )
 }

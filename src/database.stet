@@ -181,5 +181,22 @@ pub Migrations is db.Schema {
     db_rules.on_delete("callout_is_kept", "callout", "false"),
     db_rules.on_delete("callout_village_is_kept", "callout_village", "false"),
     db_rules.on_delete("callout_contact_is_kept", "callout_contact", "false"),
+
+    // Earlier reports are left as if there had been no caller, so their rows need no check.
+    db.step(
+      "add_last_call",
+      """
+        alter table callout_contact
+          add last_caller_is_center boolean not null default false,
+          add last_caller_id bigint,
+          add last_call_is_spent boolean not null default false,
+          add constraint only_reported_have_a_last_caller
+            check (last_caller_is_center::int + (last_caller_id is not null)::int
+              <= (state <> 'waiting')::int) not valid,
+          add constraint spent_call_had_a_caller
+            check (not last_call_is_spent or last_caller_is_center or last_caller_id is not null)
+            not valid
+        """,
+    ),
   ]
 }

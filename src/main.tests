@@ -1604,6 +1604,8 @@ test "the database refuses a call-out's rows that break a rule" {
         ("update callout_contact set spent = 1 where id = 4", "contact_spends_within_limit"),
         ("update callout_contact set state = 'warned'", "only_waiting_are_called"),
         ("update callout_contact set center_id = 1", "copy_has_one_caller"),
+        ("update callout_contact set last_caller_id = 1", "only_reported_have_a_last_caller"),
+        ("update callout_contact set last_call_is_spent = true", "spent_call_had_a_caller"),
         ("delete from callout_village", "callout_village_is_kept"),
         ("delete from callout_contact", "callout_contact_is_kept"),
       ]

@@ -2,7 +2,7 @@
 
 part proofs/rerouting
 
-import ./callout { CallOut, Report }
+import ./callout { CallOut, LastCall, Report }
 import ./callout_rules
 import ./repair
 import ./rules
@@ -80,8 +80,10 @@ fn record(edit callout: CallOut, id: ContactId, state: Report) {
   }
 
   caller = replace(edit callout.tree.contacts[id].caller, :nobody)
-  if state is not :no_answer and caller is not :nobody {
-    callout.spent[caller] = callout.spent_by(caller) + 1
+  if caller is not :nobody {
+    is_spent = state is not :no_answer
+    if is_spent { callout.spent[caller] = callout.spent_by(caller) + 1 }
+    callout.last_calls[id] = LastCall { caller, is_spent }
   }
 
   callout.states[id] = state

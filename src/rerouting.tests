@@ -29,6 +29,15 @@ test "a call stays spent though its caller doesn't answer, and is warned later" 
   expect callers(callout.tree) == [nobody, nobody, 1, nobody]
 }
 
+test "the first report on someone keeps who was to ring them, and whether that call was spent" {
+  tree = tree_of("en", 1, [person("en", 0, center), person("en", 0, nobody)])
+  first: Report = each(State.warned, :stopped, :no_answer)
+  callout = after_reports(tree, [(2, first), (1, first), (1, each(State.warned, :stopped))])
+  expect callout.last_call_to(ContactId(1))
+    == LastCall { caller: :center, is_spent: first is not :no_answer }
+  expect callout.last_call_to(ContactId(2)) == LastCall { caller: :nobody, is_spent: false }
+}
+
 test "someone warned can call the one who was to call them" {
   tree = tree_of("en", 1, [person("en mi", 1, center), person("mi", 1, 1), person("mi", 1, 2)])
   expect callers(after_reports(tree, [(3, :warned), (1, :no_answer)]).tree) == [nobody, 3, nobody]
