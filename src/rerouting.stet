@@ -1,8 +1,9 @@
-// Records a report in a call-out, and has the repair mend the calls that are still to be made.
+// Records a report in a call-out or takes one back, and has the repair mend the calls that are
+// still to be made.
 
 part proofs/rerouting
 
-import ./callout { CallOut, LastCall, Report }
+import ./callout { CallOut, LastCall, Report, State }
 import ./callout_rules
 import ./repair
 import ./rules
@@ -52,22 +53,66 @@ pub fn after_report<E>(
 
   var after = copy before
   record(edit after, id, state)
-  spec recorded = after
+  proof fewer_calls_make_no_circle(before.tree, after.tree)
+  reroute(before, edit after, pause)
+  after
+}
+
+// Takes back every report on one contact.
+pub fn after_undo<E>(
+  before: CallOut,
+  id: ContactId,
+  pause: fn() fails E = repair.never_pause,
+) -> CallOut {
+  proved require callout_rules.keeps_rules(before)
+  claim if succeeds { callout_rules.keeps_rules(result) }
+
+  if not before.tree.contacts.has(id) { fail Refusal.unknown_contact }
+  if before.state_of(id) is :waiting { return before }
+
+  var after = copy before
+  take_back(edit after, id)
+  return_to_caller(edit after, id, before.last_call_to(id).caller)
+  reroute(before, edit after, pause)
+  after
+}
+
+// Mends a call-out in which one contact's state has changed.
+fn reroute<E>(before: CallOut, edit after: CallOut, pause: fn() fails E) {
+  proved require callout_rules.keeps_rules(before) and is_ready_to_mend(after)
+  claim succeeds or repair.mend failed
+  claim identical(after, CallOut { ..old after, tree: after.tree })
+  claim if succeeds {
+    callout_rules.keeps_rules(after) and after.tree.differs_only_in_callers(old after.tree)
+  }
+
+  claim if succeeds and after.tree.rounds(after.warned()) returns rounds {
+    callout_rules.wastes_no_call(after, rounds) and every id: ContactId {
+      if differs_only_at(before, old after, id) {
+        callout_rules.keeps_other_chains(before, id, after.state_of(id), rounds)
+      }
+    }
+  }
+
   (left, warned) = (remaining(after), after.warned())
   spec unmended = left
-  proof fewer_calls_make_no_circle(before.tree, left)
+  proof fewer_calls_make_no_circle(after.tree, left)
   mended = repair.mend(before.tree, left, pause, before.warned(), warned)
   take_callers(edit after.tree, mended)
   prove is_left_of(after, mended)
   proof keeps_rules_of_what_is_left(after, mended)
   proof if after.tree.rounds(after.warned()) returns rounds {
     prove are_depths_from(mended, :center, warned, rounds)
-    calls_still_work(before, recorded, unmended, id, state)
-    other_chains_are_kept(before, unmended, id, state, warned, rounds)
     wastes_no_call_of_what_is_left(after, mended, rounds)
+    prove every id: ContactId {
+      if differs_only_at(before, old after, id) {
+        callout_rules.keeps_other_chains(before, id, after.state_of(id), rounds)
+      }
+    } by {
+      calls_still_work(before, old after, unmended, id)
+      other_chains_are_kept(before, unmended, id, after.state_of(id), warned, rounds)
+    }
   }
-
-  after
 }
 
 // It leaves the calls that they can no longer make for the repair.
@@ -87,6 +132,22 @@ fn record(edit callout: CallOut, id: ContactId, state: Report) {
   }
 
   callout.states[id] = state
+}
+
+fn take_back(edit callout: CallOut, id: ContactId) {
+  _ = callout.states.swap_remove(id)
+  last = callout.last_calls.swap_remove(id) else return
+  if not last.is_spent { return }
+
+  callout.spent[last.caller] -= 1
+  if callout.spent[last.caller] == 0 { _ = callout.spent.swap_remove(last.caller) }
+}
+
+// The caller may since have stopped, not answered, filled their sheet, or been moved into this
+// contact's own branch. Then the contact is left for the repair, and displaces nobody.
+fn return_to_caller(edit callout: CallOut, id: ContactId, caller: Caller) {
+  callout.tree.contacts[id].caller = caller
+  if not callout_rules.is_sound(callout) { callout.tree.contacts[id].caller = :nobody }
 }
 
 // The tree that's left to mend. Those who didn't answer are gone from it, and each limit is the

@@ -1,5 +1,4 @@
 import random { Rng }
-import ./callout { State }
 import ./callout_views
 import ./rules
 import ./samples { callers, center, nobody, person, tree_of }
@@ -57,6 +56,69 @@ test "a call-out that breaks a rule is noticed" {
   expect not callout_rules.is_sound(callout)
 }
 
+// ## Undoing
+
+fn undo(callout: CallOut, id: Int) -> CallOut { after_undo(callout, ContactId(id)) }
+
+test "a missed call gives nothing back, though its callee was warned later" {
+  tree = tree_of("en", 2, [person("en", 0, center), person("en", 0, center)])
+  callout = undo(after_reports(tree, [(2, :warned), (1, :no_answer), (1, :warned)]), 1)
+  expect callers(callout.tree) == [center, nobody] and callout.spent_by(:center) == 1
+}
+
+test "a spent call is given back once, however many reports and undos follow it" {
+  tree = tree_of("en", 2, [person("en", 0, center), person("en", 0, center)])
+  callout = undo(undo(after_reports(tree, [(2, :warned), (1, :warned), (1, :stopped)]), 1), 1)
+  expect callout == after_reports(tree, [(2, :warned)])
+  expect undo(after_report(callout, ContactId(1), :no_answer), 1) == callout
+}
+
+test "nobody goes back to a caller who can't ring, but the spent call does" {
+  tree =
+    tree_of("en", 2, [person("en mi", 1, center), person("en mi", 1, center), person("mi", 0, 1)])
+  callout = undo(after_reports(tree, [(3, :warned), (1, each(State.stopped, :no_answer))]), 3)
+  expect callers(callout.tree)[2] == 2 and callout.spent_by(:contact(ContactId(1))) == 0
+}
+
+test "someone whose call has gone to another doesn't take it back, even from one who is cut off" {
+  tree = tree_of("en", 1, [
+    person("en mi", 1, center),
+    person("mi sm", 1, 1),
+    person("sm", 0, 2),
+    person("sm", 0, nobody),
+  ])
+  expect callers(undo(after_reports(tree, [(3, :no_answer)]), 3).tree) == [center, 1, nobody, 2]
+
+  var callout = after_reports(tree, [(3, :no_answer), (1, :no_answer), (3, :stopped)])
+  expect callers(undo(callout, 3).tree) == [nobody, nobody, nobody, 2]
+}
+
+test "a rerouted call is moved again only to close a gap" {
+  limit = each(0, 1)
+  tree = tree_of("en", 1, [person("en", 1, center), person("en", limit, 1)])
+  expect callers(undo(after_reports(tree, [(1, :no_answer)]), 1).tree)
+    == if limit == 1 { [2, center] } else { [center, 1] }
+}
+
+test "nobody goes back to a caller who is now in their own branch" {
+  tree = tree_of("en", 1, [person("en mi", 1, center), person("mi", 1, 1), person("mi", 1, 2)])
+  callout = undo(after_reports(tree, [(3, :warned), (1, :no_answer)]), 3)
+  expect callers(callout.tree) == [nobody, 3, nobody]
+  expect callers(undo(callout, 1).tree) == [center, 3, 1]
+}
+
+test "someone goes back to a caller who is cut off, unless another can reach them" {
+  limit = each(0, 1)
+  tree = tree_of("en", 2, [
+    person("en mi", 1, center),
+    person("mi sm", 1, 1),
+    person("sm to", 0, 2),
+    person("en to", limit, center),
+  ])
+  callout = undo(after_reports(tree, [(3, :warned), (1, :no_answer)]), 3)
+  expect callers(callout.tree) == [nobody, nobody, if limit == 1 { 4 } else { 2 }, center]
+}
+
 // ## Generated call-outs
 
 // A mended tree in two districts, with few calls to spare, and often some gaps.
@@ -84,15 +146,33 @@ test "a first report of no answer is mended just as a removal is" (seed: u8) {
 }
 
 // The ticket's rules, in their plainest form. It's told who calls whom, and works out the rest.
-data Model { tree: Tree, states: Map<ContactId, State>, spenders: List<Caller> = [] }
+data Model {
+  tree: Tree,
+  states: Map<ContactId, State>,
+  spent_calls: List<(Caller, ContactId)> = [],
+  callers_while_waiting: Map<ContactId, Caller> = Map(),
+}
 
 fn Model.record(edit self, id: ContactId, state: State) {
   if @states[id] is :stopped { return }
-  if @states[id] is :waiting and state is not :no_answer {
-    @spenders.push(@tree.contacts[id].caller)
+  if @states[id] is :waiting {
+    @callers_while_waiting[id] = @tree.contacts[id].caller
+    if state is not :no_answer { @spent_calls.push((@tree.contacts[id].caller, id)) }
   }
 
   @states[id] = state
+}
+
+fn Model.undo(edit self, id: ContactId) {
+  if @states[id] is :waiting { return }
+  @states[id] = :waiting
+  @spent_calls.retain(((_, callee)) => callee != id)
+  @tree.contacts[id].caller = @callers_while_waiting[id]
+  if not @is_allowed() { @tree.contacts[id].caller = :nobody }
+}
+
+fn Model.spent_by(self, caller: Caller) -> Int {
+  @spent_calls.count(((spender, _)) => spender == caller)
 }
 
 fn Model.rounds_left(self, caller: Caller) -> Int? {
@@ -141,9 +221,7 @@ fn Model.is_allowed(self) -> Bool {
         @tree.center.call_limit
       }
 
-      @spenders.count(other => other == caller)
-          + @tree.contacts.count((_, other) => other.caller == caller)
-        <= limit
+      @spent_by(caller) + @tree.contacts.count((_, other) => other.caller == caller) <= limit
     })
 }
 
@@ -187,27 +265,34 @@ fn Model.expect_no_gap_that_two_changes_close(self) {
   }
 }
 
-test "reports in any order keep the ticket's rules, and disturb few people" (seed: u8) {
+// Each step gives someone one of these states, where `waiting` is an undo.
+fn expect_history_keeps_rules(seed: u8, states: [State], steps_each: Int) {
   var rng = random.new(u64(seed))
   tree = draw_tree(edit rng)
   var callout = CallOut { tree }
   var model = Model { tree, states: Map.of(tree.contacts.keys(), id => (id, State.waiting)) }
-  for _ in 0..2 * tree.contacts.size {
+  for _ in 0..steps_each * tree.contacts.size {
     id = tree.contacts.key_at(rng.below(tree.contacts.size))
-    state: Report = State.all[rng.between(1, 3)]
+    state = states[rng.below(states.size)]
     if state is :no_answer and model.states[id] is :warned | :stopped {
       expect after_report(callout, id, state) fails Refusal.already_warned
       continue
     }
 
-    model.record(id, state)
+    if state is :waiting { model.undo(id) } else { model.record(id, state) }
     unmended = copy model
-    callout = after_report(callout, id, state)
+    callout = if state is :waiting {
+      after_undo(callout, id)
+    } else {
+      after_report(callout, id, state)
+    }
+
     for other, contact in callout.tree.contacts {
       model.tree.contacts[other].caller = contact.caller
     }
 
     expect model.tree == callout.tree and model.is_allowed() and callout_rules.is_sound(callout)
+    expect model.callers().all(caller => callout.spent_by(caller) == model.spent_by(caller))
     model.expect_views(callout)
     model.expect_no_gap_that_two_changes_close()
 
@@ -219,4 +304,12 @@ test "reports in any order keep the ticket's rules, and disturb few people" (see
 
     expect kept.all(other => model.is_reached(other)) and moved <= model.reached().size - kept.size
   }
+}
+
+test "reports in any order keep the ticket's rules, and disturb few people" (seed: u8) {
+  expect_history_keeps_rules(seed, [:warned, :stopped, :no_answer], 2)
+}
+
+test "so do reports and undos" (seed: u8) {
+  expect_history_keeps_rules(seed, [:warned, :stopped, :no_answer, :waiting, :waiting, :waiting], 6)
 }

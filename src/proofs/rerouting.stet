@@ -2,6 +2,27 @@
 
 part of rerouting
 
+// Someone who stopped or didn't answer may still have calls to make.
+spec fn is_ready_to_mend(callout: CallOut) -> Bool {
+  callout_rules.keeps_limits(callout)
+    and rules.has_no_circle(callout.tree)
+    and rules.knows_villages(callout.tree)
+    and every id, contact in callout.tree.contacts {
+      contact.caller is :nobody or callout.state_of(id) is :waiting
+    }
+}
+
+// Everyone else has the same state and caller.
+spec fn differs_only_at(before: CallOut, after: CallOut, id: ContactId) -> Bool {
+  after.tree.differs_only_in_callers(before.tree)
+    and (every other: ContactId {
+      other == id or after.state_of(other) == before.state_of(other)
+    })
+    and every other, contact in after.tree.contacts {
+      before.tree.contacts.get(other) is some(was) and (other == id or contact.caller == was.caller)
+    }
+}
+
 spec fn is_left_of(callout: CallOut, left: Tree) -> Bool {
   left.center.languages == callout.tree.center.languages
     and left.center.call_limit == callout.tree.center.call_limit - callout.spent_by(:center)
@@ -98,7 +119,7 @@ proof fn wastes_no_call_of_what_is_left(callout: CallOut, left: Tree, rounds: Ma
 }
 
 // Every call works as it did, but the one to this contact, and any that they can no longer make.
-spec fn keeps_other_calls(before: CallOut, left: Tree, id: ContactId, state: Report) -> Bool {
+spec fn keeps_other_calls(before: CallOut, left: Tree, id: ContactId, state: State) -> Bool {
   every other, was in before.tree.contacts {
     if other != id
         and was.caller is not :nobody
@@ -110,20 +131,10 @@ spec fn keeps_other_calls(before: CallOut, left: Tree, id: ContactId, state: Rep
   }
 }
 
-proof fn calls_still_work(
-  before: CallOut,
-  recorded: CallOut,
-  left: Tree,
-  id: ContactId,
-  state: Report,
-) {
-  require callout_rules.keeps_rules(before), callout_rules.is_recorded(before, recorded, id, state)
+proof fn calls_still_work(before: CallOut, recorded: CallOut, left: Tree, id: ContactId) {
+  require callout_rules.keeps_rules(before), differs_only_at(before, recorded, id)
   require callout_rules.keeps_limits(recorded), is_left_of(recorded, left)
-  require every other, contact in recorded.tree.contacts {
-    before.tree.contacts.get(other) is some(was) and (other == id or contact.caller == was.caller)
-  }
-
-  claim keeps_other_calls(before, left, id, state)
+  claim keeps_other_calls(before, left, id, recorded.state_of(id))
 
   prove every caller: Caller {
     caller is :nobody or rules.calls_made(left, caller) <= rules.calls_made(recorded.tree, caller)
@@ -136,7 +147,7 @@ proof fn other_chains_are_kept(
   before: CallOut,
   left: Tree,
   id: ContactId,
-  state: Report,
+  state: State,
   warned: Set<ContactId>,
   rounds: Map<ContactId, Int>,
 ) {
