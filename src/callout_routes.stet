@@ -25,6 +25,7 @@ pub fn add_routes(edit router: http.Router<Login>) {
 
   router.change_after("POST /callouts", copy_tree, start)
   router.change("POST /callouts/:id/reports", report)
+  router.change("POST /callouts/:id/undo", undo)
   router.change("POST /callouts/:id/close", close)
   router.read("GET /callouts", list)
   router.query("GET /callouts/:id", show)
@@ -82,13 +83,8 @@ fn report(officer: Officer, edit tx: Tx, id: CallOutId, new: NewReport) -> Outco
       and identical(mended, saved)
   }
 
-  locked = callout_store.lock(edit tx, id) else fail refuse(:unknown_callout)
-  if not locked.saved.heading.is_open { fail refuse(:callout_closed) }
-
-  // The proof starts from a sound call-out, and another program may have written the rows.
+  locked = lock_open(edit tx, id)
   before = locked.saved.callout
-  if not callout_rules.is_sound(before) { panic("the stored call-out broke a rule") }
-
   var pace = Pace()
   after = rerouting.after_report(
     before,
@@ -103,6 +99,53 @@ fn report(officer: Officer, edit tx: Tx, id: CallOutId, new: NewReport) -> Outco
   outcome = Outcome(before, after)
   officer.hold_token(edit tx)
   outcome
+}
+
+data Mistake is Json { contact_id: ContactId }
+
+// Takes back every report on one contact, mends the call-out and saves it.
+fn undo(officer: Officer, edit tx: Tx, id: CallOutId, mistake: Mistake) -> Outcome {
+  claim if succeeds {
+    Officer.hold_token returned _ and callout_store.save returned _
+  }
+
+  // What's saved is this undo of the locked call-out, mended, and only while it's open.
+  claim before callout_store.save(_, held, saved) {
+    held.saved.heading.is_open
+      and last rerouting.after_undo(from, contact_id, _) returned mended
+      and identical(from, held.saved.callout)
+      and contact_id == mistake.contact_id
+      and identical(mended, saved)
+  }
+
+  locked = lock_open(edit tx, id)
+  before = locked.saved.callout
+  var pace = Pace()
+  after = rerouting.after_undo(
+    before,
+    mistake.contact_id,
+    () => pace.pause(edit tx),
+  ) catch Refusal(refusal) {
+    fail refuse(refusal)
+  }
+
+  callout_store.save(edit tx, locked, after)
+  outcome = Outcome(before, after)
+  officer.hold_token(edit tx)
+  outcome
+}
+
+fn lock_open(edit tx: Tx, id: CallOutId) -> callout_store.Locked {
+  claim if succeeds {
+    result.saved.heading.is_open and callout_rules.keeps_rules(result.saved.callout)
+  }
+
+  locked = callout_store.lock(edit tx, id) else fail refuse(:unknown_callout)
+  if not locked.saved.heading.is_open { fail refuse(:callout_closed) }
+
+  // The proof starts from a sound call-out, and another program may have written the rows.
+  if not callout_rules.is_sound(locked.saved.callout) { panic("the stored call-out broke a rule") }
+  locked
 }
 
 fn refuse(refusal: Refusal) -> error.Error {

@@ -98,7 +98,7 @@ pub fn newest_first() -> List<Heading> {
   db.all<Heading>("select id, name, is_open, revision from {CallOutRow.rows()} order by id desc")
 }
 
-// It waits for any report that's under way.
+// It waits for any report or undo that's under way.
 pub fn close(edit tx: Tx, id: CallOutId) -> Heading? {
   tx.execute_one<Heading>("""
     update {CallOutRow.rows()} set is_open = false where id = {id}
@@ -138,7 +138,7 @@ pub fn load(edit tx: Tx, id: CallOutId) -> Saved? {
 // A call-out as it's stored, which nobody else can change until the transaction ends.
 pub check Locked { pub saved: Saved }
 
-// Waits for any other report to this call-out, and for nothing else.
+// Waits for any other report or undo in this call-out, and for nothing else.
 pub fn lock(edit tx: Tx, id: CallOutId) -> Locked? {
   _ = try tx.find_for_update<CallOutRow>(CallOutRow.rows(), id)
   Locked { saved: try load(edit tx, id) }

@@ -106,7 +106,7 @@ pub fn gaps(callout: CallOut) -> List<Gap> {
   })
 }
 
-// What a report did to those who are still waiting.
+// What a report or an undo did to those who are now waiting.
 pub data Outcome is Json {
   reassigned: List<Reassignment>,
   cut_off: List<ContactId>,

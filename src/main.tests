@@ -821,6 +821,7 @@ fn body_for(method: Str, pattern: Str) -> Text {
     "POST /contacts" | "POST /contacts/:id/replace" => contact_json("Eru", "en", 1)
     "PUT /contacts/:id/caller" => `{"caller":"center"}`
     "POST /callouts/:id/reports" => `{"contact_id":1,"state":"warned"}`
+    "POST /callouts/:id/undo" => `{"contact_id":1}`
     else => "\{}"
   }
 }
@@ -863,6 +864,7 @@ fn set_up_district(name: Str) -> Customer {
   _ = add_village(name, district_id)
   callout_id = officer.post("/callouts", named).int_at("id")
   _ = report(officer, ids[0], "no_answer", callout_id)
+  _ = (report(officer, ids[1], "warned", callout_id), undo(officer, ids[1], callout_id))
   Customer {
     people: [coordinator, officer],
     staff: [admin()],
@@ -1620,5 +1622,147 @@ test "the database refuses to delete even an empty call-out" {
     with db.Pool = db.new_pool(), db.Db = test_db.of_scene() {
       expect refusal_of("delete from callout").contains("callout_is_kept")
     }
+  })
+}
+
+// ## Taking reports back
+
+fn undo(client: TestClient, contact_id: Int, callout_id: Int = 1) -> Reply {
+  client.post("/callouts/{callout_id}/undo", field("contact_id", contact_id))
+}
+
+fn report_all(client: TestClient, reports: [(Int, Str)]) {
+  for (id, state) in reports { expect report(client, id, state).status() == 200 }
+}
+
+test "undoing a mistaken warning puts the call-out back as it was, and a repeat changes nothing" {
+  with_callout(officer => {
+    (fresh, saved) = (officer.get("/callouts/1"), stored_callout(1))
+    report_all(officer, [(sina, "warned")])
+    expect officer.get("/callouts/1").int_at("villages.2.rounds_left") == 0
+
+    reply = undo(officer, sina)
+    expect reply.status() == 200 and reply.json_at("cut_off") == "[]"
+    expect reply.json_at("reassigned") == `[{"contact_id":5,"from":"nobody","to":{"contact":3}}]`
+    expect calls(reply) == "Hemi:Sina"
+    expect officer.get("/callouts/1").body == fresh.body
+      and fresh.int_at("villages.2.rounds_left") == 3
+
+    again = undo(officer, sina)
+    expect again.status() == 200 and again.body == no_changes and stored_callout(1) == saved
+  })
+}
+
+test "someone goes back to their own caller after a restart, though another could ring sooner" {
+  with_callout(officer => {
+    report_all(officer, [(ben, "warned"), (rua, "warned")])
+    kill()
+    start([])
+    expect undo(officer, rua).json_at("reassigned")
+      == `[{"contact_id":4,"from":"nobody","to":{"contact":1}}]`
+
+    view = officer.get("/callouts/1")
+    expect view.int_at("contacts.3.rounds_left") == 2
+      and view.text_at("contacts.1.state") == "warned"
+    expect report(officer, rua, "no_answer").status() == 200
+  })
+}
+
+test "calls that were rerouted around a mistaken silence aren't moved back" {
+  with_callout(officer => {
+    report_all(officer, [(ana, "no_answer")])
+    reply = undo(officer, ana)
+    expect reply.json_at("reassigned") == `[{"contact_id":1,"from":"nobody","to":"center"}]`
+    expect calls(reply) == "center:Ana,Ben"
+
+    view = officer.get("/callouts/1")
+    expect calls(view) == "center:Ana,Ben Ben:Hemi Hemi:Rua,Sina Sina:Tai" and gaps(view) == ""
+  })
+}
+
+test "the call that's given back is the one that rings them again" {
+  with_callout(officer => {
+    expect calls(report(officer, sina, "stopped")) == "Hemi:Tai"
+    expect calls(undo(officer, sina)) == "Hemi:Sina,Tai"
+    expect column(officer.get("/callouts/1"), "contacts", "rounds_left") == "1 1 2 2 3 3"
+  })
+}
+
+test "a branch that a mistake cut off is reached again" {
+  with_callout(officer => {
+    expect report(officer, hemi, "no_answer").json_at("cut_off") == "[5,6]"
+    reply = undo(officer, hemi)
+    expect reply.json_at("reassigned")
+      == `[{"contact_id":3,"from":"nobody","to":{"contact":1}},{"contact_id":5,"from":"nobody","to":{"contact":3}}]`
+    expect calls(reply) == "Ana:Hemi,Rua Hemi:Sina" and gaps(officer.get("/callouts/1")) == ""
+  })
+}
+
+test "someone who had no caller goes back on the gap list, with their branch" {
+  with_callout(officer => {
+    report_all(officer, [(hemi, "no_answer"), (sina, "warned")])
+    expect undo(officer, sina).body == `{"reassigned":[],"cut_off":[5,6],"sheets":[]}`
+    expect gaps(officer.get("/callouts/1"))
+      == "3:no_answer 5:no_shared_language 6:caller_cut_off Cove"
+  })
+}
+
+test "someone who didn't answer and still can't be reached isn't newly cut off" {
+  with_callout(officer => {
+    report_all(officer, [(hemi, "no_answer"), (tai, "no_answer")])
+    expect undo(officer, tai).json_at("cut_off") == "[]"
+    expect gaps(officer.get("/callouts/1"))
+      == "3:no_answer 5:no_shared_language 6:caller_cut_off Cove"
+  })
+}
+
+test "the calls that someone spent on others stay spent" {
+  with_callout(officer => {
+    report_all(officer, [(hemi, "warned"), (sina, "warned"), (hemi, "stopped")])
+    expect undo(officer, hemi).status() == 200
+    view = officer.get("/callouts/1")
+    expect view.text_at("contacts.2.state") == "waiting"
+      and view.int_at("contacts.2.caller.contact") == ana
+    expect view.text_at("contacts.4.state") == "warned"
+
+    expect calls(report(officer, ana, "no_answer")) == "Ben:Hemi Hemi:Rua"
+    expect report(officer, sina, "stopped").json_at("cut_off") == "[6]"
+    expect gaps(officer.get("/callouts/1")) == "1:no_answer 6:no_free_call"
+  })
+}
+
+test "an undo that's refused changes nothing" {
+  with_callout(officer => {
+    report_all(officer, [(ben, "warned")])
+    saved = stored_callout(1).callout
+    expect undo(add_coordinator("eva", 1), ben).status() == 403
+    expect officer.post("/callouts/1/undo", "\{}").status() == 400
+    expect refusal(undo(officer, 999)) == "404 unknown_contact"
+    expect refusal(undo(officer, 999, callout_id: 99)) == "404 unknown_callout"
+
+    expect officer.post("/callouts/1/close", "").status() == 200
+    for id in [ana, ben, 999] { expect refusal(undo(officer, id)) == "409 callout_closed" }
+
+    expect officer.get("/callouts/1").text_at("contacts.1.state") == "warned"
+    expect stored_callout(1).callout == saved
+  })
+}
+
+// The center spent both its calls, on Ana and Ben. Ana has one to spare.
+const old_callout: Sql = """
+  insert into callout values (1, 'Drill', true, 0, array['en'], 2, 2);
+  insert into callout_village values (1, 1, 'Bay', 1);
+  insert into callout_contact values
+    (1, 1, 'Ana', array['555'], 1, array['en'], 1, null, null, 'warned', 0),
+    (1, 2, 'Ben', array['555'], 1, array['en'], 0, null, null, 'warned', 0)
+  """
+
+test "a report from before last calls were kept is taken back as if there had been no caller" {
+  older = database.Migrations.steps[..16]  // The last of these is create_callout.
+  test_db.run(main, older, inserts: [old_callout], () => {
+    report_all(admin(), [(ben, "stopped")])
+    expect calls(undo(admin(), ben)) == "Ana:Ben"
+    expect undo(admin(), ana).body == `{"reassigned":[],"cut_off":[1,2],"sheets":[]}`
+    expect stored_callout(1).callout.spent_by(:center) == 2
   })
 }
