@@ -1766,3 +1766,31 @@ test "a report from before last calls were kept is taken back as if there had be
     expect stored_callout(1).callout.spent_by(:center) == 2
   })
 }
+
+// If undos had a queue of their own, these would hold every connection.
+test "reports and undos that queue in two call-outs don't hold up a third" {
+  with_callout(officer => {
+    for _ in 0..2 { _ = officer.post("/callouts", `{"name":"Warning"}`) }
+
+    (_, statuses) = tasks.all(
+      () => hold_the_lock_of(1, () => hold_the_lock_of(2, () => {
+        wait(1s)
+        expect report(officer.with_timeout(1s), ana, "warned", callout_id: 3).status() == 200
+        expect calls(undo(officer.with_timeout(1s), ana, callout_id: 3)) == "center:Ana,Ben"
+      })),
+      () => {
+        wait(100ms)
+        tasks.map_index(20, at => {
+          id = 1 + at % 2
+          (if at < 10 {
+            report(officer, ben, "warned", id)
+          } else {
+            undo(officer, ana, id)
+          }).status()
+        })
+      },
+    )
+
+    expect statuses.all(status => status == 200)
+  })
+}

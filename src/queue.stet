@@ -31,9 +31,15 @@ pub Queue is http.Order<Login> {
     // A slow client mustn't hold a place. If the body is refused, `run` says so in its usual order.
     arrived.read_body(steps, max_body) catch _ { return arrived.run(steps, route) }
 
-    // Each call-out has a lock of its own, and every other change takes the tree's.
+    // Each call-out has a lock of its own, and every other change takes the tree's. Its reports and
+    // undos share a queue, so that together they hold no more connections than either would.
     is_callout = arrived.pattern(route).starts_with("/callouts")
-    lock: Text = if is_callout { arrived.request().path } else { "tree" }
+    lock: Text = if is_callout {
+      arrived.request().path.replace("/undo", "/reports")
+    } else {
+      "tree"
+    }
+
     reply = slots.run_when_free(lock, () => @most_per_lock, longest_wait, () => {
       arrived.run(steps, route)
     })
