@@ -1488,7 +1488,9 @@ test "a report and its repair are saved together or not at all, and a retry gets
   })
 }
 
-test "a call-out is stored as its reports left it, and nothing else is touched" (seed: Seed) {
+test "a call-out is stored as its reports and undos left it, and touches nothing else" (
+  seed: Seed,
+) {
   set_time_limit(5m)
   with_callout(officer => {
     _ = officer.post("/callouts", `{"name":"Warning"}`)
@@ -1504,6 +1506,12 @@ test "a call-out is stored as its reports left it, and nothing else is touched" 
         copy expected
       }
 
+      expect stored_callout(1).callout == expected
+      if rng.below(2) == 0 { continue }
+
+      mistaken = rng.between(ana, tai)
+      expect undo(officer, mistaken).status() == 200
+      expected = rerouting.after_undo(expected, ContactId(mistaken))
       expect stored_callout(1).callout == expected
     }
 
@@ -1523,6 +1531,7 @@ test "a call-out waits neither for a long change, nor for those that queue behin
             client.with_header("idempotency-key", "k").post("/callouts", `{"name":"Warning"}`)
           id = started.int_at("id")
           expect report(client, ana, "no_answer", id).status() == 200
+          expect undo(client, ana, id).status() == 200
           expect client.get("/callouts/{id}").int_at("revision") == 13
           expect client.get("/callouts").int_at("items.0.id") == id
           expect client.post("/callouts/{id}/close", "").status() == 200
@@ -1764,6 +1773,63 @@ test "a report from before last calls were kept is taken back as if there had be
     expect calls(undo(admin(), ben)) == "Ana:Ben"
     expect undo(admin(), ana).body == `{"reassigned":[],"cut_off":[1,2],"sheets":[]}`
     expect stored_callout(1).callout.spent_by(:center) == 2
+  })
+}
+
+test "undos and reports that are sent at once give a call back only once, and lose none" {
+  with_callout(officer => {
+    report_all(officer, [(hemi, "warned")])
+    replies = simulate(only: [], () => tasks.map_index(3, at => match at {
+      0 => undo(officer, hemi)
+      1 => undo(admin(), hemi)
+      else => report(officer, rua, "warned")
+    }))
+
+    expect replies.all(reply => reply.status() == 200)
+    expect replies.map(reply => calls(reply)).count(sheets => sheets.starts_with("Ana:Hemi")) == 1
+    expect stored_callout(1).callout.spent
+      == Map.of_pairs([(Caller.contact(ContactId(ana)), Size(1))])
+    expect calls(officer.get("/callouts/1")) == "center:Ana,Ben Ana:Hemi Hemi:Sina Sina:Tai"
+  })
+}
+
+test "an undo that races a close or a new token is either refused, or saved before it" {
+  (path, refused) = each(("/callouts/1/close", 409), ("/accounts/2/token", 401))
+  with_callout(officer => {
+    report_all(officer, [(ana, "warned")])
+    (reply, view) = simulate(
+      only: [],
+      () => tasks.all(
+        () => undo(officer, ana),
+        () => {
+          expect admin().post(path, "").status() is 200 | 201
+          admin().get("/callouts/1")
+        },
+      ),
+    )
+
+    expect reply.status()
+      == if view.text_at("contacts.0.state") == "waiting" { 200 } else { refused }
+    expect admin().get("/callouts/1").body == view.body
+  })
+}
+
+test "an undo and its repair are saved together or not at all, and a retry undoes nothing newer" {
+  set_time_limit(5m)
+  with_callout(officer => {
+    fresh = stored_callout(1)
+    report_all(officer, [(hemi, "stopped")])
+    (mistaken, client) = (stored_callout(1), officer.with_header("idempotency-key", "k"))
+    first = simulate(() => undo(client, hemi))
+    expect becomes_true(5m, () => officer.get("/callouts/1").end is :status(200))
+
+    saved = stored_callout(1)
+    expect saved == fresh or (saved == mistaken and first.end is not :status(200))
+    retry = undo(client, hemi)
+    expect calls(retry) == "Ana:Hemi,Rua Hemi:Sina" and stored_callout(1) == fresh
+
+    report_all(officer, [(hemi, "stopped")])
+    expect undo(client, hemi).body == retry.body and stored_callout(1) == mistaken
   })
 }
 
