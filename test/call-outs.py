@@ -10,14 +10,14 @@ def holder_of(caller):
 
 
 class CallOut:
-    """Follows a call-out from the standing sheets and the replies to its reports, as an officer would."""
+    """Follows a call-out from the standing sheets and the replies to its reports and undos, as an officer would."""
 
     def __init__(self):
         self.standing = call("GET", "/call-sheets")
         self.callers = {
             each["id"]: holder_of(sheet["caller"]) for sheet in self.standing["sheets"] for each in sheet["calls"]
         }
-        self.states, self.spent = {}, collections.Counter()
+        self.states, self.spenders = {}, {}
         self.path = f"/callouts/{call('POST', '/callouts', {'name': 'Warning'})['id']}"
 
     def report(self, id, state):
@@ -25,7 +25,15 @@ class CallOut:
         self.states[id] = state
         caller = self.callers.pop(id, None)
         if caller is not None and state != "no_answer":
-            self.spent[caller] += 1
+            self.spenders[id] = caller
+        return self.follow(reply)
+
+    def undo(self, id):
+        self.states.pop(id, None)
+        self.spenders.pop(id, None)
+        return self.follow(call("POST", self.path + "/undo", {"contact_id": id}))
+
+    def follow(self, reply):
         for change in reply["reassigned"]:
             self.callers.pop(change["contact_id"], None)
             if change["to"] != "nobody":
@@ -37,10 +45,11 @@ class CallOut:
         people = {0: call("GET", "/center"), **{each["id"]: each for each in view["contacts"]}}
         sheets = {holder_of(sheet["caller"]): [each["id"] for each in sheet["calls"]] for sheet in view["sheets"]}
         assert {id: holder for holder, ids in sheets.items() for id in ids} == self.callers
+        spent = collections.Counter(self.spenders.values())
         for holder, ids in sheets.items():
             caller = people[holder]
             assert self.states.get(holder) in (None, "warned") and not any(id in self.states for id in ids)
-            assert self.spent[holder] + len(ids) <= caller["call_limit"]
+            assert spent[holder] + len(ids) <= caller["call_limit"]
             assert all(set(caller["languages"]) & set(people[id]["languages"]) for id in ids)
 
         order = [0] + [id for id, state in self.states.items() if state != "no_answer"]
@@ -80,6 +89,11 @@ def longest_records():
     assert len(callout.report(1, "stopped")["reassigned"]) > 900
     callout.check()
 
+    undos = [seconds(lambda: callout.undo(id)) for id in range(20, 27)]
+    assert statistics.median(undos) < 3 * statistics.median(reports), (undos, reports)
+    assert callout.undo(1)["reassigned"] == [{"contact_id": 1, "from": "nobody", "to": "center"}]
+    callout.check()
+
 
 def short_of_calls():
     rng = random.Random(1)
@@ -100,6 +114,9 @@ def short_of_calls():
     callout.check()
     callout.report(1, "warned")
     callout.check()
+    for id in list(callout.states)[:20]:
+        callout.undo(id)
+    callout.check()
 
 
 def one_long_chain():
@@ -116,6 +133,16 @@ def one_long_chain():
     with concurrent.futures.ThreadPoolExecutor(len(ids)) as pool:
         list(pool.map(lambda id: call("POST", path + "/reports", {"contact_id": id, "state": "warned"}), ids))
     assert [each["id"] for each in call("GET", path)["contacts"] if each["state"] == "warned"] == [1, *ids]
+
+    # The last of the chain rings its head, so their last caller is at the end of their own branch.
+    callout = CallOut()
+    for id, state in [(1, "stopped"), (SIZE, "warned")]:
+        callout.report(id, state)
+    assert callout.undo(SIZE) == {"reassigned": [], "cut_off": list(range(2, SIZE + 1)), "sheets": []}
+    callout.check()
+    callout.undo(1)
+    callout.check()
+    assert call("GET", callout.path)["gaps"]["contacts"] == []
 
 
 with running():
