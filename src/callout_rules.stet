@@ -1,6 +1,6 @@
-// The rules that a call-out has to keep. They share no code with the rerouting.
+// The rules that a call-out has to keep. They use none of the rerouting's code.
 
-import ./callout { CallOut, State }
+import ./callout { CallOut, LastCall, State }
 import ./rules
 import ./tree { Caller, ContactId }
 
@@ -52,17 +52,57 @@ pub spec fn is_old_news(callout: CallOut, id: ContactId, state: State) -> Bool {
   callout.state_of(id) == state or (state is :warned and callout.state_of(id) is :stopped)
 }
 
-// Only that contact's state changes. If they now have the warning, their call is spent.
+// Only that contact's state changes. If they now have the warning, their call is spent. If they had
+// a caller, it's kept for an undo.
 pub spec fn is_recorded(before: CallOut, after: CallOut, id: ContactId, state: State) -> Bool {
-  after.tree.differs_only_in_callers(before.tree)
-    and (every other: ContactId {
-      after.state_of(other) == if other == id { state } else { before.state_of(other) }
-    })
+  changes_one_state(before, after, id, state)
     and before.tree.contacts.get(id) is some(contact)
+    and after.last_call_to(id)
+      == (if contact.caller is :nobody {
+        before.last_call_to(id)
+      } else {
+        LastCall { caller: contact.caller, is_spent: state is :warned | :stopped }
+      })
     and every caller: Caller {
       spec is_spent =
         state is :warned | :stopped and caller == contact.caller and caller is not :nobody
       after.spent_by(caller) == before.spent_by(caller) + Int(is_spent)
+    }
+}
+
+// That contact is waiting again. The call that was spent on them is given back, and then forgotten.
+pub spec fn is_taken_back(before: CallOut, after: CallOut, id: ContactId) -> Bool {
+  spec last = before.last_call_to(id)
+  changes_one_state(before, after, id, :waiting)
+    and after.last_call_to(id) == LastCall { caller: :nobody, is_spent: false }
+    and every caller: Caller {
+      after.spent_by(caller)
+        == before.spent_by(caller) - Int(last.is_spent and last.caller == caller)
+    }
+}
+
+// A mistake that's taken back leaves no mark on anyone's state or spent calls.
+pub proof fn undo_cancels_a_report(
+  before: CallOut,
+  mistaken: CallOut,
+  after: CallOut,
+  id: ContactId,
+  state: State,
+) {
+  require before.state_of(id) is :waiting and not before.last_call_to(id).is_spent
+  require is_recorded(before, mistaken, id, state), is_taken_back(mistaken, after, id)
+  claim every other: ContactId { after.state_of(other) == before.state_of(other) }
+  claim every caller: Caller { after.spent_by(caller) == before.spent_by(caller) }
+}
+
+// Everyone keeps their details, and everyone else keeps their state and their last call.
+spec fn changes_one_state(before: CallOut, after: CallOut, id: ContactId, state: State) -> Bool {
+  after.tree.differs_only_in_callers(before.tree)
+    and after.state_of(id) == state
+    and every other: ContactId {
+      other == id
+        or (after.state_of(other) == before.state_of(other)
+          and after.last_call_to(other) == before.last_call_to(other))
     }
 }
 
@@ -102,8 +142,8 @@ pub spec fn has_call_to_spare(callout: CallOut, caller: Caller) -> Bool {
   }
 }
 
-// A report costs nobody their warning, unless their chain ran through someone who has now stopped,
-// or didn't answer.
+// A report or an undo costs nobody their warning, unless their chain ran through someone who has
+// now stopped, didn't answer, or is waiting again.
 pub spec fn keeps_other_chains(
   before: CallOut,
   id: ContactId,

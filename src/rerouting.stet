@@ -66,6 +66,22 @@ pub fn after_undo<E>(
 ) -> CallOut {
   proved require callout_rules.keeps_rules(before)
   claim if succeeds { callout_rules.keeps_rules(result) }
+  claim if succeeds {
+    if before.state_of(id) is :waiting {
+      identical(result, before)
+    } else {
+      callout_rules.is_taken_back(before, result, id)
+    }
+  }
+
+  claim if succeeds and result.tree.rounds(result.warned()) returns rounds {
+    before.state_of(id) is :waiting
+      or (callout_rules.keeps_other_chains(before, id, :waiting, rounds)
+        and callout_rules.wastes_no_call(result, rounds))
+  }
+
+  // Only `pause` can make the repair fail.
+  claim if before.tree.contacts.has(id) { succeeds or repair.mend failed } else { fails }
 
   if not before.tree.contacts.has(id) { fail Refusal.unknown_contact }
   if before.state_of(id) is :waiting { return before }
@@ -135,6 +151,9 @@ fn record(edit callout: CallOut, id: ContactId, state: Report) {
 }
 
 fn take_back(edit callout: CallOut, id: ContactId) {
+  claim callout_rules.is_taken_back(old callout, callout, id)
+  claim identical(callout.tree, old callout.tree)
+
   _ = callout.states.swap_remove(id)
   last = callout.last_calls.swap_remove(id) else return
   if not last.is_spent { return }
@@ -146,6 +165,11 @@ fn take_back(edit callout: CallOut, id: ContactId) {
 // The caller may since have stopped, not answered, filled their sheet, or been moved into this
 // contact's own branch. Then the contact is left for the repair, and displaces nobody.
 fn return_to_caller(edit callout: CallOut, id: ContactId, caller: Caller) {
+  proved require callout_rules.keeps_rules(callout)
+  proved require callout.tree.contacts.get(id) is some(contact) and contact.caller is :nobody
+  claim callout_rules.keeps_rules(callout) and differs_only_at(old callout, callout, id)
+  claim identical(callout, CallOut { ..old callout, tree: callout.tree })
+
   callout.tree.contacts[id].caller = caller
   if not callout_rules.is_sound(callout) { callout.tree.contacts[id].caller = :nobody }
 }
