@@ -112,7 +112,6 @@ fn reroute<E>(before: CallOut, edit after: CallOut, pause: fn() fails E) {
 
   (left, warned) = (remaining(after), after.warned())
   spec unmended = left
-  proof fewer_calls_make_no_circle(after.tree, left)
   mended = repair.mend(before.tree, left, pause, before.warned(), warned)
   take_callers(edit after.tree, mended)
   prove is_left_of(after, mended)
