@@ -1860,3 +1860,40 @@ test "reports and undos that queue in two call-outs don't hold up a third" {
     expect statuses.all(status => status == 200)
   })
 }
+
+// ## Warning people soon, when calls are scarce or cross a border
+
+const bay = 1
+const point = 2
+
+// Bay and Point are in East.
+fn with_bay_and_point(center_languages: Str, center_limit: Int, scene: fn()) {
+  with_server(() => {
+    expect set_center(center_languages, center_limit).status() == 200
+    expect admin().post("/districts", `{"name":"East"}`).status() == 201
+    for name in ["Bay", "Point"] { expect add_village(name, 1).status() == 201 }
+
+    scene()
+  })
+}
+
+test "a border through ten calls delays nobody by more than two rounds" {
+  (path, body) = each(
+    ("/villages/2/transfer", `{"district_id":2}`),
+    ("/villages/1/transfer", `{"district_id":2}`),
+    ("/villages/2/merge", `{"into":3}`),
+  )
+  with_bay_and_point("en", 1, () => {
+    _ = (admin().post("/districts", `{"name":"West"}`), add_village("Cove", 2))
+    _ = add_contact("Ana", "en", 10)
+    for _ in 0..10 { _ = add_contact("Someone", "en", 3, point) }
+    _ = add_contact("Sina", "en", 0, village_id: 3)
+    expect links() == "1<center 2<1 3<1 4<1 5<1 6<1 7<1 8<1 9<1 10<1 11<1 12<2"
+
+    expect admin().post(path, body).json_at("cut_off") == "[]"
+    contacts = admin().get("/contacts")
+    for at in 1..=10 { expect contacts.int_at("items.{at}.round") <= 4 }
+    expect contacts.int_at("items.11.round") <= 5
+    expect links().words().list().count(link => link.ends_with("<1")) < 10
+  })
+}
