@@ -419,6 +419,69 @@ test "the same holds through a long history of edits" (seed: u8) {
   }
 }
 
+// ## Borders
+
+// Each village's contacts are added together, so a caller often has several in one village.
+fn draw_coast(edit rng: random.Rng) -> Tree {
+  var tree = tree_of("en mi", rng.between(1, 3), [])
+  tongues = Tongues.all[..rng.between(1, 6)]
+  for _ in 0..rng.between(3, 8) {
+    village = rng.between(1, 4)
+    for _ in 0..rng.between(1, 6) {
+      tree.contacts[ContactId(tree.contacts.size + 1)] =
+        person(tongues[rng.below(tongues.size)].words, rng.below(6), nobody, village)
+      tree = mend(tree, tree)
+    }
+  }
+
+  tree
+}
+
+// Every edit that can put a border between two people, and does nothing else.
+fn border_edits_of(tree: Tree) -> List<Edit> {
+  edits_of(tree, ContactId(100)).filter(asked => match asked {
+    :transfer_village(_, _) | :merge_villages(_, _) => true
+    :update_contact(_, corrections) => corrections.village_id is not none
+    else => false
+  })
+}
+
+fn greatest_delay(before: Tree, after: Tree) -> Int {
+  rounds = after.rounds()
+  before.rounds().map((id, was) => rounds[id] - was).max() else 0
+}
+
+// A call that a border has split stays only if no local caller could take it in time.
+fn Change.expect_no_timely_local_caller(self) {
+  rounds = @after.rounds()
+  for id, round in rounds {
+    last = @before.contacts[id].caller
+    if @after.contacts[id].caller != last { continue }
+    if not is_local(@before, id, last) or last is :center or is_local(@after, id, last) { continue }
+    for caller in [Caller.center] + rounds.keys().map(other => Caller.contact(other)) {
+      if not is_local(@after, id, caller) { continue }
+      var tried = copy @after
+      tried.contacts[id].caller = caller
+      expect not (rules.is_sound(tried)
+        and tried.rounds()[id] <= round + 2
+        and greatest_delay(@before, tried) <= 2)
+    }
+  }
+}
+
+test "a new border delays nobody by more than two rounds, and local callers are found" (seed: u8) {
+  var rng = random.new(u64(seed))
+  before = draw_coast(edit rng)
+  for asked in border_edits_of(before) {
+    change = change_of(before, asked) else continue
+
+    // A call that's freed may close a gap, and making room for that has no limit on rounds.
+    if change.after.rounds().size > before.rounds().size { continue }
+    expect greatest_delay(before, change.after) <= 2
+    change.expect_no_timely_local_caller()
+  }
+}
+
 // ## Scarce calls
 
 // A mended tree of a dozen contacts. Unlike a World's, it often has whole branches on the gap list.
