@@ -3,6 +3,7 @@
 ## Open questions about the spec
 
 - May an undo's repair move a rerouted call back, if that closes a gap? Say the center's only call went to Ana's callee when Ana didn't answer, and nobody else can ring Ana. For now the repair makes room as it always does, so the center rings Ana and she rings her callee again. Otherwise she would stay on the gap list.
+- Does the limit of two rounds also cover making room? Finding a local caller frees a call, and the repair may then move someone to that call to close a gap. For now that move has no limit on rounds, as in any other repair. Otherwise someone would stay unwarned.
 
 ## Rules that must always hold
 
@@ -25,6 +26,7 @@
 17. A call-out is the record of a warning, so it's kept for good, with its names and phones.
 18. Taking back one person's reports changes nobody else's state.
 19. An undo gives back no spent call except the one that was spent on that person, and gives that back only once.
+20. Finding local callers delays nobody by more than two rounds in one change.
 
 ## Other rules
 
@@ -39,7 +41,7 @@
 - When calls are scarce, a repair gives no caller a new branch while a larger one that they could call stays cut off. But nobody whose chain still works is cut off to make room, even for a larger branch.
 - A branch that can't be reached keeps its own calls and sheets, so calling its head by other means warns all of it.
 - A caller whose limit is exceeded keeps those who were reached before those who were cut off, then their own callees before those handed over to them, and then the largest branches.
-- When a transfer or a move puts a border between a caller and a callee, the callee gets a local caller if one is free and at most two rounds later. Otherwise the call stays.
+- When a transfer or a move puts a border between a caller and a callee, the callee gets a local caller if one is free, is at most two rounds later, and keeps their whole branch within rule 20. Otherwise the call stays. The delay is counted from the rounds that people have once the edit's broken calls are mended.
 - A merged contact keeps the survivor's name, village and call limit. They get both records' phones, languages and callees, and the earlier of the two places in the tree.
 - A merge of contacts is judged after its repair, and after its other refusals. Those who were already cut off don't hold it up. No other edit is refused for cutting someone off.
 - A successor takes the leaver's caller and callees, as far as language and limit allow.

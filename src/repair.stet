@@ -5,7 +5,8 @@ import ./rules
 import ./tree { ContactId, Tree, are_depths_from }
 
 // A caller from another district is chosen over a local one only if the warning would arrive more
-// than this many rounds sooner. The center is local to everyone.
+// than this many rounds sooner. The center is local to everyone. It's also the most that anyone is
+// delayed in one change, so that calls which a border has split can be made locally.
 const local_advantage = 2
 
 // It can take seconds, so it calls `pause` between its steps, and gives up if that fails. In a
@@ -39,7 +40,9 @@ pub fn mend<E>(
   proof draft.working_chains_are_reached(unmended, plan, edited, warned)
   start = copy plan
   reconnect(edit plan, pause)
-  while favor_larger_branch(edit plan, start) or bring_calls_home(edit plan, pause) {
+  var deadlines = Map<Node, Int>()
+  while favor_larger_branch(edit plan, start)
+      or bring_calls_home(edit plan, edit deadlines, pause) {
     // A call may be taken back, so it's the start that each pass improves on, and not the last
     // pass.
     invariant improves_on(plan, start) and plan.uses_free_calls()
@@ -217,11 +220,20 @@ fn restore_cut_off_calls(edit plan: Draft, start: Draft) {
 
 // A move can put a district's border between a caller and a callee. Each such callee gets a local
 // caller if a good one is free, and otherwise stays where they are. Returns whether any moved, as
-// that frees calls for others.
-fn bring_calls_home<E>(edit plan: Draft, pause: fn() fails E) -> Bool {
+// that frees calls for others. Delays add up, since a move takes a whole branch along, so everyone
+// has one deadline for the whole repair.
+fn bring_calls_home<E>(
+  edit plan: Draft,
+  edit deadlines: Map<Node, Int>,
+  pause: fn() fails E,
+) -> Bool {
   proved require is_fit(plan)
   claim if succeeds {
     improves_on(plan, old plan) and (result or is_unchanged(plan, old plan))
+  }
+
+  for node, person in plan.people {
+    if person.round is some(round) { _ = deadlines.get_or_insert(node, round + local_advantage) }
   }
 
   var has_moved = false
@@ -236,12 +248,10 @@ fn bring_calls_home<E>(edit plan: Draft, pause: fn() fails E) -> Bool {
 
     pause()
     spec last = plan
+    farthest = rank.distance - local_advantage + time_to_spare(plan, deadlines, node)
     plan.set_caller(node, none)  // This rules out the callers in their own branch.
-    local = best_free_caller(
-      plan,
-      node,
-      other => not other.is_outsider and other.distance <= rank.distance,
-    )
+    local =
+      best_free_caller(plan, node, other => not other.is_outsider and other.distance <= farthest)
     plan.set_caller(node, local else caller)
     proof draft.all_stay_reached(last, plan)
     proof if local is none { draft.all_stay_reached(plan, last) }
@@ -249,6 +259,17 @@ fn bring_calls_home<E>(edit plan: Draft, pause: fn() fails E) -> Bool {
   }
 
   has_moved
+}
+
+// How many rounds later someone who is reached could be called, with their whole branch.
+fn time_to_spare(plan: Draft, deadlines: Map<Node, Int>, top: Node) -> Int {
+  var rounds = local_advantage
+  for member in plan.branch(top) {
+    round = plan.people[member].round else panic("the top of their branch is reached")
+    rounds = min(rounds, deadlines[member] - round)
+  }
+
+  rounds
 }
 
 // Tries the ways to reach someone, least disturbing first, and starts again whenever one works. The
