@@ -1897,3 +1897,46 @@ test "a border through ten calls delays nobody by more than two rounds" {
     expect links().words().list().count(link => link.ends_with("<1")) < 10
   })
 }
+
+// Ana is contact 1, Ben 2 and Hemi 3.
+fn with_ben_calling_hemi(center_languages: Str, village_id: Int, scene: fn()) {
+  with_bay_and_point(center_languages, 2, () => {
+    _ = (add_contact("Ana", "en", 0), add_contact("Ben", "en", 1))
+    _ = add_contact("Hemi", "en", 0, village_id)
+    scene()
+  })
+}
+
+test "a call that a removal frees goes to someone who was reached, before the gap list" {
+  (village_id, has_luc) = (each(point, bay), each(false, true))
+  with_ben_calling_hemi("en", village_id, () => {
+    _ = add_contact("Tom", "en", 0)
+    if has_luc { _ = add_contact("Luc", "fr", 0) }
+
+    reply = admin().delete("/contacts/2")
+    expect reply.json_at("reassigned") == `[{"contact_id":3,"from":{"contact":2},"to":"center"}]`
+    expect reply.json_at("cut_off") == "[]" and links().starts_with("1<center 3<center 4<nobody")
+  })
+}
+
+test "it goes to the gap list only if more people are reached that way" {
+  has_zoe = each(true, false)
+  with_ben_calling_hemi("en fr", point, () => {
+    _ = add_contact("Luc", "fr", 1)
+    if has_zoe { _ = add_contact("Zoe", "fr", 0) }
+
+    expect admin().delete("/contacts/2").json_at("cut_off") == if has_zoe { "[3]" } else { "[]" }
+    expect links()
+      == if has_zoe { "1<center 3<nobody 4<center 5<4" } else { "1<center 3<center 4<nobody" }
+  })
+}
+
+test "those who were reached come first, though each side would pass the warning on" {
+  with_bay_and_point("en fr", 1, () => {
+    _ = (add_contact("Ben", "en", 2), add_contact("Hemi", "en", 1), add_contact("Rua", "en", 0))
+    _ = (add_contact("Luc", "fr", 2), add_contact("Zoe", "fr", 0))
+    expect links() == "1<center 2<1 3<1 4<nobody 5<nobody"
+    expect admin().delete("/contacts/1").json_at("cut_off") == "[]"
+    expect links() == "2<center 3<2 4<nobody 5<nobody"
+  })
+}
