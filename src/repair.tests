@@ -528,8 +528,14 @@ fn branch_of(tree: Tree, top: ContactId) -> List<ContactId> {
     .flat_map(id => branch_of(tree, id))
 }
 
-// No call that the repair gave would reach more people if it went to someone on the gap list. A
-// branch that holds a chain which still worked has to keep its call.
+// What a tree is worth to those who rely on it, with what matters most first.
+fn Change.worth(self, tree: Tree) -> (Int, Int) {
+  (rounds, former_rounds) = (tree.rounds(), @before.rounds())
+  (rounds.size, rounds.count((id, _) => former_rounds.has(id)))
+}
+
+// No call that the repair gave would be worth more if it went to someone on the gap list. A branch
+// that holds a chain which still worked has to keep its call.
 fn Change.expect_no_better_use_of_a_call(self) {
   rounds = @after.rounds()
   for served, _ in rounds {
@@ -541,12 +547,12 @@ fn Change.expect_no_better_use_of_a_call(self) {
       var tried = copy @after
       tried.contacts[served].caller = :nobody
       tried.contacts[waiting].caller = caller
-      expect not (rules.is_sound(tried) and tried.rounds().size > rounds.size)
+      expect not (rules.is_sound(tried) and @worth(tried) > @worth(@after))
     }
   }
 }
 
-test "after a removal, no new call goes to a smaller branch than it could have" (seed: u8) {
+test "after a removal, no new call goes to a branch that matters less than another" (seed: u8) {
   var rng = random.new(u64(seed))
   for _ in 0..40 {
     before = draw_strained_tree(edit rng)

@@ -1,5 +1,6 @@
 import random { Rng }
 import ./callout_views
+import ./edits
 import ./rules
 import ./samples { callers, center, nobody, person, tree_of }
 import ./tree { Caller, Language }
@@ -132,15 +133,25 @@ fn draw_tree(edit rng: Rng) -> Tree {
   repair.mend(tree, tree)
 }
 
+// A village's last contact can't be removed, so they're just left out.
+fn without(tree: Tree, leaver: ContactId) -> Tree {
+  var edited = copy tree
+  edits.apply(edit edited, :everywhere, :remove_contact(leaver)) catch :last_contact {
+    return Tree { ..tree, contacts: tree.contacts.filter((id, _) => id != leaver) }
+  }
+
+  edited
+}
+
 test "a first report of no answer is mended just as a removal is" (seed: u8) {
   var rng = random.new(u64(seed))
-  tree = draw_tree(edit rng)
-  for silent, _ in tree.contacts {
-    var without = copy tree
-    without.contacts.retain((id, _) => id != silent)
-    after = after_report(CallOut { tree }, silent, :no_answer)
-    for id, contact in repair.mend(tree, without).contacts {
-      expect after.tree.contacts[id] == contact
+  for _ in 0..10 {
+    tree = draw_tree(edit rng)
+    for silent, _ in tree.contacts {
+      after = after_report(CallOut { tree }, silent, :no_answer)
+      for id, contact in repair.mend(tree, without(tree, silent)).contacts {
+        expect after.tree.contacts[id] == contact
+      }
     }
   }
 }
@@ -265,6 +276,29 @@ fn Model.expect_no_gap_that_two_changes_close(self) {
   }
 }
 
+// What the calls are worth to those who rely on them, with what matters most first.
+fn Model.worth(self, were_reached: [ContactId]) -> (Int, Int) {
+  reached = @reached()
+  (reached.size, reached.count(id => were_reached.has(id)))
+}
+
+// No new call would be worth more if it went to someone on the gap list, unless that cut off one of
+// those whose chain still worked.
+fn Model.expect_no_better_use_of_a_call(self, unmended: Model, were_reached: [ContactId]) {
+  for served in @reached() {
+    caller = @tree.contacts[served].caller
+    if caller == unmended.tree.contacts[served].caller { continue }
+    for waiting in @states.keys().filter(id => not @is_reached(id)) {
+      var tried = copy self
+      tried.tree.contacts[served].caller = :nobody
+      tried.tree.contacts[waiting].caller = caller
+      expect not (tried.is_allowed()
+        and unmended.reached().all(id => tried.is_reached(id))
+        and tried.worth(were_reached) > @worth(were_reached))
+    }
+  }
+}
+
 // Each step gives someone one of these states, where `waiting` is an undo.
 fn expect_history_keeps_rules(seed: u8, states: [State], steps_each: Int) {
   var rng = random.new(u64(seed))
@@ -279,6 +313,7 @@ fn expect_history_keeps_rules(seed: u8, states: [State], steps_each: Int) {
       continue
     }
 
+    were_reached = model.reached()
     if state is :waiting { model.undo(id) } else { model.record(id, state) }
     unmended = copy model
     callout = if state is :waiting {
@@ -295,6 +330,7 @@ fn expect_history_keeps_rules(seed: u8, states: [State], steps_each: Int) {
     expect model.callers().all(caller => callout.spent_by(caller) == model.spent_by(caller))
     model.expect_views(callout)
     model.expect_no_gap_that_two_changes_close()
+    model.expect_no_better_use_of_a_call(unmended, were_reached)
 
     kept = unmended.reached()
     moved = kept.count(other => {
