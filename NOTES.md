@@ -39,6 +39,7 @@
 - The center counts as a caller in every district. Until it's set up it makes no calls, so everyone is on the gap list.
 - Languages match only if their tags are the same, so `pt` and `pt-br` don't.
 - When calls are scarce, a repair gives no caller a new branch while a larger one that they could call stays cut off. But nobody whose chain still works is cut off to make room, even for a larger branch.
+- Where a new call would reach as many people either way, it goes to the branch with more people who were reached before the change. That holds in call-outs too.
 - A branch that can't be reached keeps its own calls and sheets, so calling its head by other means warns all of it.
 - A caller whose limit is exceeded keeps those who were reached before those who were cut off, then their own callees before those handed over to them, and then the largest branches.
 - When a transfer or a move puts a border between a caller and a callee, the callee gets a local caller if one is free, is at most two rounds later, and keeps their whole branch within rule 20. Otherwise the call stays. The delay is counted from the rounds that people have once the edit's broken calls are mended.

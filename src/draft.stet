@@ -265,6 +265,8 @@ fn Draft.count_speaker(edit self, node: Node, amount: Int) {
   }
 }
 
+pub fn Draft.everyone(self) -> List<Node> { List.filled_by(@people.size, node => Node(node)) }
+
 // `top` and everyone whose chain passes through them, each after their caller.
 pub fn Draft.branch(self, top: Node) -> List<Node> {
   claim result.first() == top

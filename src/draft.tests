@@ -9,8 +9,6 @@ fn Draft.is_in_branch(self, node: Node, top: Node) -> Bool {
   node == top or (@people[node].caller is some(caller) and @is_in_branch(caller, top))
 }
 
-fn Draft.everyone(self) -> List<Node> { List.filled_by(@people.size, node => Node(node)) }
-
 fn Draft.expect_plain_answers(self, node: Node) {
   (branch, others) = (
     @everyone().filter(other => @is_in_branch(other, node)),

@@ -110,8 +110,11 @@ pub fn apply(edit tree: Tree, reach: Reach, change: Edit) {
     :add_contact(id, details) => add_contact(edit tree, id, Contact { details })
     :update_contact(id, corrections) => update_contact(edit tree, id, corrections)
     :remove_contact(id) => {
-      leaver = tree.contacts.swap_remove(id) else fail Refusal.unknown_contact
-      check_has_contact(tree, leaver.details.village_id)
+      village_id = (tree.contacts.get(id) else fail Refusal.unknown_contact).details.village_id
+
+      // The repair's last ties go by the contacts' order, which a call-out keeps too.
+      tree.contacts.retain((other, _) => other != id)
+      check_has_contact(tree, village_id)
     }
     :replace_contact(leaver, successor, details) =>
       replace_contact(edit tree, leaver, successor, details)

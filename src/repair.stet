@@ -3,6 +3,7 @@
 import ./draft { Draft, Node, Person }
 import ./rules
 import ./tree { ContactId, Tree, are_depths_from }
+import ./worth { Worth, may_have_lost_a_tie, total_worth, worth_of }
 
 // A caller from another district is chosen over a local one only if the warning would arrive more
 // than this many rounds sooner. The center is local to everyone. It's also the most that anyone is
@@ -39,15 +40,21 @@ pub fn mend<E>(
   drop_unfit_calls(edit plan)
   proof draft.working_chains_are_reached(unmended, plan, edited, warned)
   start = copy plan
-  reconnect(edit plan, pause)
+  settle(edit plan, start, :by_size, pause)
+
+  // What a call reaches isn't known until the calls behind it are given too. So if the ties may
+  // have gone the wrong way, the repair is made again with them first, and the two are compared.
+  if may_have_lost_a_tie(plan) {
+    var other = copy start
+    settle(edit other, start, :by_need, pause)
+    if total_worth(other).wins_tie_with(total_worth(plan)) { plan = other }
+  }
+
   var deadlines = Map<Node, Int>()
-  while favor_larger_branch(edit plan, start)
-      or bring_calls_home(edit plan, edit deadlines, pause) {
-    // A call may be taken back, so it's the start that each pass improves on, and not the last
-    // pass.
+  while bring_calls_home(edit plan, edit deadlines, pause) {
     invariant improves_on(plan, start) and plan.uses_free_calls()
 
-    reconnect(edit plan, pause)
+    settle(edit plan, start, :by_size, pause)
   }
 
   plan.write_callers(edit edited)
@@ -113,43 +120,113 @@ fn drop_unfit_calls(edit plan: Draft) {
   }
 }
 
-// Calls are given out as they turn up, so a small branch can get one that a larger branch needs.
-// This hands one such call over, and returns whether it did. More people are then reached.
+// Reaches whoever can be reached. Calls are given out as they turn up, so one can go to a branch
+// that needs it less than another, and is then taken back. Each pass is worth more than the last.
+fn settle<E>(edit plan: Draft, start: Draft, order: Order, pause: fn() fails E) {
+  proved require is_fit(start) and improves_on(plan, start)
+  claim if succeeds { improves_on(plan, start) and plan.uses_free_calls() }
+
+  reconnect(edit plan, order, pause)
+  while favor_larger_branch(edit plan, start) or break_ties(edit plan, start, pause) {
+    // A call may be taken back, so it's the start that each pass improves on, and not the last
+    // pass.
+    invariant improves_on(plan, start) and plan.uses_free_calls()
+
+    reconnect(edit plan, order, pause)
+  }
+}
+
+// Hands one call from a smaller branch to a larger one, and returns whether it did.
 fn favor_larger_branch(edit plan: Draft, start: Draft) -> Bool {
   proved require is_fit(start) and improves_on(plan, start)
   claim improves_on(plan, start) and (result or identical(plan, old plan))
 
   (smaller, larger) = find_passed_over(plan, start) else return false
-  caller = plan.people[smaller].caller
-  plan.set_caller(smaller, none)
+  hand_over(edit plan, start, smaller, larger)
+  true
+}
+
+// Hands calls to branches that are as large as those that have them, and worth more. Returns
+// whether it did. There can be thousands, so they're all handed over in one pass.
+fn break_ties<E>(edit plan: Draft, start: Draft, pause: fn() fails E) -> Bool {
+  proved require is_fit(start) and improves_on(plan, start)
+  claim if succeeds {
+    improves_on(plan, start) and (result or identical(plan, old plan))
+  }
+
+  sizes = plan.branch_sizes()
+  rivals = cut_off_by_urgency(plan, :by_size).filter(node => plan.is_understood(node))
+  rivals_sizes = Set.of(rivals.map(node => sizes[node]))
+  holders = plan.everyone()
+    .filter(node => rivals_sizes.has(sizes[node]) and can_take_back(plan, start, node))
+    .map(node => (worth_of(plan, plan.branch(node)), node))
+    .sorted()
+    .group_by(((held, _)) => held.people)
+
+  var has_changed = false
+  for rival in rivals {
+    invariant improves_on(plan, start) and (has_changed or identical(plan, old plan))
+
+    pause()
+    holder =
+      find_outweighed(plan, start, holders.get(sizes[rival]) else continue, rival) else continue
+    hand_over(edit plan, start, holder, rival)
+    has_changed = true
+  }
+
+  has_changed
+}
+
+// The first of these whose call would be worth more if `rival` had it. They're in order of worth,
+// but calls may have changed hands since they were listed.
+fn find_outweighed(plan: Draft, start: Draft, holders: [(Worth, Node)], rival: Node) -> Node? {
+  proved require plan.is_consistent() and plan.has_same_people(start)
+  claim if result is some(holder) { can_hand_over(plan, start, holder, rival) }
+
+  if plan.people[rival].is_reached() { return none }
+  offered = worth_of(plan, plan.branch(rival))
+  for (listed, holder) in holders {
+    if listed >= offered { break }
+    caller = plan.people[holder].caller else continue
+    if plan.people[caller].can_talk_to(plan.people[rival])
+        and can_take_back(plan, start, holder)
+        and worth_of(plan, plan.branch(holder)) < offered {
+      return holder
+    }
+  }
+
+  none
+}
+
+// Gives the call that one person has to someone who is cut off.
+fn hand_over(edit plan: Draft, start: Draft, from: Node, to: Node) {
+  proved require is_fit(start) and improves_on(plan, start) and can_hand_over(plan, start, from, to)
+  claim improves_on(plan, start)
+
+  caller = plan.people[from].caller
+  plan.set_caller(from, none)
   prove every branch: List<Node> {
-    if is_spare_branch(old plan, start, smaller, branch) { keeps_reached(plan, start) }
+    if is_spare_branch(old plan, start, from, branch) { keeps_reached(plan, start) }
   } by {
     draft.others_stay_reached(old plan, plan, branch)
   }
 
   proof draft.all_stay_reached(plan, old plan)
 
-  plan.set_caller(larger, caller)
+  plan.set_caller(to, caller)
   restore_cut_off_calls(edit plan, start)
-  true
 }
 
 // Someone whose call can be taken back, and someone cut off who could have it and has a larger
 // branch.
 fn find_passed_over(plan: Draft, start: Draft) -> (Node, Node)? {
   proved require plan.is_consistent() and plan.has_same_people(start)
-  claim if result is some((smaller, larger)) {
-    has_place_for(plan, smaller, larger)
-      and is_waiting(plan, larger)
-      and is_spare(plan, start, smaller)
-  }
+  claim if result is some((smaller, larger)) { can_hand_over(plan, start, smaller, larger) }
 
   sizes = plan.branch_sizes()
-  waiting = cut_off_by_urgency(plan)
+  waiting = cut_off_by_urgency(plan, :by_size)
   largest = sizes[try waiting.first()]
-  served = List
-    .filled_by(plan.people.size, node => Node(node))
+  served = plan.everyone()
     .filter(node => sizes[node] < largest and can_take_back(plan, start, node))
     .sorted_by(node => (sizes[node], plan.people[node].was_reached))
 
@@ -275,7 +352,7 @@ fn time_to_spare(plan: Draft, deadlines: Map<Node, Int>, top: Node) -> Int {
 // Tries the ways to reach someone, least disturbing first, and starts again whenever one works. The
 // head of a branch brings the whole branch along, so a branch is only split if no head can be
 // reached. Each pass reaches more people, or is the last.
-fn reconnect<E>(edit plan: Draft, pause: fn() fails E) {
+fn reconnect<E>(edit plan: Draft, order: Order, pause: fn() fails E) {
   proved require is_fit(plan)
   claim if succeeds { improves_on(plan, old plan) and plan.uses_free_calls() }
 
@@ -283,7 +360,7 @@ fn reconnect<E>(edit plan: Draft, pause: fn() fails E) {
     // Each way of reaching someone keeps the rules by itself, so their order is free to change.
     invariant improves_on(plan, old plan)
 
-    waiting = cut_off_by_urgency(plan)
+    waiting = cut_off_by_urgency(plan, order)
     heads = waiting.filter(node => plan.people[node].caller is none)
     followers = waiting.filter(node => plan.people[node].caller is not none)
 
@@ -346,8 +423,11 @@ fn try_each<E>(
   false
 }
 
-// The largest branches come first, and then those who can make the most calls.
-fn cut_off_by_urgency(plan: Draft) -> List<Node> {
+type Order =
+  | by_size  // The largest branches come first, and then those who can make the most calls.
+  | by_need  // The same, but those who would win a tie come before the others.
+
+fn cut_off_by_urgency(plan: Draft, order: Order) -> List<Node> {
   claim every node, person in plan.people { person.is_reached() or result.has(node) }
   claim result.all_distinct(node => node) and every node in result { is_waiting(plan, node) }
 
@@ -361,6 +441,7 @@ fn cut_off_by_urgency(plan: Draft) -> List<Node> {
   }
 
   waiting.sort_by(node => (-sizes[node], -plan.people[node].call_limit))
+  if order is :by_need { waiting.sort_by(node => not plan.people[node].was_reached) }
   waiting
 }
 
@@ -554,6 +635,10 @@ spec fn is_spare(plan: Draft, start: Draft, node: Node) -> Bool {
   plan.people.get(node) is some(person)
     and person.is_reached()
     and any branch: List<Node> { is_spare_branch(plan, start, node, branch) }
+}
+
+spec fn can_hand_over(plan: Draft, start: Draft, from: Node, to: Node) -> Bool {
+  has_place_for(plan, from, to) and is_waiting(plan, to) and is_spare(plan, start, from)
 }
 
 spec fn is_spare_branch(plan: Draft, start: Draft, top: Node, branch: [Node]) -> Bool {
