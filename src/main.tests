@@ -1940,3 +1940,57 @@ test "those who were reached come first, though each side would pass the warning
     expect links() == "2<center 3<2 4<nobody 5<nobody"
   })
 }
+
+// ## Taking a mistake back at once
+
+// Ana is contact 1, Hemi 2, Rua 3, Tai 4 and Luc 5.
+fn with_luc_on_the_gap_list(scene: fn(TestClient)) {
+  with_bay_and_point("en fr", 1, () => {
+    _ = (add_contact("Ana", "en mi", 1), add_contact("Hemi", "mi", 2))
+    _ = (add_contact("Rua", "mi", 1), add_contact("Tai", "mi", 0), add_contact("Luc", "fr", 0))
+    expect links() == "1<center 2<1 3<2 4<2 5<nobody"
+
+    officer = add_duty_officer("olga")
+    expect officer.post("/callouts", `{"name":"Drill"}`).status() == 201
+    scene(officer)
+  })
+}
+
+test "an undo that would leave people cut off puts every call back, even after a restart" {
+  with_luc_on_the_gap_list(officer => {
+    fresh = officer.get("/callouts/1").body
+    expect calls(report(officer, 2, "warned")) == "Rua:Ana center:Luc"
+    expect report(officer, 2, "warned").body == no_changes
+    kill()
+    start([])
+
+    reply = undo(officer, 2)
+    expect reply.json_at("reassigned")
+      == `[{"contact_id":1,"from":{"contact":3},"to":"center"},{"contact_id":2,"from":"nobody","to":{"contact":1}},{"contact_id":5,"from":"center","to":"nobody"}]`
+    expect reply.json_at("cut_off") == "[5]" and calls(reply) == "center:Ana Ana:Hemi"
+    expect officer.get("/callouts/1").body == fresh
+  })
+}
+
+test "calls aren't put back once someone else has been reported" {
+  with_luc_on_the_gap_list(officer => {
+    report_all(officer, [(2, "warned"), (5, "warned")])
+    expect undo(officer, 2).json_at("cut_off") == "[1,2,3,4]"
+    expect officer.get("/callouts/1").text_at("contacts.4.state") == "warned"
+    expect stored_callout(1).callout.spent_by(:center) == 1
+  })
+}
+
+test "a chain that a mistaken silence turned round is put back" {
+  has_stopped = each(false, true)
+  with_bay_and_point("en sm", 1, () => {
+    _ = (add_contact("Ana", "en mi", 1), add_contact("Hemi", "mi to", 1))
+    _ = (add_contact("Sina", "to sm", 0), admin().post("/callouts", `{"name":"Drill"}`))
+    expect calls(report(admin(), 1, "no_answer")) == "center:Sina"
+    if has_stopped { report_all(admin(), [(1, "stopped")]) }
+
+    expect undo(admin(), 1).status() == 200
+    view = admin().get("/callouts/1")
+    expect calls(view) == "center:Ana Ana:Hemi Hemi:Sina" and gaps(view) == "Point"  // It's empty.
+  })
+}
