@@ -349,3 +349,30 @@ test "reports in any order keep the ticket's rules, and disturb few people" (see
 test "so do reports and undos" (seed: u8) {
   expect_history_keeps_rules(seed, [:warned, :stopped, :no_answer, :waiting, :waiting, :waiting], 6)
 }
+
+// The call-out is part of the way through a warning, and the mistake may be several reports.
+test "a mistake that's taken back at once leaves everyone reached who was before it" (seed: u8) {
+  var rng = random.new(u64(seed)), callout = CallOut { tree: draw_tree(edit rng) }
+  reports: List<Report> = [:no_answer, :warned, :stopped]
+  for _ in 0..4 {
+    were_reached = callout.tree.rounds(callout.warned()).keys()
+    for id in callout.tree.contacts.keys().filter(id => callout.state_of(id) is :waiting) {
+      for first in 0..3 {
+        var mistaken = copy callout
+        for state in reports[first..] {
+          mistaken = after_report(mistaken, id, state)
+          undone = after_undo(mistaken, id)
+          rounds = undone.tree.rounds(undone.warned())
+          expect were_reached.filter(other => not rounds.has(other)) == []
+        }
+      }
+    }
+
+    next = callout.tree.contacts.key_at(rng.below(callout.tree.contacts.size))
+    callout = if callout.state_of(next) is :waiting {
+      after_report(callout, next, reports[rng.below(3)])
+    } else {
+      after_undo(callout, next)
+    }
+  }
+}
