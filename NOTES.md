@@ -2,7 +2,6 @@
 
 ## Open questions about the spec
 
-- May an undo's repair move a rerouted call back, if that closes a gap? Say the center's only call went to Ana's callee when Ana didn't answer, and nobody else can ring Ana. For now the repair makes room as it always does, so the center rings Ana and she rings her callee again. Otherwise she would stay on the gap list.
 - Does the limit of two rounds also cover making room? Finding a local caller frees a call, and the repair may then move someone to that call to close a gap. For now that move has no limit on rounds, as in any other repair. Otherwise someone would stay unwarned.
 
 ## Rules that must always hold
@@ -11,7 +10,7 @@
 2. Nobody, the center included, is given more calls than their limit.
 3. Nobody is paired with someone who shares no language with them.
 4. A village never loses its last contact without a replacement, whether by a removal, a merge of contacts or a move. A village that has contacts goes only by being merged into another.
-5. A repair changes only who calls whom, and never cuts off someone whose chain still works.
+5. A repair changes only who calls whom, and never cuts off someone whose chain still works, apart from an undo that puts every call back (rule 21).
 6. Duty officers change nothing but call-outs. A coordinator edits only the contacts and villages of their own district, and only reads call-outs.
 7. A valid edit is accepted from anyone who may ask for it, unless it would break rule 11, and leaves alone the records that it doesn't name, apart from who calls whom.
 8. A sheet or the gap list names a person once, with their own details.
@@ -27,6 +26,7 @@
 18. Taking back one person's reports changes nobody else's state.
 19. An undo gives back no spent call except the one that was spent on that person, and gives that back only once.
 20. Finding local callers delays nobody by more than two rounds in one change.
+21. Taking back a mistake at once reaches everyone who was reached before it. "At once" means that no report or undo about anyone else has changed the call-out since that person was last waiting.
 
 ## Other rules
 
@@ -62,7 +62,8 @@
 - A call is spent when its callee is reported `warned` or `stopped`, even if the caller is still waiting or cut off. It stays spent if that caller doesn't answer and is warned later, or if that caller's own reports are taken back.
 - Only an undo makes someone `waiting` again. Until then, someone who didn't answer is given no new caller.
 - An undo returns someone to their last caller, unless that would break rule 14 or 15: the caller has since stopped, didn't answer, has no call to spare, or is now in that person's own branch. Then the repair looks for a caller as it does for anyone, and a spent call is still given back.
-- After an undo, the repair may move anyone to close a gap, including the person whose reports were taken back. So one whose last caller is cut off gets another if they can.
+- After an undo, the repair may move anyone to close a gap, including the person whose reports were taken back. So one whose last caller is cut off gets another if they can, and a rerouted call may be moved back.
+- If that would break rule 21, the undo puts every call back as it was instead, and whoever the mistake took off the gap list goes back on it. A repeated or refused report on someone else doesn't stop that. One that changed anything does, even if it's since been taken back.
 - Someone who didn't answer and was warned later goes back to the caller whom they didn't answer. No call was spent on them, so none is given back.
 - A report that was saved before undo existed has no record of its caller. So taking it back gives back no call.
 - An undo's `cut_off` has only those who are newly on the gap list. So it leaves out someone who didn't answer, and still can't be reached.

@@ -16,12 +16,17 @@ pub type Report = State where it is not :waiting, "must be warned, stopped or no
 // it was spent, since they may have missed it and been warned later.
 pub data LastCall { caller: Caller = :nobody, is_spent: Bool = false }
 
+// Everyone's caller when one contact was last waiting. It's kept only while the reports on that
+// contact are the call-out's latest changes, since nothing else would have to be taken back.
+pub data Checkpoint is Json { contact_id: ContactId, callers: Map<ContactId, Caller> }
+
 // The tree's callers are just the calls still to be made. Its details never change.
 pub data CallOut {
   tree: Tree,
   states: Map<ContactId, State> = Map(),         // Those who are waiting are left out,
   spent: Map<Caller, Size> = Map(),              // and so are those who have spent no call.
   last_calls: Map<ContactId, LastCall> = Map(),  // For those who were reported while they had one.
+  checkpoint: Checkpoint? = none,
 }
 
 pub fn CallOut.state_of(self, id: ContactId) -> State { @states.get(id) else :waiting }

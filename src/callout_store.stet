@@ -1,10 +1,11 @@
 // Loads and saves call-outs. No other module can reach their tables.
 
+import json
 import sql { Row }
 import server/db { Tx }
 import server/row
 import server/tables
-import ./callout { CallOut, CallOutId, LastCall, State }
+import ./callout { CallOut, CallOutId, Checkpoint, LastCall, State }
 import ./callout_rules
 import ./store { ContactRow }
 import ./tree { Caller, Center, ContactId, Name, Tree, Village, VillageId }
@@ -13,7 +14,12 @@ import ./tree { Caller, Center, ContactId, Name, Tree, Village, VillageId }
 pub data Heading is Row { id: CallOutId, name: Name, is_open: Bool, revision: Int }
 
 // `spent` counts the center's calls.
-data CallOutRow is Row { heading: Heading, center: Center, spent: Size }
+data CallOutRow is Row {
+  heading: Heading,
+  center: Center,
+  spent: Size,
+  checkpoint: json.AsText<Checkpoint>?,
+}
 
 CallOutRow is tables.Shared {
   name = "callout"
@@ -122,6 +128,7 @@ pub fn load(edit tx: Tx, id: CallOutId) -> Saved? {
       villages: Map.of(villages, each => (each.id, copy each.village)),
       contacts: Map.of(contacts, each => (each.record.id, each.record.contact())),
     },
+    checkpoint: top.checkpoint?.value,
   }
 
   if top.spent != 0 { callout.spent[:center] = top.spent }
@@ -144,14 +151,16 @@ pub fn lock(edit tx: Tx, id: CallOutId) -> Locked? {
   Locked { saved: try load(edit tx, id) }
 }
 
-// Writes the callers, states, spent calls and last calls that differ.
+// Writes the checkpoint, and the callers, states, spent calls and last calls that differ.
 pub fn save(edit tx: Tx, locked: Locked, after: CallOut) {
   proved require callout_rules.keeps_rules(after)
 
   (callout_id, before) = (locked.saved.heading.id, locked.saved.callout)
-  tx.must_change(
-    "update {CallOutRow.rows()} set spent = {after.spent_by(:center)} where id = {callout_id}"
-  )
+  checkpoint = after.checkpoint.map(kept => json.AsText(kept))
+  tx.must_change("""
+    update {CallOutRow.rows()} set spent = {after.spent_by(:center)}, checkpoint = {checkpoint}
+    where id = {callout_id}
+    """)
 
   changed = after.tree.contacts.keys().filter(id => progress(before, id) != progress(after, id))
   _ = tx.insert_all(ContactCopy.rows(), changed.map(id => ContactCopy(callout_id, after, id)), """

@@ -198,5 +198,8 @@ pub Migrations is db.Schema {
             not valid
         """,
     ),
+
+    // Earlier reports are left with none, so their undos never put every call back.
+    db.step("add_checkpoint", "alter table callout add checkpoint jsonb"),
   ]
 }

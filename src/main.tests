@@ -1994,3 +1994,21 @@ test "a chain that a mistaken silence turned round is put back" {
     expect calls(view) == "center:Ana Ana:Hemi Hemi:Sina" and gaps(view) == "Point"  // It's empty.
   })
 }
+
+// The center was to call Ana, who didn't answer, and Luc got that call.
+const mistake_without_checkpoint: Sql = """
+  insert into callout values (1, 'Drill', true, 0, array['en', 'fr'], 1, 0);
+  insert into callout_village values (1, 1, 'Bay', 1);
+  insert into callout_contact values
+    (1, 1, 'Ana', array['555'], 1, array['en'], 0, null, null, 'no_answer', 0, true, null, false),
+    (1, 2, 'Luc', array['555'], 1, array['fr'], 0, 1, null, 'waiting', 0, false, null, false)
+  """
+
+test "calls aren't put back for a report from before checkpoints were kept" {
+  older = database.Migrations.steps[..20]  // The last of these is add_last_call.
+  test_db.run(main, older, inserts: [mistake_without_checkpoint], () => {
+    report_all(admin(), [(1, "stopped")])
+    expect undo(admin(), 1).body == `{"reassigned":[],"cut_off":[1],"sheets":[]}`
+    expect calls(admin().get("/callouts/1")) == "center:Luc"
+  })
+}

@@ -3,7 +3,7 @@
 
 part proofs/rerouting
 
-import ./callout { CallOut, LastCall, Report, State }
+import ./callout { CallOut, Checkpoint, LastCall, Report, State }
 import ./callout_rules
 import ./repair
 import ./rules
@@ -53,12 +53,14 @@ pub fn after_report<E>(
 
   var after = copy before
   record(edit after, id, state)
+  after.checkpoint = checkpoint_for(before, id)
   proof fewer_calls_make_no_circle(before.tree, after.tree)
   reroute(before, edit after, pause)
   after
 }
 
-// Takes back every report on one contact.
+// Takes back every report on one contact. If those were the latest changes, it reaches everyone who
+// was reached before them, even if every call has to be put back.
 pub fn after_undo<E>(
   before: CallOut,
   id: ContactId,
@@ -88,9 +90,42 @@ pub fn after_undo<E>(
 
   var after = copy before
   take_back(edit after, id)
+  earlier = with_calls_put_back(after, checkpoint_for(before, id))
   return_to_caller(edit after, id, before.last_call_to(id).caller)
   reroute(before, edit after, pause)
+  if earlier is some(unspoiled) and not reaches_everyone_of(after, unspoiled) {
+    // The repair has nothing to do here, unless these calls were copied from an unmended tree.
+    after = copy unspoiled
+    reroute(unspoiled, edit after, pause)
+  }
+
   after
+}
+
+// The calls as they were when this contact was last waiting, unless anyone else has changed since.
+fn checkpoint_for(callout: CallOut, id: ContactId) -> Checkpoint? {
+  if callout.state_of(id) is :waiting {
+    callers =
+      Map.of(callout.tree.contacts.keys(), each => (each, callout.tree.contacts[each].caller))
+    return Checkpoint { contact_id: id, callers }
+  }
+
+  kept = try callout.checkpoint
+  if kept.contact_id == id { kept } else { none }
+}
+
+// It's none if those calls would break a rule, since another program may have written the rows.
+fn with_calls_put_back(callout: CallOut, checkpoint: Checkpoint?) -> CallOut? {
+  callers = (try checkpoint).callers
+  var earlier = copy callout
+  for id, edit contact in earlier.tree.contacts { contact.caller = try callers.get(id) }
+
+  if callout_rules.is_sound(earlier) { earlier } else { none }
+}
+
+fn reaches_everyone_of(callout: CallOut, other: CallOut) -> Bool {
+  rounds = callout.tree.rounds(callout.warned())
+  other.tree.rounds(other.warned()).all((id, _) => rounds.has(id))
 }
 
 // Mends a call-out in which one contact's state has changed.
@@ -154,6 +189,7 @@ fn take_back(edit callout: CallOut, id: ContactId) {
   claim identical(callout.tree, old callout.tree)
 
   _ = callout.states.swap_remove(id)
+  callout.checkpoint = none
   last = callout.last_calls.swap_remove(id) else return
   if not last.is_spent { return }
 

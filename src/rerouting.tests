@@ -70,7 +70,7 @@ test "a missed call gives nothing back, though its callee was warned later" {
 test "a spent call is given back once, however many reports and undos follow it" {
   tree = tree_of("en", 2, [person("en", 0, center), person("en", 0, center)])
   callout = undo(undo(after_reports(tree, [(2, :warned), (1, :warned), (1, :stopped)]), 1), 1)
-  expect callout == after_reports(tree, [(2, :warned)])
+  expect callout == CallOut { ..after_reports(tree, [(2, :warned)]), checkpoint: none }
   expect undo(after_report(callout, ContactId(1), :no_answer), 1) == callout
 }
 
@@ -88,10 +88,23 @@ test "someone whose call has gone to another doesn't take it back, even from one
     person("sm", 0, 2),
     person("sm", 0, nobody),
   ])
-  expect callers(undo(after_reports(tree, [(3, :no_answer)]), 3).tree) == [center, 1, nobody, 2]
+  expect callers(undo(after_reports(tree, [(3, :no_answer), (1, :warned)]), 3).tree)
+    == [nobody, 1, nobody, 2]
 
   var callout = after_reports(tree, [(3, :no_answer), (1, :no_answer), (3, :stopped)])
   expect callers(undo(callout, 3).tree) == [nobody, nobody, nobody, 2]
+}
+
+test "every call is put back only while nobody else's report or undo has changed anything" {
+  tree = tree_of("en", 1, [person("en mi", 1, center), person("mi", 0, 1), person("mi", 0, nobody)])
+  mistaken = after_reports(tree, [(1, :warned), (2, :no_answer)])
+  expect callers(mistaken.tree) == [nobody, nobody, 1]
+
+  unchanged = undo(after_report(mistaken, ContactId(1), :warned), 3)
+  expect callers(undo(unchanged, 2).tree) == [nobody, 1, nobody]
+  expect callers(undo(undo(mistaken, 1), 2).tree) == [center, nobody, 1]
+  expect callers(undo(undo(after_report(mistaken, ContactId(3), :no_answer), 3), 2).tree)
+    == [nobody, nobody, 1]
 }
 
 test "a rerouted call is moved again only to close a gap" {
@@ -299,12 +312,23 @@ fn Model.expect_no_better_use_of_a_call(self, unmended: Model, were_reached: [Co
   }
 }
 
+// The ordinary undo stands, unless it misses someone who was reached before a mistake that's taken
+// back at once. Then the call-out is as it was.
+fn Model.expect_undo(self, ordinary: CallOut, earlier: Model?, undone: CallOut) {
+  if earlier is some(was) and not was.reached().all(id => @is_reached(id)) {
+    expect undone == CallOut { ..ordinary, tree: was.tree }
+  } else {
+    expect undone == ordinary
+  }
+}
+
 // Each step gives someone one of these states, where `waiting` is an undo.
 fn expect_history_keeps_rules(seed: u8, states: [State], steps_each: Int) {
   var rng = random.new(u64(seed))
   tree = draw_tree(edit rng)
   var callout = CallOut { tree }
   var model = Model { tree, states: Map.of(tree.contacts.keys(), id => (id, State.waiting)) }
+  var mistake: (ContactId, Model)? = none
   for _ in 0..steps_each * tree.contacts.size {
     id = tree.contacts.key_at(rng.below(tree.contacts.size))
     state = states[rng.below(states.size)]
@@ -313,11 +337,15 @@ fn expect_history_keeps_rules(seed: u8, states: [State], steps_each: Int) {
       continue
     }
 
-    were_reached = model.reached()
+    (last, were_reached, before) = (copy model, model.reached(), copy callout)
     if state is :waiting { model.undo(id) } else { model.record(id, state) }
     unmended = copy model
     callout = if state is :waiting {
-      after_undo(callout, id)
+      // As for a report that was saved with no checkpoint. The real undo is compared with it below.
+      after_undo(
+        if last.states[id] is :waiting { callout } else { CallOut { ..callout, checkpoint: none } },
+        id,
+      )
     } else {
       after_report(callout, id, state)
     }
@@ -339,6 +367,18 @@ fn expect_history_keeps_rules(seed: u8, states: [State], steps_each: Int) {
     })
 
     expect kept.all(other => model.is_reached(other)) and moved <= model.reached().size - kept.size
+    if model.states == last.states { continue }
+
+    earlier: Model? = if mistake is some((mistaken, was)) and mistaken == id { was } else { none }
+    if state is :waiting {
+      undone = after_undo(before, id)
+      model.expect_undo(callout, earlier, undone)
+      (callout, model.tree, mistake) = (undone, undone.tree, none)
+    } else if last.states[id] is :waiting {
+      mistake = (id, last)
+    } else if earlier is none {
+      mistake = none
+    }
   }
 }
 
