@@ -2012,3 +2012,38 @@ test "calls aren't put back for a report from before checkpoints were kept" {
     expect calls(admin().get("/callouts/1")) == "center:Luc"
   })
 }
+
+// ## A village's only contact
+
+test "a caller whose limit is lowered keeps a village's only contact" {
+  with_bay_and_point("en", 1, () => {
+    _ = (add_contact("Ana", "en", 2), add_contact("Ben", "en", 0))
+    _ = add_contact("Hemi", "en", 0, point)
+
+    reply = admin().patch("/contacts/1", `{"call_limit":1}`)
+    expect reply.json_at("reassigned") == `[{"contact_id":2,"from":{"contact":1},"to":"nobody"}]`
+    expect reply.json_at("cut_off") == "[2]"
+    expect column(admin().get("/villages"), "items", "rounds") == "1 2"
+  })
+}
+
+test "the last free call goes to a village's only contact, in a call-out as after a removal" {
+  is_tom_first = each(true, false)
+  with_bay_and_point("en", 2, () => {
+    _ = (add_contact("Ana", "en", 0), add_contact("Ben", "en", 2))
+    if is_tom_first { _ = add_contact("Tom", "en", 0) }
+    _ = add_contact("Hemi", "en", 0, point)
+    if not is_tom_first { _ = add_contact("Tom", "en", 0) }
+    tom = if is_tom_first { 3 } else { 4 }
+
+    _ = admin().post("/callouts", `{"name":"Drill"}`)
+    reported = report(admin(), 2, "no_answer")
+    expect calls(reported) == "center:Ana,Hemi" and reported.json_at("cut_off") == "[{tom}]"
+    expect gaps(admin().get("/callouts/1")) == "2:no_answer {tom}:no_free_call"
+
+    removed = admin().delete("/contacts/2")
+    expect removed.json_at("reassigned") == reported.json_at("reassigned")
+    expect removed.json_at("cut_off") == "[{tom}]"
+    expect admin().get("/gaps").json_at("villages") == "[]"
+  })
+}
