@@ -1,4 +1,5 @@
 import random
+import ./coverage
 import ./edits { Corrections, Edit }
 import ./rules
 import ./samples { callers, center, details, ids, nobody, person, tree_of }
@@ -485,11 +486,12 @@ test "a new border delays nobody by more than two rounds, and local callers are 
 // ## Scarce calls
 
 // A mended tree of a dozen contacts. Unlike a World's, it often has whole branches on the gap list.
-fn draw_strained_tree(edit rng: random.Rng) -> Tree {
+fn draw_strained_tree(edit rng: random.Rng, has_villages: Bool = false) -> Tree {
   var tree = tree_of(Tongues.all[rng.below(6)].words, rng.between(1, 2), [])
   for at in 1..=12 {
     id = ContactId(at)
-    tree.contacts[id] = person(Tongues.all[rng.below(6)].words, rng.below(3), nobody)
+    village = if has_villages and rng.chance(0.4) { rng.between(2, 4) } else { 1 }
+    tree.contacts[id] = person(Tongues.all[rng.below(6)].words, rng.below(3), nobody, village)
     for _ in 0..4 {
       tree.contacts[id].caller = samples.caller(rng.below(at))
       if rules.is_sound(tree) { break }
@@ -529,9 +531,9 @@ fn branch_of(tree: Tree, top: ContactId) -> List<ContactId> {
 }
 
 // What a tree is worth to those who rely on it, with what matters most first.
-fn Change.worth(self, tree: Tree) -> (Int, Int) {
+fn Change.worth(self, tree: Tree) -> (Int, Int, Int) {
   (rounds, former_rounds) = (tree.rounds(), @before.rounds())
-  (rounds.size, rounds.count((id, _) => former_rounds.has(id)))
+  (rounds.size, rounds.count((id, _) => former_rounds.has(id)), coverage.village_rounds(tree).size)
 }
 
 // No call that the repair gave would be worth more if it went to someone on the gap list. A branch
@@ -554,8 +556,8 @@ fn Change.expect_no_better_use_of_a_call(self) {
 
 test "after a removal, no new call goes to a branch that matters less than another" (seed: u8) {
   var rng = random.new(u64(seed))
-  for _ in 0..40 {
-    before = draw_strained_tree(edit rng)
+  for at in 0..80 {
+    before = draw_strained_tree(edit rng, has_villages: at >= 40)
     for leaver, _ in before.contacts {
       change = change_of(before, :remove_contact(leaver)) else continue
       change.expect_a_fair_repair()
@@ -569,6 +571,45 @@ test "after a removal, no new call goes to a branch that matters less than anoth
         expect contact.caller is :nobody
         expect not (last is :contact(above) and above != leaver and not rounds.has(above))
       }
+    }
+  }
+}
+
+// Nobody was dropped who would be worth more in the place of another of that caller's callees.
+fn Change.expect_no_better_callee_to_keep(self, caller: Caller) {
+  rounds = @after.rounds()
+  callees = @before.contacts.keys().filter(id => @before.contacts[id].caller == caller)
+  for kept in callees.filter(id => rounds.has(id)) {
+    if branch_of(@after, kept).any(id => @chain_still_works(id)) { continue }
+    for dropped in callees.filter(id => not rounds.has(id)) {
+      var tried = copy @after
+      tried.contacts[kept].caller = :nobody
+      tried.contacts[dropped].caller = @after.contacts[kept].caller
+      expect not (rules.is_sound(tried)
+        and tried.rounds().size == rounds.size
+        and @worth(tried) > @worth(@after))
+    }
+  }
+}
+
+test "when a limit changes, no village is left out that a tie could have reached" (seed: u8) {
+  var rng = random.new(u64(seed))
+  for _ in 0..20 {
+    before = draw_strained_tree(edit rng, has_villages: true)
+    for call_limit in 1..=3 {
+      for id, contact in before.contacts {
+        asked = Edit.update_contact(id, Corrections { call_limit })
+        change = change_of(before, asked) else panic("it's valid")
+        if call_limit < contact.details.call_limit {
+          change.expect_no_better_callee_to_keep(:contact(id))
+        } else {
+          change.expect_no_better_use_of_a_call()
+        }
+      }
+
+      change = change_of(before, :set_center(Center { ..before.center, call_limit }))
+        else panic("it's valid")
+      change.expect_no_better_callee_to_keep(:center)
     }
   }
 }

@@ -290,9 +290,10 @@ fn Model.expect_no_gap_that_two_changes_close(self) {
 }
 
 // What the calls are worth to those who rely on them, with what matters most first.
-fn Model.worth(self, were_reached: [ContactId]) -> (Int, Int) {
+fn Model.worth(self, were_reached: [ContactId]) -> (Int, Int, Int) {
   reached = @reached()
-  (reached.size, reached.count(id => were_reached.has(id)))
+  villages = Set.of(reached.map(id => @tree.contacts[id].details.village_id))
+  (reached.size, reached.count(id => were_reached.has(id)), villages.size)
 }
 
 // No new call would be worth more if it went to someone on the gap list, unless that cut off one of
