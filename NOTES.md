@@ -39,9 +39,10 @@
 - The center counts as a caller in every district. Until it's set up it makes no calls, so everyone is on the gap list.
 - Languages match only if their tags are the same, so `pt` and `pt-br` don't.
 - When calls are scarce, a repair gives no caller a new branch while a larger one that they could call stays cut off. But nobody whose chain still works is cut off to make room, even for a larger branch.
-- Where a new call would reach as many people either way, it goes to the branch with more people who were reached before the change. That holds in call-outs too.
+- Where a new call would reach as many people either way, it goes to the branch with more people who were reached before the change, and then to the one that leaves fewer villages unreached. That holds in call-outs too. If neither does better, a village's only contact gets no preference.
 - A branch that can't be reached keeps its own calls and sheets, so calling its head by other means warns all of it.
-- A caller whose limit is exceeded keeps those who were reached before those who were cut off, then their own callees before those handed over to them, and then the largest branches.
+- A caller whose limit is exceeded keeps those who were reached before those who were cut off, then their own callees before those handed over to them, then the largest branches, and then those that leave fewer villages unreached once the repair is done.
+- A branch that gets a new caller keeps its own calls, even if one of them could have reached another village. Only someone whom the repair dropped to make room can win one of those in a tie.
 - When a transfer or a move puts a border between a caller and a callee, the callee gets a local caller if one is free, is at most two rounds later, and keeps their whole branch within rule 20. Otherwise the call stays. The delay is counted from the rounds that people have once the edit's broken calls are mended.
 - A merged contact keeps the survivor's name, village and call limit. They get both records' phones, languages and callees, and the earlier of the two places in the tree.
 - A merge of contacts is judged after its repair, and after its other refusals. Those who were already cut off don't hold it up. No other edit is refused for cutting someone off.

@@ -4,7 +4,7 @@
 part proofs/draft
 
 import ./rules
-import ./tree { Caller, Contact, ContactId, DistrictId, Language, Tree, are_depths_from }
+import ./tree { Caller, Contact, ContactId, DistrictId, Language, Tree, VillageId, are_depths_from }
 
 // The center comes first, and then the tree's contacts in order.
 pub type Node = Size
@@ -13,10 +13,13 @@ pub const center: Node = 0
 pub type Person {
   pub readonly languages: List<Size>,
   pub readonly call_limit: Int,
-  pub readonly district_id: DistrictId? = none,  // The center is in no district.
+  pub readonly village_id: VillageId? = none,  // The center is in no village,
+  pub readonly district_id: DistrictId? = none,  // and no district.
   pub readonly former_caller: Node? = none,  // Who called them before the edit, and is still here.
   pub readonly had_local_caller: Bool = false,  // That was a contact in their district at the time.
   pub readonly was_reached: Bool = false,  // They had a chain before the edit.
+  pub readonly given_caller: Node? = none,  // The caller that the edit left them with.
+  pub readonly was_kept: Bool = false,  // They had a chain once the unfit calls were dropped.
   pub readonly is_warned: Bool = false,  // Chains begin at them, and they need no caller.
   pub readonly caller: Node? = none,
   pub readonly callees: List<Node> = [],
@@ -77,10 +80,12 @@ pub fn Draft.new(
     people.push(Person {
       languages: number(edit known, contact.details.languages),
       call_limit: contact.details.call_limit,
+      village_id: contact.details.village_id,
       district_id: edited.district_of(contact),
       former_caller: node_of(edited, before.contacts.get(id)?.caller else :nobody),
       had_local_caller: has_local_caller(before, id),
       was_reached: former_rounds.has(id),
+      given_caller: node_of(edited, contact.caller),
       caller: node_of(edited, contact.caller),
     })
   }
@@ -113,6 +118,17 @@ fn Draft.warn(edit self, node: Node) {
 
   @update(node, person => person.is_warned = true)
   @set_rounds(node)
+}
+
+pub fn Draft.mark_reached_as_kept(edit self) {
+  proved require @is_consistent()
+  claim @is_consistent() and @has_same_calls(old self)
+
+  for node in 0..@people.size {
+    invariant @is_consistent() and @has_same_calls(old self)
+
+    @update(node, person => person.was_kept = person.is_reached())
+  }
 }
 
 // The position of each language among those that are known, which gain any that's new.

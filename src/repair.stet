@@ -3,7 +3,7 @@
 import ./draft { Draft, Node, Person }
 import ./rules
 import ./tree { ContactId, Tree, are_depths_from }
-import ./worth { Worth, may_have_lost_a_tie, total_worth, worth_of }
+import ./worth { Tally, Worth, may_have_lost_a_tie, total_worth }
 
 // A caller from another district is chosen over a local one only if the warning would arrive more
 // than this many rounds sooner. The center is local to everyone. It's also the most that anyone is
@@ -35,37 +35,21 @@ pub fn mend<E>(
     }
   }
 
-  var plan = Draft(before, edited, were_warned, warned)
-  spec unmended = plan
-  drop_unfit_calls(edit plan)
-  proof draft.working_chains_are_reached(unmended, plan, edited, warned)
-  start = copy plan
-  settle(edit plan, start, :by_size, pause)
+  unmended = Draft(before, edited, were_warned, warned)
+  var plan = attempt(unmended, :by_size, pause)
 
-  // What a call reaches isn't known until the calls behind it are given too. So if the ties may
-  // have gone the wrong way, the repair is made again with them first, and the two are compared.
+  // What a call reaches isn't known until the calls behind it are given too. So if a tie may have
+  // gone the wrong way, the repair is made again with the tie-breaks first, and the two are
+  // compared.
   if may_have_lost_a_tie(plan) {
-    var other = copy start
-    settle(edit other, start, :by_need, pause)
+    other = attempt(unmended, :by_need, pause)
     if total_worth(other).wins_tie_with(total_worth(plan)) { plan = other }
-  }
-
-  var deadlines = Map<Node, Int>()
-  while bring_calls_home(edit plan, edit deadlines, pause) {
-    invariant improves_on(plan, start) and plan.uses_free_calls()
-
-    settle(edit plan, start, :by_size, pause)
   }
 
   plan.write_callers(edit edited)
   proof draft.tree_keeps_limits(plan, edited)
   proof draft.tree_keeps_languages(plan, edited)
   proof draft.tree_gains_no_circle(plan, old edited, edited)
-
-  // Those whom the unfit calls didn't cut off are reached at the end.
-  prove every id: ContactId {
-    if start.reaches(old edited, id) { plan.reaches(edited, id) }
-  }
 
   prove every rounds: Map<ContactId, Int> {
     if are_depths_from(edited, :center, warned, rounds) {
@@ -82,12 +66,40 @@ pub fn mend<E>(
 
 pub fn never_pause() {}
 
+// In which order branches are served.
+type Order =
+  | by_size  // The largest come first, and then those whose head can make the most calls.
+  | by_need  // Those who were reached come first, and then new villages break ties of size.
+
+fn attempt<E>(unmended: Draft, order: Order, pause: fn() fails E) -> Draft {
+  proved require unmended.is_consistent()
+  claim if succeeds {
+    any start: Draft { is_repair_of(result, start, unmended) }
+  }
+
+  var plan = copy unmended
+  chosen = drop_unfit_calls(edit plan, order)
+  plan.mark_reached_as_kept()
+  start = working_part(plan, chosen)
+  settle(edit plan, start, order, pause)
+  var deadlines = Map<Node, Int>()
+  while bring_calls_home(edit plan, edit deadlines, pause) {
+    invariant improves_on(plan, start) and plan.uses_free_calls()
+
+    settle(edit plan, start, order, pause)
+  }
+
+  prove is_repair_of(plan, start, unmended)
+  plan
+}
+
 // Drops each call that has no shared language, or is past its caller's limit. A caller keeps those
 // who were reached before the edit, then those whom they already called, and then those on whom the
-// most people depend.
-fn drop_unfit_calls(edit plan: Draft) {
+// most people depend. Returns those who were chosen in that way.
+fn drop_unfit_calls(edit plan: Draft, order: Order) -> List<Node> {
   proved require plan.is_consistent()
   claim is_fit(plan) and drops_only_unfit_calls(plan, old plan)
+  claim every node in result { is_chosen(old plan, node) }
 
   for node in 0..plan.people.size {
     invariant drops_only_unfit_calls(plan, old plan)
@@ -98,17 +110,22 @@ fn drop_unfit_calls(edit plan: Draft) {
   }
 
   sizes = plan.branch_sizes()
+  var chosen = List<Node>()
   for caller in 0..plan.people.size {
+    invariant every node in chosen { is_chosen(old plan, node) }
     invariant drops_only_unfit_calls(plan, old plan) and plan.keeps_languages()
     invariant every done in plan.people[..caller] { done.callees.size <= done.call_limit }
 
     limit = plan.people[caller].call_limit
     if plan.people[caller].callees.size <= limit { continue }
-    callees = plan.people[caller].callees.sorted_by(callee => {
+    var callees = copy plan.people[caller].callees
+    if order is :by_need { callees = worth.most_needed_first(plan, callees) }
+    callees.sort_by(callee => {
       person = plan.people[callee]
       (not person.was_reached, person.former_caller != caller, -sizes[callee])
     })
 
+    chosen.extend(callees[..limit])
     for at, callee in callees[limit..] {
       invariant plan.people[caller].callees.size == callees.size - at
       invariant every next in limit + at..callees.size {
@@ -118,6 +135,28 @@ fn drop_unfit_calls(edit plan: Draft) {
       plan.set_caller(callee, none)
     }
   }
+
+  chosen
+}
+
+// A draft that reaches just those whose chains still work, and whom the repair mustn't cut off. One
+// who was `chosen` isn't among them, since it may turn out that another was the one to keep.
+fn working_part(plan: Draft, chosen: [Node]) -> Draft {
+  proved require is_fit(plan)
+    and every node in chosen { node < plan.people.size and not plan.people[node].is_warned }
+
+  claim is_fit(result) and improves_on(plan, result)
+  claim every node, person in result.people {
+    person.caller == plan.people[node].caller or chosen.has(node)
+  }
+
+  var start = copy plan
+  for node in chosen {
+    if plan.people[node].is_reached() { start.set_caller(node, none) }
+  }
+
+  proof draft.all_stay_reached(start, plan)
+  start
 }
 
 // Reaches whoever can be reached. Calls are given out as they turn up, so one can go to a branch
@@ -157,9 +196,13 @@ fn break_ties<E>(edit plan: Draft, start: Draft, pause: fn() fails E) -> Bool {
   sizes = plan.branch_sizes()
   rivals = cut_off_by_urgency(plan, :by_size).filter(node => plan.is_understood(node))
   rivals_sizes = Set.of(rivals.map(node => sizes[node]))
+  var tally = Tally(plan)
   holders = plan.everyone()
     .filter(node => rivals_sizes.has(sizes[node]) and can_take_back(plan, start, node))
-    .map(node => (worth_of(plan, plan.branch(node)), node))
+    .map(node => {
+      served = plan.branch(node)
+      (tally.worth_of(plan, served, served), node)
+    })
     .sorted()
     .group_by(((held, _)) => held.people)
 
@@ -168,9 +211,10 @@ fn break_ties<E>(edit plan: Draft, start: Draft, pause: fn() fails E) -> Bool {
     invariant improves_on(plan, start) and (has_changed or identical(plan, old plan))
 
     pause()
-    holder =
-      find_outweighed(plan, start, holders.get(sizes[rival]) else continue, rival) else continue
+    holder = find_outweighed(plan, start, tally, holders.get(sizes[rival]) else continue, rival)
+      else continue
     hand_over(edit plan, start, holder, rival)
+    tally = Tally(plan)
     has_changed = true
   }
 
@@ -179,20 +223,28 @@ fn break_ties<E>(edit plan: Draft, start: Draft, pause: fn() fails E) -> Bool {
 
 // The first of these whose call would be worth more if `rival` had it. They're in order of worth,
 // but calls may have changed hands since they were listed.
-fn find_outweighed(plan: Draft, start: Draft, holders: [(Worth, Node)], rival: Node) -> Node? {
+fn find_outweighed(
+  plan: Draft,
+  start: Draft,
+  tally: Tally,
+  holders: [(Worth, Node)],
+  rival: Node,
+) -> Node? {
   proved require plan.is_consistent() and plan.has_same_people(start)
   claim if result is some(holder) { can_hand_over(plan, start, holder, rival) }
 
   if plan.people[rival].is_reached() { return none }
-  offered = worth_of(plan, plan.branch(rival))
+  branch = plan.branch(rival)
+  too_much = tally.worth_to_beat(plan, branch)
   for (listed, holder) in holders {
-    if listed >= offered { break }
+    if listed >= too_much { break }
     caller = plan.people[holder].caller else continue
-    if plan.people[caller].can_talk_to(plan.people[rival])
-        and can_take_back(plan, start, holder)
-        and worth_of(plan, plan.branch(holder)) < offered {
-      return holder
-    }
+    if not plan.people[caller].can_talk_to(plan.people[rival]) { continue }
+    if not was_chosen_over(plan, start, holder, rival) { continue }
+    if not can_take_back(plan, start, holder) { continue }
+
+    served = plan.branch(holder)
+    if tally.worth_of(plan, branch, served) > tally.worth_of(plan, served, served) { return holder }
   }
 
   none
@@ -227,7 +279,11 @@ fn find_passed_over(plan: Draft, start: Draft) -> (Node, Node)? {
   waiting = cut_off_by_urgency(plan, :by_size)
   largest = sizes[try waiting.first()]
   served = plan.everyone()
-    .filter(node => sizes[node] < largest and can_take_back(plan, start, node))
+    .filter(
+      node => sizes[node] < largest
+        and has_new_call(plan, node)
+        and can_take_back(plan, start, node)
+    )
     .sorted_by(node => (sizes[node], plan.people[node].was_reached))
 
   prove every node in served { is_spare(plan, start, node) }
@@ -260,14 +316,34 @@ fn firsts_by_callers_language(plan: Draft, nodes: [Node]) -> Map<Size, Size> {
   firsts
 }
 
-// This repair gave them their caller, and nobody depends on them who was reached at its start.
+// They're reached, and nobody depends on them whose chain still worked.
 fn can_take_back(plan: Draft, start: Draft, node: Node) -> Bool {
   proved require plan.is_consistent() and plan.has_same_people(start)
   claim if result { is_spare(plan, start, node) }
 
   plan.people[node].is_reached()
-    and plan.people[node].caller != start.people[node].caller
+    and not start.people[node].is_reached()
     and not plan.branch(node).any(member => start.people[member].is_reached())
+}
+
+// This repair gave them their caller, and nobody depends on them who was reached without it.
+fn has_new_call(plan: Draft, node: Node) -> Bool {
+  person = plan.people[node]
+  person.is_reached()
+    and person.caller != person.given_caller
+    and not plan.branch(node).any(member => plan.people[member].was_kept)
+}
+
+// Whether this repair chose that `holder` has their call. It did if it gave them that call, or if
+// it had to drop `rival` and could have dropped them. Any other call stays with its branch.
+fn was_chosen_over(plan: Draft, start: Draft, holder: Node, rival: Node) -> Bool {
+  (kept, dropped) = (plan.people[holder], plan.people[rival])
+  if kept.caller != kept.given_caller { return true }
+  if dropped.caller is not none { return false }
+
+  // They were dropped to make room, or else by a caller who was past their limit.
+  start.people[rival].caller is not none
+    or (dropped.given_caller == kept.given_caller and dropped.former_caller == kept.former_caller)
 }
 
 // Those who are cut off again go back to the callers that they had, so that a branch which can't be
@@ -423,10 +499,6 @@ fn try_each<E>(
   false
 }
 
-type Order =
-  | by_size  // The largest branches come first, and then those who can make the most calls.
-  | by_need  // The same, but those who would win a tie come before the others.
-
 fn cut_off_by_urgency(plan: Draft, order: Order) -> List<Node> {
   claim every node, person in plan.people { person.is_reached() or result.has(node) }
   claim result.all_distinct(node => node) and every node in result { is_waiting(plan, node) }
@@ -441,7 +513,11 @@ fn cut_off_by_urgency(plan: Draft, order: Order) -> List<Node> {
   }
 
   waiting.sort_by(node => (-sizes[node], -plan.people[node].call_limit))
-  if order is :by_need { waiting.sort_by(node => not plan.people[node].was_reached) }
+  if order is :by_need {
+    villages = worth.new_villages(plan)
+    waiting.sort_by(node => (not plan.people[node].was_reached, -sizes[node], -villages[node]))
+  }
+
   waiting
 }
 
@@ -668,6 +744,15 @@ spec fn drops_only_unfit_calls(plan: Draft, last: Draft) -> Bool {
       and (plan.people[node].caller == was.caller
         or (plan.people[node].caller is none and not last.has_fit_call(node)))
   }
+}
+
+// `start` has lost only unfit calls, and the plan improves on it as far as free calls allow.
+spec fn is_repair_of(plan: Draft, start: Draft, unmended: Draft) -> Bool {
+  drops_only_unfit_calls(start, unmended) and improves_on(plan, start) and plan.uses_free_calls()
+}
+
+spec fn is_chosen(plan: Draft, node: Node) -> Bool {
+  node < plan.people.size and not plan.people[node].is_warned and not plan.has_fit_call(node)
 }
 
 spec fn has_place_for(plan: Draft, mover: Node, newcomer: Node) -> Bool {

@@ -98,6 +98,27 @@ test "a caller past their limit drops the call that someone else can take" {
   expect mended(tree_of("en", 2, contacts)) == [center, center, 2, 1]
 }
 
+test "people count before villages, and a branch keeps its own calls" {
+  contacts = [person("en", 1, center), person("en", 0, 1), person("en", 0, center, village: 2)]
+  expect mended(tree_of("en", 1, contacts)) == [center, 1, nobody]
+}
+
+test "a village that's reached anyway doesn't decide whom a caller past their limit keeps" {
+  both = [person("en", 1, center), person("en", 1, center)]
+  callees = [person("en", 0, 1), person("en", 0, 1, village: 2)]
+  expect mended(tree_of("en", 2, both[..] + callees)) == [center, center, 1, 2]
+}
+
+// The second branch is reached by making room, so one of the two has to lose its last contact.
+test "of two equal branches, the one that's kept whole is the one with another village" {
+  (caller, language) = (each(1, 99), each("en", "mi"))
+  first = [person("en", 1, caller), person("en", 0, 3)]
+  second = [person("en mi", 1, caller), person(language, 0, 5, village: 2)]
+  tree = tree_of("en", 2, [person("en", 1, center), person("en", 0, center)] + first + second)
+  after = mend(tree, tree)
+  expect after.rounds().size == 5 and coverage.village_rounds(after).size == 2
+}
+
 // ## Those who are warned already
 
 fn mended_with(tree: Tree, warned: [Int]) -> List<Int> {

@@ -1,9 +1,15 @@
 // What the repair weighs when there aren't enough calls for everyone.
 
 import ./draft { Draft, Node }
+import ./tree { VillageId }
 
 // What it's worth to reach some people. The fields are compared in order, and higher is better.
-pub data Worth { people: Int, were_reached: Int }
+pub data Worth {
+  people: Int,
+  were_reached: Int,  // Those of them who were reached before the edit.
+  villages: Int,      // Those in which nobody else is reached.
+}
+
 pub Worth is Ordered
 
 // It reaches at least as many people, and is better by what comes after that.
@@ -11,17 +17,74 @@ pub fn Worth.wins_tie_with(self, other: Worth) -> Bool {
   @people >= other.people and Worth { ..self, people: other.people } > other
 }
 
-pub fn worth_of(plan: Draft, nodes: [Node]) -> Worth {
-  Worth { people: nodes.size, were_reached: nodes.count(node => plan.people[node].was_reached) }
+// How many people are reached in each village. It holds until someone is reached or cut off.
+pub type Tally { reached: Map<VillageId, Int> }
+
+pub fn Tally.new(plan: Draft) -> Tally {
+  Tally { reached: count_by_village(plan, reached_in(plan)) }
+}
+
+// What it's worth to give a branch the call which now reaches those who are `served`. They may be
+// that branch.
+pub fn Tally.worth_of(self, plan: Draft, branch: [Node], served: [Node]) -> Worth {
+  at_stake = count_by_village(plan, served)
+  Worth {
+    people: branch.size,
+    were_reached: branch.count(node => plan.people[node].was_reached),
+    villages: count_by_village(plan, branch)
+      .count((village_id, _) => @reached.get(village_id) == at_stake.get(village_id)),
+  }
+}
+
+// A branch that's cut off can't do better with a call than those who have it, if they're worth this
+// much. It has to bring a new village to win on those, and may then also keep some of theirs.
+pub fn Tally.worth_to_beat(self, plan: Draft, branch: [Node]) -> Worth {
+  worth = @worth_of(plan, branch, [])
+  Worth { ..worth, villages: if worth.villages == 0 { 0 } else { worth.people } }
 }
 
 pub fn total_worth(plan: Draft) -> Worth {
-  worth_of(plan, plan.everyone().filter(node => plan.people[node].is_reached()))
+  reached = reached_in(plan)
+  Tally(plan).worth_of(plan, reached, reached)
 }
 
 // Whether reaching as many people could have been worth more.
 pub fn may_have_lost_a_tie(plan: Draft) -> Bool {
   waiting = plan.everyone().filter(node => not plan.people[node].is_reached())
-  waiting.any(node => plan.is_understood(node))
-    and waiting.any(node => plan.people[node].was_reached)
+  missed = Tally(plan).worth_of(plan, waiting, [])
+  waiting.any(node => plan.is_understood(node)) and (missed.were_reached > 0 or missed.villages > 0)
+}
+
+// For each head of a branch that's cut off, how many unreached villages it has. Others have 0.
+pub fn new_villages(plan: Draft) -> List<Int> {
+  tally = Tally(plan)
+  plan.everyone().map(node => {
+    person = plan.people[node]
+    if person.is_reached() or person.caller is not none { return 0 }
+    tally.worth_of(plan, plan.branch(node), []).villages
+  })
+}
+
+// These people, in order of how many villages only their branch reaches.
+pub fn most_needed_first(plan: Draft, nodes: [Node]) -> List<Node> {
+  claim is_permutation(result, nodes)
+
+  tally = Tally(plan)
+  nodes.sorted_by(node => {
+    branch = plan.branch(node)
+    -tally.worth_of(plan, branch, branch).villages
+  })
+}
+
+fn reached_in(plan: Draft) -> List<Node> {
+  plan.everyone().filter(node => plan.people[node].is_reached())
+}
+
+fn count_by_village(plan: Draft, nodes: [Node]) -> Map<VillageId, Int> {
+  var counts = Map<VillageId, Int>()
+  for node in nodes {
+    if plan.people[node].village_id is some(village_id) { counts.increment(village_id) }
+  }
+
+  counts
 }
