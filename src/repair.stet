@@ -10,6 +10,9 @@ import ./worth { Tally, Worth, may_have_lost_a_tie, total_worth }
 // delayed in one change, so that calls which a border has split can be made locally.
 const local_advantage = 2
 
+// A chain of this many calls is reconnected all at once, and not one person at a time.
+const long_chain = 8
+
 // It can take seconds, so it calls `pause` between its steps, and gives up if that fails. In a
 // call-out, some contacts `were_warned` before the edit, and some are `warned` after it.
 pub fn mend<E>(
@@ -461,7 +464,9 @@ fn reconnect<E>(edit plan: Draft, order: Order, pause: fn() fails E) {
     var survey = Survey(plan)
     if try_each(edit plan, edit survey, heads, :make_room, pause) { continue }
     if try_each(edit plan, edit survey, followers, :free_call, pause) { continue }
-    if try_each(edit plan, edit survey, followers, :make_room, pause) { continue }
+    has_room = survey.who_has_room(plan, heads)
+    hopeful = followers.filter(node => has_room.has(node))
+    if try_each(edit plan, edit survey, hopeful, :make_room, pause) { continue }
     if not try_each(edit plan, edit survey, waiting, :drop_a_call, pause) { return }
   }
 }
@@ -583,6 +588,31 @@ fn Survey.has_room(edit self, plan: Draft, language: Size, offered: Set<Size>) -
   spoken.has_any(offered)
 }
 
+// Whether anyone could give up their place to this person, whose branch has free calls in the
+// `offered` languages.
+fn Survey.has_room_for(edit self, plan: Draft, newcomer: Node, offered: Set<Size>) -> Bool {
+  plan.people[newcomer].languages.any(language => @has_room(plan, language, offered))
+}
+
+// Those below these heads for whom room can be made. Each person passes their branch's free
+// languages up to their caller, since it's too slow to walk everyone's branch in a long chain.
+fn Survey.who_has_room(edit self, plan: Draft, heads: [Node]) -> Set<Node> {
+  var found = Set<Node>(), passed_up = List.filled(plan.people.size, Set<Size>())
+  below = heads.flat_map(head => plan.people[head].callees.flat_map(callee => plan.branch(callee)))
+  for node in reverse below {
+    person = plan.people[node]
+    var offered = replace(edit passed_up[node], Set())
+    if person.has_free_call() { offered.extend(person.languages) }
+    if @has_room_for(plan, node, offered) { found.add(node) }
+
+    caller = person.caller else panic("they're below a head")
+    if passed_up[caller].size < offered.size { swap(edit passed_up[caller], edit offered) }
+    passed_up[caller].add_all(offered)
+  }
+
+  found
+}
+
 // Gives someone who is cut off the place of a reached contact. That contact moves to another free
 // call, which may be in the newcomer's own branch. Returns false if nobody can be moved.
 fn make_room(edit plan: Draft, edit survey: Survey, newcomer: Node) -> Bool {
@@ -591,21 +621,34 @@ fn make_room(edit plan: Draft, edit survey: Survey, newcomer: Node) -> Bool {
 
   if not plan.is_understood(newcomer) { return false }
   offered = plan.free_languages_in_branch(newcomer)
-  if not plan.people[newcomer].languages.any(language => survey.has_room(plan, language, offered)) {
-    return false
-  }
+  mover = find_mover(plan, edit survey, newcomer, offered) else return false
+  take_place(edit plan, mover, newcomer)
+  true
+}
 
-  mover = best_mover(plan, newcomer, candidate => {
-    survey.can_move[candidate]
-      or plan.people[candidate].languages.any(language => offered.has(language))
-  }) else return false
+fn take_place(edit plan: Draft, mover: Node, newcomer: Node) {
+  proved require is_fit(plan)
+    and is_waiting(plan, newcomer)
+    and has_place_for(plan, mover, newcomer)
+  claim improves_on(plan, old plan)
 
   caller = plan.people[mover].caller
   plan.set_caller(mover, none)
   plan.set_caller(newcomer, caller)
   if not give_free_call(edit plan, mover) { panic("the mover was chosen for having a free caller") }
   proof draft.all_stay_reached(old plan, plan)
-  true
+}
+
+// Someone who could give up their place, and move to a free call elsewhere or in an `offered`
+// language.
+fn find_mover(plan: Draft, edit survey: Survey, newcomer: Node, offered: Set<Size>) -> Node? {
+  claim if result is some(mover) { has_place_for(plan, mover, newcomer) }
+
+  if not survey.has_room_for(plan, newcomer, offered) { return none }
+  best_mover(plan, newcomer, candidate => {
+    survey.can_move[candidate]
+      or plan.people[candidate].languages.any(language => offered.has(language))
+  })
 }
 
 // The reached contact who should give up their place to a newcomer. It's one whose move undoes the
@@ -627,22 +670,43 @@ fn best_mover(plan: Draft, node: Node, can_move: fn(Node) -> Bool) -> Node? {
   best.map(((mover, _)) => mover)
 }
 
-// The last resort, for a newcomer who has no call to spare for the contact whose place they'd take.
-// They drop one of their own callees, who was cut off anyway.
+// The last resort, for a newcomer whose branch has no call to spare for the contact whose place
+// they'd take. The branch drops someone, who was cut off anyway.
 fn make_room_by_dropping_a_call(edit plan: Draft, edit survey: Survey, newcomer: Node) -> Bool {
   proved require is_fit(plan) and is_waiting(plan, newcomer)
-  claim if result { improves_on(plan, old plan) } else { is_unchanged(plan, old plan) }
+  claim if result { improves_on(plan, old plan) } else { identical(plan, old plan) }
 
-  if plan.people[newcomer].has_free_call() { return false }
+  person = plan.people[newcomer]
+  if person.has_free_call() or person.callees.is_empty() { return false }
   if not plan.is_understood(newcomer) { return false }
-  callees = copy plan.people[newcomer].callees
-  dropped = callees.min_by(callee => plan.people[callee].callees.size) else return false
+  mover = find_mover(plan, edit survey, newcomer, Set.of(person.languages)) else return false
+  dropped = whom_to_drop(plan, newcomer, mover)
   plan.set_caller(dropped, none)
-  proof draft.all_stay_reached(plan, old plan)
-  if make_room(edit plan, edit survey, newcomer) { return true }
-  plan.set_caller(dropped, newcomer)
-  proof draft.all_stay_reached(plan, old plan)
-  false
+  proof draft.all_stay_reached(old plan, plan)
+  take_place(edit plan, mover, newcomer)
+  true
+}
+
+// It's the callee of `top` who makes the fewest calls. Room is then made for that one in turn, and
+// so on down, which gives each a chance of a better place but takes a pass apiece. So in a long
+// chain it's the last one down that way whose caller could call `mover` instead.
+fn whom_to_drop(plan: Draft, top: Node, mover: Node) -> Node {
+  proved require plan.is_consistent() and is_waiting(plan, top)
+  claim is_waiting(plan, result)
+
+  first = least_busy_callee(plan, top) else panic("only someone with a callee drops one")
+  var last = first, caller = first, length = 1
+  while least_busy_callee(plan, caller) is some(callee) {
+    if plan.people[caller].can_talk_to(plan.people[mover]) { last = callee }
+    caller = callee
+    length += 1
+  }
+
+  if length < long_chain { first } else { last }
+}
+
+fn least_busy_callee(plan: Draft, caller: Node) -> Node? {
+  plan.people[caller].callees.min_by(callee => plan.people[callee].callees.size)
 }
 
 fn best_free_caller(plan: Draft, node: Node, is_acceptable: fn(Rank) -> Bool) -> Node? {

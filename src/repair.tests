@@ -83,6 +83,18 @@ test "a newcomer with no call to spare drops one, so that more people are reache
   expect mended(tree_of("en", 1, contacts)) == [2, center, nobody, 2]
 }
 
+test "a long chain with no call to spare loses only its last contact, by three changes" {
+  size = each(4..20)
+  contacts = List.filled_by(size, at => person("en", Int(at != 1 and at != size - 1), at))
+  expected = List.filled_by(size, at => match at {
+    1 => size - 1
+    2 => 1
+    else => if at == size - 1 { nobody } else { at }
+  })
+
+  expect mended(tree_of("en", 1, contacts)) == expected
+}
+
 test "nobody gives up their place if they'd be cut off" {
   contacts = [person("en", 0, center), person("mi", 5, nobody), person("mi", 0, 2)]
   expect mended(tree_of("en mi", 1, contacts)) == [center, nobody, 2]
@@ -654,5 +666,23 @@ test "a survey finds room just where a plain search does" (seed: u8) {
     }
 
     expect survey.has_room(plan, language, offered) == has_room
+  }
+}
+
+test "it finds room in a branch that's cut off just where a walk of each branch does" (seed: u8) {
+  var rng = random.new(u64(seed))
+  for _ in 0..10 {
+    tree = draw_strained_tree(edit rng)
+    var plan = Draft(tree, tree)
+    plan.set_caller(rng.between(1, 12), none)
+    var survey = Survey(plan)
+    waiting = cut_off_by_urgency(plan, :by_size)
+    walked = waiting.filter(node => {
+      plan.people[node].caller is not none
+        and survey.has_room_for(plan, node, plan.free_languages_in_branch(node))
+    })
+
+    heads = waiting.filter(node => plan.people[node].caller is none)
+    expect survey.who_has_room(plan, heads) == Set.of(walked)
   }
 }

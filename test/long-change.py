@@ -7,21 +7,18 @@ from support.server import call, running, seed, set_center
 
 
 def contact(id):
-    """Without contact 1, each of 500 branches needs room made for it. None can be for the chain."""
-    group, n = divmod(id - 3, 500)
+    """Without contact 1, room has to be made 2,000 times in 250 short chains. Each time, the languages of 3,000
+    others are searched for a place for contact 2, who has none."""
+    wanted, spoken = [f"y{n}" for n in range(29)], [f"z{n}" for n in range(29)]
     if id == 1:
-        return ["en", "mi"], 500, None
+        return ["en"], 250, None
     if id == 2:
-        return ["en", "sm"], 0, None
-    if group == 0:  # A branch's head,
-        return ["mi", f"a{n}"], 1, 1
-    if group == 1:  # the one whom they call,
-        return [f"a{n}", f"b{n}"], 0, id - 500
-    if group == 2:  # the only other caller whom that one understands,
-        return ["en", f"b{n}"], 1, None
-    if group == 3:  # and the contact who has to move.
-        return ["en"], 0, id - 500
-    return ["sm"] + [f"x{n}" for n in range(29)], 2, id - 1 if id > 2003 else None
+        return wanted, 1, None
+    if id <= 5:  # The only ones whom contact 2 understands,
+        return ["mi"] + wanted, 999 if id < 5 else 997, None
+    if id <= 3000:  # and those whom they call.
+        return ["mi"] + spoken, 0, 3 + (id - 6) // 999
+    return ["en"], int(id <= 4750), 1 if id <= 3250 else id - 250
 
 
 def run_a_callout(pool):
@@ -39,8 +36,8 @@ def run_a_callout(pool):
 
 
 with running(STET_CORES="1", SQL_POOL="2"), concurrent.futures.ThreadPoolExecutor(21) as pool:
-    seed("500 branches are cut off, beside a long chain on the gap list", contact)
-    set_center(["en"], 1000)
+    seed("250 short chains are cut off, beside 3,000 contacts with 30 languages", contact)
+    set_center(["en", "mi"], 4)
     before, began = call("GET", "/contacts"), time.monotonic()
     callout = pool.submit(run_a_callout, pool)
     try:
