@@ -45,7 +45,8 @@ pub fn mend<E>(
   // gone the wrong way, the repair is made again with the tie-breaks first, and the two are
   // compared.
   if may_have_lost_a_tie(plan) {
-    other = attempt(unmended, :by_need, pause)
+    // A tie isn't worth losing the change for, so if there's no time left, the first one stands.
+    other = attempt(unmended, :by_need, pause) catch _ { copy plan }
     if total_worth(other).wins_tie_with(total_worth(plan)) { plan = other }
   }
 

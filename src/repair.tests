@@ -131,6 +131,30 @@ test "of two equal branches, the one that's kept whole is the one with another v
   expect after.rounds().size == 5 and coverage.village_rounds(after).size == 2
 }
 
+data OutOfTime {}
+
+fn count_down(edit left: Int) {
+  if left == 0 { fail OutOfTime {} }
+  left -= 1
+}
+
+// Only the second try gives the call to 3, who brings 4 and their village.
+test "a repair that runs out of time on its second try keeps the first" {
+  first = [person("mi", 2, nobody), person("mi", 0, nobody)]
+  second = [person("en", 1, nobody), person("en", 0, nobody, village: 2)]
+  tree = tree_of("en mi sm", 2, first[..] + second + [person("sm", 0, center)])
+  var answers = List<List<Int>?>()
+  for pauses in 0..100 {
+    var left = pauses
+    answers.push_unique(some(callers(mend(tree, tree, () => count_down(edit left)))) catch _ {
+      none
+    })
+  }
+
+  expect answers
+    == [none, some([center, 1, nobody, nobody, center]), some([nobody, nobody, center, 3, center])]
+}
+
 // ## Those who are warned already
 
 fn mended_with(tree: Tree, warned: [Int]) -> List<Int> {

@@ -6,19 +6,19 @@ import concurrent.futures, time, urllib.error
 from support.server import call, running, seed, set_center
 
 
+RARE = [f"y{n}" for n in range(900)]
+
+
 def contact(id):
-    """Without contact 1, room has to be made 2,000 times in 250 short chains. Each time, the languages of 3,000
-    others are searched for a place for contact 2, who has none."""
-    wanted, spoken = [f"y{n}" for n in range(29)], [f"z{n}" for n in range(29)]
+    """Without contact 1, room has to be made 3,500 times in 500 short chains. Each time, the center's callees are
+    searched for a place in each of the rare languages, and none of them can move."""
     if id == 1:
-        return ["en"], 250, None
-    if id == 2:
-        return wanted, 1, None
-    if id <= 5:  # The only ones whom contact 2 understands,
-        return ["mi"] + wanted, 999 if id < 5 else 997, None
-    if id <= 3000:  # and those whom they call.
-        return ["mi"] + spoken, 0, 3 + (id - 6) // 999
-    return ["en"], int(id <= 4750), 1 if id <= 3250 else id - 250
+        return ["en"], 500, None
+    if id <= 31:
+        return RARE[id - 2 :: 30], 1, None
+    if id <= 1000:
+        return ["mi"] + [f"z{n}" for n in range(29)], 0, None
+    return ["en"], int(id <= 4500), 1 if id <= 1500 else id - 500
 
 
 def run_a_callout(pool):
@@ -36,8 +36,9 @@ def run_a_callout(pool):
 
 
 with running(STET_CORES="1", SQL_POOL="2"), concurrent.futures.ThreadPoolExecutor(21) as pool:
-    seed("250 short chains are cut off, beside 3,000 contacts with 30 languages", contact)
-    set_center(["en", "mi"], 4)
+    seed("500 short chains are cut off, while the center has 900 languages that it can't use", contact)
+    set_center(["en", "mi"], 970)
+    set_center(["en", "mi"] + RARE, 970)
     before, began = call("GET", "/contacts"), time.monotonic()
     callout = pool.submit(run_a_callout, pool)
     try:
