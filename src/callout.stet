@@ -20,6 +20,10 @@ pub data LastCall { caller: Caller = :nobody, is_spent: Bool = false }
 // contact are the call-out's latest changes, since nothing else would have to be taken back.
 pub data Checkpoint is Json { contact_id: ContactId, callers: Map<ContactId, Caller> }
 
+pub spec fn Checkpoint.has_calls_of(self, tree: Tree) -> Bool {
+  every id, contact in tree.contacts { @callers.get(id) == contact.caller }
+}
+
 // The tree's callers are just the calls still to be made. Its details never change.
 pub data CallOut {
   tree: Tree,

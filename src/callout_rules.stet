@@ -95,6 +95,37 @@ pub proof fn undo_cancels_a_report(
   claim every caller: Caller { after.spent_by(caller) == before.spent_by(caller) }
 }
 
+// All that has happened since `earlier` is a run of reports on one contact, who was waiting then,
+// and the checkpoint has the calls as they were.
+pub spec fn is_mistake_in(earlier: CallOut, mistaken: CallOut, id: ContactId) -> Bool {
+  spec last = mistaken.last_call_to(id)
+  earlier.state_of(id) is :waiting
+    and mistaken.state_of(id) is not :waiting
+    and mistaken.tree.differs_only_in_callers(earlier.tree)
+    and (every other: ContactId {
+      other == id or mistaken.state_of(other) == earlier.state_of(other)
+    })
+    and (every caller: Caller {
+      mistaken.spent_by(caller)
+        == earlier.spent_by(caller) + Int(last.is_spent and last.caller == caller)
+    })
+    and is_put_back(mistaken, earlier, id)
+}
+
+// The latest changes were reports on this contact, and every call is as it was before them.
+pub spec fn is_put_back(before: CallOut, after: CallOut, id: ContactId) -> Bool {
+  before.checkpoint is some(kept) and kept.contact_id == id and kept.has_calls_of(after.tree)
+}
+
+// Everyone who was reached in this call-out has a round.
+pub spec fn keeps_chains(callout: CallOut, rounds: Map<ContactId, Int>) -> Bool {
+  every chain: List<ContactId> {
+    if is_chain(callout, chain) {
+      every member in chain { rounds.has(member) }
+    }
+  }
+}
+
 // Everyone keeps their details, and everyone else keeps their state and their last call.
 spec fn changes_one_state(before: CallOut, after: CallOut, id: ContactId, state: State) -> Bool {
   after.tree.differs_only_in_callers(before.tree)

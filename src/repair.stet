@@ -51,6 +51,20 @@ pub fn mend<E>(
   }
 
   plan.write_callers(edit edited)
+  prove every chain: List<ContactId> {
+    if rules.chain_works(old edited, chain) or rules.chain_works_from(old edited, warned, chain) {
+      every id in chain { plan.reaches(edited, id) }
+    }
+  } by {
+    prove every start: Draft {
+      if is_repair_of(plan, start, unmended) {
+        every id in chain { plan.reaches(edited, id) }
+      }
+    } by {
+      draft.working_chains_are_reached(unmended, start, old edited, warned)
+    }
+  }
+
   proof draft.tree_keeps_limits(plan, edited)
   proof draft.tree_keeps_languages(plan, edited)
   proof draft.tree_gains_no_circle(plan, old edited, edited)
@@ -151,7 +165,9 @@ fn working_part(plan: Draft, chosen: [Node]) -> Draft {
 
   claim is_fit(result) and improves_on(plan, result)
   claim every node, person in result.people {
-    person.caller == plan.people[node].caller or chosen.has(node)
+    person.callees.size <= plan.people[node].callees.size
+      and (person.caller == plan.people[node].caller
+        or (person.caller is none and chosen.has(node)))
   }
 
   var start = copy plan
@@ -389,6 +405,17 @@ fn bring_calls_home<E>(
     improves_on(plan, old plan) and (result or is_unchanged(plan, old plan))
   }
 
+  // A deadline is two rounds after where someone first stood, and never changes. Nobody, however
+  // far down a chain, is delayed past theirs.
+  claim every node, deadline in old deadlines { deadlines.get(node) == deadline }
+  claim every node, was in (old plan).people {
+    if was.round is some(round) and not (old deadlines).has(node) {
+      deadlines.get(node) == round + 2
+    }
+  }
+
+  claim if succeeds { meets_deadlines(plan, old plan, deadlines) }
+
   for node, person in plan.people {
     if person.round is some(round) { _ = deadlines.get_or_insert(node, round + local_advantage) }
   }
@@ -396,6 +423,7 @@ fn bring_calls_home<E>(
   var has_moved = false
   for node in 0..plan.people.size {
     invariant improves_on(plan, old plan) and (has_moved or is_unchanged(plan, old plan))
+    invariant meets_deadlines(plan, old plan, deadlines)
 
     callee = plan.people[node]
     caller = callee.caller else continue
@@ -405,23 +433,40 @@ fn bring_calls_home<E>(
 
     pause()
     spec last = plan
-    farthest = rank.distance - local_advantage + time_to_spare(plan, deadlines, node)
+    branch = plan.branch(node)
+    delay = time_to_spare(plan, deadlines, branch)
+    farthest = rank.distance - local_advantage + delay
     plan.set_caller(node, none)  // This rules out the callers in their own branch.
+    spec detached = plan
     local =
       best_free_caller(plan, node, other => not other.is_outsider and other.distance <= farthest)
     plan.set_caller(node, local else caller)
     proof draft.all_stay_reached(last, plan)
-    proof if local is none { draft.all_stay_reached(plan, last) }
+    proof if local is none {
+      draft.all_stay_reached(plan, last)
+      draft.rounds_stay(last, plan)
+    } else {
+      draft.rounds_stay(detached, plan)
+      draft.move_delays_only_its_branch(last, plan, branch, node, max(delay, 0))
+    }
+
     if local is not none { has_moved = true }
   }
 
   has_moved
 }
 
-// How many rounds later someone who is reached could be called, with their whole branch.
-fn time_to_spare(plan: Draft, deadlines: Map<Node, Int>, top: Node) -> Int {
+// How many rounds later a branch that's reached could be called.
+fn time_to_spare(plan: Draft, deadlines: Map<Node, Int>, branch: [Node]) -> Int {
+  claim every member in branch {
+    plan.people.get(member) is some(person)
+      and person.round is some(round)
+      and deadlines.get(member) is some(deadline)
+      and round + result <= deadline
+  }
+
   var rounds = local_advantage
-  for member in plan.branch(top) {
+  for member in branch {
     round = plan.people[member].round else panic("the top of their branch is reached")
     rounds = min(rounds, deadlines[member] - round)
   }
@@ -684,6 +729,7 @@ fn make_room_by_dropping_a_call(edit plan: Draft, edit survey: Survey, newcomer:
   dropped = whom_to_drop(plan, newcomer, mover)
   plan.set_caller(dropped, none)
   proof draft.all_stay_reached(old plan, plan)
+  proof draft.all_stay_reached(plan, old plan)
   take_place(edit plan, mover, newcomer)
   true
 }
@@ -698,6 +744,8 @@ fn whom_to_drop(plan: Draft, top: Node, mover: Node) -> Node {
   first = least_busy_callee(plan, top) else panic("only someone with a callee drops one")
   var last = first, caller = first, length = 1
   while least_busy_callee(plan, caller) is some(callee) {
+    invariant is_waiting(plan, last) and is_waiting(plan, caller)
+
     if plan.people[caller].can_talk_to(plan.people[mover]) { last = callee }
     caller = callee
     length += 1
@@ -717,7 +765,10 @@ fn best_free_caller(plan: Draft, node: Node, is_acceptable: fn(Rank) -> Bool) ->
   }
 
   claim if result is some(caller) {
-    plan.can_reach(caller, node) and plan.people[caller].has_free_call()
+    plan.can_reach(caller, node)
+      and plan.people[caller].has_free_call()
+      and rank_of(plan, caller, plan.people[node]) is some(rank)
+      and is_acceptable(rank)
   }
 
   callee = plan.people[node]
@@ -814,6 +865,16 @@ spec fn drops_only_unfit_calls(plan: Draft, last: Draft) -> Bool {
 // `start` has lost only unfit calls, and the plan improves on it as far as free calls allow.
 spec fn is_repair_of(plan: Draft, start: Draft, unmended: Draft) -> Bool {
   drops_only_unfit_calls(start, unmended) and improves_on(plan, start) and plan.uses_free_calls()
+}
+
+// Whoever was reached still is, and is either no later than they were, or within their deadline.
+spec fn meets_deadlines(plan: Draft, last: Draft, deadlines: Map<Node, Int>) -> Bool {
+  plan.people.size == last.people.size and every node, was in last.people {
+    if was.round is some(earlier) {
+      plan.people[node].round is some(round)
+        and (round <= earlier or (deadlines.get(node) is some(deadline) and round <= deadline))
+    }
+  }
 }
 
 spec fn is_chosen(plan: Draft, node: Node) -> Bool {

@@ -39,6 +39,23 @@ pub fn after_report<E>(
         and callout_rules.wastes_no_call(result, rounds))
   }
 
+  // A run of reports on one contact can be taken back, until anyone else's changes anything.
+  claim if succeeds and before.state_of(id) is :waiting and not before.last_call_to(id).is_spent {
+    callout_rules.is_mistake_in(before, result, id)
+  }
+
+  claim if succeeds {
+    every earlier: CallOut {
+      if callout_rules.is_mistake_in(earlier, before, id) {
+        callout_rules.is_mistake_in(earlier, result, id)
+      }
+    }
+  }
+
+  claim if succeeds and result.checkpoint is some(kept) {
+    kept.contact_id == id or callout_rules.is_old_news(before, id, state)
+  }
+
   // Only `pause` can make the repair fail.
   claim if callout_rules.is_valid(before, id, state) {
     succeeds or repair.mend failed
@@ -72,14 +89,24 @@ pub fn after_undo<E>(
     if before.state_of(id) is :waiting {
       identical(result, before)
     } else {
-      callout_rules.is_taken_back(before, result, id)
+      callout_rules.is_taken_back(before, result, id) and result.checkpoint is none
     }
   }
 
   claim if succeeds and result.tree.rounds(result.warned()) returns rounds {
     before.state_of(id) is :waiting
+      or callout_rules.is_put_back(before, result, id)
       or (callout_rules.keeps_other_chains(before, id, :waiting, rounds)
         and callout_rules.wastes_no_call(result, rounds))
+  }
+
+  // Taking back a mistake at once reaches everyone who was reached before it.
+  claim if succeeds and result.tree.rounds(result.warned()) returns rounds {
+    every earlier: CallOut {
+      if callout_rules.keeps_rules(earlier) and callout_rules.is_mistake_in(earlier, before, id) {
+        callout_rules.keeps_chains(earlier, rounds)
+      }
+    }
   }
 
   // Only `pause` can make the repair fail.
@@ -90,13 +117,24 @@ pub fn after_undo<E>(
 
   var after = copy before
   take_back(edit after, id)
-  earlier = with_calls_put_back(after, checkpoint_for(before, id))
+  put_back = with_calls_put_back(after, checkpoint_for(before, id))
+  prove every earlier: CallOut {
+    if callout_rules.keeps_rules(earlier) and callout_rules.is_mistake_in(earlier, before, id) {
+      put_back is some(restored) and has_chains_of(restored, earlier)
+    }
+  } by {
+    prove differs_only_in_calls(after, earlier)
+    if put_back is some(restored) { copy_has_chains(restored, earlier) }
+  }
+
   return_to_caller(edit after, id, before.last_call_to(id).caller)
   reroute(before, edit after, pause)
-  if earlier is some(unspoiled) and not reaches_everyone_of(after, unspoiled) {
-    // The repair has nothing to do here, unless these calls were copied from an unmended tree.
-    after = copy unspoiled
-    reroute(unspoiled, edit after, pause)
+  if put_back is some(restored) and not reaches_everyone_of(after, restored) {
+    proof if restored.warned() returns warned and restored.tree.rounds(warned) returns rounds {
+      chains_have_rounds(restored, warned, rounds)
+    }
+
+    return restored
   }
 
   after
@@ -104,6 +142,14 @@ pub fn after_undo<E>(
 
 // The calls as they were when this contact was last waiting, unless anyone else has changed since.
 fn checkpoint_for(callout: CallOut, id: ContactId) -> Checkpoint? {
+  claim if callout.state_of(id) is :waiting {
+    result is some(made) and made.contact_id == id and made.has_calls_of(callout.tree)
+  } else if callout.checkpoint is some(kept) and kept.contact_id == id {
+    identical(result, callout.checkpoint)
+  } else {
+    result is none
+  }
+
   if callout.state_of(id) is :waiting {
     callers =
       Map.of(callout.tree.contacts.keys(), each => (each, callout.tree.contacts[each].caller))
@@ -116,16 +162,47 @@ fn checkpoint_for(callout: CallOut, id: ContactId) -> Checkpoint? {
 
 // It's none if those calls would break a rule, since another program may have written the rows.
 fn with_calls_put_back(callout: CallOut, checkpoint: Checkpoint?) -> CallOut? {
-  callers = (try checkpoint).callers
-  var earlier = copy callout
-  for id, edit contact in earlier.tree.contacts { contact.caller = try callers.get(id) }
+  claim if result is some(restored) {
+    callout_rules.keeps_rules(restored)
+      and identical(restored, CallOut { ..callout, tree: restored.tree })
+      and restored.tree.differs_only_in_callers(callout.tree)
+      and checkpoint is some(kept)
+      and kept.has_calls_of(restored.tree)
+  }
 
-  if callout_rules.is_sound(earlier) { earlier } else { none }
+  claim every earlier: CallOut {
+    if callout_rules.keeps_rules(earlier)
+        and differs_only_in_calls(callout, earlier)
+        and checkpoint is some(kept)
+        and kept.has_calls_of(earlier.tree) {
+      result is some(restored) and has_calls_of(restored.tree, earlier.tree)
+    }
+  }
+
+  callers = (try checkpoint).callers
+  var restored = copy callout
+  for id, edit contact in restored.tree.contacts { contact.caller = try callers.get(id) }
+
+  prove every earlier: CallOut {
+    if callout_rules.keeps_rules(earlier) and is_copy_of(restored, earlier) {
+      callout_rules.keeps_rules(restored)
+    }
+  } by {
+    copy_keeps_rules(restored, earlier)
+  }
+
+  if callout_rules.is_sound(restored) { restored } else { none }
 }
 
 fn reaches_everyone_of(callout: CallOut, other: CallOut) -> Bool {
-  rounds = callout.tree.rounds(callout.warned())
-  other.tree.rounds(other.warned()).all((id, _) => rounds.has(id))
+  claim if result and callout.tree.rounds(callout.warned()) returns rounds {
+    callout_rules.keeps_chains(other, rounds)
+  }
+
+  warned = other.warned()
+  (ours, theirs) = (callout.tree.rounds(callout.warned()), other.tree.rounds(warned))
+  proof chains_have_rounds(other, warned, theirs)
+  theirs.all((id, _) => ours.has(id))
 }
 
 // Mends a call-out in which one contact's state has changed.
@@ -186,7 +263,7 @@ fn record(edit callout: CallOut, id: ContactId, state: Report) {
 
 fn take_back(edit callout: CallOut, id: ContactId) {
   claim callout_rules.is_taken_back(old callout, callout, id)
-  claim identical(callout.tree, old callout.tree)
+  claim identical(callout.tree, old callout.tree) and callout.checkpoint is none
 
   _ = callout.states.swap_remove(id)
   callout.checkpoint = none

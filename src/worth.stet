@@ -52,8 +52,9 @@ pub fn total_worth(plan: Draft) -> Worth {
 pub fn may_have_lost_a_tie(plan: Draft) -> Bool {
   waiting = plan.everyone().filter(node => not plan.people[node].is_reached())
   missed = Tally(plan).worth_of(plan, waiting, [])
-  has_newcomer =
-    plan.people.any(person => person.is_reached() and not person.was_reached and not person.is_warned)
+  has_newcomer = plan.people.any(
+    person => person.is_reached() and not person.was_reached and not person.is_warned
+  )
   waiting.any(node => plan.is_understood(node))
     and ((missed.were_reached > 0 and has_newcomer) or missed.villages > 0)
 }

@@ -100,6 +100,96 @@ spec fn leaves_alone_all_but(before: Draft, after: Draft, branch: [Node]) -> Boo
     }
 }
 
+// If everyone who was reached keeps their caller, they keep their round.
+pub proof fn rounds_stay(before: Draft, after: Draft) {
+  require keeps_reached_calls(before, after)
+  claim every node, person in before.people {
+    if person.is_reached() { after.people[node].round == person.round }
+  }
+
+  prove every node, person in before.people {
+    if person.is_reached() { after.people[node].round == person.round }
+  } by {
+    round_stays(before, after, node)
+  }
+}
+
+proof fn round_stays(before: Draft, after: Draft, node: Node) {
+  require keeps_reached_calls(before, after)
+  require node < before.people.size and before.people[node].is_reached()
+  claim after.people[node].round == before.people[node].round
+  decreases before.people[node].round else 0
+
+  if before.people[node].caller is some(caller) { round_stays(before, after, caller) }
+}
+
+spec fn keeps_reached_calls(before: Draft, after: Draft) -> Bool {
+  before.is_consistent()
+    and after.is_consistent()
+    and after.has_same_people(before)
+    and every node, person in before.people {
+      if person.is_reached() { after.people[node].caller == person.caller }
+    }
+}
+
+// A move delays those in the branch no more than its top, and delays nobody else.
+pub proof fn move_delays_only_its_branch(
+  before: Draft,
+  after: Draft,
+  branch: [Node],
+  top: Node,
+  delay: Int,
+) {
+  require is_move(before, after, branch, top, delay)
+  claim every node in 0..before.people.size {
+    is_delayed_at_most(before, after, node, if branch.has(node) { delay } else { 0 })
+  }
+
+  prove every node in 0..before.people.size {
+    is_delayed_at_most(before, after, node, if branch.has(node) { delay } else { 0 })
+  } by {
+    delay_of_move(before, after, branch, top, delay, node)
+  }
+}
+
+proof fn delay_of_move(
+  before: Draft,
+  after: Draft,
+  branch: [Node],
+  top: Node,
+  delay: Int,
+  node: Node,
+) {
+  require is_move(before, after, branch, top, delay), node < before.people.size
+  claim is_delayed_at_most(before, after, node, if branch.has(node) { delay } else { 0 })
+  decreases before.people[node].round else 0
+
+  if before.people[node].is_reached() and before.people[node].caller is some(caller) {
+    delay_of_move(before, after, branch, top, delay, caller)
+  }
+}
+
+spec fn is_move(before: Draft, after: Draft, branch: [Node], top: Node, delay: Int) -> Bool {
+  before.is_consistent()
+    and after.is_consistent()
+    and after.has_same_people(before)
+    and delay >= 0
+    and branch.has(top)
+    and is_delayed_at_most(before, after, top, delay)
+    and every node, person in before.people {
+      (node == top or after.people[node].caller == person.caller)
+        and if person.caller is some(caller) and branch.has(caller) { branch.has(node) }
+    }
+}
+
+pub spec fn is_delayed_at_most(before: Draft, after: Draft, node: Int, delay: Int) -> Bool {
+  if before.people.get(node) is some(was) and was.round is some(earlier) {
+    after.people.get(node) is some(now) and now.round is some(round) and round <= earlier + delay
+  } else {
+    true
+  }
+}
+
 // ## From a draft to its tree
 
 proof fn callees_are_counted(people: [Person], caller: Node) {

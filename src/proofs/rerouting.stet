@@ -195,3 +195,56 @@ proof fn end_is_reached(
     prove rules.chain_works(left, chain)  // The prover doesn't need this, but it's the other case.
   }
 }
+
+// ## Putting every call back
+
+spec fn differs_only_in_calls(callout: CallOut, other: CallOut) -> Bool {
+  callout.tree.differs_only_in_callers(other.tree)
+    and (every id: ContactId { callout.state_of(id) == other.state_of(id) })
+    and every caller: Caller { callout.spent_by(caller) == other.spent_by(caller) }
+}
+
+spec fn is_copy_of(callout: CallOut, other: CallOut) -> Bool {
+  differs_only_in_calls(callout, other) and has_calls_of(other.tree, callout.tree)
+}
+
+proof fn copy_keeps_rules(callout: CallOut, other: CallOut) {
+  require callout_rules.keeps_rules(other), is_copy_of(callout, other)
+  claim callout_rules.keeps_rules(callout)
+
+  fewer_calls_make_no_circle(other.tree, callout.tree)
+  prove every caller: Caller {
+    caller is :nobody
+      or rules.calls_made(callout.tree, caller) <= rules.calls_made(other.tree, caller)
+  } by {
+    if caller is not :nobody { counts_no_more_calls(other.tree, callout.tree, caller) }
+  }
+}
+
+spec fn has_chains_of(callout: CallOut, other: CallOut) -> Bool {
+  every chain: List<ContactId> {
+    if callout_rules.is_chain(other, chain) { callout_rules.is_chain(callout, chain) }
+  }
+}
+
+proof fn copy_has_chains(callout: CallOut, other: CallOut) {
+  require differs_only_in_calls(callout, other), has_calls_of(callout.tree, other.tree)
+  claim has_chains_of(callout, other)
+}
+
+proof fn chains_have_rounds(callout: CallOut, warned: Set<ContactId>, rounds: Map<ContactId, Int>) {
+  require are_depths_from(callout.tree, :center, warned, rounds)
+  require every id: ContactId {
+    warned.has(id) == (callout.state_of(id) is :warned | :stopped)
+  }
+
+  claim callout_rules.keeps_chains(callout, rounds)
+
+  prove every chain: List<ContactId> {
+    if callout_rules.is_chain(callout, chain) {
+      every at in 0..chain.size { rounds.has(chain[at]) }
+    }
+  } by {
+    prove every at in 0..chain.size { rounds.has(chain[at]) }
+  }
+}
