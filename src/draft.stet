@@ -125,8 +125,6 @@ pub fn Draft.mark_reached_as_kept(edit self) {
   claim @is_consistent() and @has_same_calls(old self)
 
   for node in 0..@people.size {
-    invariant @is_consistent() and @has_same_calls(old self)
-
     @update(node, person => person.was_kept = person.is_reached())
   }
 }

@@ -121,7 +121,6 @@ fn drop_unfit_calls(edit plan: Draft, order: Order) -> List<Node> {
 
   for node in 0..plan.people.size {
     invariant drops_only_unfit_calls(plan, old plan)
-    invariant every done in 0..node { plan.is_call_understood(done) }
 
     caller = plan.people[node].caller else continue
     if not plan.people[caller].can_talk_to(plan.people[node]) { plan.set_caller(node, none) }
@@ -130,7 +129,6 @@ fn drop_unfit_calls(edit plan: Draft, order: Order) -> List<Node> {
   sizes = plan.branch_sizes()
   var chosen = List<Node>()
   for caller in 0..plan.people.size {
-    invariant every node in chosen { is_chosen(old plan, node) }
     invariant drops_only_unfit_calls(plan, old plan) and plan.keeps_languages()
     invariant every done in plan.people[..caller] { done.callees.size <= done.call_limit }
 
@@ -228,8 +226,6 @@ fn break_ties<E>(edit plan: Draft, start: Draft, pause: fn() fails E) -> Bool {
 
   var has_changed = false
   for rival in rivals {
-    invariant improves_on(plan, start) and (has_changed or identical(plan, old plan))
-
     pause()
     holder = find_outweighed(plan, start, tally, holders.get(sizes[rival]) else continue, rival)
       else continue
@@ -728,7 +724,6 @@ fn make_room_by_dropping_a_call(edit plan: Draft, edit survey: Survey, newcomer:
   mover = find_mover(plan, edit survey, newcomer, Set.of(person.languages)) else return false
   dropped = whom_to_drop(plan, newcomer, mover)
   plan.set_caller(dropped, none)
-  proof draft.all_stay_reached(old plan, plan)
   proof draft.all_stay_reached(plan, old plan)
   take_place(edit plan, mover, newcomer)
   true

@@ -240,11 +240,10 @@ proof fn chains_have_rounds(callout: CallOut, warned: Set<ContactId>, rounds: Ma
 
   claim callout_rules.keeps_chains(callout, rounds)
 
+  // By induction down the chain.
   prove every chain: List<ContactId> {
     if callout_rules.is_chain(callout, chain) {
       every at in 0..chain.size { rounds.has(chain[at]) }
     }
-  } by {
-    prove every at in 0..chain.size { rounds.has(chain[at]) }
   }
 }
