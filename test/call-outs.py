@@ -145,7 +145,27 @@ def one_long_chain():
     assert call("GET", callout.path)["gaps"]["contacts"] == []
 
 
+def thousands_of_ties():
+    """Three contacts make all the calls. The first half share two villages, and the rest have one each."""
+    seed(
+        "Half are their village's only contact",
+        lambda id: (["en"], 800 if id <= 3 else 0, None),
+        village=lambda id: 1 + id % 2 if id <= SIZE // 2 else id,
+    )
+    set_center(["en"], 3)
+    assert sum(each["rounds"] is not None for each in call("GET", "/villages")["items"]) == 2 + 2400
+
+    # Contact 1 takes 800 calls with them, and the center's is free for one of those 800.
+    callout = CallOut()
+    assert len(callout.report(1, "no_answer")["cut_off"]) == 799
+    callout.check()
+    callout.undo(1)
+    callout.check()
+    assert sum(each["rounds_left"] is not None for each in call("GET", callout.path)["villages"]) == 2 + 2400
+
+
 with running():
     one_long_chain()
     short_of_calls()
     longest_records()
+    thousands_of_ties()  # It fills villages that `seed` can't empty.

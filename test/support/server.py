@@ -29,10 +29,10 @@ def wait_until_up():
     raise SystemExit("the server didn't start")
 
 
-def seed(title, contact, name=lambda id: f"Name {id}", phones="{555}"):
+def seed(title, contact, name=lambda id: f"Name {id}", phones="{555}", village=lambda id: 1 + id % 2):
     """Stores SIZE contacts whom the center doesn't call yet. Adding them one by one takes minutes.
 
-    `contact` gives each id's languages, call limit and caller. They live in villages 1 and 2."""
+    `contact` gives each id's languages, call limit and caller. They live in villages 1 and 2 by default."""
     print(title)
     ids = range(1, SIZE + 1)
     sql = ["begin;", "delete from contact;", "delete from village;", "delete from district;"]
@@ -41,7 +41,7 @@ def seed(title, contact, name=lambda id: f"Name {id}", phones="{555}"):
     sql += [f"{id}\t{name(id)}\t1" for id in ids] + ["\\.", "copy contact from stdin;"]
     for id in ids:
         languages, limit, caller = contact(id)
-        row = [id, name(id), phones, 1 + id % 2, "{" + ",".join(languages) + "}", limit, "", caller or ""]
+        row = [id, name(id), phones, village(id), "{" + ",".join(languages) + "}", limit, "", caller or ""]
         sql.append("\t".join(str(cell) or "\\N" for cell in row))
     sql += ["\\.", "analyze contact;", "commit;"]
     command = ["psql", "-q", "-v", "ON_ERROR_STOP=1", os.environ["DATABASE_URL"]]
