@@ -35,11 +35,12 @@
 - Few changes matter more than few rounds. A working assignment is never changed just to save a round, so a tree can grow deeper as people leave.
 - One record serves one village. So a duplicate who is another village's last contact can't be merged until that village has someone else, or is itself merged.
 - The offices that combine are districts. Two contacts that are offices are merged as duplicates are.
+- If a branch that's cut off has no call to spare for the contact whose place it takes, it drops one of its own. A long chain drops its end.
 - To close a gap, a repair moves one other contact, or takes back one call that it has just given, and it need not do both. So one person can get the last free call, when moving somebody else to that call would have made room for a large branch.
 - The center counts as a caller in every district. Until it's set up it makes no calls, so everyone is on the gap list.
 - Languages match only if their tags are the same, so `pt` and `pt-br` don't.
 - When calls are scarce, a repair gives no caller a new branch while a larger one that they could call stays cut off. But nobody whose chain still works is cut off to make room, even for a larger branch.
-- Where a new call would reach as many people either way, it goes to the branch with more people who were reached before the change, and then to the one that leaves fewer villages unreached. That holds in call-outs too. If neither does better, a village's only contact gets no preference.
+- Where a new call would reach as many people either way, it goes to the branch with more people who were reached before the change, and then to the one that leaves fewer villages unreached. That holds in call-outs too. If every village is reached either way, a village's only contact gets no preference.
 - A branch that can't be reached keeps its own calls and sheets, so calling its head by other means warns all of it.
 - A caller whose limit is exceeded keeps those who were reached before those who were cut off, then their own callees before those handed over to them, then the largest branches, and then those that leave fewer villages unreached once the repair is done.
 - A branch that gets a new caller keeps its own calls, even if one of them could have reached another village. Only someone whom the repair dropped to make room can win one of those in a tie.
