@@ -1,9 +1,5 @@
 # Notes
 
-## Open questions about the spec
-
-- Does the limit of two rounds also cover making room? Finding a local caller frees a call, and the repair may then move someone to that call to close a gap. For now that move has no limit on rounds, as in any other repair. Otherwise someone would stay unwarned.
-
 ## Rules that must always hold
 
 1. Every contact has one chain of callers from the center, or is on the urgent gap list.
@@ -25,7 +21,7 @@
 17. A call-out is the record of a warning, so it's kept for good, with its names and phones.
 18. Taking back one person's reports changes nobody else's state.
 19. An undo gives back no spent call except the one that was spent on that person, and gives that back only once.
-20. Finding local callers delays nobody by more than two rounds in one change.
+20. Finding local callers delays nobody by more than two rounds in one change. That limit doesn't cover a move that closes a gap, since a late warning is better than none.
 21. Taking back a mistake at once reaches everyone who was reached before it. "At once" means that no report or undo about anyone else has changed the call-out since that person was last waiting.
 
 ## Other rules

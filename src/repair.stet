@@ -7,7 +7,8 @@ import ./worth { Tally, Worth, may_have_lost_a_tie, total_worth }
 
 // A caller from another district is chosen over a local one only if the warning would arrive more
 // than this many rounds sooner. The center is local to everyone. It's also the most that anyone is
-// delayed in one change, so that calls which a border has split can be made locally.
+// delayed in one change, so that calls which a border has split can be made locally. That limit
+// doesn't cover a move that closes a gap, since a late warning is better than none.
 const local_advantage = 2
 
 // A chain of this many calls is reconnected all at once, and not one person at a time.
