@@ -24,15 +24,20 @@ import ./tree {
   VillageId,
 }
 
-with scenarios
-
-const admin_token: Str = "the admin's token for tests"
-
-// The test database accepts any client, so its password is empty.
-with Keys, KeyChecks =
-  FakeKeys.with_keys([("DATABASE_URL", "".bytes), ("ADMIN_TOKEN", admin_token.bytes)])
+with main
 
 fn with_server(scene: fn()) { test_db.run(main, database.Migrations.steps, scene) }
+
+// The server starts on an older database, which has these rows. Its last migration is the one whose
+// statement has the words `up_to`.
+fn with_older_database(up_to: Str, rows: Sql, scene: fn()) {
+  steps = database.Migrations.steps
+  last = steps.find_where(step => step.statement().with_placeholders().contains(up_to))
+    else panic("no migration has those words")
+  test_db.run(main, steps[..last + 1], inserts: [rows], scene)
+}
+
+fn write_rows(statement: Sql) { _ = db.execute(db.unchecked(statement)) }
 
 fn with_token(name: Str, token: Str) -> TestClient {
   as_user(name).with_header("authorization", "Bearer {token}")
@@ -494,13 +499,11 @@ test "repeats don't count toward a merge's limit, but they do toward a request's
 
 test "records that were saved with repeats still load, and a merge keeps each once" {
   with_two_anas(() => {
-    with db.Pool = db.new_pool(), db.Db = test_db.of_scene() {
-      _ = db.execute(db.unchecked("update center set languages = array['en', 'en']"))
-      _ = db.execute(db.unchecked("""
-        update contact set phones = array_fill('100' || id, array[10]),
-          languages = array_fill('mi'::text, array[30]) where id >= 5
-        """))
-    }
+    write_rows("update center set languages = array['en', 'en']")
+    write_rows("""
+      update contact set phones = array_fill('100' || id, array[10]),
+        languages = array_fill('mi'::text, array[30]) where id >= 5
+      """)
 
     expect admin().patch("/contacts/5", `{"name":"Ru"}`).status() == 200
     expect admin().post("/contacts/6/merge", `{"into":5}`).status() == 200
@@ -707,24 +710,22 @@ test "when two villages are merged into each other as a contact is added, nobody
 
 test "the database refuses rows that break a rule" {
   with_four_contacts(() => {
-    with db.Pool = db.new_pool(), db.Db = test_db.of_scene() {
-      bad_writes: List<(Sql, Str)> = [
-        ("update center set call_limit = 0", "center_keeps_limit"),
-        ("update contact set call_limit = 1 where id = 1", "contact_keeps_limit"),
-        ("update center set languages = array['sm']", "center_is_understood"),
-        ("update contact set languages = array['en'] where id = 2", "caller_is_understood"),
-        ("delete from contact where id = 3", "last_contact_is_not_deleted"),
-        ("update contact set village_id = 1 where id = 3", "last_contact_is_not_moved_out"),
-        ("update contact set center_id = 1 where id = 2", "one_caller"),
-        ("update account set token_hash = 'x' where id = 1", "first_admin_has_no_token"),
-      ]
-      for (statement, rule) in bad_writes { expect refusal_of(statement).contains(rule) }
-    }
+    bad_writes: List<(Sql, Str)> = [
+      ("update center set call_limit = 0", "center_keeps_limit"),
+      ("update contact set call_limit = 1 where id = 1", "contact_keeps_limit"),
+      ("update center set languages = array['sm']", "center_is_understood"),
+      ("update contact set languages = array['en'] where id = 2", "caller_is_understood"),
+      ("delete from contact where id = 3", "last_contact_is_not_deleted"),
+      ("update contact set village_id = 1 where id = 3", "last_contact_is_not_moved_out"),
+      ("update contact set center_id = 1 where id = 2", "one_caller"),
+      ("update account set token_hash = 'x' where id = 1", "first_admin_has_no_token"),
+    ]
+    for (statement, rule) in bad_writes { expect refusal_of(statement).contains(rule) }
   })
 }
 
 fn refusal_of(statement: Sql) -> Text {
-  _ = db.execute(db.unchecked(statement)) catch e { return e.operator_message() }
+  write_rows(statement) catch e { return e.operator_message() }
   "it was saved"
 }
 
@@ -760,20 +761,25 @@ test "however the database is lost, the health check says whether an officer can
   })
 }
 
-fn hold_the_lock(meanwhile: fn()) {
-  with db.Pool = db.new_pool(), db.Db = test_db.of_scene() {
-    db.transaction_no_retry(tx => {
-      store.take_turn(edit tx)
-      meanwhile()
-    })
-  }
+type Lock = tree | callout(Int)
+
+// Holds a lock as a long change, report or undo would.
+fn hold(lock: Lock, meanwhile: fn()) {
+  db.transaction_no_retry(tx => {
+    match lock {
+      :tree => store.take_turn(edit tx)
+      :callout(id) => expect callout_store.lock(edit tx, CallOutId(id)) is not none
+    }
+
+    meanwhile()
+  })
 }
 
 // The changes that wait for their turn are more than the server has connections.
 test "the health check neither waits for a change nor fails because of one" {
   with_two_anas(() => {
     (_, statuses) = tasks.all(
-      () => hold_the_lock(() => {
+      () => hold(:tree, () => {
         for _ in 0..4 {
           wait(500ms)
           expect anonymous().with_timeout(100ms).get("/healthz").status() == 200
@@ -1018,11 +1024,7 @@ fn make_in_both(client: TestClient, reach: Reach, before: Tree, change: Edit) ->
   after
 }
 
-fn stored() -> store.Saved {
-  with db.Pool = db.new_pool(), db.Db = test_db.of_scene() {
-    db.snapshot(tx => store.load(edit tx))
-  }
-}
+fn stored() -> store.Saved { db.snapshot(tx => store.load(edit tx)) }
 
 data SheetReply is Json { revision: Int, sheets: List<Sheet>, withdrawn: List<Caller> }
 
@@ -1123,9 +1125,7 @@ fn report(client: TestClient, contact_id: Int, state: Str, callout_id: Int = 1) 
 }
 
 fn stored_callout(id: Int) -> callout_store.Saved {
-  with db.Pool = db.new_pool(), db.Db = test_db.of_scene() {
-    db.snapshot(tx => callout_store.load(edit tx, CallOutId(id))) else panic("it was started")
-  }
+  db.snapshot(tx => callout_store.load(edit tx, CallOutId(id))) else panic("it was started")
 }
 
 test "a call-out begins with everyone waiting, and a coordinator can only read it" {
@@ -1524,7 +1524,7 @@ test "a call-out is stored as its reports and undos left it, and touches nothing
 test "a call-out waits neither for a long change, nor for those that queue behind it" {
   with_callout(officer => {
     (_, statuses) = tasks.all(
-      () => hold_the_lock(() => {
+      () => hold(:tree, () => {
         wait(1s)
         for client in [officer.with_timeout(1s), admin().with_timeout(1s)] {
           started =
@@ -1550,20 +1550,11 @@ test "a call-out waits neither for a long change, nor for those that queue behin
   })
 }
 
-fn hold_the_lock_of(callout_id: Int, meanwhile: fn()) {
-  with db.Pool = db.new_pool(), db.Db = test_db.of_scene() {
-    db.transaction_no_retry(tx => {
-      expect callout_store.lock(edit tx, CallOutId(callout_id)) is not none
-      meanwhile()
-    })
-  }
-}
-
 test "reports that queue in one call-out hold up no other call-out, read or change" {
   with_callout(officer => {
     _ = officer.post("/callouts", `{"name":"Warning"}`)
     (_, statuses) = tasks.all(
-      () => hold_the_lock_of(1, () => {
+      () => hold(:callout(1), () => {
         wait(1s)
         expect report(officer.with_timeout(1s), ana, "warned", callout_id: 2).status() == 200
         expect officer.with_timeout(1s).get("/callouts/1").status() == 200
@@ -1593,7 +1584,7 @@ test "a report that's waiting for its turn is refused if its token ends meanwhil
   with_callout(officer => {
     before = stored_callout(1)
     (_, reply) = tasks.all(
-      () => hold_the_lock_of(1, () => {
+      () => hold(:callout(1), () => {
         wait(1s)
         expect admin().delete("/accounts/2").status() == 204
       }),
@@ -1609,28 +1600,24 @@ test "a report that's waiting for its turn is refused if its token ends meanwhil
 
 test "the database refuses a call-out's rows that break a rule" {
   with_callout(_ => {
-    with db.Pool = db.new_pool(), db.Db = test_db.of_scene() {
-      bad_writes: List<(Sql, Str)> = [
-        ("update callout set spent = 3", "center_spends_within_limit"),
-        ("update callout_contact set spent = 1 where id = 4", "contact_spends_within_limit"),
-        ("update callout_contact set state = 'warned'", "only_waiting_are_called"),
-        ("update callout_contact set center_id = 1", "copy_has_one_caller"),
-        ("update callout_contact set last_caller_id = 1", "only_reported_have_a_last_caller"),
-        ("update callout_contact set last_call_is_spent = true", "spent_call_had_a_caller"),
-        ("delete from callout_village", "callout_village_is_kept"),
-        ("delete from callout_contact", "callout_contact_is_kept"),
-      ]
-      for (statement, rule) in bad_writes { expect refusal_of(statement).contains(rule) }
-    }
+    bad_writes: List<(Sql, Str)> = [
+      ("update callout set spent = 3", "center_spends_within_limit"),
+      ("update callout_contact set spent = 1 where id = 4", "contact_spends_within_limit"),
+      ("update callout_contact set state = 'warned'", "only_waiting_are_called"),
+      ("update callout_contact set center_id = 1", "copy_has_one_caller"),
+      ("update callout_contact set last_caller_id = 1", "only_reported_have_a_last_caller"),
+      ("update callout_contact set last_call_is_spent = true", "spent_call_had_a_caller"),
+      ("delete from callout_village", "callout_village_is_kept"),
+      ("delete from callout_contact", "callout_contact_is_kept"),
+    ]
+    for (statement, rule) in bad_writes { expect refusal_of(statement).contains(rule) }
   })
 }
 
 test "the database refuses to delete even an empty call-out" {
   with_server(() => {
     _ = admin().post("/callouts", `{"name":"Drill"}`)
-    with db.Pool = db.new_pool(), db.Db = test_db.of_scene() {
-      expect refusal_of("delete from callout").contains("callout_is_kept")
-    }
+    expect refusal_of("delete from callout").contains("callout_is_kept")
   })
 }
 
@@ -1767,8 +1754,7 @@ const old_callout: Sql = """
   """
 
 test "a report from before last calls were kept is taken back as if there had been no caller" {
-  older = database.Migrations.steps[..16]  // The last of these is create_callout.
-  test_db.run(main, older, inserts: [old_callout], () => {
+  with_older_database(up_to: "create table callout (", old_callout, () => {
     report_all(admin(), [(ben, "stopped")])
     expect calls(undo(admin(), ben)) == "Ana:Ben"
     expect undo(admin(), ana).body == `{"reassigned":[],"cut_off":[1,2],"sheets":[]}`
@@ -1839,7 +1825,7 @@ test "reports and undos that queue in two call-outs don't hold up a third" {
     for _ in 0..2 { _ = officer.post("/callouts", `{"name":"Warning"}`) }
 
     (_, statuses) = tasks.all(
-      () => hold_the_lock_of(1, () => hold_the_lock_of(2, () => {
+      () => hold(:callout(1), () => hold(:callout(2), () => {
         wait(1s)
         expect report(officer.with_timeout(1s), ana, "warned", callout_id: 3).status() == 200
         expect calls(undo(officer.with_timeout(1s), ana, callout_id: 3)) == "center:Ana,Ben"
@@ -2005,8 +1991,7 @@ const mistake_without_checkpoint: Sql = """
   """
 
 test "calls aren't put back for a report from before checkpoints were kept" {
-  older = database.Migrations.steps[..20]  // The last of these is add_last_call.
-  test_db.run(main, older, inserts: [mistake_without_checkpoint], () => {
+  with_older_database(up_to: "add last_caller_id", mistake_without_checkpoint, () => {
     report_all(admin(), [(1, "stopped")])
     expect undo(admin(), 1).body == `{"reassigned":[],"cut_off":[1],"sheets":[]}`
     expect calls(admin().get("/callouts/1")) == "center:Luc"
