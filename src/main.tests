@@ -159,12 +159,22 @@ fn set_center(languages: Str, call_limit: Int) -> Reply {
 
 fn words(text: Str) -> List<Text> { text.words().map(word => copy word) }
 
-fn add_village(name: Str, district_id: Int) -> Reply {
-  admin()
-    .post("/villages", json.object().put("name", name).put("district_id", district_id).finish())
+fn new_id(reply: Reply) -> Int {
+  expect reply.status() == 201
+  reply.int_at("id")
 }
 
-fn contact_json(name: Str, languages: Str, call_limit: Int, village_id: Int = 1) -> Text {
+fn add_district(name: Str) -> Int { new_id(admin().post("/districts", field("name", name))) }
+
+fn village_json(name: Str, district_id: Int) -> Text {
+  json.object().put("name", name).put("district_id", district_id).finish()
+}
+
+fn add_village(name: Str, district_id: Int) -> Int {
+  new_id(admin().post("/villages", village_json(name, district_id)))
+}
+
+fn contact_json(name: Str, languages: Str, call_limit: Int, village_id: Int = bay) -> Text {
   json.object()
     .put("name", name)
     .put("phones", words("+64555"))
@@ -174,21 +184,27 @@ fn contact_json(name: Str, languages: Str, call_limit: Int, village_id: Int = 1)
     .finish()
 }
 
-fn add_contact(name: Str, languages: Str, call_limit: Int, village_id: Int = 1) -> Reply {
+fn add_contact(name: Str, languages: Str, call_limit: Int, village_id: Int = bay) -> Reply {
   admin().post("/contacts", contact_json(name, languages, call_limit, village_id))
 }
 
-// Villages 1 and 2 are in district 1, and 3 is in district 2. The center speaks English.
-fn with_coast(center_limit: Int, scene: fn()) {
-  with_server(() => {
-    expect set_center("en", center_limit).status() == 200
-    for name in ["North", "South"] {
-      expect admin().post("/districts", json.object().put("name", name).finish()).status() == 201
-    }
+// Every coast has its districts and villages in this order.
+const east = 1
+const west = 2
+const bay = 1
+const point = 2
+const cove = 3
 
-    for (name, district_id) in [("Aro", 1), ("Bay", 1), ("Cove", 2)] {
-      expect add_village(name, district_id).status() == 201
-    }
+// A center and some villages, with no contacts yet. Bay and Point are in East. Cove is there only
+// if it's given a district, and West only if Cove is in it.
+fn with_coast(center_languages: Str, center_limit: Int, cove_in: Int? = none, scene: fn()) {
+  with_server(() => {
+    expect set_center(center_languages, center_limit).status() == 200
+    expect add_district("East") == east
+    if cove_in == west { expect add_district("West") == west }
+
+    expect add_village("Bay", east) == bay and add_village("Point", east) == point
+    if cove_in is some(district_id) { expect add_village("Cove", district_id) == cove }
 
     scene()
   })
@@ -207,7 +223,7 @@ fn links() -> Text {
 }
 
 test "new contacts are given callers, and outlast a restart" {
-  with_coast(1, () => {
+  with_coast("en", 1, cove_in: west, () => {
     expect add_contact("Ana", "en mi", 1).body
       == `{"id":1,"revision":7,"reassigned":[{"contact_id":1,"from":"nobody","to":"center"}],"cut_off":[],"revised_sheets":["center"]}`
     expect add_contact("Ben", "mi", 0).json_at("reassigned.0.to") == `{"contact":1}`
@@ -218,12 +234,12 @@ test "new contacts are given callers, and outlast a restart" {
     expect links() == "1<center 2<1 3<nobody"
     expect admin().get("/contacts/2").body
       == `{"id":2,"name":"Ben","phones":["+64555"],"village_id":1,"languages":["mi"],"call_limit":0,"caller":{"contact":1},"round":2}`
-    expect admin().get("/districts").text_at("items.1.name") == "South"
+    expect admin().get("/districts").text_at("items.1.name") == "West"
   })
 }
 
 test "a change to the center mends the tree" {
-  with_coast(2, () => {
+  with_coast("en", 2, cove_in: west, () => {
     _ = (add_contact("Ana", "en", 0), add_contact("Cai", "sm", 1))
     expect set_center("en sm", 2).status() == 200 and links() == "1<center 2<center"
     expect set_center("sm", 2).json_at("cut_off") == "[1]" and links() == "1<nobody 2<center"
@@ -232,18 +248,18 @@ test "a change to the center mends the tree" {
 }
 
 test "bad details and unknown places are refused" {
-  with_coast(1, () => {
+  with_coast("en", 1, cove_in: west, () => {
     expect add_contact(" ", "en", 1).status() == 400
     expect add_contact("Ana", "", 1).status() == 400 and add_contact("Ana", "EN", 1).status() == 400
     expect add_contact("Ana", "en", -1).status() == 400
     expect add_contact("Ana", "en", 1, village_id: 9).text_at("code") == "unknown_village"
-    expect add_village("Dune", 9).text_at("code") == "unknown_district"
+    expect admin().post("/villages", village_json("Dune", 9)).text_at("code") == "unknown_district"
     expect links() == "" and admin().get("/contacts/1").status() == 404
   })
 }
 
 test "contacts who are added at once don't share the center's last call" {
-  with_coast(1, () => {
+  with_coast("en", 1, cove_in: west, () => {
     statuses = tasks.map_index(4, _ => add_contact("Ana", "en", 0).status())
     expect statuses.all(status => status == 201)
     expect links().count("center") == 1 and links().count("nobody") == 3
@@ -251,7 +267,7 @@ test "contacts who are added at once don't share the center's last call" {
 }
 
 test "a retry doesn't add a contact twice, even if a reply is lost" {
-  with_coast(1, () => {
+  with_coast("en", 1, cove_in: west, () => {
     (client, body) = (admin().with_header("idempotency-key", "k"), contact_json("Ana", "en", 1))
     _ = simulate(only: [:lost_reply], () => client.post("/contacts", body))
     expect client.post("/contacts", body).status() == 201
@@ -274,7 +290,7 @@ fn add_coordinator(name: Str, district_id: Int) -> TestClient {
 }
 
 test "a coordinator, and nobody else, has a district" {
-  with_coast(1, () => {
+  with_coast("en", 1, cove_in: west, () => {
     expect admin().post("/accounts", coordinator_json("nia", 9)).status() == 404
     expect admin().post("/accounts", `{"name":"nia","role":"coordinator"}`).status() == 400
     expect admin().post("/accounts", `{"name":"nia","role":"admin","district_id":1}`).status()
@@ -283,14 +299,14 @@ test "a coordinator, and nobody else, has a district" {
 }
 
 test "a coordinator adds only to their own district, and a duty officer only reads" {
-  with_coast(1, () => {
-    (north, officer) = (add_coordinator("nia", 1), add_duty_officer("olga"))
-    expect north.post("/contacts", contact_json("Ana", "en", 1)).status() == 201
-    expect north.post("/contacts", contact_json("Cai", "en", 1, village_id: 3)).status() == 403
-    expect north.post("/villages", `{"name":"Dune","district_id":1}`).status() == 201
-    expect north.post("/villages", `{"name":"Dune","district_id":2}`).status() == 403
-    expect north.post("/districts", `{"name":"West"}`).status() == 403
-    expect north.put("/center", `{"languages":[],"call_limit":0}`).status() == 403
+  with_coast("en", 1, cove_in: west, () => {
+    (nia, officer) = (add_coordinator("nia", east), add_duty_officer("olga"))
+    expect nia.post("/contacts", contact_json("Ana", "en", 1)).status() == 201
+    expect nia.post("/contacts", contact_json("Cai", "en", 1, cove)).status() == 403
+    expect nia.post("/villages", village_json("Dune", east)).status() == 201
+    expect nia.post("/villages", village_json("Dune", west)).status() == 403
+    expect nia.post("/districts", `{"name":"West"}`).status() == 403
+    expect nia.put("/center", `{"languages":[],"call_limit":0}`).status() == 403
     expect officer.post("/contacts", contact_json("Ben", "en", 1)).status() == 403
     expect officer.get("/contacts").int_at("items.size") == 1
     expect anonymous().get("/contacts").status() == 401
@@ -299,11 +315,11 @@ test "a coordinator adds only to their own district, and a duty officer only rea
 
 // ## People who leave
 
-// Ana calls Ben and Cai, and Ben calls Dee. Only Cai lives in village 2.
+// Ana calls Ben and Cai, and Ben calls Dee. Only Cai lives in Point.
 fn with_four_contacts(scene: fn()) {
-  with_coast(1, () => {
+  with_coast("en", 1, cove_in: west, () => {
     _ = (add_contact("Ana", "en mi", 2), add_contact("Ben", "en sm", 2))
-    _ = (add_contact("Cai", "en", 1, village_id: 2), add_contact("Dee", "sm", 0))
+    _ = (add_contact("Cai", "en", 1, point), add_contact("Dee", "sm", 0))
     expect links() == "1<center 2<1 3<1 4<2"
     scene()
   })
@@ -311,8 +327,8 @@ fn with_four_contacts(scene: fn()) {
 
 test "when someone leaves, only those whom they called get new callers" {
   with_four_contacts(() => {
-    expect add_coordinator("sam", 2).delete("/contacts/1").status() == 403
-    reply = add_coordinator("nia", 1).delete("/contacts/1")
+    expect add_coordinator("sam", west).delete("/contacts/1").status() == 403
+    reply = add_coordinator("nia", east).delete("/contacts/1")
     expect reply.int_at("reassigned.size") == 2 and reply.json_at("cut_off") == "[]"
     expect links() == "2<center 3<2 4<2"
     expect admin().delete("/contacts/1").status() == 404
@@ -340,11 +356,11 @@ test "a lower limit takes calls away, and leaves the other details" {
 test "a village's last contact can only be replaced, by someone in that village" {
   with_four_contacts(() => {
     expect admin().delete("/contacts/3").text_at("code") == "last_contact"
-    expect admin().patch("/contacts/3", `{"village_id":1}`).text_at("code") == "last_contact"
+    expect admin().patch("/contacts/3", field("village_id", bay)).text_at("code") == "last_contact"
     expect admin().post("/contacts/3/replace", contact_json("Eru", "en", 0)).status() == 409
     expect links() == "1<center 2<1 3<1 4<2"
 
-    reply = admin().post("/contacts/3/replace", contact_json("Eru", "mi", 0, village_id: 2))
+    reply = admin().post("/contacts/3/replace", contact_json("Eru", "mi", 0, point))
     expect reply.status() == 201 and links() == "1<center 2<1 4<2 {reply.int_at("id")}<1"
   })
 }
@@ -357,7 +373,7 @@ test "a successor takes over only the calls that they can make" {
 }
 
 test "when a village's last two contacts are removed at once, one stays" {
-  with_coast(2, () => {
+  with_coast("en", 2, cove_in: west, () => {
     _ = (add_contact("Ana", "en", 1), add_contact("Ben", "en", 1))
     statuses = tasks.map_index(2, i => admin().delete("/contacts/{i + 1}").status())
     expect statuses.sorted() == [200, 409]
@@ -370,7 +386,7 @@ test "when a village's last two contacts are removed at once, one stays" {
 test "a merged contact has both records' phones, languages and calls, within one limit" {
   with_four_contacts(() => {
     expect admin().patch("/contacts/1", `{"phones":["111","+64555"]}`).status() == 200
-    expect add_coordinator("nia", 1).post("/contacts/1/merge", `{"into":2}`).status() == 200
+    expect add_coordinator("nia", east).post("/contacts/1/merge", `{"into":2}`).status() == 200
     expect links() == "2<center 3<2 4<2"
     expect admin().get("/contacts/2").body
       == `{"id":2,"name":"Ben","phones":["+64555","111"],"village_id":1,"languages":["en","sm","mi"],"call_limit":2,"caller":"center","round":1}`
@@ -379,27 +395,25 @@ test "a merged contact has both records' phones, languages and calls, within one
 
 test "a merge that's refused changes nothing" {
   with_four_contacts(() => {
-    _ = (add_contact("Eru", "en", 0, village_id: 3), add_contact("Fai", "en", 0, village_id: 3))
-    (north, before) = (add_coordinator("nia", 1), admin().get("/contacts").body)
-    expect north.post("/contacts/1/merge", `{"into":1}`).status() == 400
-    expect north.post("/contacts/1/merge", `{"into":9}`).status() == 404
-    expect north.post("/contacts/9/merge", `{"into":1}`).status() == 404
-    expect north.post("/contacts/3/merge", `{"into":1}`).text_at("code") == "last_contact"
-    expect north.post("/contacts/1/merge", `{"into":5}`).status() == 403
-    expect north.post("/contacts/5/merge", `{"into":1}`).status() == 403
+    _ = (add_contact("Eru", "en", 0, cove), add_contact("Fai", "en", 0, cove))
+    (nia, before) = (add_coordinator("nia", east), admin().get("/contacts").body)
+    expect nia.post("/contacts/1/merge", `{"into":1}`).status() == 400
+    expect nia.post("/contacts/1/merge", `{"into":9}`).status() == 404
+    expect nia.post("/contacts/9/merge", `{"into":1}`).status() == 404
+    expect nia.post("/contacts/3/merge", `{"into":1}`).text_at("code") == "last_contact"
+    expect nia.post("/contacts/1/merge", `{"into":5}`).status() == 403
+    expect nia.post("/contacts/5/merge", `{"into":1}`).status() == 403
     expect admin().get("/contacts").body == before
   })
 }
 
 // At revision 10, the center calls Ana and Ana T. Ana calls Sina, and Ana T calls Hemi, who calls
-// Rua and Tai. The first three live in Bay, and the others in Point. Both are in district 1.
+// Rua and Tai. The first three live in Bay, and the others in Point.
 fn with_two_anas(scene: fn()) {
-  with_server(() => {
-    _ = (set_center("en", 2), admin().post("/districts", `{"name":"East"}`))
-    _ = (add_village("Bay", 1), add_village("Point", 1))
+  with_coast("en", 2, () => {
     _ = (add_contact("Ana", "en sm", 1), add_contact("Ana T", "en mi", 1))
-    _ = (add_contact("Sina", "sm", 0), add_contact("Hemi", "mi", 3, village_id: 2))
-    _ = (add_contact("Rua", "mi", 0, village_id: 2), add_contact("Tai", "mi", 0, village_id: 2))
+    _ = (add_contact("Sina", "sm", 0), add_contact("Hemi", "mi", 3, point))
+    _ = (add_contact("Rua", "mi", 0, point), add_contact("Tai", "mi", 0, point))
     expect links() == "1<center 2<center 3<1 4<2 5<4 6<4"
     scene()
   })
@@ -515,36 +529,37 @@ test "records that were saved with repeats still load, and a merge keeps each on
 // ## Districts
 
 test "a coordinator hands a village over, and its calls and their rights go with it" {
-  with_coast(2, () => {
-    _ = (add_contact("Ana", "en", 1), add_contact("Eru", "en", 1, village_id: 3))
-    _ = add_contact("Cai", "en", 0, village_id: 2)
+  with_coast("en", 2, cove_in: west, () => {
+    _ = (add_contact("Ana", "en", 1), add_contact("Eru", "en", 1, cove))
+    _ = add_contact("Cai", "en", 0, point)
     expect links() == "1<center 2<center 3<1"
 
-    (north, south) = (add_coordinator("nia", 1), add_coordinator("sam", 2))
-    expect south.post("/villages/2/transfer", `{"district_id":2}`).status() == 403
-    expect north.post("/villages/2/transfer", `{"district_id":9}`).status() == 404
-    expect north.post("/villages/2/transfer", `{"district_id":2}`).status() == 200
+    (nia, sam) = (add_coordinator("nia", east), add_coordinator("sam", west))
+    expect sam.post("/villages/{point}/transfer", field("district_id", west)).status() == 403
+    expect nia.post("/villages/{point}/transfer", `{"district_id":9}`).status() == 404
+    expect nia.post("/villages/{point}/transfer", field("district_id", west)).status() == 200
     expect links() == "1<center 2<center 3<2"
-    expect north.patch("/contacts/3", `{"name":"Kai"}`).status() == 403
-    expect south.patch("/contacts/3", `{"name":"Kai"}`).status() == 200
+    expect nia.patch("/contacts/3", `{"name":"Kai"}`).status() == 403
+    expect sam.patch("/contacts/3", `{"name":"Kai"}`).status() == 200
   })
 }
 
 test "combined districts share their villages and coordinators, and keep their calls" {
   with_four_contacts(() => {
-    north = add_coordinator("nia", 1)
-    expect north.post("/districts/2/merge", `{"into":1}`).status() == 403
-    expect admin().post("/districts/1/merge", `{"into":1}`).status() == 400
-    expect admin().post("/districts/1/merge", `{"into":2}`).json_at("reassigned") == "[]"
-    expect admin().get("/districts").json_at("items") == `[{"id":2,"name":"South"}]`
-    for village_id in [1, 3] {
-      expect north.post("/contacts", contact_json("Eru", "en", 0, village_id)).status() == 201
+    nia = add_coordinator("nia", east)
+    expect nia.post("/districts/{west}/merge", field("into", east)).status() == 403
+    expect admin().post("/districts/{east}/merge", field("into", east)).status() == 400
+    expect admin().post("/districts/{east}/merge", field("into", west)).json_at("reassigned")
+      == "[]"
+    expect admin().get("/districts").json_at("items") == `[{"id":2,"name":"West"}]`
+    for village_id in [bay, cove] {
+      expect nia.post("/contacts", contact_json("Eru", "en", 0, village_id)).status() == 201
     }
   })
 }
 
 test "when two districts are merged into each other at once, one is left" {
-  with_coast(1, () => {
+  with_coast("en", 1, cove_in: west, () => {
     statuses = tasks.map_index(
       2,
       i => admin().post("/districts/{i + 1}/merge", "\{\"into\":{2 - i}}").status(),
@@ -565,7 +580,7 @@ test "a village's rounds are those of its earliest contact" {
   with_four_contacts(() => {
     officer = add_duty_officer("olga")
     expect column(officer.get("/villages"), "items", "rounds") == "1 2 null"
-    _ = add_contact("Eru", "sm", 0, village_id: 3)
+    _ = add_contact("Eru", "sm", 0, cove)
     expect column(officer.get("/villages"), "items", "rounds") == "1 2 3"
     expect officer.get("/gaps").body == `{"revision":11,"villages":[],"contacts":[]}`
   })
@@ -580,7 +595,7 @@ test "the gap list has everyone who is cut off, and says why" {
     expect column(gaps, "contacts", "id") == "1 2 4"
     expect column(gaps, "contacts", "reason")
       == `"no_free_call" "no_shared_language" "caller_cut_off"`
-    expect column(gaps, "villages", "name") == `"Aro" "Cove"`
+    expect column(gaps, "villages", "name") == `"Bay" "Cove"`
   })
 }
 
@@ -591,7 +606,7 @@ test "a sheet lists each call, with the languages to use" {
     reply = add_duty_officer("olga").get("/call-sheets")
     expect column(reply, "sheets", "caller") == `"center" {"contact":1} {"contact":2}`
     expect reply.json_at("sheets.2")
-      == `{"caller":{"contact":2},"name":"Ben","calls":[{"id":4,"name":"Dee","phones":["+64555"],"village":"Aro","languages":["sm"]}]}`
+      == `{"caller":{"contact":2},"name":"Ben","calls":[{"id":4,"name":"Dee","phones":["+64555"],"village":"Bay","languages":["sm"]}]}`
   })
 }
 
@@ -620,17 +635,17 @@ fn assign(client: TestClient, id: Int, caller: Int) -> Reply {
 
 test "a caller can be chosen by hand, but only one who fits" {
   with_four_contacts(() => {
-    north = add_coordinator("nia", 1)
-    expect assign(north, 3, 2).status() == 200 and links() == "1<center 2<1 3<2 4<2"
-    expect assign(north, 3, 2).json_at("reassigned") == "[]"
-    expect assign(north, 4, 1).text_at("code") == "no_shared_language"
-    expect north.put("/contacts/3/caller", `{"caller":"center"}`).text_at("code") == "no_free_call"
-    expect assign(north, 1, 3).text_at("code") == "no_chain"
-    expect assign(north, 3, 3).text_at("code") == "no_chain"
-    expect assign(north, 3, 9).status() == 404
+    nia = add_coordinator("nia", east)
+    expect assign(nia, 3, 2).status() == 200 and links() == "1<center 2<1 3<2 4<2"
+    expect assign(nia, 3, 2).json_at("reassigned") == "[]"
+    expect assign(nia, 4, 1).text_at("code") == "no_shared_language"
+    expect nia.put("/contacts/3/caller", `{"caller":"center"}`).text_at("code") == "no_free_call"
+    expect assign(nia, 1, 3).text_at("code") == "no_chain"
+    expect assign(nia, 3, 3).text_at("code") == "no_chain"
+    expect assign(nia, 3, 9).status() == 404
 
-    _ = add_contact("Eru", "en", 1, village_id: 3)
-    expect assign(north, 3, 5).status() == 403 and assign(north, 5, 3).status() == 403
+    _ = add_contact("Eru", "en", 1, cove)
+    expect assign(nia, 3, 5).status() == 403 and assign(nia, 5, 3).status() == 403
     expect links() == "1<center 2<1 3<2 4<2 5<1"
   })
 }
@@ -639,55 +654,57 @@ test "a caller can be chosen by hand, but only one who fits" {
 
 test "a village can be renamed, and removed only if it has no contacts" {
   with_four_contacts(() => {
-    north = add_coordinator("nia", 1)
-    expect north.patch("/villages/2", `{"name":"Bight"}`).json_at("revised_sheets")
+    nia = add_coordinator("nia", east)
+    expect nia.patch("/villages/{point}", `{"name":"Bight"}`).json_at("revised_sheets")
       == `[{"contact":1}]`
-    expect north.patch("/villages/3", `{"name":"Bight"}`).status() == 403
-    expect north.delete("/villages/2").text_at("code") == "village_has_contacts"
-    expect north.delete("/villages/3").status() == 403
-    expect admin().delete("/villages/3").status() == 200
-    expect column(north.get("/villages"), "items", "name") == `"Aro" "Bight"`
+    expect nia.patch("/villages/{cove}", `{"name":"Bight"}`).status() == 403
+    expect nia.delete("/villages/{point}").text_at("code") == "village_has_contacts"
+    expect nia.delete("/villages/{cove}").status() == 403
+    expect admin().delete("/villages/{cove}").status() == 200
+    expect column(nia.get("/villages"), "items", "name") == `"Bay" "Bight"`
   })
 }
 
 test "a village that was entered twice is merged, and then its duplicate contact can be" {
   with_two_anas(() => {
-    _ = (add_village("Pointe", 1), add_contact("Rua T", "mi", 0, village_id: 3))
-    east = add_coordinator("eva", 1)
-    expect east.post("/contacts/7/merge", `{"into":5}`).text_at("code") == "last_contact"
-    expect east.post("/villages/3/merge", `{"into":2}`).body
+    pointe = add_village("Pointe", east)
+    _ = add_contact("Rua T", "mi", 0, pointe)
+    nia = add_coordinator("nia", east)
+    expect nia.post("/contacts/7/merge", `{"into":5}`).text_at("code") == "last_contact"
+    expect nia.post("/villages/{pointe}/merge", field("into", point)).body
       == `{"revision":13,"reassigned":[],"cut_off":[],"revised_sheets":[{"contact":4}]}`
-    expect column(east.get("/call-sheets?since=12"), "sheets.0.calls", "village")
+    expect column(nia.get("/call-sheets?since=12"), "sheets.0.calls", "village")
       == `"Point" "Point" "Point"`
-    expect column(east.get("/villages"), "items", "name") == `"Bay" "Point"`
-    expect column(east.get("/villages"), "items", "rounds") == "1 2"
-    expect east.post("/contacts/7/merge", `{"into":5}`).status() == 200
+    expect column(nia.get("/villages"), "items", "name") == `"Bay" "Point"`
+    expect column(nia.get("/villages"), "items", "rounds") == "1 2"
+    expect nia.post("/contacts/7/merge", `{"into":5}`).status() == 200
   })
 }
 
 test "only an admin merges villages across districts, and either may be empty" {
   with_two_anas(() => {
-    _ = (admin().post("/districts", `{"name":"West"}`), add_village("Cove", 2))
-    (east, before) = (add_coordinator("eva", 1), stored())
-    expect east.post("/villages/2/merge", `{"into":3}`).status() == 403
-    expect east.post("/villages/3/merge", `{"into":2}`).status() == 403
+    expect add_district("West") == west and add_village("Cove", west) == cove
+    (nia, before) = (add_coordinator("nia", east), stored())
+    expect nia.post("/villages/{point}/merge", field("into", cove)).status() == 403
+    expect nia.post("/villages/{cove}/merge", field("into", point)).status() == 403
     for (id, into, status, code) in [
-      (2, 2, 400, "merge_with_itself"),
-      (2, 99, 404, "unknown_village"),
-      (99, 2, 404, "unknown_village"),
+      (point, point, 400, "merge_with_itself"),
+      (point, 99, 404, "unknown_village"),
+      (99, point, 404, "unknown_village"),
     ] {
       refused = admin().post("/villages/{id}/merge", field("into", into))
       expect refused.status() == status and refused.text_at("code") == code
     }
 
     expect stored() == before
-    expect admin().post("/villages/2/merge", `{"into":3}`).status() == 200
+    expect admin().post("/villages/{point}/merge", field("into", cove)).status() == 200
     expect column(admin().get("/contacts"), "items", "village_id") == "1 1 1 3 3 3"
     expect links() == "1<center 2<center 3<1 4<2 5<4 6<4"
     expect admin().get("/gaps").body == `{"revision":13,"villages":[],"contacts":[]}`
 
-    _ = add_village("Kove", 1)
-    expect admin().post("/villages/4/merge", `{"into":3}`).json_at("revised_sheets") == "[]"
+    kove = add_village("Kove", east)
+    expect admin().post("/villages/{kove}/merge", field("into", cove)).json_at("revised_sheets")
+      == "[]"
     expect admin().get("/villages").json_at("items")
       == `[{"id":1,"name":"Bay","district_id":1,"rounds":1},{"id":3,"name":"Cove","district_id":2,"rounds":2}]`
   })
@@ -822,7 +839,7 @@ fn body_for(method: Str, pattern: Str) -> Text {
     "POST /districts" | "PATCH /villages/:id" | "POST /callouts" => `{"name":"West"}`
     "POST /districts/:id/merge" | "POST /villages/:id/merge" | "POST /contacts/:id/merge" =>
       `{"into":1}`
-    "POST /villages" => `{"name":"Dune","district_id":1}`
+    "POST /villages" => village_json("Dune", east)
     "POST /villages/:id/transfer" => `{"district_id":2}`
     "POST /contacts" | "POST /contacts/:id/replace" => contact_json("Eru", "en", 1)
     "PUT /contacts/:id/caller" => `{"caller":"center"}`
@@ -854,18 +871,16 @@ test "no route makes a change for a token that has ended since the request began
 fn set_up_district(name: Str) -> Customer {
   _ = set_center("en", 9)
   named = json.object().put("name", name).finish()
-  (district_id, spare_id) =
-    (admin().post("/districts", named).int_at("id"), admin().post("/districts", named).int_at("id"))
+  (district_id, spare_id) = (add_district(name), add_district(name))
   _ = admin().post("/districts/{spare_id}/merge", json.object().put("into", district_id).finish())
   (coordinator, officer) = (add_coordinator(name, district_id), add_duty_officer("{name} on duty"))
 
-  (village_id, empty_id) =
-    (add_village(name, district_id).int_at("id"), add_village(name, district_id).int_at("id"))
+  (village_id, empty_id) = (add_village(name, district_id), add_village(name, district_id))
   ids = List.filled_by(5, _ => add_contact(name, "en", 2, village_id).int_at("id"))
   _ = assign(coordinator, ids[1], ids[0])
   _ = coordinator.post("/contacts/{ids[4]}/merge", json.object().put("into", ids[3]).finish())
   _ = coordinator.delete("/villages/{empty_id}")
-  twin_id = add_village(name, district_id).int_at("id")
+  twin_id = add_village(name, district_id)
   _ = coordinator.post("/villages/{twin_id}/merge", field("into", village_id))
   _ = add_village(name, district_id)
   callout_id = officer.post("/callouts", named).int_at("id")
@@ -1042,9 +1057,9 @@ type Seed = Int where 0 <= it < 16
 test "a history is stored as it was made, and any revision's sheets can catch up" (seed: Seed) {
   set_time_limit(5m)
   with_four_contacts(() => {
-    (coordinator, officer) = (add_coordinator("nia", 1), add_duty_officer("olga"))
+    (coordinator, officer) = (add_coordinator("nia", east), add_duty_officer("olga"))
     store.Saved { revision: first, tree: start } = stored()
-    var rng = random.new(u64(seed)), history: List<Tree> = [start], own = DistrictId(1)
+    var rng = random.new(u64(seed)), history: List<Tree> = [start], own = DistrictId(east)
     for step in 0..72 {
       before = copy history[history.size - 1]
       change = draw_edit(edit rng, before, step % 17)
@@ -1102,13 +1117,10 @@ const tai = 6
 // A duty officer has started call-out 1, at revision 13. Ana and Ben live in Bay, Hemi and Rua in
 // Point, and Sina and Tai in Cove.
 fn with_callout(scene: fn(TestClient)) {
-  with_server(() => {
-    _ = (set_center("en", 2), admin().post("/districts", `{"name":"East"}`))
-    for name in ["Bay", "Point", "Cove"] { _ = add_village(name, 1) }
-
+  with_coast("en", 2, cove_in: east, () => {
     _ = (add_contact("Ana", "en mi", 2), add_contact("Ben", "en mi", 1))
-    _ = (add_contact("Hemi", "mi sm", 2, village_id: 2), add_contact("Rua", "mi", 0, village_id: 2))
-    _ = (add_contact("Sina", "sm", 1, village_id: 3), add_contact("Tai", "sm", 0, village_id: 3))
+    _ = (add_contact("Hemi", "mi sm", 2, point), add_contact("Rua", "mi", 0, point))
+    _ = (add_contact("Sina", "sm", 1, cove), add_contact("Tai", "sm", 0, cove))
     _ = (assign(admin(), rua, ana), assign(admin(), tai, sina))
     expect links() == "1<center 2<center 3<1 4<1 5<3 6<5"
 
@@ -1130,7 +1142,7 @@ fn stored_callout(id: Int) -> callout_store.Saved {
 
 test "a call-out begins with everyone waiting, and a coordinator can only read it" {
   with_callout(_ => {
-    coordinator = add_coordinator("eva", 1)
+    coordinator = add_coordinator("eva", east)
     view = coordinator.get("/callouts/1")
     expect view.body.starts_with(`{"id":1,"name":"Drill","open":true,"revision":13,`)
     expect view.json_at("contacts.2")
@@ -1153,7 +1165,8 @@ test "a call-out begins with everyone waiting, and a coordinator can only read i
 
 test "a call-out keeps the phones, villages and gaps that it copied, whatever is edited later" {
   with_callout(officer => {
-    _ = (set_phones(ana, "111 222"), add_village("Dune", 1), add_contact("Kiri", "to", 0))
+    dune = add_village("Dune", east)
+    _ = (set_phones(ana, "111 222"), add_contact("Kiri", "to", 0))
     _ = officer.post("/callouts", `{"name":"Warning"}`)
     view = officer.get("/callouts/2")
     expect view.json_at("sheets.1.phones") == `["111","222"]`
@@ -1161,7 +1174,7 @@ test "a call-out keeps the phones, villages and gaps that it copied, whatever is
       == `[{"id":4,"name":"Dune","district_id":1,"rounds_left":null}]`
     expect view.json_at("gaps.contacts") == admin().get("/gaps").json_at("contacts")
 
-    _ = (set_phones(ana, "333"), admin().post("/villages/3/merge", `{"into":4}`))
+    _ = (set_phones(ana, "333"), admin().post("/villages/{cove}/merge", field("into", dune)))
     _ = (set_center("to", 1), admin().delete("/contacts/{ben}"))
     expect officer.get("/callouts/2").body == view.body
   })
@@ -1199,7 +1212,7 @@ test "call-outs are listed newest first, and closing one twice leaves the others
 
     missing = officer.post("/callouts/99/close", "")
     expect missing.status() == 404 and missing.text_at("code") == "unknown_callout"
-    expect add_coordinator("eva", 1).get("/callouts").json_at("items")
+    expect add_coordinator("eva", east).get("/callouts").json_at("items")
       == `[{"id":2,"name":"Warning","open":true},{"id":1,"name":"Drill","open":false}]`
   })
 }
@@ -1211,7 +1224,7 @@ test "a call-out that starts during a change copies the whole of one revision" {
       only: [],
       () => tasks.all(
         () => officer.post("/callouts", `{"name":"Warning"}`),
-        () => admin().post("/villages/3/merge", `{"into":2}`),
+        () => admin().post("/villages/{cove}/merge", field("into", point)),
       ),
     )
 
@@ -1731,7 +1744,7 @@ test "an undo that's refused changes nothing" {
   with_callout(officer => {
     report_all(officer, [(ben, "warned")])
     saved = stored_callout(1).callout
-    expect undo(add_coordinator("eva", 1), ben).status() == 403
+    expect undo(add_coordinator("eva", east), ben).status() == 403
     expect officer.post("/callouts/1/undo", "\{}").status() == 400
     expect refusal(undo(officer, 999)) == "404 unknown_contact"
     expect refusal(undo(officer, 999, callout_id: 99)) == "404 unknown_callout"
@@ -1849,31 +1862,16 @@ test "reports and undos that queue in two call-outs don't hold up a third" {
 
 // ## Warning people soon, when calls are scarce or cross a border
 
-const bay = 1
-const point = 2
-
-// Bay and Point are in East.
-fn with_bay_and_point(center_languages: Str, center_limit: Int, scene: fn()) {
-  with_server(() => {
-    expect set_center(center_languages, center_limit).status() == 200
-    expect admin().post("/districts", `{"name":"East"}`).status() == 201
-    for name in ["Bay", "Point"] { expect add_village(name, 1).status() == 201 }
-
-    scene()
-  })
-}
-
 test "a border through ten calls delays nobody by more than two rounds" {
   (path, body) = each(
-    ("/villages/2/transfer", `{"district_id":2}`),
-    ("/villages/1/transfer", `{"district_id":2}`),
-    ("/villages/2/merge", `{"into":3}`),
+    ("/villages/{point}/transfer", field("district_id", west)),
+    ("/villages/{bay}/transfer", field("district_id", west)),
+    ("/villages/{point}/merge", field("into", cove)),
   )
-  with_bay_and_point("en", 1, () => {
-    _ = (admin().post("/districts", `{"name":"West"}`), add_village("Cove", 2))
+  with_coast("en", 1, cove_in: west, () => {
     _ = add_contact("Ana", "en", 10)
     for _ in 0..10 { _ = add_contact("Someone", "en", 3, point) }
-    _ = add_contact("Sina", "en", 0, village_id: 3)
+    _ = add_contact("Sina", "en", 0, cove)
     expect links() == "1<center 2<1 3<1 4<1 5<1 6<1 7<1 8<1 9<1 10<1 11<1 12<2"
 
     expect admin().post(path, body).json_at("cut_off") == "[]"
@@ -1886,7 +1884,7 @@ test "a border through ten calls delays nobody by more than two rounds" {
 
 // Ana is contact 1, Ben 2 and Hemi 3.
 fn with_ben_calling_hemi(center_languages: Str, village_id: Int, scene: fn()) {
-  with_bay_and_point(center_languages, 2, () => {
+  with_coast(center_languages, 2, () => {
     _ = (add_contact("Ana", "en", 0), add_contact("Ben", "en", 1))
     _ = add_contact("Hemi", "en", 0, village_id)
     scene()
@@ -1918,7 +1916,7 @@ test "it goes to the gap list only if more people are reached that way" {
 }
 
 test "those who were reached come first, though each side would pass the warning on" {
-  with_bay_and_point("en fr", 1, () => {
+  with_coast("en fr", 1, () => {
     _ = (add_contact("Ben", "en", 2), add_contact("Hemi", "en", 1), add_contact("Rua", "en", 0))
     _ = (add_contact("Luc", "fr", 2), add_contact("Zoe", "fr", 0))
     expect links() == "1<center 2<1 3<1 4<nobody 5<nobody"
@@ -1931,7 +1929,7 @@ test "those who were reached come first, though each side would pass the warning
 
 // Ana is contact 1, Hemi 2, Rua 3, Tai 4 and Luc 5.
 fn with_luc_on_the_gap_list(scene: fn(TestClient)) {
-  with_bay_and_point("en fr", 1, () => {
+  with_coast("en fr", 1, () => {
     _ = (add_contact("Ana", "en mi", 1), add_contact("Hemi", "mi", 2))
     _ = (add_contact("Rua", "mi", 1), add_contact("Tai", "mi", 0), add_contact("Luc", "fr", 0))
     expect links() == "1<center 2<1 3<2 4<2 5<nobody"
@@ -1969,7 +1967,7 @@ test "calls aren't put back once someone else has been reported" {
 
 test "a chain that a mistaken silence turned round is put back" {
   has_stopped = each(false, true)
-  with_bay_and_point("en sm", 1, () => {
+  with_coast("en sm", 1, () => {
     _ = (add_contact("Ana", "en mi", 1), add_contact("Hemi", "mi to", 1))
     _ = (add_contact("Sina", "to sm", 0), admin().post("/callouts", `{"name":"Drill"}`))
     expect calls(report(admin(), 1, "no_answer")) == "center:Sina"
@@ -2001,7 +1999,7 @@ test "calls aren't put back for a report from before checkpoints were kept" {
 // ## A village's only contact
 
 test "a caller whose limit is lowered keeps a village's only contact" {
-  with_bay_and_point("en", 1, () => {
+  with_coast("en", 1, () => {
     _ = (add_contact("Ana", "en", 2), add_contact("Ben", "en", 0))
     _ = add_contact("Hemi", "en", 0, point)
 
@@ -2014,7 +2012,7 @@ test "a caller whose limit is lowered keeps a village's only contact" {
 
 test "the last free call goes to a village's only contact, in a call-out as after a removal" {
   is_tom_first = each(true, false)
-  with_bay_and_point("en", 2, () => {
+  with_coast("en", 2, () => {
     _ = (add_contact("Ana", "en", 0), add_contact("Ben", "en", 2))
     if is_tom_first { _ = add_contact("Tom", "en", 0) }
     _ = add_contact("Hemi", "en", 0, point)
