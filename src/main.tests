@@ -1,19 +1,16 @@
 // These tests run the real server beside an empty database, on a simulated network and clock.
 
 import json { Json }
-import keys { FakeKeys }
 import random { Rng }
 import sql
 import tasks
 import server/access_test { Customer }
 import server/db { Schema }
 import server/scenarios {
-  PeerResponse, Reply, TestClient, anonymous, as_user, becomes_true, kill, move_clock, set_peer,
-  start, wait,
+  PeerResponse, Reply, TestClient, anonymous, becomes_true, kill, move_clock, set_peer, start, wait,
 }
 import server/test_db
-import ./callout { CallOut, CallOutId, Report, State }
-import ./callout_store
+import ./callout { CallOut, Report, State }
 import ./edits { Corrections, Edit, Reach }
 import ./repair
 import ./rerouting
@@ -23,42 +20,29 @@ import ./tree {
   Caller, Center, ContactId, Details, District, DistrictId, Language, Name, Phone, Tree, Village,
   VillageId,
 }
+import ./scenes/support/coasts {
+  add_contact, add_district, add_village, ana, bay, ben, contact_json, cove, east, hemi, point, rua,
+  sina, tai, village_json, west, with_callout, with_coast, with_four_contacts, with_two_anas,
+}
+import ./scenes/support/replies { calls, column, gaps, links, no_changes, refusal }
+import ./scenes/support/requests {
+  add_admin, add_coordinator, add_duty_officer, admin, admin_json, assign, coordinator_json, field,
+  held_open, report, report_all, set_center, set_phones, undo, with_token,
+}
+import ./scenes/support/rows { hold, refusal_of, stored, stored_callout, write_rows }
 
 with main
 
-fn with_server(scene: fn()) { test_db.run(main, database.Migrations.steps, scene) }
+pub fn with_server(scene: fn()) { test_db.run(main, database.Migrations.steps, scene) }
 
 // The server starts on an older database, which has these rows. Its last migration is the one whose
 // statement has the words `up_to`.
-fn with_older_database(up_to: Str, rows: Sql, scene: fn()) {
+pub fn with_older_database(up_to: Str, rows: Sql, scene: fn()) {
   steps = database.Migrations.steps
   last = steps.find_where(step => step.statement().with_placeholders().contains(up_to))
     else panic("no migration has those words")
   test_db.run(main, steps[..last + 1], inserts: [rows], scene)
 }
-
-fn write_rows(statement: Sql) { _ = db.execute(db.unchecked(statement)) }
-
-fn with_token(name: Str, token: Str) -> TestClient {
-  as_user(name).with_header("authorization", "Bearer {token}")
-}
-
-fn admin() -> TestClient { with_token("admin", admin_token) }
-
-fn add_account(name: Str, body: Str) -> TestClient {
-  id = admin().post("/accounts", body).int_at("id")
-  with_token(name, admin().post("/accounts/{id}/token", "").text_at("token"))
-}
-
-fn add_duty_officer(name: Str) -> TestClient {
-  add_account(name, json.object().put("name", name).put("role", "duty_officer").finish())
-}
-
-fn admin_json(name: Str) -> Text {
-  json.object().put("name", name).put("role", "admin").finish()
-}
-
-fn add_admin(name: Str) -> TestClient { add_account(name, admin_json(name)) }
 
 // ## Accounts
 
@@ -88,18 +72,6 @@ test "an admin can't make a token for the first admin, which would outlast their
     reply = add_admin("eve").post("/accounts/1/token", "")
     expect reply.status() == 409 and reply.text_at("code") == "first_admin"
   })
-}
-
-// The request signs in at once, but `meanwhile` runs before the end of its body has arrived.
-fn held_open(client: TestClient, method: Str, path: Str, body: Str, meanwhile: fn()) -> Reply {
-  (reply, _) = tasks.all(
-    () => client.with_slow_body(1s).call(method, path, body),
-    () => {
-      wait(200ms)
-      meanwhile()
-    },
-  )
-  reply
 }
 
 test "an admin who is removed during a request doesn't get another admin's token" {
@@ -151,76 +123,6 @@ test "only the latest token of an account that's still there signs in" (seed: Se
 }
 
 // ## Building the tree
-
-fn set_center(languages: Str, call_limit: Int) -> Reply {
-  body = json.object().put("languages", words(languages)).put("call_limit", call_limit)
-  admin().put("/center", body.finish())
-}
-
-fn words(text: Str) -> List<Text> { text.words().map(word => copy word) }
-
-fn new_id(reply: Reply) -> Int {
-  expect reply.status() == 201
-  reply.int_at("id")
-}
-
-fn add_district(name: Str) -> Int { new_id(admin().post("/districts", field("name", name))) }
-
-fn village_json(name: Str, district_id: Int) -> Text {
-  json.object().put("name", name).put("district_id", district_id).finish()
-}
-
-fn add_village(name: Str, district_id: Int) -> Int {
-  new_id(admin().post("/villages", village_json(name, district_id)))
-}
-
-fn contact_json(name: Str, languages: Str, call_limit: Int, village_id: Int = bay) -> Text {
-  json.object()
-    .put("name", name)
-    .put("phones", words("+64555"))
-    .put("village_id", village_id)
-    .put("languages", words(languages))
-    .put("call_limit", call_limit)
-    .finish()
-}
-
-fn add_contact(name: Str, languages: Str, call_limit: Int, village_id: Int = bay) -> Reply {
-  admin().post("/contacts", contact_json(name, languages, call_limit, village_id))
-}
-
-// Every coast has its districts and villages in this order.
-const east = 1
-const west = 2
-const bay = 1
-const point = 2
-const cove = 3
-
-// A center and some villages, with no contacts yet. Bay and Point are in East. Cove is there only
-// if it's given a district, and West only if Cove is in it.
-fn with_coast(center_languages: Str, center_limit: Int, cove_in: Int? = none, scene: fn()) {
-  with_server(() => {
-    expect set_center(center_languages, center_limit).status() == 200
-    expect add_district("East") == east
-    if cove_in == west { expect add_district("West") == west }
-
-    expect add_village("Bay", east) == bay and add_village("Point", east) == point
-    if cove_in is some(district_id) { expect add_village("Cove", district_id) == cove }
-
-    scene()
-  })
-}
-
-// Each contact with their caller, as in "1<center 2<1 3<nobody".
-fn links() -> Text {
-  listed = json.parse(admin().get("/contacts").body)
-  listed.at("items")
-    .items()
-    .map(item => {
-      caller = item.at("caller")
-      "{item.at("id").int()}<{caller.as_text() else "{caller.at("contact").int()}"}"
-    })
-    .join(" ")
-}
 
 test "new contacts are given callers, and outlast a restart" {
   with_coast("en", 1, cove_in: west, () => {
@@ -277,18 +179,6 @@ test "a retry doesn't add a contact twice, even if a reply is lost" {
 
 // ## Coordinators
 
-fn coordinator_json(name: Str, district_id: Int) -> Text {
-  json.object()
-    .put("name", name)
-    .put("role", "coordinator")
-    .put("district_id", district_id)
-    .finish()
-}
-
-fn add_coordinator(name: Str, district_id: Int) -> TestClient {
-  add_account(name, coordinator_json(name, district_id))
-}
-
 test "a coordinator, and nobody else, has a district" {
   with_coast("en", 1, cove_in: west, () => {
     expect admin().post("/accounts", coordinator_json("nia", 9)).status() == 404
@@ -314,16 +204,6 @@ test "a coordinator adds only to their own district, and a duty officer only rea
 }
 
 // ## People who leave
-
-// Ana calls Ben and Cai, and Ben calls Dee. Only Cai lives in Point.
-fn with_four_contacts(scene: fn()) {
-  with_coast("en", 1, cove_in: west, () => {
-    _ = (add_contact("Ana", "en mi", 2), add_contact("Ben", "en sm", 2))
-    _ = (add_contact("Cai", "en", 1, point), add_contact("Dee", "sm", 0))
-    expect links() == "1<center 2<1 3<1 4<2"
-    scene()
-  })
-}
 
 test "when someone leaves, only those whom they called get new callers" {
   with_four_contacts(() => {
@@ -407,18 +287,6 @@ test "a merge that's refused changes nothing" {
   })
 }
 
-// At revision 10, the center calls Ana and Ana T. Ana calls Sina, and Ana T calls Hemi, who calls
-// Rua and Tai. The first three live in Bay, and the others in Point.
-fn with_two_anas(scene: fn()) {
-  with_coast("en", 2, () => {
-    _ = (add_contact("Ana", "en sm", 1), add_contact("Ana T", "en mi", 1))
-    _ = (add_contact("Sina", "sm", 0), add_contact("Hemi", "mi", 3, point))
-    _ = (add_contact("Rua", "mi", 0, point), add_contact("Tai", "mi", 0, point))
-    expect links() == "1<center 2<center 3<1 4<2 5<4 6<4"
-    scene()
-  })
-}
-
 test "a merge that would cost a village its warning is refused, until the limit is raised" {
   with_two_anas(() => {
     (client, before) = (admin().with_header("idempotency-key", "k"), admin().get("/contacts").body)
@@ -481,10 +349,6 @@ test "a lower limit is always recorded, and those whom it cuts off don't hold up
 }
 
 // ## Repeats
-
-fn set_phones(id: Int, numbers: Str) -> Reply {
-  admin().patch("/contacts/{id}", field("phones", words(numbers)))
-}
 
 test "a phone or a language that's listed twice is kept once, at its first place" {
   with_two_anas(() => {
@@ -570,12 +434,6 @@ test "when two districts are merged into each other at once, one is left" {
 
 // ## Rounds and gaps
 
-// One field of each item in a reply's list, as JSON.
-fn column(reply: Reply, list: Str, field: Str) -> Text {
-  size = reply.int_at("{list}.size")
-  List.filled_by(size, at => reply.json_at("{list}.{at}.{field}")).join(" ")
-}
-
 test "a village's rounds are those of its earliest contact" {
   with_four_contacts(() => {
     officer = add_duty_officer("olga")
@@ -627,11 +485,6 @@ test "a duty officer gets just the sheets that have changed since their last loo
 }
 
 // ## Callers chosen by hand
-
-fn assign(client: TestClient, id: Int, caller: Int) -> Reply {
-  body = json.object().object("caller", json.object().put("contact", caller)).finish()
-  client.put("/contacts/{id}/caller", body)
-}
 
 test "a caller can be chosen by hand, but only one who fits" {
   with_four_contacts(() => {
@@ -741,11 +594,6 @@ test "the database refuses rows that break a rule" {
   })
 }
 
-fn refusal_of(statement: Sql) -> Text {
-  write_rows(statement) catch e { return e.operator_message() }
-  "it was saved"
-}
-
 // ## The health check
 
 // A monitor that gets no answer within ten seconds fails the test.
@@ -775,20 +623,6 @@ test "however the database is lost, the health check says whether an officer can
     set_peer("sql", :ok)
     expect becomes_true(10s, () => health() == 200)
     expect admin().get("/call-sheets").status() == 200
-  })
-}
-
-type Lock = tree | callout(Int)
-
-// Holds a lock as a long change, report or undo would.
-fn hold(lock: Lock, meanwhile: fn()) {
-  db.transaction_no_retry(tx => {
-    match lock {
-      :tree => store.take_turn(edit tx)
-      :callout(id) => expect callout_store.lock(edit tx, CallOutId(id)) is not none
-    }
-
-    meanwhile()
   })
 }
 
@@ -973,8 +807,6 @@ fn draw_edit(edit rng: Rng, tree: Tree, kind: Int) -> Edit {
   }
 }
 
-fn field<T: Json>(name: Str, value: T) -> Text { "\{\"{name}\":{json.encode(value)}}" }
-
 fn send(client: TestClient, change: Edit) -> Reply {
   match change {
     :set_center(center) => client.put("/center", json.encode(center))
@@ -1038,8 +870,6 @@ fn make_in_both(client: TestClient, reach: Reach, before: Tree, change: Edit) ->
   after.contacts = Map.of(after.contacts.keys().sorted(), id => (id, copy after.contacts[id]))
   after
 }
-
-fn stored() -> store.Saved { db.snapshot(tx => store.load(edit tx)) }
 
 data SheetReply is Json { revision: Int, sheets: List<Sheet>, withdrawn: List<Caller> }
 
@@ -1106,39 +936,6 @@ test "an officer who looks while changes are being saved misses none of them" {
 }
 
 // ## Call-outs
-
-const ana = 1
-const ben = 2
-const hemi = 3
-const rua = 4
-const sina = 5
-const tai = 6
-
-// A duty officer has started call-out 1, at revision 13. Ana and Ben live in Bay, Hemi and Rua in
-// Point, and Sina and Tai in Cove.
-fn with_callout(scene: fn(TestClient)) {
-  with_coast("en", 2, cove_in: east, () => {
-    _ = (add_contact("Ana", "en mi", 2), add_contact("Ben", "en mi", 1))
-    _ = (add_contact("Hemi", "mi sm", 2, point), add_contact("Rua", "mi", 0, point))
-    _ = (add_contact("Sina", "sm", 1, cove), add_contact("Tai", "sm", 0, cove))
-    _ = (assign(admin(), rua, ana), assign(admin(), tai, sina))
-    expect links() == "1<center 2<center 3<1 4<1 5<3 6<5"
-
-    officer = add_duty_officer("olga")
-    started = officer.post("/callouts", `{"name":"Drill"}`)
-    expect started.status() == 201 and started.int_at("id") == 1
-    scene(officer)
-  })
-}
-
-fn report(client: TestClient, contact_id: Int, state: Str, callout_id: Int = 1) -> Reply {
-  body = json.object().put("contact_id", contact_id).put("state", state).finish()
-  client.post("/callouts/{callout_id}/reports", body)
-}
-
-fn stored_callout(id: Int) -> callout_store.Saved {
-  db.snapshot(tx => callout_store.load(edit tx, CallOutId(id))) else panic("it was started")
-}
 
 test "a call-out begins with everyone waiting, and a coordinator can only read it" {
   with_callout(_ => {
@@ -1269,33 +1066,6 @@ test "no call-out is started after its officer's removal has been answered" {
 
 // ## Reports
 
-// Each sheet's holder and calls, as in "center:Ana,Ben Ana:Rua".
-fn calls(reply: Reply) -> Text {
-  json.parse(reply.body)
-    .at("sheets")
-    .items()
-    .map(sheet => {
-      callees = sheet.at("calls").items().map(call => copy call.at("name").text())
-      "{sheet.at("name").opt_text() else "center"}:{callees.join(",")}"
-    })
-    .join(" ")
-}
-
-// Each contact on the gap list with their reason, as in "3:no_answer", and then each village.
-fn gaps(reply: Reply) -> Text {
-  view = json.parse(reply.body)
-  contacts = view
-    .at("gaps")
-    .at("contacts")
-    .items()
-    .map(gap => "{gap.at("id").int()}:{gap.at("reason").text()}")
-  (contacts + view.at("gaps").at("villages").items().map(gap => copy gap.at("name").text())).join(
-    " "
-  )
-}
-
-const no_changes: Str = `{"reassigned":[],"cut_off":[],"sheets":[]}`
-
 test "a silent phone's calls go to others, and the standing tree stays as it was" {
   with_callout(officer => {
     standing = officer.get("/call-sheets").body
@@ -1396,8 +1166,6 @@ test "call-outs are apart from each other and from later edits, and outlast a re
     expect column(officer.get("/callouts"), "items", "id") == "2 1"
   })
 }
-
-fn refusal(reply: Reply) -> Text { "{reply.status()} {reply.text_at("code")}" }
 
 test "a repeated report changes nothing, and nor does one that's refused" {
   with_callout(officer => {
@@ -1635,14 +1403,6 @@ test "the database refuses to delete even an empty call-out" {
 }
 
 // ## Taking reports back
-
-fn undo(client: TestClient, contact_id: Int, callout_id: Int = 1) -> Reply {
-  client.post("/callouts/{callout_id}/undo", field("contact_id", contact_id))
-}
-
-fn report_all(client: TestClient, reports: [(Int, Str)]) {
-  for (id, state) in reports { expect report(client, id, state).status() == 200 }
-}
 
 test "undoing a mistaken warning puts the call-out back as it was, and a repeat changes nothing" {
   with_callout(officer => {
