@@ -1,0 +1,172 @@
+// Adding, correcting and removing contacts, and choosing their callers.
+
+import tasks
+import server/scenarios { kill, start }
+import /src/main
+import /src/sheets
+import ./support/coasts {
+  add_contact, bay, contact_json, cove, east, point, village_json, west, with_coast,
+  with_four_contacts, with_two_anas,
+}
+import ./support/replies { links }
+import ./support/requests { add_coordinator, admin, assign, field, set_center, set_phones }
+import ./support/rows { write_rows }
+
+with main
+
+// ## Building the tree
+
+test "new contacts are given callers, and outlast a restart" {
+  with_coast("en", 1, cove_in: west, () => {
+    expect add_contact("Ana", "en mi", 1).body
+      == `{"id":1,"revision":7,"reassigned":[{"contact_id":1,"from":"nobody","to":"center"}],"cut_off":[],"revised_sheets":["center"]}`
+    expect add_contact("Ben", "mi", 0).json_at("reassigned.0.to") == `{"contact":1}`
+    expect add_contact("Cai", "sm", 0).json_at("cut_off") == "[3]"
+
+    kill()
+    start([])
+    expect links() == "1<center 2<1 3<nobody"
+    expect admin().get("/contacts/2").body
+      == `{"id":2,"name":"Ben","phones":["+64555"],"village_id":1,"languages":["mi"],"call_limit":0,"caller":{"contact":1},"round":2}`
+    expect admin().get("/districts").text_at("items.1.name") == "West"
+  })
+}
+
+test "a change to the center mends the tree" {
+  with_coast("en", 2, cove_in: west, () => {
+    _ = (add_contact("Ana", "en", 0), add_contact("Cai", "sm", 1))
+    expect set_center("en sm", 2).status() == 200 and links() == "1<center 2<center"
+    expect set_center("sm", 2).json_at("cut_off") == "[1]" and links() == "1<nobody 2<center"
+    expect admin().get("/center").body == `{"languages":["sm"],"call_limit":2}`
+  })
+}
+
+test "bad details and unknown places are refused" {
+  with_coast("en", 1, cove_in: west, () => {
+    expect add_contact(" ", "en", 1).status() == 400
+    expect add_contact("Ana", "", 1).status() == 400 and add_contact("Ana", "EN", 1).status() == 400
+    expect add_contact("Ana", "en", -1).status() == 400
+    expect add_contact("Ana", "en", 1, village_id: 9).text_at("code") == "unknown_village"
+    expect admin().post("/villages", village_json("Dune", 9)).text_at("code") == "unknown_district"
+    expect links() == "" and admin().get("/contacts/1").status() == 404
+  })
+}
+
+// ## People who leave
+
+test "when someone leaves, only those whom they called get new callers" {
+  with_four_contacts(() => {
+    expect add_coordinator("sam", west).delete("/contacts/1").status() == 403
+    reply = add_coordinator("nia", east).delete("/contacts/1")
+    expect reply.int_at("reassigned.size") == 2 and reply.json_at("cut_off") == "[]"
+    expect links() == "2<center 3<2 4<2"
+    expect admin().delete("/contacts/1").status() == 404
+  })
+}
+
+test "the last caller with a language leaves a gap, until another comes" {
+  with_four_contacts(() => {
+    expect admin().delete("/contacts/2").json_at("cut_off") == "[4]"
+    expect links() == "1<center 3<1 4<nobody"
+    expect admin().patch("/contacts/3", `{"languages":["en","sm"]}`).status() == 200
+    expect links() == "1<center 3<1 4<3"
+  })
+}
+
+test "a lower limit takes calls away, and leaves the other details" {
+  with_four_contacts(() => {
+    expect admin().patch("/contacts/1", `{"call_limit":1}`).int_at("reassigned.size") == 1
+    expect links() == "1<center 2<1 3<2 4<2"
+    expect admin().get("/contacts/1").json_at("languages") == `["en","mi"]`
+    expect admin().patch("/contacts/1", `{"call_limit":null}`).status() == 400
+  })
+}
+
+test "a village's last contact can only be replaced, by someone in that village" {
+  with_four_contacts(() => {
+    expect admin().delete("/contacts/3").text_at("code") == "last_contact"
+    expect admin().patch("/contacts/3", field("village_id", bay)).text_at("code") == "last_contact"
+    expect admin().post("/contacts/3/replace", contact_json("Eru", "en", 0)).status() == 409
+    expect links() == "1<center 2<1 3<1 4<2"
+
+    reply = admin().post("/contacts/3/replace", contact_json("Eru", "mi", 0, point))
+    expect reply.status() == 201 and links() == "1<center 2<1 4<2 {reply.int_at("id")}<1"
+  })
+}
+
+test "a successor takes over only the calls that they can make" {
+  with_four_contacts(() => {
+    expect admin().post("/contacts/1/replace", contact_json("Eru", "en", 1)).status() == 201
+    expect links() == "2<5 3<2 4<2 5<center"
+  })
+}
+
+test "when a village's last two contacts are removed at once, one stays" {
+  with_coast("en", 2, cove_in: west, () => {
+    _ = (add_contact("Ana", "en", 1), add_contact("Ben", "en", 1))
+    statuses = tasks.map_index(2, i => admin().delete("/contacts/{i + 1}").status())
+    expect statuses.sorted() == [200, 409]
+    expect links() == if statuses[0] == 200 { "2<center" } else { "1<center" }
+  })
+}
+
+// ## Callers chosen by hand
+
+test "a caller can be chosen by hand, but only one who fits" {
+  with_four_contacts(() => {
+    nia = add_coordinator("nia", east)
+    expect assign(nia, 3, 2).status() == 200 and links() == "1<center 2<1 3<2 4<2"
+    expect assign(nia, 3, 2).json_at("reassigned") == "[]"
+    expect assign(nia, 4, 1).text_at("code") == "no_shared_language"
+    expect nia.put("/contacts/3/caller", `{"caller":"center"}`).text_at("code") == "no_free_call"
+    expect assign(nia, 1, 3).text_at("code") == "no_chain"
+    expect assign(nia, 3, 3).text_at("code") == "no_chain"
+    expect assign(nia, 3, 9).status() == 404
+
+    _ = add_contact("Eru", "en", 1, cove)
+    expect assign(nia, 3, 5).status() == 403 and assign(nia, 5, 3).status() == 403
+    expect links() == "1<center 2<1 3<2 4<2 5<1"
+  })
+}
+
+// ## Repeats
+
+test "a phone or a language that's listed twice is kept once, at its first place" {
+  with_two_anas(() => {
+    body = `{"phones":["1002","1001","1002"],"languages":["mi","mi"]}`
+    expect admin().patch("/contacts/5", body).status() == 200
+    (record, sheets) = (admin().get("/contacts/5"), admin().get("/call-sheets?since=10"))
+    expect record.json_at("phones") == `["1002","1001"]` and record.json_at("languages") == `["mi"]`
+    expect sheets.json_at("sheets.0.calls.0")
+      == `{"id":5,"name":"Rua","phones":["1002","1001"],"village":"Point","languages":["mi"]}`
+
+    expect set_center("en en", 2).status() == 200
+    expect admin().get("/center").json_at("languages") == `["en"]`
+  })
+}
+
+test "repeats don't count toward a merge's limit, but they do toward a request's" {
+  with_two_anas(() => {
+    expect set_phones(5, "1001 ".repeat(10)).status() == 200
+      and set_phones(6, "1002").status() == 200
+    expect admin().post("/contacts/6/merge", `{"into":5}`).status() == 200
+    expect admin().get("/contacts/5").json_at("phones") == `["1001","1002"]`
+    expect set_phones(5, "1001 ".repeat(11)).status() == 400
+    expect add_contact("Eru", "mi ".repeat(31), 0).status() == 400
+  })
+}
+
+test "records that were saved with repeats still load, and a merge keeps each once" {
+  with_two_anas(() => {
+    write_rows("update center set languages = array['en', 'en']")
+    write_rows("""
+      update contact set phones = array_fill('100' || id, array[10]),
+        languages = array_fill('mi'::text, array[30]) where id >= 5
+      """)
+
+    expect admin().patch("/contacts/5", `{"name":"Ru"}`).status() == 200
+    expect admin().post("/contacts/6/merge", `{"into":5}`).status() == 200
+    record = admin().get("/contacts/5")
+    expect record.json_at("phones") == `["1005","1006"]` and record.json_at("languages") == `["mi"]`
+  })
+}

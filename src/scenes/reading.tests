@@ -1,0 +1,60 @@
+// What a duty officer reads of the standing tree.
+
+import /src/main
+import ./support/coasts { add_contact, cove, with_four_contacts }
+import ./support/replies { column }
+import ./support/requests { add_duty_officer, admin }
+
+with main
+
+// ## Rounds and gaps
+
+test "a village's rounds are those of its earliest contact" {
+  with_four_contacts(() => {
+    officer = add_duty_officer("olga")
+    expect column(officer.get("/villages"), "items", "rounds") == "1 2 null"
+    _ = add_contact("Eru", "sm", 0, cove)
+    expect column(officer.get("/villages"), "items", "rounds") == "1 2 3"
+    expect officer.get("/gaps").body == `{"revision":11,"villages":[],"contacts":[]}`
+  })
+}
+
+test "the gap list has everyone who is cut off, and says why" {
+  with_four_contacts(() => {
+    _ = admin().patch("/contacts/1", `{"languages":["en"],"call_limit":0}`)
+    _ = admin().patch("/contacts/2", `{"languages":["sm"]}`)
+    _ = admin().patch("/contacts/3", `{"call_limit":0}`)
+    gaps = add_duty_officer("olga").get("/gaps")
+    expect column(gaps, "contacts", "id") == "1 2 4"
+    expect column(gaps, "contacts", "reason")
+      == `"no_free_call" "no_shared_language" "caller_cut_off"`
+    expect column(gaps, "villages", "name") == `"Bay" "Cove"`
+  })
+}
+
+// ## Call sheets
+
+test "a sheet lists each call, with the languages to use" {
+  with_four_contacts(() => {
+    reply = add_duty_officer("olga").get("/call-sheets")
+    expect column(reply, "sheets", "caller") == `"center" {"contact":1} {"contact":2}`
+    expect reply.json_at("sheets.2")
+      == `{"caller":{"contact":2},"name":"Ben","calls":[{"id":4,"name":"Dee","phones":["+64555"],"village":"Bay","languages":["sm"]}]}`
+  })
+}
+
+test "a duty officer gets just the sheets that have changed since their last look" {
+  with_four_contacts(() => {
+    officer = add_duty_officer("olga")
+    expect officer.get("/call-sheets?since=10").body == `{"revision":10,"sheets":[],"withdrawn":[]}`
+    expect admin().patch("/contacts/4", `{"phones":["111"]}`).json_at("revised_sheets")
+      == `[{"contact":2}]`
+    expect column(officer.get("/call-sheets?since=10"), "sheets", "name") == `"Ben"`
+
+    _ = admin().delete("/contacts/2")
+    reply = officer.get("/call-sheets?since=11")
+    expect column(reply, "sheets", "name") == `"Ana"`
+      and reply.json_at("withdrawn") == `[{"contact":2}]`
+    expect officer.get("/call-sheets?since=13").status() == 400
+  })
+}

@@ -1,0 +1,110 @@
+// Whom the repair serves when a call crosses a border, or when calls are scarce.
+
+import /src/main
+import ./support/coasts { add_contact, bay, cove, point, west, with_coast }
+import ./support/replies { calls, column, gaps, links }
+import ./support/requests { admin, field, report }
+
+with main
+
+// ## Borders
+
+test "a border through ten calls delays nobody by more than two rounds" {
+  (path, body) = each(
+    ("/villages/{point}/transfer", field("district_id", west)),
+    ("/villages/{bay}/transfer", field("district_id", west)),
+    ("/villages/{point}/merge", field("into", cove)),
+  )
+  with_coast("en", 1, cove_in: west, () => {
+    _ = add_contact("Ana", "en", 10)
+    for _ in 0..10 { _ = add_contact("Someone", "en", 3, point) }
+    _ = add_contact("Sina", "en", 0, cove)
+    expect links() == "1<center 2<1 3<1 4<1 5<1 6<1 7<1 8<1 9<1 10<1 11<1 12<2"
+
+    expect admin().post(path, body).json_at("cut_off") == "[]"
+    contacts = admin().get("/contacts")
+    for at in 1..=10 { expect contacts.int_at("items.{at}.round") <= 4 }
+    expect contacts.int_at("items.11.round") <= 5
+    expect links().words().list().count(link => link.ends_with("<1")) < 10
+  })
+}
+
+// ## Ties between those who were reached and the gap list
+
+// Ana is contact 1, Ben 2 and Hemi 3.
+fn with_ben_calling_hemi(center_languages: Str, village_id: Int, scene: fn()) {
+  with_coast(center_languages, 2, () => {
+    _ = (add_contact("Ana", "en", 0), add_contact("Ben", "en", 1))
+    _ = add_contact("Hemi", "en", 0, village_id)
+    scene()
+  })
+}
+
+test "a call that a removal frees goes to someone who was reached, before the gap list" {
+  (village_id, has_luc) = (each(point, bay), each(false, true))
+  with_ben_calling_hemi("en", village_id, () => {
+    _ = add_contact("Tom", "en", 0)
+    if has_luc { _ = add_contact("Luc", "fr", 0) }
+
+    reply = admin().delete("/contacts/2")
+    expect reply.json_at("reassigned") == `[{"contact_id":3,"from":{"contact":2},"to":"center"}]`
+    expect reply.json_at("cut_off") == "[]" and links().starts_with("1<center 3<center 4<nobody")
+  })
+}
+
+test "it goes to the gap list only if more people are reached that way" {
+  has_zoe = each(true, false)
+  with_ben_calling_hemi("en fr", point, () => {
+    _ = add_contact("Luc", "fr", 1)
+    if has_zoe { _ = add_contact("Zoe", "fr", 0) }
+
+    expect admin().delete("/contacts/2").json_at("cut_off") == if has_zoe { "[3]" } else { "[]" }
+    expect links()
+      == if has_zoe { "1<center 3<nobody 4<center 5<4" } else { "1<center 3<center 4<nobody" }
+  })
+}
+
+test "those who were reached come first, though each side would pass the warning on" {
+  with_coast("en fr", 1, () => {
+    _ = (add_contact("Ben", "en", 2), add_contact("Hemi", "en", 1), add_contact("Rua", "en", 0))
+    _ = (add_contact("Luc", "fr", 2), add_contact("Zoe", "fr", 0))
+    expect links() == "1<center 2<1 3<1 4<nobody 5<nobody"
+    expect admin().delete("/contacts/1").json_at("cut_off") == "[]"
+    expect links() == "2<center 3<2 4<nobody 5<nobody"
+  })
+}
+
+// ## Ties between villages
+
+test "a caller whose limit is lowered keeps a village's only contact" {
+  with_coast("en", 1, () => {
+    _ = (add_contact("Ana", "en", 2), add_contact("Ben", "en", 0))
+    _ = add_contact("Hemi", "en", 0, point)
+
+    reply = admin().patch("/contacts/1", `{"call_limit":1}`)
+    expect reply.json_at("reassigned") == `[{"contact_id":2,"from":{"contact":1},"to":"nobody"}]`
+    expect reply.json_at("cut_off") == "[2]"
+    expect column(admin().get("/villages"), "items", "rounds") == "1 2"
+  })
+}
+
+test "the last free call goes to a village's only contact, in a call-out as after a removal" {
+  is_tom_first = each(true, false)
+  with_coast("en", 2, () => {
+    _ = (add_contact("Ana", "en", 0), add_contact("Ben", "en", 2))
+    if is_tom_first { _ = add_contact("Tom", "en", 0) }
+    _ = add_contact("Hemi", "en", 0, point)
+    if not is_tom_first { _ = add_contact("Tom", "en", 0) }
+    tom = if is_tom_first { 3 } else { 4 }
+
+    _ = admin().post("/callouts", `{"name":"Drill"}`)
+    reported = report(admin(), 2, "no_answer")
+    expect calls(reported) == "center:Ana,Hemi" and reported.json_at("cut_off") == "[{tom}]"
+    expect gaps(admin().get("/callouts/1")) == "2:no_answer {tom}:no_free_call"
+
+    removed = admin().delete("/contacts/2")
+    expect removed.json_at("reassigned") == reported.json_at("reassigned")
+    expect removed.json_at("cut_off") == "[{tom}]"
+    expect admin().get("/gaps").json_at("villages") == "[]"
+  })
+}
