@@ -1,0 +1,198 @@
+// Reports in a call-out.
+
+import tasks
+import server/scenarios { becomes_true }
+import /src/callout { Report }
+import /src/main
+import /src/rerouting
+import /src/tree { ContactId }
+import ./support/coasts { ana, ben, hemi, rua, sina, with_callout }
+import ./support/replies { calls, column, gaps, no_changes, refusal }
+import ./support/requests { admin, report }
+import ./support/rows { stored_callout }
+
+with main
+
+test "a silent phone's calls go to others, and the standing tree stays as it was" {
+  with_callout(officer => {
+    standing = officer.get("/call-sheets").body
+    reply = report(officer, ana, "no_answer")
+    expect reply.json_at("reassigned")
+      == `[{"contact_id":3,"from":{"contact":1},"to":{"contact":2}},{"contact_id":4,"from":{"contact":1},"to":{"contact":3}}]`
+    expect reply.json_at("cut_off") == "[]" and calls(reply) == "Ben:Hemi Hemi:Rua,Sina"
+    expect reply.json_at("sheets.0")
+      == `{"caller":{"contact":2},"name":"Ben","calls":[{"id":3,"name":"Hemi","phones":["+64555"],"village":"Point","languages":["mi"]}],"phones":["+64555"]}`
+    expect gaps(officer.get("/callouts/1")) == "1:no_answer"
+    expect officer.get("/call-sheets").body == standing
+
+    expect report(officer, ana, "warned").body == no_changes
+    view = officer.get("/callouts/1")
+    expect gaps(view) == "" and view.int_at("villages.0.rounds_left") == 0
+    expect officer.get("/call-sheets").body == standing
+  })
+}
+
+test "someone warned needs no caller, and can ring at once" {
+  with_callout(officer => {
+    expect report(officer, hemi, "warned").body == no_changes
+    view = officer.get("/callouts/1")
+    expect view.text_at("contacts.0.state") == "waiting"
+    expect calls(view) == "center:Ana,Ben Ana:Rua Hemi:Sina Sina:Tai"
+    expect column(view, "villages", "rounds_left") == "1 0 1"
+
+    expect report(officer, ana, "no_answer").json_at("reassigned")
+      == `[{"contact_id":4,"from":{"contact":1},"to":{"contact":3}}]`
+    later = officer.get("/callouts/1")
+    expect later.text_at("contacts.2.state") == "warned"
+      and later.text_at("contacts.2.caller") == "nobody"
+    expect column(later, "contacts", "rounds_left") == "null 1 0 1 1 2"
+  })
+}
+
+test "a branch that's cut off keeps its sheets, and is reached once its head hears the warning" {
+  with_callout(officer => {
+    expect report(officer, hemi, "no_answer").json_at("cut_off") == "[5,6]"
+    view = officer.get("/callouts/1")
+    expect gaps(view) == "3:no_answer 5:no_shared_language 6:caller_cut_off Cove"
+    expect column(view, "villages", "rounds_left") == "1 2 null"
+    expect calls(view) == "center:Ana,Ben Ana:Rua Sina:Tai"
+
+    expect report(officer, sina, "warned").body == no_changes
+    later = officer.get("/callouts/1")
+    expect gaps(later) == "3:no_answer" and later.int_at("villages.2.rounds_left") == 0
+    expect later.int_at("contacts.5.rounds_left") == 1
+  })
+}
+
+test "someone who stops makes no more calls, and room is made for their callee when it can be" {
+  with_callout(officer => {
+    _ = report(officer, ana, "no_answer")
+    expect report(officer, sina, "stopped").json_at("cut_off") == "[6]"
+    view = officer.get("/callouts/1")
+    expect gaps(view) == "1:no_answer 6:no_free_call" and view.int_at("villages.2.rounds_left") == 0
+    expect calls(view) == "center:Ben Ben:Hemi Hemi:Rua"
+
+    expect report(officer, sina, "warned").body == no_changes
+    expect view.text_at("contacts.4.state") == "stopped"
+      and officer.get("/callouts/1").body == view.body
+
+    reply = report(officer, ana, "warned")
+    expect reply.json_at("reassigned")
+      == `[{"contact_id":4,"from":{"contact":3},"to":{"contact":1}},{"contact_id":6,"from":"nobody","to":{"contact":3}}]`
+    expect calls(reply) == "Ana:Rua Hemi:Tai" and gaps(officer.get("/callouts/1")) == ""
+  })
+}
+
+test "a caller who has spent all their calls is given no more" {
+  with_callout(officer => {
+    for (id, state) in [(ana, "no_answer"), (sina, "stopped"), (rua, "warned"), (ana, "warned")] {
+      expect report(officer, id, state).status() == 200
+    }
+
+    view = officer.get("/callouts/1")
+    expect calls(view) == "center:Ben Ben:Hemi" and gaps(view) == "6:no_free_call"
+    expect view.int_at("contacts.2.call_limit") == 2
+  })
+}
+
+test "a repeated report changes nothing, and nor does one that's refused" {
+  with_callout(officer => {
+    expect report(officer, ben, "warned").status() == 200
+    (view, saved) = (officer.get("/callouts/1").body, stored_callout(1))
+    expect report(officer, ben, "warned").body == no_changes and stored_callout(1) == saved
+    expect refusal(report(officer, ben, "no_answer")) == "409 already_warned"
+    expect report(officer, ana, "asleep").status() == 400
+      and report(officer, ana, "waiting").status() == 400
+    expect refusal(report(officer, 99, "warned", callout_id: 99)) == "404 unknown_callout"
+
+    for _ in 0..2 { expect officer.post("/callouts/1/close", "").status() == 200 }
+    for id in [ana, ben, 99] {
+      expect refusal(report(officer, id, "no_answer")) == "409 callout_closed"
+    }
+
+    expect officer.get("/callouts/1").body == view.replace(`"open":true`, `"open":false`)
+  })
+}
+
+test "reports that are sent at once all count, as if they came in some order" {
+  with_callout(officer => {
+    reports: List<(Int, Report)> = [(ana, :no_answer), (ben, :warned), (sina, :stopped)]
+    fresh = stored_callout(1).callout
+    statuses = simulate(only: [], () => tasks.map_index(3, at => {
+      report(if at == 0 { admin() } else { officer }, reports[at].0, reports[at].1.name).status()
+    }))
+
+    outcomes = [[0, 1, 2], [0, 2, 1], [1, 0, 2], [1, 2, 0], [2, 0, 1], [2, 1, 0]].map(order => {
+      var callout = copy fresh
+      for at in order {
+        callout = rerouting.after_report(callout, ContactId(reports[at].0), reports[at].1)
+      }
+
+      callout
+    })
+
+    expect statuses == [200, 200, 200] and outcomes.has(stored_callout(1).callout)
+  })
+}
+
+test "a report that races a close is either refused, or saved before it" {
+  with_callout(officer => {
+    (reply, closed) = simulate(
+      only: [],
+      () => tasks.all(
+        () => report(officer, ana, "warned"),
+        () => {
+          expect admin().post("/callouts/1/close", "").status() == 200
+          admin().get("/callouts/1")
+        },
+      ),
+    )
+
+    expect (reply.status(), closed.text_at("contacts.0.state") == "warned") is (200, true)
+      | (409, false)
+    expect officer.get("/callouts/1").body == closed.body
+  })
+}
+
+test "no report is saved after its officer's token has been replaced" {
+  with_callout(officer => {
+    (reply, view) = simulate(
+      only: [],
+      () => tasks.all(
+        () => report(officer, ana, "warned"),
+        () => {
+          expect admin().post("/accounts/2/token", "").status() == 201
+          admin().get("/callouts/1")
+        },
+      ),
+    )
+
+    expect (reply.status(), view.text_at("contacts.0.state") == "warned") is (200, true)
+      | (401, false)
+    expect admin().get("/callouts/1").body == view.body
+  })
+}
+
+test "a report and its repair are saved together or not at all, and a retry gets its sheets" {
+  set_time_limit(5m)
+  with_callout(officer => {
+    client = officer.with_header("idempotency-key", "k")
+    first = simulate(() => report(client, ana, "no_answer"))
+    expect becomes_true(5m, () => officer.get("/callouts/1").end is :status(200))
+
+    view = officer.get("/callouts/1")
+    if view.text_at("contacts.0.state") == "waiting" {
+      expect first.end is not :status(200)
+      expect calls(view) == "center:Ana,Ben Ana:Hemi,Rua Hemi:Sina Sina:Tai"
+    } else {
+      expect calls(view) == "center:Ben Ben:Hemi Hemi:Rua,Sina Sina:Tai"
+    }
+
+    retry = report(client, ana, "no_answer")
+    expect calls(retry) == "Ben:Hemi Hemi:Rua,Sina"
+
+    // Without its key, this would now be refused.
+    expect report(officer, ana, "warned").status() == 200
+    expect report(client, ana, "no_answer").body == retry.body
+  })
+}
