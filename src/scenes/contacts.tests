@@ -9,7 +9,7 @@ import ./support/coasts {
   with_four_contacts, with_two_anas,
 }
 import ./support/replies { links }
-import ./support/requests { add_coordinator, admin, assign, field, set_center, set_phones }
+import ./support/requests { add_coordinator, admin, assign, field, new_id, set_center, set_phones }
 import ./support/rows { write_rows }
 
 with main
@@ -25,7 +25,7 @@ test "new contacts are given callers, and outlast a restart" {
 
     kill()
     start([])
-    expect links() == "1<center 2<1 3<nobody"
+    expect links() == "Ana<center, Ben<Ana, Cai<nobody"
     expect admin().get("/contacts/2").body
       == `{"id":2,"name":"Ben","phones":["+64555"],"village_id":1,"languages":["mi"],"call_limit":0,"caller":{"contact":1},"round":2}`
     expect admin().get("/districts").text_at("items.1.name") == "West"
@@ -35,8 +35,8 @@ test "new contacts are given callers, and outlast a restart" {
 test "a change to the center mends the tree" {
   with_coast("en", 2, cove_in: west, () => {
     _ = (add_contact("Ana", "en", 0), add_contact("Cai", "sm", 1))
-    expect set_center("en sm", 2).status() == 200 and links() == "1<center 2<center"
-    expect set_center("sm", 2).json_at("cut_off") == "[1]" and links() == "1<nobody 2<center"
+    expect set_center("en sm", 2).status() == 200 and links() == "Ana<center, Cai<center"
+    expect set_center("sm", 2).json_at("cut_off") == "[1]" and links() == "Ana<nobody, Cai<center"
     expect admin().get("/center").body == `{"languages":["sm"],"call_limit":2}`
   })
 }
@@ -59,7 +59,7 @@ test "when someone leaves, only those whom they called get new callers" {
     expect add_coordinator("sam", west).delete("/contacts/1").status() == 403
     reply = add_coordinator("nia", east).delete("/contacts/1")
     expect reply.int_at("reassigned.size") == 2 and reply.json_at("cut_off") == "[]"
-    expect links() == "2<center 3<2 4<2"
+    expect links() == "Ben<center, Cai<Ben, Dee<Ben"
     expect admin().delete("/contacts/1").status() == 404
   })
 }
@@ -67,16 +67,16 @@ test "when someone leaves, only those whom they called get new callers" {
 test "the last caller with a language leaves a gap, until another comes" {
   with_four_contacts(() => {
     expect admin().delete("/contacts/2").json_at("cut_off") == "[4]"
-    expect links() == "1<center 3<1 4<nobody"
+    expect links() == "Ana<center, Cai<Ana, Dee<nobody"
     expect admin().patch("/contacts/3", `{"languages":["en","sm"]}`).status() == 200
-    expect links() == "1<center 3<1 4<3"
+    expect links() == "Ana<center, Cai<Ana, Dee<Cai"
   })
 }
 
 test "a lower limit takes calls away, and leaves the other details" {
   with_four_contacts(() => {
     expect admin().patch("/contacts/1", `{"call_limit":1}`).int_at("reassigned.size") == 1
-    expect links() == "1<center 2<1 3<2 4<2"
+    expect links() == "Ana<center, Ben<Ana, Cai<Ben, Dee<Ben"
     expect admin().get("/contacts/1").json_at("languages") == `["en","mi"]`
     expect admin().patch("/contacts/1", `{"call_limit":null}`).status() == 400
   })
@@ -87,17 +87,18 @@ test "a village's last contact can only be replaced, by someone in that village"
     expect admin().delete("/contacts/3").text_at("code") == "last_contact"
     expect admin().patch("/contacts/3", field("village_id", bay)).text_at("code") == "last_contact"
     expect admin().post("/contacts/3/replace", contact_json("Eru", "en", 0)).status() == 409
-    expect links() == "1<center 2<1 3<1 4<2"
+    expect links() == "Ana<center, Ben<Ana, Cai<Ana, Dee<Ben"
 
     reply = admin().post("/contacts/3/replace", contact_json("Eru", "mi", 0, point))
-    expect reply.status() == 201 and links() == "1<center 2<1 4<2 {reply.int_at("id")}<1"
+    expect admin().get("/contacts/{new_id(reply)}").text_at("name") == "Eru"
+    expect links() == "Ana<center, Ben<Ana, Dee<Ben, Eru<Ana"
   })
 }
 
 test "a successor takes over only the calls that they can make" {
   with_four_contacts(() => {
     expect admin().post("/contacts/1/replace", contact_json("Eru", "en", 1)).status() == 201
-    expect links() == "2<5 3<2 4<2 5<center"
+    expect links() == "Ben<Eru, Cai<Ben, Dee<Ben, Eru<center"
   })
 }
 
@@ -106,7 +107,7 @@ test "when a village's last two contacts are removed at once, one stays" {
     _ = (add_contact("Ana", "en", 1), add_contact("Ben", "en", 1))
     statuses = tasks.map_index(2, i => admin().delete("/contacts/{i + 1}").status())
     expect statuses.sorted() == [200, 409]
-    expect links() == if statuses[0] == 200 { "2<center" } else { "1<center" }
+    expect links() == if statuses[0] == 200 { "Ben<center" } else { "Ana<center" }
   })
 }
 
@@ -115,7 +116,7 @@ test "when a village's last two contacts are removed at once, one stays" {
 test "a caller can be chosen by hand, but only one who fits" {
   with_four_contacts(() => {
     nia = add_coordinator("nia", east)
-    expect assign(nia, 3, 2).status() == 200 and links() == "1<center 2<1 3<2 4<2"
+    expect assign(nia, 3, 2).status() == 200 and links() == "Ana<center, Ben<Ana, Cai<Ben, Dee<Ben"
     expect assign(nia, 3, 2).json_at("reassigned") == "[]"
     expect assign(nia, 4, 1).text_at("code") == "no_shared_language"
     expect nia.put("/contacts/3/caller", `{"caller":"center"}`).text_at("code") == "no_free_call"
@@ -125,7 +126,7 @@ test "a caller can be chosen by hand, but only one who fits" {
 
     _ = add_contact("Eru", "en", 1, cove)
     expect assign(nia, 3, 5).status() == 403 and assign(nia, 5, 3).status() == 403
-    expect links() == "1<center 2<1 3<2 4<2 5<1"
+    expect links() == "Ana<center, Ben<Ana, Cai<Ben, Dee<Ben, Eru<Ana"
   })
 }
 

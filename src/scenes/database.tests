@@ -43,8 +43,9 @@ test "a removal and its repair are saved together or not at all, whatever fails"
     // A change outlives its caller's connection, and could otherwise end between these two reads.
     wait(30s)
     (saved, sheets) = (links(), admin().get("/call-sheets?since=10"))
-    is_removed = saved == "2<center 3<2 4<2"
-    expect is_removed or (saved == "1<center 2<1 3<1 4<2" and first.end is not :status(200))
+    is_removed = saved == "Ben<center, Cai<Ben, Dee<Ben"
+    expect is_removed
+      or (saved == "Ana<center, Ben<Ana, Cai<Ana, Dee<Ben" and first.end is not :status(200))
     expect sheets.int_at("sheets.size") == if is_removed { 2 } else { 0 }
     expect client.delete("/contacts/1").int_at("revision") == 11
   })

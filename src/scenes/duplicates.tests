@@ -13,7 +13,7 @@ test "a merged contact has both records' phones, languages and calls, within one
   with_four_contacts(() => {
     expect admin().patch("/contacts/1", `{"phones":["111","+64555"]}`).status() == 200
     expect add_coordinator("nia", east).post("/contacts/1/merge", `{"into":2}`).status() == 200
-    expect links() == "2<center 3<2 4<2"
+    expect links() == "Ben<center, Cai<Ben, Dee<Ben"
     expect admin().get("/contacts/2").body
       == `{"id":2,"name":"Ben","phones":["+64555","111"],"village_id":1,"languages":["en","sm","mi"],"call_limit":2,"caller":"center","round":1}`
   })
@@ -44,7 +44,7 @@ test "a merge that would cost a village its warning is refused, until the limit 
 
     expect admin().patch("/contacts/1", `{"call_limit":2}`).status() == 200
     expect client.post("/contacts/2/merge", `{"into":1}`).json_at("cut_off") == "[]"
-    expect links() == "1<center 3<1 4<1 5<4 6<4"
+    expect links() == "Ana<center, Sina<Ana, Hemi<Ana, Rua<Hemi, Tai<Hemi"
     expect column(admin().get("/villages"), "items", "rounds") == "1 2"
   })
 }
@@ -83,7 +83,7 @@ test "a merge is accepted if its repair finds callers for all who were reached" 
   with_two_anas(() => {
     expect admin().patch("/contacts/3", `{"languages":["sm","en"]}`).status() == 200
     expect admin().post("/contacts/2/merge", `{"into":1}`).json_at("cut_off") == "[]"
-    expect links() == "1<center 3<center 4<1 5<4 6<4"
+    expect links() == "Ana<center, Sina<center, Hemi<Ana, Rua<Hemi, Tai<Hemi"
   })
 }
 

@@ -61,7 +61,7 @@ test "only an admin merges villages across districts, and either may be empty" {
     expect stored() == before
     expect admin().post("/villages/{point}/merge", field("into", cove)).status() == 200
     expect column(admin().get("/contacts"), "items", "village_id") == "1 1 1 3 3 3"
-    expect links() == "1<center 2<center 3<1 4<2 5<4 6<4"
+    expect links() == "Ana<center, Ana T<center, Sina<Ana, Hemi<Ana T, Rua<Hemi, Tai<Hemi"
     expect admin().get("/gaps").body == `{"revision":13,"villages":[],"contacts":[]}`
 
     kove = add_village("Kove", east)
@@ -91,13 +91,13 @@ test "a coordinator hands a village over, and its calls and their rights go with
   with_coast("en", 2, cove_in: west, () => {
     _ = (add_contact("Ana", "en", 1), add_contact("Eru", "en", 1, cove))
     _ = add_contact("Cai", "en", 0, point)
-    expect links() == "1<center 2<center 3<1"
+    expect links() == "Ana<center, Eru<center, Cai<Ana"
 
     (nia, sam) = (add_coordinator("nia", east), add_coordinator("sam", west))
     expect sam.post("/villages/{point}/transfer", field("district_id", west)).status() == 403
     expect nia.post("/villages/{point}/transfer", `{"district_id":9}`).status() == 404
     expect nia.post("/villages/{point}/transfer", field("district_id", west)).status() == 200
-    expect links() == "1<center 2<center 3<2"
+    expect links() == "Ana<center, Eru<center, Cai<Eru"
     expect nia.patch("/contacts/3", `{"name":"Kai"}`).status() == 403
     expect sam.patch("/contacts/3", `{"name":"Kai"}`).status() == 200
   })

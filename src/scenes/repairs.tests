@@ -17,15 +17,16 @@ test "a border through ten calls delays nobody by more than two rounds" {
   )
   with_coast("en", 1, cove_in: west, () => {
     _ = add_contact("Ana", "en", 10)
-    for _ in 0..10 { _ = add_contact("Someone", "en", 3, point) }
+    for number in 1..=10 { _ = add_contact("P{number}", "en", 3, point) }
     _ = add_contact("Sina", "en", 0, cove)
-    expect links() == "1<center 2<1 3<1 4<1 5<1 6<1 7<1 8<1 9<1 10<1 11<1 12<2"
+    ten_calls = List.filled_by(10, at => "P{at + 1}<Ana").join(", ")
+    expect links() == "Ana<center, {ten_calls}, Sina<P1"
 
     expect admin().post(path, body).json_at("cut_off") == "[]"
     contacts = admin().get("/contacts")
     for at in 1..=10 { expect contacts.int_at("items.{at}.round") <= 4 }
     expect contacts.int_at("items.11.round") <= 5
-    expect links().words().list().count(link => link.ends_with("<1")) < 10
+    expect links().count("<Ana") < 10
   })
 }
 
@@ -48,7 +49,8 @@ test "a call that a removal frees goes to someone who was reached, before the ga
 
     reply = admin().delete("/contacts/2")
     expect reply.json_at("reassigned") == `[{"contact_id":3,"from":{"contact":2},"to":"center"}]`
-    expect reply.json_at("cut_off") == "[]" and links().starts_with("1<center 3<center 4<nobody")
+    expect reply.json_at("cut_off") == "[]"
+      and links().starts_with("Ana<center, Hemi<center, Tom<nobody")
   })
 }
 
@@ -60,7 +62,11 @@ test "it goes to the gap list only if more people are reached that way" {
 
     expect admin().delete("/contacts/2").json_at("cut_off") == if has_zoe { "[3]" } else { "[]" }
     expect links()
-      == if has_zoe { "1<center 3<nobody 4<center 5<4" } else { "1<center 3<center 4<nobody" }
+      == if has_zoe {
+        "Ana<center, Hemi<nobody, Luc<center, Zoe<Luc"
+      } else {
+        "Ana<center, Hemi<center, Luc<nobody"
+      }
   })
 }
 
@@ -68,9 +74,9 @@ test "those who were reached come first, though each side would pass the warning
   with_coast("en fr", 1, () => {
     _ = (add_contact("Ben", "en", 2), add_contact("Hemi", "en", 1), add_contact("Rua", "en", 0))
     _ = (add_contact("Luc", "fr", 2), add_contact("Zoe", "fr", 0))
-    expect links() == "1<center 2<1 3<1 4<nobody 5<nobody"
+    expect links() == "Ben<center, Hemi<Ben, Rua<Ben, Luc<nobody, Zoe<nobody"
     expect admin().delete("/contacts/1").json_at("cut_off") == "[]"
-    expect links() == "2<center 3<2 4<nobody 5<nobody"
+    expect links() == "Hemi<center, Rua<Hemi, Luc<nobody, Zoe<nobody"
   })
 }
 
@@ -100,7 +106,7 @@ test "the last free call goes to a village's only contact, in a call-out as afte
     _ = admin().post("/callouts", `{"name":"Drill"}`)
     reported = report(admin(), 2, "no_answer")
     expect calls(reported) == "center:Ana,Hemi" and reported.json_at("cut_off") == "[{tom}]"
-    expect gaps(admin().get("/callouts/1")) == "2:no_answer {tom}:no_free_call"
+    expect gaps(admin().get("/callouts/1")) == "Ben:no_answer Tom:no_free_call"
 
     removed = admin().delete("/contacts/2")
     expect removed.json_at("reassigned") == reported.json_at("reassigned")

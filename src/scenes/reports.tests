@@ -22,7 +22,7 @@ test "a silent phone's calls go to others, and the standing tree stays as it was
     expect reply.json_at("cut_off") == "[]" and calls(reply) == "Ben:Hemi Hemi:Rua,Sina"
     expect reply.json_at("sheets.0")
       == `{"caller":{"contact":2},"name":"Ben","calls":[{"id":3,"name":"Hemi","phones":["+64555"],"village":"Point","languages":["mi"]}],"phones":["+64555"]}`
-    expect gaps(officer.get("/callouts/1")) == "1:no_answer"
+    expect gaps(officer.get("/callouts/1")) == "Ana:no_answer"
     expect officer.get("/call-sheets").body == standing
 
     expect report(officer, ana, "warned").body == no_changes
@@ -53,13 +53,13 @@ test "a branch that's cut off keeps its sheets, and is reached once its head hea
   with_callout(officer => {
     expect report(officer, hemi, "no_answer").json_at("cut_off") == "[5,6]"
     view = officer.get("/callouts/1")
-    expect gaps(view) == "3:no_answer 5:no_shared_language 6:caller_cut_off Cove"
+    expect gaps(view) == "Hemi:no_answer Sina:no_shared_language Tai:caller_cut_off Cove"
     expect column(view, "villages", "rounds_left") == "1 2 null"
     expect calls(view) == "center:Ana,Ben Ana:Rua Sina:Tai"
 
     expect report(officer, sina, "warned").body == no_changes
     later = officer.get("/callouts/1")
-    expect gaps(later) == "3:no_answer" and later.int_at("villages.2.rounds_left") == 0
+    expect gaps(later) == "Hemi:no_answer" and later.int_at("villages.2.rounds_left") == 0
     expect later.int_at("contacts.5.rounds_left") == 1
   })
 }
@@ -69,7 +69,8 @@ test "someone who stops makes no more calls, and room is made for their callee w
     _ = report(officer, ana, "no_answer")
     expect report(officer, sina, "stopped").json_at("cut_off") == "[6]"
     view = officer.get("/callouts/1")
-    expect gaps(view) == "1:no_answer 6:no_free_call" and view.int_at("villages.2.rounds_left") == 0
+    expect gaps(view) == "Ana:no_answer Tai:no_free_call"
+      and view.int_at("villages.2.rounds_left") == 0
     expect calls(view) == "center:Ben Ben:Hemi Hemi:Rua"
 
     expect report(officer, sina, "warned").body == no_changes
@@ -90,7 +91,7 @@ test "a caller who has spent all their calls is given no more" {
     }
 
     view = officer.get("/callouts/1")
-    expect calls(view) == "center:Ben Ben:Hemi" and gaps(view) == "6:no_free_call"
+    expect calls(view) == "center:Ben Ben:Hemi" and gaps(view) == "Tai:no_free_call"
     expect view.int_at("contacts.2.call_limit") == 2
   })
 }

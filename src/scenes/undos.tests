@@ -83,7 +83,7 @@ test "someone who had no caller goes back on the gap list, with their branch" {
     report_all(officer, [(hemi, "no_answer"), (sina, "warned")])
     expect undo(officer, sina).body == `{"reassigned":[],"cut_off":[5,6],"sheets":[]}`
     expect gaps(officer.get("/callouts/1"))
-      == "3:no_answer 5:no_shared_language 6:caller_cut_off Cove"
+      == "Hemi:no_answer Sina:no_shared_language Tai:caller_cut_off Cove"
   })
 }
 
@@ -92,7 +92,7 @@ test "someone who didn't answer and still can't be reached isn't newly cut off" 
     report_all(officer, [(hemi, "no_answer"), (tai, "no_answer")])
     expect undo(officer, tai).json_at("cut_off") == "[]"
     expect gaps(officer.get("/callouts/1"))
-      == "3:no_answer 5:no_shared_language 6:caller_cut_off Cove"
+      == "Hemi:no_answer Sina:no_shared_language Tai:caller_cut_off Cove"
   })
 }
 
@@ -107,7 +107,7 @@ test "the calls that someone spent on others stay spent" {
 
     expect calls(report(officer, ana, "no_answer")) == "Ben:Hemi Hemi:Rua"
     expect report(officer, sina, "stopped").json_at("cut_off") == "[6]"
-    expect gaps(officer.get("/callouts/1")) == "1:no_answer 6:no_free_call"
+    expect gaps(officer.get("/callouts/1")) == "Ana:no_answer Tai:no_free_call"
   })
 }
 
@@ -135,7 +135,7 @@ fn with_luc_on_the_gap_list(scene: fn(TestClient)) {
   with_coast("en fr", 1, () => {
     _ = (add_contact("Ana", "en mi", 1), add_contact("Hemi", "mi", 2))
     _ = (add_contact("Rua", "mi", 1), add_contact("Tai", "mi", 0), add_contact("Luc", "fr", 0))
-    expect links() == "1<center 2<1 3<2 4<2 5<nobody"
+    expect links() == "Ana<center, Hemi<Ana, Rua<Hemi, Tai<Hemi, Luc<nobody"
 
     officer = add_duty_officer("olga")
     expect officer.post("/callouts", `{"name":"Drill"}`).status() == 201

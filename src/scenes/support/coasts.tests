@@ -59,7 +59,7 @@ pub fn with_four_contacts(scene: fn()) {
   with_coast("en", 1, cove_in: west, () => {
     _ = (add_contact("Ana", "en mi", 2), add_contact("Ben", "en sm", 2))
     _ = (add_contact("Cai", "en", 1, point), add_contact("Dee", "sm", 0))
-    expect links() == "1<center 2<1 3<1 4<2"
+    expect links() == "Ana<center, Ben<Ana, Cai<Ana, Dee<Ben"
     scene()
   })
 }
@@ -71,7 +71,7 @@ pub fn with_two_anas(scene: fn()) {
     _ = (add_contact("Ana", "en sm", 1), add_contact("Ana T", "en mi", 1))
     _ = (add_contact("Sina", "sm", 0), add_contact("Hemi", "mi", 3, point))
     _ = (add_contact("Rua", "mi", 0, point), add_contact("Tai", "mi", 0, point))
-    expect links() == "1<center 2<center 3<1 4<2 5<4 6<4"
+    expect links() == "Ana<center, Ana T<center, Sina<Ana, Hemi<Ana T, Rua<Hemi, Tai<Hemi"
     scene()
   })
 }
@@ -91,7 +91,7 @@ pub fn with_callout(scene: fn(TestClient)) {
     _ = (add_contact("Hemi", "mi sm", 2, point), add_contact("Rua", "mi", 0, point))
     _ = (add_contact("Sina", "sm", 1, cove), add_contact("Tai", "sm", 0, cove))
     _ = (assign(admin(), rua, ana), assign(admin(), tai, sina))
-    expect links() == "1<center 2<center 3<1 4<1 5<3 6<5"
+    expect links() == "Ana<center, Ben<center, Hemi<Ana, Rua<Ana, Sina<Hemi, Tai<Sina"
 
     officer = add_duty_officer("olga")
     started = officer.post("/callouts", `{"name":"Drill"}`)

@@ -12,16 +12,19 @@ pub fn column(reply: Reply, list: Str, field: Str) -> Text {
   List.filled_by(size, at => reply.json_at("{list}.{at}.{field}")).join(" ")
 }
 
-// Each contact with their caller, as in "1<center 2<1 3<nobody".
+// Each contact with their caller, in order of their ids, as in "Ana<center, Ben<Ana, Cai<nobody".
 pub fn links() -> Text {
   listed = json.parse(admin().get("/contacts").body)
-  listed.at("items")
-    .items()
-    .map(item => {
-      caller = item.at("caller")
-      "{item.at("id").int()}<{caller.as_text() else "{caller.at("contact").int()}"}"
+  contacts = listed.at("items").items()
+  var names = Map<Int, Text>()
+  for contact in contacts { names[contact.at("id").int()] = contact.at("name").text() }
+
+  contacts
+    .map(contact => {
+      caller = contact.at("caller")
+      "{contact.at("name").text()}<{caller.as_text() else names[caller.at("contact").int()]}"
     })
-    .join(" ")
+    .join(", ")
 }
 
 // Each sheet's holder and calls, as in "center:Ana,Ben Ana:Rua".
@@ -36,17 +39,14 @@ pub fn calls(reply: Reply) -> Text {
     .join(" ")
 }
 
-// Each contact on the gap list with their reason, as in "3:no_answer", and then each village.
+// Each contact on a call-out's gap list with their reason, and then each village, as in
+// "Hemi:no_answer Cove".
 pub fn gaps(reply: Reply) -> Text {
   view = json.parse(reply.body)
-  contacts = view
-    .at("gaps")
-    .at("contacts")
-    .items()
-    .map(gap => "{gap.at("id").int()}:{gap.at("reason").text()}")
-  (contacts + view.at("gaps").at("villages").items().map(gap => copy gap.at("name").text())).join(
-    " "
-  )
+  (contacts, villages) = (view.at("gaps").at("contacts"), view.at("gaps").at("villages"))
+  entries = contacts.items().map(gap => "{gap.at("name").text()}:{gap.at("reason").text()}")
+    + villages.items().map(gap => copy gap.at("name").text())
+  entries.join(" ")
 }
 
 pub const no_changes: Str = `{"reassigned":[],"cut_off":[],"sheets":[]}`
