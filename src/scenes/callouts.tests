@@ -8,7 +8,7 @@ import /src/main { with_server }
 import /src/rerouting
 import /src/tree { ContactId, Tree }
 import ./support/choices { Seed }
-import ./support/coasts { add_contact, add_village, ana, ben, cove, east, point, tai, with_callout }
+import ./support/coasts { add_contact, add_village, cove, east, point, with_callout }
 import ./support/replies { column, refusal }
 import ./support/requests { add_coordinator, admin, field, report, set_center, set_phones, undo }
 import ./support/rows { stored, stored_callout }
@@ -16,7 +16,7 @@ import ./support/rows { stored, stored_callout }
 with main
 
 test "a call-out begins with everyone waiting, and a coordinator can only read it" {
-  with_callout(_ => {
+  with_callout((_, ids) => {
     coordinator = add_coordinator("eva", east)
     view = coordinator.get("/callouts/1")
     expect view.body.starts_with(`{"id":1,"name":"Drill","open":true,"revision":13,`)
@@ -33,15 +33,15 @@ test "a call-out begins with everyone waiting, and a coordinator can only read i
     expect coordinator.get("/callouts").int_at("items.size") == 1
     expect coordinator.get("/callouts/99").text_at("code") == "unknown_callout"
     expect coordinator.post("/callouts", `{"name":"Drill"}`).status() == 403
-    expect report(coordinator, ana, "warned").status() == 403
+    expect report(coordinator, ids.ana, "warned").status() == 403
     expect coordinator.post("/callouts/1/close", "").status() == 403
   })
 }
 
 test "a call-out keeps the phones, villages and gaps that it copied, whatever is edited later" {
-  with_callout(officer => {
+  with_callout((officer, ids) => {
     dune = add_village("Dune", east)
-    _ = (set_phones(ana, "111 222"), add_contact("Kiri", "to", 0))
+    _ = (set_phones(ids.ana, "111 222"), add_contact("Kiri", "to", 0))
     _ = officer.post("/callouts", `{"name":"Warning"}`)
     view = officer.get("/callouts/2")
     expect view.json_at("sheets.1.phones") == `["111","222"]`
@@ -49,17 +49,17 @@ test "a call-out keeps the phones, villages and gaps that it copied, whatever is
       == `[{"id":4,"name":"Dune","district_id":1,"rounds_left":null}]`
     expect view.json_at("gaps.contacts") == admin().get("/gaps").json_at("contacts")
 
-    _ = (set_phones(ana, "333"), admin().post("/villages/{cove}/merge", field("into", dune)))
-    _ = (set_center("to", 1), admin().delete("/contacts/{ben}"))
+    _ = (set_phones(ids.ana, "333"), admin().post("/villages/{cove}/merge", field("into", dune)))
+    _ = (set_center("to", 1), admin().delete("/contacts/{ids.ben}"))
     expect officer.get("/callouts/2").body == view.body
   })
 }
 
 test "a closed call-out is kept for years, with the names and phones of those who have left" {
-  with_callout(officer => {
-    _ = (report(officer, ana, "warned"), officer.post("/callouts/1/close", ""))
+  with_callout((officer, ids) => {
+    _ = (report(officer, ids.ana, "warned"), officer.post("/callouts/1/close", ""))
     record = officer.get("/callouts/1").body
-    expect admin().delete("/contacts/{ana}").status() == 200
+    expect admin().delete("/contacts/{ids.ana}").status() == 200
     expect admin().delete("/accounts/2").status() == 204
     expect admin().delete("/callouts/1").status() == 405
 
@@ -80,7 +80,7 @@ test "a call-out can be started before the tree has anything in it" {
 }
 
 test "call-outs are listed newest first, and closing one twice leaves the others open" {
-  with_callout(officer => {
+  with_callout((officer, _) => {
     expect admin().post("/callouts", `{"name":"Warning"}`).status() == 201
     expect officer.post("/callouts", `{"name":" "}`).status() == 400
     for _ in 0..2 { expect officer.post("/callouts/1/close", "").status() == 200 }
@@ -93,7 +93,7 @@ test "call-outs are listed newest first, and closing one twice leaves the others
 }
 
 test "a call-out that starts during a change copies the whole of one revision" {
-  with_callout(officer => {
+  with_callout((officer, _) => {
     before = stored()
     (started, _) = simulate(
       only: [],
@@ -112,7 +112,7 @@ test "a call-out that starts during a change copies the whole of one revision" {
 
 test "a retry doesn't start a call-out twice, whatever fails" {
   set_time_limit(5m)
-  with_callout(officer => {
+  with_callout((officer, _) => {
     (client, body) = (officer.with_header("idempotency-key", "k"), `{"name":"Warning"}`)
     _ = simulate(() => client.post("/callouts", body))
     expect becomes_true(5m, () => officer.get("/callouts").end is :status(200))
@@ -125,7 +125,7 @@ test "a retry doesn't start a call-out twice, whatever fails" {
 }
 
 test "no call-out is started after its officer's removal has been answered" {
-  with_callout(officer => {
+  with_callout((officer, _) => {
     (started, listed) = simulate(
       only: [],
       () => tasks.all(
@@ -143,12 +143,12 @@ test "no call-out is started after its officer's removal has been answered" {
 }
 
 test "call-outs are apart from each other and from later edits, and outlast a restart" {
-  with_callout(officer => {
+  with_callout((officer, ids) => {
     _ = officer.post("/callouts", `{"name":"Warning"}`)
-    expect admin().delete("/contacts/{ben}").status() == 200
-    refused = report(officer, add_contact("Kiri", "en", 1).int_at("id"), "warned")
+    expect admin().delete("/contacts/{ids.ben}").status() == 200
+    refused = report(officer, add_contact("Kiri", "en", 1), "warned")
     expect refused.status() == 404 and refused.text_at("code") == "unknown_contact"
-    expect report(officer, ben, "warned").status() == 200
+    expect report(officer, ids.ben, "warned").status() == 200
 
     (first, second) = (officer.get("/callouts/1"), officer.get("/callouts/2"))
     expect first.text_at("contacts.1.state") == "warned"
@@ -165,13 +165,13 @@ test "a call-out is stored as its reports and undos left it, and touches nothing
   seed: Seed,
 ) {
   set_time_limit(5m)
-  with_callout(officer => {
+  with_callout((officer, ids) => {
     _ = officer.post("/callouts", `{"name":"Warning"}`)
     (standing, sheets, other) =
       (stored(), officer.get("/call-sheets?since=0").body, stored_callout(2))
     var rng = random.new(u64(seed)), expected = copy other.callout
     for _ in 0..10 {
-      id = rng.between(ana, tai)
+      id = rng.between(ids.ana, ids.tai)
       state: Report = State.all[rng.between(1, 3)]
       reply = report(officer, id, state.name)
       expected = rerouting.after_report(expected, ContactId(id), state) catch refused {
@@ -182,7 +182,7 @@ test "a call-out is stored as its reports and undos left it, and touches nothing
       expect stored_callout(1).callout == expected
       if rng.below(2) == 0 { continue }
 
-      mistaken = rng.between(ana, tai)
+      mistaken = rng.between(ids.ana, ids.tai)
       expect undo(officer, mistaken).status() == 200
       expected = rerouting.after_undo(expected, ContactId(mistaken))
       expect stored_callout(1).callout == expected

@@ -5,11 +5,13 @@ import server/scenarios { kill, start }
 import /src/main
 import /src/sheets
 import ./support/coasts {
-  add_contact, bay, contact_json, cove, east, point, village_json, west, with_coast,
+  add_contact, bay, contact_json, cove, east, point, post_contact, village_json, west, with_coast,
   with_four_contacts, with_two_anas,
 }
 import ./support/replies { links }
-import ./support/requests { add_coordinator, admin, assign, field, new_id, set_center, set_phones }
+import ./support/requests {
+  add_coordinator, admin, assign, field, merge, new_id, set_center, set_phones,
+}
 import ./support/rows { write_rows }
 
 with main
@@ -18,10 +20,10 @@ with main
 
 test "new contacts are given callers, and outlast a restart" {
   with_coast("en", 1, cove_in: west, () => {
-    expect add_contact("Ana", "en mi", 1).body
+    expect post_contact("Ana", "en mi", 1).body
       == `{"id":1,"revision":7,"reassigned":[{"contact_id":1,"from":"nobody","to":"center"}],"cut_off":[],"revised_sheets":["center"]}`
-    expect add_contact("Ben", "mi", 0).json_at("reassigned.0.to") == `{"contact":1}`
-    expect add_contact("Cai", "sm", 0).json_at("cut_off") == "[3]"
+    expect post_contact("Ben", "mi", 0).json_at("reassigned.0.to") == `{"contact":1}`
+    expect post_contact("Cai", "sm", 0).json_at("cut_off") == "[3]"
 
     kill()
     start([])
@@ -34,7 +36,8 @@ test "new contacts are given callers, and outlast a restart" {
 
 test "a change to the center mends the tree" {
   with_coast("en", 2, cove_in: west, () => {
-    _ = (add_contact("Ana", "en", 0), add_contact("Cai", "sm", 1))
+    _ = add_contact("Ana", "en", 0)
+    _ = add_contact("Cai", "sm", 1)
     expect set_center("en sm", 2).status() == 200 and links() == "Ana<center, Cai<center"
     expect set_center("sm", 2).json_at("cut_off") == "[1]" and links() == "Ana<nobody, Cai<center"
     expect admin().get("/center").body == `{"languages":["sm"],"call_limit":2}`
@@ -43,10 +46,11 @@ test "a change to the center mends the tree" {
 
 test "bad details and unknown places are refused" {
   with_coast("en", 1, cove_in: west, () => {
-    expect add_contact(" ", "en", 1).status() == 400
-    expect add_contact("Ana", "", 1).status() == 400 and add_contact("Ana", "EN", 1).status() == 400
-    expect add_contact("Ana", "en", -1).status() == 400
-    expect add_contact("Ana", "en", 1, village_id: 9).text_at("code") == "unknown_village"
+    expect post_contact(" ", "en", 1).status() == 400
+    expect post_contact("Ana", "", 1).status() == 400
+      and post_contact("Ana", "EN", 1).status() == 400
+    expect post_contact("Ana", "en", -1).status() == 400
+    expect post_contact("Ana", "en", 1, village_id: 9).text_at("code") == "unknown_village"
     expect admin().post("/villages", village_json("Dune", 9)).text_at("code") == "unknown_district"
     expect links() == "" and admin().get("/contacts/1").status() == 404
   })
@@ -55,56 +59,58 @@ test "bad details and unknown places are refused" {
 // ## People who leave
 
 test "when someone leaves, only those whom they called get new callers" {
-  with_four_contacts(() => {
-    expect add_coordinator("sam", west).delete("/contacts/1").status() == 403
-    reply = add_coordinator("nia", east).delete("/contacts/1")
+  with_four_contacts(ids => {
+    expect add_coordinator("sam", west).delete("/contacts/{ids.ana}").status() == 403
+    reply = add_coordinator("nia", east).delete("/contacts/{ids.ana}")
     expect reply.int_at("reassigned.size") == 2 and reply.json_at("cut_off") == "[]"
     expect links() == "Ben<center, Cai<Ben, Dee<Ben"
-    expect admin().delete("/contacts/1").status() == 404
+    expect admin().delete("/contacts/{ids.ana}").status() == 404
   })
 }
 
 test "the last caller with a language leaves a gap, until another comes" {
-  with_four_contacts(() => {
-    expect admin().delete("/contacts/2").json_at("cut_off") == "[4]"
+  with_four_contacts(ids => {
+    expect admin().delete("/contacts/{ids.ben}").json_at("cut_off") == "[4]"
     expect links() == "Ana<center, Cai<Ana, Dee<nobody"
-    expect admin().patch("/contacts/3", `{"languages":["en","sm"]}`).status() == 200
+    expect admin().patch("/contacts/{ids.cai}", `{"languages":["en","sm"]}`).status() == 200
     expect links() == "Ana<center, Cai<Ana, Dee<Cai"
   })
 }
 
 test "a lower limit takes calls away, and leaves the other details" {
-  with_four_contacts(() => {
-    expect admin().patch("/contacts/1", `{"call_limit":1}`).int_at("reassigned.size") == 1
+  with_four_contacts(ids => {
+    expect admin().patch("/contacts/{ids.ana}", `{"call_limit":1}`).int_at("reassigned.size") == 1
     expect links() == "Ana<center, Ben<Ana, Cai<Ben, Dee<Ben"
-    expect admin().get("/contacts/1").json_at("languages") == `["en","mi"]`
-    expect admin().patch("/contacts/1", `{"call_limit":null}`).status() == 400
+    expect admin().get("/contacts/{ids.ana}").json_at("languages") == `["en","mi"]`
+    expect admin().patch("/contacts/{ids.ana}", `{"call_limit":null}`).status() == 400
   })
 }
 
 test "a village's last contact can only be replaced, by someone in that village" {
-  with_four_contacts(() => {
-    expect admin().delete("/contacts/3").text_at("code") == "last_contact"
-    expect admin().patch("/contacts/3", field("village_id", bay)).text_at("code") == "last_contact"
-    expect admin().post("/contacts/3/replace", contact_json("Eru", "en", 0)).status() == 409
+  with_four_contacts(ids => {
+    expect admin().delete("/contacts/{ids.cai}").text_at("code") == "last_contact"
+    expect admin().patch("/contacts/{ids.cai}", field("village_id", bay)).text_at("code")
+      == "last_contact"
+    expect admin().post("/contacts/{ids.cai}/replace", contact_json("Eru", "en", 0)).status() == 409
     expect links() == "Ana<center, Ben<Ana, Cai<Ana, Dee<Ben"
 
-    reply = admin().post("/contacts/3/replace", contact_json("Eru", "mi", 0, point))
+    reply = admin().post("/contacts/{ids.cai}/replace", contact_json("Eru", "mi", 0, point))
     expect admin().get("/contacts/{new_id(reply)}").text_at("name") == "Eru"
     expect links() == "Ana<center, Ben<Ana, Dee<Ben, Eru<Ana"
   })
 }
 
 test "a successor takes over only the calls that they can make" {
-  with_four_contacts(() => {
-    expect admin().post("/contacts/1/replace", contact_json("Eru", "en", 1)).status() == 201
+  with_four_contacts(ids => {
+    expect admin().post("/contacts/{ids.ana}/replace", contact_json("Eru", "en", 1)).status() == 201
     expect links() == "Ben<Eru, Cai<Ben, Dee<Ben, Eru<center"
   })
 }
 
 test "when a village's last two contacts are removed at once, one stays" {
   with_coast("en", 2, cove_in: west, () => {
-    _ = (add_contact("Ana", "en", 1), add_contact("Ben", "en", 1))
+    _ = add_contact("Ana", "en", 1)
+    _ = add_contact("Ben", "en", 1)
     statuses = tasks.map_index(2, i => admin().delete("/contacts/{i + 1}").status())
     expect statuses.sorted() == [200, 409]
     expect links() == if statuses[0] == 200 { "Ben<center" } else { "Ana<center" }
@@ -114,18 +120,20 @@ test "when a village's last two contacts are removed at once, one stays" {
 // ## Callers chosen by hand
 
 test "a caller can be chosen by hand, but only one who fits" {
-  with_four_contacts(() => {
+  with_four_contacts(ids => {
     nia = add_coordinator("nia", east)
-    expect assign(nia, 3, 2).status() == 200 and links() == "Ana<center, Ben<Ana, Cai<Ben, Dee<Ben"
-    expect assign(nia, 3, 2).json_at("reassigned") == "[]"
-    expect assign(nia, 4, 1).text_at("code") == "no_shared_language"
-    expect nia.put("/contacts/3/caller", `{"caller":"center"}`).text_at("code") == "no_free_call"
-    expect assign(nia, 1, 3).text_at("code") == "no_chain"
-    expect assign(nia, 3, 3).text_at("code") == "no_chain"
-    expect assign(nia, 3, 9).status() == 404
+    expect assign(nia, ids.cai, ids.ben).status() == 200
+      and links() == "Ana<center, Ben<Ana, Cai<Ben, Dee<Ben"
+    expect assign(nia, ids.cai, ids.ben).json_at("reassigned") == "[]"
+    expect assign(nia, ids.dee, ids.ana).text_at("code") == "no_shared_language"
+    expect nia.put("/contacts/{ids.cai}/caller", `{"caller":"center"}`).text_at("code")
+      == "no_free_call"
+    expect assign(nia, ids.ana, ids.cai).text_at("code") == "no_chain"
+    expect assign(nia, ids.cai, ids.cai).text_at("code") == "no_chain"
+    expect assign(nia, ids.cai, 9).status() == 404
 
-    _ = add_contact("Eru", "en", 1, cove)
-    expect assign(nia, 3, 5).status() == 403 and assign(nia, 5, 3).status() == 403
+    eru = add_contact("Eru", "en", 1, cove)
+    expect assign(nia, ids.cai, eru).status() == 403 and assign(nia, eru, ids.cai).status() == 403
     expect links() == "Ana<center, Ben<Ana, Cai<Ben, Dee<Ben, Eru<Ana"
   })
 }
@@ -133,10 +141,10 @@ test "a caller can be chosen by hand, but only one who fits" {
 // ## Repeats
 
 test "a phone or a language that's listed twice is kept once, at its first place" {
-  with_two_anas(() => {
+  with_two_anas(ids => {
     body = `{"phones":["1002","1001","1002"],"languages":["mi","mi"]}`
-    expect admin().patch("/contacts/5", body).status() == 200
-    (record, sheets) = (admin().get("/contacts/5"), admin().get("/call-sheets?since=10"))
+    expect admin().patch("/contacts/{ids.rua}", body).status() == 200
+    (record, sheets) = (admin().get("/contacts/{ids.rua}"), admin().get("/call-sheets?since=10"))
     expect record.json_at("phones") == `["1002","1001"]` and record.json_at("languages") == `["mi"]`
     expect sheets.json_at("sheets.0.calls.0")
       == `{"id":5,"name":"Rua","phones":["1002","1001"],"village":"Point","languages":["mi"]}`
@@ -147,27 +155,27 @@ test "a phone or a language that's listed twice is kept once, at its first place
 }
 
 test "repeats don't count toward a merge's limit, but they do toward a request's" {
-  with_two_anas(() => {
-    expect set_phones(5, "1001 ".repeat(10)).status() == 200
-      and set_phones(6, "1002").status() == 200
-    expect admin().post("/contacts/6/merge", `{"into":5}`).status() == 200
-    expect admin().get("/contacts/5").json_at("phones") == `["1001","1002"]`
-    expect set_phones(5, "1001 ".repeat(11)).status() == 400
-    expect add_contact("Eru", "mi ".repeat(31), 0).status() == 400
+  with_two_anas(ids => {
+    expect set_phones(ids.rua, "1001 ".repeat(10)).status() == 200
+      and set_phones(ids.tai, "1002").status() == 200
+    expect merge(admin(), ids.tai, into: ids.rua).status() == 200
+    expect admin().get("/contacts/{ids.rua}").json_at("phones") == `["1001","1002"]`
+    expect set_phones(ids.rua, "1001 ".repeat(11)).status() == 400
+    expect post_contact("Eru", "mi ".repeat(31), 0).status() == 400
   })
 }
 
 test "records that were saved with repeats still load, and a merge keeps each once" {
-  with_two_anas(() => {
+  with_two_anas(ids => {
     write_rows("update center set languages = array['en', 'en']")
     write_rows("""
       update contact set phones = array_fill('100' || id, array[10]),
         languages = array_fill('mi'::text, array[30]) where id >= 5
       """)
 
-    expect admin().patch("/contacts/5", `{"name":"Ru"}`).status() == 200
-    expect admin().post("/contacts/6/merge", `{"into":5}`).status() == 200
-    record = admin().get("/contacts/5")
+    expect admin().patch("/contacts/{ids.rua}", `{"name":"Ru"}`).status() == 200
+    expect merge(admin(), ids.tai, into: ids.rua).status() == 200
+    record = admin().get("/contacts/{ids.rua}")
     expect record.json_at("phones") == `["1005","1006"]` and record.json_at("languages") == `["mi"]`
   })
 }

@@ -6,7 +6,7 @@ import server/scenarios { becomes_true, wait }
 import /src/main { with_server }
 import /src/sheets
 import ./support/coasts {
-  add_contact, contact_json, west, with_callout, with_coast, with_four_contacts,
+  contact_json, post_contact, west, with_callout, with_coast, with_four_contacts,
 }
 import ./support/replies { links }
 import ./support/requests { admin }
@@ -18,7 +18,7 @@ with main
 
 test "contacts who are added at once don't share the center's last call" {
   with_coast("en", 1, cove_in: west, () => {
-    statuses = tasks.map_index(4, _ => add_contact("Ana", "en", 0).status())
+    statuses = tasks.map_index(4, _ => post_contact("Ana", "en", 0).status())
     expect statuses.all(status => status == 201)
     expect links().count("center") == 1 and links().count("nobody") == 3
   })
@@ -35,9 +35,9 @@ test "a retry doesn't add a contact twice, even if a reply is lost" {
 
 test "a removal and its repair are saved together or not at all, whatever fails" {
   set_time_limit(5m)
-  with_four_contacts(() => {
+  with_four_contacts(ids => {
     client = admin().with_header("idempotency-key", "k")
-    first = simulate(() => client.delete("/contacts/1"))
+    first = simulate(() => client.delete("/contacts/{ids.ana}"))
     expect becomes_true(5m, () => admin().get("/center").end is :status(200))
 
     // A change outlives its caller's connection, and could otherwise end between these two reads.
@@ -47,14 +47,14 @@ test "a removal and its repair are saved together or not at all, whatever fails"
     expect is_removed
       or (saved == "Ana<center, Ben<Ana, Cai<Ana, Dee<Ben" and first.end is not :status(200))
     expect sheets.int_at("sheets.size") == if is_removed { 2 } else { 0 }
-    expect client.delete("/contacts/1").int_at("revision") == 11
+    expect client.delete("/contacts/{ids.ana}").int_at("revision") == 11
   })
 }
 
 // ## The database's own rules
 
 test "the database refuses rows that break a rule" {
-  with_four_contacts(() => {
+  with_four_contacts(_ => {
     bad_writes: List<(Sql, Str)> = [
       ("update center set call_limit = 0", "center_keeps_limit"),
       ("update contact set call_limit = 1 where id = 1", "contact_keeps_limit"),
@@ -70,7 +70,7 @@ test "the database refuses rows that break a rule" {
 }
 
 test "the database refuses a call-out's rows that break a rule" {
-  with_callout(_ => {
+  with_callout((_, _) => {
     bad_writes: List<(Sql, Str)> = [
       ("update callout set spent = 3", "center_spends_within_limit"),
       ("update callout_contact set spent = 1 where id = 4", "contact_spends_within_limit"),

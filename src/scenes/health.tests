@@ -13,7 +13,7 @@ with main
 fn health() -> Int { anonymous().with_timeout(10s).get("/healthz").status() }
 
 test "the health check fails while the database is down, and passes once it's back" {
-  with_two_anas(() => {
+  with_two_anas(_ => {
     sheets = admin().get("/call-sheets").body
     set_peer("sql", :down)
     expect health() == 503
@@ -26,7 +26,7 @@ test "the health check fails while the database is down, and passes once it's ba
 
 test "however the database is lost, the health check says whether an officer can get sheets" {
   (outage, length) = (each(PeerResponse.down, :stall, :drop), each(0s, 1m, 10m))
-  with_two_anas(() => {
+  with_two_anas(_ => {
     expect health() == 200
     set_peer("sql", outage)
     wait(length + 1s)
@@ -41,7 +41,7 @@ test "however the database is lost, the health check says whether an officer can
 
 // The changes that wait for their turn are more than the server has connections.
 test "the health check neither waits for a change nor fails because of one" {
-  with_two_anas(() => {
+  with_two_anas(ids => {
     (_, statuses) = tasks.all(
       () => hold(:tree, () => {
         for _ in 0..4 {
@@ -51,7 +51,7 @@ test "the health check neither waits for a change nor fails because of one" {
       }),
       () => {
         wait(100ms)
-        tasks.map_index(20, _ => admin().patch("/contacts/1", `{"name":"Anna"}`).status())
+        tasks.map_index(20, _ => admin().patch("/contacts/{ids.ana}", `{"name":"Anna"}`).status())
       },
     )
 

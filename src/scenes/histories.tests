@@ -153,7 +153,7 @@ fn updated(take held: Map<Caller, Sheet>, reply: Reply) -> Map<Caller, Sheet> {
 
 test "a history is stored as it was made, and any revision's sheets can catch up" (seed: Seed) {
   set_time_limit(5m)
-  with_four_contacts(() => {
+  with_four_contacts(_ => {
     (coordinator, officer) = (add_coordinator("nia", east), add_duty_officer("olga"))
     store.Saved { revision: first, tree: start } = stored()
     var rng = random.new(u64(seed)), history: List<Tree> = [start], own = DistrictId(east)
@@ -187,13 +187,13 @@ test "a history is stored as it was made, and any revision's sheets can catch up
 }
 
 test "an officer who looks while changes are being saved misses none of them" {
-  with_four_contacts(() => {
+  with_four_contacts(ids => {
     officer = add_duty_officer("olga")
     held = updated(Map(), officer.get("/call-sheets"))
     replies = simulate(only: [], () => tasks.map_index(3, at => match at {
       0 => officer.get("/call-sheets?since=10")
-      1 => admin().delete("/contacts/1")
-      else => admin().patch("/contacts/4", `{"phones":["111"]}`)
+      1 => admin().delete("/contacts/{ids.ana}")
+      else => admin().patch("/contacts/{ids.dee}", `{"phones":["111"]}`)
     }))
 
     expect replies.all(reply => reply.status() == 200)

@@ -3,11 +3,11 @@
 import tasks
 import /src/main
 import ./support/coasts {
-  add_contact, add_district, add_village, bay, contact_json, cove, east, point, west, with_coast,
-  with_four_contacts, with_two_anas,
+  add_contact, add_district, add_village, bay, contact_json, cove, east, point, post_contact, west,
+  with_coast, with_four_contacts, with_two_anas,
 }
 import ./support/replies { column, links }
-import ./support/requests { add_coordinator, admin, field }
+import ./support/requests { add_coordinator, admin, field, merge }
 import ./support/rows { stored }
 
 with main
@@ -15,7 +15,7 @@ with main
 // ## Mistaken villages
 
 test "a village can be renamed, and removed only if it has no contacts" {
-  with_four_contacts(() => {
+  with_four_contacts(_ => {
     nia = add_coordinator("nia", east)
     expect nia.patch("/villages/{point}", `{"name":"Bight"}`).json_at("revised_sheets")
       == `[{"contact":1}]`
@@ -28,23 +28,23 @@ test "a village can be renamed, and removed only if it has no contacts" {
 }
 
 test "a village that was entered twice is merged, and then its duplicate contact can be" {
-  with_two_anas(() => {
+  with_two_anas(ids => {
     pointe = add_village("Pointe", east)
-    _ = add_contact("Rua T", "mi", 0, pointe)
+    rua_t = add_contact("Rua T", "mi", 0, pointe)
     nia = add_coordinator("nia", east)
-    expect nia.post("/contacts/7/merge", `{"into":5}`).text_at("code") == "last_contact"
+    expect merge(nia, rua_t, into: ids.rua).text_at("code") == "last_contact"
     expect nia.post("/villages/{pointe}/merge", field("into", point)).body
       == `{"revision":13,"reassigned":[],"cut_off":[],"revised_sheets":[{"contact":4}]}`
     expect column(nia.get("/call-sheets?since=12"), "sheets.0.calls", "village")
       == `"Point" "Point" "Point"`
     expect column(nia.get("/villages"), "items", "name") == `"Bay" "Point"`
     expect column(nia.get("/villages"), "items", "rounds") == "1 2"
-    expect nia.post("/contacts/7/merge", `{"into":5}`).status() == 200
+    expect merge(nia, rua_t, into: ids.rua).status() == 200
   })
 }
 
 test "only an admin merges villages across districts, and either may be empty" {
-  with_two_anas(() => {
+  with_two_anas(_ => {
     expect add_district("West") == west and add_village("Cove", west) == cove
     (nia, before) = (add_coordinator("nia", east), stored())
     expect nia.post("/villages/{point}/merge", field("into", cove)).status() == 403
@@ -73,9 +73,9 @@ test "only an admin merges villages across districts, and either may be empty" {
 }
 
 test "when two villages are merged into each other as a contact is added, nobody is lost" {
-  with_two_anas(() => {
+  with_two_anas(_ => {
     statuses = simulate(only: [], () => tasks.map_index(3, at => match at {
-      2 => add_contact("Eru", "mi", 0).status()
+      2 => post_contact("Eru", "mi", 0).status()
       else => admin().post("/villages/{at + 1}/merge", field("into", 2 - at)).status()
     }))
 
@@ -89,8 +89,9 @@ test "when two villages are merged into each other as a contact is added, nobody
 
 test "a coordinator hands a village over, and its calls and their rights go with it" {
   with_coast("en", 2, cove_in: west, () => {
-    _ = (add_contact("Ana", "en", 1), add_contact("Eru", "en", 1, cove))
-    _ = add_contact("Cai", "en", 0, point)
+    _ = add_contact("Ana", "en", 1)
+    _ = add_contact("Eru", "en", 1, cove)
+    cai = add_contact("Cai", "en", 0, point)
     expect links() == "Ana<center, Eru<center, Cai<Ana"
 
     (nia, sam) = (add_coordinator("nia", east), add_coordinator("sam", west))
@@ -98,13 +99,13 @@ test "a coordinator hands a village over, and its calls and their rights go with
     expect nia.post("/villages/{point}/transfer", `{"district_id":9}`).status() == 404
     expect nia.post("/villages/{point}/transfer", field("district_id", west)).status() == 200
     expect links() == "Ana<center, Eru<center, Cai<Eru"
-    expect nia.patch("/contacts/3", `{"name":"Kai"}`).status() == 403
-    expect sam.patch("/contacts/3", `{"name":"Kai"}`).status() == 200
+    expect nia.patch("/contacts/{cai}", `{"name":"Kai"}`).status() == 403
+    expect sam.patch("/contacts/{cai}", `{"name":"Kai"}`).status() == 200
   })
 }
 
 test "combined districts share their villages and coordinators, and keep their calls" {
-  with_four_contacts(() => {
+  with_four_contacts(_ => {
     nia = add_coordinator("nia", east)
     expect nia.post("/districts/{west}/merge", field("into", east)).status() == 403
     expect admin().post("/districts/{east}/merge", field("into", east)).status() == 400

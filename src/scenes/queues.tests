@@ -3,7 +3,7 @@
 import tasks
 import server/scenarios { anonymous, wait }
 import /src/main
-import ./support/coasts { ana, ben, with_callout }
+import ./support/coasts { with_callout }
 import ./support/replies { calls, column, refusal }
 import ./support/requests { admin, field, report, undo }
 import ./support/rows { hold, stored_callout }
@@ -12,7 +12,7 @@ with main
 
 // The changes that wait for their turn are more than the server has connections.
 test "a call-out waits neither for a long change, nor for those that queue behind it" {
-  with_callout(officer => {
+  with_callout((officer, ids) => {
     (_, statuses) = tasks.all(
       () => hold(:tree, () => {
         wait(1s)
@@ -20,8 +20,8 @@ test "a call-out waits neither for a long change, nor for those that queue behin
           started =
             client.with_header("idempotency-key", "k").post("/callouts", `{"name":"Warning"}`)
           id = started.int_at("id")
-          expect report(client, ana, "no_answer", id).status() == 200
-          expect undo(client, ana, id).status() == 200
+          expect report(client, ids.ana, "no_answer", id).status() == 200
+          expect undo(client, ids.ana, id).status() == 200
           expect client.get("/callouts/{id}").int_at("revision") == 13
           expect client.get("/callouts").int_at("items.0.id") == id
           expect client.post("/callouts/{id}/close", "").status() == 200
@@ -31,7 +31,7 @@ test "a call-out waits neither for a long change, nor for those that queue behin
         wait(100ms)
         tasks.map_index(20, at => match at {
           0 => admin().post("/accounts/2/token", "").status()
-          else => admin().patch("/contacts/1", `{"name":"Anna"}`).status()
+          else => admin().patch("/contacts/{ids.ana}", `{"name":"Anna"}`).status()
         })
       },
     )
@@ -41,14 +41,14 @@ test "a call-out waits neither for a long change, nor for those that queue behin
 }
 
 test "reports that queue in one call-out hold up no other call-out, read or change" {
-  with_callout(officer => {
+  with_callout((officer, ids) => {
     _ = officer.post("/callouts", `{"name":"Warning"}`)
     (_, statuses) = tasks.all(
       () => hold(:callout(1), () => {
         wait(1s)
-        expect report(officer.with_timeout(1s), ana, "warned", callout_id: 2).status() == 200
+        expect report(officer.with_timeout(1s), ids.ana, "warned", callout_id: 2).status() == 200
         expect officer.with_timeout(1s).get("/callouts/1").status() == 200
-        expect admin().with_timeout(1s).delete("/contacts/{ben}").status() == 200
+        expect admin().with_timeout(1s).delete("/contacts/{ids.ben}").status() == 200
       }),
       () => {
         wait(100ms)
@@ -63,23 +63,23 @@ test "reports that queue in one call-out hold up no other call-out, read or chan
 
 // If undos had a queue of their own, these would hold every connection.
 test "reports and undos that queue in two call-outs don't hold up a third" {
-  with_callout(officer => {
+  with_callout((officer, ids) => {
     for _ in 0..2 { _ = officer.post("/callouts", `{"name":"Warning"}`) }
 
     (_, statuses) = tasks.all(
       () => hold(:callout(1), () => hold(:callout(2), () => {
         wait(1s)
-        expect report(officer.with_timeout(1s), ana, "warned", callout_id: 3).status() == 200
-        expect calls(undo(officer.with_timeout(1s), ana, callout_id: 3)) == "center:Ana,Ben"
+        expect report(officer.with_timeout(1s), ids.ana, "warned", callout_id: 3).status() == 200
+        expect calls(undo(officer.with_timeout(1s), ids.ana, callout_id: 3)) == "center:Ana,Ben"
       })),
       () => {
         wait(100ms)
         tasks.map_index(20, at => {
           id = 1 + at % 2
           (if at < 10 {
-            report(officer, ben, "warned", id)
+            report(officer, ids.ben, "warned", id)
           } else {
-            undo(officer, ana, id)
+            undo(officer, ids.ana, id)
           }).status()
         })
       },
@@ -90,7 +90,7 @@ test "reports and undos that queue in two call-outs don't hold up a third" {
 }
 
 test "a body that's too large is refused after the caller's checks, as it would be with no queue" {
-  with_callout(officer => {
+  with_callout((officer, _) => {
     body = field("name", "x".repeat(70_000))
     statuses =
       [anonymous(), officer, admin()].map(client => client.post("/districts", body).status())
@@ -99,7 +99,7 @@ test "a body that's too large is refused after the caller's checks, as it would 
 }
 
 test "a report that's waiting for its turn is refused if its token ends meanwhile" {
-  with_callout(officer => {
+  with_callout((officer, ids) => {
     before = stored_callout(1)
     (_, reply) = tasks.all(
       () => hold(:callout(1), () => {
@@ -108,7 +108,7 @@ test "a report that's waiting for its turn is refused if its token ends meanwhil
       }),
       () => {
         wait(100ms)
-        report(officer, ana, "warned")
+        report(officer, ids.ana, "warned")
       },
     )
 

@@ -10,7 +10,7 @@ with main
 // ## Rounds and gaps
 
 test "a village's rounds are those of its earliest contact" {
-  with_four_contacts(() => {
+  with_four_contacts(_ => {
     officer = add_duty_officer("olga")
     expect column(officer.get("/villages"), "items", "rounds") == "1 2 null"
     _ = add_contact("Eru", "sm", 0, cove)
@@ -20,10 +20,10 @@ test "a village's rounds are those of its earliest contact" {
 }
 
 test "the gap list has everyone who is cut off, and says why" {
-  with_four_contacts(() => {
-    _ = admin().patch("/contacts/1", `{"languages":["en"],"call_limit":0}`)
-    _ = admin().patch("/contacts/2", `{"languages":["sm"]}`)
-    _ = admin().patch("/contacts/3", `{"call_limit":0}`)
+  with_four_contacts(ids => {
+    _ = admin().patch("/contacts/{ids.ana}", `{"languages":["en"],"call_limit":0}`)
+    _ = admin().patch("/contacts/{ids.ben}", `{"languages":["sm"]}`)
+    _ = admin().patch("/contacts/{ids.cai}", `{"call_limit":0}`)
     gaps = add_duty_officer("olga").get("/gaps")
     expect column(gaps, "contacts", "id") == "1 2 4"
     expect column(gaps, "contacts", "reason")
@@ -35,7 +35,7 @@ test "the gap list has everyone who is cut off, and says why" {
 // ## Call sheets
 
 test "a sheet lists each call, with the languages to use" {
-  with_four_contacts(() => {
+  with_four_contacts(_ => {
     reply = add_duty_officer("olga").get("/call-sheets")
     expect column(reply, "sheets", "caller") == `"center" {"contact":1} {"contact":2}`
     expect reply.json_at("sheets.2")
@@ -44,14 +44,14 @@ test "a sheet lists each call, with the languages to use" {
 }
 
 test "a duty officer gets just the sheets that have changed since their last look" {
-  with_four_contacts(() => {
+  with_four_contacts(ids => {
     officer = add_duty_officer("olga")
     expect officer.get("/call-sheets?since=10").body == `{"revision":10,"sheets":[],"withdrawn":[]}`
-    expect admin().patch("/contacts/4", `{"phones":["111"]}`).json_at("revised_sheets")
+    expect admin().patch("/contacts/{ids.dee}", `{"phones":["111"]}`).json_at("revised_sheets")
       == `[{"contact":2}]`
     expect column(officer.get("/call-sheets?since=10"), "sheets", "name") == `"Ben"`
 
-    _ = admin().delete("/contacts/2")
+    _ = admin().delete("/contacts/{ids.ben}")
     reply = officer.get("/call-sheets?since=11")
     expect column(reply, "sheets", "name") == `"Ana"`
       and reply.json_at("withdrawn") == `[{"contact":2}]`

@@ -32,22 +32,16 @@ test "a border through ten calls delays nobody by more than two rounds" {
 
 // ## Ties between those who were reached and the gap list
 
-// Ana is contact 1, Ben 2 and Hemi 3.
-fn with_ben_calling_hemi(center_languages: Str, village_id: Int, scene: fn()) {
-  with_coast(center_languages, 2, () => {
-    _ = (add_contact("Ana", "en", 0), add_contact("Ben", "en", 1))
-    _ = add_contact("Hemi", "en", 0, village_id)
-    scene()
-  })
-}
-
 test "a call that a removal frees goes to someone who was reached, before the gap list" {
   (village_id, has_luc) = (each(point, bay), each(false, true))
-  with_ben_calling_hemi("en", village_id, () => {
+  with_coast("en", 2, () => {
+    _ = add_contact("Ana", "en", 0)
+    ben = add_contact("Ben", "en", 1)
+    _ = add_contact("Hemi", "en", 0, village_id)
     _ = add_contact("Tom", "en", 0)
     if has_luc { _ = add_contact("Luc", "fr", 0) }
 
-    reply = admin().delete("/contacts/2")
+    reply = admin().delete("/contacts/{ben}")
     expect reply.json_at("reassigned") == `[{"contact_id":3,"from":{"contact":2},"to":"center"}]`
     expect reply.json_at("cut_off") == "[]"
       and links().starts_with("Ana<center, Hemi<center, Tom<nobody")
@@ -56,11 +50,15 @@ test "a call that a removal frees goes to someone who was reached, before the ga
 
 test "it goes to the gap list only if more people are reached that way" {
   has_zoe = each(true, false)
-  with_ben_calling_hemi("en fr", point, () => {
+  with_coast("en fr", 2, () => {
+    _ = add_contact("Ana", "en", 0)
+    ben = add_contact("Ben", "en", 1)
+    _ = add_contact("Hemi", "en", 0, point)
     _ = add_contact("Luc", "fr", 1)
     if has_zoe { _ = add_contact("Zoe", "fr", 0) }
 
-    expect admin().delete("/contacts/2").json_at("cut_off") == if has_zoe { "[3]" } else { "[]" }
+    expect admin().delete("/contacts/{ben}").json_at("cut_off")
+      == if has_zoe { "[3]" } else { "[]" }
     expect links()
       == if has_zoe {
         "Ana<center, Hemi<nobody, Luc<center, Zoe<Luc"
@@ -72,10 +70,13 @@ test "it goes to the gap list only if more people are reached that way" {
 
 test "those who were reached come first, though each side would pass the warning on" {
   with_coast("en fr", 1, () => {
-    _ = (add_contact("Ben", "en", 2), add_contact("Hemi", "en", 1), add_contact("Rua", "en", 0))
-    _ = (add_contact("Luc", "fr", 2), add_contact("Zoe", "fr", 0))
+    ben = add_contact("Ben", "en", 2)
+    _ = add_contact("Hemi", "en", 1)
+    _ = add_contact("Rua", "en", 0)
+    _ = add_contact("Luc", "fr", 2)
+    _ = add_contact("Zoe", "fr", 0)
     expect links() == "Ben<center, Hemi<Ben, Rua<Ben, Luc<nobody, Zoe<nobody"
-    expect admin().delete("/contacts/1").json_at("cut_off") == "[]"
+    expect admin().delete("/contacts/{ben}").json_at("cut_off") == "[]"
     expect links() == "Hemi<center, Rua<Hemi, Luc<nobody, Zoe<nobody"
   })
 }
@@ -84,10 +85,11 @@ test "those who were reached come first, though each side would pass the warning
 
 test "a caller whose limit is lowered keeps a village's only contact" {
   with_coast("en", 1, () => {
-    _ = (add_contact("Ana", "en", 2), add_contact("Ben", "en", 0))
+    ana = add_contact("Ana", "en", 2)
+    _ = add_contact("Ben", "en", 0)
     _ = add_contact("Hemi", "en", 0, point)
 
-    reply = admin().patch("/contacts/1", `{"call_limit":1}`)
+    reply = admin().patch("/contacts/{ana}", `{"call_limit":1}`)
     expect reply.json_at("reassigned") == `[{"contact_id":2,"from":{"contact":1},"to":"nobody"}]`
     expect reply.json_at("cut_off") == "[2]"
     expect column(admin().get("/villages"), "items", "rounds") == "1 2"
@@ -97,18 +99,18 @@ test "a caller whose limit is lowered keeps a village's only contact" {
 test "the last free call goes to a village's only contact, in a call-out as after a removal" {
   is_tom_first = each(true, false)
   with_coast("en", 2, () => {
-    _ = (add_contact("Ana", "en", 0), add_contact("Ben", "en", 2))
-    if is_tom_first { _ = add_contact("Tom", "en", 0) }
-    _ = add_contact("Hemi", "en", 0, point)
-    if not is_tom_first { _ = add_contact("Tom", "en", 0) }
-    tom = if is_tom_first { 3 } else { 4 }
+    _ = add_contact("Ana", "en", 0)
+    ben = add_contact("Ben", "en", 2)
+    if not is_tom_first { _ = add_contact("Hemi", "en", 0, point) }
+    tom = add_contact("Tom", "en", 0)
+    if is_tom_first { _ = add_contact("Hemi", "en", 0, point) }
 
     _ = admin().post("/callouts", `{"name":"Drill"}`)
-    reported = report(admin(), 2, "no_answer")
+    reported = report(admin(), ben, "no_answer")
     expect calls(reported) == "center:Ana,Hemi" and reported.json_at("cut_off") == "[{tom}]"
     expect gaps(admin().get("/callouts/1")) == "Ben:no_answer Tom:no_free_call"
 
-    removed = admin().delete("/contacts/2")
+    removed = admin().delete("/contacts/{ben}")
     expect removed.json_at("reassigned") == reported.json_at("reassigned")
     expect removed.json_at("cut_off") == "[{tom}]"
     expect admin().get("/gaps").json_at("villages") == "[]"

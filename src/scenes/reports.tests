@@ -6,7 +6,7 @@ import /src/callout { Report }
 import /src/main
 import /src/rerouting
 import /src/tree { ContactId }
-import ./support/coasts { ana, ben, hemi, rua, sina, with_callout }
+import ./support/coasts { with_callout }
 import ./support/replies { calls, column, gaps, no_changes, refusal }
 import ./support/requests { admin, report }
 import ./support/rows { stored_callout }
@@ -14,9 +14,9 @@ import ./support/rows { stored_callout }
 with main
 
 test "a silent phone's calls go to others, and the standing tree stays as it was" {
-  with_callout(officer => {
+  with_callout((officer, ids) => {
     standing = officer.get("/call-sheets").body
-    reply = report(officer, ana, "no_answer")
+    reply = report(officer, ids.ana, "no_answer")
     expect reply.json_at("reassigned")
       == `[{"contact_id":3,"from":{"contact":1},"to":{"contact":2}},{"contact_id":4,"from":{"contact":1},"to":{"contact":3}}]`
     expect reply.json_at("cut_off") == "[]" and calls(reply) == "Ben:Hemi Hemi:Rua,Sina"
@@ -25,7 +25,7 @@ test "a silent phone's calls go to others, and the standing tree stays as it was
     expect gaps(officer.get("/callouts/1")) == "Ana:no_answer"
     expect officer.get("/call-sheets").body == standing
 
-    expect report(officer, ana, "warned").body == no_changes
+    expect report(officer, ids.ana, "warned").body == no_changes
     view = officer.get("/callouts/1")
     expect gaps(view) == "" and view.int_at("villages.0.rounds_left") == 0
     expect officer.get("/call-sheets").body == standing
@@ -33,14 +33,14 @@ test "a silent phone's calls go to others, and the standing tree stays as it was
 }
 
 test "someone warned needs no caller, and can ring at once" {
-  with_callout(officer => {
-    expect report(officer, hemi, "warned").body == no_changes
+  with_callout((officer, ids) => {
+    expect report(officer, ids.hemi, "warned").body == no_changes
     view = officer.get("/callouts/1")
     expect view.text_at("contacts.0.state") == "waiting"
     expect calls(view) == "center:Ana,Ben Ana:Rua Hemi:Sina Sina:Tai"
     expect column(view, "villages", "rounds_left") == "1 0 1"
 
-    expect report(officer, ana, "no_answer").json_at("reassigned")
+    expect report(officer, ids.ana, "no_answer").json_at("reassigned")
       == `[{"contact_id":4,"from":{"contact":1},"to":{"contact":3}}]`
     later = officer.get("/callouts/1")
     expect later.text_at("contacts.2.state") == "warned"
@@ -50,14 +50,14 @@ test "someone warned needs no caller, and can ring at once" {
 }
 
 test "a branch that's cut off keeps its sheets, and is reached once its head hears the warning" {
-  with_callout(officer => {
-    expect report(officer, hemi, "no_answer").json_at("cut_off") == "[5,6]"
+  with_callout((officer, ids) => {
+    expect report(officer, ids.hemi, "no_answer").json_at("cut_off") == "[5,6]"
     view = officer.get("/callouts/1")
     expect gaps(view) == "Hemi:no_answer Sina:no_shared_language Tai:caller_cut_off Cove"
     expect column(view, "villages", "rounds_left") == "1 2 null"
     expect calls(view) == "center:Ana,Ben Ana:Rua Sina:Tai"
 
-    expect report(officer, sina, "warned").body == no_changes
+    expect report(officer, ids.sina, "warned").body == no_changes
     later = officer.get("/callouts/1")
     expect gaps(later) == "Hemi:no_answer" and later.int_at("villages.2.rounds_left") == 0
     expect later.int_at("contacts.5.rounds_left") == 1
@@ -65,19 +65,19 @@ test "a branch that's cut off keeps its sheets, and is reached once its head hea
 }
 
 test "someone who stops makes no more calls, and room is made for their callee when it can be" {
-  with_callout(officer => {
-    _ = report(officer, ana, "no_answer")
-    expect report(officer, sina, "stopped").json_at("cut_off") == "[6]"
+  with_callout((officer, ids) => {
+    _ = report(officer, ids.ana, "no_answer")
+    expect report(officer, ids.sina, "stopped").json_at("cut_off") == "[6]"
     view = officer.get("/callouts/1")
     expect gaps(view) == "Ana:no_answer Tai:no_free_call"
       and view.int_at("villages.2.rounds_left") == 0
     expect calls(view) == "center:Ben Ben:Hemi Hemi:Rua"
 
-    expect report(officer, sina, "warned").body == no_changes
+    expect report(officer, ids.sina, "warned").body == no_changes
     expect view.text_at("contacts.4.state") == "stopped"
       and officer.get("/callouts/1").body == view.body
 
-    reply = report(officer, ana, "warned")
+    reply = report(officer, ids.ana, "warned")
     expect reply.json_at("reassigned")
       == `[{"contact_id":4,"from":{"contact":3},"to":{"contact":1}},{"contact_id":6,"from":"nobody","to":{"contact":3}}]`
     expect calls(reply) == "Ana:Rua Hemi:Tai" and gaps(officer.get("/callouts/1")) == ""
@@ -85,8 +85,13 @@ test "someone who stops makes no more calls, and room is made for their callee w
 }
 
 test "a caller who has spent all their calls is given no more" {
-  with_callout(officer => {
-    for (id, state) in [(ana, "no_answer"), (sina, "stopped"), (rua, "warned"), (ana, "warned")] {
+  with_callout((officer, ids) => {
+    for (id, state) in [
+      (ids.ana, "no_answer"),
+      (ids.sina, "stopped"),
+      (ids.rua, "warned"),
+      (ids.ana, "warned"),
+    ] {
       expect report(officer, id, state).status() == 200
     }
 
@@ -97,17 +102,17 @@ test "a caller who has spent all their calls is given no more" {
 }
 
 test "a repeated report changes nothing, and nor does one that's refused" {
-  with_callout(officer => {
-    expect report(officer, ben, "warned").status() == 200
+  with_callout((officer, ids) => {
+    expect report(officer, ids.ben, "warned").status() == 200
     (view, saved) = (officer.get("/callouts/1").body, stored_callout(1))
-    expect report(officer, ben, "warned").body == no_changes and stored_callout(1) == saved
-    expect refusal(report(officer, ben, "no_answer")) == "409 already_warned"
-    expect report(officer, ana, "asleep").status() == 400
-      and report(officer, ana, "waiting").status() == 400
+    expect report(officer, ids.ben, "warned").body == no_changes and stored_callout(1) == saved
+    expect refusal(report(officer, ids.ben, "no_answer")) == "409 already_warned"
+    expect report(officer, ids.ana, "asleep").status() == 400
+      and report(officer, ids.ana, "waiting").status() == 400
     expect refusal(report(officer, 99, "warned", callout_id: 99)) == "404 unknown_callout"
 
     for _ in 0..2 { expect officer.post("/callouts/1/close", "").status() == 200 }
-    for id in [ana, ben, 99] {
+    for id in [ids.ana, ids.ben, 99] {
       expect refusal(report(officer, id, "no_answer")) == "409 callout_closed"
     }
 
@@ -116,8 +121,8 @@ test "a repeated report changes nothing, and nor does one that's refused" {
 }
 
 test "reports that are sent at once all count, as if they came in some order" {
-  with_callout(officer => {
-    reports: List<(Int, Report)> = [(ana, :no_answer), (ben, :warned), (sina, :stopped)]
+  with_callout((officer, ids) => {
+    reports: List<(Int, Report)> = [(ids.ana, :no_answer), (ids.ben, :warned), (ids.sina, :stopped)]
     fresh = stored_callout(1).callout
     statuses = simulate(only: [], () => tasks.map_index(3, at => {
       report(if at == 0 { admin() } else { officer }, reports[at].0, reports[at].1.name).status()
@@ -137,11 +142,11 @@ test "reports that are sent at once all count, as if they came in some order" {
 }
 
 test "a report that races a close is either refused, or saved before it" {
-  with_callout(officer => {
+  with_callout((officer, ids) => {
     (reply, closed) = simulate(
       only: [],
       () => tasks.all(
-        () => report(officer, ana, "warned"),
+        () => report(officer, ids.ana, "warned"),
         () => {
           expect admin().post("/callouts/1/close", "").status() == 200
           admin().get("/callouts/1")
@@ -156,11 +161,11 @@ test "a report that races a close is either refused, or saved before it" {
 }
 
 test "no report is saved after its officer's token has been replaced" {
-  with_callout(officer => {
+  with_callout((officer, ids) => {
     (reply, view) = simulate(
       only: [],
       () => tasks.all(
-        () => report(officer, ana, "warned"),
+        () => report(officer, ids.ana, "warned"),
         () => {
           expect admin().post("/accounts/2/token", "").status() == 201
           admin().get("/callouts/1")
@@ -176,9 +181,9 @@ test "no report is saved after its officer's token has been replaced" {
 
 test "a report and its repair are saved together or not at all, and a retry gets its sheets" {
   set_time_limit(5m)
-  with_callout(officer => {
+  with_callout((officer, ids) => {
     client = officer.with_header("idempotency-key", "k")
-    first = simulate(() => report(client, ana, "no_answer"))
+    first = simulate(() => report(client, ids.ana, "no_answer"))
     expect becomes_true(5m, () => officer.get("/callouts/1").end is :status(200))
 
     view = officer.get("/callouts/1")
@@ -189,11 +194,11 @@ test "a report and its repair are saved together or not at all, and a retry gets
       expect calls(view) == "center:Ben Ben:Hemi Hemi:Rua,Sina Sina:Tai"
     }
 
-    retry = report(client, ana, "no_answer")
+    retry = report(client, ids.ana, "no_answer")
     expect calls(retry) == "Ben:Hemi Hemi:Rua,Sina"
 
     // Without its key, this would now be refused.
-    expect report(officer, ana, "warned").status() == 200
-    expect report(client, ana, "no_answer").body == retry.body
+    expect report(officer, ids.ana, "warned").status() == 200
+    expect report(client, ids.ana, "no_answer").body == retry.body
   })
 }

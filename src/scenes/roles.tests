@@ -10,8 +10,8 @@ import ./support/coasts {
   with_four_contacts,
 }
 import ./support/requests {
-  add_admin, add_coordinator, add_duty_officer, admin, admin_json, assign, field, held_open, report,
-  set_center, undo, with_token,
+  add_admin, add_coordinator, add_duty_officer, admin, admin_json, assign, field, held_open, merge,
+  report, set_center, undo, with_token,
 }
 
 with main
@@ -52,7 +52,7 @@ fn body_for(method: Str, pattern: Str) -> Text {
 // This finds each route by itself, including any that's added later.
 test "no route makes a change for a token that has ended since the request began" {
   (ending, suffix) = each(("DELETE", ""), ("POST", "/token"))
-  with_four_contacts(() => {
+  with_four_contacts(_ => {
     _ = add_admin("ivy")
     for (method, pattern) in scenarios.served_routes() {
       if method == "GET" { continue }
@@ -76,9 +76,9 @@ fn set_up_district(name: Str) -> Customer {
   (coordinator, officer) = (add_coordinator(name, district_id), add_duty_officer("{name} on duty"))
 
   (village_id, empty_id) = (add_village(name, district_id), add_village(name, district_id))
-  ids = List.filled_by(5, _ => add_contact(name, "en", 2, village_id).int_at("id"))
+  ids = List.filled_by(5, _ => add_contact(name, "en", 2, village_id))
   _ = assign(coordinator, ids[1], ids[0])
-  _ = coordinator.post("/contacts/{ids[4]}/merge", json.object().put("into", ids[3]).finish())
+  _ = merge(coordinator, ids[4], into: ids[3])
   _ = coordinator.delete("/villages/{empty_id}")
   twin_id = add_village(name, district_id)
   _ = coordinator.post("/villages/{twin_id}/merge", field("into", village_id))

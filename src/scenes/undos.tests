@@ -6,52 +6,50 @@ import server/scenarios { TestClient, becomes_true, kill, start }
 import /src/main { with_older_database }
 import /src/sheets
 import /src/tree { Caller, ContactId }
-import ./support/coasts {
-  add_contact, ana, ben, east, hemi, rua, sina, tai, with_callout, with_coast,
-}
+import ./support/coasts { add_contact, east, start_drill, with_callout, with_coast }
 import ./support/replies { calls, column, gaps, links, no_changes, refusal }
-import ./support/requests { add_coordinator, add_duty_officer, admin, report, report_all, undo }
+import ./support/requests { add_coordinator, admin, report, report_all, undo }
 import ./support/rows { stored_callout }
 
 with main
 
 test "undoing a mistaken warning puts the call-out back as it was, and a repeat changes nothing" {
-  with_callout(officer => {
+  with_callout((officer, ids) => {
     (fresh, saved) = (officer.get("/callouts/1"), stored_callout(1))
-    report_all(officer, [(sina, "warned")])
+    report_all(officer, [(ids.sina, "warned")])
     expect officer.get("/callouts/1").int_at("villages.2.rounds_left") == 0
 
-    reply = undo(officer, sina)
+    reply = undo(officer, ids.sina)
     expect reply.status() == 200 and reply.json_at("cut_off") == "[]"
     expect reply.json_at("reassigned") == `[{"contact_id":5,"from":"nobody","to":{"contact":3}}]`
     expect calls(reply) == "Hemi:Sina"
     expect officer.get("/callouts/1").body == fresh.body
       and fresh.int_at("villages.2.rounds_left") == 3
 
-    again = undo(officer, sina)
+    again = undo(officer, ids.sina)
     expect again.status() == 200 and again.body == no_changes and stored_callout(1) == saved
   })
 }
 
 test "someone goes back to their own caller after a restart, though another could ring sooner" {
-  with_callout(officer => {
-    report_all(officer, [(ben, "warned"), (rua, "warned")])
+  with_callout((officer, ids) => {
+    report_all(officer, [(ids.ben, "warned"), (ids.rua, "warned")])
     kill()
     start([])
-    expect undo(officer, rua).json_at("reassigned")
+    expect undo(officer, ids.rua).json_at("reassigned")
       == `[{"contact_id":4,"from":"nobody","to":{"contact":1}}]`
 
     view = officer.get("/callouts/1")
     expect view.int_at("contacts.3.rounds_left") == 2
       and view.text_at("contacts.1.state") == "warned"
-    expect report(officer, rua, "no_answer").status() == 200
+    expect report(officer, ids.rua, "no_answer").status() == 200
   })
 }
 
 test "calls that were rerouted around a mistaken silence aren't moved back" {
-  with_callout(officer => {
-    report_all(officer, [(ana, "no_answer")])
-    reply = undo(officer, ana)
+  with_callout((officer, ids) => {
+    report_all(officer, [(ids.ana, "no_answer")])
+    reply = undo(officer, ids.ana)
     expect reply.json_at("reassigned") == `[{"contact_id":1,"from":"nobody","to":"center"}]`
     expect calls(reply) == "center:Ana,Ben"
 
@@ -61,17 +59,17 @@ test "calls that were rerouted around a mistaken silence aren't moved back" {
 }
 
 test "the call that's given back is the one that rings them again" {
-  with_callout(officer => {
-    expect calls(report(officer, sina, "stopped")) == "Hemi:Tai"
-    expect calls(undo(officer, sina)) == "Hemi:Sina,Tai"
+  with_callout((officer, ids) => {
+    expect calls(report(officer, ids.sina, "stopped")) == "Hemi:Tai"
+    expect calls(undo(officer, ids.sina)) == "Hemi:Sina,Tai"
     expect column(officer.get("/callouts/1"), "contacts", "rounds_left") == "1 1 2 2 3 3"
   })
 }
 
 test "a branch that a mistake cut off is reached again" {
-  with_callout(officer => {
-    expect report(officer, hemi, "no_answer").json_at("cut_off") == "[5,6]"
-    reply = undo(officer, hemi)
+  with_callout((officer, ids) => {
+    expect report(officer, ids.hemi, "no_answer").json_at("cut_off") == "[5,6]"
+    reply = undo(officer, ids.hemi)
     expect reply.json_at("reassigned")
       == `[{"contact_id":3,"from":"nobody","to":{"contact":1}},{"contact_id":5,"from":"nobody","to":{"contact":3}}]`
     expect calls(reply) == "Ana:Hemi,Rua Hemi:Sina" and gaps(officer.get("/callouts/1")) == ""
@@ -79,49 +77,49 @@ test "a branch that a mistake cut off is reached again" {
 }
 
 test "someone who had no caller goes back on the gap list, with their branch" {
-  with_callout(officer => {
-    report_all(officer, [(hemi, "no_answer"), (sina, "warned")])
-    expect undo(officer, sina).body == `{"reassigned":[],"cut_off":[5,6],"sheets":[]}`
+  with_callout((officer, ids) => {
+    report_all(officer, [(ids.hemi, "no_answer"), (ids.sina, "warned")])
+    expect undo(officer, ids.sina).body == `{"reassigned":[],"cut_off":[5,6],"sheets":[]}`
     expect gaps(officer.get("/callouts/1"))
       == "Hemi:no_answer Sina:no_shared_language Tai:caller_cut_off Cove"
   })
 }
 
 test "someone who didn't answer and still can't be reached isn't newly cut off" {
-  with_callout(officer => {
-    report_all(officer, [(hemi, "no_answer"), (tai, "no_answer")])
-    expect undo(officer, tai).json_at("cut_off") == "[]"
+  with_callout((officer, ids) => {
+    report_all(officer, [(ids.hemi, "no_answer"), (ids.tai, "no_answer")])
+    expect undo(officer, ids.tai).json_at("cut_off") == "[]"
     expect gaps(officer.get("/callouts/1"))
       == "Hemi:no_answer Sina:no_shared_language Tai:caller_cut_off Cove"
   })
 }
 
 test "the calls that someone spent on others stay spent" {
-  with_callout(officer => {
-    report_all(officer, [(hemi, "warned"), (sina, "warned"), (hemi, "stopped")])
-    expect undo(officer, hemi).status() == 200
+  with_callout((officer, ids) => {
+    report_all(officer, [(ids.hemi, "warned"), (ids.sina, "warned"), (ids.hemi, "stopped")])
+    expect undo(officer, ids.hemi).status() == 200
     view = officer.get("/callouts/1")
     expect view.text_at("contacts.2.state") == "waiting"
-      and view.int_at("contacts.2.caller.contact") == ana
+      and view.int_at("contacts.2.caller.contact") == ids.ana
     expect view.text_at("contacts.4.state") == "warned"
 
-    expect calls(report(officer, ana, "no_answer")) == "Ben:Hemi Hemi:Rua"
-    expect report(officer, sina, "stopped").json_at("cut_off") == "[6]"
+    expect calls(report(officer, ids.ana, "no_answer")) == "Ben:Hemi Hemi:Rua"
+    expect report(officer, ids.sina, "stopped").json_at("cut_off") == "[6]"
     expect gaps(officer.get("/callouts/1")) == "Ana:no_answer Tai:no_free_call"
   })
 }
 
 test "an undo that's refused changes nothing" {
-  with_callout(officer => {
-    report_all(officer, [(ben, "warned")])
+  with_callout((officer, ids) => {
+    report_all(officer, [(ids.ben, "warned")])
     saved = stored_callout(1).callout
-    expect undo(add_coordinator("eva", east), ben).status() == 403
+    expect undo(add_coordinator("eva", east), ids.ben).status() == 403
     expect officer.post("/callouts/1/undo", "\{}").status() == 400
     expect refusal(undo(officer, 999)) == "404 unknown_contact"
     expect refusal(undo(officer, 999, callout_id: 99)) == "404 unknown_callout"
 
     expect officer.post("/callouts/1/close", "").status() == 200
-    for id in [ana, ben, 999] { expect refusal(undo(officer, id)) == "409 callout_closed" }
+    for id in [ids.ana, ids.ben, 999] { expect refusal(undo(officer, id)) == "409 callout_closed" }
 
     expect officer.get("/callouts/1").text_at("contacts.1.state") == "warned"
     expect stored_callout(1).callout == saved
@@ -130,28 +128,32 @@ test "an undo that's refused changes nothing" {
 
 // ## Putting every call back
 
-// Ana is contact 1, Hemi 2, Rua 3, Tai 4 and Luc 5.
-fn with_luc_on_the_gap_list(scene: fn(TestClient)) {
-  with_coast("en fr", 1, () => {
-    _ = (add_contact("Ana", "en mi", 1), add_contact("Hemi", "mi", 2))
-    _ = (add_contact("Rua", "mi", 1), add_contact("Tai", "mi", 0), add_contact("Luc", "fr", 0))
-    expect links() == "Ana<center, Hemi<Ana, Rua<Hemi, Tai<Hemi, Luc<nobody"
+data FiveContacts { ana: Int, hemi: Int, rua: Int, tai: Int, luc: Int }
 
-    officer = add_duty_officer("olga")
-    expect officer.post("/callouts", `{"name":"Drill"}`).status() == 201
-    scene(officer)
+fn with_luc_on_the_gap_list(scene: fn(TestClient, FiveContacts)) {
+  with_coast("en fr", 1, () => {
+    ids = FiveContacts {
+      ana: add_contact("Ana", "en mi", 1),
+      hemi: add_contact("Hemi", "mi", 2),
+      rua: add_contact("Rua", "mi", 1),
+      tai: add_contact("Tai", "mi", 0),
+      luc: add_contact("Luc", "fr", 0),
+    }
+
+    expect links() == "Ana<center, Hemi<Ana, Rua<Hemi, Tai<Hemi, Luc<nobody"
+    scene(start_drill(), ids)
   })
 }
 
 test "an undo that would leave people cut off puts every call back, even after a restart" {
-  with_luc_on_the_gap_list(officer => {
+  with_luc_on_the_gap_list((officer, ids) => {
     fresh = officer.get("/callouts/1").body
-    expect calls(report(officer, 2, "warned")) == "Rua:Ana center:Luc"
-    expect report(officer, 2, "warned").body == no_changes
+    expect calls(report(officer, ids.hemi, "warned")) == "Rua:Ana center:Luc"
+    expect report(officer, ids.hemi, "warned").body == no_changes
     kill()
     start([])
 
-    reply = undo(officer, 2)
+    reply = undo(officer, ids.hemi)
     expect reply.json_at("reassigned")
       == `[{"contact_id":1,"from":{"contact":3},"to":"center"},{"contact_id":2,"from":"nobody","to":{"contact":1}},{"contact_id":5,"from":"center","to":"nobody"}]`
     expect reply.json_at("cut_off") == "[5]" and calls(reply) == "center:Ana Ana:Hemi"
@@ -160,9 +162,9 @@ test "an undo that would leave people cut off puts every call back, even after a
 }
 
 test "calls aren't put back once someone else has been reported" {
-  with_luc_on_the_gap_list(officer => {
-    report_all(officer, [(2, "warned"), (5, "warned")])
-    expect undo(officer, 2).json_at("cut_off") == "[1,2,3,4]"
+  with_luc_on_the_gap_list((officer, ids) => {
+    report_all(officer, [(ids.hemi, "warned"), (ids.luc, "warned")])
+    expect undo(officer, ids.hemi).json_at("cut_off") == "[1,2,3,4]"
     expect officer.get("/callouts/1").text_at("contacts.4.state") == "warned"
     expect stored_callout(1).callout.spent_by(:center) == 1
   })
@@ -171,12 +173,14 @@ test "calls aren't put back once someone else has been reported" {
 test "a chain that a mistaken silence turned round is put back" {
   has_stopped = each(false, true)
   with_coast("en sm", 1, () => {
-    _ = (add_contact("Ana", "en mi", 1), add_contact("Hemi", "mi to", 1))
-    _ = (add_contact("Sina", "to sm", 0), admin().post("/callouts", `{"name":"Drill"}`))
-    expect calls(report(admin(), 1, "no_answer")) == "center:Sina"
-    if has_stopped { report_all(admin(), [(1, "stopped")]) }
+    ana = add_contact("Ana", "en mi", 1)
+    _ = add_contact("Hemi", "mi to", 1)
+    _ = add_contact("Sina", "to sm", 0)
+    _ = admin().post("/callouts", `{"name":"Drill"}`)
+    expect calls(report(admin(), ana, "no_answer")) == "center:Sina"
+    if has_stopped { report_all(admin(), [(ana, "stopped")]) }
 
-    expect undo(admin(), 1).status() == 200
+    expect undo(admin(), ana).status() == 200
     view = admin().get("/callouts/1")
     expect calls(view) == "center:Ana Ana:Hemi Hemi:Sina" and gaps(view) == "Point"  // It's empty.
   })
@@ -185,30 +189,30 @@ test "a chain that a mistaken silence turned round is put back" {
 // ## Races and failures
 
 test "undos and reports that are sent at once give a call back only once, and lose none" {
-  with_callout(officer => {
-    report_all(officer, [(hemi, "warned")])
+  with_callout((officer, ids) => {
+    report_all(officer, [(ids.hemi, "warned")])
     replies = simulate(only: [], () => tasks.map_index(3, at => match at {
-      0 => undo(officer, hemi)
-      1 => undo(admin(), hemi)
-      else => report(officer, rua, "warned")
+      0 => undo(officer, ids.hemi)
+      1 => undo(admin(), ids.hemi)
+      else => report(officer, ids.rua, "warned")
     }))
 
     expect replies.all(reply => reply.status() == 200)
     expect replies.map(reply => calls(reply)).count(sheets => sheets.starts_with("Ana:Hemi")) == 1
     expect stored_callout(1).callout.spent
-      == Map.of_pairs([(Caller.contact(ContactId(ana)), Size(1))])
+      == Map.of_pairs([(Caller.contact(ContactId(ids.ana)), Size(1))])
     expect calls(officer.get("/callouts/1")) == "center:Ana,Ben Ana:Hemi Hemi:Sina Sina:Tai"
   })
 }
 
 test "an undo that races a close or a new token is either refused, or saved before it" {
   (path, refused) = each(("/callouts/1/close", 409), ("/accounts/2/token", 401))
-  with_callout(officer => {
-    report_all(officer, [(ana, "warned")])
+  with_callout((officer, ids) => {
+    report_all(officer, [(ids.ana, "warned")])
     (reply, view) = simulate(
       only: [],
       () => tasks.all(
-        () => undo(officer, ana),
+        () => undo(officer, ids.ana),
         () => {
           expect admin().post(path, "").status() is 200 | 201
           admin().get("/callouts/1")
@@ -224,20 +228,20 @@ test "an undo that races a close or a new token is either refused, or saved befo
 
 test "an undo and its repair are saved together or not at all, and a retry undoes nothing newer" {
   set_time_limit(5m)
-  with_callout(officer => {
+  with_callout((officer, ids) => {
     fresh = stored_callout(1)
-    report_all(officer, [(hemi, "stopped")])
+    report_all(officer, [(ids.hemi, "stopped")])
     (mistaken, client) = (stored_callout(1), officer.with_header("idempotency-key", "k"))
-    first = simulate(() => undo(client, hemi))
+    first = simulate(() => undo(client, ids.hemi))
     expect becomes_true(5m, () => officer.get("/callouts/1").end is :status(200))
 
     saved = stored_callout(1)
     expect saved == fresh or (saved == mistaken and first.end is not :status(200))
-    retry = undo(client, hemi)
+    retry = undo(client, ids.hemi)
     expect calls(retry) == "Ana:Hemi,Rua Hemi:Sina" and stored_callout(1) == fresh
 
-    report_all(officer, [(hemi, "stopped")])
-    expect undo(client, hemi).body == retry.body and stored_callout(1) == mistaken
+    report_all(officer, [(ids.hemi, "stopped")])
+    expect undo(client, ids.hemi).body == retry.body and stored_callout(1) == mistaken
   })
 }
 
@@ -253,6 +257,7 @@ const old_callout: Sql = """
   """
 
 test "a report from before last calls were kept is taken back as if there had been no caller" {
+  (ana, ben) = (1, 2)
   with_older_database(up_to: "create table callout (", old_callout, () => {
     report_all(admin(), [(ben, "stopped")])
     expect calls(undo(admin(), ben)) == "Ana:Ben"
@@ -271,9 +276,10 @@ const mistake_without_checkpoint: Sql = """
   """
 
 test "calls aren't put back for a report from before checkpoints were kept" {
+  ana = 1
   with_older_database(up_to: "add last_caller_id", mistake_without_checkpoint, () => {
-    report_all(admin(), [(1, "stopped")])
-    expect undo(admin(), 1).body == `{"reassigned":[],"cut_off":[1],"sheets":[]}`
+    report_all(admin(), [(ana, "stopped")])
+    expect undo(admin(), ana).body == `{"reassigned":[],"cut_off":[1],"sheets":[]}`
     expect calls(admin().get("/callouts/1")) == "center:Luc"
   })
 }

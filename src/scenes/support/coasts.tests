@@ -48,54 +48,76 @@ pub fn contact_json(name: Str, languages: Str, call_limit: Int, village_id: Int 
     .finish()
 }
 
-pub fn add_contact(name: Str, languages: Str, call_limit: Int, village_id: Int = bay) -> Reply {
+pub fn post_contact(name: Str, languages: Str, call_limit: Int, village_id: Int = bay) -> Reply {
   admin().post("/contacts", contact_json(name, languages, call_limit, village_id))
 }
 
+pub fn add_contact(name: Str, languages: Str, call_limit: Int, village_id: Int = bay) -> Int {
+  new_id(post_contact(name, languages, call_limit, village_id))
+}
+
 // ## Trees that many scenes share
+// Each hands its scene the ids that its contacts were given.
 
-// Ana calls Ben and Cai, and Ben calls Dee. Only Cai lives in Point.
-pub fn with_four_contacts(scene: fn()) {
+pub data FourContacts { ana: Int, ben: Int, cai: Int, dee: Int }
+
+// The tree is at revision 10.
+pub fn with_four_contacts(scene: fn(FourContacts)) {
   with_coast("en", 1, cove_in: west, () => {
-    _ = (add_contact("Ana", "en mi", 2), add_contact("Ben", "en sm", 2))
-    _ = (add_contact("Cai", "en", 1, point), add_contact("Dee", "sm", 0))
+    ids = FourContacts {
+      ana: add_contact("Ana", "en mi", 2),
+      ben: add_contact("Ben", "en sm", 2),
+      cai: add_contact("Cai", "en", 1, point),
+      dee: add_contact("Dee", "sm", 0),
+    }
+
     expect links() == "Ana<center, Ben<Ana, Cai<Ana, Dee<Ben"
-    scene()
+    scene(ids)
   })
 }
 
-// At revision 10, the center calls Ana and Ana T. Ana calls Sina, and Ana T calls Hemi, who calls
-// Rua and Tai. The first three live in Bay, and the others in Point.
-pub fn with_two_anas(scene: fn()) {
+pub data TwoAnas { ana: Int, ana_t: Int, sina: Int, hemi: Int, rua: Int, tai: Int }
+
+// Ana was entered twice, and Point depends on her second record. The tree is at revision 10.
+pub fn with_two_anas(scene: fn(TwoAnas)) {
   with_coast("en", 2, () => {
-    _ = (add_contact("Ana", "en sm", 1), add_contact("Ana T", "en mi", 1))
-    _ = (add_contact("Sina", "sm", 0), add_contact("Hemi", "mi", 3, point))
-    _ = (add_contact("Rua", "mi", 0, point), add_contact("Tai", "mi", 0, point))
+    ids = TwoAnas {
+      ana: add_contact("Ana", "en sm", 1),
+      ana_t: add_contact("Ana T", "en mi", 1),
+      sina: add_contact("Sina", "sm", 0),
+      hemi: add_contact("Hemi", "mi", 3, point),
+      rua: add_contact("Rua", "mi", 0, point),
+      tai: add_contact("Tai", "mi", 0, point),
+    }
+
     expect links() == "Ana<center, Ana T<center, Sina<Ana, Hemi<Ana T, Rua<Hemi, Tai<Hemi"
-    scene()
+    scene(ids)
   })
 }
 
-pub const ana = 1
-pub const ben = 2
-pub const hemi = 3
-pub const rua = 4
-pub const sina = 5
-pub const tai = 6
+pub data SixContacts { ana: Int, ben: Int, hemi: Int, rua: Int, sina: Int, tai: Int }
 
-// A duty officer has started call-out 1, at revision 13. Ana and Ben live in Bay, Hemi and Rua in
-// Point, and Sina and Tai in Cove.
-pub fn with_callout(scene: fn(TestClient)) {
+// A duty officer has started call-out 1, at revision 13.
+pub fn with_callout(scene: fn(TestClient, SixContacts)) {
   with_coast("en", 2, cove_in: east, () => {
-    _ = (add_contact("Ana", "en mi", 2), add_contact("Ben", "en mi", 1))
-    _ = (add_contact("Hemi", "mi sm", 2, point), add_contact("Rua", "mi", 0, point))
-    _ = (add_contact("Sina", "sm", 1, cove), add_contact("Tai", "sm", 0, cove))
-    _ = (assign(admin(), rua, ana), assign(admin(), tai, sina))
-    expect links() == "Ana<center, Ben<center, Hemi<Ana, Rua<Ana, Sina<Hemi, Tai<Sina"
+    ids = SixContacts {
+      ana: add_contact("Ana", "en mi", 2),
+      ben: add_contact("Ben", "en mi", 1),
+      hemi: add_contact("Hemi", "mi sm", 2, point),
+      rua: add_contact("Rua", "mi", 0, point),
+      sina: add_contact("Sina", "sm", 1, cove),
+      tai: add_contact("Tai", "sm", 0, cove),
+    }
 
-    officer = add_duty_officer("olga")
-    started = officer.post("/callouts", `{"name":"Drill"}`)
-    expect started.status() == 201 and started.int_at("id") == 1
-    scene(officer)
+    _ = (assign(admin(), ids.rua, ids.ana), assign(admin(), ids.tai, ids.sina))
+    expect links() == "Ana<center, Ben<center, Hemi<Ana, Rua<Ana, Sina<Hemi, Tai<Sina"
+    scene(start_drill(), ids)
   })
+}
+
+// Returns the duty officer who has started call-out 1.
+pub fn start_drill() -> TestClient {
+  officer = add_duty_officer("olga")
+  expect new_id(officer.post("/callouts", `{"name":"Drill"}`)) == 1
+  officer
 }

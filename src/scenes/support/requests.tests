@@ -72,6 +72,10 @@ pub fn set_phones(id: Int, numbers: Str) -> Reply {
   admin().patch("/contacts/{id}", field("phones", words(numbers)))
 }
 
+pub fn merge(client: TestClient, duplicate: Int, into: Int) -> Reply {
+  client.post("/contacts/{duplicate}/merge", field("into", into))
+}
+
 pub fn assign(client: TestClient, id: Int, caller: Int) -> Reply {
   body = json.object().object("caller", json.object().put("contact", caller)).finish()
   client.put("/contacts/{id}/caller", body)
