@@ -9,7 +9,7 @@ import /src/rerouting
 import /src/tree { ContactId, Tree }
 import ./support/choices { Seed }
 import ./support/coasts { add_contact, add_village, cove, east, point, with_callout }
-import ./support/replies { column, refusal }
+import ./support/replies { column, refusal, state_of }
 import ./support/requests { add_coordinator, admin, field, report, set_center, set_phones, undo }
 import ./support/rows { stored, stored_callout }
 
@@ -151,8 +151,7 @@ test "call-outs are apart from each other and from later edits, and outlast a re
     expect report(officer, ids.ben, "warned").status() == 200
 
     (first, second) = (officer.get("/callouts/1"), officer.get("/callouts/2"))
-    expect first.text_at("contacts.1.state") == "warned"
-      and second.text_at("contacts.1.state") == "waiting"
+    expect state_of(first, ids.ben) == "warned" and state_of(second, ids.ben) == "waiting"
     kill()
     start([])
     expect officer.get("/callouts/1").body == first.body

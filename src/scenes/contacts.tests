@@ -8,7 +8,7 @@ import ./support/coasts {
   add_contact, bay, contact_json, cove, east, point, post_contact, village_json, west, with_coast,
   with_four_contacts, with_two_anas,
 }
-import ./support/replies { links }
+import ./support/replies { cut_off, links, moves }
 import ./support/requests {
   add_coordinator, admin, assign, field, merge, new_id, set_center, set_phones,
 }
@@ -22,13 +22,13 @@ test "new contacts are given callers, and outlast a restart" {
   with_coast("en", 1, cove_in: west, () => {
     expect post_contact("Ana", "en mi", 1).body
       == `{"id":1,"revision":7,"reassigned":[{"contact_id":1,"from":"nobody","to":"center"}],"cut_off":[],"revised_sheets":["center"]}`
-    expect post_contact("Ben", "mi", 0).json_at("reassigned.0.to") == `{"contact":1}`
-    expect post_contact("Cai", "sm", 0).json_at("cut_off") == "[3]"
+    (ben, cai) = (post_contact("Ben", "mi", 0), post_contact("Cai", "sm", 0))
+    expect ben.json_at("reassigned.0.to") == `{"contact":1}` and cut_off(cai) == [new_id(cai)]
 
     kill()
     start([])
     expect links() == "Ana<center, Ben<Ana, Cai<nobody"
-    expect admin().get("/contacts/2").body
+    expect admin().get("/contacts/{new_id(ben)}").body
       == `{"id":2,"name":"Ben","phones":["+64555"],"village_id":1,"languages":["mi"],"call_limit":0,"caller":{"contact":1},"round":2}`
     expect admin().get("/districts").text_at("items.1.name") == "West"
   })
@@ -36,10 +36,10 @@ test "new contacts are given callers, and outlast a restart" {
 
 test "a change to the center mends the tree" {
   with_coast("en", 2, cove_in: west, () => {
-    _ = add_contact("Ana", "en", 0)
+    ana = add_contact("Ana", "en", 0)
     _ = add_contact("Cai", "sm", 1)
     expect set_center("en sm", 2).status() == 200 and links() == "Ana<center, Cai<center"
-    expect set_center("sm", 2).json_at("cut_off") == "[1]" and links() == "Ana<nobody, Cai<center"
+    expect cut_off(set_center("sm", 2)) == [ana] and links() == "Ana<nobody, Cai<center"
     expect admin().get("/center").body == `{"languages":["sm"],"call_limit":2}`
   })
 }
@@ -62,7 +62,7 @@ test "when someone leaves, only those whom they called get new callers" {
   with_four_contacts(ids => {
     expect add_coordinator("sam", west).delete("/contacts/{ids.ana}").status() == 403
     reply = add_coordinator("nia", east).delete("/contacts/{ids.ana}")
-    expect reply.int_at("reassigned.size") == 2 and reply.json_at("cut_off") == "[]"
+    expect reply.int_at("reassigned.size") == 2 and cut_off(reply) == []
     expect links() == "Ben<center, Cai<Ben, Dee<Ben"
     expect admin().delete("/contacts/{ids.ana}").status() == 404
   })
@@ -70,7 +70,7 @@ test "when someone leaves, only those whom they called get new callers" {
 
 test "the last caller with a language leaves a gap, until another comes" {
   with_four_contacts(ids => {
-    expect admin().delete("/contacts/{ids.ben}").json_at("cut_off") == "[4]"
+    expect cut_off(admin().delete("/contacts/{ids.ben}")) == [ids.dee]
     expect links() == "Ana<center, Cai<Ana, Dee<nobody"
     expect admin().patch("/contacts/{ids.cai}", `{"languages":["en","sm"]}`).status() == 200
     expect links() == "Ana<center, Cai<Ana, Dee<Cai"
@@ -124,7 +124,7 @@ test "a caller can be chosen by hand, but only one who fits" {
     nia = add_coordinator("nia", east)
     expect assign(nia, ids.cai, ids.ben).status() == 200
       and links() == "Ana<center, Ben<Ana, Cai<Ben, Dee<Ben"
-    expect assign(nia, ids.cai, ids.ben).json_at("reassigned") == "[]"
+    expect moves(assign(nia, ids.cai, ids.ben)) == []
     expect assign(nia, ids.dee, ids.ana).text_at("code") == "no_shared_language"
     expect nia.put("/contacts/{ids.cai}/caller", `{"caller":"center"}`).text_at("code")
       == "no_free_call"

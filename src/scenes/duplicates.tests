@@ -4,7 +4,7 @@ import json
 import tasks
 import /src/main
 import ./support/coasts { add_contact, cove, east, with_four_contacts, with_two_anas }
-import ./support/replies { column, links }
+import ./support/replies { column, cut_off, links }
 import ./support/requests { add_coordinator, admin, merge }
 
 with main
@@ -44,7 +44,7 @@ test "a merge that would cost a village its warning is refused, until the limit 
     expect admin().get("/gaps").body == `{"revision":10,"villages":[],"contacts":[]}`
 
     expect admin().patch("/contacts/{ids.ana}", `{"call_limit":2}`).status() == 200
-    expect merge(client, ids.ana_t, into: ids.ana).json_at("cut_off") == "[]"
+    expect cut_off(merge(client, ids.ana_t, into: ids.ana)) == []
     expect links() == "Ana<center, Sina<Ana, Hemi<Ana, Rua<Hemi, Tai<Hemi"
     expect column(admin().get("/villages"), "items", "rounds") == "1 2"
   })
@@ -63,7 +63,7 @@ test "one person who would be cut off is enough, and the merge's other refusals 
 test "a merge is judged by the tree that it's made to, even if that has only just changed" {
   with_two_anas(ids => {
     _ = admin().patch("/contacts/{ids.ana}", `{"call_limit":2}`)
-    (merge, lowering) = simulate(
+    (merged, lowering) = simulate(
       only: [],
       () => tasks.all(
         () => merge(admin(), ids.ana_t, into: ids.ana),
@@ -73,9 +73,9 @@ test "a merge is judged by the tree that it's made to, even if that has only jus
 
     expect lowering.status() == 200
     if lowering.int_at("revision") == 12 {
-      expect merge.text_at("code") == "would_cut_off"
+      expect merged.text_at("code") == "would_cut_off"
     } else {
-      expect merge.json_at("cut_off") == "[]"
+      expect cut_off(merged) == []
     }
   })
 }
@@ -83,15 +83,15 @@ test "a merge is judged by the tree that it's made to, even if that has only jus
 test "a merge is accepted if its repair finds callers for all who were reached" {
   with_two_anas(ids => {
     expect admin().patch("/contacts/{ids.sina}", `{"languages":["sm","en"]}`).status() == 200
-    expect merge(admin(), ids.ana_t, into: ids.ana).json_at("cut_off") == "[]"
+    expect cut_off(merge(admin(), ids.ana_t, into: ids.ana)) == []
     expect links() == "Ana<center, Sina<center, Hemi<Ana, Rua<Hemi, Tai<Hemi"
   })
 }
 
 test "a lower limit is always recorded, and those whom it cuts off don't hold up a merge" {
   with_two_anas(ids => {
-    expect admin().patch("/contacts/{ids.ana_t}", `{"call_limit":0}`).json_at("cut_off")
-      == "[4,5,6]"
-    expect merge(admin(), ids.ana_t, into: ids.ana).json_at("cut_off") == "[]"
+    expect cut_off(admin().patch("/contacts/{ids.ana_t}", `{"call_limit":0}`))
+      == [ids.hemi, ids.rua, ids.tai]
+    expect cut_off(merge(admin(), ids.ana_t, into: ids.ana)) == []
   })
 }

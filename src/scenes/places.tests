@@ -6,7 +6,7 @@ import ./support/coasts {
   add_contact, add_district, add_village, bay, contact_json, cove, east, point, post_contact, west,
   with_coast, with_four_contacts, with_two_anas,
 }
-import ./support/replies { column, links }
+import ./support/replies { callers, column, links, moves }
 import ./support/requests { add_coordinator, admin, field, merge }
 import ./support/rows { stored }
 
@@ -15,10 +15,10 @@ with main
 // ## Mistaken villages
 
 test "a village can be renamed, and removed only if it has no contacts" {
-  with_four_contacts(_ => {
+  with_four_contacts(ids => {
     nia = add_coordinator("nia", east)
-    expect nia.patch("/villages/{point}", `{"name":"Bight"}`).json_at("revised_sheets")
-      == `[{"contact":1}]`
+    expect callers(nia.patch("/villages/{point}", `{"name":"Bight"}`), "revised_sheets")
+      == [ids.ana]
     expect nia.patch("/villages/{cove}", `{"name":"Bight"}`).status() == 403
     expect nia.delete("/villages/{point}").text_at("code") == "village_has_contacts"
     expect nia.delete("/villages/{cove}").status() == 403
@@ -109,8 +109,7 @@ test "combined districts share their villages and coordinators, and keep their c
     nia = add_coordinator("nia", east)
     expect nia.post("/districts/{west}/merge", field("into", east)).status() == 403
     expect admin().post("/districts/{east}/merge", field("into", east)).status() == 400
-    expect admin().post("/districts/{east}/merge", field("into", west)).json_at("reassigned")
-      == "[]"
+    expect moves(admin().post("/districts/{east}/merge", field("into", west))) == []
     expect admin().get("/districts").json_at("items") == `[{"id":2,"name":"West"}]`
     for village_id in [bay, cove] {
       expect nia.post("/contacts", contact_json("Eru", "en", 0, village_id)).status() == 201

@@ -2,7 +2,7 @@
 
 import /src/main
 import ./support/coasts { add_contact, cove, with_four_contacts }
-import ./support/replies { column }
+import ./support/replies { callers, column }
 import ./support/requests { add_duty_officer, admin }
 
 with main
@@ -25,7 +25,7 @@ test "the gap list has everyone who is cut off, and says why" {
     _ = admin().patch("/contacts/{ids.ben}", `{"languages":["sm"]}`)
     _ = admin().patch("/contacts/{ids.cai}", `{"call_limit":0}`)
     gaps = add_duty_officer("olga").get("/gaps")
-    expect column(gaps, "contacts", "id") == "1 2 4"
+    expect column(gaps, "contacts", "id") == "{ids.ana} {ids.ben} {ids.dee}"
     expect column(gaps, "contacts", "reason")
       == `"no_free_call" "no_shared_language" "caller_cut_off"`
     expect column(gaps, "villages", "name") == `"Bay" "Cove"`
@@ -47,14 +47,13 @@ test "a duty officer gets just the sheets that have changed since their last loo
   with_four_contacts(ids => {
     officer = add_duty_officer("olga")
     expect officer.get("/call-sheets?since=10").body == `{"revision":10,"sheets":[],"withdrawn":[]}`
-    expect admin().patch("/contacts/{ids.dee}", `{"phones":["111"]}`).json_at("revised_sheets")
-      == `[{"contact":2}]`
+    expect callers(admin().patch("/contacts/{ids.dee}", `{"phones":["111"]}`), "revised_sheets")
+      == [ids.ben]
     expect column(officer.get("/call-sheets?since=10"), "sheets", "name") == `"Ben"`
 
     _ = admin().delete("/contacts/{ids.ben}")
     reply = officer.get("/call-sheets?since=11")
-    expect column(reply, "sheets", "name") == `"Ana"`
-      and reply.json_at("withdrawn") == `[{"contact":2}]`
+    expect column(reply, "sheets", "name") == `"Ana"` and callers(reply, "withdrawn") == [ids.ben]
     expect officer.get("/call-sheets?since=13").status() == 400
   })
 }

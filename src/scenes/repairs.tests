@@ -1,8 +1,9 @@
 // Whom the repair serves when a call crosses a border, or when calls are scarce.
 
 import /src/main
+import /src/samples { center, nobody }
 import ./support/coasts { add_contact, bay, cove, point, west, with_coast }
-import ./support/replies { calls, column, gaps, links }
+import ./support/replies { calls, column, cut_off, gaps, links, moved, moves }
 import ./support/requests { admin, field, report }
 
 with main
@@ -22,7 +23,7 @@ test "a border through ten calls delays nobody by more than two rounds" {
     ten_calls = List.filled_by(10, at => "P{at + 1}<Ana").join(", ")
     expect links() == "Ana<center, {ten_calls}, Sina<P1"
 
-    expect admin().post(path, body).json_at("cut_off") == "[]"
+    expect cut_off(admin().post(path, body)) == []
     contacts = admin().get("/contacts")
     for at in 1..=10 { expect contacts.int_at("items.{at}.round") <= 4 }
     expect contacts.int_at("items.11.round") <= 5
@@ -37,14 +38,13 @@ test "a call that a removal frees goes to someone who was reached, before the ga
   with_coast("en", 2, () => {
     _ = add_contact("Ana", "en", 0)
     ben = add_contact("Ben", "en", 1)
-    _ = add_contact("Hemi", "en", 0, village_id)
+    hemi = add_contact("Hemi", "en", 0, village_id)
     _ = add_contact("Tom", "en", 0)
     if has_luc { _ = add_contact("Luc", "fr", 0) }
 
     reply = admin().delete("/contacts/{ben}")
-    expect reply.json_at("reassigned") == `[{"contact_id":3,"from":{"contact":2},"to":"center"}]`
-    expect reply.json_at("cut_off") == "[]"
-      and links().starts_with("Ana<center, Hemi<center, Tom<nobody")
+    expect moves(reply) == [moved(hemi, from: ben, to: center)]
+    expect cut_off(reply) == [] and links().starts_with("Ana<center, Hemi<center, Tom<nobody")
   })
 }
 
@@ -53,12 +53,11 @@ test "it goes to the gap list only if more people are reached that way" {
   with_coast("en fr", 2, () => {
     _ = add_contact("Ana", "en", 0)
     ben = add_contact("Ben", "en", 1)
-    _ = add_contact("Hemi", "en", 0, point)
+    hemi = add_contact("Hemi", "en", 0, point)
     _ = add_contact("Luc", "fr", 1)
     if has_zoe { _ = add_contact("Zoe", "fr", 0) }
 
-    expect admin().delete("/contacts/{ben}").json_at("cut_off")
-      == if has_zoe { "[3]" } else { "[]" }
+    expect cut_off(admin().delete("/contacts/{ben}")) == if has_zoe { [hemi] } else { [] }
     expect links()
       == if has_zoe {
         "Ana<center, Hemi<nobody, Luc<center, Zoe<Luc"
@@ -76,7 +75,7 @@ test "those who were reached come first, though each side would pass the warning
     _ = add_contact("Luc", "fr", 2)
     _ = add_contact("Zoe", "fr", 0)
     expect links() == "Ben<center, Hemi<Ben, Rua<Ben, Luc<nobody, Zoe<nobody"
-    expect admin().delete("/contacts/{ben}").json_at("cut_off") == "[]"
+    expect cut_off(admin().delete("/contacts/{ben}")) == []
     expect links() == "Hemi<center, Rua<Hemi, Luc<nobody, Zoe<nobody"
   })
 }
@@ -86,12 +85,12 @@ test "those who were reached come first, though each side would pass the warning
 test "a caller whose limit is lowered keeps a village's only contact" {
   with_coast("en", 1, () => {
     ana = add_contact("Ana", "en", 2)
-    _ = add_contact("Ben", "en", 0)
+    ben = add_contact("Ben", "en", 0)
     _ = add_contact("Hemi", "en", 0, point)
 
     reply = admin().patch("/contacts/{ana}", `{"call_limit":1}`)
-    expect reply.json_at("reassigned") == `[{"contact_id":2,"from":{"contact":1},"to":"nobody"}]`
-    expect reply.json_at("cut_off") == "[2]"
+    expect moves(reply) == [moved(ben, from: ana, to: nobody)]
+    expect cut_off(reply) == [ben]
     expect column(admin().get("/villages"), "items", "rounds") == "1 2"
   })
 }
@@ -107,12 +106,12 @@ test "the last free call goes to a village's only contact, in a call-out as afte
 
     _ = admin().post("/callouts", `{"name":"Drill"}`)
     reported = report(admin(), ben, "no_answer")
-    expect calls(reported) == "center:Ana,Hemi" and reported.json_at("cut_off") == "[{tom}]"
+    expect calls(reported) == "center:Ana,Hemi" and cut_off(reported) == [tom]
     expect gaps(admin().get("/callouts/1")) == "Ben:no_answer Tom:no_free_call"
 
     removed = admin().delete("/contacts/{ben}")
     expect removed.json_at("reassigned") == reported.json_at("reassigned")
-    expect removed.json_at("cut_off") == "[{tom}]"
+    expect cut_off(removed) == [tom]
     expect admin().get("/gaps").json_at("villages") == "[]"
   })
 }

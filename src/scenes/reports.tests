@@ -5,9 +5,13 @@ import server/scenarios { becomes_true }
 import /src/callout { Report }
 import /src/main
 import /src/rerouting
+import /src/samples { nobody }
 import /src/tree { ContactId }
-import ./support/coasts { with_callout }
-import ./support/replies { calls, column, gaps, no_changes, refusal }
+import ./support/coasts { bay, cove, with_callout }
+import ./support/replies {
+  calls, column, contact_field, cut_off, gaps, moved, moves, no_changes, refusal, rounds_left_in,
+  state_of,
+}
 import ./support/requests { admin, report }
 import ./support/rows { stored_callout }
 
@@ -17,9 +21,9 @@ test "a silent phone's calls go to others, and the standing tree stays as it was
   with_callout((officer, ids) => {
     standing = officer.get("/call-sheets").body
     reply = report(officer, ids.ana, "no_answer")
-    expect reply.json_at("reassigned")
-      == `[{"contact_id":3,"from":{"contact":1},"to":{"contact":2}},{"contact_id":4,"from":{"contact":1},"to":{"contact":3}}]`
-    expect reply.json_at("cut_off") == "[]" and calls(reply) == "Ben:Hemi Hemi:Rua,Sina"
+    expect moves(reply)
+      == [moved(ids.hemi, from: ids.ana, to: ids.ben), moved(ids.rua, from: ids.ana, to: ids.hemi)]
+    expect cut_off(reply) == [] and calls(reply) == "Ben:Hemi Hemi:Rua,Sina"
     expect reply.json_at("sheets.0")
       == `{"caller":{"contact":2},"name":"Ben","calls":[{"id":3,"name":"Hemi","phones":["+64555"],"village":"Point","languages":["mi"]}],"phones":["+64555"]}`
     expect gaps(officer.get("/callouts/1")) == "Ana:no_answer"
@@ -27,7 +31,7 @@ test "a silent phone's calls go to others, and the standing tree stays as it was
 
     expect report(officer, ids.ana, "warned").body == no_changes
     view = officer.get("/callouts/1")
-    expect gaps(view) == "" and view.int_at("villages.0.rounds_left") == 0
+    expect gaps(view) == "" and rounds_left_in(view, bay) == 0
     expect officer.get("/call-sheets").body == standing
   })
 }
@@ -36,22 +40,22 @@ test "someone warned needs no caller, and can ring at once" {
   with_callout((officer, ids) => {
     expect report(officer, ids.hemi, "warned").body == no_changes
     view = officer.get("/callouts/1")
-    expect view.text_at("contacts.0.state") == "waiting"
+    expect state_of(view, ids.ana) == "waiting"
     expect calls(view) == "center:Ana,Ben Ana:Rua Hemi:Sina Sina:Tai"
     expect column(view, "villages", "rounds_left") == "1 0 1"
 
-    expect report(officer, ids.ana, "no_answer").json_at("reassigned")
-      == `[{"contact_id":4,"from":{"contact":1},"to":{"contact":3}}]`
+    expect moves(report(officer, ids.ana, "no_answer"))
+      == [moved(ids.rua, from: ids.ana, to: ids.hemi)]
     later = officer.get("/callouts/1")
-    expect later.text_at("contacts.2.state") == "warned"
-      and later.text_at("contacts.2.caller") == "nobody"
+    expect state_of(later, ids.hemi) == "warned"
+      and contact_field(later, ids.hemi, "caller") == `"nobody"`
     expect column(later, "contacts", "rounds_left") == "null 1 0 1 1 2"
   })
 }
 
 test "a branch that's cut off keeps its sheets, and is reached once its head hears the warning" {
   with_callout((officer, ids) => {
-    expect report(officer, ids.hemi, "no_answer").json_at("cut_off") == "[5,6]"
+    expect cut_off(report(officer, ids.hemi, "no_answer")) == [ids.sina, ids.tai]
     view = officer.get("/callouts/1")
     expect gaps(view) == "Hemi:no_answer Sina:no_shared_language Tai:caller_cut_off Cove"
     expect column(view, "villages", "rounds_left") == "1 2 null"
@@ -59,27 +63,25 @@ test "a branch that's cut off keeps its sheets, and is reached once its head hea
 
     expect report(officer, ids.sina, "warned").body == no_changes
     later = officer.get("/callouts/1")
-    expect gaps(later) == "Hemi:no_answer" and later.int_at("villages.2.rounds_left") == 0
-    expect later.int_at("contacts.5.rounds_left") == 1
+    expect gaps(later) == "Hemi:no_answer" and rounds_left_in(later, cove) == 0
+    expect contact_field(later, ids.tai, "rounds_left") == "1"
   })
 }
 
 test "someone who stops makes no more calls, and room is made for their callee when it can be" {
   with_callout((officer, ids) => {
     _ = report(officer, ids.ana, "no_answer")
-    expect report(officer, ids.sina, "stopped").json_at("cut_off") == "[6]"
+    expect cut_off(report(officer, ids.sina, "stopped")) == [ids.tai]
     view = officer.get("/callouts/1")
-    expect gaps(view) == "Ana:no_answer Tai:no_free_call"
-      and view.int_at("villages.2.rounds_left") == 0
+    expect gaps(view) == "Ana:no_answer Tai:no_free_call" and rounds_left_in(view, cove) == 0
     expect calls(view) == "center:Ben Ben:Hemi Hemi:Rua"
 
     expect report(officer, ids.sina, "warned").body == no_changes
-    expect view.text_at("contacts.4.state") == "stopped"
-      and officer.get("/callouts/1").body == view.body
+    expect state_of(view, ids.sina) == "stopped" and officer.get("/callouts/1").body == view.body
 
     reply = report(officer, ids.ana, "warned")
-    expect reply.json_at("reassigned")
-      == `[{"contact_id":4,"from":{"contact":3},"to":{"contact":1}},{"contact_id":6,"from":"nobody","to":{"contact":3}}]`
+    expect moves(reply)
+      == [moved(ids.rua, from: ids.hemi, to: ids.ana), moved(ids.tai, from: nobody, to: ids.hemi)]
     expect calls(reply) == "Ana:Rua Hemi:Tai" and gaps(officer.get("/callouts/1")) == ""
   })
 }
@@ -97,7 +99,7 @@ test "a caller who has spent all their calls is given no more" {
 
     view = officer.get("/callouts/1")
     expect calls(view) == "center:Ben Ben:Hemi" and gaps(view) == "Tai:no_free_call"
-    expect view.int_at("contacts.2.call_limit") == 2
+    expect contact_field(view, ids.hemi, "call_limit") == "2"
   })
 }
 
@@ -154,8 +156,7 @@ test "a report that races a close is either refused, or saved before it" {
       ),
     )
 
-    expect (reply.status(), closed.text_at("contacts.0.state") == "warned") is (200, true)
-      | (409, false)
+    expect (reply.status(), state_of(closed, ids.ana) == "warned") is (200, true) | (409, false)
     expect officer.get("/callouts/1").body == closed.body
   })
 }
@@ -173,8 +174,7 @@ test "no report is saved after its officer's token has been replaced" {
       ),
     )
 
-    expect (reply.status(), view.text_at("contacts.0.state") == "warned") is (200, true)
-      | (401, false)
+    expect (reply.status(), state_of(view, ids.ana) == "warned") is (200, true) | (401, false)
     expect admin().get("/callouts/1").body == view.body
   })
 }
@@ -187,7 +187,7 @@ test "a report and its repair are saved together or not at all, and a retry gets
     expect becomes_true(5m, () => officer.get("/callouts/1").end is :status(200))
 
     view = officer.get("/callouts/1")
-    if view.text_at("contacts.0.state") == "waiting" {
+    if state_of(view, ids.ana) == "waiting" {
       expect first.end is not :status(200)
       expect calls(view) == "center:Ana,Ben Ana:Hemi,Rua Hemi:Sina Sina:Tai"
     } else {

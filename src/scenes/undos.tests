@@ -4,10 +4,14 @@ import sql
 import tasks
 import server/scenarios { TestClient, becomes_true, kill, start }
 import /src/main { with_older_database }
+import /src/samples { center, nobody }
 import /src/sheets
 import /src/tree { Caller, ContactId }
-import ./support/coasts { add_contact, east, start_drill, with_callout, with_coast }
-import ./support/replies { calls, column, gaps, links, no_changes, refusal }
+import ./support/coasts { add_contact, cove, east, start_drill, with_callout, with_coast }
+import ./support/replies {
+  calls, column, contact_field, cut_off, gaps, links, moved, moves, no_changes, refusal,
+  rounds_left_in, state_of,
+}
 import ./support/requests { add_coordinator, admin, report, report_all, undo }
 import ./support/rows { stored_callout }
 
@@ -17,14 +21,13 @@ test "undoing a mistaken warning puts the call-out back as it was, and a repeat 
   with_callout((officer, ids) => {
     (fresh, saved) = (officer.get("/callouts/1"), stored_callout(1))
     report_all(officer, [(ids.sina, "warned")])
-    expect officer.get("/callouts/1").int_at("villages.2.rounds_left") == 0
+    expect rounds_left_in(officer.get("/callouts/1"), cove) == 0
 
     reply = undo(officer, ids.sina)
-    expect reply.status() == 200 and reply.json_at("cut_off") == "[]"
-    expect reply.json_at("reassigned") == `[{"contact_id":5,"from":"nobody","to":{"contact":3}}]`
+    expect reply.status() == 200 and cut_off(reply) == []
+    expect moves(reply) == [moved(ids.sina, from: nobody, to: ids.hemi)]
     expect calls(reply) == "Hemi:Sina"
-    expect officer.get("/callouts/1").body == fresh.body
-      and fresh.int_at("villages.2.rounds_left") == 3
+    expect officer.get("/callouts/1").body == fresh.body and rounds_left_in(fresh, cove) == 3
 
     again = undo(officer, ids.sina)
     expect again.status() == 200 and again.body == no_changes and stored_callout(1) == saved
@@ -36,12 +39,11 @@ test "someone goes back to their own caller after a restart, though another coul
     report_all(officer, [(ids.ben, "warned"), (ids.rua, "warned")])
     kill()
     start([])
-    expect undo(officer, ids.rua).json_at("reassigned")
-      == `[{"contact_id":4,"from":"nobody","to":{"contact":1}}]`
+    expect moves(undo(officer, ids.rua)) == [moved(ids.rua, from: nobody, to: ids.ana)]
 
     view = officer.get("/callouts/1")
-    expect view.int_at("contacts.3.rounds_left") == 2
-      and view.text_at("contacts.1.state") == "warned"
+    expect contact_field(view, ids.rua, "rounds_left") == "2"
+      and state_of(view, ids.ben) == "warned"
     expect report(officer, ids.rua, "no_answer").status() == 200
   })
 }
@@ -50,7 +52,7 @@ test "calls that were rerouted around a mistaken silence aren't moved back" {
   with_callout((officer, ids) => {
     report_all(officer, [(ids.ana, "no_answer")])
     reply = undo(officer, ids.ana)
-    expect reply.json_at("reassigned") == `[{"contact_id":1,"from":"nobody","to":"center"}]`
+    expect moves(reply) == [moved(ids.ana, from: nobody, to: center)]
     expect calls(reply) == "center:Ana,Ben"
 
     view = officer.get("/callouts/1")
@@ -68,10 +70,10 @@ test "the call that's given back is the one that rings them again" {
 
 test "a branch that a mistake cut off is reached again" {
   with_callout((officer, ids) => {
-    expect report(officer, ids.hemi, "no_answer").json_at("cut_off") == "[5,6]"
+    expect cut_off(report(officer, ids.hemi, "no_answer")) == [ids.sina, ids.tai]
     reply = undo(officer, ids.hemi)
-    expect reply.json_at("reassigned")
-      == `[{"contact_id":3,"from":"nobody","to":{"contact":1}},{"contact_id":5,"from":"nobody","to":{"contact":3}}]`
+    expect moves(reply)
+      == [moved(ids.hemi, from: nobody, to: ids.ana), moved(ids.sina, from: nobody, to: ids.hemi)]
     expect calls(reply) == "Ana:Hemi,Rua Hemi:Sina" and gaps(officer.get("/callouts/1")) == ""
   })
 }
@@ -88,7 +90,7 @@ test "someone who had no caller goes back on the gap list, with their branch" {
 test "someone who didn't answer and still can't be reached isn't newly cut off" {
   with_callout((officer, ids) => {
     report_all(officer, [(ids.hemi, "no_answer"), (ids.tai, "no_answer")])
-    expect undo(officer, ids.tai).json_at("cut_off") == "[]"
+    expect cut_off(undo(officer, ids.tai)) == []
     expect gaps(officer.get("/callouts/1"))
       == "Hemi:no_answer Sina:no_shared_language Tai:caller_cut_off Cove"
   })
@@ -99,12 +101,12 @@ test "the calls that someone spent on others stay spent" {
     report_all(officer, [(ids.hemi, "warned"), (ids.sina, "warned"), (ids.hemi, "stopped")])
     expect undo(officer, ids.hemi).status() == 200
     view = officer.get("/callouts/1")
-    expect view.text_at("contacts.2.state") == "waiting"
-      and view.int_at("contacts.2.caller.contact") == ids.ana
-    expect view.text_at("contacts.4.state") == "warned"
+    expect state_of(view, ids.hemi) == "waiting"
+      and contact_field(view, ids.hemi, "caller.contact") == "{ids.ana}"
+    expect state_of(view, ids.sina) == "warned"
 
     expect calls(report(officer, ids.ana, "no_answer")) == "Ben:Hemi Hemi:Rua"
-    expect report(officer, ids.sina, "stopped").json_at("cut_off") == "[6]"
+    expect cut_off(report(officer, ids.sina, "stopped")) == [ids.tai]
     expect gaps(officer.get("/callouts/1")) == "Ana:no_answer Tai:no_free_call"
   })
 }
@@ -121,7 +123,7 @@ test "an undo that's refused changes nothing" {
     expect officer.post("/callouts/1/close", "").status() == 200
     for id in [ids.ana, ids.ben, 999] { expect refusal(undo(officer, id)) == "409 callout_closed" }
 
-    expect officer.get("/callouts/1").text_at("contacts.1.state") == "warned"
+    expect state_of(officer.get("/callouts/1"), ids.ben) == "warned"
     expect stored_callout(1).callout == saved
   })
 }
@@ -154,9 +156,12 @@ test "an undo that would leave people cut off puts every call back, even after a
     start([])
 
     reply = undo(officer, ids.hemi)
-    expect reply.json_at("reassigned")
-      == `[{"contact_id":1,"from":{"contact":3},"to":"center"},{"contact_id":2,"from":"nobody","to":{"contact":1}},{"contact_id":5,"from":"center","to":"nobody"}]`
-    expect reply.json_at("cut_off") == "[5]" and calls(reply) == "center:Ana Ana:Hemi"
+    expect moves(reply) == [
+      moved(ids.ana, from: ids.rua, to: center),
+      moved(ids.hemi, from: nobody, to: ids.ana),
+      moved(ids.luc, from: center, to: nobody),
+    ]
+    expect cut_off(reply) == [ids.luc] and calls(reply) == "center:Ana Ana:Hemi"
     expect officer.get("/callouts/1").body == fresh
   })
 }
@@ -164,8 +169,8 @@ test "an undo that would leave people cut off puts every call back, even after a
 test "calls aren't put back once someone else has been reported" {
   with_luc_on_the_gap_list((officer, ids) => {
     report_all(officer, [(ids.hemi, "warned"), (ids.luc, "warned")])
-    expect undo(officer, ids.hemi).json_at("cut_off") == "[1,2,3,4]"
-    expect officer.get("/callouts/1").text_at("contacts.4.state") == "warned"
+    expect cut_off(undo(officer, ids.hemi)) == [ids.ana, ids.hemi, ids.rua, ids.tai]
+    expect state_of(officer.get("/callouts/1"), ids.luc) == "warned"
     expect stored_callout(1).callout.spent_by(:center) == 1
   })
 }
@@ -220,8 +225,7 @@ test "an undo that races a close or a new token is either refused, or saved befo
       ),
     )
 
-    expect reply.status()
-      == if view.text_at("contacts.0.state") == "waiting" { 200 } else { refused }
+    expect reply.status() == if state_of(view, ids.ana) == "waiting" { 200 } else { refused }
     expect admin().get("/callouts/1").body == view.body
   })
 }

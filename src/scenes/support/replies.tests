@@ -2,6 +2,7 @@
 
 import json
 import server/scenarios { Reply }
+import /src/samples { center, nobody }
 import ./requests { admin }
 
 pub fn refusal(reply: Reply) -> Text { "{reply.status()} {reply.text_at("code")}" }
@@ -47,6 +48,59 @@ pub fn gaps(reply: Reply) -> Text {
   entries = contacts.items().map(gap => "{gap.at("name").text()}:{gap.at("reason").text()}")
     + villages.items().map(gap => copy gap.at("name").text())
   entries.join(" ")
+}
+
+// One field of a contact in a call-out's view, as JSON.
+pub fn contact_field(view: Reply, id: Int, field: Str) -> Text {
+  view.json_at("{place_in(view, "contacts", id)}.{field}")
+}
+
+pub fn state_of(view: Reply, id: Int) -> Text {
+  view.text_at("{place_in(view, "contacts", id)}.state")
+}
+
+pub fn rounds_left_in(view: Reply, village_id: Int) -> Int {
+  view.int_at("{place_in(view, "villages", village_id)}.rounds_left")
+}
+
+fn place_in(reply: Reply, list: Str, id: Int) -> Text {
+  for at in 0..reply.int_at("{list}.size") {
+    if reply.int_at("{list}.{at}.id") == id { return "{list}.{at}" }
+  }
+
+  panic("the list doesn't have that id")
+}
+
+// ## What a change, a report or an undo did
+
+pub fn cut_off(reply: Reply) -> List<Int> {
+  List.filled_by(reply.int_at("cut_off.size"), at => reply.int_at("cut_off.{at}"))
+}
+
+// A caller is a contact's id, or else samples.center or samples.nobody.
+pub data Move { contact_id: Int, from: Int, to: Int }
+
+pub fn moved(contact_id: Int, from: Int, to: Int) -> Move { Move { contact_id, from, to } }
+
+pub fn moves(reply: Reply) -> List<Move> {
+  List.filled_by(reply.int_at("reassigned.size"), at => Move {
+    contact_id: reply.int_at("reassigned.{at}.contact_id"),
+    from: caller_at(reply, "reassigned.{at}.from"),
+    to: caller_at(reply, "reassigned.{at}.to"),
+  })
+}
+
+// A list of callers, such as `revised_sheets`.
+pub fn callers(reply: Reply, list: Str) -> List<Int> {
+  List.filled_by(reply.int_at("{list}.size"), at => caller_at(reply, "{list}.{at}"))
+}
+
+fn caller_at(reply: Reply, path: Str) -> Int {
+  match reply.json_at(path) {
+    `"center"` => center
+    `"nobody"` => nobody
+    else => reply.int_at("{path}.contact")
+  }
 }
 
 pub const no_changes: Str = `{"reassigned":[],"cut_off":[],"sheets":[]}`
