@@ -7,7 +7,7 @@ import /src/main { admin_token, with_server }
 import ./support/choices { Seed, one_of }
 import ./support/coasts { west, with_coast }
 import ./support/requests {
-  add_admin, add_duty_officer, admin, admin_json, coordinator_json, held_open, with_token,
+  add_admin, add_duty_officer, admin, admin_json, coordinator_json, held_open, new_id, with_token,
 }
 
 with main
@@ -19,6 +19,18 @@ test "only an admin hands out tokens, and a new token ends the last one" {
     expect officer.post("/accounts/2/token", "").status() == 403
     expect admin().post("/accounts/2/token", "").status() == 201
     expect officer.post("/accounts/2/token", "").status() == 401
+  })
+}
+
+test "a repeated request for a token makes a new one and ends the first, whatever its key" {
+  with_server(() => {
+    id = new_id(admin().post("/accounts", `{"name":"olga","role":"duty_officer"}`))
+    client = admin().with_header("idempotency-key", "k")
+    replies = List.filled_by(2, _ => client.post("/accounts/{id}/token", ""))
+    expect replies.map(reply => reply.status()) == [201, 201]
+
+    holders = replies.map(reply => with_token("olga", reply.text_at("token")))
+    expect holders.map(holder => holder.get("/gaps").status()) == [401, 200]
   })
 }
 

@@ -8,11 +8,11 @@ import ./support/coasts {
   add_contact, bay, contact_json, cove, east, point, post_contact, village_json, west, with_coast,
   with_four_contacts, with_two_anas,
 }
-import ./support/replies { cut_off, links, moves }
+import ./support/replies { calls, column, cut_off, links, moves, refusal }
 import ./support/requests {
   add_coordinator, admin, assign, field, merge, new_id, set_center, set_phones,
 }
-import ./support/rows { write_rows }
+import ./support/rows { stored, write_rows }
 
 with main
 
@@ -41,6 +41,20 @@ test "a change to the center mends the tree" {
     expect set_center("en sm", 2).status() == 200 and links() == "Ana<center, Cai<center"
     expect cut_off(set_center("sm", 2)) == [ana] and links() == "Ana<nobody, Cai<center"
     expect admin().get("/center").body == `{"languages":["sm"],"call_limit":2}`
+  })
+}
+
+test "two languages match only if their tags are the same" {
+  with_coast("pt", 2, cove_in: west, () => {
+    ana = add_contact("Ana", "pt-br", 1)
+    listed = admin().get("/gaps")
+    expect column(listed, "contacts", "id") == "{ana}"
+    expect column(listed, "contacts", "reason") == `"no_shared_language"`
+
+    _ = add_contact("Ben", "pt pt-br", 1)
+    sheets = admin().get("/call-sheets")
+    expect calls(sheets) == "Ben:Ana center:Ben"
+    expect column(sheets, "sheets", "calls.0.languages") == `["pt-br"] ["pt"]`
   })
 }
 
@@ -135,6 +149,20 @@ test "a caller can be chosen by hand, but only one who fits" {
     eru = add_contact("Eru", "en", 1, cove)
     expect assign(nia, ids.cai, eru).status() == 403 and assign(nia, eru, ids.cai).status() == 403
     expect links() == "Ana<center, Ben<Ana, Cai<Ben, Dee<Ben, Eru<Ana"
+  })
+}
+
+test "a caller who is chosen by hand can't be cut off, and can't be nobody" {
+  with_coast("en", 1, cove_in: west, () => {
+    ana = add_contact("Ana", "en", 0)
+    luc = add_contact("Luc", "fr", 1)
+    zoe = add_contact("Zoe", "fr", 0)
+    expect links() == "Ana<center, Luc<nobody, Zoe<nobody"
+
+    before = stored()
+    expect refusal(assign(admin(), zoe, luc)) == "409 no_chain"
+    expect refusal(admin().put("/contacts/{ana}/caller", `{"caller":"nobody"}`)) == "409 no_chain"
+    expect stored() == before
   })
 }
 

@@ -31,6 +31,29 @@ test "a border through ten calls delays nobody by more than two rounds" {
   })
 }
 
+// Rua's local caller frees Hemi's call, which makes room for Luc.
+test "a move that closes a gap may delay someone by more than two rounds" {
+  with_coast("en fr mi", 3, cove_in: west, () => {
+    tom = add_contact("Tom", "en", 0)
+    _ = add_contact("Ana", "en", 1)
+    sina = add_contact("Sina", "mi", 1, cove)
+    _ = add_contact("Ben", "en", 1)
+    hemi = add_contact("Hemi", "en mi", 1)
+    rua = add_contact("Rua", "mi", 0, point)
+    luc = add_contact("Luc", "fr", 0)
+    expect links() == "Tom<center, Ana<center, Sina<center, Ben<Ana, Hemi<Ben, Rua<Hemi, Luc<nobody"
+    expect admin().get("/contacts/{tom}").int_at("round") == 1
+
+    reply = admin().post("/villages/{point}/transfer", field("district_id", west))
+    expect moves(reply) == [
+      moved(tom, from: center, to: hemi),
+      moved(rua, from: hemi, to: sina),
+      moved(luc, from: nobody, to: center),
+    ]
+    expect cut_off(reply) == [] and admin().get("/contacts/{tom}").int_at("round") == 4
+  })
+}
+
 // ## Ties between those who were reached and the gap list
 
 test "a call that a removal frees goes to someone who was reached, before the gap list" {

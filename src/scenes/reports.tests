@@ -7,12 +7,14 @@ import /src/main
 import /src/rerouting
 import /src/samples { nobody }
 import /src/tree { ContactId }
-import ./support/coasts { bay, cove, with_callout }
-import ./support/replies {
-  calls, column, contact_field, cut_off, gaps, moved, moves, no_changes, refusal, rounds_left_in,
-  state_of,
+import ./support/coasts {
+  add_contact, bay, cove, point, start_drill, west, with_callout, with_coast,
 }
-import ./support/requests { admin, report }
+import ./support/replies {
+  calls, column, contact_field, cut_off, gaps, links, moved, moves, no_changes, refusal,
+  rounds_left_in, state_of,
+}
+import ./support/requests { admin, report, report_all }
 import ./support/rows { stored_callout }
 
 with main
@@ -100,6 +102,21 @@ test "a caller who has spent all their calls is given no more" {
     view = officer.get("/callouts/1")
     expect calls(view) == "center:Ben Ben:Hemi" and gaps(view) == "Tai:no_free_call"
     expect contact_field(view, ids.hemi, "call_limit") == "2"
+  })
+}
+
+test "a call is spent though its caller is still waiting, even if that costs someone their warning" {
+  with_coast("en", 2, cove_in: west, () => {
+    _ = add_contact("Ana", "en mi", 1)
+    ben = add_contact("Ben", "en mi", 1)
+    hemi = add_contact("Hemi", "mi", 0)
+    rua = add_contact("Rua", "mi", 0, point)
+    expect links() == "Ana<center, Ben<center, Hemi<Ana, Rua<Ben"
+
+    officer = start_drill()
+    report_all(officer, [(hemi, "warned")])
+    expect cut_off(report(officer, ben, "no_answer")) == [rua]
+    expect gaps(officer.get("/callouts/1")) == "Ben:no_answer Rua:no_free_call Point Cove"
   })
 }
 

@@ -5,10 +5,12 @@ import server/access_test { Customer }
 import server/scenarios { anonymous }
 import server/test_db
 import /src/main { with_server }
+import /src/samples { center }
 import ./support/coasts {
   add_contact, add_district, add_village, contact_json, cove, east, village_json, west, with_coast,
   with_four_contacts,
 }
+import ./support/replies { links, moved, moves }
 import ./support/requests {
   add_admin, add_coordinator, add_duty_officer, admin, admin_json, assign, field, held_open, merge,
   report, set_center, undo, with_token,
@@ -28,6 +30,20 @@ test "a coordinator adds only to their own district, and a duty officer only rea
     expect officer.post("/contacts", contact_json("Ben", "en", 1)).status() == 403
     expect officer.get("/contacts").int_at("items.size") == 1
     expect anonymous().get("/contacts").status() == 401
+  })
+}
+
+test "a coordinator can't choose an outsider's caller, but the repair of their edit can" {
+  with_coast("en", 1, cove_in: west, () => {
+    ana = add_contact("Ana", "en", 1)
+    sina = add_contact("Sina", "en", 1, cove)
+    _ = add_contact("Ben", "en", 0)
+    expect links() == "Ana<center, Sina<Ana, Ben<Sina"
+
+    nia = add_coordinator("nia", east)
+    expect nia.put("/contacts/{sina}/caller", `{"caller":"center"}`).status() == 403
+    reply = nia.delete("/contacts/{ana}")
+    expect reply.status() == 200 and moves(reply) == [moved(sina, from: ana, to: center)]
   })
 }
 

@@ -7,13 +7,13 @@ import /src/main { with_older_database }
 import /src/samples { center, nobody }
 import /src/sheets
 import /src/tree { Caller, ContactId }
-import ./support/coasts { add_contact, cove, east, start_drill, with_callout, with_coast }
+import ./support/coasts { add_contact, cove, east, start_drill, west, with_callout, with_coast }
 import ./support/replies {
   calls, column, contact_field, cut_off, gaps, links, moved, moves, no_changes, refusal,
   rounds_left_in, state_of,
 }
 import ./support/requests { add_coordinator, admin, report, report_all, undo }
-import ./support/rows { stored_callout }
+import ./support/rows { stored_callout, write_rows }
 
 with main
 
@@ -246,6 +246,35 @@ test "an undo and its repair are saved together or not at all, and a retry undoe
 
     report_all(officer, [(ids.hemi, "stopped")])
     expect undo(client, ids.hemi).body == retry.body and stored_callout(1) == mistaken
+  })
+}
+
+// Adding so many through the API would take minutes.
+fn add_thousand_callees(caller: Int) {
+  write_rows("""
+    insert into contact (name, phones, village_id, languages, call_limit, caller_id)
+    select 'Someone', phones, village_id, languages, 0, id
+    from contact, generate_series(1, 1000) where id = {caller}
+    """)
+}
+
+test "an undo whose reply is over 1 MiB is made once, and a retry is told that it's done" {
+  set_time_limit(5m)
+  languages = List.filled_by(30, at => "{at}".pad_start(35, 'x')).join(" ")
+  with_coast(languages, 1, cove_in: west, () => {
+    ana = add_contact("Ana", languages, 1000)
+    add_thousand_callees(ana)
+    (officer, first) = (start_drill(), ana + 1)
+    report_all(officer, [(first, "no_answer")])
+
+    client = officer.with_header("idempotency-key", "k")
+    reply = undo(client, first)
+    sheet = reply.json_at("sheets.0")
+    expect reply.status() == 200 and reply.text_at("sheets.0.name") == "Ana"
+    expect reply.int_at("sheets.0.calls.size") == 1000 and sheet.size > 1 << 20
+
+    expect refusal(undo(client, first)) == "409 already_done"
+    expect officer.get("/callouts/1").json_at("sheets.1") == sheet
   })
 }
 
