@@ -5,10 +5,10 @@ import json { Json }
 import server/row_ids
 import ./callout { CallOut, State }
 import ./callout_rules
-import ./changes { Reassignment }
 import ./coverage { Gap }
 import ./sheets { Sheet }
 import ./tree { Caller, ContactId, Details, DistrictId, Name, Phones, VillageId }
+import ./differences { Reassignment }
 
 pub data ContactView {
   id: ContactId,
@@ -127,9 +127,9 @@ pub fn Outcome.new(before: CallOut, after: CallOut) -> Outcome {
     }
   }
 
-  reassigned = changes.reassignments(before.tree, after.tree)
+  reassigned = differences.reassignments(before.tree, after.tree)
     .filter(each => after.state_of(each.contact_id) is :waiting)
-  cut_off = changes.newly_cut_off(before.tree, after.tree, before.warned(), after.warned())
+  cut_off = differences.newly_cut_off(before.tree, after.tree, before.warned(), after.warned())
     .filter(id => after.state_of(id) is :waiting)
   gainers = Set.of(reassigned.map(each => each.to))
   Outcome {

@@ -81,7 +81,10 @@ pub fn apply(edit tree: Tree, reach: Reach, change: Edit) {
   claim if may_ask and edit_rules.is_valid(old tree, change) { succeeds }
   claim if succeeds and rules.knows_villages(old tree) { may_ask }
 
-  if reach is :district(own) and not is_local(tree, own, change) { fail Refusal.out_of_reach }
+  if reach is :district(own) and not is_within_reach(tree, own, change) {
+    fail Refusal.out_of_reach
+  }
+
   match change {
     :set_center(center) => tree.center = Center {
       ..center,
@@ -344,7 +347,7 @@ fn check_has_contact(tree: Tree, village_id: VillageId) {
 
 // Whether the coordinator of `own` may ask for this. An id that names nothing passes here, so that
 // it's refused as unknown.
-fn is_local(tree: Tree, own: DistrictId, change: Edit) -> Bool {
+fn is_within_reach(tree: Tree, own: DistrictId, change: Edit) -> Bool {
   match change {
     :set_center(_) | :add_district(_, _) | :merge_districts(_, _) => false
     :add_village(_, village) => village.district_id == own

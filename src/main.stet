@@ -17,8 +17,8 @@ import ./changes
 import ./database
 import ./pace { longest_repair }
 import ./queue { Queue }
-import ./reports
 import ./store
+import ./tree_reads
 
 // A route that saved the tree in another way would escape all that's proved about an edit.
 claim never uses store.save except [changes.make]
@@ -27,7 +27,7 @@ fn add_routes(edit router: http.Router<Login>) {
   accounts.add_routes(edit router)
   router.with(http.Options { cpu: longest_repair }, group => {
     changes.add_routes(edit group)
-    reports.add_routes(edit group)
+    tree_reads.add_routes(edit group)
     callout_routes.add_routes(edit group)
   })
 

@@ -379,7 +379,8 @@ fn Change.may_place(self, id: ContactId) -> Bool {
   @asked is :assign_caller(placed, _) | :merge_contacts(_, placed) and placed == id
 }
 
-fn is_local(tree: Tree, id: ContactId, caller: Caller) -> Bool {
+// The caller is in this contact's district, or is the center.
+fn is_local_caller(tree: Tree, id: ContactId, caller: Caller) -> Bool {
   caller is :center
     or (caller is :contact(above)
       and tree.contacts.get(above) is some(other)
@@ -390,9 +391,9 @@ fn is_local(tree: Tree, id: ContactId, caller: Caller) -> Bool {
 // one.
 fn Change.was_brought_home(self, id: ContactId) -> Bool {
   last = @before.contacts[id].caller
-  is_local(@before, id, last)
-    and not is_local(@after, id, last)
-    and is_local(@after, id, @after.contacts[id].caller)
+  is_local_caller(@before, id, last)
+    and not is_local_caller(@after, id, last)
+    and is_local_caller(@after, id, @after.contacts[id].caller)
 }
 
 // Those whose chain still worked, and who have a new caller that the edit doesn't explain.
@@ -515,9 +516,14 @@ fn Change.expect_no_timely_local_caller(self) {
   for id, round in rounds {
     last = @before.contacts[id].caller
     if @after.contacts[id].caller != last { continue }
-    if not is_local(@before, id, last) or last is :center or is_local(@after, id, last) { continue }
+    if not is_local_caller(@before, id, last)
+        or last is :center
+        or is_local_caller(@after, id, last) {
+      continue
+    }
+
     for caller in [Caller.center] + rounds.keys().map(other => Caller.contact(other)) {
-      if not is_local(@after, id, caller) { continue }
+      if not is_local_caller(@after, id, caller) { continue }
       var tried = copy @after
       tried.contacts[id].caller = caller
       expect not (rules.is_sound(tried)

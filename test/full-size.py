@@ -8,7 +8,7 @@ HALF = SIZE // 2
 
 
 def check(gap_count=None):
-    """Runs the tree from its call sheets, as the callers would, and compares the reports."""
+    """Runs the tree from its call sheets, as the callers would, and compares the rounds and gaps."""
     contacts = {each["id"]: each for each in call("GET", "/contacts")["items"]}
     center = call("GET", "/center")
     sheets = collections.defaultdict(list)
