@@ -3,6 +3,7 @@
 // searches after each of many moves.
 
 import random
+import ./drawn_trees { draw_languages }
 import ./samples { ids, nobody, person, tree_of }
 
 fn Draft.is_in_branch(self, node: Node, top: Node) -> Bool {
@@ -34,8 +35,12 @@ fn Draft.expect_plain_answers(self, node: Node) {
 
 test "a draft's shortcuts agree with plain searches, whoever has moved" (seed: u8) {
   var rng = random.new(u64(seed))
-  tongues = ["en", "mi", "sm", "en mi", "mi sm mi"]
-  contacts = List.filled_by(12, _ => person(tongues[rng.below(tongues.size)], rng.below(3), nobody))
+  contacts = List.filled_by(12, _ => {
+    // A record that was saved long ago may list a language twice.
+    languages = draw_languages(edit rng)
+    person(if rng.chance(0.2) { "{languages} mi mi" } else { copy languages }, rng.below(3), nobody)
+  })
+
   tree = tree_of("en", 2, contacts)
   warned = ids(List.filled_by(rng.below(4), _ => rng.between(1, contacts.size)))
   var plan = Draft(tree, tree, were_warned: warned, warned: warned)

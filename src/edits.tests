@@ -1,3 +1,4 @@
+import ./drawn_trees { Drawn, Few }
 import ./repair
 import ./samples { callers, center, details, nobody, person, tree_of }
 
@@ -82,9 +83,6 @@ test "a full tree takes a replacement, but no more contacts" {
 
 // ## Generated histories
 
-type Few = Int where 0 <= it <= 3
-data Drawn { languages: Few, call_limit: Few, village: Few }
-
 // A u8 picks one of the contacts that there are.
 type Step =
   | set_center(Drawn)
@@ -95,10 +93,6 @@ type Step =
   | merge(u8, u8)
   | assign(u8, u8)
   | transfer(Few, Bool)
-
-fn Drawn.details(self) -> Details {
-  details(["en", "en mi", "mi sm", "sm"][@languages], @call_limit, @village + 1)
-}
 
 fn pick(tree: Tree, choice: u8) -> ContactId {
   tree.contacts.key_at(Int(choice) % tree.contacts.size)

@@ -1,5 +1,6 @@
 import random
 import ./coverage
+import ./drawn_trees { Drawn, Tongues, World, draw_coast, draw_languages, draw_strained_tree }
 import ./edits { Corrections, Edit }
 import ./rules
 import ./samples { callers, center, details, ids, nobody, person, tree_of }
@@ -180,31 +181,6 @@ test "room is made by moving a call from one warned caller to another" {
 }
 
 // ## Generated trees
-// They may break any rule that an edit can: a caller may be missing, overloaded or not understood.
-
-table Tongues | words: Str {
-  en          | "en"
-  mi          | "mi"
-  sm          | "sm"
-  en_mi       | "en mi"
-  mi_sm       | "mi sm"
-  en_sm       | "en sm"
-}
-
-type Few = Int where 0 <= it <= 3
-data Drawn { tongues: Tongues, call_limit: Few, village: Few, caller: u8 }
-type SeveralDrawn = List<Drawn> where it.size <= 9
-data World { tongues: Tongues, call_limit: Few, contacts: SeveralDrawn }
-
-fn World.tree(self) -> Tree {
-  var contacts = List<tree.Contact>()
-  for at, drawn in @contacts {
-    called_by = Int(drawn.caller) % (at + 3) - 2  // A missing contact, nobody, the center or an id.
-    contacts.push(person(drawn.tongues.words, drawn.call_limit, called_by, drawn.village + 1))
-  }
-
-  tree_of(@tongues.words, @call_limit, contacts)
-}
 
 test "a mended tree is sound, and mending it again changes nothing" (world: World) {
   tree = mend(world.tree(), world.tree())
@@ -284,9 +260,9 @@ test "nobody stays cut off whom two changes could reach" (world: World) {
 }
 
 test "with one language, as many are reached as there are calls" (world: World) {
-  contacts = world.contacts.map(drawn => Drawn { ..drawn, tongues: :en })
+  contacts = world.contacts.map(((drawn, caller)) => (Drawn { ..drawn, tongues: :en }, caller))
   tree = World { ..world, tongues: :en, contacts }.tree()
-  calls = world.call_limit + contacts.sum(drawn => drawn.call_limit)
+  calls = world.call_limit + contacts.sum(((drawn, _)) => drawn.call_limit)
   most = if world.call_limit == 0 { 0 } else { min(calls, contacts.size) }
   expect mend(tree, tree).rounds().size == most
 }
@@ -465,7 +441,7 @@ test "the same holds through a long history of edits" (seed: u8) {
   var rng = random.new(u64(seed)), tree = tree_of("en mi", 2, [])
   for at in 1..=80 {
     village_id = tree.villages.key_at(rng.below(tree.villages.size))
-    new = details(Tongues.all[rng.below(6)].words, rng.below(4), Int(village_id))
+    new = details(draw_languages(edit rng), rng.below(4), Int(village_id))
     asked = if rng.chance(0.5) {
       Edit.add_contact(ContactId(at), new)
     } else {
@@ -479,22 +455,6 @@ test "the same holds through a long history of edits" (seed: u8) {
 }
 
 // ## Borders
-
-// Each village's contacts are added together, so a caller often has several in one village.
-fn draw_coast(edit rng: random.Rng) -> Tree {
-  var tree = tree_of("en mi", rng.between(1, 3), [])
-  tongues = Tongues.all[..rng.between(1, 6)]
-  for _ in 0..rng.between(3, 8) {
-    village = rng.between(1, 4)
-    for _ in 0..rng.between(1, 6) {
-      tree.contacts[ContactId(tree.contacts.size + 1)] =
-        person(tongues[rng.below(tongues.size)].words, rng.below(6), nobody, village)
-      tree = mend(tree, tree)
-    }
-  }
-
-  tree
-}
 
 // Every edit that can put a border between two people, and does nothing else.
 fn border_edits_of(tree: Tree) -> List<Edit> {
@@ -547,23 +507,6 @@ test "a new border delays nobody by more than two rounds, and local callers are 
 }
 
 // ## Scarce calls
-
-// A mended tree of a dozen contacts. Unlike a World's, it often has whole branches on the gap list.
-fn draw_strained_tree(edit rng: random.Rng, has_villages: Bool = false) -> Tree {
-  var tree = tree_of(Tongues.all[rng.below(6)].words, rng.between(1, 2), [])
-  for at in 1..=12 {
-    id = ContactId(at)
-    village = if has_villages and rng.chance(0.4) { rng.between(2, 4) } else { 1 }
-    tree.contacts[id] = person(Tongues.all[rng.below(6)].words, rng.below(3), nobody, village)
-    for _ in 0..4 {
-      tree.contacts[id].caller = samples.caller(rng.below(at))
-      if rules.is_sound(tree) { break }
-      tree.contacts[id].caller = :nobody
-    }
-  }
-
-  mend(tree, tree)
-}
 
 test "a merge cuts nobody off if the survivor can call those who were reached" (seed: u8) {
   var rng = random.new(u64(seed))

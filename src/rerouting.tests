@@ -1,5 +1,6 @@
-import random { Rng }
+import random
 import ./callout_views
+import ./drawn_trees { draw_small_tree }
 import ./edits
 import ./rules
 import ./samples { callers, center, nobody, person, tree_of }
@@ -135,17 +136,6 @@ test "someone goes back to a caller who is cut off, unless another can reach the
 
 // ## Generated call-outs
 
-// A mended tree in two districts, with few calls to spare, and often some gaps.
-fn draw_tree(edit rng: Rng) -> Tree {
-  tongues = ["en", "mi", "sm", "en mi", "mi sm", "en sm"]
-  contacts = List.filled_by(rng.between(1, 10), at => {
-    person(tongues[rng.below(6)], rng.below(4), rng.below(at + 1), village: rng.between(1, 4))
-  })
-
-  tree = tree_of(tongues[rng.below(6)], rng.below(4), contacts)
-  repair.mend(tree, tree)
-}
-
 // A village's last contact can't be removed, so they're just left out.
 fn without(tree: Tree, leaver: ContactId) -> Tree {
   var edited = copy tree
@@ -159,7 +149,7 @@ fn without(tree: Tree, leaver: ContactId) -> Tree {
 test "a first report of no answer is mended just as a removal is" (seed: u8) {
   var rng = random.new(u64(seed))
   for _ in 0..10 {
-    tree = draw_tree(edit rng)
+    tree = draw_small_tree(edit rng)
     for silent, _ in tree.contacts {
       after = after_report(CallOut { tree }, silent, :no_answer)
       for id, contact in repair.mend(tree, without(tree, silent)).contacts {
@@ -326,7 +316,7 @@ fn Model.expect_undo(self, ordinary: CallOut, earlier: Model?, undone: CallOut) 
 // Each step gives someone one of these states, where `waiting` is an undo.
 fn expect_history_keeps_rules(seed: u8, states: [State], steps_each: Int) {
   var rng = random.new(u64(seed))
-  tree = draw_tree(edit rng)
+  tree = draw_small_tree(edit rng)
   var callout = CallOut { tree }
   var model = Model { tree, states: Map.of(tree.contacts.keys(), id => (id, State.waiting)) }
   var mistake: (ContactId, Model)? = none
@@ -393,7 +383,7 @@ test "so do reports and undos" (seed: u8) {
 
 // The call-out is part of the way through a warning, and the mistake may be several reports.
 test "a mistake that's taken back at once leaves everyone reached who was before it" (seed: u8) {
-  var rng = random.new(u64(seed)), callout = CallOut { tree: draw_tree(edit rng) }
+  var rng = random.new(u64(seed)), callout = CallOut { tree: draw_small_tree(edit rng) }
   reports: List<Report> = [:no_answer, :warned, :stopped]
   for _ in 0..4 {
     were_reached = callout.tree.rounds(callout.warned()).keys()
