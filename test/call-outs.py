@@ -3,6 +3,7 @@
 
 import collections, concurrent.futures, random, statistics, time
 from support.server import SIZE, call, running, seed, set_center
+from support.trees import seed_longest_records, seed_short_of_calls
 
 
 def holder_of(caller):
@@ -72,13 +73,8 @@ def seconds(action):
     return time.monotonic() - began
 
 
-def longest_records():
-    def contact(id):  # Only the last language is common to all. Contact 1 makes 1,000 calls.
-        languages = [f"{id % 97}-{n}".rjust(35, "x") for n in range(29)] + ["en"]
-        return languages, 1000 if id == 1 else 3, 1 if 1 < id <= 1001 else None
-
-    phones = "{" + ",".join(f"+{n:020}" for n in range(10)) + "}"
-    seed("The longest records", contact, lambda id: "🌊" * 100, phones)
+def reports_on_the_longest_records():
+    seed_longest_records(calls_by_first=1000)
     CallOut().check()  # Everyone is on the gap list.
     set_center(["en"], 5)
     changes = [seconds(lambda: call("PATCH", f"/contacts/{id}", {"call_limit": 0})) for id in range(10, 17)]
@@ -95,17 +91,9 @@ def longest_records():
     callout.check()
 
 
-def short_of_calls():
+def reports_while_calls_are_short():
     rng = random.Random(1)
-    tags = [f"l{n}" for n in range(200)]
-    weights = [1 / (n + 1) for n in range(200)]
-
-    def contact(id):
-        if id == 1:
-            return tags[:30], 1000, None
-        return sorted(set(rng.choices(tags, weights, k=rng.randint(1, 5)))), rng.choice([0, 0, 0, 0, 1, 3]), None
-
-    seed("Short of calls, with 200 languages", contact)
+    seed_short_of_calls(rng)
     set_center(["l0", "l1"], 5)
     callout = CallOut()
     callout.report(1, "no_answer")
@@ -165,7 +153,7 @@ def thousands_of_ties():
 
 
 with running():
+    reports_on_the_longest_records()
+    reports_while_calls_are_short()
+    thousands_of_ties()
     one_long_chain()
-    short_of_calls()
-    longest_records()
-    thousands_of_ties()  # It fills villages that `seed` can't empty.

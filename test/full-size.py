@@ -3,6 +3,7 @@
 
 import collections, concurrent.futures, json, random, urllib.error
 from support.server import SIZE, call, running, seed, set_center
+from support.trees import seed_longest_records, seed_short_of_calls
 
 HALF = SIZE // 2
 
@@ -33,12 +34,8 @@ def check(gap_count=None):
     assert all(each["rounds"] == villages.get(each["id"]) for each in call("GET", "/villages")["items"])
 
 
-def longest_records():
-    def languages(id):  # Only the last is common to all.
-        return [f"{id % 97}-{n}".rjust(35, "x") for n in range(29)] + ["en"]
-
-    phones = "{" + ",".join(f"+{n:020}" for n in range(10)) + "}"
-    seed("The longest records", lambda id: (languages(id), 3, None), lambda id: "🌊" * 100, phones)
+def edits_of_the_longest_records():
+    seed_longest_records()
     assert len(set_center(["en"], 5)["reassigned"]) == SIZE
     assert len(call("DELETE", "/contacts/1")["reassigned"]) == 3
     call("POST", "/contacts/3/merge", {"into": 100})
@@ -111,21 +108,8 @@ def entered_from_below():
     check(gap_count=0)
 
 
-def short_of_calls(rng, language_count, most_spoken, limits):
-    """Stores contacts of whom a few share each rare language. The first can make 1,000 calls."""
-    tags = [f"l{n}" for n in range(language_count)]
-    weights = [1 / (n + 1) for n in range(language_count)]
-
-    def contact(id):
-        if id == 1:
-            return tags[:30], 1000, None
-        return sorted(set(rng.choices(tags, weights, k=rng.randint(1, most_spoken)))), rng.choice(limits), None
-
-    seed(f"Short of calls, with {language_count} languages and limits from {limits}", contact)
-
-
 def busiest_caller_leaves():
-    short_of_calls(random.Random(1), 200, 5, [0, 0, 0, 0, 1, 3])
+    seed_short_of_calls(random.Random(1))
     set_center(["l0", "l1"], 5)
     call("DELETE", "/contacts/1")
     check()
@@ -148,7 +132,7 @@ def drawn_shortages():
     """Each edit cuts off hundreds of branches at once, and has to be mended within the time limit."""
     rng = random.Random(2)
     for language_count, most_spoken in [(2000, 30), (400, 6), (30, 3)]:
-        short_of_calls(rng, language_count, most_spoken, [0, 0, 0, 0, 0, rng.randint(1, 2), 3])
+        seed_short_of_calls(rng, language_count, most_spoken, [0, 0, 0, 0, 0, rng.randint(1, 2), 3])
         set_center(["l0", "l1"], 300)
         set_center(["l0", "l1"], rng.randint(1, 10))
         call("PATCH", "/contacts/1", {"languages": [f"l{rng.randint(0, 9)}"]})
@@ -157,11 +141,11 @@ def drawn_shortages():
 
 
 with running():
+    edits_of_the_longest_records()
+    most_languages()
     one_long_chain()
     room_for_many()
     stuck_behind_a_chain()
     entered_from_below()
-    drawn_shortages()
     busiest_caller_leaves()
-    most_languages()
-    longest_records()  # It leaves everyone in village 3, which `seed` can't empty.
+    drawn_shortages()

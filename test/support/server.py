@@ -29,13 +29,27 @@ def wait_until_up():
     raise SystemExit("the server didn't start")
 
 
+def merge_away_all_but(villages):
+    """The database lets a village lose its last contact only if it's merged away. This returns the SQL for that, so
+    that a new tree can have its contacts in just these villages."""
+    survivor, kept = min(villages), ",".join(map(str, villages))
+    return [
+        "begin;",
+        f"insert into village select {survivor}, 'Survivor', id from district limit 1 on conflict do nothing;",
+        f"update contact set village_id = {survivor} where village_id not in ({kept});",
+        f"delete from village where id not in ({kept});",
+        "commit;",
+    ]
+
+
 def seed(title, contact, name=lambda id: f"Name {id}", phones="{555}", village=lambda id: 1 + id % 2):
-    """Stores SIZE contacts whom the center doesn't call yet. Adding them one by one takes minutes.
+    """Replaces the tree with SIZE contacts whom the center doesn't call yet. Adding them one by one takes minutes.
 
     `contact` gives each id's languages, call limit and caller. They live in villages 1 and 2 by default."""
     print(title)
     ids = range(1, SIZE + 1)
-    sql = ["begin;", "delete from contact;", "delete from village;", "delete from district;"]
+    sql = merge_away_all_but({village(id) for id in ids})
+    sql += ["begin;", "delete from contact;", "delete from village;", "delete from district;"]
     sql += ["update center set call_limit = 0;", "copy district from stdin;"]
     sql += [f"{id}\t{name(id)}" for id in ids] + ["\\.", "copy village from stdin;"]
     sql += [f"{id}\t{name(id)}\t1" for id in ids] + ["\\.", "copy contact from stdin;"]
