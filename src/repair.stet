@@ -220,7 +220,7 @@ fn break_ties<E>(edit plan: Draft, start: Draft, pause: fn() fails E) -> Bool {
     .filter(node => rivals_sizes.has(sizes[node]) and can_take_back(plan, start, node))
     .map(node => {
       served = plan.branch(node)
-      (tally.worth_of(plan, served, served), node)
+      (tally.worth_of_keeping(plan, served), node)
     })
     .sorted()
     .group_by(((held, _)) => held.people)
@@ -261,7 +261,8 @@ fn find_outweighed(
     if not can_take_back(plan, start, holder) { continue }
 
     served = plan.branch(holder)
-    if tally.worth_of(plan, branch, served) > tally.worth_of(plan, served, served) { return holder }
+    offered = tally.worth_in_place_of(plan, branch, served)
+    if offered > tally.worth_of_keeping(plan, served) { return holder }
   }
 
   none
@@ -293,8 +294,8 @@ fn find_passed_over(plan: Draft, start: Draft) -> (Node, Node)? {
   claim if result is some((smaller, larger)) { can_hand_over(plan, start, smaller, larger) }
 
   sizes = plan.branch_sizes()
-  waiting = cut_off_by_urgency(plan, :by_size)
-  largest = sizes[try waiting.first()]
+  cut_off = cut_off_by_urgency(plan, :by_size)
+  largest = sizes[try cut_off.first()]
   served = plan.everyone()
     .filter(
       node => sizes[node] < largest
@@ -305,7 +306,7 @@ fn find_passed_over(plan: Draft, start: Draft) -> (Node, Node)? {
 
   prove every node in served { is_spare(plan, start, node) }
   firsts = firsts_by_callers_language(plan, served)
-  for larger in waiting {
+  for larger in cut_off {
     at = plan.people[larger].languages.filter_map(language => firsts.get(language)).min()
       else continue
     if sizes[served[at]] < sizes[larger] { return (served[at], larger) }
@@ -482,9 +483,9 @@ fn reconnect<E>(edit plan: Draft, order: Order, pause: fn() fails E) {
     // Each way of reaching someone keeps the rules by itself, so their order is free to change.
     invariant improves_on(plan, old plan)
 
-    waiting = cut_off_by_urgency(plan, order)
-    heads = waiting.filter(node => plan.people[node].caller is none)
-    followers = waiting.filter(node => plan.people[node].caller is not none)
+    cut_off = cut_off_by_urgency(plan, order)
+    heads = cut_off.filter(node => plan.people[node].caller is none)
+    followers = cut_off.filter(node => plan.people[node].caller is not none)
 
     var has_progress = false
     spec last = plan
@@ -510,7 +511,7 @@ fn reconnect<E>(edit plan: Draft, order: Order, pause: fn() fails E) {
     has_room = survey.who_has_room(plan, heads)
     hopeful = followers.filter(node => has_room.has(node))
     if try_each(edit plan, edit survey, hopeful, :make_room, pause) { continue }
-    if not try_each(edit plan, edit survey, waiting, :drop_a_call, pause) { return }
+    if not try_each(edit plan, edit survey, cut_off, :drop_a_call, pause) { return }
   }
 }
 
@@ -524,7 +525,7 @@ fn try_each<E>(
   way: Way,
   pause: fn() fails E,
 ) -> Bool {
-  proved require is_fit(plan) and every node in nodes { is_waiting(plan, node) }
+  proved require is_fit(plan) and every node in nodes { is_cut_off(plan, node) }
   claim if succeeds {
     if result { improves_on(plan, old plan) } else { is_unchanged(plan, old plan) }
   }
@@ -549,29 +550,29 @@ fn try_each<E>(
 
 fn cut_off_by_urgency(plan: Draft, order: Order) -> List<Node> {
   claim every node, person in plan.people { person.is_reached() or result.has(node) }
-  claim result.all_distinct(node => node) and every node in result { is_waiting(plan, node) }
+  claim result.all_distinct(node => node) and every node in result { is_cut_off(plan, node) }
 
   sizes = plan.branch_sizes()
-  var waiting = List<Node>()
+  var cut_off = List<Node>()
   for node, person in plan.people {
-    invariant waiting.all_distinct(done => done)
-      and every done in waiting { done < node and is_waiting(plan, done) }
+    invariant cut_off.all_distinct(done => done)
+      and every done in cut_off { done < node and is_cut_off(plan, done) }
 
-    if not person.is_reached() { waiting.push(node) }
+    if not person.is_reached() { cut_off.push(node) }
   }
 
-  waiting.sort_by(node => (-sizes[node], -plan.people[node].call_limit))
+  cut_off.sort_by(node => (-sizes[node], -plan.people[node].call_limit))
   if order is :by_need {
     villages = worth.new_villages(plan)
-    waiting.sort_by(node => (not plan.people[node].was_reached, -sizes[node], -villages[node]))
+    cut_off.sort_by(node => (not plan.people[node].was_reached, -sizes[node], -villages[node]))
   }
 
-  waiting
+  cut_off
 }
 
 // Gives someone who is cut off the best caller who has a free call, if there is one.
 fn give_free_call(edit plan: Draft, node: Node) -> Bool {
-  proved require is_fit(plan) and is_waiting(plan, node)
+  proved require is_fit(plan) and is_cut_off(plan, node)
   claim if result {
     improves_on(plan, old plan) and plan.people[node].is_reached()
   } else {
@@ -659,7 +660,7 @@ fn Survey.who_has_room(edit self, plan: Draft, heads: [Node]) -> Set<Node> {
 // Gives someone who is cut off the place of a reached contact. That contact moves to another free
 // call, which may be in the newcomer's own branch. Returns false if nobody can be moved.
 fn make_room(edit plan: Draft, edit survey: Survey, newcomer: Node) -> Bool {
-  proved require is_fit(plan) and is_waiting(plan, newcomer)
+  proved require is_fit(plan) and is_cut_off(plan, newcomer)
   claim if result { improves_on(plan, old plan) } else { identical(plan, old plan) }
 
   if not plan.is_understood(newcomer) { return false }
@@ -671,7 +672,7 @@ fn make_room(edit plan: Draft, edit survey: Survey, newcomer: Node) -> Bool {
 
 fn take_place(edit plan: Draft, mover: Node, newcomer: Node) {
   proved require is_fit(plan)
-    and is_waiting(plan, newcomer)
+    and is_cut_off(plan, newcomer)
     and has_place_for(plan, mover, newcomer)
   claim improves_on(plan, old plan)
 
@@ -716,7 +717,7 @@ fn best_mover(plan: Draft, node: Node, can_move: fn(Node) -> Bool) -> Node? {
 // The last resort, for a newcomer whose branch has no call to spare for the contact whose place
 // they'd take. The branch drops someone, who was cut off anyway.
 fn make_room_by_dropping_a_call(edit plan: Draft, edit survey: Survey, newcomer: Node) -> Bool {
-  proved require is_fit(plan) and is_waiting(plan, newcomer)
+  proved require is_fit(plan) and is_cut_off(plan, newcomer)
   claim if result { improves_on(plan, old plan) } else { identical(plan, old plan) }
 
   person = plan.people[newcomer]
@@ -734,13 +735,13 @@ fn make_room_by_dropping_a_call(edit plan: Draft, edit survey: Survey, newcomer:
 // so on down, which gives each a chance of a better place but takes a pass apiece. So in a long
 // chain it's the last one down that way whose caller could call `mover` instead.
 fn whom_to_drop(plan: Draft, top: Node, mover: Node) -> Node {
-  proved require plan.is_consistent() and is_waiting(plan, top)
-  claim is_waiting(plan, result)
+  proved require plan.is_consistent() and is_cut_off(plan, top)
+  claim is_cut_off(plan, result)
 
   first = least_busy_callee(plan, top) else panic("only someone with a callee drops one")
   var last = first, caller = first, length = 1
   while least_busy_callee(plan, caller) is some(callee) {
-    invariant is_waiting(plan, last) and is_waiting(plan, caller)
+    invariant is_cut_off(plan, last) and is_cut_off(plan, caller)
 
     if plan.people[caller].can_talk_to(plan.people[mover]) { last = callee }
     caller = callee
@@ -826,12 +827,12 @@ spec fn is_spare(plan: Draft, start: Draft, node: Node) -> Bool {
 }
 
 spec fn can_hand_over(plan: Draft, start: Draft, from: Node, to: Node) -> Bool {
-  has_place_for(plan, from, to) and is_waiting(plan, to) and is_spare(plan, start, from)
+  has_place_for(plan, from, to) and is_cut_off(plan, to) and is_spare(plan, start, from)
 }
 
 spec fn is_spare_branch(plan: Draft, start: Draft, top: Node, branch: [Node]) -> Bool {
   branch.has(top) and every member in branch {
-    is_waiting(start, member)
+    is_cut_off(start, member)
       and member < plan.people.size
       and every callee in plan.people[member].callees { branch.has(callee) }
   }
@@ -846,7 +847,7 @@ spec fn is_unchanged(plan: Draft, last: Draft) -> Bool {
   }
 }
 
-spec fn is_waiting(plan: Draft, node: Node) -> Bool {
+spec fn is_cut_off(plan: Draft, node: Node) -> Bool {
   node < plan.people.size and not plan.people[node].is_reached()
 }
 

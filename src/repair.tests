@@ -550,11 +550,11 @@ fn Change.expect_no_better_use_of_a_call(self) {
     (caller, branch) = (@after.contacts[served].caller, branch_of(@after, served))
     if caller == @before.contacts[served].caller { continue }
     if branch.any(id => @chain_still_works(id)) { continue }
-    for waiting, _ in @after.contacts {
-      if rounds.has(waiting) { continue }
+    for rival, _ in @after.contacts {
+      if rounds.has(rival) { continue }
       var tried = copy @after
       tried.contacts[served].caller = :nobody
-      tried.contacts[waiting].caller = caller
+      tried.contacts[rival].caller = caller
       expect not (rules.is_sound(tried) and @worth(tried) > @worth(@after))
     }
   }
@@ -649,13 +649,13 @@ test "it finds room in a branch that's cut off just where a walk of each branch 
     var plan = Draft(tree, tree)
     plan.set_caller(rng.between(1, 12), none)
     var survey = Survey(plan)
-    waiting = cut_off_by_urgency(plan, :by_size)
-    walked = waiting.filter(node => {
+    cut_off = cut_off_by_urgency(plan, :by_size)
+    walked = cut_off.filter(node => {
       plan.people[node].caller is not none
         and survey.has_room_for(plan, node, plan.free_languages_in_branch(node))
     })
 
-    heads = waiting.filter(node => plan.people[node].caller is none)
+    heads = cut_off.filter(node => plan.people[node].caller is none)
     expect survey.who_has_room(plan, heads) == Set.of(walked)
   }
 }

@@ -292,10 +292,10 @@ fn Model.expect_no_better_use_of_a_call(self, unmended: Model, were_reached: [Co
   for served in @reached() {
     caller = @tree.contacts[served].caller
     if caller == unmended.tree.contacts[served].caller { continue }
-    for waiting in @states.keys().filter(id => not @is_reached(id)) {
+    for rival in @states.keys().filter(id => not @is_reached(id)) {
       var tried = copy self
       tried.tree.contacts[served].caller = :nobody
-      tried.tree.contacts[waiting].caller = caller
+      tried.tree.contacts[rival].caller = caller
       expect not (tried.is_allowed()
         and unmended.reached().all(id => tried.is_reached(id))
         and tried.worth(were_reached) > @worth(were_reached))

@@ -12,6 +12,11 @@ pub data Worth {
 
 pub Worth is Ordered
 
+fn Worth.new(plan: Draft, nodes: [Node], villages: Int) -> Worth {
+  were_reached = nodes.count(node => plan.people[node].was_reached)
+  Worth { people: nodes.size, were_reached, villages }
+}
+
 // It reaches at least as many people, and is better by what comes after that.
 pub fn Worth.wins_tie_with(self, other: Worth) -> Bool {
   @people >= other.people and Worth { ..self, people: other.people } > other
@@ -24,38 +29,45 @@ pub fn Tally.new(plan: Draft) -> Tally {
   Tally { reached: count_by_village(plan, reached_in(plan)) }
 }
 
-// What it's worth to give a branch the call which now reaches those who are `served`. They may be
-// that branch.
-pub fn Tally.worth_of(self, plan: Draft, branch: [Node], served: [Node]) -> Worth {
+// What's gained if a branch that's cut off is reached as well.
+pub fn Tally.worth_of_adding(self, plan: Draft, branch: [Node]) -> Worth {
+  villages = count_by_village(plan, branch).count((village_id, _) => not @reached.has(village_id))
+  Worth(plan, branch, villages)
+}
+
+// What's lost if a branch that's reached is cut off.
+pub fn Tally.worth_of_keeping(self, plan: Draft, branch: [Node]) -> Worth {
+  villages =
+    count_by_village(plan, branch).count((village_id, people) => @reached.get(village_id) == people)
+  Worth(plan, branch, villages)
+}
+
+// What a branch that's cut off is worth if it's reached in place of those who are `served` now. It
+// gets credit for a village that only they reach.
+pub fn Tally.worth_in_place_of(self, plan: Draft, branch: [Node], served: [Node]) -> Worth {
   at_stake = count_by_village(plan, served)
-  Worth {
-    people: branch.size,
-    were_reached: branch.count(node => plan.people[node].was_reached),
-    villages: count_by_village(plan, branch)
-      .count((village_id, _) => @reached.get(village_id) == at_stake.get(village_id)),
-  }
+  villages = count_by_village(plan, branch)
+    .count((village_id, _) => @reached.get(village_id) == at_stake.get(village_id))
+  Worth(plan, branch, villages)
 }
 
 // A branch that's cut off can't do better with a call than those who have it, if they're worth this
 // much. It has to bring a new village to win on those, and may then also keep some of theirs.
 pub fn Tally.worth_to_beat(self, plan: Draft, branch: [Node]) -> Worth {
-  worth = @worth_of(plan, branch, [])
+  worth = @worth_of_adding(plan, branch)
   Worth { ..worth, villages: if worth.villages == 0 { 0 } else { worth.people } }
 }
 
-pub fn total_worth(plan: Draft) -> Worth {
-  reached = reached_in(plan)
-  Tally(plan).worth_of(plan, reached, reached)
-}
+pub fn total_worth(plan: Draft) -> Worth { Tally(plan).worth_of_keeping(plan, reached_in(plan)) }
 
 // Whether reaching as many people could have been worth more.
 pub fn may_have_lost_a_tie(plan: Draft) -> Bool {
-  waiting = plan.everyone().filter(node => not plan.people[node].is_reached())
-  missed = Tally(plan).worth_of(plan, waiting, [])
+  cut_off = plan.everyone().filter(node => not plan.people[node].is_reached())
+  missed = Tally(plan).worth_of_adding(plan, cut_off)
   has_newcomer = plan.people.any(
     person => person.is_reached() and not person.was_reached and not person.is_warned
   )
-  waiting.any(node => plan.is_understood(node))
+  cut_off.any(node => plan.is_understood(node))
     and ((missed.were_reached > 0 and has_newcomer) or missed.villages > 0)
 }
 
@@ -65,7 +77,7 @@ pub fn new_villages(plan: Draft) -> List<Int> {
   plan.everyone().map(node => {
     person = plan.people[node]
     if person.is_reached() or person.caller is not none { return 0 }
-    tally.worth_of(plan, plan.branch(node), []).villages
+    tally.worth_of_adding(plan, plan.branch(node)).villages
   })
 }
 
@@ -74,10 +86,7 @@ pub fn most_needed_first(plan: Draft, nodes: [Node]) -> List<Node> {
   claim is_permutation(result, nodes)
 
   tally = Tally(plan)
-  nodes.sorted_by(node => {
-    branch = plan.branch(node)
-    -tally.worth_of(plan, branch, branch).villages
-  })
+  nodes.sorted_by(node => -tally.worth_of_keeping(plan, plan.branch(node)).villages)
 }
 
 fn reached_in(plan: Draft) -> List<Node> {
