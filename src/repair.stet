@@ -1,18 +1,13 @@
 // Finds new callers for those whom an edit has cut off. It's proved against rules.stet.
 
-import ./draft { Draft, Node, Person }
 import ./rules
 import ./tree { ContactId, Tree, are_depths_from }
-import ./worth { Tally, Worth, may_have_lost_a_tie, total_worth }
-
-// A caller from another district is chosen over a local one only if the warning would arrive more
-// than this many rounds sooner. The center is local to everyone. It's also the most that anyone is
-// delayed in one change, so that calls which a border has split can be made locally. That limit
-// doesn't cover a move that closes a gap, since a late warning is better than none.
-const local_advantage = 2
-
-// A chain of this many calls is reconnected all at once, and not one person at a time.
-const long_chain = 8
+import ./repair/draft { Draft, Node }
+import ./repair/order { Order, cut_off_by_urgency }
+import ./repair/ranking { best_free_caller, local_advantage, rank_of }
+import ./repair/reconnect { reconnect }
+import ./repair/terms { has_place_for, improves_on, is_cut_off, is_fit, is_unchanged }
+import ./repair/worth { Tally, Worth, may_have_lost_a_tie, most_needed_first, total_worth }
 
 // It can take seconds, so it calls `pause` between its steps, and gives up if that fails. In a
 // call-out, some contacts `were_warned` before the edit, and some are `warned` after it.
@@ -85,11 +80,6 @@ pub fn mend<E>(
 
 pub fn never_pause() {}
 
-// In which order branches are served.
-type Order =
-  | by_size  // The largest come first, and then those whose head can make the most calls.
-  | by_need  // Those who were reached come first, and then new villages break ties of size.
-
 fn attempt<E>(unmended: Draft, order: Order, pause: fn() fails E) -> Draft {
   proved require unmended.is_consistent()
   claim if succeeds {
@@ -136,7 +126,7 @@ fn drop_unfit_calls(edit plan: Draft, order: Order) -> List<Node> {
     limit = plan.people[caller].call_limit
     if plan.people[caller].callees.size <= limit { continue }
     var callees = copy plan.people[caller].callees
-    if order is :by_need { callees = worth.most_needed_first(plan, callees) }
+    if order is :by_need { callees = most_needed_first(plan, callees) }
     callees.sort_by(callee => {
       person = plan.people[callee]
       (not person.was_reached, person.former_caller != caller, -sizes[callee])
@@ -472,346 +462,7 @@ fn time_to_spare(plan: Draft, deadlines: Map<Node, Int>, branch: [Node]) -> Int 
   rounds
 }
 
-// Tries the ways to reach someone, least disturbing first, and starts again whenever one works. The
-// head of a branch brings the whole branch along, so a branch is only split if no head can be
-// reached. Each pass reaches more people, or is the last.
-fn reconnect<E>(edit plan: Draft, order: Order, pause: fn() fails E) {
-  proved require is_fit(plan)
-  claim if succeeds { improves_on(plan, old plan) and plan.uses_free_calls() }
-
-  loop {
-    // Each way of reaching someone keeps the rules by itself, so their order is free to change.
-    invariant improves_on(plan, old plan)
-
-    cut_off = cut_off_by_urgency(plan, order)
-    heads = cut_off.filter(node => plan.people[node].caller is none)
-    followers = cut_off.filter(node => plan.people[node].caller is not none)
-
-    var has_progress = false
-    spec last = plan
-    for at, head in heads {
-      invariant improves_on(plan, old plan)
-      invariant has_progress
-        or (identical(plan, last) and every done in heads[..at] { plan.has_no_free_caller(done) })
-      invariant every next in at..heads.size {
-        heads[next] < plan.people.size
-          and plan.people[heads[next]].caller is none
-          and not plan.people[heads[next]].is_warned
-      }
-
-      pause()
-      if give_free_call(edit plan, head) { has_progress = true }
-    }
-
-    if has_progress { continue }
-
-    var survey = Survey(plan)
-    if try_each(edit plan, edit survey, heads, :make_room, pause) { continue }
-    if try_each(edit plan, edit survey, followers, :free_call, pause) { continue }
-    has_room = survey.who_has_room(plan, heads)
-    hopeful = followers.filter(node => has_room.has(node))
-    if try_each(edit plan, edit survey, hopeful, :make_room, pause) { continue }
-    if not try_each(edit plan, edit survey, cut_off, :drop_a_call, pause) { return }
-  }
-}
-
-type Way = free_call | make_room | drop_a_call
-
-// Tries one way of reaching each of these people, and stops at the first for whom it works.
-fn try_each<E>(
-  edit plan: Draft,
-  edit survey: Survey,
-  nodes: [Node],
-  way: Way,
-  pause: fn() fails E,
-) -> Bool {
-  proved require is_fit(plan) and every node in nodes { is_cut_off(plan, node) }
-  claim if succeeds {
-    if result { improves_on(plan, old plan) } else { is_unchanged(plan, old plan) }
-  }
-
-  claim if succeeds and way is :free_call and not result {
-    every node in nodes { (old plan).has_no_free_caller(node) }
-  }
-
-  for node in nodes {
-    pause()
-    is_reached = match way {
-      :free_call => give_free_call(edit plan, node)
-      :make_room => make_room(edit plan, edit survey, node)
-      :drop_a_call => make_room_by_dropping_a_call(edit plan, edit survey, node)
-    }
-
-    if is_reached { return true }
-  }
-
-  false
-}
-
-fn cut_off_by_urgency(plan: Draft, order: Order) -> List<Node> {
-  claim every node, person in plan.people { person.is_reached() or result.has(node) }
-  claim result.all_distinct(node => node) and every node in result { is_cut_off(plan, node) }
-
-  sizes = plan.branch_sizes()
-  var cut_off = List<Node>()
-  for node, person in plan.people {
-    invariant cut_off.all_distinct(done => done)
-      and every done in cut_off { done < node and is_cut_off(plan, done) }
-
-    if not person.is_reached() { cut_off.push(node) }
-  }
-
-  cut_off.sort_by(node => (-sizes[node], -plan.people[node].call_limit))
-  if order is :by_need {
-    villages = worth.new_villages(plan)
-    cut_off.sort_by(node => (not plan.people[node].was_reached, -sizes[node], -villages[node]))
-  }
-
-  cut_off
-}
-
-// Gives someone who is cut off the best caller who has a free call, if there is one.
-fn give_free_call(edit plan: Draft, node: Node) -> Bool {
-  proved require is_fit(plan) and is_cut_off(plan, node)
-  claim if result {
-    improves_on(plan, old plan) and plan.people[node].is_reached()
-  } else {
-    identical(plan, old plan)
-  }
-
-  claim every other, was in (old plan).people {
-    other == node or plan.people[other].caller == was.caller
-  }
-
-  claim result or plan.has_no_free_caller(node)
-
-  caller = best_free_caller(plan, node, _ => true) else return false
-  plan.set_caller(node, caller)
-  true
-}
-
-// Where room could be made. It holds until a reached contact's calls change. Those who stay cut off
-// are tried again after each success, so this lets them fail without a search of the whole tree.
-type Survey {
-  can_move: List<Bool>,
-
-  // For each language, the reached contacts whose caller speaks it, and whether any can move.
-  places: List<List<Node>>,
-  has_mover: List<Bool>,
-
-  // The languages that a language's `places` speak, for those that have been asked about.
-  spoken_in_places: Map<Size, Set<Size>> = Map(),
-}
-
-fn Survey.new(plan: Draft) -> Survey {
-  can_move = plan.who_can_move()
-  var places = List.filled(plan.speakers.size, List<Node>())
-  for node, person in plan.people {
-    caller = person.caller else continue
-    if not person.is_reached() { continue }
-    for language in plan.people[caller].languages { places[language].push(node) }
-  }
-
-  has_mover = places.map(nodes => nodes.any(node => can_move[node]))
-  Survey { can_move, places, has_mover }
-}
-
-// Whether a speaker of this language calls someone who could move, either to a free call elsewhere
-// or to one in an `offered` language.
-fn Survey.has_room(edit self, plan: Draft, language: Size, offered: Set<Size>) -> Bool {
-  if @has_mover[language] { return true }
-  if offered.is_empty() { return false }
-  places = @places[language]
-  spoken = @spoken_in_places.get_or_insert_by(language, () => {
-    var languages = Set<Size>()
-    for node in places { languages.extend(plan.people[node].languages) }
-
-    languages
-  })
-
-  spoken.has_any(offered)
-}
-
-// Whether anyone could give up their place to this person, whose branch has free calls in the
-// `offered` languages.
-fn Survey.has_room_for(edit self, plan: Draft, newcomer: Node, offered: Set<Size>) -> Bool {
-  plan.people[newcomer].languages.any(language => @has_room(plan, language, offered))
-}
-
-// Those below these heads for whom room can be made. Each person passes their branch's free
-// languages up to their caller, since it's too slow to walk everyone's branch in a long chain.
-fn Survey.who_has_room(edit self, plan: Draft, heads: [Node]) -> Set<Node> {
-  var found = Set<Node>(), passed_up = List.filled(plan.people.size, Set<Size>())
-  below = heads.flat_map(head => plan.people[head].callees.flat_map(callee => plan.branch(callee)))
-  for node in reverse below {
-    person = plan.people[node]
-    var offered = replace(edit passed_up[node], Set())
-    if person.has_free_call() { offered.extend(person.languages) }
-    if @has_room_for(plan, node, offered) { found.add(node) }
-
-    caller = person.caller else panic("they're below a head")
-    if passed_up[caller].size < offered.size { swap(edit passed_up[caller], edit offered) }
-    passed_up[caller].add_all(offered)
-  }
-
-  found
-}
-
-// Gives someone who is cut off the place of a reached contact. That contact moves to another free
-// call, which may be in the newcomer's own branch. Returns false if nobody can be moved.
-fn make_room(edit plan: Draft, edit survey: Survey, newcomer: Node) -> Bool {
-  proved require is_fit(plan) and is_cut_off(plan, newcomer)
-  claim if result { improves_on(plan, old plan) } else { identical(plan, old plan) }
-
-  if not plan.is_understood(newcomer) { return false }
-  offered = plan.free_languages_in_branch(newcomer)
-  mover = find_mover(plan, edit survey, newcomer, offered) else return false
-  take_place(edit plan, mover, newcomer)
-  true
-}
-
-fn take_place(edit plan: Draft, mover: Node, newcomer: Node) {
-  proved require is_fit(plan)
-    and is_cut_off(plan, newcomer)
-    and has_place_for(plan, mover, newcomer)
-  claim improves_on(plan, old plan)
-
-  caller = plan.people[mover].caller
-  plan.set_caller(mover, none)
-  plan.set_caller(newcomer, caller)
-  if not give_free_call(edit plan, mover) { panic("the mover was chosen for having a free caller") }
-  proof draft.all_stay_reached(old plan, plan)
-}
-
-// Someone who could give up their place, and move to a free call elsewhere or in an `offered`
-// language.
-fn find_mover(plan: Draft, edit survey: Survey, newcomer: Node, offered: Set<Size>) -> Node? {
-  claim if result is some(mover) { has_place_for(plan, mover, newcomer) }
-
-  if not survey.has_room_for(plan, newcomer, offered) { return none }
-  best_mover(plan, newcomer, candidate => {
-    survey.can_move[candidate]
-      or plan.people[candidate].languages.any(language => offered.has(language))
-  })
-}
-
-// The reached contact who should give up their place to a newcomer. It's one whose move undoes the
-// fewest assignments, and then one who makes the fewest calls.
-fn best_mover(plan: Draft, node: Node, can_move: fn(Node) -> Bool) -> Node? {
-  claim if result is some(mover) { has_place_for(plan, mover, node) }
-
-  newcomer = plan.people[node]
-  var best: (Node, (Int, Int, Rank))? = none
-  for mover, person in plan.people {
-    caller = person.caller else continue
-    rank = rank_of(plan, caller, newcomer) else continue
-    changes = [rank.is_new, person.former_caller == caller].count(is_change => is_change)
-    cost = (changes, person.callees.size, rank)
-    if best is some((_, best_cost)) and best_cost <= cost { continue }
-    if can_move(mover) and plan.people[caller].can_talk_to(newcomer) { best = (mover, cost) }
-  }
-
-  best.map(((mover, _)) => mover)
-}
-
-// The last resort, for a newcomer whose branch has no call to spare for the contact whose place
-// they'd take. The branch drops someone, who was cut off anyway.
-fn make_room_by_dropping_a_call(edit plan: Draft, edit survey: Survey, newcomer: Node) -> Bool {
-  proved require is_fit(plan) and is_cut_off(plan, newcomer)
-  claim if result { improves_on(plan, old plan) } else { identical(plan, old plan) }
-
-  person = plan.people[newcomer]
-  if person.has_free_call() or person.callees.is_empty() { return false }
-  if not plan.is_understood(newcomer) { return false }
-  mover = find_mover(plan, edit survey, newcomer, Set.of(person.languages)) else return false
-  dropped = whom_to_drop(plan, newcomer, mover)
-  plan.set_caller(dropped, none)
-  proof draft.all_stay_reached(plan, old plan)
-  take_place(edit plan, mover, newcomer)
-  true
-}
-
-// It's the callee of `top` who makes the fewest calls. Room is then made for that one in turn, and
-// so on down, which gives each a chance of a better place but takes a pass apiece. So in a long
-// chain it's the last one down that way whose caller could call `mover` instead.
-fn whom_to_drop(plan: Draft, top: Node, mover: Node) -> Node {
-  proved require plan.is_consistent() and is_cut_off(plan, top)
-  claim is_cut_off(plan, result)
-
-  first = least_busy_callee(plan, top) else panic("only someone with a callee drops one")
-  var last = first, caller = first, length = 1
-  while least_busy_callee(plan, caller) is some(callee) {
-    invariant is_cut_off(plan, last) and is_cut_off(plan, caller)
-
-    if plan.people[caller].can_talk_to(plan.people[mover]) { last = callee }
-    caller = callee
-    length += 1
-  }
-
-  if length < long_chain { first } else { last }
-}
-
-fn least_busy_callee(plan: Draft, caller: Node) -> Node? {
-  plan.people[caller].callees.min_by(callee => plan.people[callee].callees.size)
-}
-
-fn best_free_caller(plan: Draft, node: Node, is_acceptable: fn(Rank) -> Bool) -> Node? {
-  proved require plan.is_consistent() and node < plan.people.size
-  claim if result is none and every rank: Rank { is_acceptable(rank) } {
-    plan.has_no_free_caller(node)
-  }
-
-  claim if result is some(caller) {
-    plan.can_reach(caller, node)
-      and plan.people[caller].has_free_call()
-      and rank_of(plan, caller, plan.people[node]) is some(rank)
-      and is_acceptable(rank)
-  }
-
-  callee = plan.people[node]
-  if not plan.has_free_speaker(node) { return none }
-
-  var best: (Node, Rank)? = none
-  for candidate, caller in plan.people {
-    if not caller.has_free_call() { continue }
-    rank = rank_of(plan, candidate, callee) else continue
-    if best is some((_, best_rank)) and best_rank <= rank { continue }
-    if is_acceptable(rank) and caller.can_talk_to(callee) { best = (candidate, rank) }
-  }
-
-  best.map(((candidate, _)) => candidate)
-}
-
-// How well a caller suits someone. The fields are compared in order, and lower is better.
-data Rank { is_new: Bool, distance: Int, is_outsider: Bool, calls: Int }
-Rank is Ordered
-
-// It's none for a caller who is cut off.
-fn rank_of(plan: Draft, candidate: Node, callee: Person) -> Rank? {
-  caller = plan.people[candidate]
-  is_outsider = caller.is_outsider_to(callee)
-  Rank {
-    is_new: callee.former_caller != candidate,
-    distance: (try caller.round) + if is_outsider { local_advantage } else { 0 },
-    is_outsider,
-    calls: caller.callees.size,
-  }
-}
-
 // ## Terms for the claims
-
-spec fn is_fit(plan: Draft) -> Bool {
-  plan.is_consistent() and plan.keeps_limits() and plan.keeps_languages()
-}
-
-// What each step of the repair keeps true, once the unfit calls are dropped. Whoever was reached
-// stays so, and nobody gets a new caller without being reached by it.
-spec fn improves_on(plan: Draft, last: Draft) -> Bool {
-  is_fit(plan) and plan.has_same_people(last) and every node, was in last.people {
-    spec now = plan.people[node]
-    now.is_reached() or (not was.is_reached() and (now.caller is none or now.caller == was.caller))
-  }
-}
 
 spec fn keeps_reached(plan: Draft, last: Draft) -> Bool {
   is_fit(plan) and plan.has_same_people(last) and every node, was in last.people {
@@ -836,19 +487,6 @@ spec fn is_spare_branch(plan: Draft, start: Draft, top: Node, branch: [Node]) ->
       and member < plan.people.size
       and every callee in plan.people[member].callees { branch.has(callee) }
   }
-}
-
-// A step that gives up leaves each call, and who is reached, as it found them.
-spec fn is_unchanged(plan: Draft, last: Draft) -> Bool {
-  is_fit(plan) and plan.has_same_people(last) and every node, was in last.people {
-    plan.people[node].caller == was.caller
-      and plan.people[node].is_reached() == was.is_reached()
-      and plan.people[node].callees.size == was.callees.size
-  }
-}
-
-spec fn is_cut_off(plan: Draft, node: Node) -> Bool {
-  node < plan.people.size and not plan.people[node].is_reached()
 }
 
 spec fn drops_only_unfit_calls(plan: Draft, last: Draft) -> Bool {
@@ -876,10 +514,4 @@ spec fn meets_deadlines(plan: Draft, last: Draft, deadlines: Map<Node, Int>) -> 
 
 spec fn is_chosen(plan: Draft, node: Node) -> Bool {
   node < plan.people.size and not plan.people[node].is_warned and not plan.has_fit_call(node)
-}
-
-spec fn has_place_for(plan: Draft, mover: Node, newcomer: Node) -> Bool {
-  plan.people.get(mover) is some(person)
-    and person.caller is some(caller)
-    and plan.can_reach(caller, newcomer)
 }

@@ -3,8 +3,10 @@
 
 part proofs/draft
 
-import ./rules
-import ./tree { Caller, Contact, ContactId, DistrictId, Language, Tree, VillageId, are_depths_from }
+import /src/rules
+import /src/tree {
+  Caller, Contact, ContactId, DistrictId, Language, Tree, VillageId, are_depths_from,
+}
 
 // The center comes first, and then the tree's contacts in order.
 pub type Node = Size

@@ -1,7 +1,7 @@
 // What the repair weighs when there aren't enough calls for everyone.
 
+import /src/tree { VillageId }
 import ./draft { Draft, Node }
-import ./tree { VillageId }
 
 // What it's worth to reach some people. The fields are compared in order, and higher is better.
 pub data Worth {

@@ -3,8 +3,8 @@
 // searches after each of many moves.
 
 import random
-import ./drawn_trees { draw_languages }
-import ./samples { ids, nobody, person, tree_of }
+import /src/drawn_trees { draw_languages }
+import /src/samples { ids, nobody, person, tree_of }
 
 fn Draft.is_in_branch(self, node: Node, top: Node) -> Bool {
   node == top or (@people[node].caller is some(caller) and @is_in_branch(caller, top))
