@@ -1,0 +1,86 @@
+// Drops the calls that an edit has made impossible.
+
+import ./draft { Draft, Node }
+import ./order { Order }
+import ./terms { improves_on, is_fit }
+import ./worth { most_needed_first }
+
+// Drops each call that has no shared language, or is past its caller's limit. A caller keeps those
+// who were reached before the edit, then those whom they already called, and then those on whom the
+// most people depend. Returns those who were chosen in that way.
+pub fn drop_unfit_calls(edit plan: Draft, order: Order) -> List<Node> {
+  proved require plan.is_consistent()
+  claim is_fit(plan) and drops_only_unfit_calls(plan, old plan)
+  claim every node in result { is_chosen(old plan, node) }
+
+  for node in 0..plan.people.size {
+    invariant drops_only_unfit_calls(plan, old plan)
+
+    caller = plan.people[node].caller else continue
+    if not plan.people[caller].can_talk_to(plan.people[node]) { plan.set_caller(node, none) }
+  }
+
+  sizes = plan.branch_sizes()
+  var chosen = List<Node>()
+  for caller in 0..plan.people.size {
+    invariant drops_only_unfit_calls(plan, old plan) and plan.keeps_languages()
+    invariant every done in plan.people[..caller] { done.callees.size <= done.call_limit }
+
+    limit = plan.people[caller].call_limit
+    if plan.people[caller].callees.size <= limit { continue }
+    var callees = copy plan.people[caller].callees
+    if order is :by_need { callees = most_needed_first(plan, callees) }
+    callees.sort_by(callee => {
+      person = plan.people[callee]
+      (not person.was_reached, person.former_caller != caller, -sizes[callee])
+    })
+
+    chosen.extend(callees[..limit])
+    for at, callee in callees[limit..] {
+      invariant plan.people[caller].callees.size == callees.size - at
+      invariant every next in limit + at..callees.size {
+        callees[next] < plan.people.size and plan.people[callees[next]].caller == caller
+      }
+
+      plan.set_caller(callee, none)
+    }
+  }
+
+  chosen
+}
+
+// A draft that reaches just those whose chains still work, and whom the repair mustn't cut off. One
+// who was `chosen` isn't among them, since it may turn out that another was the one to keep.
+pub fn working_part(plan: Draft, chosen: [Node]) -> Draft {
+  proved require is_fit(plan)
+    and every node in chosen { node < plan.people.size and not plan.people[node].is_warned }
+
+  claim is_fit(result) and improves_on(plan, result)
+  claim every node, person in result.people {
+    person.callees.size <= plan.people[node].callees.size
+      and (person.caller == plan.people[node].caller
+        or (person.caller is none and chosen.has(node)))
+  }
+
+  var start = copy plan
+  for node in chosen {
+    if plan.people[node].is_reached() { start.set_caller(node, none) }
+  }
+
+  proof draft.all_stay_reached(start, plan)
+  start
+}
+
+// ## Terms for the claims
+
+pub spec fn drops_only_unfit_calls(plan: Draft, last: Draft) -> Bool {
+  plan.is_consistent() and plan.has_same_people(last) and every node, was in last.people {
+    plan.people[node].callees.size <= was.callees.size
+      and (plan.people[node].caller == was.caller
+        or (plan.people[node].caller is none and not last.has_fit_call(node)))
+  }
+}
+
+spec fn is_chosen(plan: Draft, node: Node) -> Bool {
+  node < plan.people.size and not plan.people[node].is_warned and not plan.has_fit_call(node)
+}
