@@ -1,4 +1,23 @@
 // Finds new callers for those whom an edit has cut off. It's proved against rules.stet.
+//
+// An attempt at a repair works on a Draft, and its steps are in repair/:
+// 1. unfit_calls.stet drops the calls that can no longer be made.
+// 2. reconnect.stet offers those who are cut off the best free caller (ranking.stet), or else moves
+//    someone to make room for them (room.stet).
+// 3. hand_over.stet passes a call to a branch that needs it more, and then step 2 runs again.
+// 4. borders.stet finds local callers. If that frees a call, steps 2 and 3 run again.
+//
+// When calls are scarce, the aim is the greatest Worth (worth.stet): the most people, then the most
+// who were reached before the edit, and then the most villages. Three things work toward that, and
+// each mends what the one before it can't see:
+// - Steps 1 and 2 serve branches in an Order (order.stet), largest first. But a call goes out as
+//   soon as it turns up, perhaps before a larger branch can be entered.
+// - So step 3 looks at each such call again. `favor_larger_branch` hands it to more people, and
+//   only when there's none of those to hand over does `break_ties` choose between branches of one
+//   size. But both weigh a branch as it stands, and not those whom its free calls would go on to
+//   reach.
+// - So if a tie may still have been lost, `best_attempt` starts again in an order that puts the
+//   tie-breaks first. It keeps that attempt only if it wins the tie, and reaches no fewer people.
 
 import ./rules
 import ./tree { ContactId, Tree, are_depths_from }
@@ -37,17 +56,7 @@ pub fn mend<E>(
   }
 
   unmended = Draft(before, edited, were_warned, warned)
-  var plan = attempt(unmended, :by_size, pause)
-
-  // What a call reaches isn't known until the calls behind it are given too. So if a tie may have
-  // gone the wrong way, the repair is made again with the tie-breaks first, and the two are
-  // compared.
-  if may_have_lost_a_tie(plan) {
-    // A tie isn't worth losing the change for, so if there's no time left, the first one stands.
-    other = attempt(unmended, :by_need, pause) catch _ { copy plan }
-    if total_worth(other).wins_tie_with(total_worth(plan)) { plan = other }
-  }
-
+  plan = best_attempt(unmended, pause)
   plan.write_callers(edit edited)
   prove every chain: List<ContactId> {
     if rules.chain_works(old edited, chain) or rules.chain_works_from(old edited, warned, chain) {
@@ -82,22 +91,36 @@ pub fn mend<E>(
 
 pub fn never_pause() {}
 
+fn best_attempt<E>(unmended: Draft, pause: fn() fails E) -> Draft {
+  proved require unmended.is_consistent()
+  claim if succeeds {
+    any start: Draft { is_repair_of(result, start, unmended) }
+  }
+
+  first = attempt(unmended, :by_size, pause)
+  if not may_have_lost_a_tie(first) { return first }
+
+  // A tie isn't worth losing the change for, so if there's no time left, the first one stands.
+  second = attempt(unmended, :by_need, pause) catch _ { return first }
+  if total_worth(second).wins_tie_with(total_worth(first)) { second } else { first }
+}
+
 fn attempt<E>(unmended: Draft, order: Order, pause: fn() fails E) -> Draft {
   proved require unmended.is_consistent()
   claim if succeeds {
     any start: Draft { is_repair_of(result, start, unmended) }
   }
 
-  var plan = copy unmended
-  chosen = drop_unfit_calls(edit plan, order)
+  var plan = unmended.in_order(order)
+  chosen = drop_unfit_calls(edit plan)
   plan.mark_reached_as_kept()
   start = working_part(plan, chosen)
-  settle(edit plan, start, order, pause)
+  settle(edit plan, start, pause)
   var deadlines = Map<Node, Int>()
   while bring_calls_home(edit plan, edit deadlines, pause) {
     invariant improves_on(plan, start) and plan.uses_free_calls()
 
-    settle(edit plan, start, order, pause)
+    settle(edit plan, start, pause)
   }
 
   prove is_repair_of(plan, start, unmended)
@@ -106,17 +129,17 @@ fn attempt<E>(unmended: Draft, order: Order, pause: fn() fails E) -> Draft {
 
 // Reaches whoever can be reached. Calls are given out as they turn up, so one can go to a branch
 // that needs it less than another, and is then taken back. Each pass is worth more than the last.
-fn settle<E>(edit plan: Draft, start: Draft, order: Order, pause: fn() fails E) {
+fn settle<E>(edit plan: Draft, start: Draft, pause: fn() fails E) {
   proved require is_fit(start) and improves_on(plan, start)
   claim if succeeds { improves_on(plan, start) and plan.uses_free_calls() }
 
-  reconnect(edit plan, order, pause)
+  reconnect(edit plan, pause)
   while favor_larger_branch(edit plan, start) or break_ties(edit plan, start, pause) {
     // A call may be taken back, so it's the start that each pass improves on, and not the last
     // pass.
     invariant improves_on(plan, start) and plan.uses_free_calls()
 
-    reconnect(edit plan, order, pause)
+    reconnect(edit plan, pause)
   }
 }
 

@@ -7,6 +7,7 @@ import /src/rules
 import /src/tree {
   Caller, Contact, ContactId, DistrictId, Language, Tree, VillageId, are_depths_from,
 }
+import ./order { Order }
 
 // The center comes first, and then the tree's contacts in order.
 pub type Node = Size
@@ -45,7 +46,11 @@ pub fn Person.is_outsider_to(self, callee: Person) -> Bool {
 // last through many repairs, and these let each repair pass over them without a search.
 pub data Speakers { reached: Int = 0, free: Int = 0 }
 
-pub type Draft { pub readonly people: List<Person>, pub readonly speakers: List<Speakers> }
+pub type Draft {
+  pub readonly people: List<Person>,
+  pub readonly speakers: List<Speakers>,
+  pub readonly order: Order = :by_size,  // Which branches this attempt at the repair serves first.
+}
 
 // The edited tree may name a caller who has gone, but it mustn't have a circle of callers. The
 // center is always warned, and in a call-out so are some contacts.
@@ -105,6 +110,14 @@ pub fn Draft.new(
   }
 
   draft
+}
+
+// A copy for one attempt at the repair.
+pub fn Draft.in_order(self, order: Order) -> Draft {
+  proved require @is_consistent()
+  claim result.is_consistent() and identical(result.people, @people)
+
+  Draft { ..self, order }
 }
 
 fn Draft.warn(edit self, node: Node) {

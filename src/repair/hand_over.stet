@@ -1,7 +1,7 @@
 // Hands a scarce call from the branch that got it to one that needs it more.
 
 import ./draft { Draft, Node }
-import ./order { cut_off_by_urgency }
+import ./order { cut_off_by_size }
 import ./terms { has_place_for, improves_on, is_cut_off, is_fit }
 import ./worth { Tally, Worth }
 
@@ -24,7 +24,7 @@ fn find_passed_over(plan: Draft, start: Draft) -> (Node, Node)? {
   claim if result is some((smaller, larger)) { can_hand_over(plan, start, smaller, larger) }
 
   sizes = plan.branch_sizes()
-  cut_off = cut_off_by_urgency(plan, :by_size)
+  cut_off = cut_off_by_size(plan, sizes)
   largest = sizes[try cut_off.first()]
   served = plan.everyone()
     .filter(
@@ -83,7 +83,7 @@ pub fn break_ties<E>(edit plan: Draft, start: Draft, pause: fn() fails E) -> Boo
   }
 
   sizes = plan.branch_sizes()
-  rivals = cut_off_by_urgency(plan, :by_size).filter(node => plan.is_understood(node))
+  rivals = cut_off_by_size(plan, sizes).filter(node => plan.is_understood(node))
   rivals_sizes = Set.of(rivals.map(node => sizes[node]))
   var tally = Tally(plan)
   holders = plan.everyone()

@@ -1,7 +1,7 @@
 // Finds callers for those who are cut off, and cuts nobody off to do it.
 
 import ./draft { Draft, Node }
-import ./order { Order, cut_off_by_urgency }
+import ./order { cut_off_by_urgency }
 import ./ranking { give_free_call }
 import ./room { Survey, make_room, make_room_by_dropping_a_call }
 import ./terms { improves_on, is_cut_off, is_fit, is_unchanged }
@@ -9,7 +9,7 @@ import ./terms { improves_on, is_cut_off, is_fit, is_unchanged }
 // Tries the ways to reach someone, least disturbing first, and starts again whenever one works. The
 // head of a branch brings the whole branch along, so a branch is only split if no head can be
 // reached. Each pass reaches more people, or is the last.
-pub fn reconnect<E>(edit plan: Draft, order: Order, pause: fn() fails E) {
+pub fn reconnect<E>(edit plan: Draft, pause: fn() fails E) {
   proved require is_fit(plan)
   claim if succeeds { improves_on(plan, old plan) and plan.uses_free_calls() }
 
@@ -17,7 +17,7 @@ pub fn reconnect<E>(edit plan: Draft, order: Order, pause: fn() fails E) {
     // Each way of reaching someone keeps the rules by itself, so their order is free to change.
     invariant improves_on(plan, old plan)
 
-    cut_off = cut_off_by_urgency(plan, order)
+    cut_off = cut_off_by_urgency(plan)
     heads = cut_off.filter(node => plan.people[node].caller is none)
     followers = cut_off.filter(node => plan.people[node].caller is not none)
 

@@ -31,7 +31,7 @@ test "it finds room in a branch that's cut off just where a walk of each branch 
     var plan = Draft(tree, tree)
     plan.set_caller(rng.between(1, 12), none)
     var survey = Survey(plan)
-    cut_off = cut_off_by_urgency(plan, :by_size)
+    cut_off = cut_off_by_urgency(plan)
     walked = cut_off.filter(node => {
       plan.people[node].caller is not none
         and survey.has_room_for(plan, node, plan.free_languages_in_branch(node))

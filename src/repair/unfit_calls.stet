@@ -1,14 +1,14 @@
 // Drops the calls that an edit has made impossible.
 
 import ./draft { Draft, Node }
-import ./order { Order }
+import ./order { callees_by_priority }
 import ./terms { improves_on, is_fit }
-import ./worth { most_needed_first }
 
-// Drops each call that has no shared language, or is past its caller's limit. A caller keeps those
-// who were reached before the edit, then those whom they already called, and then those on whom the
-// most people depend. Returns those who were chosen in that way.
-pub fn drop_unfit_calls(edit plan: Draft, order: Order) -> List<Node> {
+// Drops each call that has no shared language, or is past its caller's limit. Such a caller keeps
+// those who were reached before the edit, then their own callees, then the largest branches, and
+// then those that leave fewer villages unreached. Villages count here only in an attempt by need,
+// and otherwise when `break_ties` looks again. Returns those who were chosen in that way.
+pub fn drop_unfit_calls(edit plan: Draft) -> List<Node> {
   proved require plan.is_consistent()
   claim is_fit(plan) and drops_only_unfit_calls(plan, old plan)
   claim every node in result { is_chosen(old plan, node) }
@@ -28,13 +28,7 @@ pub fn drop_unfit_calls(edit plan: Draft, order: Order) -> List<Node> {
 
     limit = plan.people[caller].call_limit
     if plan.people[caller].callees.size <= limit { continue }
-    var callees = copy plan.people[caller].callees
-    if order is :by_need { callees = most_needed_first(plan, callees) }
-    callees.sort_by(callee => {
-      person = plan.people[callee]
-      (not person.was_reached, person.former_caller != caller, -sizes[callee])
-    })
-
+    callees = callees_by_priority(plan, caller, sizes)
     chosen.extend(callees[..limit])
     for at, callee in callees[limit..] {
       invariant plan.people[caller].callees.size == callees.size - at

@@ -71,24 +71,6 @@ pub fn may_have_lost_a_tie(plan: Draft) -> Bool {
     and ((missed.were_reached > 0 and has_newcomer) or missed.villages > 0)
 }
 
-// For each head of a branch that's cut off, how many unreached villages it has. Others have 0.
-pub fn new_villages(plan: Draft) -> List<Int> {
-  tally = Tally(plan)
-  plan.everyone().map(node => {
-    person = plan.people[node]
-    if person.is_reached() or person.caller is not none { return 0 }
-    tally.worth_of_adding(plan, plan.branch(node)).villages
-  })
-}
-
-// These people, in order of how many villages only their branch reaches.
-pub fn most_needed_first(plan: Draft, nodes: [Node]) -> List<Node> {
-  claim is_permutation(result, nodes)
-
-  tally = Tally(plan)
-  nodes.sorted_by(node => -tally.worth_of_keeping(plan, plan.branch(node)).villages)
-}
-
 fn reached_in(plan: Draft) -> List<Node> {
   plan.everyone().filter(node => plan.people[node].is_reached())
 }
