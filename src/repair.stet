@@ -1,7 +1,8 @@
 // Finds new callers for those whom an edit has cut off. It's proved against rules.stet.
 //
 // An attempt at a repair works on a Draft, and its steps are in repair/:
-// 1. unfit_calls.stet drops the calls that can no longer be made.
+// 1. unfit_calls.stet drops the calls that can no longer be made, and start.stet notes who is
+//    still reached.
 // 2. reconnect.stet offers those who are cut off the best free caller (ranking.stet), or else moves
 //    someone to make room for them (room.stet).
 // 3. hand_over.stet passes a call to a branch that needs it more, and then step 2 runs again.
@@ -12,10 +13,9 @@
 // each mends what the one before it can't see:
 // - Steps 1 and 2 serve branches in an Order (order.stet), largest first. But a call goes out as
 //   soon as it turns up, perhaps before a larger branch can be entered.
-// - So step 3 looks at each such call again. `favor_larger_branch` hands it to more people, and
-//   only when there's none of those to hand over does `break_ties` choose between branches of one
-//   size. But both weigh a branch as it stands, and not those whom its free calls would go on to
-//   reach.
+// - So step 3 looks at each such call again. `favor_larger_branch` hands calls to larger branches,
+//   and once it's done, `break_ties` chooses between branches of one size. But both weigh a branch
+//   as it stands, and leave out those whom its free calls would go on to reach.
 // - So if a tie may still have been lost, `best_attempt` starts again in an order that puts the
 //   tie-breaks first. It keeps that attempt only if it wins the tie, and reaches no fewer people.
 
@@ -26,8 +26,9 @@ import ./repair/draft { Draft, Node }
 import ./repair/hand_over { break_ties, favor_larger_branch }
 import ./repair/order { Order }
 import ./repair/reconnect { reconnect }
+import ./repair/start { Start }
 import ./repair/terms { improves_on, is_fit }
-import ./repair/unfit_calls { drop_unfit_calls, drops_only_unfit_calls, working_part }
+import ./repair/unfit_calls { drop_unfit_calls, drops_only_unfit_calls }
 import ./repair/worth { may_have_lost_a_tie, total_worth }
 
 // It can take seconds, so it calls `pause` between its steps, and gives up if that fails. In a
@@ -63,12 +64,12 @@ pub fn mend<E>(
       every id in chain { plan.reaches(edited, id) }
     }
   } by {
-    prove every start: Draft {
-      if is_repair_of(plan, start, unmended) {
+    prove every working: Draft {
+      if is_repair_of(plan, working, unmended) {
         every id in chain { plan.reaches(edited, id) }
       }
     } by {
-      draft.working_chains_are_reached(unmended, start, old edited, warned)
+      draft.working_chains_are_reached(unmended, working, old edited, warned)
     }
   }
 
@@ -94,7 +95,7 @@ pub fn never_pause() {}
 fn best_attempt<E>(unmended: Draft, pause: fn() fails E) -> Draft {
   proved require unmended.is_consistent()
   claim if succeeds {
-    any start: Draft { is_repair_of(result, start, unmended) }
+    any working: Draft { is_repair_of(result, working, unmended) }
   }
 
   first = attempt(unmended, :by_size, pause)
@@ -108,36 +109,35 @@ fn best_attempt<E>(unmended: Draft, pause: fn() fails E) -> Draft {
 fn attempt<E>(unmended: Draft, order: Order, pause: fn() fails E) -> Draft {
   proved require unmended.is_consistent()
   claim if succeeds {
-    any start: Draft { is_repair_of(result, start, unmended) }
+    any working: Draft { is_repair_of(result, working, unmended) }
   }
 
   var plan = unmended.in_order(order)
   chosen = drop_unfit_calls(edit plan)
-  plan.mark_reached_as_kept()
-  start = working_part(plan, chosen)
+  start = Start(plan, chosen)
   settle(edit plan, start, pause)
   var deadlines = Map<Node, Int>()
   while bring_calls_home(edit plan, edit deadlines, pause) {
-    invariant improves_on(plan, start) and plan.uses_free_calls()
+    invariant improves_on(plan, start.working) and plan.uses_free_calls()
 
     settle(edit plan, start, pause)
   }
 
-  prove is_repair_of(plan, start, unmended)
+  prove is_repair_of(plan, start.working, unmended)
   plan
 }
 
 // Reaches whoever can be reached. Calls are given out as they turn up, so one can go to a branch
 // that needs it less than another, and is then taken back. Each pass is worth more than the last.
-fn settle<E>(edit plan: Draft, start: Draft, pause: fn() fails E) {
-  proved require is_fit(start) and improves_on(plan, start)
-  claim if succeeds { improves_on(plan, start) and plan.uses_free_calls() }
+fn settle<E>(edit plan: Draft, start: Start, pause: fn() fails E) {
+  proved require is_fit(start.working) and improves_on(plan, start.working)
+  claim if succeeds { improves_on(plan, start.working) and plan.uses_free_calls() }
 
   reconnect(edit plan, pause)
   while favor_larger_branch(edit plan, start) or break_ties(edit plan, start, pause) {
     // A call may be taken back, so it's the start that each pass improves on, and not the last
     // pass.
-    invariant improves_on(plan, start) and plan.uses_free_calls()
+    invariant improves_on(plan, start.working) and plan.uses_free_calls()
 
     reconnect(edit plan, pause)
   }
@@ -145,7 +145,9 @@ fn settle<E>(edit plan: Draft, start: Draft, pause: fn() fails E) {
 
 // ## Terms for the claims
 
-// `start` has lost only unfit calls, and the plan improves on it as far as free calls allow.
-spec fn is_repair_of(plan: Draft, start: Draft, unmended: Draft) -> Bool {
-  drops_only_unfit_calls(start, unmended) and improves_on(plan, start) and plan.uses_free_calls()
+// `working` has lost only unfit calls, and the plan improves on it as far as free calls allow.
+spec fn is_repair_of(plan: Draft, working: Draft, unmended: Draft) -> Bool {
+  drops_only_unfit_calls(working, unmended)
+    and improves_on(plan, working)
+    and plan.uses_free_calls()
 }

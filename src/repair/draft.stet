@@ -22,7 +22,6 @@ pub type Person {
   pub readonly had_local_caller: Bool = false,  // That was a contact in their district at the time.
   pub readonly was_reached: Bool = false,  // They had a chain before the edit.
   pub readonly given_caller: Node? = none,  // The caller that the edit left them with.
-  pub readonly was_kept: Bool = false,  // They had a chain once the unfit calls were dropped.
   pub readonly is_warned: Bool = false,  // Chains begin at them, and they need no caller.
   pub readonly caller: Node? = none,
   pub readonly callees: List<Node> = [],
@@ -31,6 +30,9 @@ pub type Person {
 
 pub fn Person.is_reached(self) -> Bool { @round is not none }
 pub fn Person.has_free_call(self) -> Bool { @callees.size < @call_limit }
+
+// The repair has changed who calls them.
+pub fn Person.has_new_caller(self) -> Bool { @caller != @given_caller }
 
 pub fn Person.can_talk_to(self, other: Person) -> Bool {
   claim result == overlap(@languages, other.languages)
@@ -133,15 +135,6 @@ fn Draft.warn(edit self, node: Node) {
 
   @update(node, person => person.is_warned = true)
   @set_rounds(node)
-}
-
-pub fn Draft.mark_reached_as_kept(edit self) {
-  proved require @is_consistent()
-  claim @is_consistent() and @has_same_calls(old self)
-
-  for node in 0..@people.size {
-    @update(node, person => person.was_kept = person.is_reached())
-  }
 }
 
 // The position of each language among those that are known, which gain any that's new.

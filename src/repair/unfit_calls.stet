@@ -2,7 +2,7 @@
 
 import ./draft { Draft, Node }
 import ./order { callees_by_priority }
-import ./terms { improves_on, is_fit }
+import ./terms { is_fit }
 
 // Drops each call that has no shared language, or is past its caller's limit. Such a caller keeps
 // those who were reached before the edit, then their own callees, then the largest branches, and
@@ -41,28 +41,6 @@ pub fn drop_unfit_calls(edit plan: Draft) -> List<Node> {
   }
 
   chosen
-}
-
-// A draft that reaches just those whose chains still work, and whom the repair mustn't cut off. One
-// who was `chosen` isn't among them, since it may turn out that another was the one to keep.
-pub fn working_part(plan: Draft, chosen: [Node]) -> Draft {
-  proved require is_fit(plan)
-    and every node in chosen { node < plan.people.size and not plan.people[node].is_warned }
-
-  claim is_fit(result) and improves_on(plan, result)
-  claim every node, person in result.people {
-    person.callees.size <= plan.people[node].callees.size
-      and (person.caller == plan.people[node].caller
-        or (person.caller is none and chosen.has(node)))
-  }
-
-  var start = copy plan
-  for node in chosen {
-    if plan.people[node].is_reached() { start.set_caller(node, none) }
-  }
-
-  proof draft.all_stay_reached(start, plan)
-  start
 }
 
 // ## Terms for the claims
