@@ -20,6 +20,13 @@ pub data LastCall { caller: Caller = :nobody, is_spent: Bool = false }
 // contact are the call-out's latest changes, since nothing else would have to be taken back.
 pub data Checkpoint is Json { contact_id: ContactId, callers: Map<ContactId, Caller> }
 
+pub fn Checkpoint.new(contact_id: ContactId, tree: Tree) -> Checkpoint {
+  claim result.contact_id == contact_id and result.has_calls_of(tree)
+
+  callers = Map.of(tree.contacts.keys(), id => (id, tree.contacts[id].caller))
+  Checkpoint { contact_id, callers }
+}
+
 pub spec fn Checkpoint.has_calls_of(self, tree: Tree) -> Bool {
   every id, contact in tree.contacts { @callers.get(id) == contact.caller }
 }
@@ -38,6 +45,17 @@ pub fn CallOut.spent_by(self, caller: Caller) -> Size { @spent.get(caller) else 
 
 pub fn CallOut.last_call_to(self, id: ContactId) -> LastCall {
   @last_calls.get(id) else LastCall {}
+}
+
+// It's none unless the latest changes were reports on this contact.
+pub fn CallOut.checkpoint_of(self, id: ContactId) -> read Checkpoint? {
+  claim if @checkpoint is some(kept) and kept.contact_id == id {
+    result is some(found) and identical(found, kept)
+  } else {
+    result is none
+  }
+
+  if @checkpoint is some(kept) and kept.contact_id == id { kept } else { none }
 }
 
 // Those who have the warning, whether or not they've stopped.

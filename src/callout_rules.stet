@@ -2,7 +2,7 @@
 
 import ./callout { CallOut, LastCall, State }
 import ./rules
-import ./tree { Caller, ContactId }
+import ./tree { Caller, ContactId, Tree }
 
 pub fn is_sound(callout: CallOut) -> Bool {
   claim result == keeps_rules(callout)
@@ -109,12 +109,18 @@ pub spec fn is_mistake_in(earlier: CallOut, mistaken: CallOut, id: ContactId) ->
       mistaken.spent_by(caller)
         == earlier.spent_by(caller) + Int(last.is_spent and last.caller == caller)
     })
-    and is_put_back(mistaken, earlier, id)
+    and has_checkpoint(mistaken, id, earlier.tree)
 }
 
-// The latest changes were reports on this contact, and every call is as it was before them.
+// The undo of this contact's reports left every call as it was before them.
 pub spec fn is_put_back(before: CallOut, after: CallOut, id: ContactId) -> Bool {
-  before.checkpoint is some(kept) and kept.contact_id == id and kept.has_calls_of(after.tree)
+  has_checkpoint(before, id, after.tree)
+}
+
+// The call-out's latest changes were reports on this contact, and it has kept these calls as the
+// ones from before them.
+spec fn has_checkpoint(callout: CallOut, id: ContactId, calls: Tree) -> Bool {
+  callout.checkpoint is some(kept) and kept.contact_id == id and kept.has_calls_of(calls)
 }
 
 // Everyone who was reached in this call-out has a round.

@@ -17,6 +17,8 @@ pub table Refusal | status: u16 | message: Literal {
   already_warned  | 409         | "They've already been reported to have the warning."
 }
 
+// ## Reporting
+
 pub fn after_report<E>(
   before: CallOut,
   id: ContactId,
@@ -70,11 +72,37 @@ pub fn after_report<E>(
 
   var after = copy before
   record(edit after, id, state)
-  after.checkpoint = checkpoint_for(before, id)
+  after.checkpoint = if was is :waiting {
+    Checkpoint(id, before.tree)
+  } else {
+    before.checkpoint_of(id)
+  }
+
   proof fewer_calls_make_no_circle(before.tree, after.tree)
   reroute(before, edit after, pause)
   after
 }
+
+// It leaves the calls that they can no longer make for the repair.
+fn record(edit callout: CallOut, id: ContactId, state: Report) {
+  claim callout_rules.is_recorded(old callout, callout, id, state)
+  claim if callout_rules.keeps_limits(old callout) { callout_rules.keeps_limits(callout) }
+  claim every other, contact in callout.tree.contacts {
+    (old callout).tree.contacts.get(other) is some(was)
+      and contact.caller == if other == id { :nobody } else { was.caller }
+  }
+
+  caller = replace(edit callout.tree.contacts[id].caller, :nobody)
+  if caller is not :nobody {
+    is_spent = state is not :no_answer
+    if is_spent { callout.spent[caller] = callout.spent_by(caller) + 1 }
+    callout.last_calls[id] = LastCall { caller, is_spent }
+  }
+
+  callout.states[id] = state
+}
+
+// ## Undoing
 
 // Takes back every report on one contact. If those were the latest changes, it reaches everyone who
 // was reached before them, even if every call has to be put back.
@@ -115,73 +143,109 @@ pub fn after_undo<E>(
   if not before.tree.contacts.has(id) { fail Refusal.unknown_contact }
   if before.state_of(id) is :waiting { return before }
 
+  undone = undo_and_reroute(before, id, pause)
+  put_back_if_anyone_is_missed(before, id, undone)
+}
+
+// The ordinary undo, which leaves rerouted calls where they are unless one can close a gap.
+fn undo_and_reroute<E>(before: CallOut, id: ContactId, pause: fn() fails E) -> CallOut {
+  proved require callout_rules.keeps_rules(before)
+  proved require before.tree.contacts.has(id) and before.state_of(id) is not :waiting
+  claim succeeds or repair.mend failed
+  claim if succeeds {
+    callout_rules.keeps_rules(result) and is_undone(before, result, id)
+  }
+
+  claim if succeeds and result.tree.rounds(result.warned()) returns rounds {
+    callout_rules.keeps_other_chains(before, id, :waiting, rounds)
+      and callout_rules.wastes_no_call(result, rounds)
+  }
+
   var after = copy before
   take_back(edit after, id)
-  put_back = with_calls_put_back(after, checkpoint_for(before, id))
+  return_to_caller(edit after, id, before.last_call_to(id).caller)
+  reroute(before, edit after, pause)
+  after
+}
+
+fn take_back(edit callout: CallOut, id: ContactId) {
+  claim callout_rules.is_taken_back(old callout, callout, id)
+  claim identical(callout.tree, old callout.tree) and callout.checkpoint is none
+
+  _ = callout.states.swap_remove(id)
+  callout.checkpoint = none
+  last = callout.last_calls.swap_remove(id) else return
+  if not last.is_spent { return }
+
+  callout.spent[last.caller] -= 1
+  if callout.spent[last.caller] == 0 { _ = callout.spent.swap_remove(last.caller) }
+}
+
+// The caller may since have stopped, not answered, filled their sheet, or been moved into this
+// contact's own branch. Then the contact is left for the repair, and displaces nobody.
+fn return_to_caller(edit callout: CallOut, id: ContactId, caller: Caller) {
+  proved require callout_rules.keeps_rules(callout)
+  proved require callout.tree.contacts.get(id) is some(contact) and contact.caller is :nobody
+  claim callout_rules.keeps_rules(callout) and differs_only_at(old callout, callout, id)
+  claim identical(callout, CallOut { ..old callout, tree: callout.tree })
+
+  callout.tree.contacts[id].caller = caller
+  if not callout_rules.is_sound(callout) { callout.tree.contacts[id].caller = :nobody }
+}
+
+// ## Putting every call back
+
+// `undone` is the ordinary undo. It stands unless it misses someone whom the calls from before the
+// mistake would reach.
+fn put_back_if_anyone_is_missed(before: CallOut, id: ContactId, take undone: CallOut) -> CallOut {
+  proved require callout_rules.keeps_rules(undone) and is_undone(before, undone, id)
+  claim callout_rules.keeps_rules(result) and is_undone(before, result, id)
+  claim identical(result, undone) or callout_rules.is_put_back(before, result, id)
+  claim if result.tree.rounds(result.warned()) returns rounds {
+    every earlier: CallOut {
+      if callout_rules.keeps_rules(earlier) and callout_rules.is_mistake_in(earlier, before, id) {
+        callout_rules.keeps_chains(earlier, rounds)
+      }
+    }
+  }
+
+  put_back = with_calls_put_back(undone, before.checkpoint_of(id) else return undone)
   prove every earlier: CallOut {
     if callout_rules.keeps_rules(earlier) and callout_rules.is_mistake_in(earlier, before, id) {
       put_back is some(restored) and has_chains_of(restored, earlier)
     }
   } by {
-    prove differs_only_in_calls(after, earlier)
+    prove differs_only_in_calls(undone, earlier)
     if put_back is some(restored) { copy_has_chains(restored, earlier) }
   }
 
-  return_to_caller(edit after, id, before.last_call_to(id).caller)
-  reroute(before, edit after, pause)
-  if put_back is some(restored) and not reaches_everyone_of(after, restored) {
-    proof if restored.warned() returns warned and restored.tree.rounds(warned) returns rounds {
-      chains_have_rounds(restored, warned, rounds)
-    }
-
-    return restored
+  restored = put_back else return undone
+  proof if restored.warned() returns warned and restored.tree.rounds(warned) returns rounds {
+    chains_have_rounds(restored, warned, rounds)
   }
 
-  after
-}
-
-// The calls as they were when this contact was last waiting, unless anyone else has changed since.
-fn checkpoint_for(callout: CallOut, id: ContactId) -> Checkpoint? {
-  claim if callout.state_of(id) is :waiting {
-    result is some(made) and made.contact_id == id and made.has_calls_of(callout.tree)
-  } else if callout.checkpoint is some(kept) and kept.contact_id == id {
-    identical(result, callout.checkpoint)
-  } else {
-    result is none
-  }
-
-  if callout.state_of(id) is :waiting {
-    callers =
-      Map.of(callout.tree.contacts.keys(), each => (each, callout.tree.contacts[each].caller))
-    return Checkpoint { contact_id: id, callers }
-  }
-
-  kept = try callout.checkpoint
-  if kept.contact_id == id { kept } else { none }
+  if reaches_everyone_of(undone, restored) { undone } else { restored }
 }
 
 // It's none if those calls would break a rule, since another program may have written the rows.
-fn with_calls_put_back(callout: CallOut, checkpoint: Checkpoint?) -> CallOut? {
+fn with_calls_put_back(callout: CallOut, checkpoint: Checkpoint) -> CallOut? {
   claim if result is some(restored) {
     callout_rules.keeps_rules(restored)
       and identical(restored, CallOut { ..callout, tree: restored.tree })
       and restored.tree.differs_only_in_callers(callout.tree)
-      and checkpoint is some(kept)
-      and kept.has_calls_of(restored.tree)
+      and checkpoint.has_calls_of(restored.tree)
   }
 
   claim every earlier: CallOut {
     if callout_rules.keeps_rules(earlier)
         and differs_only_in_calls(callout, earlier)
-        and checkpoint is some(kept)
-        and kept.has_calls_of(earlier.tree) {
+        and checkpoint.has_calls_of(earlier.tree) {
       result is some(restored) and has_calls_of(restored.tree, earlier.tree)
     }
   }
 
-  callers = (try checkpoint).callers
   var restored = copy callout
-  for id, edit contact in restored.tree.contacts { contact.caller = try callers.get(id) }
+  for id, edit contact in restored.tree.contacts { contact.caller = try checkpoint.callers.get(id) }
 
   prove every earlier: CallOut {
     if callout_rules.keeps_rules(earlier) and is_copy_of(restored, earlier) {
@@ -204,6 +268,8 @@ fn reaches_everyone_of(callout: CallOut, other: CallOut) -> Bool {
   proof chains_have_rounds(other, warned, theirs)
   theirs.all((id, _) => ours.has(id))
 }
+
+// ## Mending the calls that are left
 
 // Mends a call-out in which one contact's state has changed.
 fn reroute<E>(before: CallOut, edit after: CallOut, pause: fn() fails E) {
@@ -240,50 +306,6 @@ fn reroute<E>(before: CallOut, edit after: CallOut, pause: fn() fails E) {
       other_chains_are_kept(before, unmended, id, after.state_of(id), warned, rounds)
     }
   }
-}
-
-// It leaves the calls that they can no longer make for the repair.
-fn record(edit callout: CallOut, id: ContactId, state: Report) {
-  claim callout_rules.is_recorded(old callout, callout, id, state)
-  claim if callout_rules.keeps_limits(old callout) { callout_rules.keeps_limits(callout) }
-  claim every other, contact in callout.tree.contacts {
-    (old callout).tree.contacts.get(other) is some(was)
-      and contact.caller == if other == id { :nobody } else { was.caller }
-  }
-
-  caller = replace(edit callout.tree.contacts[id].caller, :nobody)
-  if caller is not :nobody {
-    is_spent = state is not :no_answer
-    if is_spent { callout.spent[caller] = callout.spent_by(caller) + 1 }
-    callout.last_calls[id] = LastCall { caller, is_spent }
-  }
-
-  callout.states[id] = state
-}
-
-fn take_back(edit callout: CallOut, id: ContactId) {
-  claim callout_rules.is_taken_back(old callout, callout, id)
-  claim identical(callout.tree, old callout.tree) and callout.checkpoint is none
-
-  _ = callout.states.swap_remove(id)
-  callout.checkpoint = none
-  last = callout.last_calls.swap_remove(id) else return
-  if not last.is_spent { return }
-
-  callout.spent[last.caller] -= 1
-  if callout.spent[last.caller] == 0 { _ = callout.spent.swap_remove(last.caller) }
-}
-
-// The caller may since have stopped, not answered, filled their sheet, or been moved into this
-// contact's own branch. Then the contact is left for the repair, and displaces nobody.
-fn return_to_caller(edit callout: CallOut, id: ContactId, caller: Caller) {
-  proved require callout_rules.keeps_rules(callout)
-  proved require callout.tree.contacts.get(id) is some(contact) and contact.caller is :nobody
-  claim callout_rules.keeps_rules(callout) and differs_only_at(old callout, callout, id)
-  claim identical(callout, CallOut { ..old callout, tree: callout.tree })
-
-  callout.tree.contacts[id].caller = caller
-  if not callout_rules.is_sound(callout) { callout.tree.contacts[id].caller = :nobody }
 }
 
 // The tree that's left to mend. Those who didn't answer are gone from it, and each limit is the

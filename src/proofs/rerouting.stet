@@ -196,7 +196,11 @@ proof fn end_is_reached(
   }
 }
 
-// ## Putting every call back
+// ## Undoing, and putting every call back
+
+spec fn is_undone(before: CallOut, after: CallOut, id: ContactId) -> Bool {
+  callout_rules.is_taken_back(before, after, id) and after.checkpoint is none
+}
 
 spec fn differs_only_in_calls(callout: CallOut, other: CallOut) -> Bool {
   callout.tree.differs_only_in_callers(other.tree)
