@@ -159,7 +159,8 @@ test "a first report of no answer is mended just as a removal is" (seed: u8) {
   }
 }
 
-// The ticket's rules, in their plainest form. It's told who calls whom, and works out the rest.
+// README.md's rules for call-outs, in their plainest form. It's told who calls whom, and works out
+// the rest.
 data Model {
   tree: Tree,
   states: Map<ContactId, State>,
@@ -303,21 +304,38 @@ fn Model.expect_no_better_use_of_a_call(self, unmended: Model, were_reached: [Co
   }
 }
 
-// The ordinary undo stands, unless it misses someone who was reached before a mistake that's taken
-// back at once. Then the call-out is as it was.
-fn Model.expect_undo(self, ordinary: CallOut, earlier: Model?, undone: CallOut) {
-  if earlier is some(was) and not was.reached().all(id => @is_reached(id)) {
-    expect undone == CallOut { ..ordinary, tree: was.tree }
-  } else {
-    expect undone == ordinary
-  }
+// A copy that has been told the call-out's callers.
+fn Model.with_calls_of(self, callout: CallOut) -> Model {
+  var model = copy self
+  for id, contact in callout.tree.contacts { model.tree.contacts[id].caller = contact.caller }
+
+  model
 }
 
-// Each step gives someone one of these states, where `waiting` is an undo.
-fn expect_history_keeps_rules(seed: u8, states: [State], steps_each: Int) {
+// ## Generated histories
+
+// A report or an undo that was accepted.
+data Step {
+  id: ContactId,
+  state: State,  // It's `waiting` for an undo.
+  before: CallOut,
+  after: CallOut,
+  model_before: Model,
+  unmended: Model,  // The model once it has made the step, with no repair.
+
+  // If all the latest changes were reports on this contact, the model from before those.
+  before_mistake: Model?,
+}
+
+fn Step.is_undo(self) -> Bool {
+  @state is :waiting and @model_before.states[@id] is not :waiting
+}
+
+// Each step gives someone one of these states.
+fn draw_history(seed: u8, states: [State], steps_each: Int) -> List<Step> {
   var rng = random.new(u64(seed))
   tree = draw_small_tree(edit rng)
-  var callout = CallOut { tree }
+  var callout = CallOut { tree }, history = List<Step>()
   var model = Model { tree, states: Map.of(tree.contacts.keys(), id => (id, State.waiting)) }
   var mistake: (ContactId, Model)? = none
   for _ in 0..steps_each * tree.contacts.size {
@@ -328,57 +346,92 @@ fn expect_history_keeps_rules(seed: u8, states: [State], steps_each: Int) {
       continue
     }
 
-    (last, were_reached, before) = (copy model, model.reached(), copy callout)
-    if state is :waiting { model.undo(id) } else { model.record(id, state) }
-    unmended = copy model
-    callout = if state is :waiting {
-      // As for a report that was saved with no checkpoint. The real undo is compared with it below.
-      after_undo(
-        if last.states[id] is :waiting { callout } else { CallOut { ..callout, checkpoint: none } },
-        id,
-      )
+    var unmended = copy model
+    if state is :waiting { unmended.undo(id) } else { unmended.record(id, state) }
+    after = if state is :waiting {
+      after_undo(callout, id)
     } else {
       after_report(callout, id, state)
     }
 
-    for other, contact in callout.tree.contacts {
-      model.tree.contacts[other].caller = contact.caller
-    }
-
-    expect model.tree == callout.tree and model.is_allowed() and callout_rules.is_sound(callout)
-    expect model.callers().all(caller => callout.spent_by(caller) == model.spent_by(caller))
-    model.expect_views(callout)
-    model.expect_no_gap_that_two_changes_close()
-    model.expect_no_better_use_of_a_call(unmended, were_reached)
-
-    kept = unmended.reached()
-    moved = kept.count(other => {
-      model.states[other] is :waiting
-        and model.tree.contacts[other].caller != unmended.tree.contacts[other].caller
+    before_mistake: Model? = if mistake is some((whose, was)) and whose == id { was } else { none }
+    history.push(Step {
+      id,
+      state,
+      before: callout,
+      after,
+      model_before: model,
+      unmended,
+      before_mistake,
     })
 
-    expect kept.all(other => model.is_reached(other)) and moved <= model.reached().size - kept.size
-    if model.states == last.states { continue }
-
-    earlier: Model? = if mistake is some((mistaken, was)) and mistaken == id { was } else { none }
-    if state is :waiting {
-      undone = after_undo(before, id)
-      model.expect_undo(callout, earlier, undone)
-      (callout, model.tree, mistake) = (undone, undone.tree, none)
-    } else if last.states[id] is :waiting {
-      mistake = (id, last)
-    } else if earlier is none {
+    if model.states[id] is :waiting {
+      if state is not :waiting { mistake = (id, model) }
+    } else if state is :waiting or (unmended.states != model.states and before_mistake is none) {
       mistake = none
     }
+
+    (callout, model) = (after, unmended.with_calls_of(after))
+  }
+
+  history
+}
+
+// As the outcome of this step, the call-out keeps the rules, reaches those whom it should, and
+// disturbs few people.
+fn Step.expect_a_fair_repair(self, callout: CallOut) {
+  model = @unmended.with_calls_of(callout)
+  expect model.tree == callout.tree and model.is_allowed() and callout_rules.is_sound(callout)
+  expect model.callers().all(caller => callout.spent_by(caller) == model.spent_by(caller))
+  model.expect_views(callout)
+  model.expect_no_gap_that_two_changes_close()
+  model.expect_no_better_use_of_a_call(@unmended, @model_before.reached())
+
+  kept = @unmended.reached()
+  moved = kept.count(id => {
+    model.states[id] is :waiting
+      and model.tree.contacts[id].caller != @unmended.tree.contacts[id].caller
+  })
+
+  expect kept.all(id => model.is_reached(id)) and moved <= model.reached().size - kept.size
+}
+
+test "reports in any order keep a call-out's rules, and disturb few people" (seed: u8) {
+  for step in draw_history(seed, [:warned, :stopped, :no_answer], 2) {
+    step.expect_a_fair_repair(step.after)
   }
 }
 
-test "reports in any order keep the ticket's rules, and disturb few people" (seed: u8) {
-  expect_history_keeps_rules(seed, [:warned, :stopped, :no_answer], 2)
+fn draw_history_with_undos(seed: u8) -> List<Step> {
+  draw_history(seed, [:warned, :stopped, :no_answer, :waiting, :waiting, :waiting], 6)
 }
 
-test "so do reports and undos" (seed: u8) {
-  expect_history_keeps_rules(seed, [:warned, :stopped, :no_answer, :waiting, :waiting, :waiting], 6)
+test "so do reports among undos, and undos that have nothing to take back" (seed: u8) {
+  for step in draw_history_with_undos(seed) {
+    if not step.is_undo() { step.expect_a_fair_repair(step.after) }
+  }
+}
+
+test "so does an ordinary undo" (seed: u8) {
+  for step in draw_history_with_undos(seed) {
+    if step.is_undo() { step.expect_a_fair_repair(step.ordinary_undo()) }
+  }
+}
+
+// What the undo does for a report that was saved with no checkpoint.
+fn Step.ordinary_undo(self) -> CallOut { after_undo(CallOut { ..@before, checkpoint: none }, @id) }
+
+test "calls are put back just when an ordinary undo misses someone who was reached" (seed: u8) {
+  for step in draw_history_with_undos(seed) {
+    if not step.is_undo() { continue }
+    ordinary = step.ordinary_undo()
+    model = step.unmended.with_calls_of(ordinary)
+    if step.before_mistake is some(was) and not was.reached().all(id => model.is_reached(id)) {
+      expect step.after == CallOut { ..ordinary, tree: was.tree }
+    } else {
+      expect step.after == ordinary
+    }
+  }
 }
 
 // The call-out is part of the way through a warning, and the mistake may be several reports.
