@@ -23,6 +23,9 @@ pub fn add_routes(edit router: http.Router<Login>) {
   claim never uses store.save
   claim never uses store.take_turn
 
+  // A route that saved a call-out in another way would escape what's proved of reports and undos.
+  claim never uses callout_store.save except [carry_out]
+
   router.change_after("POST /callouts", copy_tree, start)
   router.change("POST /callouts/:id/reports", report)
   router.change("POST /callouts/:id/undo", undo)
@@ -67,65 +70,55 @@ fn close(officer: Officer, edit tx: Tx, id: CallOutId) -> Summary {
 
 data NewReport is Json { contact_id: ContactId, state: Report }
 
-// Records a report, mends the call-out and saves it.
 fn report(officer: Officer, edit tx: Tx, id: CallOutId, new: NewReport) -> Outcome {
-  claim if succeeds {
-    Officer.hold_token returned _ and callout_store.save returned _
-  }
+  claim if succeeds { carry_out returned _ }
+  claim before carry_out(_, _, _, action) { action == :report(new.contact_id, new.state) }
 
-  // What's saved is this report of the locked call-out, mended, and only while it's open.
-  claim before callout_store.save(_, held, saved) {
-    held.saved.heading.is_open
-      and last rerouting.after_report(from, contact_id, state, _) returned mended
-      and identical(from, held.saved.callout)
-      and contact_id == new.contact_id
-      and state == new.state
-      and identical(mended, saved)
-  }
-
-  locked = lock_open(edit tx, id)
-  before = locked.saved.callout
-  var pace = Pace()
-  after = rerouting.after_report(
-    before,
-    new.contact_id,
-    new.state,
-    () => pace.pause(edit tx),
-  ) catch Refusal(refusal) {
-    fail refuse(refusal)
-  }
-
-  callout_store.save(edit tx, locked, after)
-  outcome = Outcome(before, after)
-  officer.hold_token(edit tx)
-  outcome
+  carry_out(officer, edit tx, id, :report(new.contact_id, new.state))
 }
 
 data Mistake is Json { contact_id: ContactId }
 
-// Takes back every report on one contact, mends the call-out and saves it.
 fn undo(officer: Officer, edit tx: Tx, id: CallOutId, mistake: Mistake) -> Outcome {
+  claim if succeeds { carry_out returned _ }
+  claim before carry_out(_, _, _, action) { action == :undo(mistake.contact_id) }
+
+  carry_out(officer, edit tx, id, :undo(mistake.contact_id))
+}
+
+type Action = report(ContactId, Report) | undo(ContactId)
+
+// Records a report or takes a contact's reports back, mends the call-out and saves it.
+fn carry_out(officer: Officer, edit tx: Tx, id: CallOutId, action: Action) -> Outcome {
   claim if succeeds {
     Officer.hold_token returned _ and callout_store.save returned _
   }
 
-  // What's saved is this undo of the locked call-out, mended, and only while it's open.
+  // What's saved is this report or undo of the locked call-out, mended, and only while it's open.
   claim before callout_store.save(_, held, saved) {
-    held.saved.heading.is_open
-      and last rerouting.after_undo(from, contact_id, _) returned mended
-      and identical(from, held.saved.callout)
-      and contact_id == mistake.contact_id
-      and identical(mended, saved)
+    held.saved.heading.is_open and match action {
+      :report(asked_id, asked_state) => last rerouting.after_report(
+        from, contact_id, state, _,
+      ) returned mended
+        and identical(from, held.saved.callout)
+        and contact_id == asked_id
+        and state == asked_state
+        and identical(mended, saved)
+      :undo(asked_id) => last rerouting.after_undo(from, contact_id, _) returned mended
+        and identical(from, held.saved.callout)
+        and contact_id == asked_id
+        and identical(mended, saved)
+    }
   }
 
   locked = lock_open(edit tx, id)
   before = locked.saved.callout
   var pace = Pace()
-  after = rerouting.after_undo(
-    before,
-    mistake.contact_id,
-    () => pace.pause(edit tx),
-  ) catch Refusal(refusal) {
+  after = match action {
+    :report(contact_id, state) =>
+      rerouting.after_report(before, contact_id, state, () => pace.pause(edit tx))
+    :undo(contact_id) => rerouting.after_undo(before, contact_id, () => pace.pause(edit tx))
+  } catch Refusal(refusal) {
     fail refuse(refusal)
   }
 

@@ -31,19 +31,31 @@ pub Queue is http.Order<Login> {
     // A slow client mustn't hold a place. If the body is refused, `run` says so in its usual order.
     arrived.read_body(steps, max_body) catch _ { return arrived.run(steps, route) }
 
-    // Each call-out has a lock of its own, and every other change takes the tree's. Its reports and
-    // undos share a queue, so that together they hold no more connections than either would.
-    is_callout = arrived.pattern(route).starts_with("/callouts")
-    lock: Text = if is_callout {
-      arrived.request().path.replace("/undo", "/reports")
-    } else {
-      "tree"
-    }
-
-    reply = slots.run_when_free(lock, () => @most_per_lock, longest_wait, () => {
+    name = queue_name(arrived.pattern(route), arrived.values(route))
+    reply = slots.run_when_free(name, () => @most_per_lock, longest_wait, () => {
       arrived.run(steps, route)
     })
 
     reply else fail error.new(503, "a change waited {longest_wait} for its turn")
   }
+}
+
+// Which queue a change waits in, by its route's pattern and the values in its path. Each call-out
+// has a lock of its own, and every other change takes the tree's.
+fn queue_name(pattern: Str, values: [(Str, Str)]) -> Text {
+  if not pattern.starts_with("/callouts") { return "tree" }
+  [(_, id)] = values else return "new call-outs"
+  match pattern {
+    // They share a queue, so that together they hold no more connections than either would.
+    "/callouts/:id/reports" | "/callouts/:id/undo" => "reports and undos in {id}"
+    else => "{pattern} in {id}"
+  }
+}
+
+test queue_name {
+  "/contacts/:id", [("id", "7")]         => "tree"
+  "/callouts", []                        => "new call-outs"
+  "/callouts/:id/reports", [("id", "7")] => "reports and undos in 7"
+  "/callouts/:id/undo", [("id", "7")]    => "reports and undos in 7"
+  "/callouts/:id/close", [("id", "7")]   => "/callouts/:id/close in 7"
 }
