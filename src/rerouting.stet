@@ -209,21 +209,11 @@ fn put_back_if_anyone_is_missed(before: CallOut, id: ContactId, take undone: Cal
     }
   }
 
-  put_back = with_calls_put_back(undone, before.checkpoint_of(id) else return undone)
-  prove every earlier: CallOut {
-    if callout_rules.keeps_rules(earlier) and callout_rules.is_mistake_in(earlier, before, id) {
-      put_back is some(restored) and has_chains_of(restored, earlier)
-    }
-  } by {
-    prove differs_only_in_calls(undone, earlier)
-    if put_back is some(restored) { copy_has_chains(restored, earlier) }
-  }
-
-  restored = put_back else return undone
-  proof if restored.warned() returns warned and restored.tree.rounds(warned) returns rounds {
-    chains_have_rounds(restored, warned, rounds)
-  }
-
+  checkpoint = before.checkpoint_of(id) else return undone
+  proof only_calls_are_left_to_undo(before, undone, id)
+  restored = with_calls_put_back(undone, checkpoint) else return undone
+  proof rounds_keep_chains(restored)
+  proof copies_have_chains(restored)
   if reaches_everyone_of(undone, restored) { undone } else { restored }
 }
 

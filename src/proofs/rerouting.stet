@@ -208,6 +208,13 @@ spec fn differs_only_in_calls(callout: CallOut, other: CallOut) -> Bool {
     and every caller: Caller { callout.spent_by(caller) == other.spent_by(caller) }
 }
 
+proof fn only_calls_are_left_to_undo(mistaken: CallOut, undone: CallOut, id: ContactId) {
+  require is_undone(mistaken, undone, id)
+  claim every earlier: CallOut {
+    if callout_rules.is_mistake_in(earlier, mistaken, id) { differs_only_in_calls(undone, earlier) }
+  }
+}
+
 spec fn is_copy_of(callout: CallOut, other: CallOut) -> Bool {
   differs_only_in_calls(callout, other) and has_calls_of(other.tree, callout.tree)
 }
@@ -231,9 +238,12 @@ spec fn has_chains_of(callout: CallOut, other: CallOut) -> Bool {
   }
 }
 
-proof fn copy_has_chains(callout: CallOut, other: CallOut) {
-  require differs_only_in_calls(callout, other), has_calls_of(callout.tree, other.tree)
-  claim has_chains_of(callout, other)
+proof fn copies_have_chains(callout: CallOut) {
+  claim every other: CallOut {
+    if differs_only_in_calls(callout, other) and has_calls_of(callout.tree, other.tree) {
+      has_chains_of(callout, other)
+    }
+  }
 }
 
 proof fn chains_have_rounds(callout: CallOut, warned: Set<ContactId>, rounds: Map<ContactId, Int>) {
@@ -249,5 +259,15 @@ proof fn chains_have_rounds(callout: CallOut, warned: Set<ContactId>, rounds: Ma
     if callout_rules.is_chain(callout, chain) {
       every at in 0..chain.size { rounds.has(chain[at]) }
     }
+  }
+}
+
+proof fn rounds_keep_chains(callout: CallOut) {
+  claim if callout.tree.rounds(callout.warned()) returns rounds {
+    callout_rules.keeps_chains(callout, rounds)
+  }
+
+  if callout.warned() returns warned and callout.tree.rounds(warned) returns rounds {
+    chains_have_rounds(callout, warned, rounds)
   }
 }

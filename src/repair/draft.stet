@@ -117,7 +117,7 @@ pub fn Draft.new(
 // A copy for one attempt at the repair.
 pub fn Draft.in_order(self, order: Order) -> Draft {
   proved require @is_consistent()
-  claim result.is_consistent() and identical(result.people, @people)
+  claim result.is_consistent() and identical(result.people, @people) and result.order == order
 
   Draft { ..self, order }
 }
