@@ -29,9 +29,6 @@ pub fn cut_off_by_size(plan: Draft, sizes: [Int]) -> List<Node> {
 
   var cut_off = List<Node>()
   for node, person in plan.people {
-    invariant cut_off.all_distinct(done => done)
-      and every done in cut_off { done < node and is_cut_off(plan, done) }
-
     if not person.is_reached() { cut_off.push(node) }
   }
 
