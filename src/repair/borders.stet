@@ -7,7 +7,7 @@ import ./terms { improves_on, is_fit, is_unchanged }
 // A move can put a district's border between a caller and a callee. Each such callee gets a local
 // caller if a good one is free, and otherwise stays where they are. Returns whether any moved, as
 // that frees calls for others. Delays add up, since a move takes a whole branch along, so everyone
-// has one deadline for the whole repair.
+// has one deadline for the whole repair. It doesn't bind a move that closes a gap, in room.stet.
 pub fn bring_calls_home<E>(
   edit plan: Draft,
   edit deadlines: Map<Node, Int>,
